@@ -1,0 +1,54 @@
+// What the two web services have in common: how a call is confirmed, and when it's tried again.
+import backoff
+import json { Json }
+import web
+
+// A call that wasn't confirmed.
+pub data Failure {
+  reason: Text,
+  may_have_worked: Bool = true,
+  is_refusal: Bool = false,  // Sending it again wouldn't help.
+}
+
+data Reply is Json { state: Text }
+
+// Sends a request, and returns the state that the service reports.
+pub fn state(api: web.Client, method: Str, path: Url, body: web.Body = :empty) -> Text {
+  sent = api.send(path, web.Request { method, body })
+  :response(response) = sent
+    else fail Failure { reason: sent.describe(), may_have_worked: not sent.shows_not_done() }
+
+  if response.status != 200 {
+    fail Failure {
+      reason: "the answer had status {response.status}",
+      may_have_worked: not response.shows_not_done(),
+      is_refusal: response.status is 400..=499 and response.status is not 408 | 429,
+    }
+  }
+
+  reply = json.decode<Reply>(response.body) catch e {
+    fail Failure { reason: "the answer couldn't be read: {e}" }
+  }
+
+  reply.state
+}
+
+// Sends a request, and fails unless the service reports the expected state.
+pub fn confirm(api: web.Client, method: Str, path: Url, expected: Str, body: web.Body = :empty) {
+  if state(api, method, path, body) != expected {
+    fail Failure { reason: "the answer didn't say {expected}" }
+  }
+}
+
+// Makes up to four attempts. The failure covers them all, since an earlier attempt may have worked
+// even if the last one didn't.
+pub fn with_retries(attempt: fn() fails Failure) {
+  var retries = backoff.Backoff.new(max_attempts: 4, first_delay: 1s), may_have_worked = false
+  loop {
+    return attempt() catch failure {
+      may_have_worked = may_have_worked or failure.may_have_worked
+      if not failure.is_refusal and retries.wait() { continue }
+      fail Failure { ..failure, may_have_worked }
+    }
+  }
+}

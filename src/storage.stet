@@ -1,0 +1,35 @@
+// The web service that takes and copies snapshots (PROTOCOL.md). Each call fails with a
+// calls.Failure unless it's confirmed. Those without retries are repeated by their callers' loops.
+import json
+import web
+import ./calls
+
+pub type Storage { api: web.Client }
+pub type CopyState = running | done | failed
+
+pub fn Storage.from_env(timeout: Duration) -> Storage {
+  api = web.from_env(url: "STORAGE_URL", bearer: "STORAGE_TOKEN")
+  Storage { api: web.Client { ..api, timeout } }
+}
+
+pub fn Storage.open_lease(self, id: Str, seconds: Int) {
+  body = json.object().put("seconds", seconds).finish()
+  calls.with_retries(() => calls.confirm(@api, "PUT", "/leases/{id}", "open", :json(body)))
+}
+
+pub fn Storage.end_lease(self, id: Str) { calls.confirm(@api, "DELETE", "/leases/{id}", "ended") }
+
+pub fn Storage.snapshot(self, volume: Str, id: Str) {
+  calls.with_retries(() => calls.confirm(@api, "PUT", "/volumes/{volume}/snapshots/{id}", "taken"))
+}
+
+// Starts the snapshot's copy, unless it has been started, and returns how it stands.
+pub fn Storage.run_copy(self, volume: Str, id: Str) -> CopyState {
+  CopyState.from_name(calls.state(@api, "PUT", "/volumes/{volume}/snapshots/{id}/copy"))
+    else fail calls.Failure { reason: "the answer had an unknown state" }
+}
+
+// Deletes the snapshot, which stops its copy.
+pub fn Storage.delete(self, volume: Str, id: Str) {
+  calls.confirm(@api, "DELETE", "/volumes/{volume}/snapshots/{id}", "deleted")
+}
