@@ -1,19 +1,39 @@
 // The command line, and the exit codes.
 import cli
+import client
 import io
 import system
+import ./control { Control }
 import ./plan { Plan }
+import ./record { Record, Store }
+import ./runner { Runner }
 
 // Pauses services, snapshots their volumes, resumes them, and copies the snapshots.
 data Options { command: Command }
 
 type Command =
-  | check(plan: cli.File)  // check a plan, and print the order of its pauses
+  | check(plan: cli.File)    // check a plan, and print the order of its pauses
+  | recover(RecoverOptions)  // undo whatever a run left behind, and start nothing
+
+data RecoverOptions {
+  state: cli.File,          // the folder for the recovery record
+  timeout: Interval = 10s,  // how long to wait for each call
+}
+
+type Interval = Duration where it > 0s, "must be more than 0s"
 
 Options is cli.Cli { command as "COMMAND" }
+RecoverOptions is cli.Cli { state as "--state DIR" }
 
 // The command can't do what it was asked to, and has started no backup.
 data CannotStart { message: Text }
+
+const exit_cannot_start: u8 = 2
+const exit_needs_recovery: u8 = 3
+
+fn complain(exit_code: u8, message: Str) -> u8 {
+  io.report(exit_code, "backup-window: {system.unquoted_line(message)}")
+}
 
 fn read_plan(file: cli.File) -> Plan {
   source = io.read(file.path()) catch e { fail CannotStart { message: "can't read the plan: {e}" } }
@@ -22,16 +42,48 @@ fn read_plan(file: cli.File) -> Plan {
   }
 }
 
+fn open(state: Path, timeout: Duration) -> (Runner, Record) {
+  control = Control.from_env(timeout) catch e { fail CannotStart { message: "{e}" } }
+  store = Store.open(state) catch e {
+    if e.reason is :busy {
+      fail CannotStart { message: "another run is using the state folder" }
+    }
+
+    fail CannotStart { message: "can't open the state folder: {e}" }
+  }
+
+  record = store.load() catch e {
+    fail CannotStart { message: "can't read the record, so services may still be paused: {e}" }
+  }
+
+  (Runner { control, store }, record)
+}
+
 fn check(file: cli.File) -> u8 {
   for service in read_plan(file).pause_order { Console.print(service.name) }
   0
 }
 
+fn recover(options: RecoverOptions) -> u8 {
+  (runner, saved) = open(options.state.path(), options.timeout)
+  var record = saved
+  runner.settle(edit record) catch e {
+    return complain(exit_needs_recovery, "can't save the record: {e}")
+  }
+
+  0
+}
+
 fn main() -> u8 {
   options = cli.read<Options>("backup-window") catch e { return cli.report(e) }
-  match options.command {
-    :check(file) => check(file)
-  } catch e {
-    io.report(2, "backup-window: {system.unquoted_line(e.message)}")
+
+  // The callers log their own failures, with the name of the service or the volume.
+  with Http = client.new_pool(quiet: true) {
+    match options.command {
+      :check(file) => check(file)
+      :recover(recover_options) => recover(recover_options)
+    } catch e {
+      complain(exit_cannot_start, e.message)
+    }
   }
 }

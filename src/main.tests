@@ -1,13 +1,21 @@
-// These tests run the real main on a simulated machine.
-import server/scenarios { CommandResult, run_command, write_file }
+// These tests run the real main on a simulated machine, against the services in fakes.tests.
+import server/scenarios {
+  Behavior, CommandResult, Peers, peer_address, read_file, run_command, set_disk_fault, set_peer,
+  set_peer_behavior, start_command, wait, write_file,
+}
+import ./fakes { Site }
 
-with scenarios
+with scenarios, Peers = Site {}
 
 const example_plan: [u8] = embed "../example/plan.json"
 
 fn with_site(scene: fn()) {
-  scenarios.run(main, autostart: false, files: [("plan.json", example_plan)], scene)
+  variables: [Str] = ["CONTROL_URL={peer_address("control")}", "CONTROL_TOKEN=control-token"]
+  files: [(Str, [u8])] = [("plan.json", example_plan)]
+  scenarios.run(main, autostart: false, settings: variables, files: files, scene)
 }
+
+// ## Plans
 
 test "check prints the order of the pauses" {
   with_site(() => {
@@ -25,4 +33,75 @@ test "check says what's wrong with a plan" {
 
     expect run_command("check missing.json").exit_code == 2
   })
+}
+
+// ## Resuming
+
+const recover_command: Str = "recover --state state"
+
+// Leaves things as a run would that was killed while it paused db.
+fn leave_services_paused() {
+  write_file("state/record.json", `{"pause":{"id":"old","services":["web","api","db","mail"]}}`)
+  Peers.pauses = [("web", "old"), ("api", "old"), ("db", "old")]
+}
+
+test "recover resumes what the record lists, in reverse order" {
+  with_site(() => {
+    leave_services_paused()
+    expect run_command(recover_command).exit_code == 0
+    expect Peers.events == ["resume db", "resume api", "resume web"]
+    expect run_command(recover_command) == CommandResult {}
+  })
+}
+
+test "a short outage doesn't change the order of the resumes" {
+  with_site(() => {
+    leave_services_paused()
+    set_peer_behavior("control", Behavior { path: "/services/db", response: :stall })
+    process = start_command(recover_command)
+    wait(90s)
+    set_peer_behavior("control", Behavior {})
+    expect process.wait_for_exit(1m) == 0
+    expect Peers.events == ["resume db", "resume api", "resume web"]
+  })
+}
+
+test "a service that won't resume doesn't keep the others paused, and isn't given up on" {
+  with_site(() => {
+    leave_services_paused()
+    Peers.checks_resume_order = false
+    set_peer_behavior("control", Behavior {
+      path: "/services/db",
+      response: :status(each(403, 500)),
+    })
+
+    process = start_command(recover_command)
+    wait(3m)
+    expect Peers.events == ["resume api", "resume web"]
+
+    expect process.wait_for_exit(20m) is none
+    set_peer_behavior("control", Behavior {})
+    expect process.wait_for_exit(1m) == 0 and Peers.pauses.is_empty()
+  })
+}
+
+test "a full disk doesn't stop the resumes" {
+  with_site(() => {
+    leave_services_paused()
+    set_disk_fault(:full)
+    expect run_command(recover_command).exit_code == 3 and Peers.pauses.is_empty()
+  })
+}
+
+test "a damaged record is reported, and left as it is" {
+  with_site(() => {
+    write_file("state/record.json", "damaged")
+    result = run_command(recover_command)
+    expect result.exit_code == 2 and result.stderr.contains("services may still be paused")
+    expect read_file("state/record.json") == "damaged"
+  })
+}
+
+test "recover doesn't take a mistyped folder for a clean one" {
+  with_site(() => { expect run_command("recover --state stale").exit_code == 2 })
 }

@@ -1,0 +1,21 @@
+// Puts the steps of a backup in order, and keeps the record in step with them.
+import tasks
+import ./control { Control }
+import ./record { Record, Store }
+import ./resuming
+
+pub data Runner { control: Control, store: Store }
+
+// Sees through whatever the record lists, whether this command or an earlier one put it there.
+// Nothing is saved before the resumes, so a failing disk can't hold them up.
+pub fn Runner.settle(self, edit record: Record) {
+  if edit record.pause is some(pause) {
+    tasks.uncanceled(forever, () => {
+      resuming.resume_in_order(@control, edit pause)
+      resuming.resume_all(@control, pause)
+    })
+  }
+
+  record.pause = none
+  @store.save(record)
+}
