@@ -3,6 +3,9 @@ import backoff
 import json { Json }
 import web
 
+// This keeps a large plan from using up the process's sockets.
+pub const max_at_once = 32
+
 // A call that wasn't confirmed.
 pub data Failure {
   reason: Text,

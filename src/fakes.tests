@@ -9,10 +9,25 @@ const services: List<Text> = ["db", "api", "web", "mail"]
 // The first of each pair relies on the second.
 const reliances: List<(Text, Text)> = [("web", "api"), ("api", "db")]
 
+table Volume | host: Str | writers: Str {
+  tables     | "east"    | "db"
+  journal    | "east"    | "db"
+  uploads    | "east"    | "web api"
+  inboxes    | "west"    | "mail"
+  archive    | "west"    | ""
+}
+
+data Snapshot { volume: Volume, id: Text }
+
 pub shared data Site {
-  events: List<Text> = [],          // each change, such as "pause web"
-  pauses: List<(Text, Text)> = [],  // the service and the ID of each pause that's in force
-  deleted: Set<Text> = Set(),       // the paths that have had a DELETE
+  events: List<Text> = [],                   // each change, such as "pause web"
+  pauses: List<(Text, Text)> = [],           // the service and the ID of each pause that's in force
+  deleted: Set<Text> = Set(),                // the paths that have had a DELETE
+  leases: Map<Text, MonotonicTime> = Map(),  // when each one runs out
+  snapshots: List<Snapshot> = [],
+  // A call that begins with one of these texts is carried out at once, and answered that much
+  // later.
+  slow_calls: List<(Text, Duration)> = [],
   checks_resume_order: Bool = true,
 }
 
@@ -22,22 +37,31 @@ fn reporting(state: Str) -> FakeResponse {
 
 pub Site is Peers {
   fn respond(edit self, request: PeerRequest) -> FakeResponse {
-    if request.header("authorization") != "Bearer {request.peer}-token" {
-      return FakeResponse { status: 401 }
-    }
+    call = "{request.route[0]} {request.route[1..].join("/")}"
+    delay = @slow_calls.first_where(slow => call.starts_with(slow.0))?.1 else 0s
+    FakeResponse { ..@carry_out(request), delay_ms: delay.ms() }
+  }
+}
 
-    path = request.route[1..].first_items(4).join("/")
-    if request.route[0] == "DELETE" {
-      @deleted.add(path)
-    } else if @deleted.has(path) {
-      return FakeResponse { status: 410 }
-    }
+fn Site.carry_out(edit self, request: PeerRequest) -> FakeResponse {
+  if request.header("authorization") != "Bearer {request.peer}-token" {
+    return FakeResponse { status: 401 }
+  }
 
-    match request.route {
-      ["PUT", "services", service, "pauses", id] => @pause(service, id)
-      ["DELETE", "services", service, "pauses", id] => @resume(service, id)
-      else => FakeResponse { status: 404 }
-    }
+  path = request.route[1..].first_items(4).join("/")
+  if request.route[0] == "DELETE" {
+    @deleted.add(path)
+  } else if @deleted.has(path) {
+    return FakeResponse { status: 410 }
+  }
+
+  match request.route {
+    ["PUT", "services", service, "pauses", id] => @pause(service, id)
+    ["DELETE", "services", service, "pauses", id] => @resume(service, id)
+    ["PUT", "leases", id] => @open_lease(id, Duration.from_seconds(request.int_at("seconds")))
+    ["DELETE", "leases", id] => @end_lease(id)
+    ["PUT", "volumes", volume, "snapshots", id] => @snapshot(volume, id)
+    else => FakeResponse { status: 404 }
   }
 }
 
@@ -67,4 +91,41 @@ fn Site.resume(edit self, service: Str, id: Str) -> FakeResponse {
   }
 
   reporting("resumed")
+}
+
+// ## Storage
+
+fn Site.open_lease(edit self, id: Str, length: Duration) -> FakeResponse {
+  _ = @leases.get_or_insert(id, Clock.monotonic() + length)
+  reporting("open")
+}
+
+fn Site.end_lease(edit self, id: Str) -> FakeResponse {
+  _ = @leases.swap_remove(id)
+  reporting("ended")
+}
+
+fn Site.find_snapshot(self, volume: Str, id: Str) -> Int? {
+  @snapshots.find_where(snapshot => snapshot.volume.name == volume and snapshot.id == id)
+}
+
+fn Site.snapshot(edit self, name: Str, id: Str) -> FakeResponse {
+  volume = Volume.from_name(name) else return FakeResponse { status: 404 }
+  if @find_snapshot(name, id) is none {
+    runs_out = @leases.get(id) else return FakeResponse { status: 410 }
+    if Clock.monotonic() >= runs_out { return FakeResponse { status: 410 } }
+
+    expect volume.writers.words().all(writer => @is_paused(writer))
+    @snapshots.push(Snapshot { volume, id })
+    @events.push("snapshot {name}")
+  }
+
+  reporting("taken")
+}
+
+// ## What tests ask
+
+// The names in the events of one kind, in order.
+pub fn Site.names_in(self, kind: Str) -> List<Text> {
+  @events.filter_map(event => copy event.strip_prefix("{kind} "))
 }

@@ -7,13 +7,20 @@ import ./control { Control }
 import ./plan { Plan }
 import ./record { Record, Store }
 import ./runner { Runner }
+import ./storage { Storage }
 
 // Pauses services, snapshots their volumes, resumes them, and copies the snapshots.
 data Options { command: Command }
 
 type Command =
-  | check(plan: cli.File)    // check a plan, and print the order of its pauses
-  | recover(RecoverOptions)  // undo whatever a run left behind, and start nothing
+  | check(plan: cli.File)            // check a plan, and print the order of its pauses
+  | run(plan: cli.File, RunOptions)  // make a backup
+  | recover(RecoverOptions)          // undo whatever a run left behind, and start nothing
+
+data RunOptions {
+  state: cli.File,          // the folder for the recovery record
+  timeout: Interval = 10s,  // how long to wait for each call
+}
 
 data RecoverOptions {
   state: cli.File,          // the folder for the recovery record
@@ -23,6 +30,7 @@ data RecoverOptions {
 type Interval = Duration where it > 0s, "must be more than 0s"
 
 Options is cli.Cli { command as "COMMAND" }
+RunOptions is cli.Cli { state as "--state DIR" }
 RecoverOptions is cli.Cli { state as "--state DIR" }
 
 // The command can't do what it was asked to, and has started no backup.
@@ -44,6 +52,7 @@ fn read_plan(file: cli.File) -> Plan {
 
 fn open(state: Path, timeout: Duration) -> (Runner, Record) {
   control = Control.from_env(timeout) catch e { fail CannotStart { message: "{e}" } }
+  storage = Storage.from_env(timeout) catch e { fail CannotStart { message: "{e}" } }
   store = Store.open(state) catch e {
     if e.reason is :busy {
       fail CannotStart { message: "another run is using the state folder" }
@@ -56,11 +65,26 @@ fn open(state: Path, timeout: Duration) -> (Runner, Record) {
     fail CannotStart { message: "can't read the record, so services may still be paused: {e}" }
   }
 
-  (Runner { control, store }, record)
+  (Runner { control, storage, store }, record)
 }
 
 fn check(file: cli.File) -> u8 {
   for service in read_plan(file).pause_order { Console.print(service.name) }
+  0
+}
+
+fn run(file: cli.File, options: RunOptions) -> u8 {
+  plan = read_plan(file)
+  io.make_folders(options.state.path()) catch e {
+    fail CannotStart { message: "can't make the state folder: {e}" }
+  }
+
+  (runner, saved) = open(options.state.path(), options.timeout)
+  var record = saved
+  runner.back_up(plan, edit record) catch e {
+    return complain(exit_needs_recovery, "can't save the record: {e}")
+  }
+
   0
 }
 
@@ -81,6 +105,7 @@ fn main() -> u8 {
   with Http = client.new_pool(quiet: true) {
     match options.command {
       :check(file) => check(file)
+      :run(file, run_options) => run(file, run_options)
       :recover(recover_options) => recover(recover_options)
     } catch e {
       complain(exit_cannot_start, e.message)

@@ -1,7 +1,7 @@
 // These tests run the real main on a simulated machine, against the services in fakes.tests.
 import server/scenarios {
-  Behavior, CommandResult, Peers, peer_address, read_file, run_command, set_disk_fault, set_peer,
-  set_peer_behavior, start_command, wait, write_file,
+  Behavior, CommandResult, Peers, becomes_true, peer_address, read_file, run_command,
+  set_disk_fault, set_peer, set_peer_behavior, start_command, wait, write_file,
 }
 import ./fakes { Site }
 
@@ -10,7 +10,12 @@ with scenarios, Peers = Site {}
 const example_plan: [u8] = embed "../example/plan.json"
 
 fn with_site(scene: fn()) {
-  variables: [Str] = ["CONTROL_URL={peer_address("control")}", "CONTROL_TOKEN=control-token"]
+  variables: [Str] = [
+    "CONTROL_URL={peer_address("control")}",
+    "CONTROL_TOKEN=control-token",
+    "STORAGE_URL={peer_address("storage")}",
+    "STORAGE_TOKEN=storage-token",
+  ]
   files: [(Str, [u8])] = [("plan.json", example_plan)]
   scenarios.run(main, autostart: false, settings: variables, files: files, scene)
 }
@@ -104,4 +109,91 @@ test "a damaged record is reported, and left as it is" {
 
 test "recover doesn't take a mistyped folder for a clean one" {
   with_site(() => { expect run_command("recover --state stale").exit_code == 2 })
+}
+
+// ## Pausing and snapshots
+
+const backup_command: Str = "run plan.json --state state"
+
+const all_volumes: List<Text> = ["archive", "inboxes", "journal", "tables", "uploads"]
+
+test "a run pauses in order, takes every snapshot, and resumes in reverse" {
+  with_site(() => {
+    expect run_command(backup_command).exit_code == 0
+    expect Peers.names_in("pause") == ["web", "api", "db", "mail"]
+    expect Peers.names_in("snapshot").sorted() == all_volumes
+    expect Peers.names_in("resume") == ["mail", "db", "api", "web"]
+  })
+}
+
+test "an unanswered pause is resumed, and what depends on it is skipped" {
+  with_site(() => {
+    // The pause works at once, but its answer never comes in time.
+    Peers.slow_calls = [("PUT services/api", 1m)]
+    _ = run_command(backup_command)
+    expect Peers.names_in("pause") == ["web", "api", "mail"]
+    expect Peers.names_in("snapshot").sorted() == ["archive", "inboxes"]
+    expect Peers.names_in("resume") == ["mail", "api", "web"]
+  })
+}
+
+test "a pause that arrives after its resume does nothing" {
+  with_site(() => {
+    set_peer_behavior("control", Behavior { path: "/services/mail", response: :late(1m) })
+    process = start_command(backup_command)
+    expect becomes_true(30s, () => not Peers.names_in("snapshot").is_empty())
+    set_peer_behavior("control", Behavior {})
+    expect process.wait_for_exit(5m) is not none
+    wait(2m)
+    expect Peers.pauses.is_empty() and not Peers.events.has("pause mail")
+  })
+}
+
+test "a run ends if control is down or refuses it, since nothing can have paused" {
+  with_site(() => {
+    set_peer("control", each(:down, :status(401)))
+    _ = run_command(backup_command)
+    expect Peers.names_in("snapshot") == ["archive"]
+  })
+}
+
+test "nothing is paused if storage is down, or the record can't be saved" {
+  with_site(() => {
+    if each(true, false) { set_peer("storage", :down) } else { set_disk_fault(:full) }
+    _ = run_command(backup_command)
+    expect Peers.events.is_empty()
+  })
+}
+
+test "a snapshot request that arrives after the resume does nothing" {
+  with_site(() => {
+    set_peer_behavior("storage", Behavior { path: "/volumes/tables", response: :late(1m) })
+    _ = run_command(backup_command)
+    wait(2m)
+    expect Peers.names_in("snapshot").sorted() == ["archive", "inboxes", "journal", "uploads"]
+  })
+}
+
+test "if storage stops answering, the services are resumed when the lease runs out" {
+  with_site(() => {
+    Peers.slow_calls = [("PUT services/mail", 2s)]
+    _ = start_command(backup_command)
+    expect becomes_true(1s, () => Peers.is_paused("mail"))
+    set_peer("storage", :stall)
+    wait(115s)
+    expect Peers.pauses.size == 4
+    wait(10s)
+    expect Peers.pauses.is_empty()
+  })
+}
+
+test "the pause is cut short at the plan's limit" {
+  with_site(() => {
+    write_file("plan.json", example_plan.replace("120", "5"))
+    Peers.slow_calls = [("PUT services", 2s)]
+    _ = start_command(backup_command)
+    wait(6s)
+    expect Peers.names_in("resume") == ["db", "api", "web"] and Peers.pauses.is_empty()
+    expect Peers.names_in("snapshot").is_empty()
+  })
 }

@@ -3,14 +3,35 @@
 import io
 import json { Json }
 import tasks
-import ./plan { Name }
+import time
+import ./plan { Name, Volume }
 
-pub data Record { pause: Pause? = none }
+pub data Record { pause: Pause? = none, snapshots: List<Snapshot> = [] }
 
 pub Record is Json { is_saved = true }
 
-// `services` are those that may be paused, in the order of their pauses.
-pub data Pause { id: Name, services: List<Name> }
+pub data Pause {
+  id: Name,
+  // Those that may be paused, in the order of their pauses.
+  services: List<Name>,
+  // If a snapshot request may be on its way, the longest that storage could still act on it.
+  lease_left: time.Seconds? = none,
+}
+
+pub spec fn Record.lists_pause(self, service: Str, id: Str) -> Bool {
+  @pause is some(pause) and pause.id == id and any listed in pause.services { listed == service }
+}
+
+// A snapshot that storage may hold.
+pub data Snapshot { volume: Name, host: Name, id: Name, stage: Stage }
+
+pub type Stage =
+  | waiting   // It's confirmed, and its copy hasn't been asked for.
+  | unwanted  // It has no copy running, and is to be deleted.
+
+pub fn Snapshot.of(volume: Volume, id: Name, stage: Stage) -> Snapshot {
+  Snapshot { volume: volume.name, host: volume.host, id, stage }
+}
 
 // The folder that holds the record. Only one command at a time can have it open.
 pub type Store { folder: Path, lock: io.Lock }

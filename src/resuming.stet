@@ -4,9 +4,31 @@ import tasks
 import ./control { Control }
 import ./plan { Name }
 import ./record { Pause }
+import ./storage { Storage }
 
 // How long one service's resume may hold up the others.
 const patience = 2m
+
+// This allows for storage's clock running a little slower than ours.
+const lease_margin = 1s
+
+// Returns once storage can take no more snapshots for this pause, because it has confirmed that the
+// lease is over, or because the lease has run out.
+pub fn close_lease(storage: Storage, edit pause: Pause) {
+  lease_left = pause.lease_left else return
+  tasks.limit_waits(lease_left + lease_margin, () => {
+    var retries = backoff.Backoff.new(first_delay: 1s)
+    while not tasks.is_canceled() {
+      return storage.end_lease(pause.id) catch e {
+        Log.line("the resumes are waiting for the snapshot lease to end: {e.reason}")
+        _ = tasks.sleep(retries.next_delay())
+        continue
+      }
+    }
+  })
+
+  pause.lease_left = none
+}
 
 // Resumes the services in the reverse order of their pauses, and removes them from `pause`. It
 // stops at one whose resume isn't confirmed in time.

@@ -3,6 +3,7 @@
 import json
 import web
 import ./calls
+import ./plan { Volume }
 
 pub type Storage { api: web.Client }
 pub type CopyState = running | done | failed
@@ -19,8 +20,10 @@ pub fn Storage.open_lease(self, id: Str, seconds: Int) {
 
 pub fn Storage.end_lease(self, id: Str) { calls.confirm(@api, "DELETE", "/leases/{id}", "ended") }
 
-pub fn Storage.snapshot(self, volume: Str, id: Str) {
-  calls.with_retries(() => calls.confirm(@api, "PUT", "/volumes/{volume}/snapshots/{id}", "taken"))
+pub fn Storage.snapshot(self, volume: Volume, id: Str) {
+  calls.with_retries(
+    () => calls.confirm(@api, "PUT", "/volumes/{volume.name}/snapshots/{id}", "taken")
+  )
 }
 
 // Starts the snapshot's copy, unless it has been started, and returns how it stands.

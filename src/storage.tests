@@ -18,6 +18,6 @@ test "an unknown state doesn't end a copy" with Http = web.FakeHttp { replies: [
 
 test "a snapshot that stalls is asked for again"
     with Http = web.FakeHttp { replies: [:timed_out, reporting("taken")] } {
-  storage().snapshot("tables", "1")
+  storage().snapshot(Volume { name: "tables", host: "east", writers: [] }, "1")
   expect Http.sent.size == 2
 }

@@ -1,0 +1,137 @@
+// Pauses the services, and takes the snapshots.
+import tasks
+import uuid
+import ./calls
+import ./control { Control }
+import ./plan { Name, Plan, Service, Volume }
+import ./record { Pause, Record, Snapshot, Store }
+import ./storage { Storage }
+
+// Takes the snapshots that it can, and leaves `record.pause` for the caller to resume. It only
+// fails if the record can't be saved, and then it has paused nothing.
+pub fn freeze(
+  control: Control,
+  storage: Storage,
+  store: Store,
+  plan: Plan,
+  volumes: [Volume],
+  edit record: Record,
+) {
+  require record.pause is none
+
+  // No service is asked to pause until a record that lists it has been saved.
+  claim before Control.pause(_, service, id) {
+    last Store.save(_, saved) returned _ and saved.lists_pause(service, id)
+  }
+
+  // Any service that may have paused is left in the record for the caller.
+  claim every Control.pause(_, service, id) returned _ { record.lists_pause(service, id) }
+  claim every Control.pause(_, service, id) failed e {
+    if e.may_have_worked { record.lists_pause(service, id) }
+  }
+
+  // A volume is only snapshotted after its writers are confirmed paused, with no resume in between.
+  claim before Storage.snapshot(_, volume, id) {
+    every writer in volume.writers { Control.pause(_, writer, id) returned _ }
+  }
+
+  claim Control.resume never called
+
+  // The lease comes first, so that no service is paused while storage is down.
+  id: Name = "{uuid.v4(Random.bytes(16))}"
+  storage.open_lease(id, plan.max_pause_seconds) catch e {
+    return Log.line("storage gave no lease, so nothing was paused: {e.reason}")
+  }
+
+  lease = Duration.from_seconds(plan.max_pause_seconds)
+  lease_began_by = Clock.monotonic()
+
+  // One save covers all that follows, so the disk isn't needed while any service is paused.
+  services = plan.pause_order.map(service => service.name)
+  store.save(Record {
+    ..record,
+    pause: Pause { id, services, lease_left: lease },
+    snapshots: record.snapshots + volumes.map(volume => Snapshot.of(volume, id, :unwanted)),
+  })
+
+  pauses = tasks.limit_waits(lease, () => pause_services(control, plan.pause_order, id))
+  ready = volumes.filter(volume => is_ready(volume, pauses.confirmed))
+  snapshots = tasks.limit_waits(
+    lease - (Clock.monotonic() - lease_began_by),
+    () => take_snapshots(storage, ready, id),
+  )
+
+  // Once a snapshot exists, a late request for it changes nothing, so the lease can be left open.
+  is_in_doubt = snapshots.any(snapshot => snapshot.stage is :unwanted)
+  lease_left = max(lease - (Clock.monotonic() - lease_began_by), 0s)
+  record.pause = Pause {
+    id,
+    services: pauses.possible,
+    lease_left: if is_in_doubt { lease_left } else { none },
+  }
+
+  record.snapshots.append(snapshots)
+}
+
+// `possible` has the confirmed pauses and the unanswered ones, in order.
+data Pauses { confirmed: Set<Name> = Set(), possible: List<Name> = [] }
+
+// If a service won't pause, those that it relies on are left running, and the rest go ahead.
+fn pause_services(control: Control, services: [Service], id: Name) -> Pauses {
+  // A service is only asked to pause once its dependents are confirmed paused.
+  claim before Control.pause(_, name, _) {
+    any service in services {
+      service.name == name
+        and every dependent in service.dependents { Control.pause(_, dependent, id) returned _ }
+    }
+  }
+
+  // Only these services are asked, and the result is true to their answers.
+  claim before Control.pause(_, name, sent_id) {
+    sent_id == id and services.any(service => service.name == name)
+  }
+
+  claim every name in result.confirmed { Control.pause(_, name, id) returned _ }
+  claim every Control.pause(_, name, _) returned _ { result.possible.has(name) }
+  claim every Control.pause(_, name, _) failed e {
+    if e.may_have_worked { result.possible.has(name) }
+  }
+
+  var pauses = Pauses {}
+  for service in services {
+    if tasks.is_canceled() { break }
+    if service.dependents.first_where(name => not pauses.confirmed.has(name)) is some(dependent) {
+      Log.line("not pausing {service.name}, because {dependent} isn't confirmed paused")
+      continue
+    }
+
+    control.pause(service.name, id) catch e {
+      if e.may_have_worked { pauses.possible.push(service.name) }
+      Log.line("couldn't pause {service.name}: {e.reason}")
+      continue
+    }
+
+    pauses.possible.push(service.name)
+    pauses.confirmed.add(service.name)
+    Log.line("paused {service.name}")
+  }
+
+  pauses
+}
+
+fn is_ready(volume: Volume, paused: Set<Name>) -> Bool {
+  volume.writers.all(writer => paused.has(writer))
+}
+
+fn take_snapshots(storage: Storage, volumes: [Volume], id: Name) -> List<Snapshot> {
+  if tasks.is_canceled() { return [] }
+  tasks.map(volumes, max_tasks: calls.max_at_once, volume => {
+    storage.snapshot(volume, id) catch e {
+      Log.line("couldn't snapshot {volume.name}: {e.reason}")
+      return Snapshot.of(volume, id, :unwanted)
+    }
+
+    Log.line("snapshotted {volume.name}")
+    Snapshot.of(volume, id, :waiting)
+  })
+}
