@@ -25,9 +25,14 @@ pub spec fn Record.lists_pause(self, service: Str, id: Str) -> Bool {
 // A snapshot that storage may hold.
 pub data Snapshot { volume: Name, host: Name, id: Name, stage: Stage }
 
-pub type Stage =
-  | waiting   // It's confirmed, and its copy hasn't been asked for.
-  | unwanted  // It has no copy running, and is to be deleted.
+// A copy counts against its host's limit from before it's asked for, until storage confirms its
+// end.
+pub table Stage | holds_slot: Bool {
+  waiting       | false  // It's confirmed, and its copy hasn't been asked for.
+  copying       | true   // Its copy may be running.
+  stopping      | true   // Its copy may be running, and it's to be deleted.
+  unwanted      | false  // It has no copy running, and is to be deleted.
+}
 
 pub fn Snapshot.of(volume: Volume, id: Name, stage: Stage) -> Snapshot {
   Snapshot { volume: volume.name, host: volume.host, id, stage }
