@@ -9,15 +9,20 @@ const services: List<Text> = ["db", "api", "web", "mail"]
 // The first of each pair relies on the second.
 const reliances: List<(Text, Text)> = [("web", "api"), ("api", "db")]
 
-table Volume | host: Str | writers: Str {
-  tables     | "east"    | "db"
-  journal    | "east"    | "db"
-  uploads    | "east"    | "web api"
-  inboxes    | "west"    | "mail"
-  archive    | "west"    | ""
+table copy_limit(host: Str) -> Int {
+  "east" => 2
+  else   => 1
 }
 
-data Snapshot { volume: Volume, id: Text }
+pub table Volume | host: Str | writers: Str {
+  tables         | "east"    | "db"
+  journal        | "east"    | "db"
+  uploads        | "east"    | "web api"
+  inboxes        | "west"    | "mail"
+  archive        | "west"    | ""
+}
+
+pub data Snapshot { volume: Volume, id: Text, copy_ends: MonotonicTime? = none }
 
 pub shared data Site {
   events: List<Text> = [],                   // each change, such as "pause web"
@@ -28,6 +33,9 @@ pub shared data Site {
   // A call that begins with one of these texts is carried out at once, and answered that much
   // later.
   slow_calls: List<(Text, Duration)> = [],
+  copy_time: Duration = 12s,
+  failing_copies: List<Text> = [],
+  copied: Set<Text> = Set(),  // the volumes whose copies were reported as done
   checks_resume_order: Bool = true,
 }
 
@@ -61,6 +69,8 @@ fn Site.carry_out(edit self, request: PeerRequest) -> FakeResponse {
     ["PUT", "leases", id] => @open_lease(id, Duration.from_seconds(request.int_at("seconds")))
     ["DELETE", "leases", id] => @end_lease(id)
     ["PUT", "volumes", volume, "snapshots", id] => @snapshot(volume, id)
+    ["PUT", "volumes", volume, "snapshots", id, "copy"] => @run_copy(volume, id)
+    ["DELETE", "volumes", volume, "snapshots", id] => @delete(volume, id)
     else => FakeResponse { status: 404 }
   }
 }
@@ -123,7 +133,39 @@ fn Site.snapshot(edit self, name: Str, id: Str) -> FakeResponse {
   reporting("taken")
 }
 
+fn Snapshot.is_copying(self) -> Bool { @copy_ends is some(end) and Clock.monotonic() < end }
+
+fn Site.run_copy(edit self, name: Str, id: Str) -> FakeResponse {
+  at = @find_snapshot(name, id) else return FakeResponse { status: 404 }
+  if @snapshots[at].copy_ends is none {
+    host = @snapshots[at].volume.host
+    expect @copies_on(host) < copy_limit(host)
+    @snapshots[at].copy_ends = Clock.monotonic() + @copy_time
+    @events.push("copy {name}")
+  }
+
+  if @snapshots[at].is_copying() { return reporting("running") }
+  if @failing_copies.has(name) { return reporting("failed") }
+  @copied.add(name)
+  reporting("done")
+}
+
+fn Site.delete(edit self, name: Str, id: Str) -> FakeResponse {
+  if @find_snapshot(name, id) is some(at) and @snapshots.remove(at).is_copying() {
+    @events.push("stop {name}")
+  }
+
+  reporting("deleted")
+}
+
 // ## What tests ask
+
+pub fn Site.copies_on(self, host: Str) -> Int {
+  @snapshots.count(snapshot => snapshot.volume.host == host and snapshot.is_copying())
+}
+
+// Whether every service is running, and every snapshot has been deleted.
+pub fn Site.is_tidy(self) -> Bool { @pauses.is_empty() and @snapshots.is_empty() }
 
 // The names in the events of one kind, in order.
 pub fn Site.names_in(self, kind: Str) -> List<Text> {

@@ -20,6 +20,7 @@ type Command =
 data RunOptions {
   state: cli.File,          // the folder for the recovery record
   timeout: Interval = 10s,  // how long to wait for each call
+  poll: Interval = 5s,      // how often to ask about running copies
 }
 
 data RecoverOptions {
@@ -36,12 +37,9 @@ RecoverOptions is cli.Cli { state as "--state DIR" }
 // The command can't do what it was asked to, and has started no backup.
 data CannotStart { message: Text }
 
+const exit_incomplete: u8 = 1
 const exit_cannot_start: u8 = 2
 const exit_needs_recovery: u8 = 3
-
-fn complain(exit_code: u8, message: Str) -> u8 {
-  io.report(exit_code, "backup-window: {system.unquoted_line(message)}")
-}
 
 fn read_plan(file: cli.File) -> Plan {
   source = io.read(file.path()) catch e { fail CannotStart { message: "can't read the plan: {e}" } }
@@ -81,21 +79,43 @@ fn run(file: cli.File, options: RunOptions) -> u8 {
 
   (runner, saved) = open(options.state.path(), options.timeout)
   var record = saved
-  runner.back_up(plan, edit record) catch e {
-    return complain(exit_needs_recovery, "can't save the record: {e}")
+  is_tidy = ends_tidy(edit record, current => runner.back_up(plan, options.poll, edit current))
+  for volume in plan.volumes {
+    outcome: Str = if record.backed_up.has(volume.name) { "backed up" } else { "NOT backed up" }
+    Console.print("{volume.name}: {outcome}")
   }
 
-  0
+  if not is_tidy { return exit_needs_recovery }
+  if plan.volumes.all(volume => record.backed_up.has(volume.name)) { 0 } else { exit_incomplete }
 }
 
 fn recover(options: RecoverOptions) -> u8 {
   (runner, saved) = open(options.state.path(), options.timeout)
   var record = saved
-  runner.settle(edit record) catch e {
-    return complain(exit_needs_recovery, "can't save the record: {e}")
+  if ends_tidy(edit record, current => runner.recover(edit current)) {
+    0
+  } else {
+    exit_needs_recovery
+  }
+}
+
+// Runs `work`, and returns whether it left nothing for a later command to clean up.
+fn ends_tidy(edit record: Record, work: fn(edit Record) fails io.Error) -> Bool {
+  var is_tidy = true
+  work(edit record) catch e {
+    Log.line("can't save the record: {e}")
+    is_tidy = false
   }
 
-  0
+  for snapshot in record.snapshots {
+    if snapshot.stage.holds_slot {
+      Log.line("a copy of {snapshot.volume} may still be running")
+    } else {
+      Log.line("a snapshot of {snapshot.volume} may still exist")
+    }
+  }
+
+  is_tidy and record.snapshots.is_empty()
 }
 
 fn main() -> u8 {
@@ -108,7 +128,7 @@ fn main() -> u8 {
       :run(file, run_options) => run(file, run_options)
       :recover(recover_options) => recover(recover_options)
     } catch e {
-      complain(exit_cannot_start, e.message)
+      io.report(exit_cannot_start, "backup-window: {system.unquoted_line(e.message)}")
     }
   }
 }

@@ -130,7 +130,7 @@ test "an unanswered pause is resumed, and what depends on it is skipped" {
   with_site(() => {
     // The pause works at once, but its answer never comes in time.
     Peers.slow_calls = [("PUT services/api", 1m)]
-    _ = run_command(backup_command)
+    expect run_command(backup_command).exit_code == 1
     expect Peers.names_in("pause") == ["web", "api", "mail"]
     expect Peers.names_in("snapshot").sorted() == ["archive", "inboxes"]
     expect Peers.names_in("resume") == ["mail", "api", "web"]
@@ -152,15 +152,19 @@ test "a pause that arrives after its resume does nothing" {
 test "a run ends if control is down or refuses it, since nothing can have paused" {
   with_site(() => {
     set_peer("control", each(:down, :status(401)))
-    _ = run_command(backup_command)
+    expect run_command(backup_command).exit_code == 1
     expect Peers.names_in("snapshot") == ["archive"]
   })
 }
 
 test "nothing is paused if storage is down, or the record can't be saved" {
   with_site(() => {
-    if each(true, false) { set_peer("storage", :down) } else { set_disk_fault(:full) }
-    _ = run_command(backup_command)
+    set_peer("storage", :down)
+    expect run_command(backup_command).exit_code == 1
+
+    set_peer("storage", :ok)
+    set_disk_fault(:full)
+    expect run_command(backup_command).exit_code == 3
     expect Peers.events.is_empty()
   })
 }
@@ -168,7 +172,9 @@ test "nothing is paused if storage is down, or the record can't be saved" {
 test "a snapshot request that arrives after the resume does nothing" {
   with_site(() => {
     set_peer_behavior("storage", Behavior { path: "/volumes/tables", response: :late(1m) })
-    _ = run_command(backup_command)
+
+    // The deletion goes unconfirmed too, so the run says that there is cleaning up to do.
+    expect run_command(backup_command).exit_code == 3
     wait(2m)
     expect Peers.names_in("snapshot").sorted() == ["archive", "inboxes", "journal", "uploads"]
   })
@@ -195,5 +201,75 @@ test "the pause is cut short at the plan's limit" {
     wait(6s)
     expect Peers.names_in("resume") == ["db", "api", "web"] and Peers.pauses.is_empty()
     expect Peers.names_in("snapshot").is_empty()
+  })
+}
+
+// ## Copies
+
+// The report of a run that backed up all but these volumes.
+fn report_without(missing: [Str]) -> Text {
+  volumes: [Str] = ["tables", "journal", "uploads", "inboxes", "archive"]
+  volumes
+    .map(name => if missing.has(name) { "{name}: NOT backed up\n" } else { "{name}: backed up\n" })
+    .join("")
+}
+
+test "copies start after the resumes, and fill each host's limit" {
+  with_site(() => {
+    process = start_command(backup_command)
+    wait(5s)
+    expect Peers.events[Peers.events.size - 4] == "resume web"
+    expect Peers.copies_on("east") == 2 and Peers.copies_on("west") == 1
+
+    expect process.wait_for_exit(30s) == 0 and process.stdout() == report_without([])
+    expect Peers.copied.keys().sorted() == all_volumes and Peers.is_tidy()
+  })
+}
+
+test "a copy that fails or is refused is reported, and the others go on" {
+  with_site(() => {
+    Peers.failing_copies = ["tables"]
+    process = start_command(backup_command)
+    wait(1s)
+    Peers.snapshots.retain(snapshot => snapshot.volume is not :inboxes)
+
+    expect process.wait_for_exit(1m) == 1 and Peers.is_tidy()
+    expect process.stdout() == report_without(["tables", "inboxes"])
+  })
+}
+
+test "a copy whose calls stall keeps its slot, and is asked about again" {
+  with_site(() => {
+    Peers.copy_time = 2m
+    process = start_command(backup_command)
+    wait(1s)
+    set_peer_behavior("storage", Behavior { path: "/volumes/inboxes", response: :stall })
+    wait(5m)
+    expect not Peers.events.has("copy archive") and Peers.copied.has("uploads")
+
+    set_peer_behavior("storage", Behavior {})
+    expect process.wait_for_exit(3m) == 0
+  })
+}
+
+test "a service that won't resume doesn't hold up the copies" {
+  with_site(() => {
+    Peers.slow_calls = [("DELETE services/mail", 1m)]
+    Peers.checks_resume_order = false
+    process = start_command(backup_command)
+    expect process.wait_for_exit(5m) is none and Peers.copied.size == 5
+
+    Peers.slow_calls = []
+    expect process.wait_for_exit(1m) == 0 and Peers.is_tidy()
+  })
+}
+
+test "if the disk fills up, the copies are stopped" {
+  with_site(() => {
+    process = start_command(backup_command)
+    wait(1s)
+    set_disk_fault(:full)
+    expect process.wait_for_exit(1m) == 3 and Peers.is_tidy()
+    expect process.stdout() == report_without(["uploads", "archive"])
   })
 }

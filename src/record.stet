@@ -6,7 +6,11 @@ import tasks
 import time
 import ./plan { Name, Volume }
 
-pub data Record { pause: Pause? = none, snapshots: List<Snapshot> = [] }
+pub data Record {
+  pause: Pause? = none,
+  snapshots: List<Snapshot> = [],
+  backed_up: Set<Name> = Set(),
+}
 
 pub Record is Json { is_saved = true }
 
@@ -36,6 +40,13 @@ pub table Stage | holds_slot: Bool {
 
 pub fn Snapshot.of(volume: Volume, id: Name, stage: Stage) -> Snapshot {
   Snapshot { volume: volume.name, host: volume.host, id, stage }
+}
+
+// Marks every snapshot to be deleted. A copy keeps its slot until that's confirmed.
+pub fn Record.give_up_snapshots(edit self) {
+  for edit snapshot in @snapshots {
+    snapshot.stage = if snapshot.stage.holds_slot { :stopping } else { :unwanted }
+  }
 }
 
 // The folder that holds the record. Only one command at a time can have it open.

@@ -1,30 +1,57 @@
 // Puts the steps of a backup in order, and keeps the record in step with them.
+import io
 import tasks
 import ./control { Control }
+import ./copying
 import ./freezing
 import ./plan { Plan }
 import ./record { Record, Store }
 import ./resuming
 import ./storage { Storage }
 
+// Its methods fail only if the record can't be saved.
 pub data Runner { control: Control, storage: Storage, store: Store }
 
-pub fn Runner.back_up(self, plan: Plan, edit record: Record) {
-  @settle(edit record)
+pub fn Runner.back_up(self, plan: Plan, poll: Duration, edit record: Record) {
+  @recover(edit record)
+  record.backed_up = Set()
   freezing.freeze(@control, @storage, @store, plan, plan.volumes, edit record)
-  @settle(edit record)
+  @settle(
+    edit record,
+    current => copying.copy_all(@storage, @store, plan.copy_limits, poll, edit current),
+  )
 }
 
-// Sees through whatever the record lists, whether this command or an earlier one put it there.
-// Nothing is saved before the resumes, so a failing disk can't hold them up.
-pub fn Runner.settle(self, edit record: Record) {
+// Undoes whatever the record lists.
+pub fn Runner.recover(self, edit record: Record) {
+  @settle(edit record, _ => {})
+}
+
+// Resumes the services that the record lists, runs `make_copies`, and cleans up in storage. Nothing
+// is saved before the resumes, so a failing disk can't hold them up.
+fn Runner.settle(self, edit record: Record, make_copies: fn(edit Record) fails io.Error) {
   if edit record.pause is some(pause) {
     tasks.uncanceled(forever, () => {
       resuming.close_lease(@storage, edit pause)
       resuming.resume_in_order(@control, edit pause)
-      resuming.resume_all(@control, pause)
     })
   }
+
+  // A service that won't resume is tried for as long as it takes, and doesn't hold up the copies.
+  stuck = copy record.pause
+  _ = tasks.all(
+    () => {
+      make_copies(edit record) catch e {
+        copying.abandon_all(@storage, edit record)
+        fail e
+      }
+
+      copying.abandon_all(@storage, edit record)
+    },
+    () => if stuck is some(pause) {
+      tasks.uncanceled(forever, () => resuming.resume_all(@control, pause))
+    },
+  )
 
   record.pause = none
   @store.save(record)
