@@ -2,7 +2,9 @@
 import cli
 import client
 import io
+import sockets
 import system
+import tasks
 import ./control { Control }
 import ./plan { Plan }
 import ./record { Record, Store }
@@ -18,6 +20,7 @@ type Command =
   | recover(RecoverOptions)          // undo whatever a run left behind, and start nothing
 
 data RunOptions {
+  until: Moment,            // when the window closes, such as 2027-03-02T05:00:00Z
   state: cli.File,          // the folder for the recovery record
   timeout: Interval = 10s,  // how long to wait for each call
   poll: Interval = 5s,      // how often to ask about running copies
@@ -31,7 +34,7 @@ data RecoverOptions {
 type Interval = Duration where it > 0s, "must be more than 0s"
 
 Options is cli.Cli { command as "COMMAND" }
-RunOptions is cli.Cli { state as "--state DIR" }
+RunOptions is cli.Cli { until as "--until TIME", state as "--state DIR" }
 RecoverOptions is cli.Cli { state as "--state DIR" }
 
 // The command can't do what it was asked to, and has started no backup.
@@ -79,7 +82,10 @@ fn run(file: cli.File, options: RunOptions) -> u8 {
 
   (runner, saved) = open(options.state.path(), options.timeout)
   var record = saved
-  is_tidy = ends_tidy(edit record, current => runner.back_up(plan, options.poll, edit current))
+  is_tidy = ends_tidy(
+    edit record,
+    current => runner.back_up(plan, options.until, options.poll, edit current),
+  )
   for volume in plan.volumes {
     outcome: Str = if record.backed_up.has(volume.name) { "backed up" } else { "NOT backed up" }
     Console.print("{volume.name}: {outcome}")
@@ -102,7 +108,7 @@ fn recover(options: RecoverOptions) -> u8 {
 // Runs `work`, and returns whether it left nothing for a later command to clean up.
 fn ends_tidy(edit record: Record, work: fn(edit Record) fails io.Error) -> Bool {
   var is_tidy = true
-  work(edit record) catch e {
+  until_interrupted(() => work(edit record)) catch e {
     Log.line("can't save the record: {e}")
     is_tidy = false
   }
@@ -116,6 +122,14 @@ fn ends_tidy(edit record: Record, work: fn(edit Record) fails io.Error) -> Bool 
   }
 
   is_tidy and record.snapshots.is_empty()
+}
+
+// Cancels `work` at the first signal. Later ones are ignored, so that a second Ctrl-C can't leave
+// services paused.
+fn until_interrupted(work: fn() fails io.Error) {
+  sockets.receive_signals([:int, :term, :hup, :quit], signals => tasks.cancel_when(work, () => {
+    if signals.next() is not none { Log.line("interrupted, so cleaning up") }
+  }))
 }
 
 fn main() -> u8 {

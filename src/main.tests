@@ -1,7 +1,8 @@
 // These tests run the real main on a simulated machine, against the services in fakes.tests.
+import unix
 import server/scenarios {
-  Behavior, CommandResult, Peers, becomes_true, peer_address, read_file, run_command,
-  set_disk_fault, set_peer, set_peer_behavior, start_command, wait, write_file,
+  Behavior, CommandResult, Peers, becomes_true, checkpoint, move_clock, peer_address, read_file,
+  run_command, set_disk_fault, set_peer, set_peer_behavior, start_command, wait, write_file,
 }
 import ./fakes { Site }
 
@@ -113,7 +114,8 @@ test "recover doesn't take a mistyped folder for a clean one" {
 
 // ## Pausing and snapshots
 
-const backup_command: Str = "run plan.json --state state"
+// Each test begins at 09:00.
+const backup_command: Str = "run plan.json --state state --until 2027-03-01T09:20:00Z"
 
 const all_volumes: List<Text> = ["archive", "inboxes", "journal", "tables", "uploads"]
 
@@ -271,5 +273,93 @@ test "if the disk fills up, the copies are stopped" {
     set_disk_fault(:full)
     expect process.wait_for_exit(1m) == 3 and Peers.is_tidy()
     expect process.stdout() == report_without(["uploads", "archive"])
+  })
+}
+
+// ## The window, and signals
+
+test "when the window closes, unfinished backups are abandoned" {
+  with_site(() => {
+    Peers.copy_time = 15m
+    process = start_command(backup_command)
+    expect process.wait_for_exit(1199s) is none
+    expect process.wait_for_exit(2s) == 1 and Peers.is_tidy()
+    expect Peers.names_in("stop").sorted() == ["archive", "uploads"]
+    expect process.stdout() == report_without(["uploads", "archive"])
+  })
+}
+
+test "a window that has already closed starts nothing" {
+  with_site(() => {
+    move_clock(1h)
+    since = checkpoint()
+    result = run_command(backup_command)
+    expect result.exit_code == 1 and since.outgoing_calls("PUT").is_empty()
+  })
+}
+
+test "a window that closes during a pause resumes what was asked to pause" {
+  with_site(() => {
+    move_clock(1195s)
+    Peers.slow_calls = [("PUT services/api", 1m)]
+    process = start_command(backup_command)
+    expect process.wait_for_exit(6s) == 1
+    expect Peers.events == ["pause web", "pause api", "resume api", "resume web"]
+  })
+}
+
+test "the window follows the date, if that jumps" {
+  with_site(() => {
+    Peers.copy_time = 15m
+    process = start_command(backup_command)
+    wait(1s)
+    move_clock(1h)
+    expect process.wait_for_exit(11s) == 1 and Peers.is_tidy()
+  })
+}
+
+test "signals don't stop the resumes, however many there are" {
+  with_site(() => {
+    signal = each(unix.SignalKind.int, :term, :hup, :quit)
+    Peers.slow_calls = [("PUT services/db", 1m), ("DELETE services", 2s)]
+    process = start_command(backup_command)
+    for _ in 0..3 {
+      wait(1s)
+      process.signal(signal)
+    }
+
+    expect process.wait_for_exit(10s) == 1 and Peers.is_tidy()
+    expect Peers.names_in("resume") == ["db", "api", "web"]
+      and Peers.names_in("snapshot").is_empty()
+  })
+}
+
+test "a signal doesn't stop the retries of a service that won't resume" {
+  with_site(() => {
+    Peers.slow_calls = [("PUT services/db", 1m)]
+    process = start_command(backup_command)
+    wait(1s)
+    set_peer("control", :down)
+    process.signal(:term)
+    expect process.wait_for_exit(5m) is none
+
+    set_peer("control", :ok)
+    expect process.wait_for_exit(1m) == 1 and Peers.is_tidy()
+  })
+}
+
+test "a signal stops the copies, or else the run says that it couldn't" {
+  with_site(() => {
+    Peers.copy_time = 15m
+    process = start_command(backup_command)
+    wait(1s)
+    set_peer("storage", :down)
+    process.signal(:int)
+    expect process.wait_for_exit(1m) == 3
+    expect process.stderr().contains("a copy of tables may still be running")
+
+    set_peer("storage", :ok)
+    expect run_command(recover_command).exit_code == 0 and Peers.is_tidy()
+    expect Peers.names_in("stop").sorted() == ["inboxes", "journal", "tables"]
   })
 }

@@ -1,4 +1,5 @@
 // Puts the steps of a backup in order, and keeps the record in step with them.
+import clock
 import io
 import tasks
 import ./control { Control }
@@ -12,9 +13,21 @@ import ./storage { Storage }
 // Its methods fail only if the record can't be saved.
 pub data Runner { control: Control, storage: Storage, store: Store }
 
-pub fn Runner.back_up(self, plan: Plan, poll: Duration, edit record: Record) {
+// When the window closes, the work is canceled, and only resumes and cleanups go on.
+pub fn Runner.back_up(self, plan: Plan, until: Moment, poll: Duration, edit record: Record) {
+  tasks.cancel_when(
+    () => @back_up_until_canceled(plan, poll, edit record),
+    () => {
+      if clock.sleep_until(until, check_every: 10s) is :woke { Log.line("the window has closed") }
+    },
+  )
+}
+
+fn Runner.back_up_until_canceled(self, plan: Plan, poll: Duration, edit record: Record) {
   @recover(edit record)
   record.backed_up = Set()
+  if tasks.is_canceled() { return }
+
   freezing.freeze(@control, @storage, @store, plan, plan.volumes, edit record)
   @settle(
     edit record,
