@@ -75,13 +75,19 @@ fn check(file: cli.File) -> u8 {
 }
 
 fn run(file: cli.File, options: RunOptions) -> u8 {
-  plan = read_plan(file)
   io.make_folders(options.state.path()) catch e {
     fail CannotStart { message: "can't make the state folder: {e}" }
   }
 
   (runner, saved) = open(options.state.path(), options.timeout)
   var record = saved
+
+  // A mistake in the plan mustn't keep an earlier run's services paused.
+  plan = read_plan(file) catch e {
+    _ = ends_tidy(edit record, current => runner.recover(edit current))
+    fail e
+  }
+
   is_tidy = ends_tidy(
     edit record,
     current => runner.back_up(plan, options.until, options.poll, edit current),

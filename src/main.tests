@@ -1,8 +1,9 @@
 // These tests run the real main on a simulated machine, against the services in fakes.tests.
 import unix
 import server/scenarios {
-  Behavior, CommandResult, Peers, becomes_true, checkpoint, move_clock, peer_address, read_file,
-  run_command, set_disk_fault, set_peer, set_peer_behavior, start_command, wait, write_file,
+  Behavior, CommandResult, Peers, becomes_true, checkpoint, move_clock, peer_address, power_loss,
+  read_file, run_command, set_disk_fault, set_peer, set_peer_behavior, start_command, wait,
+  write_file,
 }
 import ./fakes { Site }
 
@@ -361,5 +362,128 @@ test "a signal stops the copies, or else the run says that it couldn't" {
     set_peer("storage", :ok)
     expect run_command(recover_command).exit_code == 0 and Peers.is_tidy()
     expect Peers.names_in("stop").sorted() == ["inboxes", "journal", "tables"]
+  })
+}
+
+// ## Restarts
+
+const next_backup_command: Str = "run plan.json --state state --until 2027-03-01T09:40:00Z"
+
+fn kill_run_after(time: Duration) {
+  process = start_command(backup_command)
+  wait(time)
+  process.signal(:kill)
+  expect process.wait_for_exit(1s) is not none
+}
+
+fn kill_run_while_pausing() {
+  Peers.slow_calls = [("PUT services/db", 1m)]
+  kill_run_after(1s)
+  Peers.slow_calls = []
+  expect Peers.pauses.size == 3
+}
+
+test "after a kill or a power cut in a pause, a restart resumes and then backs up" {
+  with_site(() => {
+    kill_run_while_pausing()
+    if each(false, true) { power_loss() }
+    expect run_command(backup_command).exit_code == 0 and Peers.is_tidy()
+    expect Peers.events[3..7] == ["resume db", "resume api", "resume web", "pause web"]
+  })
+}
+
+test "a restart resumes, even if the window has closed or the plan is wrong" {
+  with_site(() => {
+    kill_run_while_pausing()
+    is_late = each(false, true)
+    if is_late { move_clock(1h) } else { write_file("plan.json", "wrong") }
+    expect run_command(backup_command).exit_code == if is_late { 1 } else { 2 }
+    expect Peers.events[3..] == ["resume db", "resume api", "resume web"]
+  })
+}
+
+test "a restart with storage down waits out the lease before it resumes" {
+  with_site(() => {
+    kill_run_while_pausing()
+    set_peer("storage", :down)
+    _ = start_command(backup_command)
+    wait(119s)
+    expect Peers.pauses.size == 3
+    wait(3s)
+    expect Peers.pauses.is_empty()
+  })
+}
+
+test "a restart carries on with the running copies, and pauses nothing" {
+  with_site(() => {
+    kill_run_after(1s)
+    Peers.events = []
+    expect run_command(backup_command).exit_code == 0 and Peers.is_tidy()
+    expect Peers.events.sorted() == ["copy archive", "copy uploads"]
+  })
+}
+
+test "running again does only what's missing, until the window or the plan changes" {
+  with_site(() => {
+    Peers.failing_copies = ["tables"]
+    expect run_command(backup_command).exit_code == 1
+
+    Peers.failing_copies = []
+    Peers.events = []
+    expect run_command(backup_command).exit_code == 0 and Peers.names_in("snapshot") == ["tables"]
+
+    Peers.events = []
+    expect run_command(backup_command) == CommandResult { stdout: report_without([]) }
+    expect Peers.events.is_empty()
+
+    is_new_window = each(false, true)
+    if not is_new_window { write_file("plan.json", example_plan.replace("120", "121")) }
+    Peers.failing_copies = ["journal"]
+    result = run_command(if is_new_window { next_backup_command } else { backup_command })
+    expect result.stdout == report_without(["journal"])
+    expect Peers.names_in("snapshot").sorted() == all_volumes
+  })
+}
+
+test "an earlier backup's copy counts against the limit until it's confirmed stopped" {
+  with_site(() => {
+    Peers.copy_time = 30m
+    kill_run_after(1s)
+    old_copy = Peers.snapshots.first_where(snapshot => snapshot.volume is :inboxes)?.id else ""
+    path = "/volumes/inboxes/snapshots/{old_copy}"
+    set_peer_behavior("storage", Behavior { path, response: :status(500) })
+
+    Peers.copy_time = 12s
+    Peers.events = []
+    process = start_command(next_backup_command)
+    wait(3m)
+    expect Peers.names_in("copy").sorted() == ["journal", "tables", "uploads"]
+
+    set_peer_behavior("storage", Behavior {})
+    expect process.wait_for_exit(1m) == 0 and Peers.is_tidy()
+  })
+}
+
+test "a second command is refused while one is running" {
+  with_site(() => {
+    Peers.slow_calls = [("PUT volumes", 2s)]
+    first = start_command(backup_command)
+    wait(1s)
+    expect run_command(each(backup_command, recover_command)) == CommandResult {
+      exit_code: 2,
+      stderr: "backup-window: another run is using the state folder\n",
+    }
+
+    expect Peers.pauses.size == 4 and first.wait_for_exit(2m) == 0
+  })
+}
+
+test "the largest pause and the latest window can be saved and read back" {
+  with_site(() => {
+    write_file("plan.json", example_plan.replace("120", "{Int.max_value()}"))
+    kill_run_while_pausing()
+    command = "run plan.json --state state --until 9999-12-31T23:59:59.999999Z"
+    expect run_command(command).exit_code == 0 and Peers.is_tidy()
+    expect run_command(command) == CommandResult { stdout: report_without([]) }
   })
 }

@@ -1,6 +1,8 @@
 // The operator's plan: its format, the mistakes that it's checked for, and the order of its pauses.
+import codec
 import graph
 import json { Json }
+import sha256
 
 const name_bytes = ascii_set_where(c => c.is_letter() or c.is_digit() or c is '-' | '_' | '.' | '@')
 
@@ -40,6 +42,7 @@ pub type Plan {
   pub readonly pause_order: List<Service>,
   pub readonly volumes: List<Volume>,
   pub readonly max_pause_seconds: Seconds,
+  pub readonly digest: Text,  // This changes with the plan, but not with its spacing.
 }
 
 pub data Mistake { message: Text }
@@ -64,6 +67,7 @@ pub fn parse(source: [u8]) -> Plan {
     pause_order: pause_order(file.services),
     volumes: file.volumes,
     max_pause_seconds: file.max_pause_seconds,
+    digest: codec.hex(sha256.sha256(json.encode(file))),
   }
 }
 

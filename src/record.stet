@@ -7,12 +7,16 @@ import time
 import ./plan { Name, Volume }
 
 pub data Record {
+  backup: Backup? = none,
+  backed_up: Set<Name> = Set(),  // the volumes that this backup has finished
   pause: Pause? = none,
   snapshots: List<Snapshot> = [],
-  backed_up: Set<Name> = Set(),
 }
 
 pub Record is Json { is_saved = true }
+
+// Runs with the same window and the same plan work on the same backup.
+pub data Backup { until_ms: Int, plan_digest: Text }
 
 pub data Pause {
   id: Name,
@@ -42,8 +46,33 @@ pub fn Snapshot.of(volume: Volume, id: Name, stage: Stage) -> Snapshot {
   Snapshot { volume: volume.name, host: volume.host, id, stage }
 }
 
+// Carries on with the record's backup if it's this one, and otherwise gives that up.
+pub fn Record.begin(edit self, backup: Backup) {
+  // Another backup's volumes and snapshots never count toward this one.
+  claim if old @backup != backup {
+    @backed_up.is_empty()
+      and every snapshot in @snapshots { snapshot.stage is :stopping | :unwanted }
+  }
+
+  // What an earlier run paused is still owed a resume.
+  claim @pause == old @pause
+
+  if @backup == backup { return }
+  @backup = backup
+  @backed_up = Set()
+  @give_up_snapshots()
+}
+
 // Marks every snapshot to be deleted. A copy keeps its slot until that's confirmed.
 pub fn Record.give_up_snapshots(edit self) {
+  claim @snapshots.size == (old @snapshots).size
+  claim every at, was in old @snapshots {
+    @snapshots[at] == Snapshot {
+      ..was,
+      stage: if was.stage is :copying | :stopping { :stopping } else { :unwanted },
+    }
+  }
+
   for edit snapshot in @snapshots {
     snapshot.stage = if snapshot.stage.holds_slot { :stopping } else { :unwanted }
   }

@@ -6,7 +6,7 @@ import ./control { Control }
 import ./copying
 import ./freezing
 import ./plan { Plan }
-import ./record { Record, Store }
+import ./record { Backup, Record, Store }
 import ./resuming
 import ./storage { Storage }
 
@@ -15,6 +15,7 @@ pub data Runner { control: Control, storage: Storage, store: Store }
 
 // When the window closes, the work is canceled, and only resumes and cleanups go on.
 pub fn Runner.back_up(self, plan: Plan, until: Moment, poll: Duration, edit record: Record) {
+  record.begin(Backup { until_ms: until.ms(), plan_digest: plan.digest })
   tasks.cancel_when(
     () => @back_up_until_canceled(plan, poll, edit record),
     () => {
@@ -24,11 +25,17 @@ pub fn Runner.back_up(self, plan: Plan, until: Moment, poll: Duration, edit reco
 }
 
 fn Runner.back_up_until_canceled(self, plan: Plan, poll: Duration, edit record: Record) {
-  @recover(edit record)
-  record.backed_up = Set()
-  if tasks.is_canceled() { return }
+  // First see through what an earlier run left.
+  @resume_and_copy(plan, poll, edit record)
 
-  freezing.freeze(@control, @storage, @store, plan, plan.volumes, edit record)
+  missing = plan.volumes.filter(volume => not record.backed_up.has(volume.name))
+  if missing.is_empty() or tasks.is_canceled() { return }
+
+  freezing.freeze(@control, @storage, @store, plan, missing, edit record)
+  @resume_and_copy(plan, poll, edit record)
+}
+
+fn Runner.resume_and_copy(self, plan: Plan, poll: Duration, edit record: Record) {
   @settle(
     edit record,
     current => copying.copy_all(@storage, @store, plan.copy_limits, poll, edit current),
