@@ -1,4 +1,5 @@
 // These tests run the real main on a simulated machine, against the services in fakes.tests.
+import tasks
 import unix
 import server/scenarios {
   Behavior, CommandResult, Peers, becomes_true, checkpoint, move_clock, peer_address, power_loss,
@@ -193,6 +194,17 @@ test "if storage stops answering, the services are resumed when the lease runs o
     expect Peers.pauses.size == 4
     wait(10s)
     expect Peers.pauses.is_empty()
+  })
+}
+
+test "a late snapshot finds its writers paused, if the lease's end wasn't confirmed" {
+  with_site(() => {
+    Peers.slow_calls = [("PUT services/mail", 2s)]
+    _ = start_command(backup_command)
+    expect becomes_true(1s, () => Peers.is_paused("mail"))
+    set_peer("storage", :late(100s))
+    wait(125s)
+    expect Peers.names_in("snapshot").sorted() == all_volumes and Peers.pauses.is_empty()
   })
 }
 
@@ -485,5 +497,83 @@ test "the largest pause and the latest window can be saved and read back" {
     command = "run plan.json --state state --until 9999-12-31T23:59:59.999999Z"
     expect run_command(command).exit_code == 0 and Peers.is_tidy()
     expect run_command(command) == CommandResult { stdout: report_without([]) }
+  })
+}
+
+// ## Whatever fails
+// The fakes check the snapshots, the order and the copy limits at each call.
+
+// A run that wasn't killed has resumed everything, and its report is true.
+fn check_ended_run(result: CommandResult) {
+  if result.stdout.is_empty() { return }
+  expect Peers.pauses.is_empty()
+  for volume in all_volumes {
+    if result.stdout.contains("{volume}: backed up") { expect Peers.copied.has(volume) }
+  }
+}
+
+// With the faults over, one more run finishes the backup, and no late request undoes that.
+fn check_next_run(command: Str) {
+  expect run_command(command).exit_code == 0
+  wait(1m)
+  expect Peers.is_tidy() and Peers.copied.size == 5
+}
+
+test "whatever fails, a restart leaves nothing paused and finishes the backup" {
+  set_time_limit(120s)
+  with_site(() => {
+    // An outage can outlast the two minutes for which the resumes keep their order.
+    Peers.checks_resume_order = false
+    check_ended_run(simulate(() => run_command(backup_command)))
+    check_next_run("run plan.json --state state --until 2027-04-01T00:00:00Z")
+  })
+}
+
+test "wherever a run crashes, the same backup is finished, with the resumes in order" {
+  set_time_limit(120s)
+  with_site(() => {
+    check_ended_run(simulate(only: [:crash, :power_loss], () => run_command(backup_command)))
+    check_next_run(backup_command)
+  })
+}
+
+test "whatever fails in a recovery, the next one resumes everything" {
+  set_time_limit(120s)
+  with_site(() => {
+    Peers.checks_resume_order = false
+    kill_run_while_pausing()
+    _ = simulate(() => run_command(recover_command))
+    expect run_command(recover_command).exit_code == 0 and Peers.is_tidy()
+  })
+}
+
+test "two runs that start together make one backup" {
+  set_time_limit(120s)
+  with_site(() => {
+    results = simulate(only: [], () => tasks.map_index(2, _ => run_command(backup_command)))
+    expect results.any(result => result.exit_code == 0) and Peers.is_tidy()
+    expect Peers.names_in("snapshot").sorted() == all_volumes
+  })
+}
+
+data Interruption { after_seconds: u8, is_kill: Bool, is_new_window: Bool }
+type Interruptions = List<Interruption> where it.size <= 4
+
+test "runs on flaky services may be stopped again and again" (interruptions: Interruptions) {
+  set_time_limit(120s)
+  with_site(() => {
+    Peers.checks_resume_order = false
+    Peers.copy_time = 40s
+    for peer in ["control", "storage"] { set_peer(peer, :flaky(30), optional: true) }
+    for stop in interruptions {
+      process = start_command(if stop.is_new_window { next_backup_command } else { backup_command })
+      wait(1s * stop.after_seconds)
+      process.signal(if stop.is_kill { :kill } else { :term })
+      expect process.wait_for_exit(30m) is not none
+      check_ended_run(CommandResult { stdout: process.stdout() })
+    }
+
+    for peer in ["control", "storage"] { set_peer(peer, :ok) }
+    check_next_run("run plan.json --state state --until 2027-04-01T00:00:00Z")
   })
 }
