@@ -120,6 +120,15 @@ fn delete(storage: Storage, snapshot: Snapshot) -> News {
 fn apply(edit record: Record, news: [News]) {
   require news.size == record.snapshots.size
 
+  // A copy keeps its slot until storage has said that it's over.
+  claim every at, snapshot in old record.snapshots {
+    if snapshot.stage is :copying | :stopping and news[at] is :nothing | :copy_refused {
+      any now in record.snapshots {
+        now.stage is :copying | :stopping and now == Snapshot { ..snapshot, stage: now.stage }
+      }
+    }
+  }
+
   var kept = List<Snapshot>()
   for at, snapshot in record.snapshots {
     if news[at] is :copied { record.backed_up.add(snapshot.volume) }

@@ -37,8 +37,10 @@ pub fn freeze(
 
   claim Control.resume never called
 
-  // The lease comes first, so that no service is paused while storage is down.
+  // allow(slow-guard): it checks 36 bytes, once.
   id: Name = "{uuid.v4(Random.bytes(16))}"
+
+  // The lease comes first, so that no service is paused while storage is down.
   storage.open_lease(id, plan.max_pause_seconds) catch e {
     return Log.line("storage gave no lease, so nothing was paused: {e.reason}")
   }

@@ -2,6 +2,7 @@
 import clock
 import io
 import tasks
+import ./calls
 import ./control { Control }
 import ./copying
 import ./freezing
@@ -15,6 +16,12 @@ pub data Runner { control: Control, storage: Storage, store: Store }
 
 // When the window closes, the work is canceled, and only resumes and cleanups go on.
 pub fn Runner.back_up(self, plan: Plan, until: Moment, poll: Duration, edit record: Record) {
+  // It doesn't end, even by failing, until each pause that may have worked has a confirmed resume.
+  claim after Control.pause(_, service, id) returned _ { Control.resume(_, service, id) returned _ }
+  claim after Control.pause(_, service, id) failed calls.Failure { may_have_worked: true, .. } {
+    Control.resume(_, service, id) returned _
+  }
+
   record.begin(Backup { until_ms: until.ms(), plan_digest: plan.digest })
   tasks.cancel_when(
     () => @back_up_until_canceled(plan, poll, edit record),
@@ -50,6 +57,12 @@ pub fn Runner.recover(self, edit record: Record) {
 // Resumes the services that the record lists, runs `make_copies`, and cleans up in storage. Nothing
 // is saved before the resumes, so a failing disk can't hold them up.
 fn Runner.settle(self, edit record: Record, make_copies: fn(edit Record) fails io.Error) {
+  // It doesn't end, even by failing, until each service that the record listed is confirmed
+  // resumed.
+  claim if old record.pause is some(listed) {
+    every service in listed.services { Control.resume(_, service, listed.id) returned _ }
+  }
+
   if edit record.pause is some(pause) {
     tasks.uncanceled(forever, () => {
       resuming.close_lease(@storage, edit pause)
