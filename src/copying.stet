@@ -60,6 +60,8 @@ type News = nothing | copied | copy_failed | copy_refused | deleted
 
 // Returns each snapshot's news, once there is any. It returns none if it's canceled first.
 fn wait_for_progress(storage: Storage, snapshots: [Snapshot], poll: Duration) -> List<News>? {
+  claim if result is some(news) { news.size == snapshots.size }
+
   loop {
     news = ask_about_all(storage, snapshots)
     if news.any(item => item is not :nothing) { return news }

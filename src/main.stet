@@ -1,4 +1,6 @@
 // The command line, and the exit codes.
+must only panic explicitly
+
 import cli
 import client
 import io
