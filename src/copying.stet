@@ -42,6 +42,8 @@ spec fn is_copying(snapshots: [Snapshot], volume: Str, id: Str) -> Bool {
 // Stops every copy and deletes every snapshot. Those that storage doesn't confirm stay in the
 // record.
 pub fn abandon_all(storage: Storage, edit record: Record) {
+  claim Storage.run_copy never called
+
   record.give_up_snapshots()
 
   // Running copies go first, in case there isn't time for everything.
@@ -49,7 +51,12 @@ pub fn abandon_all(storage: Storage, edit record: Record) {
   tasks.uncanceled(cleanup_time, () => {
     var retries = backoff.Backoff.new(max_attempts: 6, first_delay: 1s)
     loop {
-      apply(edit record, ask_about_all(storage, record.snapshots))
+      news = tasks.map(
+        record.snapshots,
+        max_tasks: calls.max_at_once,
+        snapshot => delete(storage, snapshot),
+      )
+      apply(edit record, news)
       if record.snapshots.is_empty() or not retries.wait() { break }
     }
   })

@@ -22,6 +22,11 @@ pub fn Runner.back_up(self, plan: Plan, until: Moment, poll: Duration, edit reco
     Control.resume(_, service, id) returned _
   }
 
+  // The same goes for an earlier run's pauses.
+  claim if old record.pause is some(listed) {
+    every service in listed.services { Control.resume(_, service, listed.id) returned _ }
+  }
+
   record.begin(Backup { until_ms: until.ms(), plan_digest: plan.digest })
   tasks.cancel_when(
     () => @back_up_until_canceled(plan, poll, edit record),
@@ -51,6 +56,10 @@ fn Runner.resume_and_copy(self, plan: Plan, poll: Duration, edit record: Record)
 
 // Undoes whatever the record lists.
 pub fn Runner.recover(self, edit record: Record) {
+  claim if old record.pause is some(listed) {
+    every service in listed.services { Control.resume(_, service, listed.id) returned _ }
+  }
+
   @settle(edit record, _ => {})
 }
 
