@@ -2,10 +2,13 @@
 
 ## Open questions
 - **Which gives way, the resume or its order?** If one service's resume is never confirmed, the two
-  can't both hold. The order gives way: after two minutes, the other services are resumed anyway.
+  can't both hold. The order gives way: after two minutes, the other services are resumed anyway, and
+  the copies begin.
 - **May a resume wait for storage?** An unanswered snapshot request could still be carried out after
-  the resume. So the resume waits until storage can no longer act on it, which takes at most the
-  plan's longest pause.
+  the resume. So the resume waits until storage confirms that the lease is over, or the lease runs out.
+  After a restart with storage down, that takes the whole of `max_pause_seconds`.
+- **Should a run ever give up on a resume?** It doesn't. It keeps trying and logging, past the window
+  and through any signal but SIGKILL, so alert on a run that outlasts its window.
 
 ## Rules that must always hold
 1. Every service that may have been paused is resumed, whether the run fails, times out, is
@@ -15,3 +18,23 @@
 4. No host runs more copies than its limit, counting copies left running before a restart.
 5. When the window closes, nothing new is started, and unfinished backups are abandoned.
 6. A volume is reported as backed up only if its copy finished in this window's backup.
+
+## Other rules
+- Every service in the plan is paused, one at a time, even if only some volumes need snapshots.
+- If a service won't pause, those that it relies on aren't paused, and the volumes that any of them
+  write are skipped. The rest are backed up.
+- A lease, a pause or a snapshot gets four attempts. Calls about a copy go on until the window closes.
+- Nothing is paused if storage gives no lease, or if the record can't be saved.
+- A copy that fails isn't tried again in that run. Running again takes new snapshots of just the
+  missing volumes, so one backup's volumes may then come from different pauses.
+- A restart finishes the earlier run's resumes and copies before it pauses anything again.
+- A different `--until` or plan begins a new backup. The old one's copies are stopped, and count
+  against their hosts until storage confirms that.
+- A signal, or a record that can't be saved, abandons the unfinished backups, as the window's end does.
+- A `run` whose plan is wrong does what `recover` does before it exits.
+- A copy that finishes unseen, just before it's abandoned, is reported as not backed up.
+- Each snapshot is deleted once it's copied or abandoned. The last cleanup gets six attempts within
+  five minutes, and leaves the rest in the record for the next command.
+- A record that can't be read is never overwritten, and stops the command.
+- Copy limits only count the runs that share a state folder.
+- A run waits if nobody reads its log, even while services are paused, so don't pipe it to a pager.
