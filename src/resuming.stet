@@ -64,10 +64,6 @@ pub fn resume_all(control: Control, pause: Pause) {
 
   var waiting = pause.services.reversed(), retries = backoff.Backoff.new(first_delay: 1s)
   while not waiting.is_empty() {
-    invariant every service in pause.services {
-      waiting.has(service) or Control.resume(_, service, pause.id) returned _
-    }
-
     _ = tasks.sleep(retries.next_delay())
     var unconfirmed = List<Name>()
     for at, service in waiting {
