@@ -37,4 +37,7 @@
   five minutes, and leaves the rest in the record for the next command.
 - A record that can't be read is never overwritten, and stops the command.
 - Copy limits only count the runs that share a state folder.
-- A run waits if nobody reads its log, even while services are paused, so don't pipe it to a pager.
+- A log that isn't being read holds up no work. Its latest 20,000 lines are kept until it's read, and
+  are lost if it's still unread five seconds after the work ends. If standard error can't be opened
+  for writing without blocking, the whole log is written at the end.
+- The report is printed last, once the state folder is free, and it does wait for its reader.

@@ -8,6 +8,7 @@ import sockets
 import system
 import tasks
 import ./control { Control }
+import ./log_queue { LogQueue, Unwritten }
 import ./plan { Plan }
 import ./record { Record, Store }
 import ./runner { Runner }
@@ -42,6 +43,9 @@ RecoverOptions is cli.Cli { state as "--state DIR" }
 // The command can't do what it was asked to, and has started no backup.
 data CannotStart { message: Text }
 
+// How a command ended. `report` has the lines for standard output.
+data Outcome { exit_code: u8, report: List<Text> = [] }
+
 const exit_incomplete: u8 = 1
 const exit_cannot_start: u8 = 2
 const exit_needs_recovery: u8 = 3
@@ -71,12 +75,11 @@ fn open(state: Path, timeout: Duration) -> (Runner, Record) {
   (Runner { control, storage, store }, record)
 }
 
-fn check(file: cli.File) -> u8 {
-  for service in read_plan(file).pause_order { Console.print(service.name) }
-  0
+fn check(file: cli.File) -> Outcome {
+  Outcome { exit_code: 0, report: read_plan(file).pause_order.map(service => Text(service.name)) }
 }
 
-fn run(file: cli.File, options: RunOptions) -> u8 {
+fn run(file: cli.File, options: RunOptions) -> Outcome {
   io.make_folders(options.state.path()) catch e {
     fail CannotStart { message: "can't make the state folder: {e}" }
   }
@@ -94,23 +97,21 @@ fn run(file: cli.File, options: RunOptions) -> u8 {
     edit record,
     current => runner.back_up(plan, options.until, options.poll, edit current),
   )
-  for volume in plan.volumes {
-    outcome: Str = if record.backed_up.has(volume.name) { "backed up" } else { "NOT backed up" }
-    Console.print("{volume.name}: {outcome}")
-  }
+  report = plan.volumes.map(volume => {
+    status: Str = if record.backed_up.has(volume.name) { "backed up" } else { "NOT backed up" }
+    "{volume.name}: {status}"
+  })
 
-  if not is_tidy { return exit_needs_recovery }
-  if plan.volumes.all(volume => record.backed_up.has(volume.name)) { 0 } else { exit_incomplete }
+  if not is_tidy { return Outcome { exit_code: exit_needs_recovery, report } }
+  is_complete = plan.volumes.all(volume => record.backed_up.has(volume.name))
+  Outcome { exit_code: if is_complete { 0 } else { exit_incomplete }, report }
 }
 
-fn recover(options: RecoverOptions) -> u8 {
+fn recover(options: RecoverOptions) -> Outcome {
   (runner, saved) = open(options.state.path(), options.timeout)
   var record = saved
-  if ends_tidy(edit record, current => runner.recover(edit current)) {
-    0
-  } else {
-    exit_needs_recovery
-  }
+  is_tidy = ends_tidy(edit record, current => runner.recover(edit current))
+  Outcome { exit_code: if is_tidy { 0 } else { exit_needs_recovery } }
 }
 
 // Runs `work`, and returns whether it left nothing for a later command to clean up.
@@ -140,17 +141,30 @@ fn until_interrupted(work: fn() fails io.Error) {
   }))
 }
 
-fn main() -> u8 {
-  options = cli.read<Options>("backup-window") catch e { return cli.report(e) }
+fn carry_out(command: Command) -> Outcome {
+  // A print blocks while nobody is reading, so the report is left to the caller.
+  claim never uses Stdout
+  claim never uses Stderr
 
   // The callers log their own failures, with the name of the service or the volume.
   with Http = client.new_pool(quiet: true) {
-    match options.command {
+    match command {
       :check(file) => check(file)
-      :run(file, run_options) => run(file, run_options)
-      :recover(recover_options) => recover(recover_options)
+      :run(file, options) => run(file, options)
+      :recover(options) => recover(options)
     } catch e {
-      io.report(exit_cannot_start, "backup-window: {system.unquoted_line(e.message)}")
+      Log.line("backup-window: {system.unquoted_line(e.message)}")
+      Outcome { exit_code: exit_cannot_start }
     }
   }
+}
+
+fn main() -> u8 {
+  options = cli.read<Options>("backup-window") catch e { return cli.report(e) }
+  outcome = with Log, Unwritten = LogQueue.new() {
+    log_queue.write_during(() => carry_out(options.command))
+  }
+
+  for line in outcome.report { Console.print(line) }
+  outcome.exit_code
 }

@@ -1,11 +1,17 @@
 #!/usr/bin/env python3
 # Runs the built program, $PROGRAM, with real sockets, signals and pipes, and on a large plan.
+import atexit
+import contextlib
 import datetime
 import json
 import os
+import pty
+import select
 import signal
+import socket
 import subprocess
 import sys
+import termios
 import threading
 import time
 
@@ -18,9 +24,10 @@ url = f"http://127.0.0.1:{server.server_port}"
 environment = {**os.environ, "CONTROL_URL": url, "CONTROL_TOKEN": "x", "STORAGE_URL": url, "STORAGE_TOKEN": "x"}
 
 
-def prepare(name, hosts=1, services=3, volumes=4, copy_seconds=0.05, window_seconds=600):
+def prepare(name, hosts=1, services=3, volumes=4, copy_seconds=0.05, window_seconds=600, pause_seconds=300):
     """Returns a site in which each service relies on the next, and the command that backs it up."""
     plan = {
+        "max_pause_seconds": pause_seconds,
         "hosts": [{"name": f"h{i}", "copy_limit": 2} for i in range(hosts)],
         "services": [{"name": f"s{i}", "relies_on": [f"s{i + 1}"][: services - 1 - i]} for i in range(services)],
         "volumes": [{"name": f"v{i}", "host": f"h{i % hosts}", "writers": [f"s{i % services}"]} for i in range(volumes)],
@@ -33,8 +40,10 @@ def prepare(name, hosts=1, services=3, volumes=4, copy_seconds=0.05, window_seco
     return server.site, [os.environ["PROGRAM"], "run", f"{name}.json", *options]
 
 
-def start(command, **options):
-    return subprocess.Popen(command, env=environment, stdout=subprocess.PIPE, stderr=subprocess.PIPE, text=True, **options)
+def start(command, stdout=subprocess.PIPE, stderr=subprocess.PIPE, **options):
+    process = subprocess.Popen(command, env=environment, stdout=stdout, stderr=stderr, text=True, **options)
+    atexit.register(process.kill)
+    return process
 
 
 def wait_until(condition):
@@ -54,9 +63,9 @@ def finish(site, process, exit_code, backed_up):
     assert not site.broken_rules and not site.paused() and not site.snapshots, site.broken_rules
 
 
-def start_and_stall_last_pause(site, command):
+def start_and_stall_last_pause(site, command, **options):
     site.unanswered = "/services/s2"
-    process = start(command)
+    process = start(command, **options)
     wait_until(lambda: len(site.paused()) == 3)
     return process
 
@@ -94,6 +103,61 @@ def test_ctrl_c_that_also_ends_the_logs_reader():
     process.stderr = None
     process.send_signal(signal.SIGINT)
     finish(site, process, 1, backed_up=0)
+
+
+def test_ctrl_s_during_a_pause():
+    site, command = prepare("terminal", pause_seconds=3)
+    screen, terminal = pty.openpty()
+    process = start_and_stall_last_pause(site, command, stdout=terminal, stderr=terminal)
+    termios.tcflow(terminal, termios.TCOOFF)
+    wait_until(lambda: not site.paused())  # The stalled pause uses up the lease, so nothing is copied.
+
+    # After Ctrl-Q, the log catches up, and the report follows it.
+    termios.tcflow(terminal, termios.TCOON)
+    shown = b""
+    while b"v3: NOT backed up" not in shown:
+        assert select.select([screen], [], [], 30)[0], shown
+        shown += os.read(screen, 4096)
+    assert shown.index(b"resumed s2") < shown.index(b"resumed s0") < shown.index(b"v0: NOT backed up"), shown
+    assert process.wait(30) == 1 and not site.broken_rules
+
+
+def fill(descriptor):
+    os.set_blocking(descriptor, False)
+    with contextlib.suppress(BlockingIOError):
+        while True:
+            os.write(descriptor, b"x" * 4096)
+    os.set_blocking(descriptor, True)
+
+
+def test_log_pipe_that_is_never_read():
+    site, command = prepare("full-pipe")
+    _unread, log = os.pipe()
+    fill(log)
+    finish(site, start(command, stderr=log), 0, backed_up=4)
+
+
+def test_signal_with_a_log_socket_that_is_never_read():
+    site, command = prepare("full-socket")
+    _unread, log = socket.socketpair()
+    fill(log.fileno())
+    process = start_and_stall_last_pause(site, command, stderr=log)
+    process.send_signal(signal.SIGTERM)
+    finish(site, process, 1, backed_up=0)
+
+
+def test_no_log_at_all():
+    site, command = prepare("no-log")
+    finish(site, start(["sh", "-c", 'exec "$@" 2>&-', "sh", *command]), 0, backed_up=4)
+
+
+def test_log_and_report_in_one_file():
+    site, command = prepare("file")
+    with open("file.log", "w") as log:
+        assert start(command, stdout=log, stderr=log).wait(120) == 0
+    with open("file.log") as log:
+        words = [line.split()[0] for line in log]
+    assert words == ["paused"] * 3 + ["snapshotted"] * 4 + ["resumed"] * 3 + ["copied"] * 4 + ["v0:", "v1:", "v2:", "v3:"], words
 
 
 def test_window():
