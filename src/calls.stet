@@ -17,6 +17,18 @@ data Reply is Json { state: Text }
 
 // Sends a request, and returns the state that the service reports.
 pub fn state(api: web.Client, method: Str, path: Url, body: web.Body = :empty) -> Text {
+  // Only a 200 reports a state, and it's the one in that answer's body.
+  claim if succeeds {
+    any web.Client.send(_, sent_path, request) returned :response(response) {
+      sent_path == path
+        and request.method == method
+        and response.status == 200
+        and any json.decode<Reply>(source) returned decoded {
+          source == response.body and decoded.state == result
+        }
+    }
+  }
+
   sent = api.send(path, web.Request { method, body })
   :response(response) = sent
     else fail Failure { reason: sent.describe(), may_have_worked: not sent.shows_not_done() }

@@ -11,10 +11,20 @@ pub fn Control.from_env(timeout: Duration) -> Control {
 }
 
 pub fn Control.pause(self, service: Str, id: Str) {
+  claim succeeds == (calls.state(_, "PUT") returned "paused")
+
+  // If any attempt may have worked, then so may the pause.
+  claim if fails calls.Failure { may_have_worked: false, .. } {
+    calls.state never returned _
+      and calls.state never failed calls.Failure { may_have_worked: true, .. }
+  }
+
   calls.with_retries(() => calls.confirm(@api, "PUT", "/services/{service}/pauses/{id}", "paused"))
 }
 
 // Makes one attempt. The caller keeps trying for as long as it takes.
 pub fn Control.resume(self, service: Str, id: Str) {
+  claim succeeds == (calls.state(_, "DELETE") returned "resumed")
+
   calls.confirm(@api, "DELETE", "/services/{service}/pauses/{id}", "resumed")
 }

@@ -14,13 +14,21 @@ pub fn Storage.from_env(timeout: Duration) -> Storage {
 }
 
 pub fn Storage.open_lease(self, id: Str, seconds: Int) {
+  claim succeeds == (calls.state(_, "PUT") returned "open")
+
   body = json.object().put("seconds", seconds).finish()
   calls.with_retries(() => calls.confirm(@api, "PUT", "/leases/{id}", "open", :json(body)))
 }
 
-pub fn Storage.end_lease(self, id: Str) { calls.confirm(@api, "DELETE", "/leases/{id}", "ended") }
+pub fn Storage.end_lease(self, id: Str) {
+  claim succeeds == (calls.state(_, "DELETE") returned "ended")
+
+  calls.confirm(@api, "DELETE", "/leases/{id}", "ended")
+}
 
 pub fn Storage.snapshot(self, volume: Volume, id: Str) {
+  claim succeeds == (calls.state(_, "PUT") returned "taken")
+
   calls.with_retries(
     () => calls.confirm(@api, "PUT", "/volumes/{volume.name}/snapshots/{id}", "taken")
   )
@@ -28,11 +36,15 @@ pub fn Storage.snapshot(self, volume: Volume, id: Str) {
 
 // Starts the snapshot's copy, unless it has been started, and returns how it stands.
 pub fn Storage.run_copy(self, volume: Str, id: Str) -> CopyState {
+  claim if succeeds { calls.state(_, "PUT") returned result.name }
+
   CopyState.from_name(calls.state(@api, "PUT", "/volumes/{volume}/snapshots/{id}/copy"))
     else fail calls.Failure { reason: "the answer had an unknown state" }
 }
 
 // Deletes the snapshot, which stops its copy.
 pub fn Storage.delete(self, volume: Str, id: Str) {
+  claim succeeds == (calls.state(_, "DELETE") returned "deleted")
+
   calls.confirm(@api, "DELETE", "/volumes/{volume}/snapshots/{id}", "deleted")
 }
