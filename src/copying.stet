@@ -24,6 +24,9 @@ pub fn copy_all(
     last Store.save(_, saved) returned _ and is_copying(saved.snapshots, volume, id)
   }
 
+  // A service that's stuck paused stays in the record throughout.
+  claim before Store.save(_, saved) { saved.pause == old record.pause }
+
   while not tasks.is_canceled() {
     slots.fill(edit record.snapshots, limits)
     store.save(record)

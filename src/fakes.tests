@@ -33,6 +33,7 @@ pub shared data Site {
   // A call that begins with one of these texts is carried out at once, and answered that much
   // later.
   slow_calls: List<(Text, Duration)> = [],
+  stuck_resumes: List<Text> = [],  // the services that stay paused, and report "resuming"
   copy_time: Duration = 12s,
   failing_copies: List<Text> = [],
   copied: Set<Text> = Set(),  // the volumes whose copies were reported as done
@@ -91,6 +92,7 @@ fn Site.pause(edit self, service: Str, id: Str) -> FakeResponse {
 }
 
 fn Site.resume(edit self, service: Str, id: Str) -> FakeResponse {
+  if @stuck_resumes.has(service) { return reporting("resuming") }
   if @pauses.find((service, id)) is some(at) {
     if @checks_resume_order {
       expect reliances.all(((user, needed)) => user != service or not @is_paused(needed))

@@ -24,6 +24,8 @@ pub fn freeze(
     last Store.save(_, saved) returned _ and saved.lists_pause(service, id)
   }
 
+  claim before Store.save(_, _) { Control.pause never called }
+
   // Any service that may have paused is left in the record for the caller.
   claim every Control.pause(_, service, id) returned _ { record.lists_pause(service, id) }
   claim every Control.pause(_, service, id) failed e {

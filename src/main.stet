@@ -8,6 +8,8 @@ import sockets
 import system
 import tasks
 import ./control { Control }
+import ./copying
+import ./freezing
 import ./log_queue { LogQueue, Unwritten }
 import ./plan { Plan }
 import ./record { Record, Store }
@@ -45,6 +47,14 @@ data CannotStart { message: Text }
 
 // How a command ended. `report` has the lines for standard output.
 data Outcome { exit_code: u8, report: List<Text> = [] }
+
+// The claims on these functions can't be bypassed by calling what they guard from somewhere else.
+claim never uses Control.pause except [freezing.freeze]
+claim never uses Storage.snapshot except [freezing.freeze]
+claim never uses Storage.run_copy except [copying.copy_all]
+claim never uses freezing.freeze except [Runner.back_up]
+claim never uses Store.save except [Runner.back_up, Runner.recover]
+claim never uses files except [files.read, io.make_folders, Store.open, Store.save]
 
 const exit_incomplete: u8 = 1
 const exit_cannot_start: u8 = 2

@@ -404,6 +404,22 @@ test "after a kill or a power cut in a pause, a restart resumes and then backs u
   })
 }
 
+test "a service whose resume is stuck is still owed one after a kill during the copies" {
+  with_site(() => {
+    Peers.checks_resume_order = false
+    Peers.stuck_resumes = ["db"]
+    Peers.copy_time = 1m
+
+    // The copies begin after two minutes, and have ended by five.
+    kill_run_after(each(150s, 210s, 5m))
+    expect Peers.pauses.map(pause => pause.0) == ["db"] and not Peers.names_in("copy").is_empty()
+    if each(false, true) { power_loss() }
+
+    Peers.stuck_resumes = []
+    expect run_command(each(recover_command, backup_command)).exit_code == 0 and Peers.is_tidy()
+  })
+}
+
 test "a restart resumes, even if the window has closed or the plan is wrong" {
   with_site(() => {
     kill_run_while_pausing()

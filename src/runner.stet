@@ -7,12 +7,22 @@ import ./control { Control }
 import ./copying
 import ./freezing
 import ./plan { Plan }
-import ./record { Backup, Record, Store }
+import ./record { Backup, Pause, Record, Store }
 import ./resuming
 import ./storage { Storage }
 
 // Its methods fail only if the record can't be saved.
 pub data Runner { control: Control, storage: Storage, store: Store }
+
+spec fn is_listed_or_resumed(saved: Record, service: Str, id: Str) -> Bool {
+  saved.lists_pause(service, id) or Control.resume(_, service, id) returned _
+}
+
+spec fn keeps_earlier_pauses(saved: Record, earlier: Pause?) -> Bool {
+  if earlier is some(pause) {
+    every service in pause.services { is_listed_or_resumed(saved, service, pause.id) }
+  }
+}
 
 // When the window closes, the work is canceled, and only resumes and cleanups go on.
 pub fn Runner.back_up(self, plan: Plan, until: Moment, poll: Duration, edit record: Record) {
@@ -27,6 +37,9 @@ pub fn Runner.back_up(self, plan: Plan, until: Moment, poll: Duration, edit reco
     every service in listed.services { Control.resume(_, service, listed.id) returned _ }
   }
 
+  // No save strikes a service off before its resume is confirmed, so a restart still owes it one.
+  claim before Store.save(_, saved) { keeps_earlier_pauses(saved, old record.pause) }
+
   record.begin(Backup { until_ms: until.ms(), plan_digest: plan.digest })
   tasks.cancel_when(
     () => @back_up_until_canceled(plan, poll, edit record),
@@ -37,6 +50,16 @@ pub fn Runner.back_up(self, plan: Plan, until: Moment, poll: Duration, edit reco
 }
 
 fn Runner.back_up_until_canceled(self, plan: Plan, poll: Duration, edit record: Record) {
+  // Nor does a save strike off a service that this run may have paused. `freeze` only saves before
+  // its pauses, and `resume_and_copy` keeps those that it's given.
+  claim never uses Store.save except [freezing.freeze, Runner.resume_and_copy]
+  claim before Runner.resume_and_copy(_, _, _, given) {
+    every Control.pause(_, service, id) returned _ { given.lists_pause(service, id) }
+      and every Control.pause(_, service, id) failed e {
+        if e.may_have_worked { given.lists_pause(service, id) }
+      }
+  }
+
   // First see through what an earlier run left.
   @resume_and_copy(plan, poll, edit record)
 
@@ -48,6 +71,8 @@ fn Runner.back_up_until_canceled(self, plan: Plan, poll: Duration, edit record: 
 }
 
 fn Runner.resume_and_copy(self, plan: Plan, poll: Duration, edit record: Record) {
+  claim before Store.save(_, saved) { keeps_earlier_pauses(saved, old record.pause) }
+
   @settle(
     edit record,
     current => copying.copy_all(@storage, @store, plan.copy_limits, poll, edit current),
@@ -59,6 +84,8 @@ pub fn Runner.recover(self, edit record: Record) {
   claim if old record.pause is some(listed) {
     every service in listed.services { Control.resume(_, service, listed.id) returned _ }
   }
+
+  claim before Store.save(_, saved) { keeps_earlier_pauses(saved, old record.pause) }
 
   @settle(edit record, _ => {})
 }
