@@ -22,11 +22,12 @@ pub table Volume | host: Str | writers: Str {
   archive        | "west"    | ""
 }
 
+pub data Pause { service: Text, id: Text, began: MonotonicTime }
 pub data Snapshot { volume: Volume, id: Text, copy_ends: MonotonicTime? = none }
 
 pub shared data Site {
   events: List<Text> = [],                   // each change, such as "pause web"
-  pauses: List<(Text, Text)> = [],           // the service and the ID of each pause that's in force
+  pauses: List<Pause> = [],                  // those that are in force
   deleted: Set<Text> = Set(),                // the paths that have had a DELETE
   leases: Map<Text, MonotonicTime> = Map(),  // when each one runs out
   snapshots: List<Snapshot> = [],
@@ -37,7 +38,6 @@ pub shared data Site {
   copy_time: Duration = 12s,
   failing_copies: List<Text> = [],
   copied: Set<Text> = Set(),  // the volumes whose copies were reported as done
-  checks_resume_order: Bool = true,
 }
 
 fn reporting(state: Str) -> FakeResponse {
@@ -78,13 +78,17 @@ fn Site.carry_out(edit self, request: PeerRequest) -> FakeResponse {
 
 // ## Control
 
-pub fn Site.is_paused(self, service: Str) -> Bool { @pauses.any(pause => pause.0 == service) }
+pub fn Site.is_paused(self, service: Str) -> Bool { @pauses.any(pause => pause.service == service) }
+
+fn Site.find_pause(self, service: Str, id: Str) -> Int? {
+  @pauses.find_where(pause => pause.service == service and pause.id == id)
+}
 
 fn Site.pause(edit self, service: Str, id: Str) -> FakeResponse {
   if not services.has(service) { return FakeResponse { status: 404 } }
-  if not @pauses.has((service, id)) {
+  if @find_pause(service, id) is none {
     expect reliances.all(((user, needed)) => needed != service or @is_paused(user))
-    @pauses.push((service, id))
+    @pauses.push(Pause { service, id, began: Clock.monotonic() })
     @events.push("pause {service}")
   }
 
@@ -93,8 +97,10 @@ fn Site.pause(edit self, service: Str, id: Str) -> FakeResponse {
 
 fn Site.resume(edit self, service: Str, id: Str) -> FakeResponse {
   if @stuck_resumes.has(service) { return reporting("resuming") }
-  if @pauses.find((service, id)) is some(at) {
-    if @checks_resume_order {
+  if @find_pause(service, id) is some(at) {
+    // The order only gives way once a resume has been tried for two minutes (NOTES.md), and no
+    // resume can have been tried for longer than this pause has lasted.
+    if Clock.monotonic() - @pauses[at].began < 2m {
       expect reliances.all(((user, needed)) => user != service or not @is_paused(needed))
     }
 

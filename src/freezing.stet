@@ -39,6 +39,9 @@ pub fn freeze(
 
   claim Control.resume never called
 
+  // The services are left in an order whose reverse is right for the resumes.
+  claim if record.pause is some(pause) { is_after_dependents(pause.services, plan.pause_order) }
+
   // allow(slow-guard): it checks 36 bytes, once.
   id: Name = "{uuid.v4(Random.bytes(16))}"
 
@@ -101,8 +104,14 @@ fn pause_services(control: Control, services: [Service], id: Name) -> Pauses {
     if e.may_have_worked { result.possible.has(name) }
   }
 
+  // Each comes after its dependents, so the reverse of this order is right for the resumes.
+  claim is_after_dependents(result.possible, services)
+
   var pauses = Pauses {}
   for service in services {
+    invariant every name in pauses.confirmed { pauses.possible.has(name) }
+    invariant is_after_dependents(pauses.possible, services)
+
     if tasks.is_canceled() { break }
     if service.dependents.first_where(name => not pauses.confirmed.has(name)) is some(dependent) {
       Log.line("not pausing {service.name}, because {dependent} isn't confirmed paused")
@@ -121,6 +130,14 @@ fn pause_services(control: Control, services: [Service], id: Name) -> Pauses {
   }
 
   pauses
+}
+
+spec fn is_after_dependents(names: [Name], services: [Service]) -> Bool {
+  every at, name in names {
+    any service in services {
+      service.name == name and every dependent in service.dependents { names[..at].has(dependent) }
+    }
+  }
 }
 
 fn is_ready(volume: Volume, paused: Set<Name>) -> Bool {

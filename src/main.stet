@@ -50,6 +50,7 @@ data Outcome { exit_code: u8, report: List<Text> = [] }
 
 // The claims on these functions can't be bypassed by calling what they guard from somewhere else.
 claim never uses Control.pause except [freezing.freeze]
+claim never uses Control.resume except [Runner.settle]
 claim never uses Storage.snapshot except [freezing.freeze]
 claim never uses Storage.run_copy except [copying.copy_all]
 claim never uses freezing.freeze except [Runner.back_up]

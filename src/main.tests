@@ -6,7 +6,7 @@ import server/scenarios {
   read_file, run_command, set_disk_fault, set_peer, set_peer_behavior, start_command, wait,
   write_file,
 }
-import ./fakes { Site }
+import ./fakes { Pause, Site }
 
 with scenarios, Peers = Site {}
 
@@ -50,7 +50,8 @@ const recover_command: Str = "recover --state state"
 // Leaves things as a run would that was killed while it paused db.
 fn leave_services_paused() {
   write_file("state/record.json", `{"pause":{"id":"old","services":["web","api","db","mail"]}}`)
-  Peers.pauses = [("web", "old"), ("api", "old"), ("db", "old")]
+  paused: List<Text> = ["web", "api", "db"]
+  Peers.pauses = paused.map(service => Pause { service, id: "old", began: Clock.monotonic() })
 }
 
 test "recover resumes what the record lists, in reverse order" {
@@ -74,10 +75,44 @@ test "a short outage doesn't change the order of the resumes" {
   })
 }
 
+test "an outage of under two minutes keeps the order, wherever it begins" {
+  set_time_limit(120s)
+  with_site(() => {
+    leave_services_paused()
+
+    // Each resume takes a second to confirm, so the outage can begin at any of them.
+    Peers.slow_calls = [("DELETE services", 1s)]
+    process = start_command(recover_command)
+    wait(500ms + 1s * each(0..3))
+    set_peer("control", each(:down, :stall, :drop, :status(500), :status(403), :late(20s)))
+    wait(each(2s, 15s, 115s))
+    set_peer("control", :ok)
+    expect process.wait_for_exit(1m) == 0
+    expect Peers.events == ["resume db", "resume api", "resume web"]
+  })
+}
+
+test "each service may hold up the others for two minutes of its own" {
+  with_site(() => {
+    leave_services_paused()
+    Peers.stuck_resumes = ["db", "api"]
+    process = start_command(recover_command)
+    wait(119s)
+    expect Peers.events.is_empty()
+
+    Peers.stuck_resumes = ["api"]
+    wait(119s)
+    expect Peers.events == ["resume db"]
+
+    Peers.stuck_resumes = []
+    expect process.wait_for_exit(1m) == 0
+    expect Peers.events == ["resume db", "resume api", "resume web"]
+  })
+}
+
 test "a service that won't resume doesn't keep the others paused, and isn't given up on" {
   with_site(() => {
     leave_services_paused()
-    Peers.checks_resume_order = false
     set_peer_behavior("control", Behavior {
       path: "/services/db",
       response: :status(each(403, 500)),
@@ -270,7 +305,6 @@ test "a copy whose calls stall keeps its slot, and is asked about again" {
 test "a service that won't resume doesn't hold up the copies" {
   with_site(() => {
     Peers.slow_calls = [("DELETE services/mail", 1m)]
-    Peers.checks_resume_order = false
     process = start_command(backup_command)
     expect process.wait_for_exit(5m) is none and Peers.copied.size == 5
 
@@ -406,13 +440,13 @@ test "after a kill or a power cut in a pause, a restart resumes and then backs u
 
 test "a service whose resume is stuck is still owed one after a kill during the copies" {
   with_site(() => {
-    Peers.checks_resume_order = false
     Peers.stuck_resumes = ["db"]
     Peers.copy_time = 1m
 
     // The copies begin after two minutes, and have ended by five.
     kill_run_after(each(150s, 210s, 5m))
-    expect Peers.pauses.map(pause => pause.0) == ["db"] and not Peers.names_in("copy").is_empty()
+    expect Peers.pauses.map(pause => pause.service) == ["db"]
+      and not Peers.names_in("copy").is_empty()
     if each(false, true) { power_loss() }
 
     Peers.stuck_resumes = []
@@ -538,8 +572,6 @@ fn check_next_run(command: Str) {
 test "whatever fails, a restart leaves nothing paused and finishes the backup" {
   set_time_limit(120s)
   with_site(() => {
-    // An outage can outlast the two minutes for which the resumes keep their order.
-    Peers.checks_resume_order = false
     check_ended_run(simulate(() => run_command(backup_command)))
     check_next_run("run plan.json --state state --until 2027-04-01T00:00:00Z")
   })
@@ -556,7 +588,6 @@ test "wherever a run crashes, the same backup is finished, with the resumes in o
 test "whatever fails in a recovery, the next one resumes everything" {
   set_time_limit(120s)
   with_site(() => {
-    Peers.checks_resume_order = false
     kill_run_while_pausing()
     _ = simulate(() => run_command(recover_command))
     expect run_command(recover_command).exit_code == 0 and Peers.is_tidy()
@@ -578,7 +609,6 @@ type Interruptions = List<Interruption> where it.size <= 4
 test "runs on flaky services may be stopped again and again" (interruptions: Interruptions) {
   set_time_limit(120s)
   with_site(() => {
-    Peers.checks_resume_order = false
     Peers.copy_time = 40s
     for peer in ["control", "storage"] { set_peer(peer, :flaky(30), optional: true) }
     for stop in interruptions {

@@ -39,14 +39,39 @@ pub fn resume_in_order(control: Control, edit pause: Pause) {
     pause.services.has(service) or Control.resume(_, service, pause.id) returned _
   }
 
+  // The order is kept, and it only stops early at a resume that has had its two minutes.
+  claim before Control.resume(_, service, id) { is_next_to_resume(old pause, service, id) }
+  claim pause.services.is_empty() or resume_patiently returned false
+
   while pause.services.last() is some(service) {
+    invariant pause.services.size <= (old pause.services).size
+    invariant pause.services == (old pause.services)[..pause.services.size]
+    invariant every later in pause.services.size..(old pause.services).size {
+      Control.resume(_, (old pause.services)[later], pause.id) returned _
+    }
+
+    prove is_next_to_resume(old pause, service, pause.id)
     if not resume_patiently(control, service, pause.id) { return }
     _ = pause.services.pop()
   }
 }
 
+// Whether every service that was paused after this one is confirmed resumed.
+pub spec fn is_next_to_resume(pause: Pause, service: Str, id: Str) -> Bool {
+  id == pause.id and any at in 0..pause.services.size {
+    pause.services[at] == service and every later in at + 1..pause.services.size {
+      Control.resume(_, pause.services[later], id) returned _
+    }
+  }
+}
+
 fn resume_patiently(control: Control, service: Name, id: Name) -> Bool {
   claim if result { Control.resume(_, service, id) returned _ }
+  claim if not result {
+    any Clock.monotonic() returned began {
+      any Clock.monotonic() returned now { now >= began + 2m }
+    }
+  }
 
   give_up_at = Clock.monotonic() + patience
   var retries = backoff.Backoff.new(first_delay: 1s)

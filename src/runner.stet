@@ -99,6 +99,12 @@ fn Runner.settle(self, edit record: Record, make_copies: fn(edit Record) fails i
     every service in listed.services { Control.resume(_, service, listed.id) returned _ }
   }
 
+  // The resumes are in the reverse of the record's order, until one has been stuck for two minutes.
+  claim before Control.resume(_, service, id) {
+    resuming.resume_patiently returned false
+      or (old record.pause is some(listed) and resuming.is_next_to_resume(listed, service, id))
+  }
+
   if edit record.pause is some(pause) {
     tasks.uncanceled(forever, () => {
       resuming.close_lease(@storage, edit pause)
