@@ -24,10 +24,36 @@ pub fn copy_all(
     last Store.save(_, saved) returned _ and is_copying(saved.snapshots, volume, id)
   }
 
+  // No save counts more copies than a host may run, unless an earlier run left it with more.
+  claim before Store.save(_, saved) {
+    every host, limit in limits {
+      slots.in_use(saved.snapshots, host) <= max(limit, slots.in_use(old record.snapshots, host))
+    }
+  }
+
+  // A copy that was ever counted stays counted, on disk and here, until storage says that it's
+  // over.
+  claim keeps_slots(record.snapshots, old record.snapshots)
+  claim not any Store.save(_, earlier) returned _ {
+    not keeps_slots(record.snapshots, earlier.snapshots)
+  }
+
+  claim before Store.save(_, saved) {
+    keeps_slots(saved.snapshots, old record.snapshots)
+      and every Store.save(_, earlier) returned _ {
+        keeps_slots(saved.snapshots, earlier.snapshots)
+      }
+  }
+
   // A service that's stuck paused stays in the record throughout.
   claim before Store.save(_, saved) { saved.pause == old record.pause }
 
   while not tasks.is_canceled() {
+    invariant keeps_slots(record.snapshots, old record.snapshots)
+    invariant not any Store.save(_, earlier) returned _ {
+      not keeps_slots(record.snapshots, earlier.snapshots)
+    }
+
     slots.fill(edit record.snapshots, limits)
     store.save(record)
     if not record.snapshots.any(snapshot => snapshot.stage is :waiting | :copying) { return }
@@ -42,35 +68,80 @@ spec fn is_copying(snapshots: [Snapshot], volume: Str, id: Str) -> Bool {
   }
 }
 
+// Whether each copy that `earlier` counts against its host is still counted, or is confirmed over.
+pub spec fn keeps_slots(now: [Snapshot], earlier: [Snapshot]) -> Bool {
+  every was in earlier {
+    if was.stage is :copying | :stopping { is_counted(now, was) or is_over(was.volume, was.id) }
+  }
+}
+
+spec fn is_counted(snapshots: [Snapshot], was: Snapshot) -> Bool {
+  any now in snapshots {
+    now.stage is :copying | :stopping
+      and now.volume == was.volume
+      and now.id == was.id
+      and now.host == was.host
+  }
+}
+
+spec fn is_over(volume: Str, id: Str) -> Bool {
+  Storage.run_copy(_, volume, id) returned :done
+    or Storage.run_copy(_, volume, id) returned :failed
+    or Storage.delete(_, volume, id) returned _
+}
+
 // Stops every copy and deletes every snapshot. Those that storage doesn't confirm stay in the
 // record.
 pub fn abandon_all(storage: Storage, edit record: Record) {
   claim Storage.run_copy never called
+  claim keeps_slots(record.snapshots, old record.snapshots)
 
   record.give_up_snapshots()
 
   // Running copies go first, in case there isn't time for everything.
   record.snapshots.sort_by(snapshot => not snapshot.stage.holds_slot)
-  tasks.uncanceled(cleanup_time, () => {
-    var retries = backoff.Backoff.new(max_attempts: 6, first_delay: 1s)
-    loop {
-      news = tasks.map(
-        record.snapshots,
-        max_tasks: calls.max_at_once,
-        snapshot => delete(storage, snapshot),
-      )
-      apply(edit record, news)
-      if record.snapshots.is_empty() or not retries.wait() { break }
-    }
-  })
+  tasks.uncanceled(cleanup_time, () => delete_all(storage, edit record))
+}
+
+fn delete_all(storage: Storage, edit record: Record) {
+  claim keeps_slots(record.snapshots, old record.snapshots)
+
+  var retries = backoff.Backoff.new(max_attempts: 6, first_delay: 1s)
+  loop {
+    invariant keeps_slots(record.snapshots, old record.snapshots)
+
+    news = tasks.map(
+      record.snapshots,
+      max_tasks: calls.max_at_once,
+      snapshot => delete(storage, snapshot),
+    )
+    prove is_true_of(news, record.snapshots)
+    apply(edit record, news)
+    if record.snapshots.is_empty() or not retries.wait() { break }
+  }
 }
 
 // What one call found out about a snapshot.
 type News = nothing | copied | copy_failed | copy_refused | deleted
 
+// Whether storage really said this of each snapshot.
+spec fn is_true_of(news: [News], snapshots: [Snapshot]) -> Bool {
+  news.size == snapshots.size and every at, snapshot in snapshots {
+    match news[at] {
+      :nothing => true
+      :copied => snapshot.stage is :copying
+        and Storage.run_copy(_, snapshot.volume, snapshot.id) returned :done
+      :copy_failed => Storage.run_copy(_, snapshot.volume, snapshot.id) returned :failed
+      :copy_refused => snapshot.stage is :copying
+      :deleted => Storage.delete(_, snapshot.volume, snapshot.id) returned _
+    }
+  }
+}
+
 // Returns each snapshot's news, once there is any. It returns none if it's canceled first.
 fn wait_for_progress(storage: Storage, snapshots: [Snapshot], poll: Duration) -> List<News>? {
   claim if result is some(news) { news.size == snapshots.size }
+  claim if result is some(news) { is_true_of(news, snapshots) }
 
   loop {
     news = ask_about_all(storage, snapshots)
@@ -80,6 +151,8 @@ fn wait_for_progress(storage: Storage, snapshots: [Snapshot], poll: Duration) ->
 }
 
 fn ask_about_all(storage: Storage, snapshots: [Snapshot]) -> List<News> {
+  claim is_true_of(result, snapshots)
+
   tasks.map(snapshots, max_tasks: calls.max_at_once, snapshot => match snapshot.stage {
     :waiting => News.nothing
     :copying => follow_copy(storage, snapshot)
@@ -138,6 +211,15 @@ fn apply(edit record: Record, news: [News]) {
       any now in record.snapshots {
         now.stage is :copying | :stopping and now == Snapshot { ..snapshot, stage: now.stage }
       }
+    }
+  }
+
+  // No slot is taken here.
+  claim if every at, snapshot in old record.snapshots {
+    news[at] is not :copy_refused or snapshot.stage is :copying
+  } {
+    every host: Text {
+      slots.in_use(record.snapshots, host) <= slots.in_use(old record.snapshots, host)
     }
   }
 

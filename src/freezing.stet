@@ -42,6 +42,12 @@ pub fn freeze(
   // The services are left in an order whose reverse is right for the resumes.
   claim if record.pause is some(pause) { is_after_dependents(pause.services, plan.pause_order) }
 
+  // The snapshots that were there before stay in the record.
+  claim every was in old record.snapshots { record.snapshots.has(was) }
+  claim before Store.save(_, saved) {
+    every was in old record.snapshots { saved.snapshots.has(was) }
+  }
+
   // allow(slow-guard): it checks 36 bytes, once.
   id: Name = "{uuid.v4(Random.bytes(16))}"
 

@@ -40,6 +40,9 @@ pub fn Runner.back_up(self, plan: Plan, until: Moment, poll: Duration, edit reco
   // No save strikes a service off before its resume is confirmed, so a restart still owes it one.
   claim before Store.save(_, saved) { keeps_earlier_pauses(saved, old record.pause) }
 
+  // Nor does one drop a copy that an earlier run left running, even for another backup.
+  claim before Store.save(_, saved) { copying.keeps_slots(saved.snapshots, old record.snapshots) }
+
   record.begin(Backup { until_ms: until.ms(), plan_digest: plan.digest })
   tasks.cancel_when(
     () => @back_up_until_canceled(plan, poll, edit record),
@@ -73,6 +76,15 @@ fn Runner.back_up_until_canceled(self, plan: Plan, poll: Duration, edit record: 
 fn Runner.resume_and_copy(self, plan: Plan, poll: Duration, edit record: Record) {
   claim before Store.save(_, saved) { keeps_earlier_pauses(saved, old record.pause) }
 
+  // The cleanup doesn't drop a copy that may still be running.
+  claim copying.keeps_slots(record.snapshots, old record.snapshots)
+  claim before Store.save(_, saved) { copying.keeps_slots(saved.snapshots, old record.snapshots) }
+  claim before Store.save(_, saved) {
+    every Store.save(_, earlier) returned _ {
+      copying.keeps_slots(saved.snapshots, earlier.snapshots)
+    }
+  }
+
   @settle(
     edit record,
     current => copying.copy_all(@storage, @store, plan.copy_limits, poll, edit current),
@@ -86,6 +98,7 @@ pub fn Runner.recover(self, edit record: Record) {
   }
 
   claim before Store.save(_, saved) { keeps_earlier_pauses(saved, old record.pause) }
+  claim before Store.save(_, saved) { copying.keeps_slots(saved.snapshots, old record.snapshots) }
 
   @settle(edit record, _ => {})
 }

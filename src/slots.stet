@@ -3,7 +3,7 @@ import ./plan { CopyLimit }
 import ./record { Snapshot }
 
 // The number of copies that may be running on a host.
-spec fn in_use(snapshots: [Snapshot], host: Text) -> Int {
+pub spec fn in_use(snapshots: [Snapshot], host: Text) -> Int {
   snapshots.count(snapshot => snapshot.host == host and snapshot.stage is :copying | :stopping)
 }
 
