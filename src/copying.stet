@@ -2,7 +2,7 @@
 import backoff
 import tasks
 import ./calls
-import ./plan { CopyLimit }
+import ./plan { CopyLimit, Name }
 import ./record { Record, Snapshot, Store }
 import ./slots
 import ./storage { Storage }
@@ -45,6 +45,10 @@ pub fn copy_all(
       }
   }
 
+  // Only wanted snapshots are copied, and a volume is backed up only if storage says so.
+  claim before Storage.run_copy(_, volume, id) { is_wanted(old record.snapshots, volume, id) }
+  claim adds_only_copied(record.backed_up, old record.backed_up)
+
   // A service that's stuck paused stays in the record throughout.
   claim before Store.save(_, saved) { saved.pause == old record.pause }
 
@@ -52,6 +56,13 @@ pub fn copy_all(
     invariant keeps_slots(record.snapshots, old record.snapshots)
     invariant not any Store.save(_, earlier) returned _ {
       not keeps_slots(record.snapshots, earlier.snapshots)
+    }
+
+    invariant adds_only_copied(record.backed_up, old record.backed_up)
+    invariant every snapshot in record.snapshots {
+      if snapshot.stage is :waiting | :copying {
+        is_wanted(old record.snapshots, snapshot.volume, snapshot.id)
+      }
     }
 
     slots.fill(edit record.snapshots, limits)
@@ -65,6 +76,22 @@ pub fn copy_all(
 spec fn is_copying(snapshots: [Snapshot], volume: Str, id: Str) -> Bool {
   any snapshot in snapshots {
     snapshot.volume == volume and snapshot.id == id and snapshot.stage is :copying
+  }
+}
+
+pub spec fn is_wanted(snapshots: [Snapshot], volume: Str, id: Str) -> Bool {
+  any snapshot in snapshots {
+    snapshot.volume == volume and snapshot.id == id and snapshot.stage is :waiting | :copying
+  }
+}
+
+spec fn is_given_up(snapshots: [Snapshot]) -> Bool {
+  every snapshot in snapshots { snapshot.stage is :stopping | :unwanted }
+}
+
+pub spec fn adds_only_copied(now: Set<Name>, earlier: Set<Name>) -> Bool {
+  every volume in now {
+    earlier.has(volume) or Storage.run_copy(_, volume) returned :done
   }
 }
 
@@ -95,6 +122,8 @@ spec fn is_over(volume: Str, id: Str) -> Bool {
 pub fn abandon_all(storage: Storage, edit record: Record) {
   claim Storage.run_copy never called
   claim keeps_slots(record.snapshots, old record.snapshots)
+  claim adds_only_copied(record.backed_up, old record.backed_up)
+  claim is_given_up(record.snapshots)
 
   record.give_up_snapshots()
 
@@ -105,10 +134,14 @@ pub fn abandon_all(storage: Storage, edit record: Record) {
 
 fn delete_all(storage: Storage, edit record: Record) {
   claim keeps_slots(record.snapshots, old record.snapshots)
+  claim adds_only_copied(record.backed_up, old record.backed_up)
+  claim if is_given_up(old record.snapshots) { is_given_up(record.snapshots) }
 
   var retries = backoff.Backoff.new(max_attempts: 6, first_delay: 1s)
   loop {
     invariant keeps_slots(record.snapshots, old record.snapshots)
+    invariant adds_only_copied(record.backed_up, old record.backed_up)
+    invariant if is_given_up(old record.snapshots) { is_given_up(record.snapshots) }
 
     news = tasks.map(
       record.snapshots,
@@ -221,6 +254,17 @@ fn apply(edit record: Record, news: [News]) {
     every host: Text {
       slots.in_use(record.snapshots, host) <= slots.in_use(old record.snapshots, host)
     }
+  }
+
+  // Only the news of a finished copy adds a backup, and no snapshot becomes wanted again.
+  claim every volume in record.backed_up {
+    (old record.backed_up).has(volume) or any at, snapshot in old record.snapshots {
+      snapshot.volume == volume and news[at] is :copied
+    }
+  }
+
+  claim every now in record.snapshots {
+    now.stage is :stopping | :unwanted or (old record.snapshots).has(now)
   }
 
   var kept = List<Snapshot>()

@@ -38,6 +38,7 @@ pub fn freeze(
   }
 
   claim Control.resume never called
+  claim identical(record.backed_up, old record.backed_up)
 
   // The services are left in an order whose reverse is right for the resumes.
   claim if record.pause is some(pause) { is_after_dependents(pause.services, plan.pause_order) }
@@ -46,6 +47,19 @@ pub fn freeze(
   claim every was in old record.snapshots { record.snapshots.has(was) }
   claim before Store.save(_, saved) {
     every was in old record.snapshots { saved.snapshots.has(was) }
+  }
+
+  // A new one is only to be copied if storage has confirmed it, even after a crash.
+  claim before Store.save(_, saved) {
+    every snapshot in saved.snapshots {
+      (old record.snapshots).has(snapshot) or snapshot.stage is :unwanted
+    }
+  }
+
+  claim every snapshot in record.snapshots {
+    (old record.snapshots).has(snapshot)
+      or snapshot.stage is :unwanted
+      or was_taken(snapshot.volume, snapshot.id)
   }
 
   // allow(slow-guard): it checks 36 bytes, once.
@@ -84,6 +98,10 @@ pub fn freeze(
   }
 
   record.snapshots.append(snapshots)
+}
+
+pub spec fn was_taken(name: Str, id: Str) -> Bool {
+  any Storage.snapshot(_, volume, sent_id) returned _ { volume.name == name and sent_id == id }
 }
 
 // `possible` has the confirmed pauses and the unanswered ones, in order.

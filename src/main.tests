@@ -569,11 +569,19 @@ fn check_next_run(command: Str) {
   expect Peers.is_tidy() and Peers.copied.size == 5
 }
 
+// The same for a later window, in which the earlier snapshots and copies don't count.
+fn check_new_backup() {
+  Peers.copied = Set()
+  Peers.events = []
+  check_next_run("run plan.json --state state --until 2027-04-01T00:00:00Z")
+  expect Set.of(Peers.names_in("snapshot")).size == 5
+}
+
 test "whatever fails, a restart leaves nothing paused and finishes the backup" {
   set_time_limit(120s)
   with_site(() => {
     check_ended_run(simulate(() => run_command(backup_command)))
-    check_next_run("run plan.json --state state --until 2027-04-01T00:00:00Z")
+    check_new_backup()
   })
 }
 
@@ -611,15 +619,19 @@ test "runs on flaky services may be stopped again and again" (interruptions: Int
   with_site(() => {
     Peers.copy_time = 40s
     for peer in ["control", "storage"] { set_peer(peer, :flaky(30), optional: true) }
+    var copied_by_window = Map<Bool, Set<Text>>()
     for stop in interruptions {
+      // A report has to be true of its own window's copies.
+      Peers.copied = copied_by_window.get(stop.is_new_window) else Set()
       process = start_command(if stop.is_new_window { next_backup_command } else { backup_command })
       wait(1s * stop.after_seconds)
       process.signal(if stop.is_kill { :kill } else { :term })
       expect process.wait_for_exit(30m) is not none
       check_ended_run(CommandResult { stdout: process.stdout() })
+      copied_by_window[stop.is_new_window] = Peers.copied
     }
 
     for peer in ["control", "storage"] { set_peer(peer, :ok) }
-    check_next_run("run plan.json --state state --until 2027-04-01T00:00:00Z")
+    check_new_backup()
   })
 }

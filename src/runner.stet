@@ -43,6 +43,20 @@ pub fn Runner.back_up(self, plan: Plan, until: Moment, poll: Duration, edit reco
   // Nor does one drop a copy that an earlier run left running, even for another backup.
   claim before Store.save(_, saved) { copying.keeps_slots(saved.snapshots, old record.snapshots) }
 
+  // A volume counts as backed up only if storage said that its copy was done, or if the record
+  // already had it for this window and plan.
+  spec is_continued = old record.backup == Backup { until_ms: until.ms(), plan_digest: plan.digest }
+  claim every volume in record.backed_up {
+    Storage.run_copy(_, volume) returned :done
+      or (is_continued and (old record.backed_up).has(volume))
+  }
+
+  // That copy is never of another backup's snapshot, or of one that wasn't confirmed.
+  claim before Storage.run_copy(_, volume, id) {
+    freezing.was_taken(volume, id)
+      or (is_continued and copying.is_wanted(old record.snapshots, volume, id))
+  }
+
   record.begin(Backup { until_ms: until.ms(), plan_digest: plan.digest })
   tasks.cancel_when(
     () => @back_up_until_canceled(plan, poll, edit record),
@@ -62,6 +76,8 @@ fn Runner.back_up_until_canceled(self, plan: Plan, poll: Duration, edit record: 
         if e.may_have_worked { given.lists_pause(service, id) }
       }
   }
+
+  claim copying.adds_only_copied(record.backed_up, old record.backed_up)
 
   // First see through what an earlier run left.
   @resume_and_copy(plan, poll, edit record)
@@ -84,6 +100,8 @@ fn Runner.resume_and_copy(self, plan: Plan, poll: Duration, edit record: Record)
       copying.keeps_slots(saved.snapshots, earlier.snapshots)
     }
   }
+
+  claim copying.adds_only_copied(record.backed_up, old record.backed_up)
 
   @settle(
     edit record,
