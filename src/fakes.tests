@@ -35,6 +35,7 @@ pub shared data Site {
   // later.
   slow_calls: List<(Text, Duration)> = [],
   stuck_resumes: List<Text> = [],  // the services that stay paused, and report "resuming"
+  window_closes: Moment? = none,   // No PUT may arrive after this.
   copy_time: Duration = 12s,
   failing_copies: List<Text> = [],
   copied: Set<Text> = Set(),  // the volumes whose copies were reported as done
@@ -56,6 +57,8 @@ fn Site.carry_out(edit self, request: PeerRequest) -> FakeResponse {
   if request.header("authorization") != "Bearer {request.peer}-token" {
     return FakeResponse { status: 401 }
   }
+
+  if request.route[0] == "PUT" and @window_closes is some(end) { expect request.at <= end }
 
   path = request.route[1..].first_items(4).join("/")
   if request.route[0] == "DELETE" {

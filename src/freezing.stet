@@ -38,6 +38,17 @@ pub fn freeze(
   }
 
   claim Control.resume never called
+
+  // A request that wasn't confirmed may still arrive, so the record then has the resumes wait.
+  claim before Storage.snapshot(_, _, id) {
+    Storage.open_lease(_, id, plan.max_pause_seconds) returned _
+      and last Store.save(_, saved) returned _
+      and waits_for_lease(saved, id)
+  }
+
+  claim every Storage.snapshot(_, _, id) failed _ { waits_for_lease(record, id) }
+
+  // It backs nothing up.
   claim identical(record.backed_up, old record.backed_up)
 
   // The services are left in an order whose reverse is right for the resumes.
@@ -98,6 +109,10 @@ pub fn freeze(
   }
 
   record.snapshots.append(snapshots)
+}
+
+spec fn waits_for_lease(record: Record, id: Str) -> Bool {
+  record.pause is some(pause) and pause.id == id and pause.lease_left is not none
 }
 
 pub spec fn was_taken(name: Str, id: Str) -> Bool {
@@ -169,6 +184,15 @@ fn is_ready(volume: Volume, paused: Set<Name>) -> Bool {
 }
 
 fn take_snapshots(storage: Storage, volumes: [Volume], id: Name) -> List<Snapshot> {
+  claim before Storage.snapshot(_, volume, sent_id) { sent_id == id and volumes.has(volume) }
+  claim every Storage.snapshot(_, _, sent_id) failed _ {
+    sent_id == id and any snapshot in result { snapshot.stage is :unwanted }
+  }
+
+  claim every snapshot in result {
+    snapshot.stage is :unwanted or was_taken(snapshot.volume, snapshot.id)
+  }
+
   if tasks.is_canceled() { return [] }
   tasks.map(volumes, max_tasks: calls.max_at_once, volume => {
     storage.snapshot(volume, id) catch e {

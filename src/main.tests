@@ -1,5 +1,6 @@
 // These tests run the real main on a simulated machine, against the services in fakes.tests.
 import tasks
+import time
 import unix
 import server/scenarios {
   Behavior, CommandResult, Peers, becomes_true, checkpoint, move_clock, peer_address, power_loss,
@@ -352,6 +353,18 @@ test "a window that closes during a pause resumes what was asked to pause" {
     process = start_command(backup_command)
     expect process.wait_for_exit(6s) == 1
     expect Peers.events == ["pause web", "pause api", "resume api", "resume web"]
+  })
+}
+
+test "nothing is started after a save that outlasts the window" {
+  with_site(() => {
+    // The window closes during one of the run's saves, or between two.
+    move_clock(20m - 500ms - 1s * each(0..16))
+    set_disk_fault(:slow(1s))
+    Peers.copy_time = 1s
+    Peers.window_closes = time.parse("2027-03-01T09:20:00Z")
+    _ = run_command("{backup_command} --poll 1s")
+    expect Peers.is_tidy()
   })
 }
 

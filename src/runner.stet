@@ -136,6 +136,9 @@ fn Runner.settle(self, edit record: Record, make_copies: fn(edit Record) fails i
       or (old record.pause is some(listed) and resuming.is_next_to_resume(listed, service, id))
   }
 
+  // None is sent while a snapshot request could still take effect.
+  claim before Control.resume(_, _, _) { resuming.close_lease returned _ }
+
   if edit record.pause is some(pause) {
     tasks.uncanceled(forever, () => {
       resuming.close_lease(@storage, edit pause)
