@@ -19,7 +19,12 @@ fn pause_with(take replies: List<web.SendResult>) {
 }
 
 test "a pause is tried again after a timeout or an error" {
-  pause_with([:timed_out, web.reply(each(408, 500)), web.reply(429), reporting("paused")])
+  pause_with([
+    :timed_out,
+    web.reply(each(408, 500, 502, 503, 504)),
+    web.reply(429),
+    reporting("paused"),
+  ])
 }
 
 test "only a 200 that says paused confirms a pause" {

@@ -233,6 +233,35 @@ test "if storage stops answering, the services are resumed when the lease runs o
   })
 }
 
+test "with a snapshot in doubt, the pause lasts for all of storage's lease, and little more" {
+  with_site(() => {
+    seconds = each(5, 120)
+    write_file("plan.json", example_plan.replace("120", "{seconds}"))
+    Peers.slow_calls = [("PUT services/mail", 2s)]
+    _ = start_command(backup_command)
+    expect becomes_true(1s, () => Peers.is_paused("mail"))
+    set_peer("storage", each(:stall, :status(500)))
+
+    [runs_out] = Peers.leases.values() else panic("there is one lease")
+    lease_left = runs_out - Clock.monotonic()
+    expect lease_left <= 1s * seconds
+    wait(lease_left)
+    expect Peers.pauses.size == 4
+    wait(2s)
+    expect Peers.pauses.is_empty()
+  })
+}
+
+test "--timeout sets how long each service has to answer" {
+  with_site(() => {
+    Peers.slow_calls = [(each("PUT services/mail", "PUT leases"), 5s)]
+    expect run_command("{backup_command} --timeout 4s").exit_code == 1 and Peers.is_tidy()
+
+    Peers.slow_calls[0].1 = 15s
+    expect run_command("{backup_command} --timeout 16s").exit_code == 0 and Peers.is_tidy()
+  })
+}
+
 test "a late snapshot finds its writers paused, if the lease's end wasn't confirmed" {
   with_site(() => {
     Peers.slow_calls = [("PUT services/mail", 2s)]
