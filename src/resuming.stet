@@ -15,6 +15,8 @@ const lease_margin = 1s
 // Returns once storage can take no more snapshots for this pause, because it has confirmed that the
 // lease is over, or because the lease has run out.
 pub fn close_lease(storage: Storage, edit pause: Pause) {
+  claim pause.id == old pause.id and pause.services == old pause.services
+
   lease_left = pause.lease_left else return
   tasks.limit_waits(lease_left + lease_margin, () => {
     var retries = backoff.Backoff.new(first_delay: 1s)

@@ -136,7 +136,8 @@ fn Runner.settle(self, edit record: Record, make_copies: fn(edit Record) fails i
       or (old record.pause is some(listed) and resuming.is_next_to_resume(listed, service, id))
   }
 
-  // None is sent while a snapshot request could still take effect.
+  // If a snapshot request could still take effect, none is sent until its lease is closed.
+  claim before resuming.close_lease(_, given) { old record.pause == given }
   claim before Control.resume(_, _, _) { resuming.close_lease returned _ }
 
   if edit record.pause is some(pause) {
