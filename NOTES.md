@@ -3,7 +3,8 @@
 ## Open questions
 - **Which gives way, the resume or its order?** If one service's resume is never confirmed, the two
   can't both hold. The order gives way: after two minutes, the other services are resumed anyway, and
-  the copies begin.
+  the copies begin. From then on none waits for another, so a longer outage of control can also put
+  the resumes out of order.
 - **May a resume wait for storage?** An unanswered snapshot request could still be carried out after
   the resume. So the resume waits until storage confirms that the lease is over, or the lease runs out.
   After a restart with storage down, that takes the whole of `max_pause_seconds`.
@@ -12,7 +13,8 @@
 
 ## Rules that must always hold
 1. Every service that may have been paused is resumed, whether the run fails, times out, is
-   interrupted, or is killed and restarted. An unanswered pause counts as a pause.
+   interrupted, or is killed and restarted. An unanswered pause counts as a pause. The record lists
+   the service until its resume is confirmed, and an unread log doesn't hold the resume up.
 2. A volume is snapshotted only while every service that writes to it is confirmed paused.
 3. A service is paused before those that it relies on, and resumed after them.
 4. No host runs more copies than its limit, counting copies left running before a restart.

@@ -18,8 +18,8 @@ stand-ins for the services:
 
 - `check` checks a plan, and prints the order of its pauses.
 - `run` makes a backup in the window that closes at `--until`, and prints whether each volume was
-  backed up. Its log goes to standard error. `--timeout` limits each call (10s), and `--poll` is how
-  often it asks about copies (5s).
+  backed up. Its log goes to standard error, and the work goes on even if nobody reads that.
+  `--timeout` limits each call (10s), and `--poll` is how often it asks about copies (5s).
 - `recover` resumes and cleans up whatever a run left behind, and starts nothing.
 
 **If a run is killed, services may stay paused until the next `run` or `recover`** with the same
@@ -51,25 +51,31 @@ copy may be running, and the volumes that are done. It's saved before the calls 
 (src/record.stet).
 
 ## What's proved, and what's only tested
-Proved:
-- A run doesn't return, even with a failure, until each pause that was confirmed or may have worked
-  has a confirmed resume. The same goes for the pauses in a record that it has loaded.
-- No service is asked to pause until a record that lists it has been saved, or before its dependents
-  are confirmed paused.
-- A snapshot is only requested after the volume's writers are confirmed paused, and before their resumes.
-- Choosing the copies to start never takes a host over its limit, counting every copy that the record
-  says may be running, and leaves no snapshot waiting for a host that has room. No copy is requested
-  until a record that counts it has been saved.
-- No index, sum or precondition in this program's own code can fail. It has one explicit panic, for a
-  record that was edited to name a host outside its plan.
+Each proof is about one command, from the plan and the record that it has read. The numbers are those
+of the rules in NOTES.md.
 
-Only tested:
-- Reading the plan, which finds each service's dependents, and writing and reading the record.
-- Telling from an HTTP answer whether a call was confirmed, refused or may have worked.
-- The order of the resumes, and that a late snapshot request can't take effect after them.
-- That the steps together keep each host's limit across restarts, and that the report is true.
-- Timeouts, retries, signals and the window.
+| Rule | Proved | Only tested |
+|-|-|-|
+| 1. Resumes | No service is asked to pause until a record that lists it has been saved, and no later save leaves it out before its resume is confirmed. A run doesn't return, even with a failure, until each pause that may have worked has a confirmed resume. The last two also hold for the pauses in a record that it has loaded. | That the resumes are reached, and go ahead through signals, a full disk or a log that isn't being read. Which failed calls can't have worked. |
+| 2. Snapshots | A snapshot is only requested under a confirmed lease, after the volume's writers are confirmed paused, and before their resumes. If one isn't confirmed, the record says so, and the step that closes the lease comes before any resume. | That this step waits until storage confirms the lease's end or the lease runs out, so that a late request can't take effect. |
+| 3. Order | No service is asked to pause before its dependents are confirmed paused, and the pauses are noted in such an order. Each resume waits until those noted after it are confirmed, until one has been tried for two minutes. | Finding each service's dependents, and the order that's saved for a restart. |
+| 4. Copy limits | No copy is requested until a record that counts it has been saved. It stays counted, even in another backup, until storage says that it's over. Starting copies never takes a host's count over its limit, and leaves no snapshot waiting for a host that has room. | That the limits and hosts are the plan's, and that these steps together keep each limit across restarts. |
+| 5. The window | The cleanup starts no copy. | The rest: the window, signals, timeouts and retries. |
+| 6. The report | A volume counts as backed up only if storage said that its copy was done, or the record already had it for this window and plan. Only a confirmed snapshot of this backup is copied. | Turning that into the report and the exit code. |
+
+Also proved:
+- A call counts as confirmed only if it's answered with a 200 that has that call's own state. That it
+  goes to the right service and path is only tested.
+- Pauses, resumes, snapshots, copies and saves can't be made from anywhere but the functions that
+  have these claims, and nothing is printed until the work is over.
+- No index, sum or precondition in this program's own code can fail. It has one explicit panic,
+  checked as it runs, for a record that was edited to name a host outside its plan.
+
+Reading the plan is only tested, and so are writing the record, its surviving a power cut, and reading
+it back. So whatever spans a restart rests on tests as well as on the proofs.
 
 The tests run the whole program against fake services that check the rules at each call, with
-simulated kills, power cuts, disk faults, and lost or late calls. test/run.py runs the built program,
-on up to 1,000 services and 5,000 volumes. All of this relies on the services keeping to PROTOCOL.md.
+simulated kills, power cuts, disk faults, and lost or late calls. The fakes allow a resume out of order
+only once its pause has lasted two minutes. test/run.py runs the built program, on up to 1,000 services
+and 5,000 volumes, and is the only test of a stopped terminal or a full pipe. All of this relies on the
+services keeping to PROTOCOL.md.
