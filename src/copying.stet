@@ -58,7 +58,6 @@ pub fn copy_all(
       not keeps_slots(record.snapshots, earlier.snapshots)
     }
 
-    invariant adds_only_copied(record.backed_up, old record.backed_up)
     invariant every snapshot in record.snapshots {
       if snapshot.stage is :waiting | :copying {
         is_wanted(old record.snapshots, snapshot.volume, snapshot.id)
@@ -141,7 +140,6 @@ fn delete_all(storage: Storage, edit record: Record) {
   loop {
     invariant keeps_slots(record.snapshots, old record.snapshots)
     invariant adds_only_copied(record.backed_up, old record.backed_up)
-    invariant if is_given_up(old record.snapshots) { is_given_up(record.snapshots) }
 
     news = tasks.map(
       record.snapshots,

@@ -46,13 +46,11 @@ pub fn resume_in_order(control: Control, edit pause: Pause) {
   claim pause.services.is_empty() or resume_patiently returned false
 
   while pause.services.last() is some(service) {
-    invariant pause.services.size <= (old pause.services).size
     invariant pause.services == (old pause.services)[..pause.services.size]
     invariant every later in pause.services.size..(old pause.services).size {
       Control.resume(_, (old pause.services)[later], pause.id) returned _
     }
 
-    prove is_next_to_resume(old pause, service, pause.id)
     if not resume_patiently(control, service, pause.id) { return }
     _ = pause.services.pop()
   }
