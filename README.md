@@ -72,7 +72,8 @@ Also proved:
   checked as it runs, for a record that was edited to name a host outside its plan.
 
 Reading the plan is only tested, and so are writing the record, its surviving a power cut, and reading
-it back. So whatever spans a restart rests on tests as well as on the proofs.
+it back. So whatever spans a restart rests on tests as well as on the proofs. That each step is handed
+the right plan and record is also only tested.
 
 The tests run the whole program against fake services that check the rules at each call, with
 simulated kills, power cuts, disk faults, and lost or late calls. The fakes allow a resume out of order
