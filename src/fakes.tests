@@ -34,6 +34,8 @@ pub shared data Site {
   // A call that begins with one of these texts is carried out at once, and answered that much
   // later.
   slow_calls: List<(Text, Duration)> = [],
+  // A call that begins with one of these texts is carried out, but gets that answer.
+  wrong_answers: List<(Text, FakeResponse)> = [],
   stuck_resumes: List<Text> = [],  // the services that stay paused, and report "resuming"
   window_closes: Moment? = none,   // No PUT may arrive after this.
   copy_time: Duration = 12s,
@@ -49,7 +51,12 @@ pub Site is Peers {
   fn respond(edit self, request: PeerRequest) -> FakeResponse {
     call = "{request.route[0]} {request.route[1..].join("/")}"
     delay = @slow_calls.first_where(slow => call.starts_with(slow.0))?.1 else 0s
-    FakeResponse { ..@carry_out(request), delay_ms: delay.ms() }
+    answer = @carry_out(request)
+    if @wrong_answers.first_where(wrong => call.starts_with(wrong.0)) is some(wrong) {
+      return wrong.1
+    }
+
+    FakeResponse { ..answer, delay_ms: delay.ms() }
   }
 }
 

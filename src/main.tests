@@ -3,9 +3,9 @@ import tasks
 import time
 import unix
 import server/scenarios {
-  Behavior, CommandResult, Peers, becomes_true, checkpoint, move_clock, peer_address, power_loss,
-  read_file, run_command, set_disk_fault, set_peer, set_peer_behavior, start_command, wait,
-  write_file,
+  Behavior, CommandResult, FakeResponse, Peers, becomes_true, checkpoint, move_clock, peer_address,
+  power_loss, read_file, run_command, set_disk_fault, set_peer, set_peer_behavior, start_command,
+  wait, write_file,
 }
 import ./fakes { Pause, Site }
 
@@ -174,6 +174,16 @@ test "an unanswered pause is resumed, and what depends on it is skipped" {
     expect Peers.names_in("pause") == ["web", "api", "mail"]
     expect Peers.names_in("snapshot").sorted() == ["archive", "inboxes"]
     expect Peers.names_in("resume") == ["mail", "api", "web"]
+  })
+}
+
+test "a pause that worked is resumed, though its answer said to come back later" {
+  with_site(() => {
+    // A request may arrive twice, so even a 429 may come from a control that took the pause.
+    busy = FakeResponse { status: each(503, 507, 429), headers: [("retry-after", "1")] }
+    Peers.wrong_answers = [("PUT services/mail", busy)]
+    expect run_command(backup_command).exit_code == 1 and Peers.is_tidy()
+    expect Peers.names_in("resume") == ["mail", "db", "api", "web"]
   })
 }
 
