@@ -29,6 +29,11 @@ pub fn state(api: web.Client, method: Str, path: Url, body: web.Body = :empty) -
     }
   }
 
+  // A call is only taken to have done nothing if it was never sent, or was refused for good.
+  claim if fails Failure { may_have_worked: false, .. } {
+    every web.Client.send(_, _, _) returned sent { is_unsent_or_refused(sent) }
+  }
+
   sent = api.send(path, web.Request { method, body })
   :response(response) = sent
     else fail Failure { reason: sent.describe(), may_have_worked: not sent.shows_not_done() }
@@ -46,6 +51,11 @@ pub fn state(api: web.Client, method: Str, path: Url, body: web.Body = :empty) -
   }
 
   reply.state
+}
+
+// A request may arrive twice, so a 408 or a 429 says nothing of its other arrival (PROTOCOL.md).
+spec fn is_unsent_or_refused(sent: web.SendResult) -> Bool {
+  sent is :not_sent(_) | :invalid(_) or sent.status() is some(400..=407 | 409..=428 | 430..=499)
 }
 
 // Sends a request, and fails unless the service reports the expected state.
