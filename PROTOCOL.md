@@ -1,7 +1,7 @@
 # The two web services
 Every call carries `Authorization: Bearer TOKEN`. A call that worked is answered with status 200 and
-`{"state": "…"}`, and nothing else counts as a confirmation, not even a 202. A 4xx means that nothing
-was done. After a 408, a 429, a 5xx or no answer, the call may be sent again.
+`{"state": "…"}`, and nothing else counts as a confirmation, not even a 202. After a 408, a 429, a 5xx
+or no answer, the call may have worked, and may be sent again. Any other 4xx means that nothing was done.
 
 Any request may arrive twice, or long after the runner gave up on it. So:
 - Every call can be repeated, and a repeat changes nothing.

@@ -56,7 +56,7 @@ of the rules in NOTES.md.
 
 | Rule | Proved | Only tested |
 |-|-|-|
-| 1. Resumes | No service is asked to pause until a record that lists it has been saved, and no later save leaves it out before its resume is confirmed. A run doesn't return, even with a failure, until each pause that may have worked has a confirmed resume. The last two also hold for the pauses in a record that it has loaded. | That the resumes are reached, and go ahead through signals, a full disk or a log that isn't being read. Which failed calls can't have worked. |
+| 1. Resumes | No service is asked to pause until a record that lists it has been saved, and no later save leaves it out before its resume is confirmed. A run doesn't return, even with a failure, until each pause that may have worked has a confirmed resume. The last two also hold for the pauses in a record that it has loaded. | That the resumes are reached, and go ahead through signals, a full disk or a log that isn't being read. |
 | 2. Snapshots | A snapshot is only requested under a confirmed lease, after the volume's writers are confirmed paused, and before their resumes. If one isn't confirmed, the record says so, and the step that closes the lease comes before any resume. | That this step waits until storage confirms the lease's end or the lease runs out, so that a late request can't take effect. |
 | 3. Order | No service is asked to pause before its dependents are confirmed paused, and the pauses are noted in such an order. Each resume waits until those noted after it are confirmed, until one has been tried for two minutes. | Finding each service's dependents, and the order that's saved for a restart. |
 | 4. Copy limits | No copy is requested until a record that counts it has been saved. It stays counted, even in another backup, until storage says that it's over. Starting copies never takes a host's count over its limit, and leaves no snapshot waiting for a host that has room. | That the limits and hosts are the plan's, and that these steps together keep each limit across restarts. |
@@ -66,6 +66,8 @@ of the rules in NOTES.md.
 Also proved:
 - A call counts as confirmed only if it's answered with a 200 that has that call's own state. That it
   goes to the right service and path is only tested.
+- A failed pause goes without a resume only if each attempt was never sent, or was refused with a 4xx
+  other than 408 or 429.
 - Pauses, resumes, snapshots, copies and saves can't be made from anywhere but the functions that
   have these claims, and nothing is printed until the work is over.
 - No index, sum or precondition in this program's own code can fail. It has one explicit panic,

@@ -35,17 +35,21 @@ pub fn state(api: web.Client, method: Str, path: Url, body: web.Body = :empty) -
   }
 
   sent = api.send(path, web.Request { method, body })
-  :response(response) = sent
-    else fail Failure { reason: sent.describe(), may_have_worked: not sent.shows_not_done() }
+  if sent is :not_sent(_) | :invalid(_) {
+    fail Failure { reason: sent.describe(), may_have_worked: false }
+  }
 
-  if response.status != 200 {
+  if sent.status() is some(status) and status != 200 {
+    is_refusal = status is 400..=499 and status is not 408 | 429
     fail Failure {
-      reason: "the answer had status {response.status}",
-      may_have_worked: not response.shows_not_done(),
-      is_refusal: response.status is 400..=499 and response.status is not 408 | 429,
+      reason: "the answer had status {status}",
+      // `shows_not_done` alone trusts a Retry-After, but it knows if the client sent this twice.
+      may_have_worked: not (is_refusal and sent.shows_not_done()),
+      is_refusal,
     }
   }
 
+  :response(response) = sent else fail Failure { reason: sent.describe() }
   reply = json.decode<Reply>(response.body) catch e {
     fail Failure { reason: "the answer couldn't be read: {e}" }
   }

@@ -38,10 +38,11 @@ test "only a 200 that says resumed confirms a resume" with Http = web.FakeHttp {
   expect example_control().resume("db", "1") succeeds
 }
 
-test "a pause may have worked after any status but a 4xx" with Http = web.FakeHttp {} {
+test "a pause may have worked after any status but a refusal" with Http = web.FakeHttp {} {
+  headers: List<(Str, Str)> = if each(false, true) { [("retry-after", "1")] } else { [] }
   for status in 200..600 {
-    if status is 400..=499 { continue }
-    Http.replies = List.filled(4, web.reply(u16(status)))
+    if status is 400..=499 and status is not 408 | 429 { continue }
+    Http.replies = List.filled(4, web.reply(u16(status), headers: headers))
     expect example_control().pause("db", "1") fails calls.Failure { may_have_worked: true, .. }
   }
 }
