@@ -89,11 +89,21 @@ def test_kill_during_copies():
 
 
 def test_signals():
-    for kind in [signal.SIGINT, signal.SIGTERM]:
+    for kind in [signal.SIGINT, signal.SIGTERM, signal.SIGUSR1]:
         site, command = prepare(kind.name)
         process = start_and_stall_last_pause(site, command)
         process.send_signal(kind)
         finish(site, process, 1, backed_up=0)
+
+
+def test_ctrl_z_during_a_pause():
+    site, command = prepare("ctrl-z")
+    # As a shell does, give it a group of its own. The kernel drops Ctrl-Z for an orphaned one.
+    process = start_and_stall_last_pause(site, [*command, "--timeout", "2s"], process_group=0)
+    process.send_signal(signal.SIGTSTP)
+    site.unanswered = None
+    wait_until(lambda: not site.paused())
+    finish(site, process, 0, backed_up=4)
 
 
 def test_ctrl_c_that_also_ends_the_logs_reader():
