@@ -88,19 +88,28 @@ def test_kill_during_copies():
     finish(site, start(command), 0, backed_up=4)
 
 
-def test_signals():
-    for kind in [signal.SIGINT, signal.SIGTERM, signal.SIGUSR1]:
-        site, command = prepare(kind.name)
+def signals(names):
+    return {signal.Signals[f"SIG{name}"] for name in names.split() if hasattr(signal, f"SIG{name}")}
+
+
+HARMLESS = signals("CHLD CONT PIPE TSTP URG WINCH XFSZ")
+NOT_CATCHABLE = signals("KILL STOP TTIN TTOU ABRT BUS FPE ILL SEGV STKFLT SYS TRAP")  # by a Stet program
+
+
+def test_every_signal_that_would_end_it():
+    for kind in sorted(signal.valid_signals() - HARMLESS - NOT_CATCHABLE):
+        site, command = prepare(f"signal-{int(kind)}")
         process = start_and_stall_last_pause(site, command)
         process.send_signal(kind)
         finish(site, process, 1, backed_up=0)
 
 
-def test_ctrl_z_during_a_pause():
-    site, command = prepare("ctrl-z")
+def test_ctrl_z_and_harmless_signals():
+    site, command = prepare("harmless")
     # As a shell does, give it a group of its own. The kernel drops Ctrl-Z for an orphaned one.
     process = start_and_stall_last_pause(site, [*command, "--timeout", "2s"], process_group=0)
-    process.send_signal(signal.SIGTSTP)
+    for kind in sorted(HARMLESS):  # SIGCONT comes before SIGTSTP, so it doesn't undo it.
+        process.send_signal(kind)
     site.unanswered = None
     wait_until(lambda: not site.paused())
     finish(site, process, 0, backed_up=4)
