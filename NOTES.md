@@ -9,7 +9,7 @@
   the resume. So the resume waits until storage confirms that the lease is over, or the lease runs out.
   After a restart with storage down, that takes the whole of `max_pause_seconds`.
 - **Should a run ever give up on a resume?** It doesn't. It keeps trying and logging, past the window
-  and through any signal but SIGKILL, so alert on a run that outlasts its window.
+  and through any signal that it can catch, so alert on a run that outlasts its window.
 
 ## Rules that must always hold
 1. Every service that may have been paused is resumed, whether the run fails, times out, is
@@ -32,7 +32,10 @@
 - A restart finishes the earlier run's resumes and copies before it pauses anything again.
 - A different `--until` or plan begins a new backup. The old one's copies are stopped, and count
   against their hosts until storage confirms that.
-- A signal, or a record that can't be saved, abandons the unfinished backups, as the window's end does.
+- A signal that would end the program, or a record that can't be saved, abandons the unfinished
+  backups, as the window's end does. Ctrl-Z is ignored.
+- SIGKILL, SIGSTKFLT and the signals for faults, such as SIGABRT, can't be caught, and count as a kill.
+  Nor can SIGSTOP, SIGTTIN and SIGTTOU, so services stay paused for as long as those suspend a run.
 - A `run` whose plan is wrong does what `recover` does before it exits.
 - A copy that finishes unseen, just before it's abandoned, is reported as not backed up.
 - Each snapshot is deleted once it's copied or abandoned. The last cleanup gets six attempts within

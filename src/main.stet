@@ -7,6 +7,7 @@ import io
 import sockets
 import system
 import tasks
+import unix
 import ./control { Control }
 import ./copying
 import ./freezing
@@ -144,11 +145,18 @@ fn ends_tidy(edit record: Record, work: fn(edit Record) fails io.Error) -> Bool 
   is_tidy and record.snapshots.is_empty()
 }
 
-// Cancels `work` at the first signal. Later ones are ignored, so that a second Ctrl-C can't leave
-// services paused.
+// Every signal that would end or suspend the program, and can be caught.
+const caught_signals: List<unix.SignalKind> =
+  unix.SignalKind.all.filter(kind => kind.can_be_received and kind is not :chld | :cont | :winch)
+
+// Cancels `work` at the first signal that would end the program. Later ones are ignored, so that a
+// second Ctrl-C can't leave services paused. So is Ctrl-Z, which isn't meant to give the backup up.
 fn until_interrupted(work: fn() fails io.Error) {
-  sockets.receive_signals([:int, :term, :hup, :quit], signals => tasks.cancel_when(work, () => {
-    if signals.next() is not none { Log.line("interrupted, so cleaning up") }
+  sockets.receive_signals(caught_signals, signals => tasks.cancel_when(work, () => {
+    while signals.next() is some(signal) {
+      if signal is not :tstp { return Log.line("interrupted, so cleaning up") }
+      Log.line("not suspending, since that could keep services paused")
+    }
   }))
 }
 
