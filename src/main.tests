@@ -516,6 +516,23 @@ test "a restart resumes, even if the window has closed or the plan is wrong" {
   })
 }
 
+test "a restart resumes, even if the disk can't sync" {
+  with_site(() => {
+    kill_run_while_pausing()
+    set_disk_fault(:error)
+    expect run_command(backup_command).exit_code == 3 and Peers.pauses.is_empty()
+  })
+}
+
+test "a restart resumes, even if the plan never arrives" {
+  with_site(() => {
+    kill_run_while_pausing()
+    set_disk_fault(:stalled("plan.json"))
+    _ = start_command(backup_command)
+    expect becomes_true(15s, () => Peers.pauses.is_empty())
+  })
+}
+
 test "a restart with storage down waits out the lease before it resumes" {
   with_site(() => {
     kill_run_while_pausing()
