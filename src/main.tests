@@ -533,6 +533,26 @@ test "a restart resumes, even if the plan never arrives" {
   })
 }
 
+test "whatever is wrong with the disk, any command that can read the record resumes promptly" {
+  with_site(() => {
+    kill_run_while_pausing()
+    set_disk_fault(
+      each(:full, :error, :error_after(1), :slow(1m), :stalled("plan.json")),
+      optional: true,
+    )
+
+    _ = start_command(
+      each(
+        recover_command,
+        backup_command,
+        next_backup_command,
+        "run missing.json --state state --until 2027-03-01T09:20:00Z",
+      )
+    )
+    expect becomes_true(15s, () => Peers.names_in("resume").first_items(3) == ["db", "api", "web"])
+  })
+}
+
 test "a restart with storage down waits out the lease before it resumes" {
   with_site(() => {
     kill_run_while_pausing()
