@@ -36,7 +36,8 @@
   backups, as the window's end does. Ctrl-Z is ignored.
 - SIGKILL, SIGSTKFLT and the signals for faults, such as SIGABRT, can't be caught, and count as a kill.
   Nor can SIGSTOP, SIGTTIN and SIGTTOU, so services stay paused for as long as those suspend a run.
-- A `run` whose plan is wrong does what `recover` does before it exits.
+- A `run` whose plan is wrong does what `recover` does before it exits. So does one that's
+  interrupted before it has its plan, or that owes resumes and can't read the plan within `--timeout`.
 - A copy that finishes unseen, just before it's abandoned, is reported as not backed up.
 - Each snapshot is deleted once it's copied or abandoned. The last cleanup gets six attempts within
   five minutes, and leaves the rest in the record for the next command.

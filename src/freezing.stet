@@ -24,6 +24,7 @@ pub fn freeze(
     last Store.save(_, saved) returned _ and saved.lists_pause(service, id)
   }
 
+  claim before Control.pause(_, _, _) { Store.sync_folder returned _ }
   claim before Store.save(_, _) { Control.pause never called }
 
   // Any service that may have paused is left in the record for the caller.
@@ -75,6 +76,8 @@ pub fn freeze(
 
   // allow(slow-guard): it checks 36 bytes, once.
   id: Name = "{uuid.v4(Random.bytes(16))}"
+
+  store.sync_folder()
 
   // The lease comes first, so that no service is paused while storage is down.
   storage.open_lease(id, plan.max_pause_seconds) catch e {

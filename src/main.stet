@@ -3,6 +3,7 @@ must only panic explicitly
 
 import cli
 import client
+import cores
 import io
 import sockets
 import system
@@ -56,14 +57,26 @@ claim never uses Storage.snapshot except [freezing.freeze]
 claim never uses Storage.run_copy except [copying.copy_all]
 claim never uses freezing.freeze except [Runner.back_up]
 claim never uses Store.save except [Runner.back_up, Runner.recover]
-claim never uses files except [files.read, io.make_folders, Store.open, Store.save]
+claim never uses files except [files.read, Store.create, Store.open, Store.sync_folder, Store.save]
 
 const exit_incomplete: u8 = 1
 const exit_cannot_start: u8 = 2
 const exit_needs_recovery: u8 = 3
 
-fn read_plan(file: cli.File) -> Plan {
-  source = io.read(file.path()) catch e { fail CannotStart { message: "can't read the plan: {e}" } }
+fn read_plan(file: cli.File, time_limit: Duration = forever) -> Plan {
+  path = file.path()
+  source = tasks.limit_waits(
+    time_limit,
+    () => cores.without_blocking(() => io.read(path)),
+  ) catch e {
+    fail CannotStart {
+      message: match e {
+        io.Error(error) => "can't read the plan: {error}"
+        cores.Interrupted(_) => "gave up waiting for the plan"
+      },
+    }
+  }
+
   plan.parse(source) catch e {
     fail CannotStart { message: "the plan is wrong: {e.message}" }
   }
@@ -92,15 +105,19 @@ fn check(file: cli.File) -> Outcome {
 }
 
 fn run(file: cli.File, options: RunOptions) -> Outcome {
-  io.make_folders(options.state.path()) catch e {
+  Store.create(options.state.path()) catch e {
     fail CannotStart { message: "can't make the state folder: {e}" }
   }
 
   (runner, saved) = open(options.state.path(), options.timeout)
   var record = saved
+  until_interrupted(() => back_up(runner, file, options, edit record))
+}
 
-  // A mistake in the plan mustn't keep an earlier run's services paused.
-  plan = read_plan(file) catch e {
+fn back_up(runner: Runner, file: cli.File, options: RunOptions, edit record: Record) -> Outcome {
+  // A plan that's wrong, or never arrives, mustn't keep an earlier run's services paused.
+  time_limit = if record.pause is none { forever } else { options.timeout }
+  plan = read_plan(file, time_limit) catch e {
     _ = ends_tidy(edit record, current => runner.recover(edit current))
     fail e
   }
@@ -122,14 +139,14 @@ fn run(file: cli.File, options: RunOptions) -> Outcome {
 fn recover(options: RecoverOptions) -> Outcome {
   (runner, saved) = open(options.state.path(), options.timeout)
   var record = saved
-  is_tidy = ends_tidy(edit record, current => runner.recover(edit current))
+  is_tidy = until_interrupted(() => ends_tidy(edit record, current => runner.recover(edit current)))
   Outcome { exit_code: if is_tidy { 0 } else { exit_needs_recovery } }
 }
 
 // Runs `work`, and returns whether it left nothing for a later command to clean up.
 fn ends_tidy(edit record: Record, work: fn(edit Record) fails io.Error) -> Bool {
   var is_tidy = true
-  until_interrupted(() => work(edit record)) catch e {
+  work(edit record) catch e {
     Log.line("can't save the record: {e}")
     is_tidy = false
   }
@@ -151,7 +168,7 @@ const caught_signals: List<unix.SignalKind> =
 
 // Cancels `work` at the first signal that would end the program. Later ones are ignored, so that a
 // second Ctrl-C can't leave services paused. So is Ctrl-Z, which isn't meant to give the backup up.
-fn until_interrupted(work: fn() fails io.Error) {
+fn until_interrupted<R: Owned, E>(work: fn() -> R fails E) -> R {
   sockets.receive_signals(caught_signals, signals => tasks.cancel_when(work, () => {
     while signals.next() is some(signal) {
       if signal is not :tstp { return Log.line("interrupted, so cleaning up") }

@@ -528,8 +528,21 @@ test "a restart resumes, even if the plan never arrives" {
   with_site(() => {
     kill_run_while_pausing()
     set_disk_fault(:stalled("plan.json"))
-    _ = start_command(backup_command)
-    expect becomes_true(15s, () => Peers.pauses.is_empty())
+    process = start_command(backup_command)
+    is_interrupted = each(false, true)
+    wait(1s)
+    if is_interrupted { process.signal(:int) }
+    expect process.wait_for_exit(if is_interrupted { 1s } else { 10s }) == 2 and Peers.is_tidy()
+  })
+}
+
+test "a slow plan is waited for, if nothing is paused" {
+  with_site(() => {
+    set_disk_fault(:stalled("plan.json"))
+    process = start_command(backup_command)
+    wait(25s)  // This is past --timeout, and short of the simulator's own limit on a read.
+    set_disk_fault(:ok)
+    expect process.wait_for_exit(1m) == 0
   })
 }
 

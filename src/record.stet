@@ -81,6 +81,12 @@ pub fn Record.give_up_snapshots(edit self) {
 // The folder that holds the record. Only one command at a time can have it open.
 pub type Store { folder: Path, lock: io.Lock }
 
+// Makes the folder if it's missing. One that's there isn't synced, since a failing disk mustn't
+// hold up the resumes that its record is owed.
+pub fn Store.create(folder: Path) {
+  if not io.exists(folder) { io.make_folders(folder) }
+}
+
 // Fails with `:busy` if another command has it open.
 pub fn Store.open(folder: Path) -> Store { Store { folder, lock: io.lock("{folder}/", 0s) } }
 
@@ -91,6 +97,9 @@ pub fn Store.load(self) -> Record {
 
   json.decode_saved<Record>(saved)
 }
+
+// Makes the folder itself survive a power cut, since whoever made it may not have.
+pub fn Store.sync_folder(self) { tasks.uncanceled(forever, () => io.sync_parent(@folder)) }
 
 // A save goes through even after a signal, or once the window has closed.
 pub fn Store.save(self, record: Record) {
