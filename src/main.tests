@@ -506,6 +506,31 @@ test "a service whose resume is stuck is still owed one after a kill during the 
   })
 }
 
+test "a service that won't resume doesn't upset the order of those that don't rely on it" {
+  with_site(() => {
+    Peers.stuck_resumes = ["mail", "db"]
+    _ = start_command(backup_command)
+
+    // mail has had its two minutes by now, but db hasn't.
+    wait(150s)
+    Peers.stuck_resumes = ["mail"]
+    wait(15s)
+    expect Peers.names_in("resume") == ["db", "api", "web"]
+  })
+}
+
+test "services that hang don't each hold up those that don't rely on them" {
+  with_site(() => {
+    hung = List.filled_by(20, at => ", \{\"name\": \"hung-{at}\"}").join("")
+    write_file("plan.json", example_plan.replace(`{"name": "mail"}`, `{"name": "mail"}` + hung))
+    kill_run_while_pausing()
+    Peers.slow_calls = [("DELETE services/hung", 1m)]
+    _ = start_command(recover_command)
+    wait(150s)
+    expect Peers.names_in("resume") == ["db", "api", "web"]
+  })
+}
+
 test "a restart resumes, even if the window has closed or the plan is wrong" {
   with_site(() => {
     kill_run_while_pausing()
