@@ -4,10 +4,10 @@
 import json
 import server/scenarios { FakeResponse, PeerRequest, Peers }
 
-const services: List<Text> = ["db", "api", "web", "mail"]
+pub const services: List<Text> = ["db", "api", "web", "mail"]
 
 // The first of each pair relies on the second.
-const reliances: List<(Text, Text)> = [("web", "api"), ("api", "db")]
+pub const reliances: List<(Text, Text)> = [("web", "api"), ("api", "db")]
 
 table copy_limit(host: Str) -> Int {
   "east" => 2
@@ -37,6 +37,7 @@ pub shared data Site {
   // A call that begins with one of these texts is carried out, but gets that answer.
   wrong_answers: List<(Text, FakeResponse)> = [],
   stuck_resumes: List<Text> = [],  // the services that stay paused, and report "resuming"
+  resume_errors: List<Text> = [],  // Each of these makes one of that service's resumes fail.
   window_closes: Moment? = none,   // No PUT may arrive after this.
   copy_time: Duration = 12s,
   failing_copies: List<Text> = [],
@@ -107,6 +108,11 @@ fn Site.pause(edit self, service: Str, id: Str) -> FakeResponse {
 
 fn Site.resume(edit self, service: Str, id: Str) -> FakeResponse {
   if @stuck_resumes.has(service) { return reporting("resuming") }
+  if @resume_errors.find_where(name => name == service) is some(at) {
+    _ = @resume_errors.remove(at)
+    return FakeResponse { status: 500 }
+  }
+
   if @find_pause(service, id) is some(at) {
     // The order only gives way once a resume has been tried for two minutes (NOTES.md), and no
     // resume can have been tried for longer than this pause has lasted.

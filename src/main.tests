@@ -531,6 +531,33 @@ test "services that hang don't each hold up those that don't rely on them" {
   })
 }
 
+type Trouble = healthy | brief | stuck
+
+test "whichever resumes fail, only a stuck one is passed over, and the rest aren't kept long" {
+  set_time_limit(120s)
+  with_site(() => {
+    for service in fakes.services {
+      match each(Trouble.all) {
+        :healthy => {}
+        :brief => Peers.resume_errors.extend([service, service])
+        :stuck => Peers.stuck_resumes.push(service)
+      }
+    }
+
+    if each(false, true) { kill_run_after(200ms) }
+    _ = start_command(backup_command)
+    wait(30s + 130s * Peers.stuck_resumes.size)
+
+    resumed = Peers.names_in("resume")
+    expect fakes.services.all(service => resumed.has(service) or Peers.stuck_resumes.has(service))
+    for (user, needed) in fakes.reliances {
+      if resumed.find(user) is some(at) and not Peers.stuck_resumes.has(needed) {
+        expect resumed[..at].has(needed)
+      }
+    }
+  })
+}
+
 test "a restart resumes, even if the window has closed or the plan is wrong" {
   with_site(() => {
     kill_run_while_pausing()
