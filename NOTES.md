@@ -2,9 +2,9 @@
 
 ## Open questions
 - **Which gives way, the resume or its order?** If one service's resume is never confirmed, the two
-  can't both hold. The order gives way: after two minutes, the other services are resumed anyway, and
-  the copies begin. From then on none waits for another, so a longer outage of control can also put
-  the resumes out of order.
+  can't both hold. The order gives way: after two minutes that service is passed over, and the copies
+  begin. From then on a service waits only for those that it relies on, each of which gets two minutes
+  of its own. So a longer outage of control can still wake a service before one that it relies on.
 - **May a resume wait for storage?** An unanswered snapshot request could still be carried out after
   the resume. So the resume waits until storage confirms that the lease is over, or the lease runs out.
   After a restart with storage down, that takes the whole of `max_pause_seconds`.
@@ -25,6 +25,7 @@
 - Every service in the plan is paused, one at a time, even if only some volumes need snapshots.
 - If a service won't pause, those that it relies on aren't paused, and the volumes that any of them
   write are skipped. The rest are backed up.
+- Resumes go one at a time until one is stuck, and then up to 32 at once.
 - A lease, a pause or a snapshot gets four attempts. Calls about a copy go on until the window closes.
 - Nothing is paused if storage gives no lease, or if the record can't be saved.
 - A copy that fails isn't tried again in that run. Running again takes new snapshots of just the

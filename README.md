@@ -46,9 +46,9 @@ A plan is JSON, as in example/plan.json. Unknown fields, unknown or repeated nam
 A name has 1 to 255 letters, digits or any of `-_.@`, and doesn't begin with a dot.
 
 ## The recovery record
-record.json in the state folder lists the services that may be paused, each snapshot and whether its
-copy may be running, and the volumes that are done. It's saved before the calls that it covers
-(src/record.stet).
+record.json in the state folder lists the services that may be paused and what they rely on, each
+snapshot and whether its copy may be running, and the volumes that are done. It's saved before the
+calls that it covers (src/record.stet).
 
 ## What's proved, and what's only tested
 Each proof is about one command, from the plan and the record that it has read. The numbers are those
@@ -58,7 +58,7 @@ of the rules in NOTES.md.
 |-|-|-|
 | 1. Resumes | No service is asked to pause until a record that lists it has been saved, and no later save leaves it out before its resume is confirmed. A run doesn't return, even with a failure, until each pause that may have worked has a confirmed resume. The last two also hold for the pauses in a record that it has loaded. | That the resumes are reached, and go ahead through signals, a full disk or a log that isn't being read. |
 | 2. Snapshots | A snapshot is only requested under a confirmed lease, after the volume's writers are confirmed paused, and before their resumes. If one isn't confirmed, the record says so, and the step that closes the lease comes before any resume. | That this step waits until storage confirms the lease's end or the lease runs out, so that a late request can't take effect. |
-| 3. Order | No service is asked to pause before its dependents are confirmed paused, and the pauses are noted in such an order. Each resume waits until those noted after it are confirmed, until one has been tried for two minutes. | Finding each service's dependents, and the order that's saved for a restart. |
+| 3. Order | No service is asked to pause before its dependents are confirmed paused, and the pauses are noted in such an order. Each resume waits until those noted after it are confirmed, until one has been tried for two minutes. | Finding each service's dependents, the order that's saved for a restart, and the order once a resume is stuck. |
 | 4. Copy limits | No copy is requested until a record that counts it has been saved. It stays counted, even in another backup, until storage says that it's over. Starting copies never takes a host's count over its limit, and leaves no snapshot waiting for a host that has room. | That the limits and hosts are the plan's, and that these steps together keep each limit across restarts. |
 | 5. The window | The cleanup starts no copy. | The rest: the window, signals, timeouts and retries. |
 | 6. The report | A volume counts as backed up only if storage said that its copy was done, or the record already had it for this window and plan. Only a confirmed snapshot of this backup is copied. | Turning that into the report and the exit code. |

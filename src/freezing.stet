@@ -91,7 +91,7 @@ pub fn freeze(
   services = plan.pause_order.map(service => service.name)
   store.save(Record {
     ..record,
-    pause: Pause { id, services, lease_left: lease },
+    pause: Pause { id, services, relies_on: plan.relies_on, lease_left: lease },
     snapshots: record.snapshots + volumes.map(volume => Snapshot.of(volume, id, :unwanted)),
   })
 
@@ -108,6 +108,7 @@ pub fn freeze(
   record.pause = Pause {
     id,
     services: pauses.possible,
+    relies_on: plan.relies_on,
     lease_left: if is_in_doubt { lease_left } else { none },
   }
 

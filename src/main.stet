@@ -15,6 +15,7 @@ import ./freezing
 import ./log_queue { LogQueue, Unwritten }
 import ./plan { Plan }
 import ./record { Record, Store }
+import ./resuming { Senders }
 import ./runner { Runner }
 import ./storage { Storage }
 
@@ -183,7 +184,7 @@ fn carry_out(command: Command) -> Outcome {
   claim never uses Stderr
 
   // The callers log their own failures, with the name of the service or the volume.
-  with Http = client.new_pool(quiet: true) {
+  with Http = client.new_pool(quiet: true), Senders = resuming.new_senders() {
     match command {
       :check(file) => check(file)
       :run(file, options) => run(file, options)

@@ -40,6 +40,7 @@ pub data Service { name: Name, dependents: List<Name> }
 pub type Plan {
   pub readonly copy_limits: Map<Text, CopyLimit>,
   pub readonly pause_order: List<Service>,
+  pub readonly relies_on: Map<Name, List<Name>>,
   pub readonly volumes: List<Volume>,
   pub readonly max_pause_seconds: Seconds,
   pub readonly digest: Text,  // This changes with the plan, but not with its spacing.
@@ -65,6 +66,7 @@ pub fn parse(source: [u8]) -> Plan {
   Plan {
     copy_limits: Map.of(file.hosts, host => (Text(host.name), host.copy_limit)),
     pause_order: pause_order(file.services),
+    relies_on: Map.of(file.services, service => (service.name, service.relies_on)),
     volumes: file.volumes,
     max_pause_seconds: file.max_pause_seconds,
     digest: codec.hex(sha256.sha256(json.encode(file))),

@@ -22,6 +22,8 @@ pub data Pause {
   id: Name,
   // Those that may be paused, in the order of their pauses.
   services: List<Name>,
+  // What each service relies on, which still orders the resumes once one of them is stuck.
+  relies_on: Map<Name, List<Name>> = Map(),
   // If a snapshot request may be on its way, the longest that storage could still act on it.
   lease_left: time.Seconds? = none,
 }

@@ -1,6 +1,8 @@
 // Resumes services. Call these functions where they can't be canceled.
 import backoff
+import semaphore
 import tasks
+import ./calls
 import ./control { Control }
 import ./plan { Name }
 import ./record { Pause }
@@ -11,6 +13,11 @@ const patience = 2m
 
 // This allows for storage's clock running a little slower than ours.
 const lease_margin = 1s
+
+// This limits how many resumes are sent at once.
+pub shared port Senders = semaphore.Semaphore
+
+pub fn new_senders() -> semaphore.Semaphore { semaphore.Semaphore.new(calls.max_at_once) }
 
 // Returns once storage can take no more snapshots for this pause, because it has confirmed that the
 // lease is over, or because the lease has run out.
@@ -58,9 +65,9 @@ pub fn resume_in_order(control: Control, edit pause: Pause) {
 
 // Whether every service that was paused after this one is confirmed resumed.
 pub spec fn is_next_to_resume(pause: Pause, service: Str, id: Str) -> Bool {
-  id == pause.id and any at in 0..pause.services.size {
-    pause.services[at] == service and every later in at + 1..pause.services.size {
-      Control.resume(_, pause.services[later], id) returned _
+  id == pause.id and any at, listed in pause.services {
+    listed == service and every later, other in pause.services {
+      if later > at { Control.resume(_, other, id) returned _ }
     }
   }
 }
@@ -83,33 +90,67 @@ fn resume_patiently(control: Control, service: Name, id: Name) -> Bool {
   true
 }
 
-// Resumes each service as soon as it can be, whatever the order. It never gives up.
+// The services whose turn is over, because they've been resumed or have had their two minutes.
+shared port Turns = EndedTurns { end, have_ended }
+
+type EndedTurns { services: Set<Name> = Set() }
+
+const turn_ended = tasks.Notify.new()
+
+fn EndedTurns.end(edit self, service: Name) {
+  @services.add(service)
+  turn_ended.wake_all()
+}
+
+fn EndedTurns.have_ended(self, services: [Name]) -> Bool {
+  services.all(service => @services.has(service))
+}
+
+// Resumes what `resume_in_order` left, whose last service is stuck. Each now waits only for the
+// turns of those that it relies on. It never gives up.
 pub fn resume_all(control: Control, pause: Pause) {
   claim every service in pause.services { Control.resume(_, service, pause.id) returned _ }
 
-  var waiting = pause.services.reversed(), retries = backoff.Backoff.new(first_delay: 1s)
-  while not waiting.is_empty() {
-    _ = tasks.sleep(retries.next_delay())
-    var unconfirmed = List<Name>()
-    for at, service in waiting {
-      invariant every other in pause.services {
-        waiting[at..].has(other)
-          or unconfirmed.has(other)
-          or Control.resume(_, other, pause.id) returned _
-      }
-
-      if not try_resume(control, service, pause.id) { unconfirmed.push(service) }
-    }
-
-    waiting = unconfirmed
+  with Turns = EndedTurns {} {
+    _ = tasks.map(pause.services, service => resume_in_turn(control, pause, service))
   }
+}
+
+fn resume_in_turn(control: Control, pause: Pause, service: Name) {
+  claim Control.resume(_, service, pause.id) returned _
+
+  needed = goes_before(pause, service)
+  _ = turn_ended.wait_until(forever, () => Turns.have_ended(needed))
+  has_had_turn = pause.services.last() == service
+  var is_resumed = not has_had_turn and resume_patiently(control, service, pause.id)
+  Turns.end(service)
+
+  var retries = backoff.Backoff.new(first_delay: 1s)
+  while not is_resumed {
+    _ = tasks.sleep(retries.next_delay())
+    is_resumed = try_resume(control, service, pause.id)
+  }
+}
+
+// The services that this one waits for. They were all paused after it, so whatever the record says,
+// no two wait for each other.
+fn goes_before(pause: Pause, service: Name) -> List<Name> {
+  at = pause.services.find_last_where(name => name == service) else return []
+  later = pause.services[at + 1..]
+
+  // If the record doesn't say, it may rely on any of them.
+  needed = pause.relies_on.get(service) else return copy later
+  needed.filter(name => later.has(name))
 }
 
 fn try_resume(control: Control, service: Name, id: Name) -> Bool {
   claim result == (Control.resume(_, service, id) returned _)
 
-  control.resume(service, id) catch e {
-    Log.line("still trying to resume {service}: {e.reason}")
+  semaphore.with_permit(Senders, () => control.resume(service, id)) catch e {
+    if e is calls.Failure(failure) {
+      Log.line("still trying to resume {service}: {failure.reason}")
+    }
+
     return false
   }
 
