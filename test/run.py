@@ -184,6 +184,15 @@ def test_window():
     finish(site, start(command), 1, backed_up=0)
 
 
+def test_host_that_hangs():
+    site, command = prepare("hung", hosts=2, volumes=100)
+    site.hung_hosts = {"h0"}
+    process = start([*command, "--timeout", "1s"])
+    wait_until(lambda: sum(site.volumes[name]["host"] == "h1" for name in site.copied.copy()) == 50)
+    site.hung_hosts = set()
+    finish(site, process, 0, backed_up=100)
+
+
 def test_large_plan():
     site, command = prepare("large", hosts=100, services=1000, volumes=5000)
     finish(site, start(command), 0, backed_up=5000)

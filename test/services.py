@@ -24,6 +24,7 @@ class Site:
         self.deleted = set()
         self.broken_rules = []
         self.unanswered = None  # A PUT to a path that begins with this works, but gets no answer.
+        self.hung_hosts = set()  # A call about a copy on one of these works, but gets no answer.
         self.lock = threading.Lock()
 
     def paused(self):
@@ -91,8 +92,11 @@ class Handler(http.server.BaseHTTPRequestHandler):
     def do_PUT(self):
         site = self.server.site
         body = self.rfile.read(int(self.headers.get("Content-Length", 0)))
+        path = self.path.split("/")[1:]
         with site.lock:
-            outcome = site.carry_out(self.command, self.path.split("/")[1:], body)
+            outcome = site.carry_out(self.command, path, body)
+        if path[4:] == ["copy"] and site.volumes[path[1]]["host"] in site.hung_hosts:
+            return
         if self.command == "PUT" and site.unanswered and self.path.startswith(site.unanswered):
             return
 
