@@ -342,6 +342,34 @@ test "a copy whose calls stall keeps its slot, and is asked about again" {
   })
 }
 
+test "whichever of a volume's calls stall, other hosts' copies lose just one timeout" {
+  with_site(() => {
+    volume = each(fakes.Volume.all)
+    process = start_command("{backup_command} --timeout 1m")
+    wait(1s)
+    Peers.slow_calls = [("{each("PUT", "DELETE")} volumes/{volume.name}", 1h)]
+
+    // Without the stall, they'd be done in 30 s.
+    wait(90s)
+    expect fakes.Volume.all.all(other => other.host == volume.host or Peers.copied.has(other.name))
+
+    // The stalled call isn't forgotten.
+    Peers.slow_calls = []
+    expect process.wait_for_exit(5m) == 0 and Peers.is_tidy()
+  })
+}
+
+test "once storage is back from a stall of every call, the copies go on at once" {
+  with_site(() => {
+    process = start_command("{backup_command} --timeout 1m")
+    wait(1s)
+    set_peer("storage", :stall)
+    wait(1m)
+    set_peer("storage", :ok)
+    expect process.wait_for_exit(30s) == 0
+  })
+}
+
 test "a service that won't resume doesn't hold up the copies" {
   with_site(() => {
     Peers.slow_calls = [("DELETE services/mail", 1m)]
