@@ -27,6 +27,8 @@
   write are skipped. The rest are backed up.
 - Resumes go one at a time until one is stuck, and then up to 32 at once.
 - A lease, a pause or a snapshot gets four attempts. Calls about a copy go on until the window closes.
+- If storage answers about some snapshots and not others, those others are left alone for four times
+  as long as that round of calls took, up to five minutes, so that the rest can go on.
 - Nothing is paused if storage gives no lease, or if the record can't be saved.
 - A copy that fails isn't tried again in that run. Running again takes new snapshots of just the
   missing volumes, so one backup's volumes may then come from different pauses.

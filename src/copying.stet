@@ -4,6 +4,7 @@ import tasks
 import ./calls
 import ./plan { CopyLimit, Name }
 import ./record { Record, Snapshot, Store }
+import ./rests { Rests }
 import ./slots
 import ./storage { Storage }
 
@@ -52,6 +53,7 @@ pub fn copy_all(
   // A service that's stuck paused stays in the record throughout.
   claim before Store.save(_, saved) { saved.pause == old record.pause }
 
+  var rests = Rests.new()
   while not tasks.is_canceled() {
     invariant keeps_slots(record.snapshots, old record.snapshots)
     invariant not any Store.save(_, earlier) returned _ {
@@ -68,7 +70,9 @@ pub fn copy_all(
     store.save(record)
     if not record.snapshots.any(snapshot => snapshot.stage is :waiting | :copying) { return }
 
-    if wait_for_progress(storage, record.snapshots, poll) is some(news) { apply(edit record, news) }
+    if wait_for_progress(storage, record.snapshots, poll, edit rests) is some(news) {
+      apply(edit record, news)
+    }
   }
 }
 
@@ -153,13 +157,13 @@ fn delete_all(storage: Storage, edit record: Record) {
 }
 
 // What one call found out about a snapshot.
-type News = nothing | copied | copy_failed | copy_refused | deleted
+type News = nothing | running | copied | copy_failed | copy_refused | deleted
 
 // Whether storage really said this of each snapshot.
 spec fn is_true_of(news: [News], snapshots: [Snapshot]) -> Bool {
   news.size == snapshots.size and every at, snapshot in snapshots {
     match news[at] {
-      :nothing => true
+      :nothing | :running => true
       :copied => snapshot.stage is :copying
         and Storage.run_copy(_, snapshot.volume, snapshot.id) returned :done
       :copy_failed => Storage.run_copy(_, snapshot.volume, snapshot.id) returned :failed
@@ -169,25 +173,54 @@ spec fn is_true_of(news: [News], snapshots: [Snapshot]) -> Bool {
   }
 }
 
-// Returns each snapshot's news, once there is any. It returns none if it's canceled first.
-fn wait_for_progress(storage: Storage, snapshots: [Snapshot], poll: Duration) -> List<News>? {
+// Returns each snapshot's news, once any has moved on. It returns none if it's canceled first.
+fn wait_for_progress(
+  storage: Storage,
+  snapshots: [Snapshot],
+  poll: Duration,
+  edit rests: Rests,
+) -> List<News>? {
   claim if result is some(news) { news.size == snapshots.size }
   claim if result is some(news) { is_true_of(news, snapshots) }
 
   loop {
-    news = ask_about_all(storage, snapshots)
-    if news.any(item => item is not :nothing) { return news }
+    began = Clock.monotonic()
+    news = ask_about_all(storage, snapshots, rests, began)
+
+    // If no call was answered, none was held up.
+    if news.any(item => item is not :nothing) {
+      now = Clock.monotonic()
+      for at, snapshot in snapshots {
+        if news[at] is :nothing and is_due(snapshot, rests, began) {
+          rests.begin(snapshot, now - began, now)
+        }
+      }
+    }
+
+    if news.any(item => item is not :nothing | :running) { return news }
     if tasks.sleep(poll) is not :woke { return none }
   }
 }
 
-fn ask_about_all(storage: Storage, snapshots: [Snapshot]) -> List<News> {
+fn is_due(snapshot: Snapshot, rests: Rests, now: MonotonicTime) -> Bool {
+  snapshot.stage is not :waiting and not rests.is_resting(snapshot, now)
+}
+
+fn ask_about_all(
+  storage: Storage,
+  snapshots: [Snapshot],
+  rests: Rests,
+  now: MonotonicTime,
+) -> List<News> {
   claim is_true_of(result, snapshots)
 
-  tasks.map(snapshots, max_tasks: calls.max_at_once, snapshot => match snapshot.stage {
-    :waiting => News.nothing
-    :copying => follow_copy(storage, snapshot)
-    :stopping | :unwanted => delete(storage, snapshot)
+  tasks.map(snapshots, max_tasks: calls.max_at_once, snapshot => {
+    if not is_due(snapshot, rests, now) { return News.nothing }
+    if snapshot.stage is :copying {
+      follow_copy(storage, snapshot)
+    } else {
+      delete(storage, snapshot)
+    }
   })
 }
 
@@ -209,7 +242,7 @@ fn follow_copy(storage: Storage, snapshot: Snapshot) -> News {
   }
 
   match state {
-    :running => :nothing
+    :running => :running
     :done => {
       Log.line("copied {snapshot.volume}")
       :copied
@@ -238,7 +271,7 @@ fn apply(edit record: Record, news: [News]) {
 
   // A copy keeps its slot until storage has said that it's over.
   claim every at, snapshot in old record.snapshots {
-    if snapshot.stage is :copying | :stopping and news[at] is :nothing | :copy_refused {
+    if snapshot.stage is :copying | :stopping and news[at] is :nothing | :running | :copy_refused {
       any now in record.snapshots {
         now.stage is :copying | :stopping and now == Snapshot { ..snapshot, stage: now.stage }
       }
@@ -269,7 +302,7 @@ fn apply(edit record: Record, news: [News]) {
   for at, snapshot in record.snapshots {
     if news[at] is :copied { record.backed_up.add(snapshot.volume) }
     stage = match news[at] {
-      :nothing => snapshot.stage
+      :nothing | :running => snapshot.stage
       :copied | :copy_failed => :unwanted
       :copy_refused => :stopping  // An earlier request may have started it.
       :deleted => continue
