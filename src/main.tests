@@ -708,6 +708,21 @@ test "an earlier backup's copy counts against the limit until it's confirmed sto
   })
 }
 
+test "the cleanup stops running copies first, however many other snapshots there are" {
+  with_site(() => {
+    Peers.copy_time = 30m
+    kill_run_after(1s)
+    saved = read_file("state/record.json") else panic("the run saved a record")
+    idle = `{"volume":"idle","host":"east","id":"old","stage":"unwanted"},`.repeat(40)
+    write_file("state/record.json", saved.replace(`"snapshots":[`, `"snapshots":[` + idle))
+
+    Peers.slow_calls = [("DELETE volumes/idle", 1m)]
+    _ = start_command(recover_command)
+    wait(1s)
+    expect Peers.names_in("stop").sorted() == ["inboxes", "journal", "tables"]
+  })
+}
+
 test "a second command is refused while one is running" {
   with_site(() => {
     Peers.slow_calls = [("PUT volumes", 2s)]

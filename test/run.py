@@ -79,6 +79,16 @@ def test_kill_during_a_pause():
     finish(site, start(command), 0, backed_up=4)
 
 
+def test_restart_with_a_plan_that_never_arrives():
+    site, command = prepare("fifo")
+    process = start_and_stall_last_pause(site, command)
+    process.kill()
+    process.wait()
+    os.remove("fifo.json")
+    os.mkfifo("fifo.json")
+    finish(site, start([*command, "--timeout", "2s"]), 2, backed_up=0)
+
+
 def test_kill_during_copies():
     site, command = prepare("copying", copy_seconds=1)
     process = start(command)
