@@ -3,6 +3,8 @@ Every call carries `Authorization: Bearer TOKEN`. A call that worked is answered
 `{"state": "…"}`, and nothing else counts as a confirmation, not even a 202. After a 408, a 429, a 5xx
 or no answer, the call may have worked, and may be sent again. Any other 4xx means that nothing was done.
 
+A name in a path is percent-encoded, so `db@1` is sent as `db%401`.
+
 Any request may arrive twice, or long after the runner gave up on it. So:
 - Every call can be repeated, and a repeat changes nothing.
 - The runner makes up a random ID each time that it pauses the services.

@@ -6,7 +6,7 @@ import sha256
 
 const name_bytes = ascii_set_where(c => c.is_letter() or c.is_digit() or c is '-' | '_' | '.' | '@')
 
-// Names become parts of URLs, so they're kept to what any server takes literally.
+// Names become parts of URLs, so they're kept to what no server takes for a path's structure.
 fn is_name(text: Str) -> Bool {
   1 <= text.size <= 255 and not text.starts_with(".") and text.bytes.all(c => name_bytes.has(c))
 }

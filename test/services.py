@@ -8,6 +8,7 @@ import json
 import sys
 import threading
 import time
+import urllib.parse
 
 
 class Site:
@@ -92,7 +93,7 @@ class Handler(http.server.BaseHTTPRequestHandler):
     def do_PUT(self):
         site = self.server.site
         body = self.rfile.read(int(self.headers.get("Content-Length", 0)))
-        path = self.path.split("/")[1:]
+        path = [urllib.parse.unquote(part) for part in self.path.split("/")[1:]]
         with site.lock:
             outcome = site.carry_out(self.command, path, body)
         if path[4:] == ["copy"] and site.volumes[path[1]]["host"] in site.hung_hosts:
