@@ -9,12 +9,25 @@
   the resume. So the resume waits until storage confirms that the lease is over, or the lease runs out.
   After a restart with storage down, that takes the whole of `max_pause_seconds`.
 - **Should a run ever give up on a resume?** It doesn't. It keeps trying and logging, past the window
-  and through any signal that it can catch, so alert on a run that outlasts its window.
+  and through any signal that it can catch, so alert on a run that outlasts its window. It keeps the state
+  folder meanwhile, so one service whose calls always get a 502 stops every later night's backup.
+- **Should the record be tied to the services' URLs?** It isn't, so that a service can move. But any
+  control confirms any resume, so `recover` with another site's `CONTROL_URL` exits with 0 and clears
+  the record, while the services stay paused.
+- **Should a restart resume without storage's settings?** It doesn't. With `STORAGE_URL` or
+  `STORAGE_TOKEN` missing it exits with 2 and keeps the record, and the services stay paused.
+- **Should storage have a call that only asks about a copy?** It has none, so nothing is asked once the
+  window has closed. If a run is killed and restarted after that, copies that finished in between are
+  reported as not backed up.
+- **Should a host that hangs get fewer attempts at its snapshots?** Snapshots are taken 32 at a time, and
+  each gets four. With the default settings, some 200 hung volumes use up `max_pause_seconds`, and the
+  volumes after them in the plan get no snapshot.
 
 ## Rules that must always hold
 1. Every service that may have been paused is resumed, whether the run fails, times out, is
    interrupted, or is killed and restarted. An unanswered pause counts as a pause. The record lists
-   the service until its resume is confirmed, and an unread log doesn't hold the resume up.
+   the service until its resume is confirmed. An unread log, a disk that can't be written and a plan
+   that can't be read don't prevent the resume.
 2. A volume is snapshotted only while every service that writes to it is confirmed paused.
 3. A service is paused before those that it relies on, and resumed after them.
 4. No host runs more copies than its limit, counting copies left running before a restart.

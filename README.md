@@ -30,11 +30,11 @@ carries on with the same backup. A URL has to be https, unless it's on this mach
 |-|-|
 | 0 | Every volume was backed up, or `check` or `recover` succeeded. |
 | 1 | Some volumes weren't backed up. Nothing is left paused or copying. |
-| 2 | A setting, the plan or the record is wrong, or another command has the state folder. |
+| 2 | A setting, the plan or the record is wrong, or another command has the state folder. Unless it's the plan, an earlier run's services may still be paused. |
 | 3 | Nothing is left paused, but a copy or a snapshot may remain, or the record couldn't be saved. Run `recover`. |
 
 ## The plan
-A plan is JSON, as in example/plan.json. Unknown fields, unknown or repeated names, and cycles are refused.
+A plan is JSON, as in example/plan.json. Unknown fields, unknown names, names defined twice, and cycles are refused.
 
 | Field | Holds |
 |-|-|
@@ -56,10 +56,10 @@ of the rules in NOTES.md.
 
 | Rule | Proved | Only tested |
 |-|-|-|
-| 1. Resumes | No service is asked to pause until a record that lists it has been saved, and no later save leaves it out before its resume is confirmed. A run doesn't return, even with a failure, until each pause that may have worked has a confirmed resume. The last two also hold for the pauses in a record that it has loaded. | That the resumes are reached, and go ahead through signals, a full disk or a log that isn't being read. |
+| 1. Resumes | No service is asked to pause until a record that lists it has been saved, and no later save leaves it out before its resume is confirmed. A run doesn't return, even with a failure, until each pause that may have worked has a confirmed resume. The last two also hold for the pauses in a record that it has loaded. | That the resumes are reached, and go ahead through signals, a full or failing disk, a plan that never arrives or a log that isn't being read. |
 | 2. Snapshots | A snapshot is only requested under a confirmed lease, after the volume's writers are confirmed paused, and before their resumes. If one isn't confirmed, the record says so, and the step that closes the lease comes before any resume. | That this step waits until storage confirms the lease's end or the lease runs out, so that a late request can't take effect. |
 | 3. Order | No service is asked to pause before its dependents are confirmed paused, and the pauses are noted in such an order. Each resume waits until those noted after it are confirmed, until one has been tried for two minutes. | Finding each service's dependents, the order that's saved for a restart, and the order once a resume is stuck. |
-| 4. Copy limits | No copy is requested until a record that counts it has been saved. It stays counted, even in another backup, until storage says that it's over. Starting copies never takes a host's count over its limit, and leaves no snapshot waiting for a host that has room. | That the limits and hosts are the plan's, and that these steps together keep each limit across restarts. |
+| 4. Copy limits | No copy is requested until a record that counts it has been saved. It stays counted, even in another backup, until storage says that it's over. Starting copies never takes a host's count over its limit, and leaves no snapshot waiting for a host that has room. | That the limits and hosts are the plan's, that a host that hangs leaves the others time to copy, and that these steps together keep each limit across restarts. |
 | 5. The window | The cleanup starts no copy. | The rest: the window, signals, timeouts and retries. |
 | 6. The report | A volume counts as backed up only if storage said that its copy was done, or the record already had it for this window and plan. Only a confirmed snapshot of this backup is copied. | Turning that into the report and the exit code. |
 
@@ -69,9 +69,10 @@ Also proved:
 - A failed pause goes without a resume only if each attempt was never sent, or was refused with a 4xx
   other than 408 or 429.
 - Pauses, resumes, snapshots, copies and saves can't be made from anywhere but the functions that
-  have these claims, and nothing is printed until the work is over.
-- No index, sum or precondition in this program's own code can fail. It has one explicit panic,
-  checked as it runs, for a record that was edited to name a host outside its plan.
+  have these claims, and the report isn't printed until the work is over.
+- No index, sum or precondition in this program's own code can fail, apart from a 64-bit count of
+  dropped log lines. It has one explicit panic, checked as it runs, for a record that was edited to
+  name a host outside its plan.
 
 Reading the plan is only tested, and so are writing the record, its surviving a power cut, and reading
 it back. So whatever spans a restart rests on tests as well as on the proofs. That each step is handed
@@ -80,5 +81,5 @@ the right plan and record is also only tested.
 The tests run the whole program against fake services that check the rules at each call, with
 simulated kills, power cuts, disk faults, and lost or late calls. The fakes allow a resume out of order
 only once its pause has lasted two minutes. test/run.py runs the built program, on up to 1,000 services
-and 5,000 volumes, and is the only test of a stopped terminal or a full pipe. All of this relies on the
+and 5,000 volumes, and is the only test of a stopped terminal, a full pipe or the rarer signals. All of this relies on the
 services keeping to PROTOCOL.md.
