@@ -404,12 +404,13 @@ test "when the window closes, unfinished backups are abandoned" {
   })
 }
 
-test "a window that has already closed starts nothing" {
+test "a window that has already closed starts nothing, and blames nothing else" {
   with_site(() => {
     move_clock(1h)
     since = checkpoint()
     result = run_command(backup_command)
     expect result.exit_code == 1 and since.outgoing_calls("PUT").is_empty()
+    expect result.stderr == "the window has closed\n"
   })
 }
 
@@ -593,6 +594,18 @@ test "a restart resumes, even if the window has closed or the plan is wrong" {
     if is_late { move_clock(1h) } else { write_file("plan.json", "wrong") }
     expect run_command(backup_command).exit_code == if is_late { 1 } else { 2 }
     expect Peers.events[3..] == ["resume db", "resume api", "resume web"]
+  })
+}
+
+test "a restart that's stopped during its resumes doesn't go on to ask for a lease" {
+  with_site(() => {
+    kill_run_while_pausing()
+    Peers.slow_calls = [("DELETE services", 5s)]
+    process = start_command(backup_command)
+    wait(1s)
+    if each(false, true) { move_clock(1h) } else { process.signal(:term) }
+    expect process.wait_for_exit(1m) == 1 and Peers.is_tidy()
+    expect not process.stderr().contains("lease")
   })
 }
 
