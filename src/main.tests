@@ -760,6 +760,32 @@ test "the largest pause and the latest window can be saved and read back" {
   })
 }
 
+// ## Wrong settings
+
+// Kills a run that has paused all four services and taken all five snapshots.
+fn kill_run_while_all_are_paused() {
+  Peers.slow_calls = [("PUT volumes", 1m)]
+  kill_run_after(1s)
+  Peers.slow_calls = []
+  expect Peers.pauses.size == 4 and Peers.snapshots.size == 5
+}
+
+const resume_order: List<Text> = ["mail", "db", "api", "web"]
+
+test "without storage's token, recover waits out the lease, resumes, and keeps the snapshots" {
+  with_site(() => {
+    write_file("plan.json", example_plan.replace("120", "20"))
+    kill_run_while_all_are_paused()
+    process = start_command("STORAGE_TOKEN= {recover_command}")
+    wait(20s)
+    expect Peers.pauses.size == 4
+    expect process.wait_for_exit(2s) == 2 and Peers.names_in("resume") == resume_order
+
+    expect Peers.snapshots.size == 5
+    expect run_command(recover_command).exit_code == 0 and Peers.is_tidy()
+  })
+}
+
 // ## Whatever fails
 // The fakes check the snapshots, the order and the copy limits at each call.
 
