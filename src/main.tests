@@ -786,6 +786,56 @@ test "without storage's token, recover waits out the lease, resumes, and keeps t
   })
 }
 
+// Each way in which a setting of this web service can be wrong, and the name that's to be blamed.
+fn each_bad_setting(service: Str) -> (Text, Text) {
+  (suffix, value) = each(
+    ("URL", ""),
+    ("URL", "nonsense"),
+    ("URL", "https://user:hunter2@example.com"),
+    ("TOKEN", ""),
+    ("TOKEN", "' hunter2'"),
+  )
+  ("{service}_{suffix}={value}", "{service}_{suffix}")
+}
+
+test "whatever is wrong with storage's settings, a command says so, resumes and does no more" {
+  with_site(() => {
+    is_paused = each(false, true)
+    if is_paused { kill_run_while_all_are_paused() } else { kill_run_after(1s) }
+    (setting, name) = each_bad_setting("STORAGE")
+    since = checkpoint()
+    process =
+      start_command("{setting} {each(recover_command, backup_command, next_backup_command)}")
+    wait(1s)
+    expect process.stderr().contains(name) and not process.stderr().contains("hunter2")
+    expect process.stderr().contains("services may still be paused") == is_paused
+
+    expect process.wait_for_exit(121s) == 2 and process.stdout().is_empty()
+    expect Peers.names_in("resume") == resume_order
+    expect since.outgoing_calls("PUT").is_empty()
+      and since.outgoing_calls("DELETE").all(call => call.peer == "control")
+
+    // The record still has the snapshots, and those that were being copied are still wanted.
+    Peers.events = []
+    expect run_command(backup_command).exit_code == 0 and Peers.is_tidy()
+    expect Peers.names_in("pause").is_empty() == not is_paused
+  })
+}
+
+test "whatever is wrong with control's settings, a command says whether resumes are owed" {
+  with_site(() => {
+    is_paused = each(false, true)
+    if is_paused { kill_run_while_all_are_paused() } else { kill_run_after(1s) }
+    (setting, name) = each_bad_setting("CONTROL")
+    saved = read_file("state/record.json")
+    since = checkpoint()
+    result = run_command("{setting} {each(recover_command, backup_command)}")
+    expect result.exit_code == 2 and result.stderr.contains(name)
+    expect result.stderr.contains("services may still be paused") == is_paused
+    expect since.outgoing_calls("").is_empty() and read_file("state/record.json") == saved
+  })
+}
+
 // ## Whatever fails
 // The fakes check the snapshots, the order and the copy limits at each call.
 
