@@ -14,8 +14,6 @@
 - **Should the record be tied to the services' URLs?** It isn't, so that a service can move. But any
   control confirms any resume, so `recover` with another site's `CONTROL_URL` exits with 0 and clears
   the record, while the services stay paused.
-- **Should a restart resume without storage's settings?** It doesn't. With `STORAGE_URL` or
-  `STORAGE_TOKEN` missing it exits with 2 and keeps the record, and the services stay paused.
 - **Should storage have a call that only asks about a copy?** It has none, so nothing is asked once the
   window has closed. If a run is killed and restarted after that, copies that finished in between are
   reported as not backed up.
@@ -26,8 +24,8 @@
 ## Rules that must always hold
 1. Every service that may have been paused is resumed, whether the run fails, times out, is
    interrupted, or is killed and restarted. An unanswered pause counts as a pause. The record lists
-   the service until its resume is confirmed. An unread log, a disk that can't be written and a plan
-   that can't be read don't prevent the resume.
+   the service until its resume is confirmed. An unread log, a disk that can't be written, a plan
+   that can't be read and storage's settings don't prevent the resume.
 2. A volume is snapshotted only while every service that writes to it is confirmed paused.
 3. A service is paused before those that it relies on, and resumed after them.
 4. No host runs more copies than its limit, counting copies left running before a restart.
@@ -54,6 +52,9 @@
   Nor can SIGSTOP, SIGTTIN and SIGTTOU, so services stay paused for as long as those suspend a run.
 - A `run` whose plan is wrong does what `recover` does before it exits. So does one that's
   interrupted before it has its plan, or that owes resumes and can't read the plan within `--timeout`.
+- If storage's settings are missing or unusable, `run` and `recover` say so at once and make no call to
+  it. They wait out any lease, resume everything, keep the snapshots in the record, and exit with 2.
+- Whenever a bad setting leaves resumes owed, the message says that services may still be paused.
 - A copy that finishes unseen, just before it's abandoned, is reported as not backed up.
 - Each snapshot is deleted once it's copied or abandoned. The last cleanup gets six attempts within
   five minutes, and leaves the rest in the record for the next command.

@@ -30,7 +30,7 @@ carries on with the same backup. A URL has to be https, unless it's on this mach
 |-|-|
 | 0 | Every volume was backed up, or `check` or `recover` succeeded. |
 | 1 | Some volumes weren't backed up. Nothing is left paused or copying. |
-| 2 | A setting, the plan or the record is wrong, or another command has the state folder. Unless it's the plan, an earlier run's services may still be paused. |
+| 2 | A setting, the plan or the record is wrong, or another command has the state folder. If it's the plan or one of storage's settings, an earlier run's services have been resumed. Otherwise they may still be paused. |
 | 3 | Nothing is left paused, but a copy or a snapshot may remain, or the record couldn't be saved. Run `recover`. |
 
 ## The plan

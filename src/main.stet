@@ -83,9 +83,31 @@ fn read_plan(file: cli.File, time_limit: Duration = forever) -> Plan {
   }
 }
 
-fn open(state: Path, timeout: Duration) -> (Runner, Record) {
-  control = Control.from_env(timeout) catch e { fail CannotStart { message: "{e}" } }
-  storage = Storage.from_env(timeout) catch e { fail CannotStart { message: "{e}" } }
+fn complain(message: Str) { Log.line("backup-window: {system.unquoted_line(message)}") }
+
+// The resumes only need control. So if storage can't be used, this says so and returns none for it.
+fn open(state: Path, timeout: Duration) -> (Runner, Storage?, Record) {
+  given_control: Control? = Control.from_env(timeout) catch e {
+    complain("{e}")
+    none
+  }
+
+  storage: Storage? = Storage.from_env(timeout) catch e {
+    complain("{e}")
+    none
+  }
+
+  (store, record) = open_record(state)
+  warning: Str = if record.owes_resumes() { ", and services may still be paused" } else { "" }
+  control = given_control else fail CannotStart { message: "control can't be used{warning}" }
+  if storage is none {
+    complain("storage can't be used, so nothing will be started{warning}")
+  }
+
+  (Runner { control, store }, storage, record)
+}
+
+fn open_record(state: Path) -> (Store, Record) {
   store = Store.open(state) catch e {
     if e.reason is :busy {
       fail CannotStart { message: "another run is using the state folder" }
@@ -98,7 +120,7 @@ fn open(state: Path, timeout: Duration) -> (Runner, Record) {
     fail CannotStart { message: "can't read the record, so services may still be paused: {e}" }
   }
 
-  (Runner { control, storage, store }, record)
+  (store, record)
 }
 
 fn check(file: cli.File) -> Outcome {
@@ -110,22 +132,31 @@ fn run(file: cli.File, options: RunOptions) -> Outcome {
     fail CannotStart { message: "can't make the state folder: {e}" }
   }
 
-  (runner, saved) = open(options.state.path(), options.timeout)
+  (runner, storage, saved) = open(options.state.path(), options.timeout)
   var record = saved
-  until_interrupted(() => back_up(runner, file, options, edit record))
+  until_interrupted(() => match storage {
+    some(usable) => back_up(runner, usable, file, options, edit record)
+    none => undo(runner, none, edit record)
+  })
 }
 
-fn back_up(runner: Runner, file: cli.File, options: RunOptions, edit record: Record) -> Outcome {
+fn back_up(
+  runner: Runner,
+  storage: Storage,
+  file: cli.File,
+  options: RunOptions,
+  edit record: Record,
+) -> Outcome {
   // A plan that's wrong, or never arrives, mustn't keep an earlier run's services paused.
-  time_limit = if record.pause is none { forever } else { options.timeout }
+  time_limit = if record.owes_resumes() { options.timeout } else { forever }
   plan = read_plan(file, time_limit) catch e {
-    _ = ends_tidy(edit record, current => runner.recover(edit current))
+    _ = undo(runner, storage, edit record)
     fail e
   }
 
   is_tidy = ends_tidy(
     edit record,
-    current => runner.back_up(plan, options.until, options.poll, edit current),
+    current => runner.back_up(storage, plan, options.until, options.poll, edit current),
   )
   report = plan.volumes.map(volume => {
     status: Str = if record.backed_up.has(volume.name) { "backed up" } else { "NOT backed up" }
@@ -138,9 +169,14 @@ fn back_up(runner: Runner, file: cli.File, options: RunOptions, edit record: Rec
 }
 
 fn recover(options: RecoverOptions) -> Outcome {
-  (runner, saved) = open(options.state.path(), options.timeout)
+  (runner, storage, saved) = open(options.state.path(), options.timeout)
   var record = saved
-  is_tidy = until_interrupted(() => ends_tidy(edit record, current => runner.recover(edit current)))
+  until_interrupted(() => undo(runner, storage, edit record))
+}
+
+fn undo(runner: Runner, storage: Storage?, edit record: Record) -> Outcome {
+  is_tidy = ends_tidy(edit record, current => runner.recover(storage, edit current))
+  if storage is none { return Outcome { exit_code: exit_cannot_start } }
   Outcome { exit_code: if is_tidy { 0 } else { exit_needs_recovery } }
 }
 
@@ -190,7 +226,7 @@ fn carry_out(command: Command) -> Outcome {
       :run(file, options) => run(file, options)
       :recover(options) => recover(options)
     } catch e {
-      Log.line("backup-window: {system.unquoted_line(e.message)}")
+      complain(e.message)
       Outcome { exit_code: exit_cannot_start }
     }
   }

@@ -806,11 +806,10 @@ test "whatever is wrong with storage's settings, a command says so, resumes and 
     since = checkpoint()
     process =
       start_command("{setting} {each(recover_command, backup_command, next_backup_command)}")
-    wait(1s)
+    expect process.wait_for_exit(122s) == 2 and process.stdout().is_empty()
     expect process.stderr().contains(name) and not process.stderr().contains("hunter2")
     expect process.stderr().contains("services may still be paused") == is_paused
 
-    expect process.wait_for_exit(121s) == 2 and process.stdout().is_empty()
     expect Peers.names_in("resume") == resume_order
     expect since.outgoing_calls("PUT").is_empty()
       and since.outgoing_calls("DELETE").all(call => call.peer == "control")

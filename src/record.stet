@@ -28,6 +28,8 @@ pub data Pause {
   lease_left: time.Seconds? = none,
 }
 
+pub fn Record.owes_resumes(self) -> Bool { @pause is some(pause) and not pause.services.is_empty() }
+
 pub spec fn Record.lists_pause(self, service: Str, id: Str) -> Bool {
   @pause is some(pause) and pause.id == id and any listed in pause.services { listed == service }
 }

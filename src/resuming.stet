@@ -21,14 +21,20 @@ pub fn new_senders() -> semaphore.Semaphore { semaphore.Semaphore.new(calls.max_
 
 // Returns once storage can take no more snapshots for this pause, because it has confirmed that the
 // lease is over, or because the lease has run out.
-pub fn close_lease(storage: Storage, edit pause: Pause) {
+pub fn close_lease(storage: Storage?, edit pause: Pause) {
   claim pause.id == old pause.id and pause.services == old pause.services
 
   lease_left = pause.lease_left else return
   tasks.limit_waits(lease_left + lease_margin, () => {
+    usable = storage else {
+      Log.line("the resumes are waiting {lease_left} for the snapshot lease to run out")
+      _ = tasks.sleep(forever)
+      return
+    }
+
     var retries = backoff.Backoff.new(first_delay: 1s)
     while not tasks.is_canceled() {
-      return storage.end_lease(pause.id) catch e {
+      return usable.end_lease(pause.id) catch e {
         Log.line("the resumes are waiting for the snapshot lease to end: {e.reason}")
         _ = tasks.sleep(retries.next_delay())
         continue

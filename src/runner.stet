@@ -12,7 +12,7 @@ import ./resuming
 import ./storage { Storage }
 
 // Its methods fail only if the record can't be saved.
-pub data Runner { control: Control, storage: Storage, store: Store }
+pub data Runner { control: Control, store: Store }
 
 spec fn is_listed_or_resumed(saved: Record, service: Str, id: Str) -> Bool {
   saved.lists_pause(service, id) or Control.resume(_, service, id) returned _
@@ -25,7 +25,14 @@ spec fn keeps_earlier_pauses(saved: Record, earlier: Pause?) -> Bool {
 }
 
 // When the window closes, the work is canceled, and only resumes and cleanups go on.
-pub fn Runner.back_up(self, plan: Plan, until: Moment, poll: Duration, edit record: Record) {
+pub fn Runner.back_up(
+  self,
+  storage: Storage,
+  plan: Plan,
+  until: Moment,
+  poll: Duration,
+  edit record: Record,
+) {
   // It doesn't end, even by failing, until each pause that may have worked has a confirmed resume.
   claim after Control.pause(_, service, id) returned _ { Control.resume(_, service, id) returned _ }
   claim after Control.pause(_, service, id) failed calls.Failure { may_have_worked: true, .. } {
@@ -59,18 +66,24 @@ pub fn Runner.back_up(self, plan: Plan, until: Moment, poll: Duration, edit reco
 
   record.begin(Backup { until_ms: until.ms(), plan_digest: plan.digest })
   tasks.cancel_when(
-    () => @back_up_until_canceled(plan, poll, edit record),
+    () => @back_up_until_canceled(storage, plan, poll, edit record),
     () => {
       if clock.sleep_until(until, check_every: 10s) is :woke { Log.line("the window has closed") }
     },
   )
 }
 
-fn Runner.back_up_until_canceled(self, plan: Plan, poll: Duration, edit record: Record) {
+fn Runner.back_up_until_canceled(
+  self,
+  storage: Storage,
+  plan: Plan,
+  poll: Duration,
+  edit record: Record,
+) {
   // Nor does a save strike off a service that this run may have paused. `freeze` only saves before
   // its pauses, and `resume_and_copy` keeps those that it's given.
   claim never uses Store.save except [freezing.freeze, Runner.resume_and_copy]
-  claim before Runner.resume_and_copy(_, _, _, given) {
+  claim before Runner.resume_and_copy(_, _, _, _, given) {
     every Control.pause(_, service, id) returned _ { given.lists_pause(service, id) }
       and every Control.pause(_, service, id) failed e {
         if e.may_have_worked { given.lists_pause(service, id) }
@@ -80,16 +93,16 @@ fn Runner.back_up_until_canceled(self, plan: Plan, poll: Duration, edit record: 
   claim copying.adds_only_copied(record.backed_up, old record.backed_up)
 
   // First see through what an earlier run left.
-  @resume_and_copy(plan, poll, edit record)
+  @resume_and_copy(storage, plan, poll, edit record)
 
   missing = plan.volumes.filter(volume => not record.backed_up.has(volume.name))
   if missing.is_empty() or tasks.is_canceled() { return }
 
-  freezing.freeze(@control, @storage, @store, plan, missing, edit record)
-  @resume_and_copy(plan, poll, edit record)
+  freezing.freeze(@control, storage, @store, plan, missing, edit record)
+  @resume_and_copy(storage, plan, poll, edit record)
 }
 
-fn Runner.resume_and_copy(self, plan: Plan, poll: Duration, edit record: Record) {
+fn Runner.resume_and_copy(self, storage: Storage, plan: Plan, poll: Duration, edit record: Record) {
   claim before Store.save(_, saved) { keeps_earlier_pauses(saved, old record.pause) }
 
   // The cleanup doesn't drop a copy that may still be running.
@@ -104,13 +117,14 @@ fn Runner.resume_and_copy(self, plan: Plan, poll: Duration, edit record: Record)
   claim copying.adds_only_copied(record.backed_up, old record.backed_up)
 
   @settle(
+    storage,
     edit record,
-    current => copying.copy_all(@storage, @store, plan.copy_limits, poll, edit current),
+    current => copying.copy_all(storage, @store, plan.copy_limits, poll, edit current),
   )
 }
 
-// Undoes whatever the record lists.
-pub fn Runner.recover(self, edit record: Record) {
+// Undoes whatever the record lists. Without storage, it only resumes, and keeps the snapshots.
+pub fn Runner.recover(self, storage: Storage?, edit record: Record) {
   claim if old record.pause is some(listed) {
     every service in listed.services { Control.resume(_, service, listed.id) returned _ }
   }
@@ -118,12 +132,17 @@ pub fn Runner.recover(self, edit record: Record) {
   claim before Store.save(_, saved) { keeps_earlier_pauses(saved, old record.pause) }
   claim before Store.save(_, saved) { copying.keeps_slots(saved.snapshots, old record.snapshots) }
 
-  @settle(edit record, _ => {})
+  @settle(storage, edit record, _ => {})
 }
 
 // Resumes the services that the record lists, runs `make_copies`, and cleans up in storage. Nothing
 // is saved before the resumes, so a failing disk can't hold them up.
-fn Runner.settle(self, edit record: Record, make_copies: fn(edit Record) fails io.Error) {
+fn Runner.settle(
+  self,
+  storage: Storage?,
+  edit record: Record,
+  make_copies: fn(edit Record) fails io.Error,
+) {
   // It doesn't end, even by failing, until each service that the record listed is confirmed
   // resumed.
   claim if old record.pause is some(listed) {
@@ -142,7 +161,7 @@ fn Runner.settle(self, edit record: Record, make_copies: fn(edit Record) fails i
 
   if edit record.pause is some(pause) {
     tasks.uncanceled(forever, () => {
-      resuming.close_lease(@storage, edit pause)
+      resuming.close_lease(storage, edit pause)
       resuming.resume_in_order(@control, edit pause)
     })
   }
@@ -150,13 +169,13 @@ fn Runner.settle(self, edit record: Record, make_copies: fn(edit Record) fails i
   // A service that won't resume is tried for as long as it takes, and doesn't hold up the copies.
   stuck = copy record.pause
   _ = tasks.all(
-    () => {
+    () => if storage is some(usable) {
       make_copies(edit record) catch e {
-        copying.abandon_all(@storage, edit record)
+        copying.abandon_all(usable, edit record)
         fail e
       }
 
-      copying.abandon_all(@storage, edit record)
+      copying.abandon_all(usable, edit record)
     },
     () => if stuck is some(pause) {
       tasks.uncanceled(forever, () => resuming.resume_all(@control, pause))

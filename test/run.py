@@ -89,6 +89,28 @@ def test_restart_with_a_plan_that_never_arrives():
     finish(site, start([*command, "--timeout", "2s"]), 2, backed_up=0)
 
 
+def read_log_until(process, words):
+    log = ""
+    while words not in log:
+        assert select.select([process.stderr], [], [], 30)[0], log
+        piece = os.read(process.stderr.fileno(), 4096).decode()
+        assert piece, log
+        log += piece
+    return log
+
+
+def test_missing_storage_token_is_reported_at_once():
+    site, command = prepare("no-token")
+    process = start_and_stall_last_pause(site, command)
+    process.kill()
+    process.wait()
+    process = start(["env", "-u", "STORAGE_TOKEN", *command])
+    assert "STORAGE_TOKEN" in read_log_until(process, "services may still be paused")
+    assert len(site.paused()) == 3  # The lease has five minutes to run.
+    process.kill()
+    process.wait()
+
+
 def test_kill_during_copies():
     site, command = prepare("copying", copy_seconds=1)
     process = start(command)
