@@ -1,6 +1,9 @@
 // The web services of PROTOCOL.md, for the site in example/plan.json. They check the rules in
 // NOTES.md at every call. The site's facts are written out here, so that they don't depend on how
 // the runner reads the plan.
+//
+// The site's peers are "control" and "storage", and it also answers as "moved-control" and
+// "moved-storage". "other-control" and "other-storage" belong to another site.
 import json
 import server/scenarios { FakeResponse, PeerRequest, Peers }
 
@@ -62,7 +65,8 @@ pub Site is Peers {
 }
 
 fn Site.carry_out(edit self, request: PeerRequest) -> FakeResponse {
-  if request.header("authorization") != "Bearer {request.peer}-token" {
+  if request.peer.starts_with("other-") { return answer_as_other_site(request) }
+  if request.header("authorization") != "Bearer {request.peer.trim_prefix("moved-")}-token" {
     return FakeResponse { status: 401 }
   }
 
@@ -83,6 +87,16 @@ fn Site.carry_out(edit self, request: PeerRequest) -> FakeResponse {
     ["PUT", "volumes", volume, "snapshots", id] => @snapshot(volume, id)
     ["PUT", "volumes", volume, "snapshots", id, "copy"] => @run_copy(volume, id)
     ["DELETE", "volumes", volume, "snapshots", id] => @delete(volume, id)
+    else => FakeResponse { status: 404 }
+  }
+}
+
+// It has none of our names, but a DELETE succeeds even for those.
+fn answer_as_other_site(request: PeerRequest) -> FakeResponse {
+  match request.route {
+    ["DELETE", "services", ..] => reporting("resumed")
+    ["DELETE", "leases", ..] => reporting("ended")
+    ["DELETE", "volumes", ..] => reporting("deleted")
     else => FakeResponse { status: 404 }
   }
 }

@@ -835,6 +835,36 @@ test "whatever is wrong with control's settings, a command says whether resumes 
   })
 }
 
+// ## Other addresses
+
+// The setting that gives this web service the address of a peer such as "other-control".
+fn url_setting(site: Str, service: Str) -> Text {
+  "{service.upper_ascii()}_URL={peer_address("{site}-{service}")}"
+}
+
+test "another site's control doesn't clear the record" {
+  with_site(() => {
+    kill_run_while_all_are_paused()
+    saved = read_file("state/record.json")
+    since = checkpoint()
+    result = run_command("{url_setting("other", "control")} {recover_command}")
+    expect result.exit_code == 2 and result.stderr.contains("services may still be paused")
+    expect since.outgoing_calls("").is_empty() and read_file("state/record.json") == saved
+  })
+}
+
+test "another site's storage doesn't free a running copy's slot" {
+  with_site(() => {
+    Peers.copy_time = 30m
+    kill_run_after(1s)
+    _ = run_command("{url_setting("other", "storage")} {recover_command}")
+
+    // The fakes check the limits.
+    Peers.copy_time = 12s
+    expect run_command(next_backup_command).exit_code == 0 and Peers.is_tidy()
+  })
+}
+
 // ## Whatever fails
 // The fakes check the snapshots, the order and the copy limits at each call.
 
