@@ -865,6 +865,74 @@ test "another site's storage doesn't free a running copy's slot" {
   })
 }
 
+test "whatever the record lists, no command takes it to another site" {
+  with_site(() => {
+    match each("pauses", "snapshots", "both") {
+      "pauses" => {
+        write_file("plan.json", `{"hosts":[],"services":[],"volumes":[]}`)
+        expect run_command(backup_command).exit_code == 0
+        list_pause_of_web()
+        write_file("plan.json", example_plan)
+      }
+      "snapshots" => kill_run_after(1s)
+      else => kill_run_while_all_are_paused()
+    }
+
+    service = each("control", "storage")
+    saved = read_file("state/record.json")
+    since = checkpoint()
+    command = each(recover_command, backup_command, next_backup_command)
+    result = run_command("{url_setting("other", service)} {command}")
+    expect result.exit_code == 2 and result.stdout.is_empty()
+    expect result.stderr.contains(peer_address(service))
+      and result.stderr.contains(peer_address("other-{service}"))
+
+    calls = since.outgoing_calls("")
+    if service == "control" {
+      expect calls.is_empty() and read_file("state/record.json") == saved
+    } else {
+      expect calls.all(call => call.peer == "control") and Peers.pauses.is_empty()
+    }
+
+    expect run_command(recover_command).exit_code == 0 and Peers.is_tidy()
+  })
+}
+
+// Makes it as if the last command had left web paused.
+fn list_pause_of_web() {
+  saved = read_file("state/record.json") else panic("a command saved a record")
+  pause = `"pause":{"id":"old","services":["web"]},`
+  write_file("state/record.json", saved.replace(`"snapshots":`, pause + `"snapshots":`))
+  Peers.pauses = [Pause { service: "web", id: "old", began: Clock.monotonic() }]
+}
+
+test "wherever a run crashes, another site's answers clear nothing" {
+  set_time_limit(120s)
+  with_site(() => {
+    write_file("state/record.json", "\{}")  // An older program left this, with no URLs.
+    _ = simulate(only: [:crash, :power_loss], () => run_command(backup_command))
+    for service in ["control", "storage"] {
+      _ = run_command("{url_setting("other", service)} {recover_command}")
+    }
+
+    expect run_command(recover_command).exit_code == 0 and Peers.is_tidy()
+  })
+}
+
+test "a finished backup doesn't count at other addresses" {
+  with_site(() => {
+    expect run_command(backup_command).exit_code == 0
+    setting = url_setting("moved", each("control", "storage"))
+    if each(false, true) {
+      expect run_command("{setting} {recover_command}").exit_code == 0
+    }
+
+    Peers.events = []
+    expect run_command("{setting} {backup_command}").exit_code == 0
+    expect Peers.names_in("copy").sorted() == all_volumes
+  })
+}
+
 // ## Whatever fails
 // The fakes check the snapshots, the order and the copy limits at each call.
 
