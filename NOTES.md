@@ -11,9 +11,6 @@
 - **Should a run ever give up on a resume?** It doesn't. It keeps trying and logging, past the window
   and through any signal that it can catch, so alert on a run that outlasts its window. It keeps the state
   folder meanwhile, so one service whose calls always get a 502 stops every later night's backup.
-- **Should the record be tied to the services' URLs?** It isn't, so that a service can move. But any
-  control confirms any resume, so `recover` with another site's `CONTROL_URL` exits with 0 and clears
-  the record, while the services stay paused.
 - **Should storage have a call that only asks about a copy?** It has none, so nothing is asked once the
   window has closed. If a run is killed and restarted after that, copies that finished in between are
   reported as not backed up.
@@ -31,6 +28,7 @@
 4. No host runs more copies than its limit, counting copies left running before a restart.
 5. When the window closes, nothing new is started, and unfinished backups are abandoned.
 6. A volume is reported as backed up only if its copy finished in this window's backup.
+7. Without `--moved`, another site's answer never clears a pause or a copy recorded with its URLs.
 
 ## Other rules
 - Every service in the plan is paused, one at a time, even if only some volumes need snapshots.
@@ -55,6 +53,14 @@
 - If storage's settings are missing or unusable, `run` and `recover` say so at once and make no call to
   it. They wait out any lease, resume everything, keep the snapshots in the record, and exit with 2.
 - Whenever a bad setting leaves resumes owed, the message says that services may still be paused.
+- The record has both URLs, which are compared as text, without a final slash. A URL's query could hold
+  a token, so it's recorded and shown only as a digest, and a new one makes it another URL.
+- While the record lists a pause or a snapshot, another `CONTROL_URL` stops the command with 2, before
+  any call or save, and another `STORAGE_URL` is unusable. The message names both URLs.
+- A record that lists neither accepts any URLs, but other ones begin a new backup, even in `recover`.
+  A record with no URLs accepts any, and carries on.
+- With `--moved` the record takes each URL whose settings are usable, and the backup carries on. That's
+  saved after the resumes, so pass it again if the command is killed before then.
 - A copy that finishes unseen, just before it's abandoned, is reported as not backed up.
 - Each snapshot is deleted once it's copied or abandoned. The last cleanup gets six attempts within
   five minutes, and leaves the rest in the record for the next command.

@@ -21,6 +21,8 @@ stand-ins for the services:
   backed up. Its log goes to standard error, and the work goes on even if nobody reads that.
   `--timeout` limits each call (10s), and `--poll` is how often it asks about copies (5s).
 - `recover` resumes and cleans up whatever a run left behind, and starts nothing.
+- `--moved` tells either that the same web services have new addresses. Without it, they won't take an
+  earlier run's pauses or snapshots to other URLs.
 
 **If a run is killed, services may stay paused until the next `run` or `recover`** with the same
 `--state` folder and URLs, so have a supervisor restart it. With the same `--until` and plan, a run
@@ -46,7 +48,7 @@ A plan is JSON, as in example/plan.json. Unknown fields, unknown names, names de
 A name has 1 to 255 letters, digits or any of `-_.@`, and doesn't begin with a dot.
 
 ## The recovery record
-record.json in the state folder lists the services that may be paused and what they rely on, each
+record.json in the state folder has the two URLs. It lists the services that may be paused and what they rely on, each
 snapshot and whether its copy may be running, and the volumes that are done. It's saved before the
 calls that it covers (src/record.stet).
 

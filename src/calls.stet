@@ -1,6 +1,9 @@
 // What the two web services have in common: how a call is confirmed, and when it's tried again.
 import backoff
+import codec
 import json { Json }
+import settings
+import sha256
 import web
 
 // This keeps a large plan from using up the process's sockets.
@@ -14,6 +17,15 @@ pub data Failure {
 }
 
 data Reply is Json { state: Text }
+
+// The URL in this setting, as it's recorded, compared and shown. std refuses one with a password.
+// A query could hold a token, so a digest stands in for it.
+pub fn url_from_env(name: Literal) -> Text {
+  url = settings.text(name) else fail settings.invalid(name, "it isn't set")
+  (base, rest) = url.trim_suffix("/").cut('?')
+  query = rest else return base
+  "{base.trim_suffix("/")}?{codec.hex(sha256.sha256(query)[..8])}"
+}
 
 // Sends a request, and returns the state that the service reports.
 pub fn state(api: web.Client, method: Str, path: Url, body: web.Body = :empty) -> Text {

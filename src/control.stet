@@ -3,11 +3,11 @@
 import web
 import ./calls
 
-pub type Control { api: web.Client }
+pub type Control { api: web.Client, pub readonly url: Text }
 
 pub fn Control.from_env(timeout: Duration) -> Control {
   api = web.from_env(url: "CONTROL_URL", bearer: "CONTROL_TOKEN")
-  Control { api: web.Client { ..api, timeout } }
+  Control { api: web.Client { ..api, timeout }, url: calls.url_from_env("CONTROL_URL") }
 }
 
 pub fn Control.pause(self, service: Str, id: Str) {

@@ -1,7 +1,10 @@
 import ./answers { near_misses, reporting }
 
 fn example_control() -> Control {
-  Control { api: web.Client { site: web.site("https://control.example") } }
+  Control {
+    api: web.Client { site: web.site("https://control.example") },
+    url: "https://control.example",
+  }
 }
 
 // Pauses a service, given the result of each attempt, and expects all of those to be used.

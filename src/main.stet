@@ -32,11 +32,13 @@ data RunOptions {
   state: cli.File,          // the folder for the recovery record
   timeout: Interval = 10s,  // how long to wait for each call
   poll: Interval = 5s,      // how often to ask about running copies
+  moved: Bool,              // the same web services have new addresses
 }
 
 data RecoverOptions {
   state: cli.File,          // the folder for the recovery record
   timeout: Interval = 10s,  // how long to wait for each call
+  moved: Bool,              // the same web services have new addresses
 }
 
 type Interval = Duration where it > 0s, "must be more than 0s"
@@ -86,25 +88,58 @@ fn read_plan(file: cli.File, time_limit: Duration = forever) -> Plan {
 fn complain(message: Str) { Log.line("backup-window: {system.unquoted_line(message)}") }
 
 // The resumes only need control. So if storage can't be used, this says so and returns none for it.
-fn open(state: Path, timeout: Duration) -> (Runner, Storage?, Record) {
-  given_control: Control? = Control.from_env(timeout) catch e {
+fn open(state: Path, timeout: Duration, have_moved: Bool) -> (Runner, Storage?, Record) {
+  // Without --moved, what the record lists is only taken to the URLs that it was recorded with.
+  claim if succeeds and not have_moved {
+    every Store.load(_) returned saved {
+      if saved.pause is some(pause) and pause.services.size > 0 or saved.snapshots.size > 0 {
+        (if saved.control_url is some(url) { result.0.control.url == url })
+          and (if saved.storage_url is some(url) and result.1 is some(used) { used.url == url })
+      }
+    }
+  }
+
+  // The record that will be saved has the URLs in use.
+  claim if succeeds {
+    result.2.control_url == result.0.control.url
+      and if result.1 is some(used) { result.2.storage_url == used.url }
+  }
+
+  var given_control: Control? = Control.from_env(timeout) catch e {
     complain("{e}")
     none
   }
 
-  storage: Storage? = Storage.from_env(timeout) catch e {
+  var storage: Storage? = Storage.from_env(timeout) catch e {
     complain("{e}")
     none
   }
 
-  (store, record) = open_record(state)
+  (store, saved) = open_record(state)
+  var record = saved
+
+  // Any site confirms any resume or deletion, so another's answers mustn't be heard.
+  if not have_moved and not record.is_tidy() {
+    if not accepts("CONTROL_URL", record.control_url, given_control?.url) { given_control = none }
+    if not accepts("STORAGE_URL", record.storage_url, storage?.url) { storage = none }
+  }
+
   warning: Str = if record.owes_resumes() { ", and services may still be paused" } else { "" }
   control = given_control else fail CannotStart { message: "control can't be used{warning}" }
   if storage is none {
     complain("storage can't be used, so nothing will be started{warning}")
   }
 
+  record.take_urls(control.url, storage?.url, have_moved)
   (Runner { control, store }, storage, record)
+}
+
+// Returns false, and says why, if the setting's URL isn't the record's.
+fn accepts(setting: Str, recorded: Text?, given: Text?) -> Bool {
+  (some(ours), some(other)) = (recorded, given) else return true
+  if ours == other { return true }
+  complain("{setting} is {other}, but the record is for {ours} (pass --moved if that has moved)")
+  false
 }
 
 fn open_record(state: Path) -> (Store, Record) {
@@ -132,7 +167,7 @@ fn run(file: cli.File, options: RunOptions) -> Outcome {
     fail CannotStart { message: "can't make the state folder: {e}" }
   }
 
-  (runner, storage, saved) = open(options.state.path(), options.timeout)
+  (runner, storage, saved) = open(options.state.path(), options.timeout, options.moved)
   var record = saved
   until_interrupted(() => match storage {
     some(usable) => back_up(runner, usable, file, options, edit record)
@@ -169,7 +204,7 @@ fn back_up(
 }
 
 fn recover(options: RecoverOptions) -> Outcome {
-  (runner, storage, saved) = open(options.state.path(), options.timeout)
+  (runner, storage, saved) = open(options.state.path(), options.timeout, options.moved)
   var record = saved
   until_interrupted(() => undo(runner, storage, edit record))
 }

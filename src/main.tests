@@ -933,6 +933,99 @@ test "a finished backup doesn't count at other addresses" {
   })
 }
 
+fn moved_settings() -> Text {
+  "{url_setting("moved", "control")} {url_setting("moved", "storage")}"
+}
+
+test "with --moved, recover carries on at the new addresses" {
+  with_site(() => {
+    kill_run_while_all_are_paused()
+    expect run_command("{moved_settings()} {recover_command}").exit_code == 2
+    expect run_command("{moved_settings()} {recover_command} --moved").exit_code == 0
+    expect Peers.names_in("resume") == resume_order and Peers.is_tidy()
+  })
+}
+
+test "with --moved, a run carries on with its backup, and the record takes the new addresses" {
+  with_site(() => {
+    kill_run_after(1s)
+    Peers.events = []
+    process = start_command("{moved_settings()} {backup_command} --moved")
+    wait(1s)
+    process.signal(:kill)
+    expect process.wait_for_exit(1s) is not none
+
+    expect run_command(backup_command).exit_code == 2
+    expect run_command("{moved_settings()} {backup_command}").exit_code == 0 and Peers.is_tidy()
+    expect Peers.events.sorted() == ["copy archive", "copy uploads"]
+
+    // A finished backup moves too.
+    expect run_command("{backup_command} --moved") == CommandResult { stdout: report_without([]) }
+  })
+}
+
+test "--moved doesn't make the record forget a URL that isn't given" {
+  with_site(() => {
+    kill_run_after(1s)
+    expect run_command("STORAGE_URL= {recover_command} --moved").exit_code == 2
+    expect run_command("{url_setting("other", "storage")} {recover_command}").exit_code == 2
+    expect run_command(recover_command).exit_code == 0 and Peers.is_tidy()
+  })
+}
+
+test "a final slash is ignored, and a query counts but isn't recorded or shown" {
+  with_site(() => {
+    service = each("control", "storage")
+    setting = "{service.upper_ascii()}_URL={peer_address(service).trim_suffix("/")}"
+    query: Str = each("", "?key=hunter2")
+    process = start_command("{setting}/{query} {backup_command}")
+    wait(1s)
+    process.signal(:kill)
+    expect process.wait_for_exit(1s) is not none
+    saved = read_file("state/record.json") else panic("the run saved a record")
+    expect not saved.contains("hunter") and not saved.contains("-token")
+
+    result = run_command("{setting}?key=hunter3 {recover_command}")
+    expect result.exit_code == 2 and not result.stderr.contains("hunter")
+    expect run_command("{setting}{query} {recover_command}").exit_code == 0 and Peers.is_tidy()
+  })
+}
+
+test "a record with no URLs accepts any, and its backup carries on" {
+  with_site(() => {
+    kill_run_after(1s)
+    saved = read_file("state/record.json") else panic("the run saved a record")
+    (_, some(rest)) = saved.cut_text(`"backup":`) else panic("the record has a backup")
+    write_file("state/record.json", `{"backup":` + rest)
+
+    Peers.events = []
+    expect run_command("{moved_settings()} {backup_command}").exit_code == 0 and Peers.is_tidy()
+    expect Peers.events.sorted() == ["copy archive", "copy uploads"]
+  })
+}
+
+test "with no settings at all, the record is left alone, and a plan can still be checked" {
+  record = `{"backup":{"until_ms":1799230414114,"plan_digest":"730e"},"backed_up":[],`
+    + `"pause":{"id":"ce3c","services":["db"],"relies_on":{"db":[]},"lease_left":300},`
+    + `"snapshots":[{"volume":"v","host":"h","id":"ce3c","stage":"unwanted"}]}`
+  plan = `{"hosts": [{"name": "h", "copy_limit": 1}], "services": [{"name": "db"}],`
+    + `"volumes": [{"name": "v", "host": "h", "writers": ["db"]}]}`
+  files: [(Str, [u8])] = [("state/record.json", record), ("plan.json", plan)]
+  scenarios.run(main, autostart: false, files: files, () => {
+    result = run_command(
+      each(
+        "recover --state state",
+        "recover --state state --moved",
+        "run plan.json --state state --until 2099-01-01T05:00:00Z --moved",
+      )
+    )
+    expect result.exit_code == 2 and result.stdout.is_empty()
+    expect result.stderr.contains("paused") and result.stderr.contains("CONTROL_URL")
+    expect read_file("state/record.json") == record
+    expect run_command("check plan.json") == CommandResult { stdout: "db\n" }
+  })
+}
+
 // ## Whatever fails
 // The fakes check the snapshots, the order and the copy limits at each call.
 

@@ -7,6 +7,9 @@ import time
 import ./plan { Name, Volume }
 
 pub data Record {
+  // The web services that the rest is about. An older program's record doesn't say.
+  control_url: Text? = none,
+  storage_url: Text? = none,
   backup: Backup? = none,
   backed_up: Set<Name> = Set(),  // the volumes that this backup has finished
   pause: Pause? = none,
@@ -30,6 +33,8 @@ pub data Pause {
 
 pub fn Record.owes_resumes(self) -> Bool { @pause is some(pause) and not pause.services.is_empty() }
 
+pub fn Record.is_tidy(self) -> Bool { not @owes_resumes() and @snapshots.is_empty() }
+
 pub spec fn Record.lists_pause(self, service: Str, id: Str) -> Bool {
   @pause is some(pause) and pause.id == id and any listed in pause.services { listed == service }
 }
@@ -48,6 +53,22 @@ pub table Stage | holds_slot: Bool {
 
 pub fn Snapshot.of(volume: Volume, id: Name, stage: Stage) -> Snapshot {
   Snapshot { volume: volume.name, host: volume.host, id, stage }
+}
+
+fn is_other_url(recorded: Text?, given: Text?) -> Bool {
+  recorded is not none and given is not none and recorded != given
+}
+
+// Notes the URLs in use. Unless the web services have moved, other URLs begin a new backup.
+pub fn Record.take_urls(edit self, control_url: Text, storage_url: Text?, have_moved: Bool) {
+  is_other = is_other_url(@control_url, control_url) or is_other_url(@storage_url, storage_url)
+  if is_other and not have_moved {
+    @backup = none
+    @backed_up = Set()
+  }
+
+  @control_url = control_url
+  if storage_url is not none { @storage_url = storage_url }
 }
 
 // Carries on with the record's backup if it's this one, and otherwise gives that up.

@@ -5,12 +5,12 @@ import web
 import ./calls
 import ./plan { Volume }
 
-pub type Storage { api: web.Client }
+pub type Storage { api: web.Client, pub readonly url: Text }
 pub type CopyState = running | done | failed
 
 pub fn Storage.from_env(timeout: Duration) -> Storage {
   api = web.from_env(url: "STORAGE_URL", bearer: "STORAGE_TOKEN")
-  Storage { api: web.Client { ..api, timeout } }
+  Storage { api: web.Client { ..api, timeout }, url: calls.url_from_env("STORAGE_URL") }
 }
 
 pub fn Storage.open_lease(self, id: Str, seconds: Int) {

@@ -1,7 +1,10 @@
 import ./answers { near_misses, reporting }
 
 fn storage() -> Storage {
-  Storage { api: web.Client { site: web.site("https://storage.example") } }
+  Storage {
+    api: web.Client { site: web.site("https://storage.example") },
+    url: "https://storage.example",
+  }
 }
 
 fn tables() -> Volume { Volume { name: "tables", host: "east", writers: [] } }
