@@ -17,18 +17,23 @@ table copy_limit(host: Str) -> Int {
   else   => 1
 }
 
-pub table Volume | host: Str | writers: Str {
-  tables         | "east"    | "db"
-  journal        | "east"    | "db"
-  uploads        | "east"    | "web api"
-  inboxes        | "west"    | "mail"
-  archive        | "west"    | ""
-}
+pub data Volume { name: Text, host: Text, writers: Text }
+
+pub const volumes: List<Volume> = [
+  Volume { name: "tables", host: "east", writers: "db" },
+  Volume { name: "journal", host: "east", writers: "db" },
+  Volume { name: "uploads", host: "east", writers: "web api" },
+  Volume { name: "inboxes", host: "west", writers: "mail" },
+  Volume { name: "archive", host: "west", writers: "" },
+]
 
 pub data Pause { service: Text, id: Text, began: MonotonicTime }
 pub data Snapshot { volume: Volume, id: Text, copy_ends: MonotonicTime? = none }
 
 pub shared data Site {
+  // A test with a plan of its own replaces these two.
+  volumes: List<Volume> = volumes,
+  reliances: List<(Text, Text)> = reliances,
   events: List<Text> = [],                   // each change, such as "pause web"
   pauses: List<Pause> = [],                  // those that are in force
   deleted: Set<Text> = Set(),                // the paths that have had a DELETE
@@ -112,7 +117,7 @@ fn Site.find_pause(self, service: Str, id: Str) -> Int? {
 fn Site.pause(edit self, service: Str, id: Str) -> FakeResponse {
   if not services.has(service) { return FakeResponse { status: 404 } }
   if @find_pause(service, id) is none {
-    expect reliances.all(((user, needed)) => needed != service or @is_paused(user))
+    expect @reliances.all(((user, needed)) => needed != service or @is_paused(user))
     @pauses.push(Pause { service, id, began: Clock.monotonic() })
     @events.push("pause {service}")
   }
@@ -131,7 +136,7 @@ fn Site.resume(edit self, service: Str, id: Str) -> FakeResponse {
     // The order only gives way once a resume has been tried for two minutes (NOTES.md), and no
     // resume can have been tried for longer than this pause has lasted.
     if Clock.monotonic() - @pauses[at].began < 2m {
-      expect reliances.all(((user, needed)) => user != service or not @is_paused(needed))
+      expect @reliances.all(((user, needed)) => user != service or not @is_paused(needed))
     }
 
     _ = @pauses.remove(at)
@@ -158,7 +163,8 @@ fn Site.find_snapshot(self, volume: Str, id: Str) -> Int? {
 }
 
 fn Site.snapshot(edit self, name: Str, id: Str) -> FakeResponse {
-  volume = Volume.from_name(name) else return FakeResponse { status: 404 }
+  volume = @volumes.first_where(known => known.name == name)
+    else return FakeResponse { status: 404 }
   if @find_snapshot(name, id) is none {
     runs_out = @leases.get(id) else return FakeResponse { status: 410 }
     if Clock.monotonic() >= runs_out { return FakeResponse { status: 410 } }

@@ -294,6 +294,46 @@ test "the pause is cut short at the plan's limit" {
   })
 }
 
+// ## Hosts that hang
+
+// Volumes such as east-0, which db writes.
+fn volumes_on(host: Str, count: Size) -> List<fakes.Volume> {
+  List.filled_by(count, at => fakes.Volume { name: "{host}-{at}", host, writers: "db" })
+}
+
+// Makes the site one whose only service is db, and whose copies take no time.
+fn use_volumes(volumes: [fakes.Volume], max_pause_seconds: Int = 300) {
+  hosts =
+    Set.of(volumes.map(volume => volume.host)).map(host => `{"copy_limit":1,"name":"` + host + `"}`)
+  entries = volumes.map(
+    volume => `{"writers":["db"],"name":"` + volume.name + `","host":"` + volume.host + `"}`
+  )
+  write_file(
+    "plan.json",
+    `{"services":[{"name":"db"}],"hosts":[`
+      + hosts.join(",")
+      + `],"volumes":[`
+      + entries.join(",")
+      + `],"max_pause_seconds":`
+      + "{max_pause_seconds}}",
+  )
+  Peers.volumes = volumes
+  Peers.reliances = []
+  Peers.copy_time = 0s
+}
+
+test "a host that hangs doesn't cost the others their snapshots, or use up the pause" {
+  set_time_limit(120s)
+  with_site(() => {
+    use_volumes(volumes_on("east", 256) + volumes_on("west", 100), each(300, 30))
+    Peers.slow_calls = [("PUT volumes/east", 1h)]
+    process = start_command(backup_command)
+    wait(89s)
+    expect Peers.names_in("resume") == ["db"]
+    expect process.wait_for_exit(1m) == 1 and Peers.is_tidy() and Peers.copied.size == 100
+  })
+}
+
 // ## Copies
 
 // The report of a run that backed up all but these volumes.
@@ -321,7 +361,7 @@ test "a copy that fails or is refused is reported, and the others go on" {
     Peers.failing_copies = ["tables"]
     process = start_command(backup_command)
     wait(1s)
-    Peers.snapshots.retain(snapshot => snapshot.volume is not :inboxes)
+    Peers.snapshots.retain(snapshot => snapshot.volume.name != "inboxes")
 
     expect process.wait_for_exit(1m) == 1 and Peers.is_tidy()
     expect process.stdout() == report_without(["tables", "inboxes"])
@@ -344,14 +384,14 @@ test "a copy whose calls stall keeps its slot, and is asked about again" {
 
 test "whichever of a volume's calls stall, other hosts' copies lose just one timeout" {
   with_site(() => {
-    volume = each(fakes.Volume.all)
+    volume = each(fakes.volumes)
     process = start_command("{backup_command} --timeout 1m")
     wait(1s)
     Peers.slow_calls = [("{each("PUT", "DELETE")} volumes/{volume.name}", 1h)]
 
     // Without the stall, they'd be done in 30 s.
     wait(90s)
-    expect fakes.Volume.all.all(other => other.host == volume.host or Peers.copied.has(other.name))
+    expect fakes.volumes.all(other => other.host == volume.host or Peers.copied.has(other.name))
 
     // The stalled call isn't forgotten.
     Peers.slow_calls = []
@@ -706,7 +746,8 @@ test "an earlier backup's copy counts against the limit until it's confirmed sto
   with_site(() => {
     Peers.copy_time = 30m
     kill_run_after(1s)
-    old_copy = Peers.snapshots.first_where(snapshot => snapshot.volume is :inboxes)?.id else ""
+    old_copy =
+      Peers.snapshots.first_where(snapshot => snapshot.volume.name == "inboxes")?.id else ""
     path = "/volumes/inboxes/snapshots/{old_copy}"
     set_peer_behavior("storage", Behavior { path, response: :status(500) })
 
