@@ -334,6 +334,64 @@ test "a host that hangs doesn't cost the others their snapshots, or use up the p
   })
 }
 
+fn snapshots_taken_on(host: Str) -> Int {
+  Peers.snapshots.count(snapshot => snapshot.volume.host == host)
+}
+
+type Place = first | last | among
+
+test "wherever a hung host's volumes stand, the others lose about one timeout" {
+  set_time_limit(120s)
+  with_site(() => {
+    (east, west) = (volumes_on("east", 192), volumes_on("west", 192))
+    use_volumes(match each(Place.all) {
+      :first => east + west
+      :last => west + east
+      :among => List.filled_by(192, at => [east[at], west[at]]).flat_map(pair => pair)
+    })
+
+    // Alone, west would take 30 s. East may answer about its first volume before it hangs.
+    Peers.slow_calls = [("PUT volumes/east", 1h), ("PUT volumes/west", 5s)]
+    if each(false, true) { Peers.slow_calls.insert(0, ("PUT volumes/east-0/", 0s)) }
+    _ = start_command(backup_command)
+    wait(41s)
+    expect snapshots_taken_on("west") == 192
+  })
+}
+
+test "each of many hung hosts costs the others about one timeout" {
+  set_time_limit(120s)
+  with_site(() => {
+    hung = each(3, 40)
+    east = List.filled_by(hung, at => volumes_on("east{at}", 40)).flat_map(volumes => volumes)
+    use_volumes(east + volumes_on("west", 64), max_pause_seconds: 600)
+    Peers.slow_calls = [("PUT volumes/east", 1h), ("PUT volumes/west", 5s)]
+    _ = start_command(backup_command)
+    expect becomes_true(10s + 11s * hung, () => snapshots_taken_on("west") == 64)
+  })
+}
+
+test "a host is only given up on if it has answered about none of its snapshots" {
+  set_time_limit(120s)
+  with_site(() => {
+    use_volumes(volumes_on("east", 70))
+    Peers.slow_calls = [("PUT volumes/east", 1h)]
+
+    // An error is an answer too.
+    status = each(none, 200, 404, 500)
+    if status is some(code) {
+      Peers.wrong_answers = [("PUT volumes/east-5/", answer_with(code))]
+    }
+
+    result = run_command(backup_command)
+    expect result.exit_code == 1 and Peers.is_tidy()
+    expect Peers.names_in("snapshot").size == if status is none { 32 } else { 70 }
+    expect result.stderr.count("asking for no more of east's") == if status is none { 1 } else { 0 }
+  })
+}
+
+fn answer_with(status: Int) -> FakeResponse { FakeResponse { status, body: `{"state":"taken"}` } }
+
 // ## Copies
 
 // The report of a run that backed up all but these volumes.
