@@ -14,9 +14,6 @@
 - **Should storage have a call that only asks about a copy?** It has none, so nothing is asked once the
   window has closed. If a run is killed and restarted after that, copies that finished in between are
   reported as not backed up.
-- **Should a host that hangs get fewer attempts at its snapshots?** Snapshots are taken 32 at a time, and
-  each gets four. With the default settings, some 200 hung volumes use up `max_pause_seconds`, and the
-  volumes after them in the plan get no snapshot.
 
 ## Rules that must always hold
 1. Every service that may have been paused is resumed, whether the run fails, times out, is
@@ -36,6 +33,8 @@
   write are skipped. The rest are backed up.
 - Resumes go one at a time until one is stuck, and then up to 32 at once.
 - A lease, a pause or a snapshot gets four attempts. Calls about a copy go on until the window closes.
+- Once a snapshot has used its four attempts, and its host has answered about none in this pause, no
+  more of that host's are asked for or tried again, and that's logged. An error status is an answer.
 - If storage answers about some snapshots and not others, those others are left alone for four times
   as long as that round of calls took, up to five minutes, so that the rest can go on.
 - Nothing is paused if storage gives no lease, or if the record can't be saved.

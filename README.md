@@ -47,6 +47,13 @@ A plan is JSON, as in example/plan.json. Unknown fields, unknown names, names de
 
 A name has 1 to 255 letters, digits or any of `-_.@`, and doesn't begin with a dot.
 
+## Hosts that hang
+Snapshots are asked for 32 at a time, and each turn goes to the host with the fewest unanswered requests.
+So a hung host costs the others about one `--timeout` at most, wherever its volumes stand, and is given
+up on after about five. **Each further hung host can cost one more,** so with the default settings some
+25 of them can use up `max_pause_seconds`, and then healthy hosts lose snapshots too. A host that answers
+about some snapshots is never given up on, so its other volumes can keep the pause going until that limit.
+
 ## The recovery record
 record.json in the state folder has the two URLs. It lists the services that may be paused and what they rely on, each
 snapshot and whether its copy may be running, and the volumes that are done. It's saved before the

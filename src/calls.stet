@@ -9,11 +9,14 @@ import web
 // This keeps a large plan from using up the process's sockets.
 pub const max_at_once = 32
 
+pub const max_attempts = 4
+
 // A call that wasn't confirmed.
 pub data Failure {
   reason: Text,
   may_have_worked: Bool = true,
   is_refusal: Bool = false,  // Sending it again wouldn't help.
+  was_answered: Bool = true,
 }
 
 data Reply is Json { state: Text }
@@ -48,7 +51,7 @@ pub fn state(api: web.Client, method: Str, path: Url, body: web.Body = :empty) -
 
   sent = api.send(path, web.Request { method, body })
   if sent is :not_sent(_) | :invalid(_) {
-    fail Failure { reason: sent.describe(), may_have_worked: false }
+    fail Failure { reason: sent.describe(), may_have_worked: false, was_answered: false }
   }
 
   if sent.status() is some(status) and status != 200 {
@@ -61,7 +64,7 @@ pub fn state(api: web.Client, method: Str, path: Url, body: web.Body = :empty) -
     }
   }
 
-  :response(response) = sent else fail Failure { reason: sent.describe() }
+  :response(response) = sent else fail Failure { reason: sent.describe(), was_answered: false }
   reply = json.decode<Reply>(response.body) catch e {
     fail Failure { reason: "the answer couldn't be read: {e}" }
   }
@@ -84,7 +87,7 @@ pub fn confirm(api: web.Client, method: Str, path: Url, expected: Str, body: web
 // Makes up to four attempts. The failure covers them all, since an earlier attempt may have worked
 // even if the last one didn't.
 pub fn with_retries(attempt: fn() fails Failure) {
-  var retries = backoff.Backoff.new(max_attempts: 4, first_delay: 1s), may_have_worked = false
+  var retries = backoff.Backoff.new(max_attempts, first_delay: 1s), may_have_worked = false
   loop {
     return attempt() catch failure {
       may_have_worked = may_have_worked or failure.may_have_worked

@@ -3,6 +3,7 @@ import tasks
 import uuid
 import ./calls
 import ./control { Control }
+import ./lanes { Lanes, Line, Ticket }
 import ./plan { Name, Plan, Service, Volume }
 import ./record { Pause, Record, Snapshot, Store }
 import ./storage { Storage }
@@ -47,7 +48,9 @@ pub fn freeze(
       and waits_for_lease(saved, id)
   }
 
-  claim every Storage.snapshot(_, _, id) failed _ { waits_for_lease(record, id) }
+  claim every Storage.snapshot(_, volume, id) failed _ {
+    waits_for_lease(record, id) or was_taken(volume.name, id)
+  }
 
   // It backs nothing up.
   claim identical(record.backed_up, old record.backed_up)
@@ -189,8 +192,9 @@ fn is_ready(volume: Volume, paused: Set<Name>) -> Bool {
 
 fn take_snapshots(storage: Storage, volumes: [Volume], id: Name) -> List<Snapshot> {
   claim before Storage.snapshot(_, volume, sent_id) { sent_id == id and volumes.has(volume) }
-  claim every Storage.snapshot(_, _, sent_id) failed _ {
-    sent_id == id and any snapshot in result { snapshot.stage is :unwanted }
+  claim every Storage.snapshot(_, volume, sent_id) failed _ {
+    sent_id == id
+      and (was_taken(volume.name, id) or any snapshot in result { snapshot.stage is :unwanted })
   }
 
   claim every snapshot in result {
@@ -198,13 +202,42 @@ fn take_snapshots(storage: Storage, volumes: [Volume], id: Name) -> List<Snapsho
   }
 
   if tasks.is_canceled() { return [] }
-  tasks.map(volumes, max_tasks: calls.max_at_once, volume => {
-    storage.snapshot(volume, id) catch e {
-      Log.line("couldn't snapshot {volume.name}: {e.reason}")
-      return Snapshot.of(volume, id, :unwanted)
+  snapshots = with Lanes = Line.new(volumes) {
+    tasks.map_index(volumes.size, at => take_snapshot(storage, volumes[at], at, id))
+  }
+
+  snapshots.filter_map(snapshot => snapshot)
+}
+
+// Returns none if it was never asked for.
+fn take_snapshot(storage: Storage, volume: Volume, at: Int, id: Name) -> Snapshot? {
+  ticket = Ticket { host: volume.host, at }
+  var attempts = 0
+  calls.with_retries(() => {
+    if attempts > 0 { Lanes.rejoin(ticket) }
+    if not lanes.wait_for_lane(ticket) {
+      reason: Text = if tasks.is_canceled() { "the pause is over" } else { "its host is silent" }
+      fail calls.Failure { reason, is_refusal: true }
     }
 
-    Log.line("snapshotted {volume.name}")
-    Snapshot.of(volume, id, :waiting)
-  })
+    attempts += 1
+    storage.snapshot(volume, id) catch e {
+      Lanes.note_attempt(ticket, e.was_answered)
+      fail e
+    }
+
+    Lanes.note_attempt(ticket, true)
+  }) catch e {
+    Log.line("couldn't snapshot {volume.name}: {e.reason}")
+    if attempts == calls.max_attempts and Lanes.give_up_if_silent(volume.host) {
+      Log.line("asking for no more of {volume.host}'s snapshots, since it has answered about none")
+    }
+
+    Lanes.leave(ticket)
+    return if attempts > 0 { Snapshot.of(volume, id, :unwanted) } else { none }
+  }
+
+  Lanes.leave(ticket)
+  Log.line("snapshotted {volume.name}")
+  Snapshot.of(volume, id, :waiting)
 }

@@ -392,6 +392,43 @@ test "a host is only given up on if it has answered about none of its snapshots"
 
 fn answer_with(status: Int) -> FakeResponse { FakeResponse { status, body: `{"state":"taken"}` } }
 
+test "a snapshot that stalls gets four attempts" {
+  with_site(() => {
+    Peers.slow_calls = [("PUT volumes/tables", 1m)]
+    since = checkpoint()
+    process = start_command(backup_command)
+    wait(30s)  // The third attempt is under way.
+    has_recovered = each(false, true)
+    if has_recovered { Peers.slow_calls = [] }
+    expect process.wait_for_exit(2m) == if has_recovered { 0 } else { 1 }
+    requests = since.outgoing_calls("PUT /volumes/tables")
+    expect requests.count(call => not call.text.lines()[0].contains("/copy")) == 4
+  })
+}
+
+test "snapshots are asked for 32 at a time, however many hosts there are" {
+  set_time_limit(120s)
+  with_site(() => {
+    (hosts, volumes_each) = each((1, 80), (4, 20), (80, 1))
+    use_volumes(List.filled_by(hosts, at => volumes_on("h{at}", Size(volumes_each))).join([]))
+    Peers.slow_calls = [("PUT volumes", 5s)]
+    _ = start_command(backup_command)
+    for taken in [32, 64, 80] {
+      wait(4500ms)
+      expect Peers.snapshots.size == taken
+    }
+  })
+}
+
+test "a host isn't given up on for one volume, though many hosts share the lanes" {
+  set_time_limit(120s)
+  with_site(() => {
+    use_volumes(List.filled_by(40, at => volumes_on("h{at}", 2)).join([]))
+    Peers.slow_calls = List.filled_by(40, at => ("PUT volumes/h{at}-0/", 1h))
+    expect run_command(backup_command).exit_code == 1 and Peers.copied.size == 40
+  })
+}
+
 // ## Copies
 
 // The report of a run that backed up all but these volumes.

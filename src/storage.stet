@@ -29,9 +29,7 @@ pub fn Storage.end_lease(self, id: Str) {
 pub fn Storage.snapshot(self, volume: Volume, id: Str) {
   claim succeeds == (calls.state(_, "PUT") returned "taken")
 
-  calls.with_retries(
-    () => calls.confirm(@api, "PUT", "/volumes/{volume.name}/snapshots/{id}", "taken")
-  )
+  calls.confirm(@api, "PUT", "/volumes/{volume.name}/snapshots/{id}", "taken")
 }
 
 // Starts the snapshot's copy, unless it has been started, and returns how it stands.

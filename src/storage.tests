@@ -22,7 +22,7 @@ test "only a 200 that says ended confirms a lease's end" with Http = web.FakeHtt
 }
 
 test "only a 200 that says taken confirms a snapshot" with Http = web.FakeHttp {} {
-  Http.replies = List.filled(4, each(near_misses("taken"))) + [reporting("taken")]
+  Http.replies = [each(near_misses("taken")), reporting("taken")]
   expect storage().snapshot(tables(), "1") fails calls.Failure { .. }
   expect storage().snapshot(tables(), "1") succeeds
 }
@@ -46,10 +46,4 @@ test "a copy's state is reported" with Http = web.FakeHttp {} {
 
 test "an unknown state doesn't end a copy" with Http = web.FakeHttp { replies: [reporting("?")] } {
   expect storage().run_copy("tables", "1") fails calls.Failure { is_refusal: false, .. }
-}
-
-test "a snapshot that stalls is asked for again"
-    with Http = web.FakeHttp { replies: [:timed_out, reporting("taken")] } {
-  storage().snapshot(tables(), "1")
-  expect Http.sent.size == 2
 }

@@ -1,0 +1,116 @@
+// Shares out the lanes in which snapshots are asked for, so that a host that hangs can't fill them.
+//
+// A free lane goes to the host with the fewest requests that are under way or were never answered.
+// So once a host has lost as many requests as there are lanes, which takes all of them for one
+// timeout, it only gets lanes that no healthy host wants.
+import tasks
+import ./calls
+import ./plan { Volume }
+
+// A snapshot's place in the line. `at` is its volume's position in the list.
+pub data Ticket { host: Text, at: Int }
+
+pub shared port Lanes = Line {
+  has_lane,
+  is_given_up,
+  note_attempt,
+  rejoin,
+  leave,
+  give_up_if_silent,
+}
+
+pub type Line { hosts: Map<Text, Host> = Map(), holders: Set<Int> = Set() }
+  claim @holders.size <= calls.max_at_once
+
+type Host {
+  unasked: Deque<Int> = Deque(),
+  retries: List<Int> = [],
+  asked: Int = 0,  // how many of its snapshots have had a lane
+  load: Int = 0,   // the lanes that it holds, plus its requests that were never answered
+  has_answered: Bool = false,
+  is_given_up: Bool = false,
+}
+
+// Each ticket waits on its own key, which is derived from this.
+const called = tasks.Notify.new()
+
+// Every volume starts out in the line, so coming first in the plan wins a host nothing.
+pub fn Line.new(volumes: [Volume]) -> Line {
+  var line = Line {}
+  for at, volume in volumes { line.host(volume.host).unasked.push_back(at) }
+  line.fill()
+  line
+}
+
+// Returns false if the host is given up on first, or the task is canceled.
+pub fn wait_for_lane(ticket: Ticket) -> Bool {
+  _ = called.derive(ticket.at)
+    .wait_until(forever, () => Lanes.has_lane(ticket) or Lanes.is_given_up(ticket.host))
+  not Lanes.is_given_up(ticket.host) and not tasks.is_canceled()
+}
+
+fn Line.host(edit self, name: Str) -> edit Host { @hosts.get_or_insert(name, Host {}) }
+
+fn Line.has_lane(self, ticket: Ticket) -> Bool { @holders.has(ticket.at) }
+
+fn Line.is_given_up(self, name: Str) -> Bool { @hosts.get(name)?.is_given_up == true }
+
+fn Line.note_attempt(edit self, ticket: Ticket, was_answered: Bool) {
+  edit host = @host(ticket.host)
+  if was_answered { host.has_answered = true } else { host.load += 1 }
+}
+
+// Gives up the ticket's lane, and puts it in line for another attempt.
+fn Line.rejoin(edit self, ticket: Ticket) {
+  @host(ticket.host).retries.push(ticket.at)
+  @leave(ticket)
+}
+
+fn Line.leave(edit self, ticket: Ticket) {
+  if not @holders.swap_remove(ticket.at) { return }
+  @host(ticket.host).load -= 1
+  @fill()
+}
+
+// Gives up on a host that has answered nothing. Returns true the first time that it does.
+fn Line.give_up_if_silent(edit self, name: Str) -> Bool {
+  edit host = @host(name)
+  if host.has_answered or host.is_given_up { return false }
+  host.is_given_up = true
+  while host.take_next() is some(at) { called.derive(at).wake_all() }
+  true
+}
+
+fn Line.fill(edit self) {
+  while @holders.size < calls.max_at_once and @least_loaded() is some(name) {
+    edit host = @host(name)
+    at = host.take_next() else return
+    host.load += 1
+    @holders.add(at)
+    called.derive(at).wake_all()
+  }
+}
+
+// Of the hosts that want a lane, the first with the least load.
+fn Line.least_loaded(self) -> Text? {
+  var best: (Str, Int)? = none
+  for name, host in @hosts {
+    if host.is_given_up or (host.unasked.is_empty() and host.retries.is_empty()) { continue }
+    if best is some((_, least)) and least <= host.load { continue }
+    best = (name[..], host.load)
+  }
+
+  best?.0
+}
+
+// Retries go first, earliest first, so that a silent host is soon given up on. But they wait until
+// it has been asked about as many volumes as it would be alone, so that one can't condemn the rest.
+fn Host.take_next(edit self) -> Int? {
+  if @asked >= calls.max_at_once or @unasked.is_empty() {
+    if @retries.find_min_by(at => at) is some(index) { return @retries.swap_remove(index) }
+  }
+
+  at = try @unasked.pop_front()
+  @asked += 1
+  at
+}
