@@ -3,9 +3,9 @@ import tasks
 import time
 import unix
 import server/scenarios {
-  Behavior, CommandResult, FakeResponse, Peers, becomes_true, checkpoint, move_clock, peer_address,
-  power_loss, read_file, run_command, set_disk_fault, set_peer, set_peer_behavior, start_command,
-  wait, write_file,
+  Behavior, CommandResult, FakeResponse, HostProcess, Peers, becomes_true, checkpoint, move_clock,
+  peer_address, power_loss, read_file, run_command, set_disk_fault, set_peer, set_peer_behavior,
+  start_command, wait, write_file,
 }
 import ./fakes { Pause, Site }
 
@@ -893,6 +893,44 @@ test "the largest pause and the latest window can be saved and read back" {
     command = "run plan.json --state state --until 9999-12-31T23:59:59.999999Z"
     expect run_command(command).exit_code == 0 and Peers.is_tidy()
     expect run_command(command) == CommandResult { stdout: report_without([]) }
+  })
+}
+
+// ## Services that stay stuck
+
+fn break_calls_about(service: Str) {
+  set_peer_behavior("control", Behavior { path: "/services/{service}", response: :status(502) })
+}
+
+fn kill_all(processes: [HostProcess]) {
+  for process in processes {
+    process.signal(:kill)
+    expect process.wait_for_exit(1s) is not none
+  }
+}
+
+test "a service whose calls always fail doesn't stop the next backup" {
+  with_site(() => {
+    all_but_inboxes = all_volumes.filter(name => name != "inboxes")
+    break_calls_about("mail")
+    since_first = checkpoint()
+    first = start_command(backup_command)
+    expect first.wait_for_exit(5m) is none and Peers.copied.keys().sorted() == all_but_inboxes
+    first_pause = since_first.outgoing_calls("PUT /services/mail")[0].text.words().list()[1]
+    is_killed = each(false, true)
+    if is_killed { kill_all([first]) }
+
+    Peers.copied = Set()
+    since_second = checkpoint()
+    second = start_command(next_backup_command)
+    expect second.wait_for_exit(5m) is none and Peers.copied.keys().sorted() == all_but_inboxes
+    expect since_second.outgoing_calls("PUT /services/mail").is_empty()
+
+    kill_all(if is_killed { [second][..] } else { [first, second][..] })
+    set_peer_behavior("control", Behavior {})
+    since_recovery = checkpoint()
+    expect run_command(recover_command).exit_code == 0 and Peers.is_tidy()
+    expect since_recovery.outgoing_calls("DELETE {first_pause}").size == 1
   })
 }
 
