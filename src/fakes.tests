@@ -134,9 +134,10 @@ fn Site.resume(edit self, service: Str, id: Str) -> FakeResponse {
 
   if @find_pause(service, id) is some(at) {
     // The order only gives way once a resume has been tried for two minutes (NOTES.md), and no
-    // resume can have been tried for longer than this pause has lasted.
-    if Clock.monotonic() - @pauses[at].began < 2m {
-      expect @reliances.all(((user, needed)) => user != service or not @is_paused(needed))
+    // resume can have been tried for longer than its pause has lasted.
+    recent = @pauses.filter(pause => Clock.monotonic() - pause.began < 2m)
+    if recent.has(@pauses[at]) {
+      expect recent.all(pause => not @reliances.has((service, pause.service)))
     }
 
     _ = @pauses.remove(at)

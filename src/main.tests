@@ -934,6 +934,140 @@ test "a service whose calls always fail doesn't stop the next backup" {
   })
 }
 
+// The service, and all that it relies on.
+fn with_needed(service: Str) -> List<Text> {
+  var names: List<Text> = [service]
+  for (user, needed) in fakes.reliances {
+    if names.has(user) { names.push(needed) }
+  }
+
+  names
+}
+
+test "whichever services get stuck, night after night, the rest are backed up" {
+  set_time_limit(120s)
+  with_site(() => {
+    is_killed = each(false, true)
+    var left_out = List<Text>(), running = List<HostProcess>()
+    for night, stuck in [each(fakes.services), each(fakes.services), "mail"] {
+      Peers.stuck_resumes.push(stuck)
+      Peers.events = []
+      Peers.copied = Set()
+      process = start_command("run plan.json --state state --until 2027-04-0{night + 1}T00:00:00Z")
+      expect process.wait_for_exit(8m) is none
+      if is_killed { kill_all([process]) } else { running.push(process) }
+
+      expect Set.of(Peers.names_in("pause"))
+        == Set.of(fakes.services.filter(service => not left_out.has(service)))
+      expect Peers.pauses.all(pause => Peers.stuck_resumes.has(pause.service))
+      for volume in fakes.volumes {
+        is_left_out = volume.writers.words().any(writer => left_out.has(writer))
+        expect Peers.copied.has(volume.name) == not is_left_out
+      }
+
+      left_out += with_needed(stuck)
+    }
+
+    Peers.stuck_resumes = []
+    if is_killed { expect run_command(recover_command).exit_code == 0 }
+    expect running.all(process => process.wait_for_exit(1m) is 0 | 1) and Peers.is_tidy()
+  })
+}
+
+test "the folder is freed once each resume has had its two minutes, and is never written again" {
+  with_site(() => {
+    kill_run_while_pausing()
+    Peers.stuck_resumes = ["db", "api"]
+    (command, exit_code) = each(
+      (Text(recover_command), 0),
+      (Text(backup_command), 1),
+      ("run missing.json --state state --until 2027-03-01T09:20:00Z", 2),
+    )
+    first = start_command(command)
+    wait(239s)
+    expect run_command(recover_command).stderr.contains("another run is using the state folder")
+
+    wait(1m)
+    expect first.stdout().is_empty() and Peers.names_in("resume").has("web")
+    write_file("state/record.json", "\{}")
+    expect run_command(recover_command) == CommandResult {}
+
+    saved = read_file("state/record.json")
+    Peers.stuck_resumes = []
+    expect first.wait_for_exit(1m) == exit_code and Peers.is_tidy()
+    expect first.stderr().contains("only stuck resumes are left: db, api")
+    expect read_file("state/record.json") == saved
+    expect first.stdout().is_empty() == (command != backup_command)
+  })
+}
+
+// Leaves things as a run would that was killed after it had freed the folder.
+fn leave_stuck(services: [Text]) {
+  Peers.stuck_resumes = services
+  kill_run_after(1m + 130s * services.size)
+  Peers.events = []
+  Peers.copied = Set()
+}
+
+test "a later run keeps trying a stuck resume, and pauses the service only if that came in time" {
+  with_site(() => {
+    leave_stuck(["mail"])
+    Peers.slow_calls = [("PUT services", 9s)]
+    Peers.copy_time = 1m
+    process = start_command(next_backup_command)
+
+    // It recovers within its two minutes, during the pauses, or during the copies.
+    delay = each(100s, 132s, 200s)
+    wait(delay)
+    Peers.stuck_resumes = []
+    expect becomes_true(11s, () => Peers.events.has("resume mail"))
+    expect process.wait_for_exit(5m) == if delay < 2m { 0 } else { 1 }
+    expect Peers.events.has("pause mail") == (delay < 2m) and Peers.is_tidy()
+    expect run_command(recover_command) == CommandResult {}
+  })
+}
+
+test "an earlier run's stuck resumes don't lengthen a later run's pause" {
+  with_site(() => {
+    hung = List.filled_by(100, at => ", \{\"name\": \"hung-{at}\"}").join("")
+    write_file("plan.json", example_plan.replace(`{"name": "mail"}`, `{"name": "mail"}` + hung))
+    kill_run_while_pausing()
+    Peers.slow_calls = [("DELETE services/hung", 1m)]
+    Peers.events = []
+    _ = start_command(next_backup_command)
+    expect becomes_true(6m, () => Peers.events.has("pause web"))
+    wait(1s)
+    expect Peers.pauses.is_empty() and Peers.names_in("snapshot").sorted() == all_volumes
+  })
+}
+
+test "resumes that were stuck are made in order by a later command, and only at their own site" {
+  with_site(() => {
+    leave_stuck(["web", "api", "db"])
+    Peers.stuck_resumes = []
+    Peers.resume_errors = ["db", "db", "api"]
+    result = run_command("{url_setting("other", "control")} {recover_command}")
+    expect result.exit_code == 2 and result.stderr.contains("services may still be paused")
+
+    expect run_command(each(recover_command, next_backup_command)).exit_code == 0
+    expect Peers.events[..3] == ["resume db", "resume api", "resume web"] and Peers.is_tidy()
+  })
+}
+
+test "wherever a later run crashes, both its pauses and the stuck ones are resumed" {
+  set_time_limit(120s)
+  with_site(() => {
+    leave_stuck(["mail"])
+    simulate(only: [:crash, :power_loss], () => {
+      process = start_command(next_backup_command)
+      if process.wait_for_exit(3m) is none { kill_all([process]) }
+    })
+
+    Peers.stuck_resumes = []
+    expect run_command(recover_command).exit_code == 0 and Peers.is_tidy()
+  })
+}
+
 // ## Wrong settings
 
 // Kills a run that has paused all four services and taken all five snapshots.
