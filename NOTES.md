@@ -8,9 +8,6 @@
 - **May a resume wait for storage?** An unanswered snapshot request could still be carried out after
   the resume. So the resume waits until storage confirms that the lease is over, or the lease runs out.
   After a restart with storage down, that takes the whole of `max_pause_seconds`.
-- **Should a run ever give up on a resume?** It doesn't. It keeps trying and logging, past the window
-  and through any signal that it can catch, so alert on a run that outlasts its window. It keeps the state
-  folder meanwhile, so one service whose calls always get a 502 stops every later night's backup.
 - **Should storage have a call that only asks about a copy?** It has none, so nothing is asked once the
   window has closed. If a run is killed and restarted after that, copies that finished in between are
   reported as not backed up.
@@ -26,12 +23,20 @@
 5. When the window closes, nothing new is started, and unfinished backups are abandoned.
 6. A volume is reported as backed up only if its copy finished in this window's backup.
 7. Without `--moved`, another site's answer never clears a pause or a copy recorded with its URLs.
+8. Two commands never pause, copy or write the record at once from one state folder.
 
 ## Other rules
 - Every service in the plan is paused, one at a time, even if only some volumes need snapshots.
 - If a service won't pause, those that it relies on aren't paused, and the volumes that any of them
   write are skipped. The rest are backed up.
 - Resumes go one at a time until one is stuck, and then up to 32 at once.
+- No command gives up on a resume. It keeps trying and logging, past the window and through any signal
+  that it can catch. Once only stuck resumes are left, and each has had its two minutes, it logs their
+  names and frees the state folder. Its report and exit code still come at its end.
+- It never writes the record after that, so the record lists those resumes until a later command has
+  confirmed them too.
+- A later command keeps trying them, and gives each two minutes afresh. A run then goes on with its own
+  backup. A service that's still stuck as the pauses begin gets no pause, and counts as one that won't.
 - A lease, a pause or a snapshot gets four attempts. Calls about a copy go on until the window closes.
 - Once a snapshot has used its four attempts, and its host has answered about none in this pause, no
   more of that host's are asked for or tried again, and that's logged. An error status is an answer.

@@ -24,6 +24,9 @@ stand-ins for the services:
 - `--moved` tells either that the same web services have new addresses. Without it, they won't take an
   earlier run's pauses or snapshots to other URLs.
 
+**If a service won't resume,** the command frees the state folder and keeps trying, so alert on one that
+outlasts its window. Later runs leave out that service, and those that it relies on, until it's back.
+
 **If a run is killed, services may stay paused until the next `run` or `recover`** with the same
 `--state` folder and URLs, so have a supervisor restart it. With the same `--until` and plan, a run
 carries on with the same backup. A URL has to be https, unless it's on this machine.
@@ -55,7 +58,7 @@ up on after about five. **Each further hung host can cost one more,** so with th
 about some snapshots is never given up on, so its other volumes can keep the pause going until that limit.
 
 ## The recovery record
-record.json in the state folder has the two URLs. It lists the services that may be paused and what they rely on, each
+record.json in the state folder has the two URLs. It lists the services that may be paused, by this run or an earlier one, and what they rely on, each
 snapshot and whether its copy may be running, and the volumes that are done. It's saved before the
 calls that it covers (src/record.stet).
 

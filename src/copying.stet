@@ -51,7 +51,9 @@ pub fn copy_all(
   claim adds_only_copied(record.backed_up, old record.backed_up)
 
   // A service that's stuck paused stays in the record throughout.
-  claim before Store.save(_, saved) { saved.pause == old record.pause }
+  claim before Store.save(_, saved) {
+    saved.pause == old record.pause and identical(saved.stuck, old record.stuck)
+  }
 
   var rests = Rests.new()
   while not tasks.is_canceled() {

@@ -28,6 +28,14 @@ pub fn freeze(
   claim before Control.pause(_, _, _) { Store.sync_folder returned _ }
   claim before Store.save(_, _) { Control.pause never called }
 
+  // Nor is one whose earlier resume is stuck, so those resumes never concern a snapshot's writer.
+  claim before Control.pause(_, service, _) {
+    every resume in old record.stuck { resume.service != service }
+  }
+
+  claim identical(record.stuck, old record.stuck)
+  claim before Store.save(_, saved) { identical(saved.stuck, old record.stuck) }
+
   // Any service that may have paused is left in the record for the caller.
   claim every Control.pause(_, service, id) returned _ { record.lists_pause(service, id) }
   claim every Control.pause(_, service, id) failed e {
@@ -91,14 +99,15 @@ pub fn freeze(
   lease_began_by = Clock.monotonic()
 
   // One save covers all that follows, so the disk isn't needed while any service is paused.
-  services = plan.pause_order.map(service => service.name)
+  stuck = Set.of(record.stuck.map(resume => resume.service))
+  services = plan.pause_order.map(service => service.name).filter(name => not stuck.has(name))
   store.save(Record {
     ..record,
     pause: Pause { id, services, relies_on: plan.relies_on, lease_left: lease },
     snapshots: record.snapshots + volumes.map(volume => Snapshot.of(volume, id, :unwanted)),
   })
 
-  pauses = tasks.limit_waits(lease, () => pause_services(control, plan.pause_order, id))
+  pauses = tasks.limit_waits(lease, () => pause_services(control, plan.pause_order, stuck, id))
   ready = volumes.filter(volume => is_ready(volume, pauses.confirmed))
   snapshots = tasks.limit_waits(
     lease - (Clock.monotonic() - lease_began_by),
@@ -129,8 +138,9 @@ pub spec fn was_taken(name: Str, id: Str) -> Bool {
 // `possible` has the confirmed pauses and the unanswered ones, in order.
 data Pauses { confirmed: Set<Name> = Set(), possible: List<Name> = [] }
 
-// If a service won't pause, those that it relies on are left running, and the rest go ahead.
-fn pause_services(control: Control, services: [Service], id: Name) -> Pauses {
+// If a service won't pause, those that it relies on are left running, and the rest go ahead. One
+// that's `stuck` in an earlier pause counts as such a service, and isn't asked.
+fn pause_services(control: Control, services: [Service], stuck: Set<Name>, id: Name) -> Pauses {
   // A service is only asked to pause once its dependents are confirmed paused.
   claim before Control.pause(_, name, _) {
     any service in services {
@@ -159,6 +169,11 @@ fn pause_services(control: Control, services: [Service], id: Name) -> Pauses {
     invariant is_after_dependents(pauses.possible, services)
 
     if tasks.is_canceled() { break }
+    if stuck.has(service.name) {
+      Log.line("not pausing {service.name}, because its last resume is stuck")
+      continue
+    }
+
     if service.dependents.first_where(name => not pauses.confirmed.has(name)) is some(dependent) {
       Log.line("not pausing {service.name}, because {dependent} isn't confirmed paused")
       continue

@@ -15,7 +15,7 @@ import ./freezing
 import ./log_queue { LogQueue, Unwritten }
 import ./plan { Plan }
 import ./record { Record, Store }
-import ./resuming { Senders }
+import ./resuming { EndedTurns, Senders, Turns }
 import ./runner { Runner }
 import ./storage { Storage }
 
@@ -55,7 +55,7 @@ data Outcome { exit_code: u8, report: List<Text> = [] }
 
 // The claims on these functions can't be bypassed by calling what they guard from somewhere else.
 claim never uses Control.pause except [freezing.freeze]
-claim never uses Control.resume except [Runner.settle]
+claim never uses Control.resume except [Runner.settle, Runner.retry_stuck_during, Runner.finish]
 claim never uses Storage.snapshot except [freezing.freeze]
 claim never uses Storage.run_copy except [copying.copy_all]
 claim never uses freezing.freeze except [Runner.back_up]
@@ -92,7 +92,9 @@ fn open(state: Path, timeout: Duration, have_moved: Bool) -> (Runner, Storage?, 
   // Without --moved, what the record lists is only taken to the URLs that it was recorded with.
   claim if succeeds and not have_moved {
     every Store.load(_) returned saved {
-      if saved.pause is some(pause) and pause.services.size > 0 or saved.snapshots.size > 0 {
+      if (saved.pause is some(pause) and pause.services.size > 0)
+          or saved.stuck.size > 0
+          or saved.snapshots.size > 0 {
         (if saved.control_url is some(url) { result.0.control.url == url })
           and (if saved.storage_url is some(url) and result.1 is some(used) { used.url == url })
       }
@@ -169,14 +171,14 @@ fn run(file: cli.File, options: RunOptions) -> Outcome {
 
   (runner, storage, saved) = open(options.state.path(), options.timeout, options.moved)
   var record = saved
-  until_interrupted(() => match storage {
-    some(usable) => back_up(runner, usable, file, options, edit record)
-    none => undo(runner, none, edit record)
+  until_interrupted(runner, given => match storage {
+    some(usable) => back_up(given, usable, file, options, edit record)
+    none => undo(given, none, edit record)
   })
 }
 
 fn back_up(
-  runner: Runner,
+  take runner: Runner,
   storage: Storage,
   file: cli.File,
   options: RunOptions,
@@ -189,10 +191,7 @@ fn back_up(
     fail e
   }
 
-  is_tidy = ends_tidy(
-    edit record,
-    current => runner.back_up(storage, plan, options.until, options.poll, edit current),
-  )
+  is_tidy = runner.back_up(storage, plan, options.until, options.poll, edit record)
   report = plan.volumes.map(volume => {
     status: Str = if record.backed_up.has(volume.name) { "backed up" } else { "NOT backed up" }
     "{volume.name}: {status}"
@@ -206,32 +205,13 @@ fn back_up(
 fn recover(options: RecoverOptions) -> Outcome {
   (runner, storage, saved) = open(options.state.path(), options.timeout, options.moved)
   var record = saved
-  until_interrupted(() => undo(runner, storage, edit record))
+  until_interrupted(runner, given => undo(given, storage, edit record))
 }
 
-fn undo(runner: Runner, storage: Storage?, edit record: Record) -> Outcome {
-  is_tidy = ends_tidy(edit record, current => runner.recover(storage, edit current))
+fn undo(take runner: Runner, storage: Storage?, edit record: Record) -> Outcome {
+  is_tidy = runner.recover(storage, edit record)
   if storage is none { return Outcome { exit_code: exit_cannot_start } }
   Outcome { exit_code: if is_tidy { 0 } else { exit_needs_recovery } }
-}
-
-// Runs `work`, and returns whether it left nothing for a later command to clean up.
-fn ends_tidy(edit record: Record, work: fn(edit Record) fails io.Error) -> Bool {
-  var is_tidy = true
-  work(edit record) catch e {
-    Log.line("can't save the record: {e}")
-    is_tidy = false
-  }
-
-  for snapshot in record.snapshots {
-    if snapshot.stage.holds_slot {
-      Log.line("a copy of {snapshot.volume} may still be running")
-    } else {
-      Log.line("a snapshot of {snapshot.volume} may still exist")
-    }
-  }
-
-  is_tidy and record.snapshots.is_empty()
 }
 
 // Every signal that would end or suspend the program, and can be caught.
@@ -240,13 +220,20 @@ const caught_signals: List<unix.SignalKind> =
 
 // Cancels `work` at the first signal that would end the program. Later ones are ignored, so that a
 // second Ctrl-C can't leave services paused. So is Ctrl-Z, which isn't meant to give the backup up.
-fn until_interrupted<R: Owned, E>(work: fn() -> R fails E) -> R {
-  sockets.receive_signals(caught_signals, signals => tasks.cancel_when(work, () => {
-    while signals.next() is some(signal) {
-      if signal is not :tstp { return Log.line("interrupted, so cleaning up") }
-      Log.line("not suspending, since that could keep services paused")
-    }
-  }))
+fn until_interrupted<R: Owned, E>(take runner: Runner, work: fn(take Runner) -> R fails E) -> R {
+  var unused: Runner? = runner
+  sockets.receive_signals(
+    caught_signals,
+    signals => tasks.cancel_when(
+      () => work(unused.take() else panic("the work is only run once")),
+      () => {
+        while signals.next() is some(signal) {
+          if signal is not :tstp { return Log.line("interrupted, so cleaning up") }
+          Log.line("not suspending, since that could keep services paused")
+        }
+      },
+    ),
+  )
 }
 
 fn carry_out(command: Command) -> Outcome {
@@ -255,7 +242,7 @@ fn carry_out(command: Command) -> Outcome {
   claim never uses Stderr
 
   // The callers log their own failures, with the name of the service or the volume.
-  with Http = client.new_pool(quiet: true), Senders = resuming.new_senders() {
+  with Http = client.new_pool(quiet: true), Senders = resuming.new_senders(), Turns = EndedTurns() {
     match command {
       :check(file) => check(file)
       :run(file, options) => run(file, options)

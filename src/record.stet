@@ -13,6 +13,7 @@ pub data Record {
   backup: Backup? = none,
   backed_up: Set<Name> = Set(),  // the volumes that this backup has finished
   pause: Pause? = none,
+  stuck: List<Resume> = [],  // what's still owed of earlier pauses, in the order of the resumes
   snapshots: List<Snapshot> = [],
 }
 
@@ -31,12 +32,30 @@ pub data Pause {
   lease_left: time.Seconds? = none,
 }
 
-pub fn Record.owes_resumes(self) -> Bool { @pause is some(pause) and not pause.services.is_empty() }
+// A resume that's stuck, or was held up by one. If `relies_on` is none, it may rely on any service.
+pub data Resume { service: Name, id: Name, relies_on: List<Name>? }
+
+pub fn Record.owes_resumes(self) -> Bool {
+  not @stuck.is_empty() or (@pause is some(pause) and not pause.services.is_empty())
+}
 
 pub fn Record.is_tidy(self) -> Bool { not @owes_resumes() and @snapshots.is_empty() }
 
 pub spec fn Record.lists_pause(self, service: Str, id: Str) -> Bool {
   @pause is some(pause) and pause.id == id and any listed in pause.services { listed == service }
+}
+
+pub spec fn lists_resume(resumes: [Resume], service: Str, id: Str) -> Bool {
+  any resume in resumes { resume.service == service and resume.id == id }
+}
+
+// Ends the pause, whose lease must be over. What's left of it is added to `stuck`, and returned.
+pub fn Record.end_pause(edit self) -> List<Resume> {
+  pause = @pause.take() else return []
+  left = pause.services.reversed()
+    .map(service => Resume { service, id: pause.id, relies_on: pause.relies_on.get(service) })
+  @stuck.extend(left)
+  left
 }
 
 // A snapshot that storage may hold.
@@ -80,7 +99,7 @@ pub fn Record.begin(edit self, backup: Backup) {
   }
 
   // What an earlier run paused is still owed a resume.
-  claim @pause == old @pause
+  claim @pause == old @pause and @stuck == old @stuck
 
   if @backup == backup { return }
   @backup = backup

@@ -1,11 +1,12 @@
-// Resumes services. Call these functions where they can't be canceled.
+// Resumes services. Apart from `resume_during`, call these functions where they can't be canceled.
 import backoff
+import io
 import semaphore
 import tasks
 import ./calls
 import ./control { Control }
 import ./plan { Name }
-import ./record { Pause }
+import ./record { Pause, Record, Resume, lists_resume }
 import ./storage { Storage }
 
 // How long one service's resume may hold up the others.
@@ -64,7 +65,7 @@ pub fn resume_in_order(control: Control, edit pause: Pause) {
       Control.resume(_, (old pause.services)[later], pause.id) returned _
     }
 
-    if not resume_patiently(control, service, pause.id) { return }
+    if not resume_patiently(control, service, pause.id) { return Turns.end(service, pause.id) }
     _ = pause.services.pop()
   }
 }
@@ -96,57 +97,124 @@ fn resume_patiently(control: Control, service: Name, id: Name) -> Bool {
   true
 }
 
-// The services whose turn is over, because they've been resumed or have had their two minutes.
-shared port Turns = EndedTurns { end, have_ended }
+// The resumes whose turn in this command is over, because they're confirmed or have had their two
+// minutes.
+pub shared port Turns = EndedTurns { end, have_ended }
 
-type EndedTurns { services: Set<Name> = Set() }
+pub type EndedTurns { resumes: Set<(Text, Text)> = Set() }
+
+pub fn EndedTurns.new() -> EndedTurns { EndedTurns {} }
 
 const turn_ended = tasks.Notify.new()
 
-fn EndedTurns.end(edit self, service: Name) {
-  @services.add(service)
+fn EndedTurns.end(edit self, service: Name, id: Name) {
+  @resumes.add((service, id))
   turn_ended.wake_all()
 }
 
-fn EndedTurns.have_ended(self, services: [Name]) -> Bool {
-  services.all(service => @services.has(service))
+fn EndedTurns.have_ended(self, resumes: [Resume]) -> Bool {
+  resumes.all(resume => @resumes.has((resume.service, resume.id)))
 }
 
-// Resumes what `resume_in_order` left, whose last service is stuck. Each now waits only for the
-// turns of those that it relies on. It never gives up.
-pub fn resume_all(control: Control, pause: Pause) {
-  claim every service in pause.services { Control.resume(_, service, pause.id) returned _ }
+// Whether the work that some resumes are being tried beside has ended.
+shared port Work = WorkState { finish, is_finished }
 
-  with Turns = EndedTurns {} {
-    _ = tasks.map(pause.services, service => resume_in_turn(control, pause, service))
+type WorkState { is_over: Bool = false }
+
+const work_finished = tasks.Notify.new()
+
+fn WorkState.finish(edit self) {
+  @is_over = true
+  work_finished.wake_all()
+}
+
+fn WorkState.is_finished(self) -> Bool { @is_over }
+
+// Keeps trying `owed`, which are some of the record's stuck resumes, until `work` has ended and all
+// of the record's have had their turns. Those that are confirmed are struck off, even if it fails.
+pub fn resume_during(
+  control: Control,
+  owed: [Resume],
+  edit record: Record,
+  work: fn(edit Record) fails io.Error,
+) {
+  stuck = copy record.stuck
+  var failure: io.Error? = none
+  (_, resumed) = with Work = WorkState {} {
+    tasks.all(
+      () => {
+        work(edit record) catch e { failure = e }
+        Work.finish()
+      },
+      () => tasks.uncanceled(forever, () => resume_until_finished(control, owed, stuck)),
+    )
   }
+
+  record.stuck.retain(resume => not resumed.has(resume))
+  if failure is some(e) { fail e }
 }
 
-fn resume_in_turn(control: Control, pause: Pause, service: Name) {
-  claim Control.resume(_, service, pause.id) returned _
+// Returns those that were confirmed.
+fn resume_until_finished(control: Control, owed: [Resume], stuck: [Resume]) -> List<Resume> {
+  claim every resume in result { Control.resume(_, resume.service, resume.id) returned _ }
+  claim before Control.resume(_, service, id) { lists_resume(owed, service, id) }
 
-  needed = goes_before(pause, service)
+  // These have senders of their own, so that those that hang can't hold up the work's resumes.
+  resumed = with Senders = new_senders() {
+    tasks.cancel_when(
+      () => tasks.map(owed, resume => {
+        is_resumed = take_turn(control, resume, stuck) or keep_trying(control, resume)
+        if is_resumed { copy resume } else { none }
+      }),
+      () => {
+        _ = work_finished.wait_until(forever, () => Work.is_finished())
+        _ = turn_ended.wait_until(forever, () => Turns.have_ended(stuck))
+      },
+    )
+  }
+
+  resumed.filter_map(resume => resume)
+}
+
+// Gives it two minutes, unless it has had them, after the turns of those that it relies on.
+fn take_turn(control: Control, resume: Resume, stuck: [Resume]) -> Bool {
+  claim if result { Control.resume(_, resume.service, resume.id) returned _ }
+
+  if Turns.have_ended([resume]) { return false }
+  needed = goes_before(resume, stuck)
   _ = turn_ended.wait_until(forever, () => Turns.have_ended(needed))
-  has_had_turn = pause.services.last() == service
-  var is_resumed = not has_had_turn and resume_patiently(control, service, pause.id)
-  Turns.end(service)
+  is_resumed = resume_patiently(control, resume.service, resume.id)
+  Turns.end(resume.service, resume.id)
+  is_resumed
+}
+
+// The resumes that this one waits for. They're all listed before it, so whatever the record says,
+// no two wait for each other.
+fn goes_before(resume: Resume, stuck: [Resume]) -> List<Resume> {
+  at = stuck.find(resume) else return []
+  needed = resume.relies_on else return copy stuck[..at]
+  stuck[..at].filter(other => needed.has(other.service))
+}
+
+// Returns false if it's canceled first.
+fn keep_trying(control: Control, resume: Resume) -> Bool {
+  claim if result { Control.resume(_, resume.service, resume.id) returned _ }
 
   var retries = backoff.Backoff.new(first_delay: 1s)
-  while not is_resumed {
-    _ = tasks.sleep(retries.next_delay())
-    is_resumed = try_resume(control, service, pause.id)
+  while tasks.sleep(retries.next_delay()) is :woke {
+    if try_resume(control, resume.service, resume.id) { return true }
   }
+
+  false
 }
 
-// The services that this one waits for. They were all paused after it, so whatever the record says,
-// no two wait for each other.
-fn goes_before(pause: Pause, service: Name) -> List<Name> {
-  at = pause.services.find_last_where(name => name == service) else return []
-  later = pause.services[at + 1..]
+// Tries resumes that have had their turns. It never gives up.
+pub fn resume_all(control: Control, stuck: [Resume]) {
+  claim every resume in stuck { Control.resume(_, resume.service, resume.id) returned _ }
 
-  // If the record doesn't say, it may rely on any of them.
-  needed = pause.relies_on.get(service) else return copy later
-  needed.filter(name => later.has(name))
+  _ = tasks.map(stuck, resume => {
+    while not keep_trying(control, resume) {}
+  })
 }
 
 fn try_resume(control: Control, service: Name, id: Name) -> Bool {

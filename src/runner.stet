@@ -1,51 +1,59 @@
 // Puts the steps of a backup in order, and keeps the record in step with them.
 import clock
 import io
+import system
 import tasks
 import ./calls
 import ./control { Control }
 import ./copying
 import ./freezing
 import ./plan { Plan }
-import ./record { Backup, Pause, Record, Store }
+import ./record { Backup, Pause, Record, Store, lists_resume }
 import ./resuming
 import ./storage { Storage }
 
-// Its methods fail only if the record can't be saved.
+// It has the state folder. Its public methods use it up, and return whether they left nothing for a
+// later command to clean up. The others fail only if the record can't be saved.
 pub data Runner { control: Control, store: Store }
 
 spec fn is_listed_or_resumed(saved: Record, service: Str, id: Str) -> Bool {
-  saved.lists_pause(service, id) or Control.resume(_, service, id) returned _
+  saved.lists_pause(service, id)
+    or lists_resume(saved.stuck, service, id)
+    or Control.resume(_, service, id) returned _
 }
 
-spec fn keeps_earlier_pauses(saved: Record, earlier: Pause?) -> Bool {
-  if earlier is some(pause) {
+spec fn keeps_earlier_pauses(saved: Record, earlier: Record) -> Bool {
+  (if earlier.pause is some(pause) {
     every service in pause.services { is_listed_or_resumed(saved, service, pause.id) }
-  }
+  }) and every resume in earlier.stuck { is_listed_or_resumed(saved, resume.service, resume.id) }
+}
+
+spec fn are_all_resumed(earlier: Record) -> Bool {
+  (if earlier.pause is some(pause) {
+    every service in pause.services { Control.resume(_, service, pause.id) returned _ }
+  }) and every resume in earlier.stuck { Control.resume(_, resume.service, resume.id) returned _ }
 }
 
 // When the window closes, the work is canceled, and only resumes and cleanups go on.
 pub fn Runner.back_up(
-  self,
+  take self,
   storage: Storage,
   plan: Plan,
   until: Moment,
   poll: Duration,
   edit record: Record,
-) {
-  // It doesn't end, even by failing, until each pause that may have worked has a confirmed resume.
+) -> Bool {
+  // It doesn't end until each pause that may have worked has a confirmed resume.
   claim after Control.pause(_, service, id) returned _ { Control.resume(_, service, id) returned _ }
   claim after Control.pause(_, service, id) failed calls.Failure { may_have_worked: true, .. } {
     Control.resume(_, service, id) returned _
   }
 
   // The same goes for an earlier run's pauses.
-  claim if old record.pause is some(listed) {
-    every service in listed.services { Control.resume(_, service, listed.id) returned _ }
-  }
+  claim are_all_resumed(old record)
 
   // No save strikes a service off before its resume is confirmed, so a restart still owes it one.
-  claim before Store.save(_, saved) { keeps_earlier_pauses(saved, old record.pause) }
+  claim before Store.save(_, saved) { keeps_earlier_pauses(saved, old record) }
 
   // Nor does one drop a copy that an earlier run left running, even for another backup.
   claim before Store.save(_, saved) { copying.keeps_slots(saved.snapshots, old record.snapshots) }
@@ -65,12 +73,19 @@ pub fn Runner.back_up(
   }
 
   record.begin(Backup { until_ms: until.ms(), plan_digest: plan.digest })
+  var is_saved = true
   tasks.cancel_when(
     () => @back_up_until_canceled(storage, plan, poll, edit record),
     () => {
       if clock.sleep_until(until, check_every: 10s) is :woke { Log.line("the window has closed") }
     },
-  )
+  ) catch e {
+    Log.line("can't save the record: {e}")
+    is_saved = false
+  }
+
+  @finish(record)
+  is_saved and record.snapshots.is_empty()
 }
 
 fn Runner.back_up_until_canceled(
@@ -80,30 +95,36 @@ fn Runner.back_up_until_canceled(
   poll: Duration,
   edit record: Record,
 ) {
-  // Nor does a save strike off a service that this run may have paused. `freeze` only saves before
-  // its pauses, and `resume_and_copy` keeps those that it's given.
-  claim never uses Store.save except [freezing.freeze, Runner.resume_and_copy]
-  claim before Runner.resume_and_copy(_, _, _, _, given) {
-    every Control.pause(_, service, id) returned _ { given.lists_pause(service, id) }
+  // Nor does a save strike off a service that this run may have paused.
+  claim before Store.save(_, saved) {
+    every Control.pause(_, service, id) returned _ { is_listed_or_resumed(saved, service, id) }
       and every Control.pause(_, service, id) failed e {
-        if e.may_have_worked { given.lists_pause(service, id) }
+        if e.may_have_worked { is_listed_or_resumed(saved, service, id) }
       }
   }
 
   claim copying.adds_only_copied(record.backed_up, old record.backed_up)
 
   // First see through what an earlier run left.
-  @resume_and_copy(storage, plan, poll, edit record)
+  @retry_stuck_during(edit record, current => @resume_and_copy(storage, plan, poll, edit current))
 
   missing = plan.volumes.filter(volume => not record.backed_up.has(volume.name))
   if missing.is_empty() or tasks.is_canceled() { return }
 
-  freezing.freeze(@control, storage, @store, plan, missing, edit record)
-  @resume_and_copy(storage, plan, poll, edit record)
+  @retry_stuck_during(edit record, current => {
+    freezing.freeze(@control, storage, @store, plan, missing, edit current)
+    @resume_and_copy(storage, plan, poll, edit current)
+  })
+}
+
+// Runs `work` while it tries the resumes that were already stuck, and then saves the record.
+fn Runner.retry_stuck_during(self, edit record: Record, work: fn(edit Record) fails io.Error) {
+  resuming.resume_during(@control, copy record.stuck, edit record, work)
+  @store.save(record)
 }
 
 fn Runner.resume_and_copy(self, storage: Storage, plan: Plan, poll: Duration, edit record: Record) {
-  claim before Store.save(_, saved) { keeps_earlier_pauses(saved, old record.pause) }
+  claim before Store.save(_, saved) { keeps_earlier_pauses(saved, old record) }
 
   // The cleanup doesn't drop a copy that may still be running.
   claim copying.keeps_slots(record.snapshots, old record.snapshots)
@@ -124,30 +145,58 @@ fn Runner.resume_and_copy(self, storage: Storage, plan: Plan, poll: Duration, ed
 }
 
 // Undoes whatever the record lists. Without storage, it only resumes, and keeps the snapshots.
-pub fn Runner.recover(self, storage: Storage?, edit record: Record) {
-  claim if old record.pause is some(listed) {
-    every service in listed.services { Control.resume(_, service, listed.id) returned _ }
-  }
+pub fn Runner.recover(take self, storage: Storage?, edit record: Record) -> Bool {
+  claim are_all_resumed(old record)
 
-  claim before Store.save(_, saved) { keeps_earlier_pauses(saved, old record.pause) }
+  claim before Store.save(_, saved) { keeps_earlier_pauses(saved, old record) }
   claim before Store.save(_, saved) { copying.keeps_slots(saved.snapshots, old record.snapshots) }
 
-  @settle(storage, edit record, _ => {})
+  var is_saved = true
+  @retry_stuck_during(edit record, current => @settle(storage, edit current, _ => {})) catch e {
+    Log.line("can't save the record: {e}")
+    is_saved = false
+  }
+
+  @finish(record)
+  is_saved and record.snapshots.is_empty()
 }
 
-// Resumes the services that the record lists, runs `make_copies`, and cleans up in storage. Nothing
-// is saved before the resumes, so a failing disk can't hold them up.
+// Frees the state folder, and then tries the stuck resumes for as long as they take. The store is
+// gone by then, so the record can't be written again.
+fn Runner.finish(take self, record: Record) {
+  claim every resume in record.stuck { Control.resume(_, resume.service, resume.id) returned _ }
+  claim before Control.resume(_, service, id) { lists_resume(record.stuck, service, id) }
+
+  for snapshot in record.snapshots {
+    if snapshot.stage.holds_slot {
+      Log.line("a copy of {snapshot.volume} may still be running")
+    } else {
+      Log.line("a snapshot of {snapshot.volume} may still exist")
+    }
+  }
+
+  Runner { control, store } = take self
+  _ = take store
+  if record.stuck.is_empty() { return }
+
+  names = record.stuck.map(resume => resume.service).join(", ")
+  Log.line(
+    "freed the state folder, since only stuck resumes are left: {system.unquoted_line(names)}"
+  )
+  tasks.uncanceled(forever, () => resuming.resume_all(control, record.stuck))
+}
+
+// Resumes the services of the record's pause, runs `make_copies`, and cleans up in storage. Nothing
+// is saved before the resumes, so a failing disk can't hold them up. The caller saves afterward.
 fn Runner.settle(
   self,
   storage: Storage?,
   edit record: Record,
   make_copies: fn(edit Record) fails io.Error,
 ) {
-  // It doesn't end, even by failing, until each service that the record listed is confirmed
-  // resumed.
-  claim if old record.pause is some(listed) {
-    every service in listed.services { Control.resume(_, service, listed.id) returned _ }
-  }
+  // Even if it fails, each service that the record listed is confirmed resumed, or is left as
+  // stuck.
+  claim record.pause is none and keeps_earlier_pauses(record, old record)
 
   // The resumes are in the reverse of the record's order, until one has been stuck for two minutes.
   claim before Control.resume(_, service, id) {
@@ -166,22 +215,15 @@ fn Runner.settle(
     })
   }
 
-  // A service that won't resume is tried for as long as it takes, and doesn't hold up the copies.
-  stuck = copy record.pause
-  _ = tasks.all(
-    () => if storage is some(usable) {
-      make_copies(edit record) catch e {
-        copying.abandon_all(usable, edit record)
-        fail e
-      }
+  // A service that won't resume doesn't hold up the copies.
+  left = record.end_pause()
+  resuming.resume_during(@control, left, edit record, current => {
+    usable = storage else return
+    make_copies(edit current) catch e {
+      copying.abandon_all(usable, edit current)
+      fail e
+    }
 
-      copying.abandon_all(usable, edit record)
-    },
-    () => if stuck is some(pause) {
-      tasks.uncanceled(forever, () => resuming.resume_all(@control, pause))
-    },
-  )
-
-  record.pause = none
-  @store.save(record)
+    copying.abandon_all(usable, edit current)
+  })
 }
