@@ -33,6 +33,7 @@ pub fn freeze(
     every resume in old record.stuck { resume.service != service }
   }
 
+  claim if fails { Control.pause never called and record.pause is none }
   claim identical(record.stuck, old record.stuck)
   claim before Store.save(_, saved) { identical(saved.stuck, old record.stuck) }
 
@@ -226,6 +227,17 @@ fn take_snapshots(storage: Storage, volumes: [Volume], id: Name) -> List<Snapsho
 
 // Returns none if it was never asked for.
 fn take_snapshot(storage: Storage, volume: Volume, at: Int, id: Name) -> Snapshot? {
+  claim before Storage.snapshot(_, sent, sent_id) { sent == volume and sent_id == id }
+  claim every Storage.snapshot(_, sent, sent_id) failed _ {
+    sent.name == volume.name and sent_id == id and result is not none
+  }
+
+  claim if result is some(snapshot) {
+    snapshot.volume == volume.name
+      and snapshot.id == id
+      and (snapshot.stage is :unwanted or was_taken(volume.name, id))
+  }
+
   ticket = Ticket { host: volume.host, at }
   var attempts = 0
   calls.with_retries(() => {

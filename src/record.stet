@@ -58,6 +58,12 @@ pub fn Record.end_pause(edit self) -> List<Resume> {
   left
 }
 
+pub fn Record.strike_off(edit self, resumed: [Resume]) {
+  claim every resume in old @stuck { @stuck.has(resume) or resumed.has(resume) }
+
+  @stuck.retain(resume => not resumed.has(resume))
+}
+
 // A snapshot that storage may hold.
 pub data Snapshot { volume: Name, host: Name, id: Name, stage: Stage }
 

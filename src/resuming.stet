@@ -150,7 +150,7 @@ pub fn resume_during(
     )
   }
 
-  record.stuck.retain(resume => not resumed.has(resume))
+  record.strike_off(resumed)
   if failure is some(e) { fail e }
 }
 

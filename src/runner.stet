@@ -3,11 +3,10 @@ import clock
 import io
 import system
 import tasks
-import ./calls
 import ./control { Control }
 import ./copying
 import ./freezing
-import ./plan { Plan }
+import ./plan { Plan, Volume }
 import ./record { Backup, Pause, Record, Store, lists_resume }
 import ./resuming
 import ./storage { Storage }
@@ -28,6 +27,16 @@ spec fn keeps_earlier_pauses(saved: Record, earlier: Record) -> Bool {
   }) and every resume in earlier.stuck { is_listed_or_resumed(saved, resume.service, resume.id) }
 }
 
+// Whether each pause that may have worked is listed or resumed.
+spec fn keeps_new_pauses(saved: Record) -> Bool {
+  not (any Control.pause(_, service, id) returned _ {
+    not is_listed_or_resumed(saved, service, id)
+  })
+    and not any Control.pause(_, service, id) failed e {
+      e.may_have_worked and not is_listed_or_resumed(saved, service, id)
+    }
+}
+
 spec fn are_all_resumed(earlier: Record) -> Bool {
   (if earlier.pause is some(pause) {
     every service in pause.services { Control.resume(_, service, pause.id) returned _ }
@@ -44,9 +53,12 @@ pub fn Runner.back_up(
   edit record: Record,
 ) -> Bool {
   // It doesn't end until each pause that may have worked has a confirmed resume.
-  claim after Control.pause(_, service, id) returned _ { Control.resume(_, service, id) returned _ }
-  claim after Control.pause(_, service, id) failed calls.Failure { may_have_worked: true, .. } {
-    Control.resume(_, service, id) returned _
+  claim not any Control.pause(_, service, id) returned _ {
+    not Control.resume(_, service, id) returned _
+  }
+
+  claim not any Control.pause(_, service, id) failed e {
+    e.may_have_worked and not Control.resume(_, service, id) returned _
   }
 
   // The same goes for an earlier run's pauses.
@@ -95,26 +107,32 @@ fn Runner.back_up_until_canceled(
   poll: Duration,
   edit record: Record,
 ) {
-  // Nor does a save strike off a service that this run may have paused.
-  claim before Store.save(_, saved) {
-    every Control.pause(_, service, id) returned _ { is_listed_or_resumed(saved, service, id) }
-      and every Control.pause(_, service, id) failed e {
-        if e.may_have_worked { is_listed_or_resumed(saved, service, id) }
-      }
+  claim record.pause is none
+  claim keeps_earlier_pauses(record, old record)
+  claim before Store.save(_, saved) { keeps_earlier_pauses(saved, old record) }
+
+  // This run's pauses are all made by `freeze_and_copy`, and only the last save comes after that.
+  claim never uses freezing.freeze except [Runner.freeze_and_copy]
+  claim keeps_new_pauses(record)
+  claim if succeeds {
+    last Store.save(_, saved) returned _ and identical(saved, record)
   }
 
+  claim copying.keeps_slots(record.snapshots, old record.snapshots)
+  claim before Store.save(_, saved) { copying.keeps_slots(saved.snapshots, old record.snapshots) }
   claim copying.adds_only_copied(record.backed_up, old record.backed_up)
 
   // First see through what an earlier run left.
   @retry_stuck_during(edit record, current => @resume_and_copy(storage, plan, poll, edit current))
 
+  prove keeps_earlier_pauses(record, old record)
   missing = plan.volumes.filter(volume => not record.backed_up.has(volume.name))
   if missing.is_empty() or tasks.is_canceled() { return }
 
-  @retry_stuck_during(edit record, current => {
-    freezing.freeze(@control, storage, @store, plan, missing, edit current)
-    @resume_and_copy(storage, plan, poll, edit current)
-  })
+  @retry_stuck_during(
+    edit record,
+    current => @freeze_and_copy(storage, plan, missing, poll, edit current),
+  )
 }
 
 // Runs `work` while it tries the resumes that were already stuck, and then saves the record.
@@ -123,12 +141,52 @@ fn Runner.retry_stuck_during(self, edit record: Record, work: fn(edit Record) fa
   @store.save(record)
 }
 
+fn Runner.freeze_and_copy(
+  self,
+  storage: Storage,
+  plan: Plan,
+  volumes: [Volume],
+  poll: Duration,
+  edit record: Record,
+) {
+  proved require record.pause is none
+
+  // No save strikes off a service that this run may have paused. `freeze` only saves before its
+  // pauses, and `resume_and_copy` keeps those that it's given.
+  claim never uses Store.save except [freezing.freeze, Runner.resume_and_copy]
+  claim before Runner.resume_and_copy(_, _, _, _, given) {
+    every Control.pause(_, service, id) returned _ { given.lists_pause(service, id) }
+      and every Control.pause(_, service, id) failed e {
+        if e.may_have_worked { given.lists_pause(service, id) }
+      }
+  }
+
+  // No pause follows a resume, so each resume that's counted here came after its pause.
+  claim before Control.pause(_, _, _) { Runner.resume_and_copy never called }
+  claim keeps_new_pauses(record)
+
+  claim record.pause is none and keeps_earlier_pauses(record, old record)
+  claim before Store.save(_, saved) { keeps_earlier_pauses(saved, old record) }
+
+  claim copying.keeps_slots(record.snapshots, old record.snapshots)
+  claim before Store.save(_, saved) { copying.keeps_slots(saved.snapshots, old record.snapshots) }
+  claim copying.adds_only_copied(record.backed_up, old record.backed_up)
+
+  freezing.freeze(@control, storage, @store, plan, volumes, edit record)
+  @resume_and_copy(storage, plan, poll, edit record)
+}
+
 fn Runner.resume_and_copy(self, storage: Storage, plan: Plan, poll: Duration, edit record: Record) {
+  claim record.pause is none and keeps_earlier_pauses(record, old record)
   claim before Store.save(_, saved) { keeps_earlier_pauses(saved, old record) }
 
   // The cleanup doesn't drop a copy that may still be running.
   claim copying.keeps_slots(record.snapshots, old record.snapshots)
   claim before Store.save(_, saved) { copying.keeps_slots(saved.snapshots, old record.snapshots) }
+  claim not any Store.save(_, earlier) returned _ {
+    not copying.keeps_slots(record.snapshots, earlier.snapshots)
+  }
+
   claim before Store.save(_, saved) {
     every Store.save(_, earlier) returned _ {
       copying.keeps_slots(saved.snapshots, earlier.snapshots)
