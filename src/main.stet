@@ -187,8 +187,9 @@ fn back_up(
   // A plan that's wrong, or never arrives, mustn't keep an earlier run's services paused.
   time_limit = if record.owes_resumes() { options.timeout } else { forever }
   plan = read_plan(file, time_limit) catch e {
+    complain(e.message)  // This comes first, since a stuck resume may never end.
     _ = undo(runner, storage, edit record)
-    fail e
+    return Outcome { exit_code: exit_cannot_start }
   }
 
   is_tidy = runner.back_up(storage, plan, options.until, options.poll, edit record)

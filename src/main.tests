@@ -732,6 +732,14 @@ test "a restart resumes, even if the window has closed or the plan is wrong" {
   })
 }
 
+test "a wrong plan is reported before the resumes, which may never end" {
+  with_site(() => {
+    kill_run_while_pausing()
+    write_file("plan.json", "wrong")
+    expect run_command(backup_command).stderr.starts_with("backup-window: the plan is wrong")
+  })
+}
+
 test "a restart that's stopped during its resumes doesn't go on to ask for a lease" {
   with_site(() => {
     kill_run_while_pausing()
