@@ -118,6 +118,11 @@ fn Runner.back_up_until_canceled(
     last Store.save(_, saved) returned _ and identical(saved, record)
   }
 
+  // A save that fails may still reach the disk.
+  claim if Runner.freeze_and_copy returned _ {
+    not any Store.save(_, saved) failed _ { not identical(saved, record) }
+  }
+
   claim copying.keeps_slots(record.snapshots, old record.snapshots)
   claim before Store.save(_, saved) { copying.keeps_slots(saved.snapshots, old record.snapshots) }
   claim copying.adds_only_copied(record.backed_up, old record.backed_up)
@@ -126,6 +131,7 @@ fn Runner.back_up_until_canceled(
   @retry_stuck_during(edit record, current => @resume_and_copy(storage, plan, poll, edit current))
 
   prove keeps_earlier_pauses(record, old record)
+  prove Store.save never failed
   missing = plan.volumes.filter(volume => not record.backed_up.has(volume.name))
   if missing.is_empty() or tasks.is_canceled() { return }
 
@@ -164,6 +170,7 @@ fn Runner.freeze_and_copy(
   // No pause follows a resume, so each resume that's counted here came after its pause.
   claim before Control.pause(_, _, _) { Runner.resume_and_copy never called }
   claim keeps_new_pauses(record)
+  claim if succeeds { Store.save never failed }
 
   claim record.pause is none and keeps_earlier_pauses(record, old record)
   claim before Store.save(_, saved) { keeps_earlier_pauses(saved, old record) }
@@ -179,6 +186,7 @@ fn Runner.freeze_and_copy(
 fn Runner.resume_and_copy(self, storage: Storage, plan: Plan, poll: Duration, edit record: Record) {
   claim record.pause is none and keeps_earlier_pauses(record, old record)
   claim before Store.save(_, saved) { keeps_earlier_pauses(saved, old record) }
+  claim if succeeds { Store.save never failed }
 
   // The cleanup doesn't drop a copy that may still be running.
   claim copying.keeps_slots(record.snapshots, old record.snapshots)
