@@ -1,16 +1,9 @@
 # Notes
 
 ## Open questions
-- **Which gives way, the resume or its order?** If one service's resume is never confirmed, the two
-  can't both hold. The order gives way: after two minutes that service is passed over, and the copies
-  begin. From then on a service waits only for those that it relies on, each of which gets two minutes
-  of its own. So a longer outage of control can still wake a service before one that it relies on.
-- **May a resume wait for storage?** An unanswered snapshot request could still be carried out after
-  the resume. So the resume waits until storage confirms that the lease is over, or the lease runs out.
-  After a restart with storage down, that takes the whole of `max_pause_seconds`.
-- **Should storage have a call that only asks about a copy?** It has none, so nothing is asked once the
-  window has closed. If a run is killed and restarted after that, copies that finished in between are
-  reported as not backed up.
+- **Can a URL's path be secret?** It's taken not to be, so it's recorded and shown. A query isn't.
+- **Should a command that has freed the folder ever end?** It only does once its resumes are confirmed.
+  So a service that stays dead leaves one more process running each night. All but one can be killed.
 
 ## Rules that must always hold
 1. Every service that may have been paused is resumed, whether the run fails, times out, is
@@ -18,7 +11,8 @@
    the service until its resume is confirmed. An unread log, a disk that can't be written, a plan
    that can't be read and storage's settings don't prevent the resume.
 2. A volume is snapshotted only while every service that writes to it is confirmed paused.
-3. A service is paused before those that it relies on, and resumed after them.
+3. A service is paused before those that it relies on, and resumed after them. The order gives way only
+   to a resume that has been tried for two minutes.
 4. No host runs more copies than its limit, counting copies left running before a restart.
 5. When the window closes, nothing new is started, and unfinished backups are abandoned.
 6. A volume is reported as backed up only if its copy finished in this window's backup.
@@ -29,23 +23,31 @@
 - Every service in the plan is paused, one at a time, even if only some volumes need snapshots.
 - If a service won't pause, those that it relies on aren't paused, and the volumes that any of them
   write are skipped. The rest are backed up.
-- Resumes go one at a time until one is stuck, and then up to 32 at once.
+- An unanswered snapshot request could still be carried out, so the resumes wait until storage confirms
+  that the lease is over, or it runs out. After a restart with storage down, that takes the whole of
+  `max_pause_seconds`.
+- Resumes go one at a time until one has been stuck for two minutes. It's then passed over, and the
+  copies begin. From then on up to 32 go at once, and a service waits only for those that it relies on,
+  each of which gets two minutes of its own. So a longer outage of control can still wake a service
+  before one that it relies on.
 - No command gives up on a resume. It keeps trying and logging, past the window and through any signal
   that it can catch. Once only stuck resumes are left, and each has had its two minutes, it logs their
   names and frees the state folder. Its report and exit code still come at its end.
 - It never writes the record after that, so the record lists those resumes until a later command has
   confirmed them too.
 - A later command keeps trying them, and gives each two minutes afresh. A run then goes on with its own
-  backup. A service that's still stuck as the pauses begin gets no pause, and counts as one that won't.
+  backup. A service that's still stuck as the pauses begin gets no pause, and counts as one that
+  won't pause.
 - A lease, a pause or a snapshot gets four attempts. Calls about a copy go on until the window closes.
 - Once a snapshot has used its four attempts, and its host has answered about none in this pause, no
   more of that host's are asked for or tried again, and that's logged. An error status is an answer.
-- If storage answers about some snapshots and not others, those others are left alone for four times
-  as long as that round of calls took, up to five minutes, so that the rest can go on.
+- During the copies, if storage answers about some snapshots and not others, those others are left alone
+  for four times as long as that round of calls took, up to five minutes, so that the rest can go on.
 - Nothing is paused if storage gives no lease, or if the record can't be saved.
 - A copy that fails isn't tried again in that run. Running again takes new snapshots of just the
   missing volumes, so one backup's volumes may then come from different pauses.
-- A restart finishes the earlier run's resumes and copies before it pauses anything again.
+- A restart finishes the earlier run's copies, and its resumes unless they're stuck, before it pauses
+  anything again.
 - A different `--until` or plan begins a new backup. The old one's copies are stopped, and count
   against their hosts until storage confirms that.
 - A signal that would end the program, or a record that can't be saved, abandons the unfinished
@@ -64,8 +66,10 @@
 - A record that lists neither accepts any URLs, but other ones begin a new backup, even in `recover`.
   A record with no URLs accepts any, and carries on.
 - With `--moved` the record takes each URL whose settings are usable, and the backup carries on. That's
-  saved after the resumes, so pass it again if the command is killed before then.
+  saved once the resumes are confirmed or stuck, so pass it again if the command is killed before then.
 - A copy that finishes unseen, just before it's abandoned, is reported as not backed up.
+- Storage has no call that only asks about a copy, so nothing is asked once the window has closed. If a
+  run is killed and restarted after that, copies that finished in between are reported as not backed up.
 - Each snapshot is deleted once it's copied or abandoned. The last cleanup gets six attempts within
   five minutes, and leaves the rest in the record for the next command.
 - A record that can't be read is never overwritten, and stops the command.

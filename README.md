@@ -52,10 +52,11 @@ A name has 1 to 255 letters, digits or any of `-_.@`, and doesn't begin with a d
 
 ## Hosts that hang
 Snapshots are asked for 32 at a time, and each turn goes to the host with the fewest unanswered requests.
-So a hung host costs the others about one `--timeout` at most, wherever its volumes stand, and is given
-up on after about five. **Each further hung host can cost one more,** so with the default settings some
-25 of them can use up `max_pause_seconds`, and then healthy hosts lose snapshots too. A host that answers
-about some snapshots is never given up on, so its other volumes can keep the pause going until that limit.
+So a hung host costs the others about one `--timeout` at most, wherever its volumes stand. It's given up
+on within about five timeouts of the others finishing. **Each further hung host can cost one timeout more,**
+so with the default settings some 25 of them can use up `max_pause_seconds`, and then healthy hosts lose
+snapshots too. A host that has answered about any snapshot isn't given up on, so its other volumes can
+keep the pause going until that limit.
 
 ## The recovery record
 record.json in the state folder has the two URLs. It lists the services that may be paused, by this run or an earlier one, and what they rely on, each
@@ -68,12 +69,14 @@ of the rules in NOTES.md.
 
 | Rule | Proved | Only tested |
 |-|-|-|
-| 1. Resumes | No service is asked to pause until a record that lists it has been saved, and no later save leaves it out before its resume is confirmed. A run doesn't return, even with a failure, until each pause that may have worked has a confirmed resume. The last two also hold for the pauses in a record that it has loaded. | That the resumes are reached, and go ahead through signals, a full or failing disk, a plan that never arrives or a log that isn't being read. |
-| 2. Snapshots | A snapshot is only requested under a confirmed lease, after the volume's writers are confirmed paused, and before their resumes. If one isn't confirmed, the record says so, and the step that closes the lease comes before any resume. | That this step waits until storage confirms the lease's end or the lease runs out, so that a late request can't take effect. |
-| 3. Order | No service is asked to pause before its dependents are confirmed paused, and the pauses are noted in such an order. Each resume waits until those noted after it are confirmed, until one has been tried for two minutes. | Finding each service's dependents, the order that's saved for a restart, and the order once a resume is stuck. |
+| 1. Resumes | No service is asked to pause until a record that lists it has been saved, and no later save leaves it out before its resume is confirmed. A run doesn't return until each pause that may have worked has a confirmed resume. The last two also hold for the pauses and stuck resumes in a record that it has loaded. A service whose resume is stuck gets no pause. | That the resumes are reached, and go ahead through signals, a full or failing disk, a plan that never arrives, unusable settings for storage or a log that isn't being read. That a later run keeps trying stuck ones, and backs up the rest. |
+| 2. Snapshots | A snapshot is only requested under a confirmed lease, after the volume's writers are confirmed paused, and before their resumes. If one isn't confirmed, the record says so, and the step that closes the lease comes before any resume. | That this step waits until storage confirms the lease's end or the lease runs out, so that a late request can't take effect. What a hung host costs the others, and when it's given up on. |
+| 3. Order | No service is asked to pause before its dependents are confirmed paused, and the pauses are noted in such an order. Each resume waits until those noted after it are confirmed, until one has been tried for two minutes. | Finding each service's dependents, the order that's saved for a restart, and the order once a resume is stuck, in that command or a later one. |
 | 4. Copy limits | No copy is requested until a record that counts it has been saved. It stays counted, even in another backup, until storage says that it's over. Starting copies never takes a host's count over its limit, and leaves no snapshot waiting for a host that has room. | That the limits and hosts are the plan's, that a host that hangs leaves the others time to copy, and that these steps together keep each limit across restarts. |
 | 5. The window | The cleanup starts no copy. | The rest: the window, signals, timeouts and retries. |
 | 6. The report | A volume counts as backed up only if storage said that its copy was done, or the record already had it for this window and plan. Only a confirmed snapshot of this backup is copied. | Turning that into the report and the exit code. |
+| 7. Other sites | Without `--moved`, a command only gets a control or a storage whose URL is the record's, if that has one and lists a pause or a snapshot. | Turning a setting into the URL that's compared, that the calls go there, and that other URLs begin a new backup. |
+| 8. One command | Nothing, but the compiler checks that the folder is freed by giving up the only value that can save the record. | The lock itself, when it's freed, and that only resumes follow. |
 
 Also proved:
 - A call counts as confirmed only if it's answered with a 200 that has that call's own state. That it
@@ -82,9 +85,10 @@ Also proved:
   other than 408 or 429.
 - Pauses, resumes, snapshots, copies and saves can't be made from anywhere but the functions that
   have these claims, and the report isn't printed until the work is over.
-- No index, sum or precondition in this program's own code can fail, apart from a 64-bit count of
-  dropped log lines. It has one explicit panic, checked as it runs, for a record that was edited to
-  name a host outside its plan.
+- No index, sum or precondition in this program's own code can fail, apart from 64-bit counts of
+  dropped log lines and of requests for snapshots. It has two explicit panics, checked as it runs: for a
+  record that was edited to name a host outside its plan, and for a command's work being started twice.
+- At most 32 snapshots hold a turn at once. That each request waits for one is only tested.
 
 Reading the plan is only tested, and so are writing the record, its surviving a power cut, and reading
 it back. So whatever spans a restart rests on tests as well as on the proofs. That each step is handed
@@ -92,6 +96,7 @@ the right plan and record is also only tested.
 
 The tests run the whole program against fake services that check the rules at each call, with
 simulated kills, power cuts, disk faults, and lost or late calls. The fakes allow a resume out of order
-only once its pause has lasted two minutes. test/run.py runs the built program, on up to 1,000 services
-and 5,000 volumes, and is the only test of a stopped terminal, a full pipe or the rarer signals. All of this relies on the
+only once its pause, or that of the service that it passes, has lasted two minutes. test/run.py runs the built program, on up to 1,000 services
+and 5,000 volumes, and is the only test of a stopped terminal, a full pipe, the rarer signals, or that the log
+is written before the end. All of this relies on the
 services keeping to PROTOCOL.md.
