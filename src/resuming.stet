@@ -60,6 +60,7 @@ pub fn resume_in_order(control: Control, edit pause: Pause) {
   claim pause.services.is_empty() or resume_patiently returned false
 
   while pause.services.last() is some(service) {
+    // What's left is the start of the list, and the rest are confirmed.
     invariant pause.services == (old pause.services)[..pause.services.size]
     invariant every later in pause.services.size..(old pause.services).size {
       Control.resume(_, (old pause.services)[later], pause.id) returned _

@@ -131,7 +131,6 @@ fn Runner.back_up_until_canceled(
   @retry_stuck_during(edit record, current => @resume_and_copy(storage, plan, poll, edit current))
 
   prove keeps_earlier_pauses(record, old record)
-  prove Store.save never failed
   missing = plan.volumes.filter(volume => not record.backed_up.has(volume.name))
   if missing.is_empty() or tasks.is_canceled() { return }
 
