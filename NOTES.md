@@ -1,9 +1,7 @@
 # Notes
 
 ## Open questions
-- **Can a URL's path be secret?** It's taken not to be, so it's recorded and shown. A query isn't.
-- **Should a command that has freed the folder ever end?** It only does once its resumes are confirmed.
-  So a service that stays dead leaves one more process running each night. All but one can be killed.
+None.
 
 ## Rules that must always hold
 1. Every service that may have been paused is resumed, whether the run fails, times out, is
@@ -18,32 +16,46 @@
 6. A volume is reported as backed up only if its copy finished in this window's backup.
 7. Without `--moved`, another site's answer never clears a pause or a copy recorded with its URLs.
 8. Two commands never pause, copy or write the record at once from one state folder.
+9. No service is asked to pause unless a volume that's still missing needs it.
+10. No service stays paused waiting for another group's pause, snapshot, lease or resume, even after a
+    restart.
+11. A run never has more than `--at-once` groups down at once, apart from resumes that have had their
+    two minutes.
 
 ## Other rules
-- Every service in the plan is paused, one at a time, even if only some volumes need snapshots.
-- If a service won't pause, those that it relies on aren't paused, and the volumes that any of them
-  write are skipped. The rest are backed up.
-- An unanswered snapshot request could still be carried out, so the resumes wait until storage confirms
+- A run forms its groups as its pauses begin, from the volumes still missing. It first leaves out those
+  that need a service whose earlier resume is still stuck.
+- A group's services are paused one at a time, in `check`'s order. If one won't pause, the volumes that
+  need it are skipped, and no pause is sent to a service that only they need. The rest are backed up.
+- A turn lasts from asking for the lease until the snapshots are over and each of the group's resumes is
+  confirmed or has had its two minutes. Its start is logged. `max_pause_seconds` counts from then, so a
+  slow lease or save uses some of it. The group with no services takes a turn too.
+- After a signal, the window's end or a failed save, no more groups start, and all that are down are resumed.
+- After a kill, all the recorded groups are resumed side by side, whatever `--at-once` says. An older
+  program's pause is one group. Another `--at-once` doesn't begin a new backup.
+- An unanswered snapshot request could still be carried out, so its group's resumes wait until storage confirms
   that the lease is over, or it runs out. After a restart with storage down, that takes the whole of
   `max_pause_seconds`.
-- Resumes go one at a time until one has been stuck for two minutes. It's then passed over, and the
-  copies begin. From then on up to 32 go at once, and a service waits only for those that it relies on,
-  each of which gets two minutes of its own. So a longer outage of control can still wake a service
-  before one that it relies on.
+- A group's resumes go one at a time until one has been stuck for two minutes. It's then passed over, and
+  the group's copies begin. From then on up to 32 of its resumes go at once, and a service waits only for
+  those in its group that it relies on, each of which gets two minutes of its own. So a longer outage of
+  control can still wake a service before one that it relies on.
 - No command gives up on a resume. It keeps trying and logging, past the window and through any signal
   that it can catch. Once only stuck resumes are left, and each has had its two minutes, it logs their
   names and frees the state folder. Its report and exit code still come at its end.
 - It never writes the record after that, so the record lists those resumes until a later command has
-  confirmed them too.
+  confirmed them too. It only ends once they're confirmed, so a service that stays dead leaves one more
+  process running each night. All but one can be killed.
 - A later command keeps trying them, and gives each two minutes afresh. A run then goes on with its own
-  backup. A service that's still stuck as the pauses begin gets no pause, and counts as one that
-  won't pause.
+  backup.
 - A lease, a pause or a snapshot gets four attempts. Calls about a copy go on until the window closes.
-- Once a snapshot has used its four attempts, and its host has answered about none in this pause, no
-  more of that host's are asked for or tried again, and that's logged. An error status is an answer.
+- Once a snapshot has used its four attempts, and its host has answered about none in this group, no
+  more of the group's on that host are asked for or tried again, and that's logged. An error status is an answer.
 - During the copies, if storage answers about some snapshots and not others, those others are left alone
   for four times as long as that round of calls took, up to five minutes, so that the rest can go on.
-- Nothing is paused if storage gives no lease, or if the record can't be saved.
+- A group that gets no lease is skipped, and later ones still try. None is paused until the record lists it.
+- If a round of calls about copies keeps a new group's copy from a free slot for a second, its unanswered
+  calls are dropped and sent again.
 - A copy that fails isn't tried again in that run. Running again takes new snapshots of just the
   missing volumes, so one backup's volumes may then come from different pauses.
 - A restart finishes the earlier run's copies, and its resumes unless they're stuck, before it pauses
@@ -60,13 +72,14 @@
   it. They wait out any lease, resume everything, keep the snapshots in the record, and exit with 2.
 - Whenever a bad setting leaves resumes owed, the message says that services may still be paused.
 - The record has both URLs, which are compared as text, without a final slash. A URL's query could hold
-  a token, so it's recorded and shown only as a digest, and a new one makes it another URL.
+  a token, so it's recorded and shown only as a digest, and a new one makes it another URL. Its path
+  isn't secret, and is recorded and shown.
 - While the record lists a pause or a snapshot, another `CONTROL_URL` stops the command with 2, before
   any call or save, and another `STORAGE_URL` is unusable. The message names both URLs.
 - A record that lists neither accepts any URLs, but other ones begin a new backup, even in `recover`.
   A record with no URLs accepts any, and carries on.
 - With `--moved` the record takes each URL whose settings are usable, and the backup carries on. That's
-  saved once the resumes are confirmed or stuck, so pass it again if the command is killed before then.
+  not always saved before the resumes are confirmed or stuck, so pass it again after a kill before then.
 - A copy that finishes unseen, just before it's abandoned, is reported as not backed up.
 - Storage has no call that only asks about a copy, so nothing is asked once the window has closed. If a
   run is killed and restarted after that, copies that finished in between are reported as not backed up.
