@@ -12,6 +12,7 @@ import unix
 import ./control { Control }
 import ./copying
 import ./freezing
+import ./groups
 import ./log_queue { LogQueue, Unwritten }
 import ./plan { Plan }
 import ./record { Record, Store }
@@ -24,6 +25,7 @@ data Options { command: Command }
 
 type Command =
   | check(plan: cli.File)            // check a plan, and print the order of its pauses
+  | groups(plan: cli.File)           // print what will go down together in a fresh backup
   | run(plan: cli.File, RunOptions)  // make a backup
   | recover(RecoverOptions)          // undo whatever a run left behind, and start nothing
 
@@ -164,6 +166,16 @@ fn check(file: cli.File) -> Outcome {
   Outcome { exit_code: 0, report: read_plan(file).pause_order.map(service => Text(service.name)) }
 }
 
+fn list_groups(file: cli.File) -> Outcome {
+  plan = read_plan(file)
+  formed = groups.form(plan.pause_order, plan.volumes)
+  paused = Set.of(formed.flat_map(group => group.services.map(service => service.name)))
+  others = plan.pause_order.map(service => service.name).filter(name => not paused.has(name))
+  var report = formed.map(group => group.describe())
+  if not others.is_empty() { report.push("(never paused): {others.join(" ")}") }
+  Outcome { exit_code: 0, report }
+}
+
 fn run(file: cli.File, options: RunOptions) -> Outcome {
   Store.create(options.state.path()) catch e {
     fail CannotStart { message: "can't make the state folder: {e}" }
@@ -246,6 +258,7 @@ fn carry_out(command: Command) -> Outcome {
   with Http = client.new_pool(quiet: true), Senders = resuming.new_senders(), Turns = EndedTurns() {
     match command {
       :check(file) => check(file)
+      :groups(file) => list_groups(file)
       :run(file, options) => run(file, options)
       :recover(options) => recover(options)
     } catch e {

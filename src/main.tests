@@ -44,6 +44,63 @@ test "check says what's wrong with a plan" {
   })
 }
 
+// Runs a command on this plan, with no settings.
+fn expect_without_settings(plan: [u8], command: Str, is_right: fn(CommandResult) -> Bool) {
+  files: [(Str, [u8])] = [("plan.json", plan)]
+  scenarios.run(main, autostart: false, files: files, () => {
+    expect is_right(run_command(command))
+  })
+}
+
+fn expect_groups(plan: [u8], stdout: Str) {
+  expect_without_settings(plan, "groups plan.json", result => result == CommandResult { stdout })
+}
+
+test "groups prints what goes down together" {
+  expect_groups(
+    example_plan,
+    "tables journal uploads: web api db\ninboxes: mail\narchive: (none)\n",
+  )
+}
+
+test "groups follows chains of volumes, and lists the services that are never paused" {
+  plan = `{"hosts": [{"name": "h", "copy_limit": 1}], "services": [{"name": "dns"},`
+    + `{"name": "ledger", "relies_on": ["dns"]}, {"name": "wiki", "relies_on": ["dns"]},`
+    + `{"name": "billing", "relies_on": ["ledger"]},`
+    + `{"name": "portal", "relies_on": ["billing", "wiki"]},`
+    + `{"name": "mail", "relies_on": ["dns"]}, {"name": "scan"}, {"name": "index"},`
+    + `{"name": "monitor", "relies_on": ["dns"]}], "volumes": [`
+    + `{"name": "scans", "host": "h", "writers": ["scan"]},`
+    + `{"name": "old", "host": "h", "writers": []},`
+    + `{"name": "pages", "host": "h", "writers": ["wiki"]},`
+    + `{"name": "inboxes", "host": "h", "writers": ["mail"]},`
+    + `{"name": "terms", "host": "h", "writers": ["index"]},`
+    + `{"name": "books", "host": "h", "writers": ["ledger"]},`
+    + `{"name": "isos", "host": "h", "writers": []},`
+    + `{"name": "spool", "host": "h", "writers": ["scan", "index"]}]}`
+  expect_groups(
+    plan,
+    "scans terms spool: scan index\nold isos: (none)\npages books: portal billing ledger wiki\n"
+      + "inboxes: mail\n(never paused): monitor dns\n",
+  )
+}
+
+test "a plan with no volumes has no groups" {
+  expect_groups(`{"hosts":[],"services":[{"name":"a"}],"volumes":[]}`, "(never paused): a\n")
+  expect_groups(`{"hosts":[],"services":[],"volumes":[]}`, "")
+}
+
+test "groups refuses a cycle, even among services that no volume needs" {
+  plan = `{"hosts": [{"name": "h", "copy_limit": 1}], "services": [{"name": "db"},`
+    + `{"name": "a", "relies_on": ["b"]}, {"name": "b", "relies_on": ["a"]}],`
+    + `"volumes": [{"name": "v", "host": "h", "writers": ["db"]}]}`
+  expect_without_settings(plan, "groups plan.json", result => is_refusal(result, "cycle"))
+}
+
+fn is_refusal(result: CommandResult, words: Str) -> Bool {
+  result.exit_code == 2 and result.stdout.is_empty() and result.stderr.contains(words)
+}
+
 // ## Resuming
 
 const recover_command: Str = "recover --state state"

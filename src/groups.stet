@@ -1,0 +1,47 @@
+// Works out which services go down together. A volume *needs* its writers, and every service that
+// relies on one of them, directly or through others.
+//
+// Each list of services here is in the order of the pauses, so dependents come first.
+import graph
+import ./plan { Name, Service, Volume }
+
+// Volumes that are linked by the services that they need, and all of those services.
+pub data Group { volumes: List<Volume> = [], services: List<Service> = [] }
+
+// Returns the groups in the order of their first volumes.
+pub fn form(services: [Service], volumes: [Volume]) -> List<Group> {
+  // Each volume that needs a service is linked to the first that was found to need it.
+  var links = graph.UnionFind.new(), first_to_need = Map<Name, u32>()
+  var first_unwritten: u32? = none
+  for index, volume in volumes {
+    at = u32.of(index) else panic("a plan has fewer than 2^32 volumes")
+    for writer in volume.writers { _ = links.union(at, first_to_need.get_or_insert(writer, at)) }
+    if volume.writers.is_empty() {
+      if first_unwritten is some(first) { _ = links.union(at, first) } else { first_unwritten = at }
+    }
+  }
+
+  for service in reverse services {
+    at = first_to_need.get(service.name) else continue
+    for name in service.dependents { _ = links.union(at, first_to_need.get_or_insert(name, at)) }
+  }
+
+  var groups = Map<Int, Group>()
+  for at, volume in volumes {
+    groups.get_or_insert(links.find(at), Group {}).volumes.push(volume)
+  }
+
+  for service in services {
+    at = first_to_need.get(service.name) else continue
+    groups.get_or_insert(links.find(at), Group {}).services.push(service)
+  }
+
+  groups.values()
+}
+
+// Such as "tables journal: web api db".
+pub fn Group.describe(self) -> Text {
+  volumes = @volumes.map(volume => volume.name).join(" ")
+  if @services.is_empty() { return "{volumes}: (none)" }
+  "{volumes}: {@services.map(service => service.name).join(" ")}"
+}
