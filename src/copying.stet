@@ -2,6 +2,7 @@
 import backoff
 import tasks
 import ./calls
+import ./ledger { Ledger }
 import ./plan { CopyLimit, Name }
 import ./record { Record, Snapshot, Store }
 import ./rests { Rests }
@@ -11,7 +12,8 @@ import ./storage { Storage }
 // The longest that a command spends on stopping copies and deleting snapshots before it ends.
 const cleanup_time = 5m
 
-// Returns when each copy has finished or failed, or when it's canceled. It fails if the record
+// Copies the record's snapshots, and those that groups hand over meanwhile. Returns when all groups
+// are back and each copy has finished or failed, or when it's canceled. It fails if the record
 // can't be saved.
 pub fn copy_all(
   storage: Storage,
@@ -47,12 +49,15 @@ pub fn copy_all(
   }
 
   // Only wanted snapshots are copied, and a volume is backed up only if storage says so.
-  claim before Storage.run_copy(_, volume, id) { is_wanted(old record.snapshots, volume, id) }
+  claim before Storage.run_copy(_, volume, id) {
+    is_wanted(old record.snapshots, volume, id) or was_collected(volume, id)
+  }
+
   claim adds_only_copied(record.backed_up, old record.backed_up)
 
   // A service that's stuck paused stays in the record throughout.
   claim before Store.save(_, saved) {
-    saved.pause == old record.pause and identical(saved.stuck, old record.stuck)
+    identical(saved.pauses, old record.pauses) and identical(saved.stuck, old record.stuck)
   }
 
   var rests = Rests.new()
@@ -65,17 +70,41 @@ pub fn copy_all(
     invariant every snapshot in record.snapshots {
       if snapshot.stage is :waiting | :copying {
         is_wanted(old record.snapshots, snapshot.volume, snapshot.id)
+          or was_collected(snapshot.volume, snapshot.id)
       }
     }
 
+    are_all_back = Ledger.are_all_back()
+    collect(edit record)
     slots.fill(edit record.snapshots, limits)
     store.save(record)
-    if not record.snapshots.any(snapshot => snapshot.stage is :waiting | :copying) { return }
+    has_copies = record.snapshots.any(snapshot => snapshot.stage is :waiting | :copying)
+    if are_all_back and not has_copies { return }
 
     if wait_for_progress(storage, record.snapshots, poll, edit rests) is some(news) {
       apply(edit record, news)
     }
   }
+}
+
+// Adds the snapshots that groups have handed over.
+pub fn collect(edit record: Record) {
+  claim every host: Text {
+    slots.in_use(record.snapshots, host) == slots.in_use(old record.snapshots, host)
+  }
+
+  claim every was in old record.snapshots { record.snapshots.has(was) }
+  claim every now in record.snapshots {
+    (old record.snapshots).has(now) or now.stage is :unwanted or was_collected(now.volume, now.id)
+  }
+
+  arrived = Ledger.collect()
+  if arrived.any(snapshot => snapshot.stage.holds_slot) { panic("a group starts no copies") }
+  record.snapshots.append(arrived)
+}
+
+pub spec fn was_collected(volume: Str, id: Str) -> Bool {
+  any Ledger.collect() returned snapshots { is_wanted(snapshots, volume, id) }
 }
 
 spec fn is_copying(snapshots: [Snapshot], volume: Str, id: Str) -> Bool {
@@ -175,7 +204,8 @@ spec fn is_true_of(news: [News], snapshots: [Snapshot]) -> Bool {
   }
 }
 
-// Returns each snapshot's news, once any has moved on. It returns none if it's canceled first.
+// Returns each snapshot's news, once any has moved on. It returns none if it's canceled first, or a
+// group comes back.
 fn wait_for_progress(
   storage: Storage,
   snapshots: [Snapshot],
@@ -200,7 +230,7 @@ fn wait_for_progress(
     }
 
     if news.any(item => item is not :nothing | :running) { return news }
-    if tasks.sleep(poll) is not :woke { return none }
+    if ledger.wait_for_news(poll) or tasks.is_canceled() { return none }
   }
 }
 

@@ -1,46 +1,32 @@
-// Pauses the services, and takes the snapshots.
+// Pauses a group's services, and takes its snapshots.
 import tasks
 import uuid
 import ./calls
 import ./control { Control }
+import ./groups { Group }
 import ./lanes { Lanes, Line, Ticket }
+import ./ledger { Entry }
 import ./plan { Name, Plan, Service, Volume }
-import ./record { Pause, Record, Snapshot, Store }
+import ./record { Pause, Snapshot, Store }
 import ./storage { Storage }
 
-// Takes the snapshots that it can, and leaves `record.pause` for the caller to resume. It only
-// fails if the record can't be saved, and then it has paused nothing.
-pub fn freeze(
-  control: Control,
-  storage: Storage,
-  store: Store,
-  plan: Plan,
-  volumes: [Volume],
-  edit record: Record,
-) {
-  require record.pause is none
-
+// Takes the snapshots that it can, and returns them with the pause that the caller has to resume.
+// If there's no lease, or the record can't be saved, both are empty.
+pub fn freeze(control: Control, storage: Storage, store: Store, plan: Plan, group: Group) -> Entry {
   // No service is asked to pause until a record that lists it has been saved.
   claim before Control.pause(_, service, id) {
-    last Store.save(_, saved) returned _ and saved.lists_pause(service, id)
+    last Store.save_group(_, saved) returned _ and saved.pause.lists(service, id)
   }
 
-  claim before Control.pause(_, _, _) { Store.sync_folder returned _ }
-  claim before Store.save(_, _) { Control.pause never called }
-
-  // Nor is one whose earlier resume is stuck, so those resumes never concern a snapshot's writer.
-  claim before Control.pause(_, service, _) {
-    every resume in old record.stuck { resume.service != service }
+  claim before Store.save_group(_, _) { Control.pause never called }
+  claim before Control.pause(_, name, _) {
+    any service in group.services { service.name == name }
   }
 
-  claim if fails { Control.pause never called and record.pause is none }
-  claim identical(record.stuck, old record.stuck)
-  claim before Store.save(_, saved) { identical(saved.stuck, old record.stuck) }
-
-  // Any service that may have paused is left in the record for the caller.
-  claim every Control.pause(_, service, id) returned _ { record.lists_pause(service, id) }
+  // Any service that may have paused is left for the caller.
+  claim every Control.pause(_, service, id) returned _ { result.pause.lists(service, id) }
   claim every Control.pause(_, service, id) failed e {
-    if e.may_have_worked { record.lists_pause(service, id) }
+    if e.may_have_worked { result.pause.lists(service, id) }
   }
 
   // A volume is only snapshotted after its writers are confirmed paused, with no resume in between.
@@ -50,86 +36,78 @@ pub fn freeze(
 
   claim Control.resume never called
 
-  // A request that wasn't confirmed may still arrive, so the record then has the resumes wait.
+  // A request that wasn't confirmed may still arrive, so the resumes then have to wait.
   claim before Storage.snapshot(_, _, id) {
     Storage.open_lease(_, id, plan.max_pause_seconds) returned _
-      and last Store.save(_, saved) returned _
-      and waits_for_lease(saved, id)
+      and last Store.save_group(_, saved) returned _
+      and waits_for_lease(saved.pause, id)
   }
 
   claim every Storage.snapshot(_, volume, id) failed _ {
-    waits_for_lease(record, id) or was_taken(volume.name, id)
+    waits_for_lease(result.pause, id) or was_taken(volume.name, id)
   }
-
-  // It backs nothing up.
-  claim identical(record.backed_up, old record.backed_up)
 
   // The services are left in an order whose reverse is right for the resumes.
-  claim if record.pause is some(pause) { is_after_dependents(pause.services, plan.pause_order) }
+  claim is_after_dependents(result.pause.services, group.services)
 
-  // The snapshots that were there before stay in the record.
-  claim every was in old record.snapshots { record.snapshots.has(was) }
-  claim before Store.save(_, saved) {
-    every was in old record.snapshots { saved.snapshots.has(was) }
+  // A snapshot is only to be copied if storage has confirmed it, even after a crash.
+  claim before Store.save_group(_, saved) {
+    every snapshot in saved.snapshots { snapshot.stage is :unwanted }
   }
 
-  // A new one is only to be copied if storage has confirmed it, even after a crash.
-  claim before Store.save(_, saved) {
-    every snapshot in saved.snapshots {
-      (old record.snapshots).has(snapshot) or snapshot.stage is :unwanted
-    }
-  }
-
-  claim every snapshot in record.snapshots {
-    (old record.snapshots).has(snapshot)
-      or snapshot.stage is :unwanted
-      or was_taken(snapshot.volume, snapshot.id)
+  claim every snapshot in result.snapshots {
+    snapshot.stage is :unwanted or was_taken(snapshot.volume, snapshot.id)
   }
 
   // allow(slow-guard): it checks 36 bytes, once.
   id: Name = "{uuid.v4(Random.bytes(16))}"
-
-  store.sync_folder()
+  nothing = Entry { pause: Pause { id, services: [] } }
+  lease = Duration.from_seconds(plan.max_pause_seconds)
+  began = Clock.monotonic()
 
   // The lease comes first, so that no service is paused while storage is down.
   storage.open_lease(id, plan.max_pause_seconds) catch e {
-    return Log.line("storage gave no lease, so nothing was paused: {e.reason}")
+    Log.line("storage gave no lease, so nothing was paused: {e.reason}")
+    return nothing
   }
 
-  lease = Duration.from_seconds(plan.max_pause_seconds)
   lease_began_by = Clock.monotonic()
 
-  // One save covers all that follows, so the disk isn't needed while any service is paused.
-  stuck = Set.of(record.stuck.map(resume => resume.service))
-  services = plan.pause_order.map(service => service.name).filter(name => not stuck.has(name))
-  store.save(Record {
-    ..record,
-    pause: Pause { id, services, relies_on: plan.relies_on, lease_left: lease },
-    snapshots: record.snapshots + volumes.map(volume => Snapshot.of(volume, id, :unwanted)),
-  })
-
-  pauses = tasks.limit_waits(lease, () => pause_services(control, plan.pause_order, stuck, id))
-  ready = volumes.filter(volume => is_ready(volume, pauses.confirmed))
-  snapshots = tasks.limit_waits(
-    lease - (Clock.monotonic() - lease_began_by),
-    () => take_snapshots(storage, ready, id),
+  // One save covers all that follows, so the group doesn't need the disk while it's down.
+  services = group.services.map(service => service.name)
+  relies_on = Map.of_pairs(
+    services.filter_map(name => plan.relies_on.get(name).map(needed => (name, needed)))
   )
+  store.save_group(Entry {
+    pause: Pause { id, services, relies_on, lease_left: lease },
+    snapshots: group.volumes.map(volume => Snapshot.of(volume, id, :unwanted)),
+  }) catch _ {
+    return nothing  // The ledger has the failure, which stops the run.
+  }
+
+  pauses =
+    tasks.limit_waits(time_left(lease, began), () => pause_services(control, group.services, id))
+  ready = group.volumes.filter(volume => is_ready(volume, pauses.confirmed))
+  snapshots = tasks.limit_waits(time_left(lease, began), () => take_snapshots(storage, ready, id))
 
   // Once a snapshot exists, a late request for it changes nothing, so the lease can be left open.
   is_in_doubt = snapshots.any(snapshot => snapshot.stage is :unwanted)
-  lease_left = max(lease - (Clock.monotonic() - lease_began_by), 0s)
-  record.pause = Pause {
+  pause = Pause {
     id,
     services: pauses.possible,
-    relies_on: plan.relies_on,
-    lease_left: if is_in_doubt { lease_left } else { none },
+    relies_on,
+    lease_left: if is_in_doubt { time_left(lease, lease_began_by) } else { none },
   }
 
-  record.snapshots.append(snapshots)
+  Entry { pause, snapshots }
 }
 
-spec fn waits_for_lease(record: Record, id: Str) -> Bool {
-  record.pause is some(pause) and pause.id == id and pause.lease_left is not none
+fn time_left(allowed: Duration, since: MonotonicTime) -> Duration {
+  max(allowed - (Clock.monotonic() - since), 0s)
+}
+
+spec fn waits_for_lease(pause: Pause, id: Str) -> Bool {
+  pause.id == id and pause.lease_left is not none
 }
 
 pub spec fn was_taken(name: Str, id: Str) -> Bool {
@@ -139,9 +117,8 @@ pub spec fn was_taken(name: Str, id: Str) -> Bool {
 // `possible` has the confirmed pauses and the unanswered ones, in order.
 data Pauses { confirmed: Set<Name> = Set(), possible: List<Name> = [] }
 
-// If a service won't pause, those that it relies on are left running, and the rest go ahead. One
-// that's `stuck` in an earlier pause counts as such a service, and isn't asked.
-fn pause_services(control: Control, services: [Service], stuck: Set<Name>, id: Name) -> Pauses {
+// If a service won't pause, those that it relies on are left running, and the rest go ahead.
+fn pause_services(control: Control, services: [Service], id: Name) -> Pauses {
   // A service is only asked to pause once its dependents are confirmed paused.
   claim before Control.pause(_, name, _) {
     any service in services {
@@ -170,11 +147,6 @@ fn pause_services(control: Control, services: [Service], stuck: Set<Name>, id: N
     invariant is_after_dependents(pauses.possible, services)
 
     if tasks.is_canceled() { break }
-    if stuck.has(service.name) {
-      Log.line("not pausing {service.name}, because its last resume is stuck")
-      continue
-    }
-
     if service.dependents.first_where(name => not pauses.confirmed.has(name)) is some(dependent) {
       Log.line("not pausing {service.name}, because {dependent} isn't confirmed paused")
       continue

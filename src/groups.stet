@@ -39,6 +39,21 @@ pub fn form(services: [Service], volumes: [Volume]) -> List<Group> {
   groups.values()
 }
 
+// What's left without the `lost` services, those that they rely on, and the volumes that need any
+// of them.
+pub fn Group.without(self, take lost: Set<Name>) -> Group {
+  claim every service in result.services { not (old lost).has(service.name) }
+
+  for service in @services {
+    if service.dependents.any(name => lost.has(name)) { lost.add(service.name) }
+  }
+
+  Group {
+    volumes: @volumes.filter(volume => not volume.writers.any(name => lost.has(name))),
+    services: @services.filter(service => not lost.has(service.name)),
+  }
+}
+
 // Such as "tables journal: web api db".
 pub fn Group.describe(self) -> Text {
   volumes = @volumes.map(volume => volume.name).join(" ")

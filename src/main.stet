@@ -13,10 +13,11 @@ import ./control { Control }
 import ./copying
 import ./freezing
 import ./groups
+import ./ledger { Book, Ledger }
 import ./log_queue { LogQueue, Unwritten }
 import ./plan { Plan }
-import ./record { Record, Store }
-import ./resuming { EndedTurns, Senders, Turns }
+import ./record { Record, Store, Writer, new_writer }
+import ./resuming { EndedTurns, Turns }
 import ./runner { Runner }
 import ./storage { Storage }
 
@@ -57,12 +58,29 @@ data Outcome { exit_code: u8, report: List<Text> = [] }
 
 // The claims on these functions can't be bypassed by calling what they guard from somewhere else.
 claim never uses Control.pause except [freezing.freeze]
-claim never uses Control.resume except [Runner.settle, Runner.retry_stuck_during, Runner.finish]
+
+claim never uses Control.resume except [
+  Runner.bring_back,
+  Runner.retry_until_finished,
+  Runner.retry_stuck_during,
+  Runner.finish,
+]
+
 claim never uses Storage.snapshot except [freezing.freeze]
 claim never uses Storage.run_copy except [copying.copy_all]
 claim never uses freezing.freeze except [Runner.back_up]
 claim never uses Store.save except [Runner.back_up, Runner.recover]
-claim never uses files except [files.read, Store.create, Store.open, Store.sync_folder, Store.save]
+claim never uses Store.save_group except [freezing.freeze]
+claim never uses Ledger.hand_over except [Runner.bring_back]
+
+claim never uses files except [
+  files.read,
+  Store.create,
+  Store.open,
+  Store.sync_folder,
+  Store.save,
+  Store.save_group,
+]
 
 const exit_incomplete: u8 = 1
 const exit_cannot_start: u8 = 2
@@ -94,7 +112,7 @@ fn open(state: Path, timeout: Duration, have_moved: Bool) -> (Runner, Storage?, 
   // Without --moved, what the record lists is only taken to the URLs that it was recorded with.
   claim if succeeds and not have_moved {
     every Store.load(_) returned saved {
-      if (saved.pause is some(pause) and pause.services.size > 0)
+      if (any pause in saved.pauses { pause.services.size > 0 })
           or saved.stuck.size > 0
           or saved.snapshots.size > 0 {
         (if saved.control_url is some(url) { result.0.control.url == url })
@@ -255,7 +273,10 @@ fn carry_out(command: Command) -> Outcome {
   claim never uses Stderr
 
   // The callers log their own failures, with the name of the service or the volume.
-  with Http = client.new_pool(quiet: true), Senders = resuming.new_senders(), Turns = EndedTurns() {
+  with Http = client.new_pool(quiet: true),
+      Ledger = Book(),
+      Writer = new_writer(),
+      Turns = EndedTurns() {
     match command {
       :check(file) => check(file)
       :groups(file) => list_groups(file)

@@ -186,6 +186,33 @@ test "a service that won't resume doesn't keep the others paused, and isn't give
   })
 }
 
+test "a recorded group waits for no other group's lease or resumes" {
+  set_time_limit(120s)
+  with_site(() => {
+    leave_services_paused()
+    names = List.filled_by(100, at => "\"hung-{at}\"")
+    hung = names.map(name => `{"id":"other","relies_on":[],"service":` + name + "},").join("")
+    shop = `{"id":"old","services":["web","api","db"]}`
+    other = `{"id":"other","services":[` + names.join(",") + "]"
+    write_file(
+      "state/record.json",
+      `{"stet_version":2,` + each(
+        `"pauses":[` + other + `,"lease_left":60},` + shop + "]}",
+        `"pauses":[` + other + "}," + shop + "]}",
+        `"stuck":[`
+          + hung
+          + `{"id":"old","service":"db"},{"id":"old","service":"api"},`
+          + `{"id":"old","service":"web"}]}`,
+      ),
+    )
+
+    Peers.slow_calls = [("DELETE services/hung", 1h), ("DELETE leases", 1h)]
+    _ = start_command(each(recover_command, backup_command))
+    wait(1s)
+    expect Peers.events == ["resume db", "resume api", "resume web"]
+  })
+}
+
 test "a full disk doesn't stop the resumes" {
   with_site(() => {
     leave_services_paused()
@@ -1274,8 +1301,8 @@ test "whatever the record lists, no command takes it to another site" {
 // Makes it as if the last command had left web paused.
 fn list_pause_of_web() {
   saved = read_file("state/record.json") else panic("a command saved a record")
-  pause = `"pause":{"id":"old","services":["web"]},`
-  write_file("state/record.json", saved.replace(`"snapshots":`, pause + `"snapshots":`))
+  pauses = `"pauses":[{"id":"old","services":["web"]}]`
+  write_file("state/record.json", saved.replace(`"pauses":[]`, pauses))
   Peers.pauses = [Pause { service: "web", id: "old", began: Clock.monotonic() }]
 }
 
@@ -1369,7 +1396,7 @@ test "a record with no URLs accepts any, and its backup carries on" {
     kill_run_after(1s)
     saved = read_file("state/record.json") else panic("the run saved a record")
     (_, some(rest)) = saved.cut_text(`"backup":`) else panic("the record has a backup")
-    write_file("state/record.json", `{"backup":` + rest)
+    write_file("state/record.json", `{"backup":` + rest.replace(`"pauses":[],`, ""))
 
     Peers.events = []
     expect run_command("{moved_settings()} {backup_command}").exit_code == 0 and Peers.is_tidy()

@@ -1,9 +1,12 @@
 // The recovery record. Whatever would have to be undone after a crash is saved here before it's
 // asked for, so the record may list more than happened, and never less.
+import cores
 import io
 import json { Json }
+import semaphore
 import tasks
 import time
+import ./ledger { Entry, Ledger }
 import ./plan { Name, Volume }
 
 pub data Record {
@@ -12,12 +15,40 @@ pub data Record {
   storage_url: Text? = none,
   backup: Backup? = none,
   backed_up: Set<Name> = Set(),  // the volumes that this backup has finished
-  pause: Pause? = none,
-  stuck: List<Resume> = [],  // what's still owed of earlier pauses, in the order of the resumes
+  pauses: List<Pause> = [],      // one for each group that may be down
+  stuck: List<Resume> = [],      // what's still owed of earlier pauses, in the order of the resumes
   snapshots: List<Snapshot> = [],
 }
 
-pub Record is Json { is_saved = true }
+pub Record is Json {
+  is_saved = true
+  version = 2
+
+  fn upgrade(take old: RecordV1) -> Record {
+    Record {
+      control_url: old.control_url,
+      storage_url: old.storage_url,
+      backup: old.backup,
+      backed_up: old.backed_up,
+      pauses: if old.pause is some(pause) { [pause] } else { [] },
+      stuck: old.stuck,
+      snapshots: old.snapshots,
+    }
+  }
+}
+
+// The record from when the whole plan was one pause.
+data RecordV1 {
+  control_url: Text? = none,
+  storage_url: Text? = none,
+  backup: Backup? = none,
+  backed_up: Set<Name> = Set(),
+  pause: Pause? = none,
+  stuck: List<Resume> = [],
+  snapshots: List<Snapshot> = [],
+}
+
+pub RecordV1 is Json
 
 // Runs with the same window and the same plan work on the same backup.
 pub data Backup { until_ms: Int, plan_digest: Text }
@@ -36,26 +67,25 @@ pub data Pause {
 pub data Resume { service: Name, id: Name, relies_on: List<Name>? }
 
 pub fn Record.owes_resumes(self) -> Bool {
-  not @stuck.is_empty() or (@pause is some(pause) and not pause.services.is_empty())
+  not @stuck.is_empty() or @pauses.any(pause => not pause.services.is_empty())
 }
 
 pub fn Record.is_tidy(self) -> Bool { not @owes_resumes() and @snapshots.is_empty() }
 
-pub spec fn Record.lists_pause(self, service: Str, id: Str) -> Bool {
-  @pause is some(pause) and pause.id == id and any listed in pause.services { listed == service }
+pub spec fn Pause.lists(self, service: Str, id: Str) -> Bool {
+  @id == id and any listed in @services { listed == service }
 }
 
 pub spec fn lists_resume(resumes: [Resume], service: Str, id: Str) -> Bool {
   any resume in resumes { resume.service == service and resume.id == id }
 }
 
-// Ends the pause, whose lease must be over. What's left of it is added to `stuck`, and returned.
-pub fn Record.end_pause(edit self) -> List<Resume> {
-  pause = @pause.take() else return []
-  left = pause.services.reversed()
-    .map(service => Resume { service, id: pause.id, relies_on: pause.relies_on.get(service) })
-  @stuck.extend(left)
-  left
+// The resumes that it's owed, in order.
+pub fn Pause.resumes(self) -> List<Resume> {
+  claim every service in @services { lists_resume(result, service, @id) }
+
+  @services.reversed()
+    .map(service => Resume { service, id: @id, relies_on: @relies_on.get(service) })
 }
 
 pub fn Record.strike_off(edit self, resumed: [Resume]) {
@@ -105,7 +135,7 @@ pub fn Record.begin(edit self, backup: Backup) {
   }
 
   // What an earlier run paused is still owed a resume.
-  claim @pause == old @pause and @stuck == old @stuck
+  claim identical(@pauses, old @pauses) and @stuck == old @stuck
 
   if @backup == backup { return }
   @backup = backup
@@ -151,7 +181,36 @@ pub fn Store.load(self) -> Record {
 // Makes the folder itself survive a power cut, since whoever made it may not have.
 pub fn Store.sync_folder(self) { tasks.uncanceled(forever, () => io.sync_parent(@folder)) }
 
-// A save goes through even after a signal, or once the window has closed.
+// Saves the record, along with what the groups have added to it.
 pub fn Store.save(self, record: Record) {
-  tasks.uncanceled(forever, () => io.save("{@folder}/record.json", json.encode(record)))
+  Ledger.set_record(record)
+  @write()
+}
+
+// Adds a group that's about to be paused to what was last saved.
+pub fn Store.save_group(self, entry: Entry) {
+  Ledger.enter(entry)
+  @write()
+}
+
+// Saves take turns, so that an older record can't replace a newer one.
+pub shared port Writer = semaphore.Semaphore
+
+pub fn new_writer() -> semaphore.Semaphore { semaphore.Semaphore.new(1) }
+
+// A save goes through even after a signal, or once the window has closed. A disk that hangs doesn't
+// hold up the other tasks, which may have services paused.
+fn Store.write(self) {
+  tasks.uncanceled(forever, () => semaphore.with_permit(Writer, () => {
+    whole = Ledger.take_unsaved() else return
+    path: Path = "{@folder}/record.json"
+    encoded = json.encode(whole)
+    cores.without_blocking(() => io.save(path, encoded)) catch io.Error(e) {
+      Ledger.note_failure(e)
+      fail e
+    }
+  })) catch e {
+    io.Error(error) = e else panic("nothing can cancel a save")
+    fail error
+  }
 }

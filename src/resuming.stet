@@ -1,4 +1,4 @@
-// Resumes services. Apart from `resume_during`, call these functions where they can't be canceled.
+// Resumes services, whatever has been canceled. No group waits for another.
 import backoff
 import io
 import semaphore
@@ -15,14 +15,40 @@ const patience = 2m
 // This allows for storage's clock running a little slower than ours.
 const lease_margin = 1s
 
-// This limits how many resumes are sent at once.
-pub shared port Senders = semaphore.Semaphore
+// This limits how many of a group's resumes are sent at once. Each group has its own, so that those
+// that hang can't hold up another's.
+shared port Senders = semaphore.Semaphore
 
-pub fn new_senders() -> semaphore.Semaphore { semaphore.Semaphore.new(calls.max_at_once) }
+fn new_senders() -> semaphore.Semaphore { semaphore.Semaphore.new(calls.max_at_once) }
+
+// Resumes a group's services until one is stuck, and returns the resumes that are left.
+pub fn resume_group(control: Control, storage: Storage?, take pause: Pause) -> List<Resume> {
+  claim every service in old pause.services {
+    lists_resume(result, service, old pause.id)
+      or Control.resume(_, service, old pause.id) returned _
+  }
+
+  // The resumes are in the reverse of the pauses' order, until one has been stuck for two minutes.
+  claim before Control.resume(_, service, id) { is_next_to_resume(old pause, service, id) }
+  claim result.is_empty() or resume_patiently returned false
+
+  // If a snapshot request could still take effect, none is sent until its lease is closed.
+  claim before close_lease(_, given) { old pause == given }
+  claim before Control.resume(_, _, _) { close_lease returned _ }
+
+  with Senders = new_senders() {
+    tasks.uncanceled(forever, () => {
+      close_lease(storage, edit pause)
+      resume_in_order(control, edit pause)
+    })
+  }
+
+  pause.resumes()
+}
 
 // Returns once storage can take no more snapshots for this pause, because it has confirmed that the
 // lease is over, or because the lease has run out.
-pub fn close_lease(storage: Storage?, edit pause: Pause) {
+fn close_lease(storage: Storage?, edit pause: Pause) {
   claim pause.id == old pause.id and pause.services == old pause.services
 
   lease_left = pause.lease_left else return
@@ -48,7 +74,7 @@ pub fn close_lease(storage: Storage?, edit pause: Pause) {
 
 // Resumes the services in the reverse order of their pauses, and removes them from `pause`. It
 // stops at one whose resume isn't confirmed in time.
-pub fn resume_in_order(control: Control, edit pause: Pause) {
+fn resume_in_order(control: Control, edit pause: Pause) {
   // A service is only struck off once it's confirmed resumed.
   claim pause.id == old pause.id
   claim every service in old pause.services {
@@ -72,7 +98,7 @@ pub fn resume_in_order(control: Control, edit pause: Pause) {
 }
 
 // Whether every service that was paused after this one is confirmed resumed.
-pub spec fn is_next_to_resume(pause: Pause, service: Str, id: Str) -> Bool {
+spec fn is_next_to_resume(pause: Pause, service: Str, id: Str) -> Bool {
   id == pause.id and any at, listed in pause.services {
     listed == service and every later, other in pause.services {
       if later > at { Control.resume(_, other, id) returned _ }
@@ -117,10 +143,19 @@ fn EndedTurns.have_ended(self, resumes: [Resume]) -> Bool {
   resumes.all(resume => @resumes.has((resume.service, resume.id)))
 }
 
-// Whether the work that some resumes are being tried beside has ended.
-shared port Work = WorkState { finish, is_finished }
+pub fn wait_for_turns(resumes: [Resume]) {
+  _ = tasks.uncanceled(
+    forever,
+    () => turn_ended.wait_until(forever, () => Turns.have_ended(resumes)),
+  )
+}
 
-type WorkState { is_over: Bool = false }
+// Whether the work that some resumes are being tried beside has ended.
+pub shared port Work = WorkState { finish, is_finished }
+
+pub type WorkState { is_over: Bool = false }
+
+pub fn WorkState.new() -> WorkState { WorkState {} }
 
 const work_finished = tasks.Notify.new()
 
@@ -131,15 +166,10 @@ fn WorkState.finish(edit self) {
 
 fn WorkState.is_finished(self) -> Bool { @is_over }
 
-// Keeps trying `owed`, which are some of the record's stuck resumes, until `work` has ended and all
-// of the record's have had their turns. Those that are confirmed are struck off, even if it fails.
-pub fn resume_during(
-  control: Control,
-  owed: [Resume],
-  edit record: Record,
-  work: fn(edit Record) fails io.Error,
-) {
-  stuck = copy record.stuck
+// Keeps trying the record's stuck resumes, until `work` has ended and all have had their turns.
+// Those that are confirmed are struck off, even if it fails.
+pub fn resume_during(control: Control, edit record: Record, work: fn(edit Record) fails io.Error) {
+  groups = by_group(record.stuck)
   var failure: io.Error? = none
   (_, resumed) = with Work = WorkState {} {
     tasks.all(
@@ -147,30 +177,47 @@ pub fn resume_during(
         work(edit record) catch e { failure = e }
         Work.finish()
       },
-      () => tasks.uncanceled(forever, () => resume_until_finished(control, owed, stuck)),
+      () => tasks.map(groups, stuck => resume_until_finished(control, stuck)),
     )
   }
 
-  record.strike_off(resumed)
+  record.strike_off(resumed.flat_map(resumes => resumes))
   if failure is some(e) { fail e }
 }
 
-// Returns those that were confirmed.
-fn resume_until_finished(control: Control, owed: [Resume], stuck: [Resume]) -> List<Resume> {
-  claim every resume in result { Control.resume(_, resume.service, resume.id) returned _ }
-  claim before Control.resume(_, service, id) { lists_resume(owed, service, id) }
+fn by_group(resumes: [Resume]) -> List<List<Resume>> {
+  claim every resume in resumes {
+    any group in result { group.has(resume) }
+  }
 
-  // These have senders of their own, so that those that hang can't hold up the work's resumes.
+  claim every group in result {
+    every resume in group { resumes.has(resume) }
+  }
+
+  Set.of(resumes.map(resume => resume.id))
+    .keys()
+    .map(id => resumes.filter(resume => resume.id == id))
+}
+
+// Tries one group's stuck resumes, until the work has ended and each has had its turn. Returns
+// those that were confirmed.
+pub fn resume_until_finished(control: Control, stuck: [Resume]) -> List<Resume> {
+  claim every resume in result { Control.resume(_, resume.service, resume.id) returned _ }
+  claim before Control.resume(_, service, id) { lists_resume(stuck, service, id) }
+
   resumed = with Senders = new_senders() {
-    tasks.cancel_when(
-      () => tasks.map(owed, resume => {
-        is_resumed = take_turn(control, resume, stuck) or keep_trying(control, resume)
-        if is_resumed { copy resume } else { none }
-      }),
-      () => {
-        _ = work_finished.wait_until(forever, () => Work.is_finished())
-        _ = turn_ended.wait_until(forever, () => Turns.have_ended(stuck))
-      },
+    tasks.uncanceled(
+      forever,
+      () => tasks.cancel_when(
+        () => tasks.map(stuck, resume => {
+          is_resumed = take_turn(control, resume, stuck) or keep_trying(control, resume)
+          if is_resumed { copy resume } else { none }
+        }),
+        () => {
+          _ = work_finished.wait_until(forever, () => Work.is_finished())
+          _ = turn_ended.wait_until(forever, () => Turns.have_ended(stuck))
+        },
+      ),
     )
   }
 
@@ -213,9 +260,21 @@ fn keep_trying(control: Control, resume: Resume) -> Bool {
 pub fn resume_all(control: Control, stuck: [Resume]) {
   claim every resume in stuck { Control.resume(_, resume.service, resume.id) returned _ }
 
-  _ = tasks.map(stuck, resume => {
-    while not keep_trying(control, resume) {}
-  })
+  groups = by_group(stuck)
+  _ = tasks.uncanceled(
+    forever,
+    () => tasks.map(groups, group => resume_all_of_group(control, group)),
+  )
+}
+
+fn resume_all_of_group(control: Control, stuck: [Resume]) {
+  claim every resume in stuck { Control.resume(_, resume.service, resume.id) returned _ }
+
+  with Senders = new_senders() {
+    _ = tasks.map(stuck, resume => {
+      while not keep_trying(control, resume) {}
+    })
+  }
 }
 
 fn try_resume(control: Control, service: Name, id: Name) -> Bool {

@@ -6,39 +6,41 @@ import tasks
 import ./control { Control }
 import ./copying
 import ./freezing
-import ./plan { Plan, Volume }
-import ./record { Backup, Pause, Record, Store, lists_resume }
-import ./resuming
+import ./groups { Group }
+import ./ledger { Entry, Ledger }
+import ./plan { Plan }
+import ./record { Backup, Record, Resume, Store, lists_resume }
+import ./resuming { Work, WorkState }
 import ./storage { Storage }
 
 // It has the state folder. Its public methods use it up, and return whether they left nothing for a
 // later command to clean up. The others fail only if the record can't be saved.
 pub data Runner { control: Control, store: Store }
 
-spec fn is_listed_or_resumed(saved: Record, service: Str, id: Str) -> Bool {
-  saved.lists_pause(service, id)
-    or lists_resume(saved.stuck, service, id)
-    or Control.resume(_, service, id) returned _
+spec fn is_stuck_or_resumed(stuck: [Resume], service: Str, id: Str) -> Bool {
+  lists_resume(stuck, service, id) or Control.resume(_, service, id) returned _
 }
 
 spec fn keeps_earlier_pauses(saved: Record, earlier: Record) -> Bool {
-  (if earlier.pause is some(pause) {
-    every service in pause.services { is_listed_or_resumed(saved, service, pause.id) }
-  }) and every resume in earlier.stuck { is_listed_or_resumed(saved, resume.service, resume.id) }
+  (every pause in earlier.pauses {
+    identical(saved.pauses, earlier.pauses)
+      or every service in pause.services { is_stuck_or_resumed(saved.stuck, service, pause.id) }
+  })
+    and every resume in earlier.stuck {
+      is_stuck_or_resumed(saved.stuck, resume.service, resume.id)
+    }
 }
 
-// Whether each pause that may have worked is listed or resumed.
-spec fn keeps_new_pauses(saved: Record) -> Bool {
-  not (any Control.pause(_, service, id) returned _ {
-    not is_listed_or_resumed(saved, service, id)
-  })
+// Whether each pause that may have worked is listed as stuck, or resumed.
+spec fn keeps_new_pauses(stuck: [Resume]) -> Bool {
+  not (any Control.pause(_, service, id) returned _ { not is_stuck_or_resumed(stuck, service, id) })
     and not any Control.pause(_, service, id) failed e {
-      e.may_have_worked and not is_listed_or_resumed(saved, service, id)
+      e.may_have_worked and not is_stuck_or_resumed(stuck, service, id)
     }
 }
 
 spec fn are_all_resumed(earlier: Record) -> Bool {
-  (if earlier.pause is some(pause) {
+  (every pause in earlier.pauses {
     every service in pause.services { Control.resume(_, service, pause.id) returned _ }
   }) and every resume in earlier.stuck { Control.resume(_, resume.service, resume.id) returned _ }
 }
@@ -78,9 +80,9 @@ pub fn Runner.back_up(
       or (is_continued and (old record.backed_up).has(volume))
   }
 
-  // That copy is never of another backup's snapshot, or of one that wasn't confirmed.
+  // That copy is never of another backup's snapshot, or of one that no group has handed over.
   claim before Storage.run_copy(_, volume, id) {
-    freezing.was_taken(volume, id)
+    copying.was_collected(volume, id)
       or (is_continued and copying.is_wanted(old record.snapshots, volume, id))
   }
 
@@ -107,25 +109,27 @@ fn Runner.back_up_until_canceled(
   poll: Duration,
   edit record: Record,
 ) {
-  claim record.pause is none
+  claim record.pauses.is_empty()
   claim keeps_earlier_pauses(record, old record)
   claim before Store.save(_, saved) { keeps_earlier_pauses(saved, old record) }
 
-  // This run's pauses are all made by `freeze_and_copy`, and only the last save comes after that.
-  claim never uses freezing.freeze except [Runner.freeze_and_copy]
-  claim keeps_new_pauses(record)
+  // This run's pauses are all made by `back_up_groups`, and only the last save comes after that.
+  claim never uses freezing.freeze except [Runner.back_up_groups]
+  claim keeps_new_pauses(record.stuck)
   claim if succeeds {
     last Store.save(_, saved) returned _ and identical(saved, record)
   }
 
   // A save that fails may still reach the disk.
-  claim if Runner.freeze_and_copy returned _ {
+  claim if Runner.back_up_groups returned _ {
     not any Store.save(_, saved) failed _ { not identical(saved, record) }
   }
 
   claim copying.keeps_slots(record.snapshots, old record.snapshots)
   claim before Store.save(_, saved) { copying.keeps_slots(saved.snapshots, old record.snapshots) }
   claim copying.adds_only_copied(record.backed_up, old record.backed_up)
+
+  claim before Control.pause(_, _, _) { Store.sync_folder returned _ }
 
   // First see through what an earlier run left.
   @retry_stuck_during(edit record, current => @resume_and_copy(storage, plan, poll, edit current))
@@ -134,56 +138,126 @@ fn Runner.back_up_until_canceled(
   missing = plan.volumes.filter(volume => not record.backed_up.has(volume.name))
   if missing.is_empty() or tasks.is_canceled() { return }
 
+  @store.sync_folder()
+  stuck = Set.of(record.stuck.map(resume => resume.service))
+  formed: List<Group> = [Group { volumes: missing, services: plan.pause_order }.without(stuck)]
   @retry_stuck_during(
     edit record,
-    current => @freeze_and_copy(storage, plan, missing, poll, edit current),
+    current => @back_up_groups(storage, plan, formed, poll, edit current),
   )
 }
 
 // Runs `work` while it tries the resumes that were already stuck, and then saves the record.
 fn Runner.retry_stuck_during(self, edit record: Record, work: fn(edit Record) fails io.Error) {
-  resuming.resume_during(@control, copy record.stuck, edit record, work)
+  resuming.resume_during(@control, edit record, work)
   @store.save(record)
 }
 
-fn Runner.freeze_and_copy(
+// Each group has a task, while this one makes the copies.
+fn Runner.back_up_groups(
   self,
   storage: Storage,
   plan: Plan,
-  volumes: [Volume],
+  formed: [Group],
   poll: Duration,
   edit record: Record,
 ) {
-  proved require record.pause is none
+  proved require record.pauses.is_empty()
 
-  // No save strikes off a service that this run may have paused. `freeze` only saves before its
-  // pauses, and `resume_and_copy` keeps those that it's given.
-  claim never uses Store.save except [freezing.freeze, Runner.resume_and_copy]
-  claim before Runner.resume_and_copy(_, _, _, _, given) {
-    every Control.pause(_, service, id) returned _ { given.lists_pause(service, id) }
-      and every Control.pause(_, service, id) failed e {
-        if e.may_have_worked { given.lists_pause(service, id) }
-      }
-  }
-
-  // No pause follows a resume, so each resume that's counted here came after its pause.
-  claim before Control.pause(_, _, _) { Runner.resume_and_copy never called }
-  claim keeps_new_pauses(record)
+  claim keeps_new_pauses(record.stuck)
   claim if succeeds { Store.save never failed }
 
-  claim record.pause is none and keeps_earlier_pauses(record, old record)
+  claim record.pauses.is_empty() and keeps_earlier_pauses(record, old record)
   claim before Store.save(_, saved) { keeps_earlier_pauses(saved, old record) }
 
   claim copying.keeps_slots(record.snapshots, old record.snapshots)
   claim before Store.save(_, saved) { copying.keeps_slots(saved.snapshots, old record.snapshots) }
+  claim not any Store.save(_, earlier) returned _ {
+    not copying.keeps_slots(record.snapshots, earlier.snapshots)
+  }
+
   claim copying.adds_only_copied(record.backed_up, old record.backed_up)
 
-  freezing.freeze(@control, storage, @store, plan, volumes, edit record)
-  @resume_and_copy(storage, plan, poll, edit record)
+  Ledger.begin_groups(formed.size)
+  (failure, stuck) = with Work = WorkState() {
+    tasks.cancel_when(
+      () => tasks.all(
+        () => copy_and_clean_up(
+          storage,
+          edit record,
+          current => copying.copy_all(storage, @store, plan.copy_limits, poll, edit current),
+        ),
+        () => @freeze_all(storage, plan, formed),
+      ),
+      () => ledger.wait_for_failure(),
+    )
+  }
+
+  end_groups(edit record, stuck)
+  if (failure else Ledger.failure()) is some(e) { fail e }
+}
+
+// Returns the resumes that are still stuck when the work ends.
+fn Runner.freeze_all(self, storage: Storage, plan: Plan, formed: [Group]) -> List<Resume> {
+  claim keeps_new_pauses(result)
+
+  tasks.map(formed, group => @freeze_and_resume(storage, plan, group)).flat_map(stuck => stuck)
+}
+
+fn Runner.freeze_and_resume(self, storage: Storage, plan: Plan, group: Group) -> List<Resume> {
+  claim keeps_new_pauses(result)
+
+  // No pause follows a resume, so each resume that's counted here came after its pause.
+  claim before Control.pause(_, _, _) { Runner.bring_back never called }
+
+  // What takes the saved entry's place lists each pause that may have worked, and only has a
+  // snapshot copied if storage has confirmed it.
+  claim before Runner.bring_back(_, _, given) {
+    every Control.pause(_, service, id) returned _ { given.pause.lists(service, id) }
+      and every Control.pause(_, service, id) failed e {
+        if e.may_have_worked { given.pause.lists(service, id) }
+      }
+  }
+
+  claim before Runner.bring_back(_, _, given) {
+    every snapshot in given.snapshots {
+      snapshot.stage is :unwanted or freezing.was_taken(snapshot.volume, snapshot.id)
+    }
+  }
+
+  left = @bring_back(storage, freezing.freeze(@control, storage, @store, plan, group))
+  @retry_until_finished(left)
+}
+
+// Resumes a group, and hands it over to be copied. Returns the resumes that are left, since a
+// service that won't resume doesn't hold up the copies.
+fn Runner.bring_back(self, storage: Storage?, entry: Entry) -> List<Resume> {
+  claim every service in entry.pause.services {
+    is_stuck_or_resumed(result, service, entry.pause.id)
+  }
+
+  // No service leaves the ledger before its resume is confirmed.
+  claim before Ledger.hand_over(id, stuck, snapshots) {
+    id == entry.pause.id
+      and snapshots == entry.snapshots
+      and every service in entry.pause.services { is_stuck_or_resumed(stuck, service, id) }
+  }
+
+  left = resuming.resume_group(@control, storage, entry.pause)
+  Ledger.hand_over(entry.pause.id, left, entry.snapshots)
+  left
+}
+
+// Returns those that are still stuck when the work ends.
+fn Runner.retry_until_finished(self, stuck: [Resume]) -> List<Resume> {
+  claim every resume in stuck { is_stuck_or_resumed(result, resume.service, resume.id) }
+
+  resumed = resuming.resume_until_finished(@control, stuck)
+  stuck.filter(resume => not resumed.has(resume))
 }
 
 fn Runner.resume_and_copy(self, storage: Storage, plan: Plan, poll: Duration, edit record: Record) {
-  claim record.pause is none and keeps_earlier_pauses(record, old record)
+  claim record.pauses.is_empty() and keeps_earlier_pauses(record, old record)
   claim before Store.save(_, saved) { keeps_earlier_pauses(saved, old record) }
   claim if succeeds { Store.save never failed }
 
@@ -248,47 +322,68 @@ fn Runner.finish(take self, record: Record) {
   Log.line(
     "freed the state folder, since only stuck resumes are left: {system.unquoted_line(names)}"
   )
-  tasks.uncanceled(forever, () => resuming.resume_all(control, record.stuck))
+  resuming.resume_all(control, record.stuck)
 }
 
-// Resumes the services of the record's pause, runs `make_copies`, and cleans up in storage. Nothing
-// is saved before the resumes, so a failing disk can't hold them up. The caller saves afterward.
+// Resumes the record's groups side by side, while it runs `make_copies` and cleans up in storage.
+// The resumes wait for no save, so a failing disk can't hold them up. The caller saves afterward.
 fn Runner.settle(
   self,
   storage: Storage?,
   edit record: Record,
   make_copies: fn(edit Record) fails io.Error,
 ) {
-  // Even if it fails, each service that the record listed is confirmed resumed, or is left as
-  // stuck.
-  claim record.pause is none and keeps_earlier_pauses(record, old record)
-
-  // The resumes are in the reverse of the record's order, until one has been stuck for two minutes.
-  claim before Control.resume(_, service, id) {
-    resuming.resume_patiently returned false
-      or (old record.pause is some(listed) and resuming.is_next_to_resume(listed, service, id))
+  entries = record.pauses.map(pause => Entry { pause })
+  Ledger.begin_groups(entries.size)
+  (failure, stuck) = with Work = WorkState() {
+    tasks.all(
+      () => copy_and_clean_up(storage, edit record, make_copies),
+      () => @bring_all_back(storage, entries),
+    )
   }
 
-  // If a snapshot request could still take effect, none is sent until its lease is closed.
-  claim before resuming.close_lease(_, given) { old record.pause == given }
-  claim before Control.resume(_, _, _) { resuming.close_lease returned _ }
+  end_groups(edit record, stuck)
+  if failure is some(e) { fail e }
+}
 
-  if edit record.pause is some(pause) {
-    tasks.uncanceled(forever, () => {
-      resuming.close_lease(storage, edit pause)
-      resuming.resume_in_order(@control, edit pause)
-    })
+// Returns the resumes that are still stuck when the work ends.
+fn Runner.bring_all_back(self, storage: Storage?, entries: [Entry]) -> List<Resume> {
+  claim every entry in entries {
+    every service in entry.pause.services { is_stuck_or_resumed(result, service, entry.pause.id) }
   }
 
-  // A service that won't resume doesn't hold up the copies.
-  left = record.end_pause()
-  resuming.resume_during(@control, left, edit record, current => {
-    usable = storage else return
-    make_copies(edit current) catch e {
-      copying.abandon_all(usable, edit current)
-      fail e
-    }
+  tasks
+    .map(entries, entry => @retry_until_finished(@bring_back(storage, entry)))
+    .flat_map(stuck => stuck)
+}
 
-    copying.abandon_all(usable, edit current)
-  })
+// The work that goes on beside the groups' tasks. It returns its failure, so that they can finish.
+fn copy_and_clean_up(
+  storage: Storage?,
+  edit record: Record,
+  make_copies: fn(edit Record) fails io.Error,
+) -> io.Error? {
+  var failure: io.Error? = none
+  make_copies(edit record) catch e { failure = e }
+
+  // Copies that are given up mustn't run on while some group is slow to resume.
+  has_copies = record.snapshots.any(snapshot => snapshot.stage.holds_slot)
+  if has_copies and not Ledger.are_all_back() { abandon_all(storage, edit record) }
+
+  ledger.wait_for_all_groups()
+  copying.collect(edit record)
+  abandon_all(storage, edit record)
+  Work.finish()
+  failure
+}
+
+fn abandon_all(storage: Storage?, edit record: Record) {
+  if storage is some(usable) { copying.abandon_all(usable, edit record) }
+}
+
+// Once the groups' tasks have ended, their stuck resumes are all that's left of their pauses.
+fn end_groups(edit record: Record, stuck: [Resume]) {
+  record.pauses = []
+  record.stuck.extend(stuck)
+  Ledger.end_groups()
 }
