@@ -31,7 +31,8 @@ pub data Pause { service: Text, id: Text, began: MonotonicTime }
 pub data Snapshot { volume: Volume, id: Text, copy_ends: MonotonicTime? = none }
 
 pub shared data Site {
-  // A test with a plan of its own replaces these two.
+  // A test with a plan of its own replaces these three.
+  services: List<Text> = services,
   volumes: List<Volume> = volumes,
   reliances: List<(Text, Text)> = reliances,
   events: List<Text> = [],                   // each change, such as "pause web"
@@ -39,6 +40,9 @@ pub shared data Site {
   deleted: Set<Text> = Set(),                // the paths that have had a DELETE
   leases: Map<Text, MonotonicTime> = Map(),  // when each one runs out
   snapshots: List<Snapshot> = [],
+  pause_ids: Map<Text, Text> = Map(),  // each service's latest
+  most_groups_down: Int = 0,
+  longest_pause: Duration = 0s,
   // A call that begins with one of these texts is carried out at once, and answered that much
   // later.
   slow_calls: List<(Text, Duration)> = [],
@@ -115,11 +119,13 @@ fn Site.find_pause(self, service: Str, id: Str) -> Int? {
 }
 
 fn Site.pause(edit self, service: Str, id: Str) -> FakeResponse {
-  if not services.has(service) { return FakeResponse { status: 404 } }
+  if not @services.has(service) { return FakeResponse { status: 404 } }
   if @find_pause(service, id) is none {
     expect @reliances.all(((user, needed)) => needed != service or @is_paused(user))
     @pauses.push(Pause { service, id, began: Clock.monotonic() })
     @events.push("pause {service}")
+    @pause_ids[service] = id
+    @most_groups_down = max(@most_groups_down, Set.of(@pauses.map(pause => pause.id)).size)
   }
 
   reporting("paused")
@@ -140,7 +146,8 @@ fn Site.resume(edit self, service: Str, id: Str) -> FakeResponse {
       expect recent.all(pause => not @reliances.has((service, pause.service)))
     }
 
-    _ = @pauses.remove(at)
+    ended = @pauses.remove(at)
+    @longest_pause = max(@longest_pause, Clock.monotonic() - ended.began)
     @events.push("resume {service}")
   }
 

@@ -18,6 +18,7 @@ import ./log_queue { LogQueue, Unwritten }
 import ./plan { Plan }
 import ./record { Record, Store, Writer, new_writer }
 import ./resuming { EndedTurns, Turns }
+import ./rota { AtOnce }
 import ./runner { Runner }
 import ./storage { Storage }
 
@@ -35,6 +36,7 @@ data RunOptions {
   state: cli.File,          // the folder for the recovery record
   timeout: Interval = 10s,  // how long to wait for each call
   poll: Interval = 5s,      // how often to ask about running copies
+  at_once: AtOnce = 4,      // how many groups may be down at once, from 1 to 16
   moved: Bool,              // the same web services have new addresses
 }
 
@@ -47,7 +49,11 @@ data RecoverOptions {
 type Interval = Duration where it > 0s, "must be more than 0s"
 
 Options is cli.Cli { command as "COMMAND" }
-RunOptions is cli.Cli { until as "--until TIME", state as "--state DIR" }
+
+RunOptions is cli.Cli {
+  until as "--until TIME", state as "--state DIR", at_once as "--at-once N"
+}
+
 RecoverOptions is cli.Cli { state as "--state DIR" }
 
 // The command can't do what it was asked to, and has started no backup.
@@ -222,7 +228,7 @@ fn back_up(
     return Outcome { exit_code: exit_cannot_start }
   }
 
-  is_tidy = runner.back_up(storage, plan, options.until, options.poll, edit record)
+  is_tidy = runner.back_up(storage, plan, options.until, options.poll, options.at_once, edit record)
   report = plan.volumes.map(volume => {
     status: Str = if record.backed_up.has(volume.name) { "backed up" } else { "NOT backed up" }
     "{volume.name}: {status}"

@@ -241,12 +241,23 @@ const backup_command: Str = "run plan.json --state state --until 2027-03-01T09:2
 
 const all_volumes: List<Text> = ["archive", "inboxes", "journal", "tables", "uploads"]
 
+// The names in the events of one kind. Groups go side by side, so mail's are moved to the end.
+fn by_group(kind: Str) -> List<Text> { Peers.names_in(kind).sorted_by(name => name == "mail") }
+
+// The events of the group that has web, api and db.
+fn stack_events() -> List<Text> {
+  others: [Str] = ["mail", "inboxes", "archive"]
+  Peers.events.filter(event => not others.any(name => event.ends_with(name)))
+}
+
+const resume_order: List<Text> = ["db", "api", "web", "mail"]
+
 test "a run pauses in order, takes every snapshot, and resumes in reverse" {
   with_site(() => {
     expect run_command(backup_command).exit_code == 0
-    expect Peers.names_in("pause") == ["web", "api", "db", "mail"]
+    expect by_group("pause") == ["web", "api", "db", "mail"]
     expect Peers.names_in("snapshot").sorted() == all_volumes
-    expect Peers.names_in("resume") == ["mail", "db", "api", "web"]
+    expect by_group("resume") == resume_order
   })
 }
 
@@ -255,9 +266,9 @@ test "an unanswered pause is resumed, and what depends on it is skipped" {
     // The pause works at once, but its answer never comes in time.
     Peers.slow_calls = [("PUT services/api", 1m)]
     expect run_command(backup_command).exit_code == 1
-    expect Peers.names_in("pause") == ["web", "api", "mail"]
+    expect by_group("pause") == ["web", "api", "mail"]
     expect Peers.names_in("snapshot").sorted() == ["archive", "inboxes"]
-    expect Peers.names_in("resume") == ["mail", "api", "web"]
+    expect by_group("resume") == ["api", "web", "mail"]
   })
 }
 
@@ -267,15 +278,16 @@ test "a pause that worked is resumed, though its answer said to come back later"
     busy = FakeResponse { status: each(503, 507, 429), headers: [("retry-after", "1")] }
     Peers.wrong_answers = [("PUT services/mail", busy)]
     expect run_command(backup_command).exit_code == 1 and Peers.is_tidy()
-    expect Peers.names_in("resume") == ["mail", "db", "api", "web"]
+    expect by_group("resume") == resume_order
   })
 }
 
 test "a pause that arrives after its resume does nothing" {
   with_site(() => {
     set_peer_behavior("control", Behavior { path: "/services/mail", response: :late(1m) })
+    since = checkpoint()
     process = start_command(backup_command)
-    expect becomes_true(30s, () => not Peers.names_in("snapshot").is_empty())
+    expect becomes_true(30s, () => not since.outgoing_calls("DELETE /services/mail").is_empty())
     set_peer_behavior("control", Behavior {})
     expect process.wait_for_exit(5m) is not none
     wait(2m)
@@ -314,11 +326,16 @@ test "a snapshot request that arrives after the resume does nothing" {
   })
 }
 
+// Returns with all four services paused, and their volumes' snapshots yet to be asked for.
+fn start_run_and_pause_all() {
+  Peers.slow_calls = [("PUT services/db", 2s), ("PUT services/mail", 2s)]
+  _ = start_command(backup_command)
+  expect becomes_true(1s, () => Peers.pauses.size == 4)
+}
+
 test "if storage stops answering, the services are resumed when the lease runs out" {
   with_site(() => {
-    Peers.slow_calls = [("PUT services/mail", 2s)]
-    _ = start_command(backup_command)
-    expect becomes_true(1s, () => Peers.is_paused("mail"))
+    start_run_and_pause_all()
     set_peer("storage", :stall)
     wait(115s)
     expect Peers.pauses.size == 4
@@ -331,12 +348,11 @@ test "with a snapshot in doubt, the pause lasts for all of storage's lease, and 
   with_site(() => {
     seconds = each(5, 120)
     write_file("plan.json", example_plan.replace("120", "{seconds}"))
-    Peers.slow_calls = [("PUT services/mail", 2s)]
-    _ = start_command(backup_command)
-    expect becomes_true(1s, () => Peers.is_paused("mail"))
+    start_run_and_pause_all()
     set_peer("storage", each(:stall, :status(500)))
 
-    [runs_out] = Peers.leases.values() else panic("there is one lease")
+    runs_out = Peers.pauses.filter_map(pause => Peers.leases.get(pause.id)).max()
+      else panic("each pause has a lease")
     lease_left = runs_out - Clock.monotonic()
     expect lease_left <= 1s * seconds
     wait(lease_left)
@@ -358,9 +374,7 @@ test "--timeout sets how long each service has to answer" {
 
 test "a late snapshot finds its writers paused, if the lease's end wasn't confirmed" {
   with_site(() => {
-    Peers.slow_calls = [("PUT services/mail", 2s)]
-    _ = start_command(backup_command)
-    expect becomes_true(1s, () => Peers.is_paused("mail"))
+    start_run_and_pause_all()
     set_peer("storage", :late(100s))
     wait(125s)
     expect Peers.names_in("snapshot").sorted() == all_volumes and Peers.pauses.is_empty()
@@ -373,8 +387,8 @@ test "the pause is cut short at the plan's limit" {
     Peers.slow_calls = [("PUT services", 2s)]
     _ = start_command(backup_command)
     wait(6s)
-    expect Peers.names_in("resume") == ["db", "api", "web"] and Peers.pauses.is_empty()
-    expect Peers.names_in("snapshot").is_empty()
+    expect by_group("resume") == resume_order and Peers.pauses.is_empty()
+    expect Peers.names_in("snapshot") == ["archive", "inboxes"]
   })
 }
 
@@ -527,7 +541,7 @@ test "copies start after the resumes, and fill each host's limit" {
   with_site(() => {
     process = start_command(backup_command)
     wait(5s)
-    expect Peers.events[Peers.events.size - 4] == "resume web"
+    expect stack_events().last_items(3)[0] == "resume web"
     expect Peers.copies_on("east") == 2 and Peers.copies_on("west") == 1
 
     expect process.wait_for_exit(30s) == 0 and process.stdout() == report_without([])
@@ -552,9 +566,9 @@ test "a copy whose calls stall keeps its slot, and is asked about again" {
     Peers.copy_time = 2m
     process = start_command(backup_command)
     wait(1s)
-    set_peer_behavior("storage", Behavior { path: "/volumes/inboxes", response: :stall })
+    set_peer_behavior("storage", Behavior { path: "/volumes/archive", response: :stall })
     wait(5m)
-    expect not Peers.events.has("copy archive") and Peers.copied.has("uploads")
+    expect not Peers.events.has("copy inboxes") and Peers.copied.has("uploads")
 
     set_peer_behavior("storage", Behavior {})
     expect process.wait_for_exit(3m) == 0
@@ -606,7 +620,7 @@ test "if the disk fills up, the copies are stopped" {
     wait(1s)
     set_disk_fault(:full)
     expect process.wait_for_exit(1m) == 3 and Peers.is_tidy()
-    expect process.stdout() == report_without(["uploads", "archive"])
+    expect process.stdout() == report_without(["uploads", "inboxes"])
   })
 }
 
@@ -618,8 +632,8 @@ test "when the window closes, unfinished backups are abandoned" {
     process = start_command(backup_command)
     expect process.wait_for_exit(1199s) is none
     expect process.wait_for_exit(2s) == 1 and Peers.is_tidy()
-    expect Peers.names_in("stop").sorted() == ["archive", "uploads"]
-    expect process.stdout() == report_without(["uploads", "archive"])
+    expect Peers.names_in("stop").sorted() == ["inboxes", "uploads"]
+    expect process.stdout() == report_without(["uploads", "inboxes"])
   })
 }
 
@@ -639,7 +653,8 @@ test "a window that closes during a pause resumes what was asked to pause" {
     Peers.slow_calls = [("PUT services/api", 1m)]
     process = start_command(backup_command)
     expect process.wait_for_exit(6s) == 1
-    expect Peers.events == ["pause web", "pause api", "resume api", "resume web"]
+    expect Peers.is_tidy()
+      and stack_events() == ["pause web", "pause api", "resume api", "resume web"]
   })
 }
 
@@ -676,8 +691,8 @@ test "signals don't stop the resumes, however many there are" {
     }
 
     expect process.wait_for_exit(10s) == 1 and Peers.is_tidy()
-    expect Peers.names_in("resume") == ["db", "api", "web"]
-      and Peers.names_in("snapshot").is_empty()
+    expect by_group("resume") == resume_order
+      and Peers.names_in("snapshot").sorted() == ["archive", "inboxes"]
   })
 }
 
@@ -707,7 +722,7 @@ test "a signal stops the copies, or else the run says that it couldn't" {
 
     set_peer("storage", :ok)
     expect run_command(recover_command).exit_code == 0 and Peers.is_tidy()
-    expect Peers.names_in("stop").sorted() == ["inboxes", "journal", "tables"]
+    expect Peers.names_in("stop").sorted() == ["archive", "journal", "tables"]
   })
 }
 
@@ -715,8 +730,8 @@ test "a signal stops the copies, or else the run says that it couldn't" {
 
 const next_backup_command: Str = "run plan.json --state state --until 2027-03-01T09:40:00Z"
 
-fn kill_run_after(time: Duration) {
-  process = start_command(backup_command)
+fn kill_run_after(time: Duration, options: Str = "") {
+  process = start_command("{backup_command} {options}")
   wait(time)
   process.signal(:kill)
   expect process.wait_for_exit(1s) is not none
@@ -724,7 +739,7 @@ fn kill_run_after(time: Duration) {
 
 fn kill_run_while_pausing() {
   Peers.slow_calls = [("PUT services/db", 1m)]
-  kill_run_after(1s)
+  kill_run_after(1s, "--at-once 1")
   Peers.slow_calls = []
   expect Peers.pauses.size == 3
 }
@@ -734,7 +749,8 @@ test "after a kill or a power cut in a pause, a restart resumes and then backs u
     kill_run_while_pausing()
     if each(false, true) { power_loss() }
     expect run_command(backup_command).exit_code == 0 and Peers.is_tidy()
-    expect Peers.events[3..7] == ["resume db", "resume api", "resume web", "pause web"]
+    expect Peers.events[3..6] == ["resume db", "resume api", "resume web"]
+    expect stack_events()[6] == "pause web"
   })
 }
 
@@ -754,8 +770,20 @@ test "a service whose resume is stuck is still owed one after a kill during the 
   })
 }
 
+// Makes one group of all the shop's services, and of some more that are named like hung-0.
+fn join_mail_to_stack(hung: Size = 0) {
+  names = List.filled_by(hung, at => "\"hung-{at}\"")
+  services = [`{"name": "mail"}`] + names.map(name => "\{\"name\": {name}}")
+  writers = [`"mail"`, `"web"`] + names
+  plan = example_plan
+    .replace(`{"name": "mail"}`, services.join(","))
+    .replace(`["mail"]`, "[{writers.join(",")}]")
+  write_file("plan.json", plan)
+}
+
 test "a service that won't resume doesn't upset the order of those that don't rely on it" {
   with_site(() => {
+    join_mail_to_stack()
     Peers.stuck_resumes = ["mail", "db"]
     _ = start_command(backup_command)
 
@@ -769,8 +797,7 @@ test "a service that won't resume doesn't upset the order of those that don't re
 
 test "services that hang don't each hold up those that don't rely on them" {
   with_site(() => {
-    hung = List.filled_by(20, at => ", \{\"name\": \"hung-{at}\"}").join("")
-    write_file("plan.json", example_plan.replace(`{"name": "mail"}`, `{"name": "mail"}` + hung))
+    join_mail_to_stack(hung: 20)
     kill_run_while_pausing()
     Peers.slow_calls = [("DELETE services/hung", 1m)]
     _ = start_command(recover_command)
@@ -784,6 +811,7 @@ type Trouble = healthy | brief | stuck
 test "whichever resumes fail, only a stuck one is passed over, and the rest aren't kept long" {
   set_time_limit(120s)
   with_site(() => {
+    if each(false, true) { join_mail_to_stack() }
     for service in fakes.services {
       match each(Trouble.all) {
         :healthy => {}
@@ -903,7 +931,7 @@ test "a restart carries on with the running copies, and pauses nothing" {
     kill_run_after(1s)
     Peers.events = []
     expect run_command(backup_command).exit_code == 0 and Peers.is_tidy()
-    expect Peers.events.sorted() == ["copy archive", "copy uploads"]
+    expect Peers.events.sorted() == ["copy inboxes", "copy uploads"]
   })
 }
 
@@ -934,8 +962,8 @@ test "an earlier backup's copy counts against the limit until it's confirmed sto
     Peers.copy_time = 30m
     kill_run_after(1s)
     old_copy =
-      Peers.snapshots.first_where(snapshot => snapshot.volume.name == "inboxes")?.id else ""
-    path = "/volumes/inboxes/snapshots/{old_copy}"
+      Peers.snapshots.first_where(snapshot => snapshot.volume.name == "archive")?.id else ""
+    path = "/volumes/archive/snapshots/{old_copy}"
     set_peer_behavior("storage", Behavior { path, response: :status(500) })
 
     Peers.copy_time = 12s
@@ -960,7 +988,7 @@ test "the cleanup stops running copies first, however many other snapshots there
     Peers.slow_calls = [("DELETE volumes/idle", 1m)]
     _ = start_command(recover_command)
     wait(1s)
-    expect Peers.names_in("stop").sorted() == ["inboxes", "journal", "tables"]
+    expect Peers.names_in("stop").sorted() == ["archive", "journal", "tables"]
   })
 }
 
@@ -1049,6 +1077,8 @@ test "whichever services get stuck, night after night, the rest are backed up" {
       expect process.wait_for_exit(8m) is none
       if is_killed { kill_all([process]) } else { running.push(process) }
 
+      // Each volume that needs web also needs api.
+      if left_out.has("api") { left_out.push("web") }
       expect Set.of(Peers.names_in("pause"))
         == Set.of(fakes.services.filter(service => not left_out.has(service)))
       expect Peers.pauses.all(pause => Peers.stuck_resumes.has(pause.service))
@@ -1121,10 +1151,10 @@ test "a later run keeps trying a stuck resume, and pauses the service only if th
 
 test "an earlier run's stuck resumes don't lengthen a later run's pause" {
   with_site(() => {
-    hung = List.filled_by(100, at => ", \{\"name\": \"hung-{at}\"}").join("")
-    write_file("plan.json", example_plan.replace(`{"name": "mail"}`, `{"name": "mail"}` + hung))
+    join_mail_to_stack(hung: 100)
     kill_run_while_pausing()
     Peers.slow_calls = [("DELETE services/hung", 1m)]
+    write_file("plan.json", example_plan)
     Peers.events = []
     _ = start_command(next_backup_command)
     expect becomes_true(6m, () => Peers.events.has("pause web"))
@@ -1160,6 +1190,243 @@ test "wherever a later run crashes, both its pauses and the stuck ones are resum
   })
 }
 
+// ## Groups
+
+// In stack 3, web3 relies on api3, api3 on db3 and db3 on dns, and db3 writes tables3 and journal3.
+fn use_stacks(count: Size, max_pause_seconds: Int = 120) {
+  Peers.services = ["dns"]
+  Peers.reliances = []
+  Peers.volumes = []
+  Peers.copy_time = 0s
+  for n in 0..count {
+    Peers.services.extend(["web{n}", "api{n}", "db{n}"])
+    Peers.reliances.extend([("web{n}", "api{n}"), ("api{n}", "db{n}"), ("db{n}", "dns")])
+    for name in ["tables{n}", "journal{n}"] {
+      Peers.volumes.push(fakes.Volume { name, host: "east", writers: "db{n}" })
+    }
+  }
+
+  services =
+    Peers.reliances.map(((user, needed)) => "\{\"name\":\"{user}\",\"relies_on\":[\"{needed}\"]}")
+  volumes = Peers.volumes.map(
+    volume => "\{\"name\":\"{volume.name}\",\"host\":\"east\",\"writers\":[\"{volume.writers}\"]}"
+  )
+  write_file(
+    "plan.json",
+    `{"hosts":[{"name":"east","copy_limit":2}],"services":[{"name":"dns"},`
+      + services.join(",")
+      + "],\"volumes\":[{volumes.join(",")}],\"max_pause_seconds\":{max_pause_seconds}}",
+  )
+}
+
+test "ten stacks go down four at a time, and a rerun pauses just one" {
+  with_site(() => {
+    use_stacks(10)
+    Peers.slow_calls = [("PUT services", 500ms)]
+    Peers.failing_copies = ["journal3"]
+    since = checkpoint()
+    expect run_command(backup_command).exit_code == 1 and Peers.copied.size == 19
+    expect since.outgoing_calls("").all(call => not call.text.contains("dns"))
+    expect Peers.most_groups_down == 4 and Peers.longest_pause < 3s
+
+    Peers.failing_copies = []
+    Peers.events = []
+    expect run_command("{backup_command} --at-once 1").exit_code == 0 and Peers.is_tidy()
+    expect Peers.names_in("pause") == ["web3", "api3", "db3"]
+    expect Peers.names_in("snapshot") == ["journal3"]
+  })
+}
+
+test "groups take their turns in order, each with its own time, and copies hold no turn" {
+  set_time_limit(120s)
+  with_site(() => {
+    use_stacks(18, max_pause_seconds: 2)
+    Peers.slow_calls = [("PUT services", 500ms)]
+    Peers.copy_time = 1h
+    at_once = each(1, 3, 16)
+    process = start_command("{backup_command} --at-once {at_once}")
+    wait(1700ms * Int(18).ceil_div(at_once))
+    expect Peers.snapshots.size == 36 and Peers.pauses.is_empty()
+    expect Peers.most_groups_down == at_once and Peers.copies_on("east") == 2
+
+    process.signal(:term)
+    expect process.wait_for_exit(1s) == 1
+    expect process.stderr()
+        .lines()
+        .filter_map(line => copy line.strip_prefix("starting the group "))
+      == List.filled_by(18, n => "tables{n} journal{n}: web{n} api{n} db{n}")
+  })
+}
+
+test "a slow group keeps one turn, while the others go by" {
+  with_site(() => {
+    use_stacks(5)
+    Peers.slow_calls = [
+      (each("PUT services/db0", "PUT volumes/tables0", "DELETE services/db0"), 1h),
+    ]
+    _ = start_command("{backup_command} --at-once 2")
+    wait(2s)
+    expect Peers.copied.size == 8 and Peers.is_paused("web0") and Peers.most_groups_down == 2
+  })
+}
+
+test "--at-once is a whole number from 1 to 16" {
+  count = each("17", "0", "-1", "1.5", "four")
+  command = "run plan.json --state state --until 2099-01-01T05:00:00Z --at-once {count}"
+  expect_without_settings(example_plan, command, result => is_refusal(result, "--at-once"))
+}
+
+test "an unanswered pause holds up no other group, and a rerun forms its own groups" {
+  with_site(() => {
+    write_file("plan.json", example_plan.replace("120", "30"))
+    Peers.copy_time = 0s
+    Peers.slow_calls = [("PUT services/mail", 1h)]
+    Peers.failing_copies = ["uploads"]
+    process = start_command(backup_command)
+    wait(4s)
+    expect Peers.names_in("resume") == ["db", "api", "web"]
+    expect Peers.copied.keys().sorted() == ["archive", "journal", "tables"]
+    expect process.wait_for_exit(30s) == 1 and Peers.is_tidy()
+
+    Peers.slow_calls = []
+    Peers.failing_copies = []
+    Peers.pause_ids = Map()
+    expect run_command(backup_command).exit_code == 0
+    ids = Peers.pause_ids
+    expect ids.keys().sorted() == ["api", "mail", "web"]
+    expect ids.get("web") == ids.get("api") and ids.get("web") != ids.get("mail")
+  })
+}
+
+test "a turn lasts until each of the group's resumes has had its two minutes" {
+  with_site(() => {
+    Peers.copy_time = 0s
+    stuck = each("db", "db api").words().map(name => Text(name))
+    Peers.stuck_resumes = stuck
+    Peers.wrong_answers =
+      stuck.map(name => ("DELETE services/{name}", FakeResponse { status: 503 }))
+    process = start_command("{backup_command} --at-once 1")
+    wait(2m * stuck.size - 1s)
+    expect Peers.names_in("resume").is_empty() and not Peers.events.has("pause mail")
+
+    expect process.wait_for_exit(81s) is none and Peers.copied.size == 5
+    Peers.stuck_resumes = []
+    Peers.wrong_answers = []
+    expect process.wait_for_exit(15s) == 0 and Peers.is_tidy()
+    expect is_in_order(["resume web", "pause mail", "resume mail", "resume db"])
+    if stuck.size == 1 { expect is_in_order(["resume api", "resume web"]) }
+  })
+}
+
+fn is_in_order(events: [Text]) -> Bool { Peers.events.filter(event => events.has(event)) == events }
+
+test "after a kill, the groups are resumed side by side" {
+  with_site(() => {
+    kill_run_while_all_are_paused()
+    stuck = each("mail", "db")
+    break_calls_about(stuck)
+    process = start_command(each(Text(recover_command), "{backup_command} --at-once 1"))
+    wait(4s)
+    expect Peers.names_in("resume").join(" ") == if stuck == "db" { "mail" } else { "db api web" }
+
+    wait(56s)
+    set_peer_behavior("control", Behavior {})
+    expect process.wait_for_exit(1m) == 0 and Peers.is_tidy()
+  })
+}
+
+test "after a kill, one group's copies don't wait for another's resumes, but new pauses wait" {
+  with_site(() => {
+    Peers.stuck_resumes = ["mail"]
+    kill_run_after(1s)
+    Peers.events = []
+    process = start_command(backup_command)
+    wait(20s)
+    expect Peers.events == ["copy uploads"]
+
+    Peers.stuck_resumes = []
+    expect becomes_true(1m, () => Peers.events.has("pause mail")) and Peers.copied.size == 4
+    expect process.wait_for_exit(1m) == 0 and Peers.is_tidy()
+  })
+}
+
+test "a group that gets no lease is skipped, and later groups still try" {
+  with_site(() => {
+    Peers.slow_calls = [("PUT leases", 1h)]
+    process = start_command("{backup_command} --at-once 1")
+    wait(1s)
+    Peers.slow_calls = [("PUT leases/{Peers.leases.keys()[0]}", 1h)]
+    expect process.wait_for_exit(2m) == 1 and Peers.names_in("pause") == ["mail"]
+    expect process.stdout() == report_without(["tables", "journal", "uploads"])
+  })
+}
+
+test "a group's time starts as it asks for its lease" {
+  with_site(() => {
+    write_file("plan.json", example_plan.replace("120", "5"))
+    Peers.slow_calls = [("PUT leases", 6s)]
+    expect run_command(backup_command).exit_code == 1 and Peers.events.is_empty()
+  })
+}
+
+type Stop = signal | window | disk
+
+test "after a signal, the window's end or a failed save, no group starts, and all are resumed" {
+  with_site(() => {
+    use_stacks(4)
+    Peers.slow_calls = [("PUT services/db0", 15s), ("PUT services/db1", 1h)]
+    process = start_command("{backup_command} --at-once 2 --timeout 1m")
+    wait(1s)
+    stop = each(Stop.all)
+    match stop {
+      :signal => process.signal(:term)
+      :window => move_clock(1h)
+      :disk => set_disk_fault(:full)
+    }
+
+    expect process.wait_for_exit(15s) == if stop is :disk { 3 } else { 1 }
+    expect Peers.names_in("pause").size == 6 and Peers.is_tidy()
+
+    // The third group may get its turn before any save has failed.
+    expect Peers.leases.size <= if stop is :disk { 3 } else { 2 }
+  })
+}
+
+test "a signal stops the copies at once, though another group is slow to resume" {
+  with_site(() => {
+    Peers.stuck_resumes = ["mail"]
+    process = start_command(backup_command)
+    wait(1s)
+    process.signal(:term)
+    wait(1s)
+    expect Peers.names_in("stop").sorted() == ["archive", "journal", "tables"]
+
+    Peers.stuck_resumes = []
+    expect process.wait_for_exit(1m) == 1 and Peers.is_tidy()
+  })
+}
+
+test "one group's slow save keeps no other group paused" {
+  with_site(() => {
+    use_stacks(3)
+    Peers.slow_calls = [("PUT services/db0", 2s), ("PUT services/db1", 4s)]
+    _ = start_command("{backup_command} --at-once 2")
+    wait(1s)
+    set_disk_fault(:slow(20s))
+    wait(4s)
+    expect Peers.names_in("resume").size == 6 and Peers.pauses.is_empty()
+  })
+}
+
+test "in any order of the tasks, no more groups are down than --at-once allows" {
+  set_time_limit(120s)
+  with_site(() => {
+    use_stacks(4)
+    expect simulate(only: [], () => run_command("{backup_command} --at-once 2")).exit_code == 0
+    expect Peers.most_groups_down <= 2 and Peers.is_tidy()
+  })
+}
+
 // ## Wrong settings
 
 // Kills a run that has paused all four services and taken all five snapshots.
@@ -1170,8 +1437,6 @@ fn kill_run_while_all_are_paused() {
   expect Peers.pauses.size == 4 and Peers.snapshots.size == 5
 }
 
-const resume_order: List<Text> = ["mail", "db", "api", "web"]
-
 test "without storage's token, recover waits out the lease, resumes, and keeps the snapshots" {
   with_site(() => {
     write_file("plan.json", example_plan.replace("120", "20"))
@@ -1179,7 +1444,7 @@ test "without storage's token, recover waits out the lease, resumes, and keeps t
     process = start_command("STORAGE_TOKEN= {recover_command}")
     wait(20s)
     expect Peers.pauses.size == 4
-    expect process.wait_for_exit(2s) == 2 and Peers.names_in("resume") == resume_order
+    expect process.wait_for_exit(2s) == 2 and by_group("resume") == resume_order
 
     expect Peers.snapshots.size == 5
     expect run_command(recover_command).exit_code == 0 and Peers.is_tidy()
@@ -1210,7 +1475,7 @@ test "whatever is wrong with storage's settings, a command says so, resumes and 
     expect process.stderr().contains(name) and not process.stderr().contains("hunter2")
     expect process.stderr().contains("services may still be paused") == is_paused
 
-    expect Peers.names_in("resume") == resume_order
+    expect by_group("resume") == resume_order
     expect since.outgoing_calls("PUT").is_empty()
       and since.outgoing_calls("DELETE").all(call => call.peer == "control")
 
@@ -1342,7 +1607,7 @@ test "with --moved, recover carries on at the new addresses" {
     kill_run_while_all_are_paused()
     expect run_command("{moved_settings()} {recover_command}").exit_code == 2
     expect run_command("{moved_settings()} {recover_command} --moved").exit_code == 0
-    expect Peers.names_in("resume") == resume_order and Peers.is_tidy()
+    expect by_group("resume") == resume_order and Peers.is_tidy()
   })
 }
 
@@ -1357,7 +1622,7 @@ test "with --moved, a run carries on with its backup, and the record takes the n
 
     expect run_command(backup_command).exit_code == 2
     expect run_command("{moved_settings()} {backup_command}").exit_code == 0 and Peers.is_tidy()
-    expect Peers.events.sorted() == ["copy archive", "copy uploads"]
+    expect Peers.events.sorted() == ["copy inboxes", "copy uploads"]
 
     // A finished backup moves too.
     expect run_command("{backup_command} --moved") == CommandResult { stdout: report_without([]) }
@@ -1400,7 +1665,7 @@ test "a record with no URLs accepts any, and its backup carries on" {
 
     Peers.events = []
     expect run_command("{moved_settings()} {backup_command}").exit_code == 0 and Peers.is_tidy()
-    expect Peers.events.sorted() == ["copy archive", "copy uploads"]
+    expect Peers.events.sorted() == ["copy inboxes", "copy uploads"]
   })
 }
 

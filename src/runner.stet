@@ -11,6 +11,7 @@ import ./ledger { Entry, Ledger }
 import ./plan { Plan }
 import ./record { Backup, Record, Resume, Store, lists_resume }
 import ./resuming { Work, WorkState }
+import ./rota { AtOnce, Rota, Tally }
 import ./storage { Storage }
 
 // It has the state folder. Its public methods use it up, and return whether they left nothing for a
@@ -52,6 +53,7 @@ pub fn Runner.back_up(
   plan: Plan,
   until: Moment,
   poll: Duration,
+  at_once: AtOnce,
   edit record: Record,
 ) -> Bool {
   // It doesn't end until each pause that may have worked has a confirmed resume.
@@ -89,7 +91,7 @@ pub fn Runner.back_up(
   record.begin(Backup { until_ms: until.ms(), plan_digest: plan.digest })
   var is_saved = true
   tasks.cancel_when(
-    () => @back_up_until_canceled(storage, plan, poll, edit record),
+    () => with Rota = Tally(at_once) { @back_up_until_canceled(storage, plan, poll, edit record) },
     () => {
       if clock.sleep_until(until, check_every: 10s) is :woke { Log.line("the window has closed") }
     },
@@ -140,7 +142,8 @@ fn Runner.back_up_until_canceled(
 
   @store.sync_folder()
   stuck = Set.of(record.stuck.map(resume => resume.service))
-  formed: List<Group> = [Group { volumes: missing, services: plan.pause_order }.without(stuck)]
+  possible = Group { volumes: missing, services: plan.pause_order }.without(stuck)
+  formed = groups.form(possible.services, possible.volumes)
   @retry_stuck_during(
     edit record,
     current => @back_up_groups(storage, plan, formed, poll, edit current),
@@ -201,10 +204,18 @@ fn Runner.back_up_groups(
 fn Runner.freeze_all(self, storage: Storage, plan: Plan, formed: [Group]) -> List<Resume> {
   claim keeps_new_pauses(result)
 
-  tasks.map(formed, group => @freeze_and_resume(storage, plan, group)).flat_map(stuck => stuck)
+  tasks
+    .map_index(formed.size, at => @freeze_and_resume(storage, plan, formed[at], at))
+    .flat_map(stuck => stuck)
 }
 
-fn Runner.freeze_and_resume(self, storage: Storage, plan: Plan, group: Group) -> List<Resume> {
+fn Runner.freeze_and_resume(
+  self,
+  storage: Storage,
+  plan: Plan,
+  group: Group,
+  at: Int,
+) -> List<Resume> {
   claim keeps_new_pauses(result)
 
   // No pause follows a resume, so each resume that's counted here came after its pause.
@@ -225,8 +236,22 @@ fn Runner.freeze_and_resume(self, storage: Storage, plan: Plan, group: Group) ->
     }
   }
 
+  if not rota.wait_for_turn(at) or Ledger.failure() is not none {
+    Ledger.skip()
+    return []
+  }
+
+  Log.line("starting the group {system.unquoted_line(group.describe())}")
   left = @bring_back(storage, freezing.freeze(@control, storage, @store, plan, group))
-  @retry_until_finished(left)
+  (stuck, _) = tasks.all(
+    () => @retry_until_finished(left),
+    () => {
+      resuming.wait_for_turns(left)
+      Rota.end_turn()
+    },
+  )
+
+  stuck
 }
 
 // Resumes a group, and hands it over to be copied. Returns the resumes that are left, since a

@@ -208,7 +208,7 @@ def test_log_and_report_in_one_file():
         assert start(command, stdout=log, stderr=log).wait(120) == 0
     with open("file.log") as log:
         words = [line.split()[0] for line in log]
-    assert words == ["paused"] * 3 + ["snapshotted"] * 4 + ["resumed"] * 3 + ["copied"] * 4 + ["v0:", "v1:", "v2:", "v3:"], words
+    assert words == ["starting"] + ["paused"] * 3 + ["snapshotted"] * 4 + ["resumed"] * 3 + ["copied"] * 4 + ["v0:", "v1:", "v2:", "v3:"], words
 
 
 def test_window():
