@@ -85,8 +85,7 @@ pub fn freeze(control: Control, storage: Storage, store: Store, plan: Plan, grou
     return nothing  // The ledger has the failure, which stops the run.
   }
 
-  pauses =
-    tasks.limit_waits(time_left(lease, began), () => pause_services(control, group.services, id))
+  pauses = tasks.limit_waits(time_left(lease, began), () => pause_services(control, group, id))
   ready = group.volumes.filter(volume => is_ready(volume, pauses.confirmed))
   snapshots = tasks.limit_waits(time_left(lease, began), () => take_snapshots(storage, ready, id))
 
@@ -117,11 +116,12 @@ pub spec fn was_taken(name: Str, id: Str) -> Bool {
 // `possible` has the confirmed pauses and the unanswered ones, in order.
 data Pauses { confirmed: Set<Name> = Set(), possible: List<Name> = [] }
 
-// If a service won't pause, those that it relies on are left running, and the rest go ahead.
-fn pause_services(control: Control, services: [Service], id: Name) -> Pauses {
+// If a service won't pause, the volumes that need it are skipped, and those services that only they
+// need are left running.
+fn pause_services(control: Control, group: Group, id: Name) -> Pauses {
   // A service is only asked to pause once its dependents are confirmed paused.
   claim before Control.pause(_, name, _) {
-    any service in services {
+    any service in group.services {
       service.name == name
         and every dependent in service.dependents { Control.pause(_, dependent, id) returned _ }
     }
@@ -129,7 +129,7 @@ fn pause_services(control: Control, services: [Service], id: Name) -> Pauses {
 
   // Only these services are asked, and the result is true to their answers.
   claim before Control.pause(_, name, sent_id) {
-    sent_id == id and services.any(service => service.name == name)
+    sent_id == id and group.services.any(service => service.name == name)
   }
 
   claim every name in result.confirmed { Control.pause(_, name, id) returned _ }
@@ -139,12 +139,12 @@ fn pause_services(control: Control, services: [Service], id: Name) -> Pauses {
   }
 
   // Each comes after its dependents, so the reverse of this order is right for the resumes.
-  claim is_after_dependents(result.possible, services)
+  claim is_after_dependents(result.possible, group.services)
 
-  var pauses = Pauses {}
-  for service in services {
+  var pauses = Pauses {}, failed = Set<Name>(), needed = group.needed()
+  for service in group.services {
     invariant every name in pauses.confirmed { pauses.possible.has(name) }
-    invariant is_after_dependents(pauses.possible, services)
+    invariant is_after_dependents(pauses.possible, group.services)
 
     if tasks.is_canceled() { break }
     if service.dependents.first_where(name => not pauses.confirmed.has(name)) is some(dependent) {
@@ -152,9 +152,16 @@ fn pause_services(control: Control, services: [Service], id: Name) -> Pauses {
       continue
     }
 
+    if not needed.has(service.name) {
+      Log.line("not pausing {service.name}, because only skipped volumes need it")
+      continue
+    }
+
     control.pause(service.name, id) catch e {
       if e.may_have_worked { pauses.possible.push(service.name) }
       Log.line("couldn't pause {service.name}: {e.reason}")
+      failed.add(service.name)
+      needed = group.without(failed).needed()
       continue
     }
 

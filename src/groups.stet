@@ -54,6 +54,16 @@ pub fn Group.without(self, take lost: Set<Name>) -> Group {
   }
 }
 
+// The services that its volumes need.
+pub fn Group.needed(self) -> Set<Name> {
+  var needed = Set.of(@volumes.flat_map(volume => volume.writers))
+  for service in reverse @services {
+    if needed.has(service.name) { needed.extend(service.dependents) }
+  }
+
+  needed
+}
+
 // Such as "tables journal: web api db".
 pub fn Group.describe(self) -> Text {
   volumes = @volumes.map(volume => volume.name).join(" ")

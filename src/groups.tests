@@ -67,3 +67,19 @@ test "the groups match the model's" (sketch: Sketch) {
   site = sketch.plan()
   expect form(site.pause_order, site.volumes) == model_groups(site, site.volumes)
 }
+
+test "without some services, just the volumes that need none of them are left" (
+  sketch: Sketch,
+  numbers: Writers,
+) {
+  site = sketch.plan()
+  lost = numbers.map(at => site.pause_order[at].name)
+  volumes = site.volumes.filter(volume => not lost.any(name => needs(site, volume, name)))
+  services = site.pause_order.map(service => service.name)
+
+  left = Group { volumes: site.volumes, services: site.pause_order }.without(Set.of(lost))
+
+  expect form(left.services, left.volumes) == model_groups(site, volumes)
+  expect left.needed()
+    == Set.of(services.filter(name => volumes.any(volume => needs(site, volume, name))))
+}

@@ -1350,6 +1350,22 @@ test "after a kill, one group's copies don't wait for another's resumes, but new
   })
 }
 
+test "once a service won't pause, those that only skipped volumes need get no pause" {
+  with_site(() => {
+    // Inboxes now needs web, api, db and mail, while uploads still needs just the first two.
+    write_file("plan.json", example_plan.replace(`["mail"]`, `["mail", "db"]`))
+    (service, asked, taken) = each(
+      ("web", "web", "archive"),
+      ("db", "web api db", "archive uploads"),
+      ("mail", "web api db mail", "archive journal tables uploads"),
+    )
+    Peers.wrong_answers = [("PUT services/{service}", FakeResponse { status: 500 })]
+    expect run_command(backup_command).exit_code == 1 and Peers.is_tidy()
+    expect Peers.names_in("pause").join(" ") == asked
+    expect Peers.copied.keys().sorted().join(" ") == taken
+  })
+}
+
 test "a group that gets no lease is skipped, and later groups still try" {
   with_site(() => {
     Peers.slow_calls = [("PUT leases", 1h)]
