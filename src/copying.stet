@@ -12,6 +12,9 @@ import ./storage { Storage }
 // The longest that a command spends on stopping copies and deleting snapshots before it ends.
 const cleanup_time = 5m
 
+// How long calls about other snapshots may keep a new group's copy from a free slot.
+const round_grace = 1s
+
 // Copies the record's snapshots, and those that groups hand over meanwhile. Returns when all groups
 // are back and each copy has finished or failed, or when it's canceled. It fails if the record
 // can't be saved.
@@ -81,9 +84,15 @@ pub fn copy_all(
     has_copies = record.snapshots.any(snapshot => snapshot.stage is :waiting | :copying)
     if are_all_back and not has_copies { return }
 
-    if wait_for_progress(storage, record.snapshots, poll, edit rests) is some(news) {
-      apply(edit record, news)
-    }
+    full_hosts = slots.full_hosts(record.snapshots, limits)
+    progress = tasks.cancel_when(
+      () => wait_for_progress(storage, record.snapshots, poll, edit rests),
+      () => {
+        if ledger.wait_for_copy(full_hosts) { _ = tasks.sleep(round_grace) }
+      },
+    )
+
+    if progress is some(news) { apply(edit record, news) }
   }
 }
 
@@ -219,8 +228,8 @@ fn wait_for_progress(
     began = Clock.monotonic()
     news = ask_about_all(storage, snapshots, rests, began)
 
-    // If no call was answered, none was held up.
-    if news.any(item => item is not :nothing) {
+    // If no call was answered, none was held up. A round that was cut short shows nothing.
+    if news.any(item => item is not :nothing) and not tasks.is_canceled() {
       now = Clock.monotonic()
       for at, snapshot in snapshots {
         if news[at] is :nothing and is_due(snapshot, rests, began) {

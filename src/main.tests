@@ -1422,6 +1422,17 @@ test "a signal stops the copies at once, though another group is slow to resume"
   })
 }
 
+test "a group's copies begin without waiting for a poll, or for another group's stalled calls" {
+  with_site(() => {
+    Peers.slow_calls = [("PUT services/db", 2s), ("PUT volumes/archive", 500ms)]
+    _ = start_command("{backup_command} --timeout 1m --poll 1m")
+    wait(250ms)
+    Peers.slow_calls[1].1 = each(0s, 1h)
+    wait(3s)
+    expect Peers.copies_on("east") == 2 and Peers.copies_on("west") == 1
+  })
+}
+
 test "one group's slow save keeps no other group paused" {
   with_site(() => {
     use_stacks(3)
