@@ -41,16 +41,17 @@ pub fn form(services: [Service], volumes: [Volume]) -> List<Group> {
 
 // What's left without the `lost` services, those that they rely on, and the volumes that need any
 // of them.
-pub fn Group.without(self, take lost: Set<Name>) -> Group {
-  claim every service in result.services { not (old lost).has(service.name) }
+pub fn Group.without(self, lost: Set<Name>) -> Group {
+  claim every service in result.services { not lost.has(service.name) }
 
+  var blocked = copy lost
   for service in @services {
-    if service.dependents.any(name => lost.has(name)) { lost.add(service.name) }
+    if service.dependents.any(name => blocked.has(name)) { blocked.add(service.name) }
   }
 
   Group {
-    volumes: @volumes.filter(volume => not volume.writers.any(name => lost.has(name))),
-    services: @services.filter(service => not lost.has(service.name)),
+    volumes: @volumes.filter(volume => not volume.writers.any(name => blocked.has(name))),
+    services: @services.filter(service => not blocked.has(service.name)),
   }
 }
 

@@ -24,12 +24,12 @@ url = f"http://127.0.0.1:{server.server_port}"
 environment = {**os.environ, "CONTROL_URL": url, "CONTROL_TOKEN": "x", "STORAGE_URL": url, "STORAGE_TOKEN": "x"}
 
 
-def prepare(name, hosts=1, services=3, volumes=4, copy_seconds=0.05, window_seconds=600, pause_seconds=300):
-    """Returns a site in which each service relies on the next, and the command that backs it up."""
+def prepare(name, hosts=1, services=3, volumes=4, copy_seconds=0.05, window_seconds=600, pause_seconds=300, chained=True):
+    """Returns a site and the command that backs it up. If it's chained, each service relies on the next."""
     plan = {
         "max_pause_seconds": pause_seconds,
         "hosts": [{"name": f"h{i}", "copy_limit": 2} for i in range(hosts)],
-        "services": [{"name": f"s{i}", "relies_on": [f"s{i + 1}"][: services - 1 - i]} for i in range(services)],
+        "services": [{"name": f"s{i}", "relies_on": [f"s{i + 1}"][: services - 1 - i] if chained else []} for i in range(services)],
         "volumes": [{"name": f"v{i}", "host": f"h{i % hosts}", "writers": [f"s{i % services}"]} for i in range(volumes)],
     }
     with open(f"{name}.json", "w") as plan_file:
@@ -228,6 +228,26 @@ def test_host_that_hangs():
 def test_large_plan():
     site, command = prepare("large", hosts=100, services=1000, volumes=5000)
     finish(site, start(command), 0, backed_up=5000)
+
+
+def test_large_plan_with_a_group_for_each_service():
+    site, command = prepare("groups", hosts=100, services=1000, volumes=5000, chained=False)
+    lines = subprocess.check_output([command[0], "groups", "groups.json"], text=True).splitlines()
+    assert len(lines) == 1000 and lines[7] == "v7 v1007 v2007 v3007 v4007: s7", lines[:10]
+    finish(site, start(command), 0, backed_up=5000)
+    assert site.most_groups_down <= 4
+
+
+def test_kill_with_many_groups_down():
+    site, command = prepare("many-down", hosts=10, services=40, volumes=40, chained=False)
+    site.unanswered = "/volumes"
+    process = start([*command, "--at-once", "16"])
+    wait_until(lambda: len(site.snapshots) == 16)
+    process.kill()
+    process.wait()
+    site.unanswered = None
+    finish(site, start(command), 0, backed_up=40)
+    assert site.most_groups_down == 16
 
 
 for name, test in list(globals().items()):

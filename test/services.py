@@ -18,6 +18,8 @@ class Site:
         self.volumes = {volume["name"]: volume for volume in plan["volumes"]}
         self.copy_seconds = copy_seconds
         self.pauses = collections.defaultdict(set)  # each service's pause IDs
+        self.down = collections.defaultdict(set)  # each ID's paused services, if it has any
+        self.most_groups_down = 0
         self.leases = {}  # when each one runs out
         self.snapshots = set()
         self.copies = collections.defaultdict(dict)  # when each of a host's copies ends
@@ -48,11 +50,16 @@ class Site:
             case ["PUT", "services", name, "pauses", id] if name in self.relies_on:
                 self.check(not any(self.pauses[needed] for needed in self.relies_on[name]), f"{name} paused late")
                 self.pauses[name].add(id)
+                self.down[id].add(name)
+                self.most_groups_down = max(self.most_groups_down, len(self.down))
                 return "paused"
             case ["DELETE", "services", name, "pauses", id]:
                 if id in self.pauses[name]:
                     self.check(not any(self.pauses[needed] for needed in self.relies_on[name]), f"{name} resumed early")
                     self.pauses[name].remove(id)
+                    self.down[id].remove(name)
+                    if not self.down[id]:
+                        del self.down[id]
                 return "resumed"
             case ["PUT", "leases", id]:
                 self.leases.setdefault(id, now + json.loads(body)["seconds"])
