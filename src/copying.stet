@@ -87,13 +87,15 @@ pub fn copy_all(
     full_hosts = slots.full_hosts(record.snapshots, limits)
     progress = tasks.cancel_when(
       () => wait_for_progress(storage, record.snapshots, poll, edit rests),
-      () => {
-        if ledger.wait_for_copy(full_hosts) { _ = tasks.sleep(round_grace) }
-      },
+      () => wait_for_held_up_copy(full_hosts),
     )
 
     if progress is some(news) { apply(edit record, news) }
   }
+}
+
+fn wait_for_held_up_copy(full_hosts: Set<Text>) {
+  if ledger.wait_for_copy(full_hosts) { _ = tasks.sleep(round_grace) }
 }
 
 // Adds the snapshots that groups have handed over.
@@ -255,8 +257,38 @@ fn ask_about_all(
 ) -> List<News> {
   claim is_true_of(result, snapshots)
 
+  // Each group can leave deletions that hang, so the copies don't queue behind those. Nor do they
+  // keep a new group from a slot that this round has found to be free.
+  (copies, deletions) = tasks.all(
+    () => ask_about_some(storage, snapshots, rests, now, hold_slots: true),
+    () => tasks.cancel_when(
+      () => ask_about_some(storage, snapshots, rests, now, hold_slots: false),
+      () => wait_for_held_up_copy(Set()),
+    ),
+  )
+
+  List.filled_by(snapshots.size, at => if copies[at] is :nothing {
+    deletions[at]
+  } else {
+    copies[at]
+  })
+}
+
+fn ask_about_some(
+  storage: Storage,
+  snapshots: [Snapshot],
+  rests: Rests,
+  now: MonotonicTime,
+  hold_slots: Bool,
+) -> List<News> {
+  claim result.size == snapshots.size
+  claim is_true_of(result, snapshots)
+
   tasks.map(snapshots, max_tasks: calls.max_at_once, snapshot => {
-    if not is_due(snapshot, rests, now) { return News.nothing }
+    if snapshot.stage.holds_slot != hold_slots or not is_due(snapshot, rests, now) {
+      return News.nothing
+    }
+
     if snapshot.stage is :copying {
       follow_copy(storage, snapshot)
     } else {

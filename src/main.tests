@@ -1433,6 +1433,33 @@ test "a group's copies begin without waiting for a poll, or for another group's 
   })
 }
 
+test "each group judges a hung host for itself, and delays the next by about five timeouts" {
+  set_time_limit(120s)
+  with_site(() => {
+    use_stacks(3)
+    var entries = ""
+    for at, volume in volumes_on("north", 80) {
+      writers = "db{at % 2}"
+      Peers.volumes.push(fakes.Volume { ..volume, writers })
+      entries.add("\{\"name\":\"{volume.name}\",\"host\":\"north\",\"writers\":[\"{writers}\"]},")
+    }
+
+    plan = read_file("plan.json") else panic("use_stacks wrote a plan")
+    host = `{"name":"north","copy_limit":1},`
+    write_file(
+      "plan.json",
+      plan.replace(`"hosts":[`, `"hosts":[` + host).replace(`"volumes":[`, `"volumes":[` + entries),
+    )
+    Peers.slow_calls = [("PUT volumes/north", 1h), ("DELETE volumes/north", 1h)]
+    _ = start_command("{backup_command} --at-once 1")
+    expect becomes_true(100s, () => Peers.events.has("resume web2"))
+    expect Peers.names_in("snapshot").size == 2 * 32 + 6
+
+    // The deletions that hang don't keep the last group's copies from starting.
+    expect becomes_true(2s, () => Peers.events.has("copy tables2"))
+  })
+}
+
 test "one group's slow save keeps no other group paused" {
   with_site(() => {
     use_stacks(3)
