@@ -130,7 +130,7 @@ pub spec fn is_wanted(snapshots: [Snapshot], volume: Str, id: Str) -> Bool {
   }
 }
 
-spec fn is_given_up(snapshots: [Snapshot]) -> Bool {
+pub spec fn is_given_up(snapshots: [Snapshot]) -> Bool {
   every snapshot in snapshots { snapshot.stage is :stopping | :unwanted }
 }
 
@@ -225,6 +225,7 @@ fn wait_for_progress(
 ) -> List<News>? {
   claim if result is some(news) { news.size == snapshots.size }
   claim if result is some(news) { is_true_of(news, snapshots) }
+  claim before Storage.run_copy(_, volume, id) { is_copying(snapshots, volume, id) }
 
   loop {
     began = Clock.monotonic()
@@ -267,10 +268,9 @@ fn ask_about_all(
     ),
   )
 
-  List.filled_by(snapshots.size, at => if copies[at] is :nothing {
-    deletions[at]
-  } else {
-    copies[at]
+  List.filled_by(snapshots.size, at => {
+    news = if snapshots[at].stage.holds_slot { copies.get(at) } else { deletions.get(at) }
+    news else panic("each list has an item for each snapshot")
   })
 }
 
@@ -282,6 +282,7 @@ fn ask_about_some(
   hold_slots: Bool,
 ) -> List<News> {
   claim result.size == snapshots.size
+  claim before Storage.run_copy(_, volume, id) { is_copying(snapshots, volume, id) }
   claim is_true_of(result, snapshots)
 
   tasks.map(snapshots, max_tasks: calls.max_at_once, snapshot => {

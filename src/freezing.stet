@@ -113,6 +113,13 @@ pub spec fn was_taken(name: Str, id: Str) -> Bool {
   any Storage.snapshot(_, volume, sent_id) returned _ { volume.name == name and sent_id == id }
 }
 
+pub spec fn was_found_needed(service: Str, volumes: [Volume]) -> Bool {
+  any Group.needed(group) returned names {
+    (any name in names { name == service })
+      and every volume in group.volumes { volumes.has(volume) }
+  }
+}
+
 // `possible` has the confirmed pauses and the unanswered ones, in order.
 data Pauses { confirmed: Set<Name> = Set(), possible: List<Name> = [] }
 
@@ -126,6 +133,8 @@ fn pause_services(control: Control, group: Group, id: Name) -> Pauses {
         and every dependent in service.dependents { Control.pause(_, dependent, id) returned _ }
     }
   }
+
+  claim before Control.pause(_, name, _) { was_found_needed(name, group.volumes) }
 
   // Only these services are asked, and the result is true to their answers.
   claim before Control.pause(_, name, sent_id) {
@@ -144,6 +153,7 @@ fn pause_services(control: Control, group: Group, id: Name) -> Pauses {
   var pauses = Pauses {}, failed = Set<Name>(), needed = group.needed()
   for service in group.services {
     invariant every name in pauses.confirmed { pauses.possible.has(name) }
+    invariant every name in needed { was_found_needed(name, group.volumes) }
     invariant is_after_dependents(pauses.possible, group.services)
 
     if tasks.is_canceled() { break }

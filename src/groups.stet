@@ -10,6 +10,8 @@ pub data Group { volumes: List<Volume> = [], services: List<Service> = [] }
 
 // Returns the groups in the order of their first volumes.
 pub fn form(services: [Service], volumes: [Volume]) -> List<Group> {
+  claim every group in result { group.is_within(services, volumes) }
+
   // Each volume that needs a service is linked to the first that was found to need it.
   var links = graph.UnionFind.new(), first_to_need = Map<Name, u32>()
   var first_unwritten: u32? = none
@@ -28,10 +30,14 @@ pub fn form(services: [Service], volumes: [Volume]) -> List<Group> {
 
   var groups = Map<Int, Group>()
   for at, volume in volumes {
+    invariant every _, group in groups { group.is_within(services, volumes) }
+
     groups.get_or_insert(links.find(at), Group {}).volumes.push(volume)
   }
 
   for service in services {
+    invariant every _, group in groups { group.is_within(services, volumes) }
+
     at = first_to_need.get(service.name) else continue
     groups.get_or_insert(links.find(at), Group {}).services.push(service)
   }
@@ -39,10 +45,16 @@ pub fn form(services: [Service], volumes: [Volume]) -> List<Group> {
   groups.values()
 }
 
+spec fn Group.is_within(self, services: [Service], volumes: [Volume]) -> Bool {
+  (every service in @services { services.has(service) })
+    and every volume in @volumes { volumes.has(volume) }
+}
+
 // What's left without the `lost` services, those that they rely on, and the volumes that need any
 // of them.
 pub fn Group.without(self, lost: Set<Name>) -> Group {
   claim every service in result.services { not lost.has(service.name) }
+  claim every volume in result.volumes { @volumes.has(volume) }
 
   var blocked = copy lost
   for service in @services {
@@ -57,12 +69,23 @@ pub fn Group.without(self, lost: Set<Name>) -> Group {
 
 // The services that its volumes need.
 pub fn Group.needed(self) -> Set<Name> {
+  // Each is a writer, or relies on another that's needed. A plan has no cycles, so that leads to a
+  // writer.
+  claim every name in result { @gives_reason_for(name, result) }
+
   var needed = Set.of(@volumes.flat_map(volume => volume.writers))
   for service in reverse @services {
+    invariant every name in needed { @gives_reason_for(name, needed) }
+
     if needed.has(service.name) { needed.extend(service.dependents) }
   }
 
   needed
+}
+
+spec fn Group.gives_reason_for(self, name: Name, needed: Set<Name>) -> Bool {
+  (any volume in @volumes { volume.writers.has(name) })
+    or any service in @services { needed.has(service.name) and service.dependents.has(name) }
 }
 
 // Such as "tables journal: web api db".

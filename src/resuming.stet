@@ -169,7 +169,7 @@ fn WorkState.is_finished(self) -> Bool { @is_over }
 // Keeps trying the record's stuck resumes, until `work` has ended and all have had their turns.
 // Those that are confirmed are struck off, even if it fails.
 pub fn resume_during(control: Control, edit record: Record, work: fn(edit Record) fails io.Error) {
-  groups = by_group(record.stuck)
+  stuck = copy record.stuck
   var failure: io.Error? = none
   (_, resumed) = with Work = WorkState {} {
     tasks.all(
@@ -177,12 +177,21 @@ pub fn resume_during(control: Control, edit record: Record, work: fn(edit Record
         work(edit record) catch e { failure = e }
         Work.finish()
       },
-      () => tasks.map(groups, stuck => resume_until_finished(control, stuck)),
+      () => resume_groups_until_finished(control, stuck),
     )
   }
 
-  record.strike_off(resumed.flat_map(resumes => resumes))
+  record.strike_off(resumed)
   if failure is some(e) { fail e }
+}
+
+fn resume_groups_until_finished(control: Control, stuck: [Resume]) -> List<Resume> {
+  claim every resume in result { Control.resume(_, resume.service, resume.id) returned _ }
+  claim before Control.resume(_, service, id) { lists_resume(stuck, service, id) }
+
+  tasks
+    .map(by_group(stuck), group => resume_until_finished(control, group))
+    .flat_map(resumed => resumed)
 }
 
 fn by_group(resumes: [Resume]) -> List<List<Resume>> {
@@ -256,15 +265,16 @@ fn keep_trying(control: Control, resume: Resume) -> Bool {
   false
 }
 
-// Tries resumes that have had their turns. It never gives up.
+// Tries resumes that have had their turns. It never gives up, so call it where it can't be
+// canceled.
 pub fn resume_all(control: Control, stuck: [Resume]) {
   claim every resume in stuck { Control.resume(_, resume.service, resume.id) returned _ }
 
   groups = by_group(stuck)
-  _ = tasks.uncanceled(
-    forever,
-    () => tasks.map(groups, group => resume_all_of_group(control, group)),
-  )
+  _ = tasks.map(groups, group => resume_all_of_group(control, group))
+  prove every group in groups {
+    every resume in group { Control.resume(_, resume.service, resume.id) returned _ }
+  }
 }
 
 fn resume_all_of_group(control: Control, stuck: [Resume]) {

@@ -8,8 +8,8 @@ import ./copying
 import ./freezing
 import ./groups { Group }
 import ./ledger { Entry, Ledger }
-import ./plan { Plan }
-import ./record { Backup, Record, Resume, Store, lists_resume }
+import ./plan { Plan, Volume }
+import ./record { Backup, Pause, Record, Resume, Store, lists_resume }
 import ./resuming { Work, WorkState }
 import ./rota { AtOnce, Rota, Tally }
 import ./storage { Storage }
@@ -24,8 +24,9 @@ spec fn is_stuck_or_resumed(stuck: [Resume], service: Str, id: Str) -> Bool {
 
 spec fn keeps_earlier_pauses(saved: Record, earlier: Record) -> Bool {
   (every pause in earlier.pauses {
-    identical(saved.pauses, earlier.pauses)
-      or every service in pause.services { is_stuck_or_resumed(saved.stuck, service, pause.id) }
+    every service in pause.services {
+      identical(saved.pauses, earlier.pauses) or is_stuck_or_resumed(saved.stuck, service, pause.id)
+    }
   })
     and every resume in earlier.stuck {
       is_stuck_or_resumed(saved.stuck, resume.service, resume.id)
@@ -133,21 +134,33 @@ fn Runner.back_up_until_canceled(
 
   claim before Control.pause(_, _, _) { Store.sync_folder returned _ }
 
-  // First see through what an earlier run left.
-  @retry_stuck_during(edit record, current => @resume_and_copy(storage, plan, poll, edit current))
-
-  prove keeps_earlier_pauses(record, old record)
+  @carry_on(storage, plan, poll, edit record)
   missing = plan.volumes.filter(volume => not record.backed_up.has(volume.name))
   if missing.is_empty() or tasks.is_canceled() { return }
 
   @store.sync_folder()
-  stuck = Set.of(record.stuck.map(resume => resume.service))
-  possible = Group { volumes: missing, services: plan.pause_order }.without(stuck)
-  formed = groups.form(possible.services, possible.volumes)
   @retry_stuck_during(
     edit record,
-    current => @back_up_groups(storage, plan, formed, poll, edit current),
+    current => @back_up_groups(storage, plan, missing, poll, edit current),
   )
+}
+
+// Sees through what an earlier run left.
+fn Runner.carry_on(self, storage: Storage, plan: Plan, poll: Duration, edit record: Record) {
+  claim record.pauses.is_empty()
+  claim keeps_earlier_pauses(record, old record)
+  claim before Store.save(_, saved) { keeps_earlier_pauses(saved, old record) }
+  claim if succeeds { Store.save never failed }
+  claim if succeeds {
+    last Store.save(_, saved) returned _ and identical(saved, record)
+  }
+
+  claim copying.keeps_slots(record.snapshots, old record.snapshots)
+  claim before Store.save(_, saved) { copying.keeps_slots(saved.snapshots, old record.snapshots) }
+  claim copying.adds_only_copied(record.backed_up, old record.backed_up)
+  claim copying.is_given_up(record.snapshots)
+
+  @retry_stuck_during(edit record, current => @resume_and_copy(storage, plan, poll, edit current))
 }
 
 // Runs `work` while it tries the resumes that were already stuck, and then saves the record.
@@ -161,7 +174,7 @@ fn Runner.back_up_groups(
   self,
   storage: Storage,
   plan: Plan,
-  formed: [Group],
+  missing: [Volume],
   poll: Duration,
   edit record: Record,
 ) {
@@ -170,7 +183,8 @@ fn Runner.back_up_groups(
   claim keeps_new_pauses(record.stuck)
   claim if succeeds { Store.save never failed }
 
-  claim record.pauses.is_empty() and keeps_earlier_pauses(record, old record)
+  claim record.pauses.is_empty()
+  claim keeps_earlier_pauses(record, old record)
   claim before Store.save(_, saved) { keeps_earlier_pauses(saved, old record) }
 
   claim copying.keeps_slots(record.snapshots, old record.snapshots)
@@ -180,16 +194,29 @@ fn Runner.back_up_groups(
   }
 
   claim copying.adds_only_copied(record.backed_up, old record.backed_up)
+  claim before Storage.run_copy(_, volume, id) {
+    copying.is_wanted(old record.snapshots, volume, id) or copying.was_collected(volume, id)
+  }
 
+  // A service whose earlier resume is stuck gets no pause, so those resumes never concern a
+  // snapshot's writer.
+  claim before Control.pause(_, service, _) {
+    every resume in old record.stuck { resume.service != service }
+  }
+
+  // Nor does any that wasn't found to be needed by a missing volume.
+  claim before Control.pause(_, service, _) { freezing.was_found_needed(service, missing) }
+
+  formed = form_groups(plan, missing, record.stuck)
   Ledger.begin_groups(formed.size)
-  (failure, stuck) = with Work = WorkState() {
+  var failure: io.Error? = none
+  (_, stuck) = with Work = WorkState() {
     tasks.cancel_when(
       () => tasks.all(
-        () => copy_and_clean_up(
-          storage,
-          edit record,
-          current => copying.copy_all(storage, @store, plan.copy_limits, poll, edit current),
-        ),
+        () => {
+          failure = @copy_and_clean_up(storage, plan, poll, edit record)
+          Work.finish()
+        },
         () => @freeze_all(storage, plan, formed),
       ),
       () => ledger.wait_for_failure(),
@@ -198,6 +225,23 @@ fn Runner.back_up_groups(
 
   end_groups(edit record, stuck)
   if (failure else Ledger.failure()) is some(e) { fail e }
+}
+
+// Leaves out the volumes that need a stuck service.
+fn form_groups(plan: Plan, volumes: [Volume], stuck: [Resume]) -> List<Group> {
+  claim every group in result {
+    every service in group.services {
+      every resume in stuck { resume.service != service.name }
+    }
+  }
+
+  claim every group in result {
+    every volume in group.volumes { volumes.has(volume) }
+  }
+
+  lost = Set.of(stuck.map(resume => resume.service))
+  possible = Group { volumes, services: plan.pause_order }.without(lost)
+  groups.form(possible.services, possible.volumes)
 }
 
 // Returns the resumes that are still stuck when the work ends.
@@ -282,7 +326,8 @@ fn Runner.retry_until_finished(self, stuck: [Resume]) -> List<Resume> {
 }
 
 fn Runner.resume_and_copy(self, storage: Storage, plan: Plan, poll: Duration, edit record: Record) {
-  claim record.pauses.is_empty() and keeps_earlier_pauses(record, old record)
+  claim record.pauses.is_empty()
+  claim keeps_earlier_pauses(record, old record)
   claim before Store.save(_, saved) { keeps_earlier_pauses(saved, old record) }
   claim if succeeds { Store.save never failed }
 
@@ -300,12 +345,23 @@ fn Runner.resume_and_copy(self, storage: Storage, plan: Plan, poll: Duration, ed
   }
 
   claim copying.adds_only_copied(record.backed_up, old record.backed_up)
+  claim copying.is_given_up(record.snapshots)
+  claim before Storage.run_copy(_, volume, id) {
+    copying.is_wanted(old record.snapshots, volume, id) or copying.was_collected(volume, id)
+  }
 
-  @settle(
-    storage,
-    edit record,
-    current => copying.copy_all(storage, @store, plan.copy_limits, poll, edit current),
-  )
+  @settle(storage, edit record, current => @copy_and_clean_up(storage, plan, poll, edit current))
+}
+
+fn Runner.resume_and_clean_up(self, storage: Storage?, edit record: Record) {
+  claim record.pauses.is_empty()
+  claim keeps_earlier_pauses(record, old record)
+  claim copying.keeps_slots(record.snapshots, old record.snapshots)
+
+  @settle(storage, edit record, current => {
+    clean_up(storage, edit current)
+    none
+  })
 }
 
 // Undoes whatever the record lists. Without storage, it only resumes, and keeps the snapshots.
@@ -316,7 +372,7 @@ pub fn Runner.recover(take self, storage: Storage?, edit record: Record) -> Bool
   claim before Store.save(_, saved) { copying.keeps_slots(saved.snapshots, old record.snapshots) }
 
   var is_saved = true
-  @retry_stuck_during(edit record, current => @settle(storage, edit current, _ => {})) catch e {
+  @retry_stuck_during(edit record, current => @resume_and_clean_up(storage, edit current)) catch e {
     Log.line("can't save the record: {e}")
     is_saved = false
   }
@@ -347,23 +403,22 @@ fn Runner.finish(take self, record: Record) {
   Log.line(
     "freed the state folder, since only stuck resumes are left: {system.unquoted_line(names)}"
   )
-  resuming.resume_all(control, record.stuck)
+  tasks.uncanceled(forever, () => resuming.resume_all(control, record.stuck))
 }
 
-// Resumes the record's groups side by side, while it runs `make_copies` and cleans up in storage.
+// Resumes the record's groups side by side, while it runs `work`.
 // The resumes wait for no save, so a failing disk can't hold them up. The caller saves afterward.
-fn Runner.settle(
-  self,
-  storage: Storage?,
-  edit record: Record,
-  make_copies: fn(edit Record) fails io.Error,
-) {
-  entries = record.pauses.map(pause => Entry { pause })
-  Ledger.begin_groups(entries.size)
-  (failure, stuck) = with Work = WorkState() {
+fn Runner.settle(self, storage: Storage?, edit record: Record, work: fn(edit Record) -> io.Error?) {
+  pauses = copy record.pauses
+  Ledger.begin_groups(pauses.size)
+  var failure: io.Error? = none
+  (_, stuck) = with Work = WorkState() {
     tasks.all(
-      () => copy_and_clean_up(storage, edit record, make_copies),
-      () => @bring_all_back(storage, entries),
+      () => {
+        failure = work(edit record)
+        Work.finish()
+      },
+      () => @bring_all_back(storage, pauses),
     )
   }
 
@@ -372,24 +427,47 @@ fn Runner.settle(
 }
 
 // Returns the resumes that are still stuck when the work ends.
-fn Runner.bring_all_back(self, storage: Storage?, entries: [Entry]) -> List<Resume> {
-  claim every entry in entries {
-    every service in entry.pause.services { is_stuck_or_resumed(result, service, entry.pause.id) }
+fn Runner.bring_all_back(self, storage: Storage?, pauses: [Pause]) -> List<Resume> {
+  claim every pause in pauses {
+    every service in pause.services { is_stuck_or_resumed(result, service, pause.id) }
   }
 
   tasks
-    .map(entries, entry => @retry_until_finished(@bring_back(storage, entry)))
+    .map(pauses, pause => @retry_until_finished(@bring_back(storage, Entry { pause })))
     .flat_map(stuck => stuck)
 }
 
 // The work that goes on beside the groups' tasks. It returns its failure, so that they can finish.
-fn copy_and_clean_up(
-  storage: Storage?,
+fn Runner.copy_and_clean_up(
+  self,
+  storage: Storage,
+  plan: Plan,
+  poll: Duration,
   edit record: Record,
-  make_copies: fn(edit Record) fails io.Error,
 ) -> io.Error? {
+  claim if result is none { Store.save never failed }
+  claim copying.is_given_up(record.snapshots)
+  claim copying.keeps_slots(record.snapshots, old record.snapshots)
+  claim copying.adds_only_copied(record.backed_up, old record.backed_up)
+  claim identical(record.pauses, old record.pauses) and identical(record.stuck, old record.stuck)
+
+  // The cleanup doesn't drop a copy that may still be running.
+  claim not any Store.save(_, earlier) returned _ {
+    not copying.keeps_slots(record.snapshots, earlier.snapshots)
+  }
+
   var failure: io.Error? = none
-  make_copies(edit record) catch e { failure = e }
+  copying.copy_all(storage, @store, plan.copy_limits, poll, edit record) catch e { failure = e }
+  clean_up(storage, edit record)
+  failure
+}
+
+// Returns once every group is back, and storage has been asked to delete what's left.
+fn clean_up(storage: Storage?, edit record: Record) {
+  claim if storage is not none { copying.is_given_up(record.snapshots) }
+  claim copying.keeps_slots(record.snapshots, old record.snapshots)
+  claim copying.adds_only_copied(record.backed_up, old record.backed_up)
+  claim identical(record.pauses, old record.pauses) and identical(record.stuck, old record.stuck)
 
   // Copies that are given up mustn't run on while some group is slow to resume.
   has_copies = record.snapshots.any(snapshot => snapshot.stage.holds_slot)
@@ -398,8 +476,6 @@ fn copy_and_clean_up(
   ledger.wait_for_all_groups()
   copying.collect(edit record)
   abandon_all(storage, edit record)
-  Work.finish()
-  failure
 }
 
 fn abandon_all(storage: Storage?, edit record: Record) {
@@ -408,6 +484,9 @@ fn abandon_all(storage: Storage?, edit record: Record) {
 
 // Once the groups' tasks have ended, their stuck resumes are all that's left of their pauses.
 fn end_groups(edit record: Record, stuck: [Resume]) {
+  claim every resume in stuck { record.stuck.has(resume) }
+  claim every resume in old record.stuck { record.stuck.has(resume) }
+
   record.pauses = []
   record.stuck.extend(stuck)
   Ledger.end_groups()
