@@ -1,6 +1,6 @@
 # Backup Window Runner
-An overnight backup command. It pauses services in dependency order, snapshots their volumes, resumes
-them in reverse order, and copies the snapshots to backup storage within each host's limit. It resumes
+An overnight backup command. In independent groups, it pauses services in dependency order, snapshots their
+volumes, resumes them in reverse order, and copies the snapshots within each host's limit. It resumes
 everything that it paused, even after its own crash. PROTOCOL.md describes the two web services that
 it calls, and NOTES.md has its finer rules.
 
@@ -12,20 +12,23 @@ stand-ins for the services:
     export CONTROL_URL=http://127.0.0.1:8750 CONTROL_TOKEN=any
     export STORAGE_URL=http://127.0.0.1:8750 STORAGE_TOKEN=any
     tmp/main check example/plan.json
+    tmp/main groups example/plan.json
     tmp/main run example/plan.json --state tmp/state --until "$(date -u -d '+1 hour' +%FT%TZ)"
     tmp/main recover --state tmp/state
     kill $!
 
 - `check` checks a plan, and prints the order of its pauses.
+- `groups` prints what will go down together in a fresh backup, and which services never will.
 - `run` makes a backup in the window that closes at `--until`, and prints whether each volume was
   backed up. Its log goes to standard error, and the work goes on even if nobody reads that.
   `--timeout` limits each call (10s), and `--poll` is how often it asks about copies (5s).
+  `--at-once` is how many groups may be down at once, from 1 to 16 (4).
 - `recover` resumes and cleans up whatever a run left behind, and starts nothing.
 - `--moved` tells either that the same web services have new addresses. Without it, they won't take an
   earlier run's pauses or snapshots to other URLs.
 
 **If a service won't resume,** the command frees the state folder and keeps trying, so alert on one that
-outlasts its window. Later runs leave out that service, and those that it relies on, until it's back.
+outlasts its window. Later runs leave out the volumes that need that service, until it's back.
 
 **If a run is killed, services may stay paused until the next `run` or `recover`** with the same
 `--state` folder and URLs, so have a supervisor restart it. With the same `--until` and plan, a run
@@ -33,7 +36,7 @@ carries on with the same backup. A URL has to be https, unless it's on this mach
 
 | Exit code | Meaning |
 |-|-|
-| 0 | Every volume was backed up, or `check` or `recover` succeeded. |
+| 0 | Every volume was backed up, or `check`, `groups` or `recover` succeeded. |
 | 1 | Some volumes weren't backed up. Nothing is left paused or copying. |
 | 2 | A setting, the plan or the record is wrong, or another command has the state folder. If it's the plan or one of storage's settings, an earlier run's services have been resumed. Otherwise they may still be paused. |
 | 3 | Nothing is left paused, but a copy or a snapshot may remain, or the record couldn't be saved. Run `recover`. |
@@ -46,22 +49,45 @@ A plan is JSON, as in example/plan.json. Unknown fields, unknown names, names de
 | `hosts` | Each one's `name`, and its `copy_limit`, which is how many copies it may run at once. |
 | `services` | Each one's `name`, and optionally the services that it `relies_on`. |
 | `volumes` | Each one's `name`, its `host`, and its `writers`, which are all the services that write to it. |
-| `max_pause_seconds` | The time allowed for all the pauses and snapshots together. It's 300 by default. |
+| `max_pause_seconds` | The time allowed for each group's pauses and snapshots together, from the start of its turn. It's 300 by default. |
 
 A name has 1 to 255 letters, digits or any of `-_.@`, and doesn't begin with a dot.
 
+## Groups
+A volume *needs* its writers, and every service that relies on one of them, directly or through others.
+Volumes that need a service in common are in one group, and so are those linked by a chain of such
+volumes. Those with no writers form one group. A run groups just the volumes that are still missing, and
+pauses only what they need.
+
+Each group has its own ID, lease, time limit and resumes. Groups take their turns in the order of their
+first volumes in the plan. A turn lasts from asking for the lease until each of the group's resumes is
+confirmed or has had two minutes. Its copies follow its own resumes and hold no turn, and each host's
+limit counts all groups together.
+
 ## Hosts that hang
-Snapshots are asked for 32 at a time, and each turn goes to the host with the fewest unanswered requests.
+A group's snapshots are asked for 32 at a time, and each turn goes to the host with the fewest unanswered requests.
 So a hung host costs the others about one `--timeout` at most, wherever its volumes stand. It's given up
 on within about five timeouts of the others finishing. **Each further hung host can cost one timeout more,**
 so with the default settings some 25 of them can use up `max_pause_seconds`, and then healthy hosts lose
 snapshots too. A host that has answered about any snapshot isn't given up on, so its other volumes can
 keep the pause going until that limit.
 
+**A hung host delays the waiting groups,** since each group with a volume on it finds that out afresh. Such
+a group keeps its turn about five timeouts longer (47 s by default). If the host has answered about some of
+its snapshots, or storage won't confirm the lease's end, that can grow to `max_pause_seconds` and a second.
+So with G such groups ahead of it, a group waits up to G / `--at-once` times that long, rounded up: for ten,
+with the defaults, about 2.5 minutes, and 15 at worst.
+
+Copies are asked about in rounds. Every 32 deletions that hang add a timeout to a round, and then sit the
+rounds out for a while. A new group's copies start within about a second if their host has room.
+
 ## The recovery record
-record.json in the state folder has the two URLs. It lists the services that may be paused, by this run or an earlier one, and what they rely on, each
+record.json in the state folder has the two URLs. It lists each group's services that may be paused,
+by this run or an earlier one, and what they rely on, each
 snapshot and whether its copy may be running, and the volumes that are done. It's saved before the
-calls that it covers (src/record.stet).
+calls that it covers (src/record.stet). A record from before groups is read, with its pause as one group.
+A build from before groups refuses a new record, so to go back, run `recover` until it exits with 0, and
+then remove record.json.
 
 ## What's proved, and what's only tested
 Each proof is about one command, from the plan and the record that it has read. The numbers are those
@@ -69,14 +95,17 @@ of the rules in NOTES.md.
 
 | Rule | Proved | Only tested |
 |-|-|-|
-| 1. Resumes | No service is asked to pause until a record that lists it has been saved, and no later save leaves it out before its resume is confirmed. A run doesn't return until each pause that may have worked has a confirmed resume. The last two also hold for the pauses and stuck resumes in a record that it has loaded. A service whose resume is stuck gets no pause. | That the resumes are reached, and go ahead through signals, a full or failing disk, a plan that never arrives, unusable settings for storage or a log that isn't being read. That a later run keeps trying stuck ones, and backs up the rest. |
+| 1. Resumes | No service is asked to pause until a record that lists it has been saved, and its group only strikes it off once its resume is confirmed. A run doesn't return until each pause that may have worked has a confirmed resume. The last two also hold for the pauses and stuck resumes in a record that it has loaded. A service whose resume is stuck gets no pause. | That what's written is always the latest of every group's part. That the resumes are reached, and go ahead through signals, a full or failing disk, a plan that never arrives, unusable settings for storage or a log that isn't being read. That a later run keeps trying stuck ones, and backs up the rest. |
 | 2. Snapshots | A snapshot is only requested under a confirmed lease, after the volume's writers are confirmed paused, and before their resumes. If one isn't confirmed, the record says so, and the step that closes the lease comes before any resume. | That this step waits until storage confirms the lease's end or the lease runs out, so that a late request can't take effect. What a hung host costs the others, and when it's given up on. |
-| 3. Order | No service is asked to pause before its dependents are confirmed paused, and the pauses are noted in such an order. Each resume waits until those noted after it are confirmed, until one has been tried for two minutes. | Finding each service's dependents, the order that's saved for a restart, and the order once a resume is stuck, in that command or a later one. |
+| 3. Order | No service is asked to pause before its dependents are confirmed paused, and the pauses are noted in such an order. Each resume waits until those noted after it in its group are confirmed, until one has been tried for two minutes. | Finding each service's dependents, the order that's saved for a restart, and the order once a resume is stuck, in that command or a later one. |
 | 4. Copy limits | No copy is requested until a record that counts it has been saved. It stays counted, even in another backup, until storage says that it's over. Starting copies never takes a host's count over its limit, and leaves no snapshot waiting for a host that has room. | That the limits and hosts are the plan's, that a host that hangs leaves the others time to copy, and that these steps together keep each limit across restarts. |
 | 5. The window | The cleanup starts no copy. | The rest: the window, signals, timeouts and retries. |
-| 6. The report | A volume counts as backed up only if storage said that its copy was done, or the record already had it for this window and plan. Only a confirmed snapshot of this backup is copied. | Turning that into the report and the exit code. |
+| 6. The report | A volume counts as backed up only if storage said that its copy was done, or the record already had it for this window and plan. A group only hands a snapshot over to be copied if it's confirmed, and only this backup's snapshots, from the record or collected from groups, are copied. | That what's collected is what was handed over. Turning that into the report and the exit code. |
 | 7. Other sites | Without `--moved`, a command only gets a control or a storage whose URL is the record's, if that has one and lists a pause or a snapshot. | Turning a setting into the URL that's compared, that the calls go there, and that other URLs begin a new backup. |
 | 8. One command | Nothing, but the compiler checks that the folder is freed by giving up the only value that can save the record. | The lock itself, when it's freed, and that only resumes follow. |
+| 9. Only what's needed | A service is only asked to pause if it's in a set worked out from volumes on the run's list of missing ones. Each service in that set writes one of them, or is listed as a dependent of another in the set. | Making that list, finding the dependents and refusing cycles. That the groups are the right ones, and leave nothing out, which is compared with a slow model. |
+| 10. Independence | Nothing. | All of it, with slow pauses, snapshots, leases, resumes and saves, and after a restart. |
+| 11. `--at-once` | Nothing. | All of it. |
 
 Also proved:
 - A call counts as confirmed only if it's answered with a 200 that has that call's own state. That it
@@ -86,9 +115,10 @@ Also proved:
 - Pauses, resumes, snapshots, copies and saves can't be made from anywhere but the functions that
   have these claims, and the report isn't printed until the work is over.
 - No index, sum or precondition in this program's own code can fail, apart from 64-bit counts of
-  dropped log lines and of requests for snapshots. It has two explicit panics, checked as it runs: for a
-  record that was edited to name a host outside its plan, and for a command's work being started twice.
-- At most 32 snapshots hold a turn at once. That each request waits for one is only tested.
+  dropped log lines, groups and requests for snapshots. It has six explicit panics, checked as it runs. One
+  is for a record that was edited to name a host outside its plan, one for a plan with over 2^32 volumes,
+  and the rest for slips in the code.
+- At most 32 of a group's snapshots hold a turn at once. That each request waits for one is only tested.
 
 Reading the plan is only tested, and so are writing the record, its surviving a power cut, and reading
 it back. So whatever spans a restart rests on tests as well as on the proofs. That each step is handed
@@ -97,6 +127,6 @@ the right plan and record is also only tested.
 The tests run the whole program against fake services that check the rules at each call, with
 simulated kills, power cuts, disk faults, and lost or late calls. The fakes allow a resume out of order
 only once its pause, or that of the service that it passes, has lasted two minutes. test/run.py runs the built program, on up to 1,000 services
-and 5,000 volumes, and is the only test of a stopped terminal, a full pipe, the rarer signals, or that the log
+and 5,000 volumes, in one group or 1,000, and is the only test of a stopped terminal, a full pipe, the rarer signals, or that the log
 is written before the end. All of this relies on the
 services keeping to PROTOCOL.md.
