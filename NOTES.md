@@ -84,7 +84,8 @@ None.
 - Storage has no call that only asks about a copy, so nothing is asked once the window has closed. If a
   run is killed and restarted after that, copies that finished in between are reported as not backed up.
 - Each snapshot is deleted once it's copied or abandoned. The last cleanup gets six attempts within
-  five minutes, and leaves the rest in the record for the next command.
+  five minutes, and leaves the rest in the record for the next command. If groups are still down when
+  copies are abandoned, there's one such cleanup at once, and another after their resumes.
 - A record that can't be read is never overwritten, and stops the command.
 - Copy limits only count the runs that share a state folder.
 - A log that isn't being read holds up no work. Its latest 20,000 lines are kept until it's read, and

@@ -83,8 +83,8 @@ rounds out for a while. A new group's copies start within about a second if thei
 
 ## The recovery record
 record.json in the state folder has the two URLs. It lists each group's services that may be paused,
-by this run or an earlier one, and what they rely on, each
-snapshot and whether its copy may be running, and the volumes that are done. It's saved before the
+by this run or an earlier one, and what they rely on, each snapshot and whether its copy may be running,
+and the volumes that are done. It's saved before the
 calls that it covers (src/record.stet). A record from before groups is read, with its pause as one group.
 A build from before groups refuses a new record, so to go back, run `recover` until it exits with 0, and
 then remove record.json.
@@ -95,7 +95,7 @@ of the rules in NOTES.md.
 
 | Rule | Proved | Only tested |
 |-|-|-|
-| 1. Resumes | No service is asked to pause until a record that lists it has been saved, and its group only strikes it off once its resume is confirmed. A run doesn't return until each pause that may have worked has a confirmed resume. The last two also hold for the pauses and stuck resumes in a record that it has loaded. A service whose resume is stuck gets no pause. | That what's written is always the latest of every group's part. That the resumes are reached, and go ahead through signals, a full or failing disk, a plan that never arrives, unusable settings for storage or a log that isn't being read. That a later run keeps trying stuck ones, and backs up the rest. |
+| 1. Resumes | No service is asked to pause until a record that lists it has been saved, and its group only strikes it off once its resume is confirmed. A run doesn't return until each pause that may have worked has a confirmed resume. The last two also hold for the pauses and stuck resumes in a record that it has loaded. A service whose resume is stuck gets no pause. | That the resumes are reached, and go ahead through signals, a full or failing disk, a plan that never arrives, unusable settings for storage or a log that isn't being read. That a later run keeps trying stuck ones, and backs up the rest. |
 | 2. Snapshots | A snapshot is only requested under a confirmed lease, after the volume's writers are confirmed paused, and before their resumes. If one isn't confirmed, the record says so, and the step that closes the lease comes before any resume. | That this step waits until storage confirms the lease's end or the lease runs out, so that a late request can't take effect. What a hung host costs the others, and when it's given up on. |
 | 3. Order | No service is asked to pause before its dependents are confirmed paused, and the pauses are noted in such an order. Each resume waits until those noted after it in its group are confirmed, until one has been tried for two minutes. | Finding each service's dependents, the order that's saved for a restart, and the order once a resume is stuck, in that command or a later one. |
 | 4. Copy limits | No copy is requested until a record that counts it has been saved. It stays counted, even in another backup, until storage says that it's over. Starting copies never takes a host's count over its limit, and leaves no snapshot waiting for a host that has room. | That the limits and hosts are the plan's, that a host that hangs leaves the others time to copy, and that these steps together keep each limit across restarts. |
@@ -122,7 +122,9 @@ Also proved:
 
 Reading the plan is only tested, and so are writing the record, its surviving a power cut, and reading
 it back. So whatever spans a restart rests on tests as well as on the proofs. That each step is handed
-the right plan and record is also only tested.
+the right plan and record is also only tested. The groups' tasks and the copies share the record through a
+ledger (src/ledger.stet). The proofs cover what each side gives it, and that joining the parts drops no
+pause that's still down and none of the record's copies. That each save writes the latest parts is only tested.
 
 The tests run the whole program against fake services that check the rules at each call, with
 simulated kills, power cuts, disk faults, and lost or late calls. The fakes allow a resume out of order

@@ -36,7 +36,7 @@ data RunOptions {
   state: cli.File,          // the folder for the recovery record
   timeout: Interval = 10s,  // how long to wait for each call
   poll: Interval = 5s,      // how often to ask about running copies
-  at_once: AtOnce = 4,      // how many groups may be down at once, from 1 to 16
+  at_once: AtOnce = 4,      // how many groups may be down at once
   moved: Bool,              // the same web services have new addresses
 }
 
