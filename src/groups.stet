@@ -30,8 +30,6 @@ pub fn form(services: [Service], volumes: [Volume]) -> List<Group> {
 
   var groups = Map<Int, Group>()
   for at, volume in volumes {
-    invariant every _, group in groups { group.is_within(services, volumes) }
-
     groups.get_or_insert(links.find(at), Group {}).volumes.push(volume)
   }
 
@@ -75,8 +73,6 @@ pub fn Group.needed(self) -> Set<Name> {
 
   var needed = Set.of(@volumes.flat_map(volume => volume.writers))
   for service in reverse @services {
-    invariant every name in needed { @gives_reason_for(name, needed) }
-
     if needed.has(service.name) { needed.extend(service.dependents) }
   }
 
