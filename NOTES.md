@@ -1,13 +1,18 @@
 # Notes
 
 ## Open questions
-None.
+- **Should a volume count as left out if a kept service only relies on one of its writers?** The ticket
+  for `--keep-running` leaves out the volumes that the service writes, and backs up the rest. But with web
+  kept running, db can't be paused (rule 3), so tables can't be snapshotted (rule 2). Those rules win, and
+  every volume that *needs* a kept service is left out. So `--keep-running web` exits with 0 without the
+  database's volumes, which the log, the report and `groups` all name. They could instead be
+  `NOT backed up`, with exit code 1.
 
 ## Rules that must always hold
 1. Every service that may have been paused is resumed, whether the run fails, times out, is
    interrupted, or is killed and restarted. An unanswered pause counts as a pause. The record lists
    the service until its resume is confirmed. An unread log, a disk that can't be written, a plan
-   that can't be read and storage's settings don't prevent the resume.
+   that can't be read, a wrong name after `--keep-running` and storage's settings don't prevent the resume.
 2. A volume is snapshotted only while every service that writes to it is confirmed paused.
 3. A service is paused before those that it relies on, and resumed after them. The order gives way only
    to a resume that has been tried for two minutes.
@@ -21,10 +26,15 @@ None.
     restart.
 11. A run never has more than `--at-once` groups down at once, apart from resumes that have had their
     two minutes.
+12. A run sends no pause to a service named by its `--keep-running`.
 
 ## Other rules
 - A run forms its groups as its pauses begin, from the volumes still missing. It first leaves out those
-  that need a service whose earlier resume is still stuck.
+  that need a service that's kept running, and skips those that need one whose earlier resume is still
+  stuck. A volume that needs both is reported as left out.
+- `--keep-running` doesn't change what an earlier run is owed. A kept service that it left paused is
+  resumed, and a snapshot that it took for this backup is still copied. If that copy fails, the volume
+  is reported as left out.
 - A group's services are paused one at a time, in `check`'s order. If one won't pause, the volumes that
   need it are skipped, and no pause is sent to a service that only they need. The rest are backed up.
 - A turn lasts from asking for the lease until the snapshots are over and each of the group's resumes is
@@ -66,8 +76,9 @@ None.
   backups, as the window's end does. Ctrl-Z is ignored.
 - SIGKILL, SIGSTKFLT and the signals for faults, such as SIGABRT, can't be caught, and count as a kill.
   Nor can SIGSTOP, SIGTTIN and SIGTTOU, so services stay paused for as long as those suspend a run.
-- A `run` whose plan is wrong does what `recover` does before it exits. So does one that's
-  interrupted before it has its plan, or that owes resumes and can't read the plan within `--timeout`.
+- A `run` whose plan is wrong, or lacks a service that `--keep-running` names, does what `recover` does
+  before it exits. So does one that's interrupted before it has its plan, or that owes resumes and can't
+  read the plan within `--timeout`.
 - If storage's settings are missing or unusable, `run` and `recover` say so at once and make no call to
   it. They wait out any lease, resume everything, keep the snapshots in the record, and exit with 2.
 - Whenever a bad setting leaves resumes owed, the message says that services may still be paused.
