@@ -3,7 +3,7 @@
 //
 // Each list of services here is in the order of the pauses, so dependents come first.
 import graph
-import ./plan { Name, Service, Volume }
+import ./plan { Name, Plan, Service, Volume }
 
 // Volumes that are linked by the services that they need, and all of those services.
 pub data Group { volumes: List<Volume> = [], services: List<Service> = [] }
@@ -63,6 +63,13 @@ pub fn Group.without(self, lost: Set<Name>) -> Group {
     volumes: @volumes.filter(volume => not volume.writers.any(name => blocked.has(name))),
     services: @services.filter(service => not blocked.has(service.name)),
   }
+}
+
+// The names of the volumes that need any of these services, in the plan's order.
+pub fn volumes_needing(plan: Plan, services: Set<Name>) -> Set<Name> {
+  others = Group { volumes: plan.volumes, services: plan.pause_order }.without(services).volumes
+  Set.of(plan.volumes.map(volume => volume.name))
+    .difference(Set.of(others.map(volume => volume.name)))
 }
 
 // The services that its volumes need.

@@ -68,6 +68,13 @@ test "the groups match the model's" (sketch: Sketch) {
   expect form(site.pause_order, site.volumes) == model_groups(site, site.volumes)
 }
 
+test "the volumes that need some services match the model's" (sketch: Sketch, numbers: Writers) {
+  site = sketch.plan()
+  kept = numbers.map(at => site.pause_order[at].name)
+  volumes = site.volumes.filter(volume => kept.any(name => needs(site, volume, name)))
+  expect volumes_needing(site, Set.of(kept)).keys() == volumes.map(volume => volume.name)
+}
+
 test "without some services, just the volumes that need none of them are left" (
   sketch: Sketch,
   numbers: Writers,

@@ -15,7 +15,7 @@ import ./freezing
 import ./groups
 import ./ledger { Book, Ledger }
 import ./log_queue { LogQueue, Unwritten }
-import ./plan { Plan }
+import ./plan { Name, Plan }
 import ./record { Record, Store, Writer, new_writer }
 import ./resuming { EndedTurns, Turns }
 import ./rota { AtOnce }
@@ -26,10 +26,14 @@ import ./storage { Storage }
 data Options { command: Command }
 
 type Command =
-  | check(plan: cli.File)            // check a plan, and print the order of its pauses
-  | groups(plan: cli.File)           // print what will go down together in a fresh backup
-  | run(plan: cli.File, RunOptions)  // make a backup
-  | recover(RecoverOptions)          // undo whatever a run left behind, and start nothing
+  | check(plan: cli.File)                  // check a plan, and print the order of its pauses
+  | groups(plan: cli.File, GroupsOptions)  // print what will go down together in a fresh backup
+  | run(plan: cli.File, RunOptions)        // make a backup
+  | recover(RecoverOptions)                // undo whatever a run left behind, and start nothing
+
+data GroupsOptions {
+  keep_running: List<Text>,  // don't pause this service, and leave out the volumes that need it
+}
 
 data RunOptions {
   until: Moment,            // when the window closes, such as 2027-03-02T05:00:00Z
@@ -49,6 +53,7 @@ data RecoverOptions {
 type Interval = Duration where it > 0s, "must be more than 0s"
 
 Options is cli.Cli { command as "COMMAND" }
+GroupsOptions is cli.Cli { keep_running as "--keep-running NAME" }
 
 RunOptions is cli.Cli {
   until as "--until TIME", state as "--state DIR", at_once as "--at-once N"
@@ -109,6 +114,20 @@ fn read_plan(file: cli.File, time_limit: Duration = forever) -> Plan {
   plan.parse(source) catch e {
     fail CannotStart { message: "the plan is wrong: {e.message}" }
   }
+}
+
+// The services that --keep-running names.
+fn find_kept(plan: Plan, names: [Text]) -> Set<Name> {
+  var kept = Set<Name>()
+  for name in names {
+    service = plan.pause_order.first_where(listed => listed.name == name) else fail CannotStart {
+      message: "can't keep {name} running, since it isn't one of the plan's services",
+    }
+
+    kept.add(service.name)
+  }
+
+  kept
 }
 
 fn complain(message: Str) { Log.line("backup-window: {system.unquoted_line(message)}") }
@@ -190,12 +209,15 @@ fn check(file: cli.File) -> Outcome {
   Outcome { exit_code: 0, report: read_plan(file).pause_order.map(service => Text(service.name)) }
 }
 
-fn list_groups(file: cli.File) -> Outcome {
+fn list_groups(file: cli.File, options: GroupsOptions) -> Outcome {
   plan = read_plan(file)
-  formed = groups.form(plan.pause_order, plan.volumes)
+  left_out = groups.volumes_needing(plan, find_kept(plan, options.keep_running))
+  formed =
+    groups.form(plan.pause_order, plan.volumes.filter(volume => not left_out.has(volume.name)))
   paused = Set.of(formed.flat_map(group => group.services.map(service => service.name)))
   others = plan.pause_order.map(service => service.name).filter(name => not paused.has(name))
   var report = formed.map(group => group.describe())
+  if not left_out.is_empty() { report.push("(left out): {left_out.keys().join(" ")}") }
   if not others.is_empty() { report.push("(never paused): {others.join(" ")}") }
   Outcome { exit_code: 0, report }
 }
@@ -285,7 +307,7 @@ fn carry_out(command: Command) -> Outcome {
       Turns = EndedTurns() {
     match command {
       :check(file) => check(file)
-      :groups(file) => list_groups(file)
+      :groups(file, options) => list_groups(file, options)
       :run(file, options) => run(file, options)
       :recover(options) => recover(options)
     } catch e {

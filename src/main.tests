@@ -52,8 +52,13 @@ fn expect_without_settings(plan: [u8], command: Str, is_right: fn(CommandResult)
   })
 }
 
-fn expect_groups(plan: [u8], stdout: Str) {
-  expect_without_settings(plan, "groups plan.json", result => result == CommandResult { stdout })
+fn keeping(command: Str, services: [Str]) -> Text {
+  command + services.map(name => " --keep-running {name}").join("")
+}
+
+fn expect_groups(plan: [u8], stdout: Str, kept: [Str] = []) {
+  command = keeping("groups plan.json", kept)
+  expect_without_settings(plan, command, result => result == CommandResult { stdout })
 }
 
 test "groups prints what goes down together" {
@@ -99,6 +104,52 @@ test "groups refuses a cycle, even among services that no volume needs" {
 
 fn is_refusal(result: CommandResult, words: Str) -> Bool {
   result.exit_code == 2 and result.stdout.is_empty() and result.stderr.contains(words)
+}
+
+test "groups leaves out the volumes of services that are kept running" {
+  expect_groups(
+    example_plan,
+    "tables journal uploads: web api db\narchive: (none)\n(left out): inboxes\n"
+      + "(never paused): mail\n",
+    kept: ["mail"],
+  )
+}
+
+test "groups takes several services to keep running, and a repeat changes nothing" {
+  expect_groups(
+    example_plan,
+    "uploads: web api\narchive: (none)\n(left out): tables journal inboxes\n"
+      + "(never paused): db mail\n",
+    kept: ["mail", "db", "mail"],
+  )
+}
+
+test "a volume that's left out links no groups" {
+  plan = `{"hosts": [{"name": "h", "copy_limit": 1}], "services": [{"name": "scan"},`
+    + `{"name": "index"}, {"name": "sync"}, {"name": "viewer", "relies_on": ["sync"]},`
+    + `{"name": "monitor"}], "volumes": [`
+    + `{"name": "shared", "host": "h", "writers": ["scan", "sync", "index"]},`
+    + `{"name": "terms", "host": "h", "writers": ["index"]},`
+    + `{"name": "scans", "host": "h", "writers": ["scan"]}]}`
+  expect_groups(
+    plan,
+    "terms: index\nscans: scan\n(left out): shared\n(never paused): viewer sync monitor\n",
+    kept: ["monitor", "sync"],
+  )
+}
+
+test "groups also leaves out a volume whose writer a kept service relies on" {
+  expect_groups(
+    example_plan,
+    "inboxes: mail\narchive: (none)\n(left out): tables journal uploads\n"
+      + "(never paused): web api db\n",
+    kept: [each("web", "api")],
+  )
+}
+
+test "groups refuses to keep running what isn't a service" {
+  command = keeping("groups plan.json", ["mail", "inboxes"])
+  expect_without_settings(example_plan, command, result => is_refusal(result, "inboxes"))
 }
 
 // ## Resuming
