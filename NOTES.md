@@ -5,7 +5,7 @@
   for `--keep-running` leaves out the volumes that the service writes, and backs up the rest. But with web
   kept running, db can't be paused (rule 3), so tables can't be snapshotted (rule 2). Those rules win, and
   every volume that *needs* a kept service is left out. So `--keep-running web` exits with 0 without the
-  database's volumes, which the log, the report and `groups` all name. They could instead be
+  database's volumes, though the report and `groups` name them. They could instead be
   `NOT backed up`, with exit code 1.
 
 ## Rules that must always hold

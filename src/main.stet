@@ -36,12 +36,13 @@ data GroupsOptions {
 }
 
 data RunOptions {
-  until: Moment,            // when the window closes, such as 2027-03-02T05:00:00Z
-  state: cli.File,          // the folder for the recovery record
-  timeout: Interval = 10s,  // how long to wait for each call
-  poll: Interval = 5s,      // how often to ask about running copies
-  at_once: AtOnce = 4,      // how many groups may be down at once
-  moved: Bool,              // the same web services have new addresses
+  until: Moment,             // when the window closes, such as 2027-03-02T05:00:00Z
+  state: cli.File,           // the folder for the recovery record
+  timeout: Interval = 10s,   // how long to wait for each call
+  poll: Interval = 5s,       // how often to ask about running copies
+  at_once: AtOnce = 4,       // how many groups may be down at once
+  keep_running: List<Text>,  // don't pause this service, and leave out the volumes that need it
+  moved: Bool,               // the same web services have new addresses
 }
 
 data RecoverOptions {
@@ -56,7 +57,10 @@ Options is cli.Cli { command as "COMMAND" }
 GroupsOptions is cli.Cli { keep_running as "--keep-running NAME" }
 
 RunOptions is cli.Cli {
-  until as "--until TIME", state as "--state DIR", at_once as "--at-once N"
+  until as "--until TIME",
+  state as "--state DIR",
+  at_once as "--at-once N",
+  keep_running as "--keep-running NAME"
 }
 
 RecoverOptions is cli.Cli { state as "--state DIR" }
@@ -242,23 +246,34 @@ fn back_up(
   options: RunOptions,
   edit record: Record,
 ) -> Outcome {
-  // A plan that's wrong, or never arrives, mustn't keep an earlier run's services paused.
+  // A wrong plan or name, or a plan that never arrives, mustn't keep an earlier run's services
+  // paused.
   time_limit = if record.owes_resumes() { options.timeout } else { forever }
-  plan = read_plan(file, time_limit) catch e {
+  (plan, kept) = {
+    given = read_plan(file, time_limit)
+    (given, find_kept(given, options.keep_running))
+  } catch e {
     complain(e.message)  // This comes first, since a stuck resume may never end.
     _ = undo(runner, storage, edit record)
     return Outcome { exit_code: exit_cannot_start }
   }
 
-  is_tidy = runner.back_up(storage, plan, options.until, options.poll, options.at_once, edit record)
-  report = plan.volumes.map(volume => {
-    status: Str = if record.backed_up.has(volume.name) { "backed up" } else { "NOT backed up" }
-    "{volume.name}: {status}"
-  })
+  left_out = groups.volumes_needing(plan, kept)
+  for name in kept { Log.line("keeping {name} running") }
+  is_tidy =
+    runner.back_up(storage, plan, kept, options.until, options.poll, options.at_once, edit record)
+  names = plan.volumes.map(volume => volume.name)
+  report = names.map(name => "{name}: {status(record.backed_up.has(name), left_out.has(name))}")
 
   if not is_tidy { return Outcome { exit_code: exit_needs_recovery, report } }
-  is_complete = plan.volumes.all(volume => record.backed_up.has(volume.name))
+  is_complete = names.all(name => record.backed_up.has(name) or left_out.has(name))
   Outcome { exit_code: if is_complete { 0 } else { exit_incomplete }, report }
+}
+
+table status(is_backed_up: Bool, is_left_out: Bool) -> Str {
+  true  | _     => "backed up"
+  false | true  => "left out"
+  false | false => "NOT backed up"
 }
 
 fn recover(options: RecoverOptions) -> Outcome {

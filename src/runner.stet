@@ -8,7 +8,7 @@ import ./copying
 import ./freezing
 import ./groups { Group }
 import ./ledger { Entry, Ledger }
-import ./plan { Plan, Volume }
+import ./plan { Name, Plan, Volume }
 import ./record { Backup, Pause, Record, Resume, Store, lists_resume }
 import ./resuming { Work, WorkState }
 import ./rota { AtOnce, Rota, Tally }
@@ -47,11 +47,13 @@ spec fn are_all_resumed(earlier: Record) -> Bool {
   }) and every resume in earlier.stuck { Control.resume(_, resume.service, resume.id) returned _ }
 }
 
-// When the window closes, the work is canceled, and only resumes and cleanups go on.
+// When the window closes, the work is canceled, and only resumes and cleanups go on. The `kept`
+// services stay running, so no snapshot is taken of a volume that needs one.
 pub fn Runner.back_up(
   take self,
   storage: Storage,
   plan: Plan,
+  kept: Set<Name>,
   until: Moment,
   poll: Duration,
   at_once: AtOnce,
@@ -92,7 +94,9 @@ pub fn Runner.back_up(
   record.begin(Backup { until_ms: until.ms(), plan_digest: plan.digest })
   var is_saved = true
   tasks.cancel_when(
-    () => with Rota = Tally(at_once) { @back_up_until_canceled(storage, plan, poll, edit record) },
+    () => with Rota = Tally(at_once) {
+      @back_up_until_canceled(storage, plan, kept, poll, edit record)
+    },
     () => {
       if clock.sleep_until(until, check_every: 10s) is :woke { Log.line("the window has closed") }
     },
@@ -109,6 +113,7 @@ fn Runner.back_up_until_canceled(
   self,
   storage: Storage,
   plan: Plan,
+  kept: Set<Name>,
   poll: Duration,
   edit record: Record,
 ) {
@@ -141,7 +146,7 @@ fn Runner.back_up_until_canceled(
   @store.sync_folder()
   @retry_stuck_during(
     edit record,
-    current => @back_up_groups(storage, plan, missing, poll, edit current),
+    current => @back_up_groups(storage, plan, kept, missing, poll, edit current),
   )
 }
 
@@ -174,6 +179,7 @@ fn Runner.back_up_groups(
   self,
   storage: Storage,
   plan: Plan,
+  kept: Set<Name>,
   missing: [Volume],
   poll: Duration,
   edit record: Record,
@@ -207,7 +213,7 @@ fn Runner.back_up_groups(
   // Nor does any that wasn't found to be needed by a missing volume.
   claim before Control.pause(_, service, _) { freezing.was_found_needed(service, missing) }
 
-  formed = form_groups(plan, missing, record.stuck)
+  formed = form_groups(plan, kept, missing, record.stuck)
   Ledger.begin_groups(formed.size)
   var failure: io.Error? = none
   (_, stuck) = with Work = WorkState() {
@@ -227,8 +233,8 @@ fn Runner.back_up_groups(
   if (failure else Ledger.failure()) is some(e) { fail e }
 }
 
-// Leaves out the volumes that need a stuck service.
-fn form_groups(plan: Plan, volumes: [Volume], stuck: [Resume]) -> List<Group> {
+// Leaves out the volumes that need a service that's kept running or stuck.
+fn form_groups(plan: Plan, kept: Set<Name>, volumes: [Volume], stuck: [Resume]) -> List<Group> {
   claim every group in result {
     every service in group.services {
       every resume in stuck { resume.service != service.name }
@@ -239,7 +245,7 @@ fn form_groups(plan: Plan, volumes: [Volume], stuck: [Resume]) -> List<Group> {
     every volume in group.volumes { volumes.has(volume) }
   }
 
-  lost = Set.of(stuck.map(resume => resume.service))
+  lost = kept.union(Set.of(stuck.map(resume => resume.service)))
   possible = Group { volumes, services: plan.pause_order }.without(lost)
   groups.form(possible.services, possible.volumes)
 }
