@@ -52,7 +52,9 @@ spec fn Group.is_within(self, services: [Service], volumes: [Volume]) -> Bool {
 // of them.
 pub fn Group.without(self, lost: Set<Name>) -> Group {
   claim every service in result.services { not lost.has(service.name) }
-  claim every volume in result.volumes { @volumes.has(volume) }
+  claim every volume in result.volumes {
+    @volumes.has(volume) and every writer in volume.writers { not lost.has(writer) }
+  }
 
   var blocked = copy lost
   for service in @services {

@@ -122,6 +122,16 @@ fn read_plan(file: cli.File, time_limit: Duration = forever) -> Plan {
 
 // The services that --keep-running names.
 fn find_kept(plan: Plan, names: [Text]) -> Set<Name> {
+  claim succeeds == every name in names {
+    any service in plan.pause_order { service.name == name }
+  }
+
+  claim if succeeds {
+    every name in names {
+      any found in result { found == name }
+    }
+  }
+
   var kept = Set<Name>()
   for name in names {
     service = plan.pause_order.first_where(listed => listed.name == name) else fail CannotStart {
@@ -227,6 +237,11 @@ fn list_groups(file: cli.File, options: GroupsOptions) -> Outcome {
 }
 
 fn run(file: cli.File, options: RunOptions) -> Outcome {
+  // A service that's named by --keep-running gets no pause.
+  claim before Control.pause(_, service, _) {
+    every name in options.keep_running { name != service }
+  }
+
   Store.create(options.state.path()) catch e {
     fail CannotStart { message: "can't make the state folder: {e}" }
   }

@@ -77,6 +77,15 @@ pub fn Runner.back_up(
   // Nor does one drop a copy that an earlier run left running, even for another backup.
   claim before Store.save(_, saved) { copying.keeps_slots(saved.snapshots, old record.snapshots) }
 
+  // A kept service gets no pause, and nothing that it writes is snapshotted while it runs.
+  claim before Control.pause(_, service, _) {
+    every name in kept { name != service }
+  }
+
+  claim before Storage.snapshot(_, volume, _) {
+    every writer in volume.writers { not kept.has(writer) }
+  }
+
   // A volume counts as backed up only if storage said that its copy was done, or if the record
   // already had it for this window and plan.
   spec is_continued = old record.backup == Backup { until_ms: until.ms(), plan_digest: plan.digest }
@@ -138,6 +147,9 @@ fn Runner.back_up_until_canceled(
   claim copying.adds_only_copied(record.backed_up, old record.backed_up)
 
   claim before Control.pause(_, _, _) { Store.sync_folder returned _ }
+  claim before Control.pause(_, service, _) {
+    every name in kept { name != service }
+  }
 
   @carry_on(storage, plan, poll, edit record)
   missing = plan.volumes.filter(volume => not record.backed_up.has(volume.name))
@@ -210,7 +222,11 @@ fn Runner.back_up_groups(
     every resume in old record.stuck { resume.service != service }
   }
 
-  // Nor does any that wasn't found to be needed by a missing volume.
+  // Nor does one that's kept running, or that wasn't found to be needed by a missing volume.
+  claim before Control.pause(_, service, _) {
+    every name in kept { name != service }
+  }
+
   claim before Control.pause(_, service, _) { freezing.was_found_needed(service, missing) }
 
   formed = form_groups(plan, kept, missing, record.stuck)
@@ -237,12 +253,14 @@ fn Runner.back_up_groups(
 fn form_groups(plan: Plan, kept: Set<Name>, volumes: [Volume], stuck: [Resume]) -> List<Group> {
   claim every group in result {
     every service in group.services {
-      every resume in stuck { resume.service != service.name }
+      not kept.has(service.name) and every resume in stuck { resume.service != service.name }
     }
   }
 
   claim every group in result {
-    every volume in group.volumes { volumes.has(volume) }
+    every volume in group.volumes {
+      volumes.has(volume) and every writer in volume.writers { not kept.has(writer) }
+    }
   }
 
   lost = kept.union(Set.of(stuck.map(resume => resume.service)))
