@@ -129,8 +129,9 @@ fn Book.collect(edit self) -> List<Snapshot> {
   replace(edit @uncollected, [])
 }
 
-// Forgets the groups, once the owner's record has all that they left.
-fn Book.end_groups(edit self) {
+// Replaces the groups' parts with the owner's record, which has all that they left.
+fn Book.end_groups(edit self, take record: Record) {
+  @set_record(record)
   @back = Set()
   @stuck = []
 }

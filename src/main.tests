@@ -1526,6 +1526,38 @@ test "one group's slow save keeps no other group paused" {
   })
 }
 
+test "one group's save keeps another's snapshots that are waiting for a slot" {
+  with_site(() => {
+    use_stacks(3)
+    Peers.copy_time = 1m
+    Peers.slow_calls = [("PUT services/db", 2s)]
+    process = start_command("{backup_command} --at-once 1 --poll 1s")
+
+    // The first group's copies fill the host, and a call about one stalls. So the only save that
+    // follows the second group's snapshots is the third group's.
+    wait(2500ms)
+    Peers.slow_calls.push(("PUT volumes/tables0", 1h))
+    expect becomes_true(3s, () => Peers.is_paused("db2"))
+    kill_all([process])
+
+    Peers.slow_calls = []
+    Peers.events = []
+    expect run_command(backup_command).exit_code == 0 and Peers.is_tidy()
+    expect Peers.names_in("snapshot").sorted() == ["journal2", "tables2"]
+  })
+}
+
+test "a snapshot that was taken but not confirmed isn't copied, even by a restart" {
+  with_site(() => {
+    Peers.wrong_answers = [("PUT volumes/tables", answer_with(202))]
+    since = checkpoint()
+    if each(false, true) { kill_run_after(each(1s, 10s)) }
+    expect run_command(backup_command).stdout == report_without(["tables"])
+    expect Peers.events.has("snapshot tables") and Peers.is_tidy()
+    expect since.outgoing_calls("PUT /volumes/tables").all(call => not call.text.contains("/copy"))
+  })
+}
+
 test "in any order of the tasks, no more groups are down than --at-once allows" {
   set_time_limit(120s)
   with_site(() => {

@@ -513,5 +513,5 @@ fn end_groups(edit record: Record, stuck: [Resume]) {
 
   record.pauses = []
   record.stuck.extend(stuck)
-  Ledger.end_groups()
+  Ledger.end_groups(record)
 }
