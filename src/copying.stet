@@ -58,6 +58,16 @@ pub fn copy_all(
 
   claim adds_only_copied(record.backed_up, old record.backed_up)
 
+  // Nor is any other saved for a restart to copy.
+  claim before Store.save(_, saved) {
+    every snapshot in saved.snapshots {
+      if snapshot.stage is :waiting | :copying {
+        is_wanted(old record.snapshots, snapshot.volume, snapshot.id)
+          or was_collected(snapshot.volume, snapshot.id)
+      }
+    }
+  }
+
   // A service that's stuck paused stays in the record throughout.
   claim before Store.save(_, saved) {
     identical(saved.pauses, old record.pauses) and identical(saved.stuck, old record.stuck)

@@ -1,6 +1,9 @@
 // What the groups' tasks add to the record. One task owns the Record and makes the copies, while
 // each group pauses and resumes in a task of its own. Whichever of them saves, both parts are
 // written.
+//
+// A proof can't follow a value through a shared port. So the claims here say what a Book keeps,
+// whatever the order of the calls, and those in runner.stet and record.stet say what it's given.
 import io
 import tasks
 import ./plan { Name }
@@ -36,31 +39,78 @@ pub type Book {
   is_unsaved: Bool = false,
   save_error: io.Error? = none,
 }
+  // A pause stays until its group is handed over, and what that still owed stays until the owner's
+  // record takes its place.
+  claim every method except [hand_over] {
+    (every entry in old @down { @down.has(entry) }) and every id in @back { (old @back).has(id) }
+  }
 
-pub fn Book.new() -> Book { Book {} }
+  claim every method except [hand_over, end_groups] { @stuck == old @stuck }
+  claim every method except [set_record, end_groups] {
+    identical(@record, Record { ..old @record, snapshots: @record.snapshots })
+  }
+
+  // Snapshots only come in by `hand_over`, and only move on by `collect`.
+  claim every method except [hand_over, collect] { @uncollected == old @uncollected }
+  claim every method except [set_record, end_groups, collect] {
+    @record.snapshots == old @record.snapshots
+  }
+
+  // A save stays due until some task takes the record to write it.
+  claim every method except [take_unsaved] {
+    if old @is_unsaved { @is_unsaved }
+  }
+
+pub fn Book.new() -> Book {
+  claim result.uncollected.is_empty() and result.back.is_empty()
+
+  Book {}
+}
 
 const changed = tasks.Notify.new()
 
 // ## Saving
 
 fn Book.set_record(edit self, take record: Record) {
+  claim identical(@record, old record) and @is_unsaved
+
   @record = record
   @is_unsaved = true
 }
 
 // Returns the whole record, unless another task's save has already covered it.
 fn Book.take_unsaved(edit self) -> Record? {
+  claim (result is not none) == old @is_unsaved
+  claim if result is some(whole) { (old self).is_all_in(whole) }
+
+  // Nor is a snapshot added or changed, which a restart could take for a confirmed one.
+  claim if result is some(whole) {
+    every snapshot in whole.snapshots {
+      @record.snapshots.has(snapshot)
+        or @uncollected.has(snapshot)
+        or any entry in @down { entry.snapshots.has(snapshot) }
+    }
+  }
+
   if not replace(edit @is_unsaved, false) { return none }
   @whole()
 }
 
+// Whether nothing is left out, but for a pause that has been handed over.
+spec fn Book.is_all_in(self, whole: Record) -> Bool {
+  (every pause in @record.pauses { whole.pauses.has(pause) or @back.has(pause.id) })
+    and (every entry in @down {
+      whole.pauses.has(entry.pause)
+        and every snapshot in entry.snapshots { whole.snapshots.has(snapshot) }
+    })
+    and whole.stuck == @record.stuck + @stuck
+    and (every snapshot in @record.snapshots { whole.snapshots.has(snapshot) })
+    and (every snapshot in @uncollected { whole.snapshots.has(snapshot) })
+    and identical(whole.backed_up, @record.backed_up)
+}
+
 fn Book.whole(self) -> Record {
-  // Nothing is left out, but for a pause that has been handed over.
-  claim every pause in @record.pauses { result.pauses.has(pause) or @back.has(pause.id) }
-  claim every entry in @down { result.pauses.has(entry.pause) }
-  claim result.stuck == @record.stuck + @stuck
-  claim every snapshot in @record.snapshots { result.snapshots.has(snapshot) }
-  claim identical(result.backed_up, @record.backed_up)
+  claim @is_all_in(result)
 
   Record {
     ..@record,
@@ -72,6 +122,9 @@ fn Book.whole(self) -> Record {
 }
 
 fn Book.note_failure(edit self, take error: io.Error) {
+  // Any other task that the failed write covered has to make its own.
+  claim @is_unsaved
+
   @is_unsaved = true
   @save_error = error
   changed.wake_all()
@@ -86,6 +139,8 @@ pub fn wait_for_failure() {
 // ## The groups' side
 
 fn Book.enter(edit self, take entry: Entry) {
+  claim @down.has(old entry) and @is_unsaved
+
   @down.push(entry)
   @is_unsaved = true
 }
@@ -94,7 +149,9 @@ fn Book.enter(edit self, take entry: Entry) {
 fn Book.hand_over(edit self, id: Name, take stuck: List<Resume>, take snapshots: List<Snapshot>) {
   // No other group loses anything.
   claim every entry in old @down { @down.has(entry) or entry.pause.id == id }
+  claim every other in @back { (old @back).has(other) or other == id }
   claim @stuck == old @stuck + old stuck
+  claim @uncollected == old @uncollected + old snapshots
 
   @down.retain(entry => entry.pause.id != id)
   @back.add(id)
@@ -124,6 +181,11 @@ fn Book.are_all_back(self) -> Bool { @awaited == 0 }
 
 // Returns the snapshots that have been handed over since the last call.
 fn Book.collect(edit self) -> List<Snapshot> {
+  claim result == old @uncollected and @uncollected.is_empty()
+
+  // A group may save before the owner does, so they're kept for that.
+  claim @record.snapshots == old @record.snapshots + result
+
   @is_new = false
   @record.snapshots.extend(@uncollected)
   replace(edit @uncollected, [])
@@ -131,7 +193,9 @@ fn Book.collect(edit self) -> List<Snapshot> {
 
 // Replaces the groups' parts with the owner's record, which has all that they left.
 fn Book.end_groups(edit self, take record: Record) {
-  @set_record(record)
+  claim identical(@record, old record)
+
+  @record = record
   @back = Set()
   @stuck = []
 }

@@ -86,16 +86,14 @@ claim never uses Storage.run_copy except [copying.copy_all]
 claim never uses freezing.freeze except [Runner.back_up]
 claim never uses Store.save except [Runner.back_up, Runner.recover]
 claim never uses Store.save_group except [freezing.freeze]
+claim never uses Ledger.set_record except [Store.save]
+claim never uses Ledger.enter except [Store.save_group]
+claim never uses Ledger.take_unsaved except [Store.write]
 claim never uses Ledger.hand_over except [Runner.bring_back]
+claim never uses Ledger.collect except [copying.collect]
+claim never uses Ledger.end_groups except [Runner.settle, Runner.back_up_groups]
 
-claim never uses files except [
-  files.read,
-  Store.create,
-  Store.open,
-  Store.sync_folder,
-  Store.save,
-  Store.save_group,
-]
+claim never uses files except [files.read, Store.create, Store.open, Store.sync_folder, Store.write]
 
 const exit_incomplete: u8 = 1
 const exit_cannot_start: u8 = 2

@@ -184,12 +184,20 @@ pub fn Store.sync_folder(self) { tasks.uncanceled(forever, () => io.sync_parent(
 
 // Saves the record, along with what the groups have added to it.
 pub fn Store.save(self, record: Record) {
+  claim before Ledger.set_record(given) { identical(given, record) }
+  claim before Store.write(_) { Ledger.set_record called }
+  claim succeeds == (Store.write returned _)
+
   Ledger.set_record(record)
   @write()
 }
 
 // Adds a group that's about to be paused to what was last saved.
 pub fn Store.save_group(self, entry: Entry) {
+  claim before Ledger.enter(given) { identical(given, entry) }
+  claim before Store.write(_) { Ledger.enter called }
+  claim succeeds == (Store.write returned _)
+
   Ledger.enter(entry)
   @write()
 }
@@ -202,6 +210,15 @@ pub fn new_writer() -> semaphore.Semaphore { semaphore.Semaphore.new(1) }
 // A save goes through even after a signal, or once the window has closed. A disk that hangs doesn't
 // hold up the other tasks, which may have services paused.
 fn Store.write(self) {
+  // It writes the ledger's whole record, and nothing else.
+  claim before io.save(_, bytes) {
+    last Ledger.take_unsaved() returned some(whole) and bytes == json.encode(whole).bytes
+  }
+
+  // It only succeeds if that worked, or no save was due. The ledger hears of any failure.
+  claim if succeeds { io.save returned _ or Ledger.take_unsaved returned none }
+  claim after io.save failed _ { Ledger.note_failure called }
+
   tasks.uncanceled(forever, () => semaphore.with_permit(Writer, () => {
     whole = Ledger.take_unsaved() else return
     path: Path = "{@folder}/record.json"

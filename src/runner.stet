@@ -73,6 +73,7 @@ pub fn Runner.back_up(
 
   // No save strikes a service off before its resume is confirmed, so a restart still owes it one.
   claim before Store.save(_, saved) { keeps_earlier_pauses(saved, old record) }
+  claim before Ledger.end_groups(given) { keeps_earlier_pauses(given, old record) }
 
   // Nor does one drop a copy that an earlier run left running, even for another backup.
   claim before Store.save(_, saved) { copying.keeps_slots(saved.snapshots, old record.snapshots) }
@@ -98,6 +99,13 @@ pub fn Runner.back_up(
   claim before Storage.run_copy(_, volume, id) {
     copying.was_collected(volume, id)
       or (is_continued and copying.is_wanted(old record.snapshots, volume, id))
+  }
+
+  // And no group hands one over to be copied unless storage has confirmed it.
+  claim before Ledger.hand_over(_, _, snapshots) {
+    every snapshot in snapshots {
+      snapshot.stage is :unwanted or freezing.was_taken(snapshot.volume, snapshot.id)
+    }
   }
 
   record.begin(Backup { until_ms: until.ms(), plan_digest: plan.digest })
@@ -199,6 +207,7 @@ fn Runner.back_up_groups(
   proved require record.pauses.is_empty()
 
   claim keeps_new_pauses(record.stuck)
+  claim before Ledger.end_groups(given) { keeps_new_pauses(given.stuck) }
   claim if succeeds { Store.save never failed }
 
   claim record.pauses.is_empty()
@@ -304,6 +313,11 @@ fn Runner.freeze_and_resume(
     }
   }
 
+  // So a group only takes its own entry out of the ledger, and leaves all that it still owes.
+  claim before Ledger.hand_over(id, stuck, _) {
+    keeps_new_pauses(stuck) and every Store.save_group(_, saved) returned _ { saved.pause.id == id }
+  }
+
   if not rota.wait_for_turn(at) or Ledger.failure() is not none {
     Ledger.skip()
     return []
@@ -393,6 +407,7 @@ pub fn Runner.recover(take self, storage: Storage?, edit record: Record) -> Bool
   claim are_all_resumed(old record)
 
   claim before Store.save(_, saved) { keeps_earlier_pauses(saved, old record) }
+  claim before Ledger.end_groups(given) { keeps_earlier_pauses(given, old record) }
   claim before Store.save(_, saved) { copying.keeps_slots(saved.snapshots, old record.snapshots) }
 
   var is_saved = true
