@@ -238,6 +238,15 @@ def test_large_plan_with_a_group_for_each_service():
     assert site.most_groups_down <= 4
 
 
+def test_large_plan_with_most_services_kept_running():
+    site, command = prepare("kept", hosts=100, services=1000, volumes=5000, chained=False)
+    kept = [word for i in range(20, 1000) for word in ("--keep-running", f"s{i}")]
+    lines = subprocess.check_output([command[0], "groups", "kept.json", *kept], text=True).splitlines()
+    assert len(lines) == 22 and lines[20] == "(left out): " + " ".join(f"v{i}" for i in range(5000) if i % 1000 >= 20)
+    finish(site, start([*command, *kept]), 0, backed_up=100)
+    assert set(site.pauses) == {f"s{i}" for i in range(20)}
+
+
 def test_kill_with_many_groups_down():
     site, command = prepare("many-down", hosts=10, services=40, volumes=40, chained=False)
     site.unanswered = "/volumes"
