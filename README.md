@@ -23,12 +23,13 @@ stand-ins for the services:
   backed up. Its log goes to standard error, and the work goes on even if nobody reads that.
   `--timeout` limits each call (10s), and `--poll` is how often it asks about copies (5s).
   `--at-once` is how many groups may be down at once, from 1 to 16 (4).
+- `--keep-running NAME` tells `run` or `groups` that a service can't go down tonight (see below).
 - `recover` resumes and cleans up whatever a run left behind, and starts nothing.
-- `--moved` tells either that the same web services have new addresses. Without it, they won't take an
+- `--moved` tells `run` or `recover` that the same web services have new addresses. Without it, they won't take an
   earlier run's pauses or snapshots to other URLs.
 
 **If a service won't resume,** the command frees the state folder and keeps trying, so alert on one that
-outlasts its window. Later runs leave out the volumes that need that service, until it's back.
+outlasts its window. Later runs skip the volumes that need that service, until it's back.
 
 **If a run is killed, services may stay paused until the next `run` or `recover`** with the same
 `--state` folder and URLs, so have a supervisor restart it. With the same `--until` and plan, a run
@@ -36,9 +37,9 @@ carries on with the same backup. A URL has to be https, unless it's on this mach
 
 | Exit code | Meaning |
 |-|-|
-| 0 | Every volume was backed up, or `check`, `groups` or `recover` succeeded. |
-| 1 | Some volumes weren't backed up. Nothing is left paused or copying. |
-| 2 | A setting, the plan or the record is wrong, or another command has the state folder. If it's the plan or one of storage's settings, an earlier run's services have been resumed. Otherwise they may still be paused. |
+| 0 | Every volume was backed up or `left out`, or `check`, `groups` or `recover` succeeded. |
+| 1 | Some volumes were `NOT backed up`. Nothing is left paused or copying. |
+| 2 | A setting, the plan, a name after `--keep-running` or the record is wrong, or another command has the state folder. If it's the plan, that name or one of storage's settings, an earlier run's services have been resumed. Otherwise they may still be paused. |
 | 3 | Nothing is left paused, but a copy or a snapshot may remain, or the record couldn't be saved. Run `recover`. |
 
 ## The plan
@@ -63,6 +64,21 @@ Each group has its own ID, lease, time limit and resumes. Groups take their turn
 first volumes in the plan. A turn lasts from asking for the lease until each of the group's resumes is
 confirmed or has had two minutes. Its copies follow its own resumes and hold no turn, and each host's
 limit counts all groups together.
+
+## Keeping a service running
+`run` takes `--keep-running NAME` any number of times. It logs each such service, sends it no pause, and
+leaves out the volumes that need it. Those are reported as `left out`, unless this backup already has
+them, and don't make the exit code 1. The option lasts for one command and doesn't begin a new backup, so a
+later run with the same `--until` backs up just what's missing.
+
+**That can be more than the service writes,** since nothing that it relies on can be paused either. In the
+example, keeping web running leaves out db's volumes too. `groups` takes the option, and shows this beforehand:
+
+    $ tmp/main groups example/plan.json --keep-running web
+    inboxes: mail
+    archive: (none)
+    (left out): tables journal uploads
+    (never paused): web api db
 
 ## Hosts that hang
 A group's snapshots are asked for 32 at a time, and each turn goes to the host with the fewest unanswered requests.
@@ -95,17 +111,18 @@ of the rules in NOTES.md.
 
 | Rule | Proved | Only tested |
 |-|-|-|
-| 1. Resumes | No service is asked to pause until a record that lists it has been saved, and its group only strikes it off once its resume is confirmed. A run doesn't return until each pause that may have worked has a confirmed resume. The last two also hold for the pauses and stuck resumes in a record that it has loaded. A service whose resume is stuck gets no pause. | That the resumes are reached, and go ahead through signals, a full or failing disk, a plan that never arrives, unusable settings for storage or a log that isn't being read. That a later run keeps trying stuck ones, and backs up the rest. |
+| 1. Resumes | No service is asked to pause until a record that lists it has been saved, and no later save leaves it out before its resume is confirmed (both link by link, as below). A run doesn't return until each pause that may have worked has a confirmed resume. The last two also hold for the pauses and stuck resumes in a record that it has loaded. A service whose resume is stuck gets no pause. | That the resumes are reached, and go ahead through signals, a full or failing disk, a plan that never arrives, unusable settings for storage or a log that isn't being read. That a later run keeps trying stuck ones, and backs up the rest. |
 | 2. Snapshots | A snapshot is only requested under a confirmed lease, after the volume's writers are confirmed paused, and before their resumes. If one isn't confirmed, the record says so, and the step that closes the lease comes before any resume. | That this step waits until storage confirms the lease's end or the lease runs out, so that a late request can't take effect. What a hung host costs the others, and when it's given up on. |
 | 3. Order | No service is asked to pause before its dependents are confirmed paused, and the pauses are noted in such an order. Each resume waits until those noted after it in its group are confirmed, until one has been tried for two minutes. | Finding each service's dependents, the order that's saved for a restart, and the order once a resume is stuck, in that command or a later one. |
 | 4. Copy limits | No copy is requested until a record that counts it has been saved. It stays counted, even in another backup, until storage says that it's over. Starting copies never takes a host's count over its limit, and leaves no snapshot waiting for a host that has room. | That the limits and hosts are the plan's, that a host that hangs leaves the others time to copy, and that these steps together keep each limit across restarts. |
 | 5. The window | The cleanup starts no copy. | The rest: the window, signals, timeouts and retries. |
-| 6. The report | A volume counts as backed up only if storage said that its copy was done, or the record already had it for this window and plan. A group only hands a snapshot over to be copied if it's confirmed, and only this backup's snapshots, from the record or collected from groups, are copied. | That what's collected is what was handed over. Turning that into the report and the exit code. |
+| 6. The report | A volume counts as backed up only if storage said that its copy was done, or the record already had it for this window and plan. A snapshot is only copied if storage confirmed it, or the record already had it to be copied for this backup (link by link, as below). | Turning that into the report and the exit code. |
 | 7. Other sites | Without `--moved`, a command only gets a control or a storage whose URL is the record's, if that has one and lists a pause or a snapshot. | Turning a setting into the URL that's compared, that the calls go there, and that other URLs begin a new backup. |
 | 8. One command | Nothing, but the compiler checks that the folder is freed by giving up the only value that can save the record. | The lock itself, when it's freed, and that only resumes follow. |
 | 9. Only what's needed | A service is only asked to pause if it's in a set worked out from volumes on the run's list of missing ones. Each service in that set writes one of them, or is listed as a dependent of another in the set. | Making that list, finding the dependents and refusing cycles. That the groups are the right ones, and leave nothing out, which is compared with a slow model. |
 | 10. Independence | Nothing. | All of it, with slow pauses, snapshots, leases, resumes and saves, and after a restart. |
 | 11. `--at-once` | Nothing. | All of it. |
+| 12. `--keep-running` | A run sends no pause to a service that the option names, and asks for no snapshot of a volume that one writes. The names are accepted just if they're all the plan's services. | Reading the command line, which other volumes are left out, that the rest are backed up, and what follows a wrong name. |
 
 Also proved:
 - A call counts as confirmed only if it's answered with a 200 that has that call's own state. That it
@@ -122,13 +139,32 @@ Also proved:
 
 Reading the plan is only tested, and so are writing the record, its surviving a power cut, and reading
 it back. So whatever spans a restart rests on tests as well as on the proofs. That each step is handed
-the right plan and record is also only tested. The groups' tasks and the copies share the record through a
-ledger (src/ledger.stet). The proofs cover what each side gives it, and that joining the parts drops no
-pause that's still down and none of the record's copies. That each save writes the latest parts is only tested.
+the right plan and record is also only tested.
 
+### Through the ledger
+The groups' tasks and the copies share the record through a ledger (src/ledger.stet). No one claim can follow
+a value through shared state, so rules 1 and 6 are proved link by link:
+- **What it's given.** A group takes only its own pause out, and leaves each resume that isn't confirmed. When
+  the groups end, the record that replaces their parts has all of those. Only confirmed snapshots are handed
+  over to be copied.
+- **What it keeps,** in any order of the calls. Nothing else removes a group's pause. What's collected for
+  copying is exactly what was handed over, and it stays in the ledger's record until the copies' next save.
+- **What's written.** A save writes all that the ledger has, including other groups' snapshots that are
+  waiting for a slot, and adds no snapshot. It only skips the write if another save has taken the record
+  since its own change. A write that fails is reported to the ledger, which makes the save due again.
+
+That the links fit together is only tested: that there's one ledger, that no two groups have the same ID,
+and that saves take turns, so that none counts on a write that's still under way. src/record.tests compares
+each save with a plain model, and has groups save at once on a failing disk.
+
+### The tests
 The tests run the whole program against fake services that check the rules at each call, with
 simulated kills, power cuts, disk faults, and lost or late calls. The fakes allow a resume out of order
 only once its pause, or that of the service that it passes, has lasted two minutes. test/run.py runs the built program, on up to 1,000 services
 and 5,000 volumes, in one group or 1,000, and is the only test of a stopped terminal, a full pipe, the rarer signals, or that the log
 is written before the end. All of this relies on the
 services keeping to PROTOCOL.md.
+
+`stet test --thorough` tries about seven in ten of the widest simulation's single faults. slow/faults.py gives
+it three minutes, which has been enough for all of them, and fails below nine in ten. CI doesn't run that,
+so run it after changing what a run does.
