@@ -106,23 +106,24 @@ A build from before groups refuses a new record, so to go back, run `recover` un
 then remove record.json.
 
 ## What's proved, and what's only tested
-Each proof is about one command, from the plan and the record that it has read. The numbers are those
-of the rules in NOTES.md.
+Each proof is about one command, from the plan and the record that it has read. The proofs rule out harm.
+**None says that a backup gets made, or how soon.** Whatever the table says about saving the record, or about
+which snapshots are copied, is proved in parts (see "Through the ledger"). The numbers are those of the rules in NOTES.md.
 
 | Rule | Proved | Only tested |
 |-|-|-|
-| 1. Resumes | No service is asked to pause until a record that lists it has been saved, and no later save leaves it out before its resume is confirmed (both link by link, as below). A run doesn't return until each pause that may have worked has a confirmed resume. The last two also hold for the pauses and stuck resumes in a record that it has loaded. A service whose resume is stuck gets no pause. | That the resumes are reached, and go ahead through signals, a full or failing disk, a plan that never arrives, unusable settings for storage or a log that isn't being read. That a later run keeps trying stuck ones, and backs up the rest. |
-| 2. Snapshots | A snapshot is only requested under a confirmed lease, after the volume's writers are confirmed paused, and before their resumes. If one isn't confirmed, the record says so, and the step that closes the lease comes before any resume. | That this step waits until storage confirms the lease's end or the lease runs out, so that a late request can't take effect. What a hung host costs the others, and when it's given up on. |
-| 3. Order | No service is asked to pause before its dependents are confirmed paused, and the pauses are noted in such an order. Each resume waits until those noted after it in its group are confirmed, until one has been tried for two minutes. | Finding each service's dependents, the order that's saved for a restart, and the order once a resume is stuck, in that command or a later one. |
-| 4. Copy limits | No copy is requested until a record that counts it has been saved. It stays counted, even in another backup, until storage says that it's over. Starting copies never takes a host's count over its limit, and leaves no snapshot waiting for a host that has room. | That the limits and hosts are the plan's, that a host that hangs leaves the others time to copy, and that these steps together keep each limit across restarts. |
+| 1. Resumes | No service is asked to pause until a record that lists it has been saved, and no later save leaves it out before its resume is confirmed. Once a backup or a recovery has begun, it doesn't end until each pause that may have worked has a confirmed resume. An earlier run's pauses are kept and resumed in the same way. A service whose earlier resume is stuck gets no pause. | That a command gets that far, which it doesn't if its command line, control's settings or the record is wrong. That the resumes go ahead through signals, a full or failing disk, a plan that never arrives, unusable settings for storage or a log that isn't being read. That a later run keeps trying stuck ones, and backs up the rest. |
+| 2. Snapshots | A snapshot is only requested under a confirmed lease, after the volume's writers are confirmed paused, and before their resumes. The record notes the lease first, and any unconfirmed snapshot marks the lease to be closed. | That the resumes then wait until storage confirms the lease's end or the lease runs out, so that a late request can't take effect. What a hung host costs the others, and when it's given up on. |
+| 3. Order | No service is asked to pause until those that rely on it are confirmed paused. A group's resumes go in the reverse order, each waiting for the one before to be confirmed, until one has been tried for two minutes. | Finding which services rely on each one, the order that's saved for a restart, and the order once a resume is stuck, in that command or a later one. |
+| 4. Copy limits | No copy is requested until a record that counts it has been saved. It stays counted, even in another backup, until storage says that it's over. Giving out slots never takes a host's count over its limit, and leaves no slot free that a waiting snapshot could use. | That a copy with a slot is then started, and its end noticed (REVIEWS.md has two cases where that's late). That the limits and hosts are the plan's, that a host that hangs leaves the others time to copy, and that these steps together keep each limit across restarts. |
 | 5. The window | The cleanup starts no copy. | The rest: the window, signals, timeouts and retries. |
-| 6. The report | A volume counts as backed up only if storage said that its copy was done, or the record already had it for this window and plan. A snapshot is only copied if storage confirmed it, or the record already had it to be copied for this backup (link by link, as below). | Turning that into the report and the exit code. |
-| 7. Other sites | Without `--moved`, a command only gets a control or a storage whose URL is the record's, if that has one and lists a pause or a snapshot. | Turning a setting into the URL that's compared, that the calls go there, and that other URLs begin a new backup. |
-| 8. One command | Nothing, but the compiler checks that the folder is freed by giving up the only value that can save the record. | The lock itself, when it's freed, and that only resumes follow. |
-| 9. Only what's needed | A service is only asked to pause if it's in a set worked out from volumes on the run's list of missing ones. Each service in that set writes one of them, or is listed as a dependent of another in the set. | Making that list, finding the dependents and refusing cycles. That the groups are the right ones, and leave nothing out, which is compared with a slow model. |
+| 6. The report | A volume counts as backed up only if storage said that its copy was done, or the record already had it for this window and plan. A snapshot is only copied if storage confirmed it, or the record already had it to be copied for this backup. | Turning that into the report and the exit code. |
+| 7. Other sites | While the record lists a pause or a snapshot, a URL that differs from the recorded one is refused, unless `--moved` is given. | Turning a setting into the URL that's compared, that the calls go there, and that other URLs begin a new backup. |
+| 8. One command | Nothing. | The lock, when it's freed, and that only resumes follow. |
+| 9. Only what's needed | A service is only asked to pause if it writes a volume on the run's list of missing ones, or relies on another service that those volumes need. | Making that list, finding which services rely on each one, and refusing cycles. That the groups are the right ones, and leave nothing out, which is compared with a slow model. |
 | 10. Independence | Nothing. | All of it, with slow pauses, snapshots, leases, resumes and saves, and after a restart. |
 | 11. `--at-once` | Nothing. | All of it. |
-| 12. `--keep-running` | A run sends no pause to a service that the option names, and asks for no snapshot of a volume that one writes. The names are accepted just if they're all the plan's services. | Reading the command line, which other volumes are left out, that the rest are backed up, and what follows a wrong name. |
+| 12. `--keep-running` | A run sends no pause to a service that the option names, and asks for no snapshot of a volume that one writes. Any of the plan's services is accepted as a name, and nothing else is. | Reading the command line, which other volumes are left out, that the rest are backed up, and what follows a wrong name. |
 
 Also proved:
 - A call counts as confirmed only if it's answered with a 200 that has that call's own state. That it
@@ -135,23 +136,24 @@ Also proved:
   dropped log lines, groups and requests for snapshots. It has six explicit panics, checked as it runs. One
   is for a record that was edited to name a host outside its plan, one for a plan with over 2^32 volumes,
   and the rest for slips in the code.
-- At most 32 of a group's snapshots hold a turn at once. That each request waits for one is only tested.
+- At most 32 of a group's snapshot requests are cleared to go at once. That each waits to be cleared is only tested.
 
 Reading the plan is only tested, and so are writing the record, its surviving a power cut, and reading
-it back. So whatever spans a restart rests on tests as well as on the proofs. That each step is handed
-the right plan and record is also only tested.
+it back. So whatever spans a restart rests on tests as well as on the proofs. It's also only tested that each step
+is handed the right plan and record, and that the resumes are handed their group's order and lease unchanged.
 
 ### Through the ledger
 The groups' tasks and the copies share the record through a ledger (src/ledger.stet). No one claim can follow
-a value through shared state, so rules 1 and 6 are proved link by link:
+a value through shared state, so what rules 1, 2, 4 and 6 need of it is proved link by link:
 - **What it's given.** A group takes only its own pause out, and leaves each resume that isn't confirmed. When
   the groups end, the record that replaces their parts has all of those. Only confirmed snapshots are handed
   over to be copied.
 - **What it keeps,** in any order of the calls. Nothing else removes a group's pause. What's collected for
   copying is exactly what was handed over, and it stays in the ledger's record until the copies' next save.
-- **What's written.** A save writes all that the ledger has, including other groups' snapshots that are
-  waiting for a slot, and adds no snapshot. It only skips the write if another save has taken the record
-  since its own change. A write that fails is reported to the ledger, which makes the save due again.
+- **What's written.** A save writes all the ledger's pauses, stuck resumes, finished volumes and snapshots,
+  including other groups' that are waiting for a slot, and adds no snapshot. It only skips the write if another
+  save has already picked up its change. After a write fails, the next save writes again. That a save keeps the
+  URLs, and which backup the record is for, is only tested.
 
 That the links fit together is only tested: that there's one ledger, that no two groups have the same ID,
 and that saves take turns, so that none counts on a write that's still under way. src/record.tests compares
