@@ -12,11 +12,6 @@ pub const services: List<Text> = ["db", "api", "web", "mail"]
 // The first of each pair relies on the second.
 pub const reliances: List<(Text, Text)> = [("web", "api"), ("api", "db")]
 
-table copy_limit(host: Str) -> Int {
-  "east" => 2
-  else   => 1
-}
-
 pub data Volume { name: Text, host: Text, writers: Text }
 
 pub const volumes: List<Volume> = [
@@ -31,14 +26,15 @@ pub data Pause { service: Text, id: Text, began: MonotonicTime }
 pub data Snapshot { volume: Volume, id: Text, copy_ends: MonotonicTime? = none }
 
 pub shared data Site {
-  // A test with a plan of its own replaces these three.
+  // A test with a plan of its own replaces these four.
   services: List<Text> = services,
   volumes: List<Volume> = volumes,
   reliances: List<(Text, Text)> = reliances,
-  events: List<Text> = [],                   // each change, such as "pause web"
-  pauses: List<Pause> = [],                  // those that are in force
-  deleted: Set<Text> = Set(),                // the paths that have had a DELETE
-  leases: Map<Text, MonotonicTime> = Map(),  // when each one runs out
+  copy_limits: Map<Text, Int> = Map.of_pairs([("east", 2)]),  // Any other host's is 1.
+  events: List<Text> = [],                                    // each change, such as "pause web"
+  pauses: List<Pause> = [],                                   // those that are in force
+  deleted: Set<Text> = Set(),                                 // the paths that have had a DELETE
+  leases: Map<Text, MonotonicTime> = Map(),                   // when each one runs out
   snapshots: List<Snapshot> = [],
   pause_ids: Map<Text, Text> = Map(),  // each service's latest
   most_groups_down: Int = 0,
@@ -46,12 +42,15 @@ pub shared data Site {
   // A call that begins with one of these texts is carried out at once, and answered that much
   // later.
   slow_calls: List<(Text, Duration)> = [],
+  // The same, for just the calls about these volumes' copies.
+  slow_copy_calls: Map<Text, Duration> = Map(),
   // A call that begins with one of these texts is carried out, but gets that answer.
   wrong_answers: List<(Text, FakeResponse)> = [],
   stuck_resumes: List<Text> = [],  // the services that stay paused, and report "resuming"
   resume_errors: List<Text> = [],  // Each of these makes one of that service's resumes fail.
   window_closes: Moment? = none,   // No PUT may arrive after this.
   copy_time: Duration = 12s,
+  copy_times: Map<Text, Duration> = Map(),  // for the volumes whose copies take some other time
   failing_copies: List<Text> = [],
   copied: Set<Text> = Set(),  // the volumes whose copies were reported as done
 }
@@ -63,7 +62,10 @@ fn reporting(state: Str) -> FakeResponse {
 pub Site is Peers {
   fn respond(edit self, request: PeerRequest) -> FakeResponse {
     call = "{request.route[0]} {request.route[1..].join("/")}"
-    delay = @slow_calls.first_where(slow => call.starts_with(slow.0))?.1 else 0s
+    copy_of = if request.route is ["PUT", _, volume, _, _, "copy"] { volume[..] } else { "" }
+    delay = @slow_copy_calls.get(copy_of)
+      else @slow_calls.first_where(slow => call.starts_with(slow.0))?.1
+      else 0s
     answer = @carry_out(request)
     if @wrong_answers.first_where(wrong => call.starts_with(wrong.0)) is some(wrong) {
       return wrong.1
@@ -191,8 +193,8 @@ fn Site.run_copy(edit self, name: Str, id: Str) -> FakeResponse {
   at = @find_snapshot(name, id) else return FakeResponse { status: 404 }
   if @snapshots[at].copy_ends is none {
     host = @snapshots[at].volume.host
-    expect @copies_on(host) < copy_limit(host)
-    @snapshots[at].copy_ends = Clock.monotonic() + @copy_time
+    expect @copies_on(host) < @copy_limit(host)
+    @snapshots[at].copy_ends = Clock.monotonic() + (@copy_times.get(name) else @copy_time)
     @events.push("copy {name}")
   }
 
@@ -211,6 +213,8 @@ fn Site.delete(edit self, name: Str, id: Str) -> FakeResponse {
 }
 
 // ## What tests ask
+
+pub fn Site.copy_limit(self, host: Str) -> Int { @copy_limits.get(host) else 1 }
 
 pub fn Site.copies_on(self, host: Str) -> Int {
   @snapshots.count(snapshot => snapshot.volume.host == host and snapshot.is_copying())

@@ -450,25 +450,32 @@ fn volumes_on(host: Str, count: Size) -> List<fakes.Volume> {
   List.filled_by(count, at => fakes.Volume { name: "{host}-{at}", host, writers: "db" })
 }
 
-// Makes the site one whose only service is db, and whose copies take no time.
-fn use_volumes(volumes: [fakes.Volume], max_pause_seconds: Int = 300) {
-  hosts =
-    Set.of(volumes.map(volume => volume.host)).map(host => `{"copy_limit":1,"name":"` + host + `"}`)
-  entries = volumes.map(
-    volume => `{"writers":["db"],"name":"` + volume.name + `","host":"` + volume.host + `"}`
-  )
-  write_file(
-    "plan.json",
-    `{"services":[{"name":"db"}],"hosts":[`
-      + hosts.join(",")
-      + `],"volumes":[`
-      + entries.join(",")
-      + `],"max_pause_seconds":`
-      + "{max_pause_seconds}}",
-  )
+// Makes the site one whose only services are these volumes' writers, one for each at most, and
+// whose copies take no time.
+fn use_volumes(
+  volumes: [fakes.Volume],
+  max_pause_seconds: Int = 300,
+  copy_limits: [(Text, Int)] = [],
+) {
+  Peers.copy_limits = Map.of_pairs(copy copy_limits)
+  Peers.services = Set.of(volumes.map(volume => volume.writers)).filter(name => name != "").keys()
   Peers.volumes = volumes
   Peers.reliances = []
   Peers.copy_time = 0s
+
+  services = Peers.services.map(name => "\{\"name\":\"{name}\"}")
+  hosts = Set.of(volumes.map(volume => volume.host))
+    .map(host => "\{\"name\":\"{host}\",\"copy_limit\":{Peers.copy_limit(host)}}")
+  entries = volumes.map(volume => {
+    writers = volume.writers.words().map(name => "\"{name}\"").join(",")
+    "\{\"name\":\"{volume.name}\",\"host\":\"{volume.host}\",\"writers\":[{writers}]}"
+  })
+
+  write_file(
+    "plan.json",
+    "\{\"services\":[{services.join(",")}],\"hosts\":[{hosts.join(",")}],"
+      + "\"volumes\":[{entries.join(",")}],\"max_pause_seconds\":{max_pause_seconds}}",
+  )
 }
 
 test "a host that hangs doesn't cost the others their snapshots, or use up the pause" {
@@ -675,6 +682,61 @@ test "if the disk fills up, the copies are stopped" {
     set_disk_fault(:full)
     expect process.wait_for_exit(1m) == 3 and Peers.is_tidy()
     expect process.stdout() == report_without(["uploads", "inboxes"])
+  })
+}
+
+// ## Copies beside slow calls
+
+fn run_with_window(length: Duration) -> Text {
+  "run plan.json --state state --until {Moment.from_ms(checkpoint().at) + length}"
+}
+
+test "slow answers about one copy don't hold up another host's copies" {
+  with_site(() => {
+    use_volumes(volumes_on("west", 60) + volumes_on("slow", 1))
+    Peers.copy_times["slow-0"] = 1h
+    Peers.slow_copy_calls["slow-0"] = 8s
+    process = start_command(run_with_window(120s))
+    wait(20s)
+    expect Peers.copied.size == 60
+    expect process.wait_for_exit(101s) == 1 and Peers.is_tidy()
+    expect process.stdout().count(": backed up") == 60
+  })
+}
+
+test "slow answers about one copy don't hold up its own host's other slot" {
+  with_site(() => {
+    Peers.copy_time = 0s
+    Peers.copy_times["tables"] = 1h
+    Peers.slow_copy_calls["tables"] = 8s
+    process = start_command(run_with_window(30s))
+    wait(3s)
+    expect Peers.copied.has("journal") and Peers.copied.has("uploads")
+    expect process.wait_for_exit(28s) == 1 and Peers.is_tidy()
+    expect process.stdout() == report_without(["tables"])
+  })
+}
+
+test "slow deletions don't hold up the copies" {
+  with_site(() => {
+    use_volumes(volumes_on("west", 60))
+    Peers.slow_calls = [("DELETE volumes", 8s)]
+    result = run_command(run_with_window(120s))
+    expect result.stdout.count(": backed up") == 60 and result.exit_code == 0 and Peers.is_tidy()
+  })
+}
+
+test "a host that's slow to answer gets on while other groups come and go" {
+  set_time_limit(120s)
+  with_site(() => {
+    slow = volumes_on("slow", 15).map(volume => fakes.Volume { ..volume, writers: "" })
+    others =
+      List.filled_by(200, at => fakes.Volume { name: "v{at}", host: "h{at % 5}", writers: "s{at}" })
+    use_volumes(slow + others, copy_limits: List.filled_by(5, at => ("h{at}", 2)))
+    Peers.slow_copy_calls = Map.of(slow, volume => (volume.name, 3s))
+    Peers.slow_calls = [("PUT services", 2s)]
+    result = run_command(run_with_window(120s))
+    expect result.stdout.count(": backed up") == 215 and result.exit_code == 0 and Peers.is_tidy()
   })
 }
 
