@@ -25,6 +25,21 @@ pub const volumes: List<Volume> = [
 pub data Pause { service: Text, id: Text, began: MonotonicTime }
 pub data Snapshot { volume: Volume, id: Text, copy_ends: MonotonicTime? = none }
 
+// Storage takes this many calls a second, in bursts of up to as many.
+pub data RateLimit { per_second: Int, refilled_at: MonotonicTime? = none, refused: Int = 0 }
+
+fn RateLimit.admits(edit self) -> Bool {
+  now = Clock.monotonic()
+  refilled_at = max(@refilled_at else now, now) + 1s / @per_second
+  if refilled_at > now + 1s {
+    @refused += 1
+    return false
+  }
+
+  @refilled_at = refilled_at
+  true
+}
+
 pub shared data Site {
   // A test with a plan of its own replaces these four.
   services: List<Text> = services,
@@ -46,6 +61,7 @@ pub shared data Site {
   slow_copy_calls: Map<Text, Duration> = Map(),
   // A call that begins with one of these texts is carried out, but gets that answer.
   wrong_answers: List<(Text, FakeResponse)> = [],
+  rate_limit: RateLimit? = none,
   stuck_resumes: List<Text> = [],  // the services that stay paused, and report "resuming"
   resume_errors: List<Text> = [],  // Each of these makes one of that service's resumes fail.
   window_closes: Moment? = none,   // No PUT may arrive after this.
@@ -61,6 +77,10 @@ fn reporting(state: Str) -> FakeResponse {
 
 pub Site is Peers {
   fn respond(edit self, request: PeerRequest) -> FakeResponse {
+    if request.peer == "storage" and edit @rate_limit is some(limit) and not limit.admits() {
+      return FakeResponse { status: 429, headers: [("retry-after", "1")] }
+    }
+
     call = "{request.route[0]} {request.route[1..].join("/")}"
     copy_of = if request.route is ["PUT", _, volume, _, _, "copy"] { volume[..] } else { "" }
     delay = @slow_copy_calls.get(copy_of)

@@ -740,6 +740,30 @@ test "a host that's slow to answer gets on while other groups come and go" {
   })
 }
 
+// ## Copies under a rate limit
+
+// Gives each of so many hosts four volumes, and room to copy them all at once.
+fn use_hosts_with_room(count: Size) {
+  use_volumes(
+    List.filled_by(count, at => volumes_on("h{at}", 4)).join([]),
+    copy_limits: List.filled_by(count, at => ("h{at}", 4)),
+  )
+}
+
+test "every copy starts, though storage only takes 20 calls a second" {
+  set_time_limit(120s)
+  with_site(() => {
+    use_hosts_with_room(25)
+    Peers.copy_time = 120s
+    Peers.rate_limit = fakes.RateLimit { per_second: 20 }
+    process = start_command(run_with_window(200s))
+    wait(1m)
+    expect Peers.names_in("copy").size == 100
+    expect process.wait_for_exit(140s) == 0 and Peers.is_tidy()
+    expect process.stdout().count(": backed up") == 100
+  })
+}
+
 // ## The window, and signals
 
 test "when the window closes, unfinished backups are abandoned" {
