@@ -25,6 +25,9 @@ pub const volumes: List<Volume> = [
 pub data Pause { service: Text, id: Text, began: MonotonicTime }
 pub data Snapshot { volume: Volume, id: Text, copy_ends: MonotonicTime? = none }
 
+// A call about a copy: when it arrived, when its answer was due, and whether that said `done`.
+pub data CopyCall { volume: Text, at: MonotonicTime, answered_at: MonotonicTime, is_done: Bool }
+
 // Storage takes this many calls a second, in bursts of up to as many.
 pub data RateLimit { per_second: Int, refilled_at: MonotonicTime? = none, refused: Int = 0 }
 
@@ -52,13 +55,13 @@ pub shared data Site {
   leases: Map<Text, MonotonicTime> = Map(),                   // when each one runs out
   snapshots: List<Snapshot> = [],
   pause_ids: Map<Text, Text> = Map(),  // each service's latest
+  resumed_at: Map<Text, MonotonicTime> = Map(),
+  copy_calls: List<CopyCall> = [],
   most_groups_down: Int = 0,
   longest_pause: Duration = 0s,
   // A call that begins with one of these texts is carried out at once, and answered that much
-  // later.
+  // later. A call about a copy also goes by "PUT copies/VOLUME/".
   slow_calls: List<(Text, Duration)> = [],
-  // The same, for just the calls about these volumes' copies.
-  slow_copy_calls: Map<Text, Duration> = Map(),
   // A call that begins with one of these texts is carried out, but gets that answer.
   wrong_answers: List<(Text, FakeResponse)> = [],
   rate_limit: RateLimit? = none,
@@ -75,23 +78,31 @@ fn reporting(state: Str) -> FakeResponse {
   FakeResponse { body: json.object().put("state", state).finish() }
 }
 
+fn begins_any(prefix: Str, names: [Text]) -> Bool { names.any(name => name.starts_with(prefix)) }
+
 pub Site is Peers {
   fn respond(edit self, request: PeerRequest) -> FakeResponse {
     if request.peer == "storage" and edit @rate_limit is some(limit) and not limit.admits() {
       return FakeResponse { status: 429, headers: [("retry-after", "1")] }
     }
 
-    call = "{request.route[0]} {request.route[1..].join("/")}"
-    copy_of = if request.route is ["PUT", _, volume, _, _, "copy"] { volume[..] } else { "" }
-    delay = @slow_copy_calls.get(copy_of)
-      else @slow_calls.first_where(slow => call.starts_with(slow.0))?.1
-      else 0s
-    answer = @carry_out(request)
-    if @wrong_answers.first_where(wrong => call.starts_with(wrong.0)) is some(wrong) {
-      return wrong.1
+    copy_of = if request.route is ["PUT", _, volume, _, _, "copy"] { copy volume } else { none }
+    var names: List<Text> = ["{request.route[0]} {request.route[1..].join("/")}"]
+    if copy_of is some(volume) { names.push("PUT copies/{volume}/") }
+    delay = @slow_calls.first_where(slow => begins_any(slow.0, names))?.1 else 0s
+    var answer = FakeResponse { ..@carry_out(request), delay_ms: delay.ms() }
+    if @wrong_answers.first_where(wrong => begins_any(wrong.0, names)) is some(wrong) {
+      answer = wrong.1
     }
 
-    FakeResponse { ..answer, delay_ms: delay.ms() }
+    if copy_of is some(volume) {
+      at = Clock.monotonic()
+      answered_at = at + Duration.from_ms(answer.delay_ms)
+      is_done = answer.body == reporting("done").body
+      @copy_calls.push(CopyCall { volume, at, answered_at, is_done })
+    }
+
+    answer
   }
 }
 
@@ -171,6 +182,7 @@ fn Site.resume(edit self, service: Str, id: Str) -> FakeResponse {
     ended = @pauses.remove(at)
     @longest_pause = max(@longest_pause, Clock.monotonic() - ended.began)
     @events.push("resume {service}")
+    @resumed_at[service] = Clock.monotonic()
   }
 
   reporting("resumed")

@@ -695,7 +695,7 @@ test "slow answers about one copy don't hold up another host's copies" {
   with_site(() => {
     use_volumes(volumes_on("west", 60) + volumes_on("slow", 1))
     Peers.copy_times["slow-0"] = 1h
-    Peers.slow_copy_calls["slow-0"] = 8s
+    Peers.slow_calls = [("PUT copies/slow-0/", 8s)]
     process = start_command(run_with_window(120s))
     wait(20s)
     expect Peers.copied.size == 60
@@ -708,7 +708,7 @@ test "slow answers about one copy don't hold up its own host's other slot" {
   with_site(() => {
     Peers.copy_time = 0s
     Peers.copy_times["tables"] = 1h
-    Peers.slow_copy_calls["tables"] = 8s
+    Peers.slow_calls = [("PUT copies/tables/", 8s)]
     process = start_command(run_with_window(30s))
     wait(3s)
     expect Peers.copied.has("journal") and Peers.copied.has("uploads")
@@ -733,10 +733,97 @@ test "a host that's slow to answer gets on while other groups come and go" {
     others =
       List.filled_by(200, at => fakes.Volume { name: "v{at}", host: "h{at % 5}", writers: "s{at}" })
     use_volumes(slow + others, copy_limits: List.filled_by(5, at => ("h{at}", 2)))
-    Peers.slow_copy_calls = Map.of(slow, volume => (volume.name, 3s))
-    Peers.slow_calls = [("PUT services", 2s)]
+    Peers.slow_calls = [("PUT copies/slow", 3s), ("PUT services", 2s)]
     result = run_command(run_with_window(120s))
     expect result.stdout.count(": backed up") == 215 and result.exit_code == 0 and Peers.is_tidy()
+  })
+}
+
+type Seconds = Int where 0 <= it <= 9
+type Answers = take_seconds(Seconds) | never_come | are_errors | are_429s
+
+data DrawnVolume {
+  host: Seconds,
+  group: Seconds,  // Its pause takes this long. Group 0 has no service.
+  copy_time: Seconds,
+  about_copy: Answers,
+  about_deletion: Answers,
+}
+
+type DrawnVolumes = List<DrawnVolume> where 1 <= it.size <= 12
+
+fn answer_calls(prefix: Str, answers: Answers) {
+  match answers {
+    :take_seconds(seconds) => Peers.slow_calls.push((prefix, 1s * seconds))
+    :never_come => Peers.slow_calls.push((prefix, 1h))
+    :are_errors => Peers.wrong_answers.push((prefix, FakeResponse { status: 500 }))
+    :are_429s => Peers.wrong_answers.push((prefix, FakeResponse { status: 429 }))
+  }
+}
+
+fn calls_about(volume: Str) -> List<fakes.CopyCall> {
+  Peers.copy_calls.filter(call => call.volume == volume)
+}
+
+// When the runner had its answer, or had waited for the default timeout.
+fn end_of(call: fakes.CopyCall) -> MonotonicTime { min(call.answered_at, call.at + 10s) }
+
+fn told_of_end(call: fakes.CopyCall) -> Bool { call.is_done and call.answered_at == end_of(call) }
+
+// If a snapshot is ready at this time, and isn't asked for within a second, its host is full.
+fn expect_no_idle_slot(now: MonotonicTime) {
+  (asked, unasked) = (
+    Peers.volumes.filter(volume => calls_about(volume.name).any(call => call.at <= now + 1s)),
+    Peers.volumes.filter(volume => calls_about(volume.name).all(call => call.at > now + 1s)),
+  )
+  in_use = asked.filter(
+    volume => not calls_about(volume.name).any(call => told_of_end(call) and end_of(call) <= now)
+  )
+  for volume in unasked {
+    if volume.writers.words().all(name => Peers.resumed_at.get(name) is some(at) and at <= now) {
+      expect in_use.count(other => other.host == volume.host) >= Peers.copy_limit(volume.host)
+    }
+  }
+}
+
+// Each call is heard out, and the next follows within a poll and a little, until the copy is done.
+fn expect_copy_followed(volume: Str, window_end: MonotonicTime, report: Str) {
+  calls = calls_about(volume)
+  for at, call in calls {
+    if calls.get(at + 1) is some(next) {
+      expect not told_of_end(call) and end_of(call) - 100ms <= next.at <= end_of(call) + 6500ms
+    } else if not told_of_end(call) {
+      expect window_end <= end_of(call) + 6500ms
+    } else if end_of(call) < window_end - 100ms {
+      expect report.contains("{volume}: backed up")
+    }
+  }
+}
+
+test "whatever other copies, deletions and groups do, a copy is started and followed" (
+  drawn: DrawnVolumes,
+) {
+  set_time_limit(120s)
+  with_site(() => {
+    use_volumes(
+      List.filled_by(drawn.size, at => fakes.Volume {
+        name: "v{at}",
+        host: "h{drawn[at].host % 3}",
+        writers: if drawn[at].group == 0 { "" } else { "s{drawn[at].group}" },
+      }),
+      copy_limits: [("h1", 2), ("h2", 3)],
+    )
+    for at, volume in drawn {
+      Peers.copy_times["v{at}"] = 2s * volume.copy_time
+      answer_calls("PUT services/s{volume.group}/", :take_seconds(volume.group))
+      answer_calls("PUT copies/v{at}/", volume.about_copy)
+      answer_calls("DELETE volumes/v{at}/", volume.about_deletion)
+    }
+
+    began = Clock.monotonic()
+    result = run_command(run_with_window(1m))
+    for second in 0..59 { expect_no_idle_slot(began + 1s * second) }
+    for volume in Peers.volumes { expect_copy_followed(volume.name, began + 1m, result.stdout) }
   })
 }
 
@@ -761,6 +848,27 @@ test "every copy starts, though storage only takes 20 calls a second" {
     expect Peers.names_in("copy").size == 100
     expect process.wait_for_exit(140s) == 0 and Peers.is_tidy()
     expect process.stdout().count(": backed up") == 100
+  })
+}
+
+test "whatever storage's rate, it's spent on starting copies, and on seeing them end" {
+  set_time_limit(120s)
+  with_site(() => {
+    (hosts, per_second) = each((10, 2), (10, 20), (30, 5), (100, 20))
+    use_hosts_with_room(Size(hosts))
+    Peers.slow_calls = [("DELETE services", 2s)]
+    process = start_command(backup_command)
+
+    // The limit begins after the snapshots, which only get four attempts.
+    wait(1s)
+    Peers.rate_limit = fakes.RateLimit { per_second }
+    one_call_each = 4s * hosts / per_second
+    Peers.copy_time = one_call_each * 2 + 15s
+    wait(Peers.copy_time)
+    expect Peers.names_in("copy").size == 4 * hosts
+
+    // Each copy needs one more call, and a deletion.
+    expect process.wait_for_exit(Peers.copy_time + one_call_each * 3) == 0 and Peers.is_tidy()
   })
 }
 
