@@ -1,19 +1,18 @@
 // Copies snapshots to backup storage, and deletes them afterward.
 import backoff
+import io
 import tasks
 import ./calls
+import ./errands { Desk, News, Tray }
 import ./ledger { Ledger }
 import ./plan { CopyLimit, Name }
 import ./record { Record, Snapshot, Store }
-import ./rests { Rests }
 import ./slots
 import ./storage { Storage }
+import ./traffic { Lines, Traffic }
 
 // The longest that a command spends on stopping copies and deleting snapshots before it ends.
 const cleanup_time = 5m
-
-// How long calls about other snapshots may keep a new group's copy from a free slot.
-const round_grace = 1s
 
 // Copies the record's snapshots, and those that groups hand over meanwhile. Returns when all groups
 // are back and each copy has finished or failed, or when it's canceled. It fails if the record
@@ -25,9 +24,25 @@ pub fn copy_all(
   poll: Duration,
   edit record: Record,
 ) {
+  with Desk = Tray(), Traffic = Lines() {
+    var failure: io.Error? = none
+    tasks.cancel_when(
+      () => send_errands(store, limits, edit record) catch e { failure = e },
+      () => errands.run_all(storage, poll),
+    )
+
+    // A copy counts if storage said that it was done, however the loop ended.
+    apply_reports(edit record)
+    if failure is some(e) { fail e }
+  }
+}
+
+// Fills the free slots, saves the record and sends what errands it calls for, whenever a slot is
+// freed or a group comes back.
+fn send_errands(store: Store, limits: Map<Text, CopyLimit>, edit record: Record) {
   // No copy is asked for unless the record on disk counts it against its host.
-  claim before Storage.run_copy(_, volume, id) {
-    last Store.save(_, saved) returned _ and is_copying(saved.snapshots, volume, id)
+  claim before errands.send(snapshot) {
+    last Store.save(_, saved) returned _ and saved.snapshots.has(snapshot)
   }
 
   // No save counts more copies than a host may run, unless an earlier run left it with more.
@@ -52,8 +67,10 @@ pub fn copy_all(
   }
 
   // Only wanted snapshots are copied, and a volume is backed up only if storage says so.
-  claim before Storage.run_copy(_, volume, id) {
-    is_wanted(old record.snapshots, volume, id) or was_collected(volume, id)
+  claim before errands.send(snapshot) {
+    snapshot.stage is :stopping | :unwanted
+      or is_wanted(old record.snapshots, snapshot.volume, snapshot.id)
+      or was_collected(snapshot.volume, snapshot.id)
   }
 
   claim adds_only_copied(record.backed_up, old record.backed_up)
@@ -73,7 +90,6 @@ pub fn copy_all(
     identical(saved.pauses, old record.pauses) and identical(saved.stuck, old record.stuck)
   }
 
-  var rests = Rests.new()
   while not tasks.is_canceled() {
     invariant keeps_slots(record.snapshots, old record.snapshots)
     invariant not any Store.save(_, earlier) returned _ {
@@ -89,23 +105,23 @@ pub fn copy_all(
 
     are_all_back = Ledger.are_all_back()
     collect(edit record)
+    apply_reports(edit record)
     slots.fill(edit record.snapshots, limits)
     store.save(record)
     has_copies = record.snapshots.any(snapshot => snapshot.stage is :waiting | :copying)
     if are_all_back and not has_copies { return }
 
-    full_hosts = slots.full_hosts(record.snapshots, limits)
-    progress = tasks.cancel_when(
-      () => wait_for_progress(storage, record.snapshots, poll, edit rests),
-      () => wait_for_held_up_copy(full_hosts),
-    )
+    for snapshot in record.snapshots {
+      if snapshot.stage is not :waiting { errands.send(snapshot) }
+    }
 
-    if progress is some(news) { apply(edit record, news) }
+    tasks.cancel_when(() => errands.wait_for_free_slot(), () => ledger.wait_for_news())
   }
 }
 
-fn wait_for_held_up_copy(full_hosts: Set<Text>) {
-  if ledger.wait_for_copy(full_hosts) { _ = tasks.sleep(round_grace) }
+fn apply_reports(edit record: Record) {
+  reports = errands.collect()
+  apply(edit record, record.snapshots.map(snapshot => reports.get(snapshot) else News.nothing))
 }
 
 // Adds the snapshots that groups have handed over.
@@ -126,12 +142,6 @@ pub fn collect(edit record: Record) {
 
 pub spec fn was_collected(volume: Str, id: Str) -> Bool {
   any Ledger.collect() returned snapshots { is_wanted(snapshots, volume, id) }
-}
-
-spec fn is_copying(snapshots: [Snapshot], volume: Str, id: Str) -> Bool {
-  any snapshot in snapshots {
-    snapshot.volume == volume and snapshot.id == id and snapshot.stage is :copying
-  }
 }
 
 pub spec fn is_wanted(snapshots: [Snapshot], volume: Str, id: Str) -> Bool {
@@ -200,154 +210,12 @@ fn delete_all(storage: Storage, edit record: Record) {
     news = tasks.map(
       record.snapshots,
       max_tasks: calls.max_at_once,
-      snapshot => delete(storage, snapshot),
+      snapshot => errands.delete(storage, snapshot),
     )
-    prove is_true_of(news, record.snapshots)
+    prove every at, snapshot in record.snapshots { errands.is_true_of(news[at], snapshot) }
     apply(edit record, news)
     if record.snapshots.is_empty() or not retries.wait() { break }
   }
-}
-
-// What one call found out about a snapshot.
-type News = nothing | running | copied | copy_failed | copy_refused | deleted
-
-// Whether storage really said this of each snapshot.
-spec fn is_true_of(news: [News], snapshots: [Snapshot]) -> Bool {
-  news.size == snapshots.size and every at, snapshot in snapshots {
-    match news[at] {
-      :nothing | :running => true
-      :copied => snapshot.stage is :copying
-        and Storage.run_copy(_, snapshot.volume, snapshot.id) returned :done
-      :copy_failed => Storage.run_copy(_, snapshot.volume, snapshot.id) returned :failed
-      :copy_refused => snapshot.stage is :copying
-      :deleted => Storage.delete(_, snapshot.volume, snapshot.id) returned _
-    }
-  }
-}
-
-// Returns each snapshot's news, once any has moved on. It returns none if it's canceled first, or a
-// group comes back.
-fn wait_for_progress(
-  storage: Storage,
-  snapshots: [Snapshot],
-  poll: Duration,
-  edit rests: Rests,
-) -> List<News>? {
-  claim if result is some(news) { news.size == snapshots.size }
-  claim if result is some(news) { is_true_of(news, snapshots) }
-  claim before Storage.run_copy(_, volume, id) { is_copying(snapshots, volume, id) }
-
-  loop {
-    began = Clock.monotonic()
-    news = ask_about_all(storage, snapshots, rests, began)
-
-    // If no call was answered, none was held up. A round that was cut short shows nothing.
-    if news.any(item => item is not :nothing) and not tasks.is_canceled() {
-      now = Clock.monotonic()
-      for at, snapshot in snapshots {
-        if news[at] is :nothing and is_due(snapshot, rests, began) {
-          rests.begin(snapshot, now - began, now)
-        }
-      }
-    }
-
-    if news.any(item => item is not :nothing | :running) { return news }
-    if ledger.wait_for_news(poll) or tasks.is_canceled() { return none }
-  }
-}
-
-fn is_due(snapshot: Snapshot, rests: Rests, now: MonotonicTime) -> Bool {
-  snapshot.stage is not :waiting and not rests.is_resting(snapshot, now)
-}
-
-fn ask_about_all(
-  storage: Storage,
-  snapshots: [Snapshot],
-  rests: Rests,
-  now: MonotonicTime,
-) -> List<News> {
-  claim is_true_of(result, snapshots)
-
-  // Each group can leave deletions that hang, so the copies don't queue behind those. Nor do they
-  // keep a new group from a slot that this round has found to be free.
-  (copies, deletions) = tasks.all(
-    () => ask_about_some(storage, snapshots, rests, now, hold_slots: true),
-    () => tasks.cancel_when(
-      () => ask_about_some(storage, snapshots, rests, now, hold_slots: false),
-      () => wait_for_held_up_copy(Set()),
-    ),
-  )
-
-  List.filled_by(snapshots.size, at => {
-    news = if snapshots[at].stage.holds_slot { copies.get(at) } else { deletions.get(at) }
-    news else panic("each list has an item for each snapshot")
-  })
-}
-
-fn ask_about_some(
-  storage: Storage,
-  snapshots: [Snapshot],
-  rests: Rests,
-  now: MonotonicTime,
-  hold_slots: Bool,
-) -> List<News> {
-  claim result.size == snapshots.size
-  claim before Storage.run_copy(_, volume, id) { is_copying(snapshots, volume, id) }
-  claim is_true_of(result, snapshots)
-
-  tasks.map(snapshots, max_tasks: calls.max_at_once, snapshot => {
-    if snapshot.stage.holds_slot != hold_slots or not is_due(snapshot, rests, now) {
-      return News.nothing
-    }
-
-    if snapshot.stage is :copying {
-      follow_copy(storage, snapshot)
-    } else {
-      delete(storage, snapshot)
-    }
-  })
-}
-
-fn follow_copy(storage: Storage, snapshot: Snapshot) -> News {
-  // Only storage's word makes a backup, or frees a slot.
-  claim (result is :copied) == (Storage.run_copy(_, snapshot.volume, snapshot.id) returned :done)
-  claim (result is :copy_failed)
-    == (Storage.run_copy(_, snapshot.volume, snapshot.id) returned :failed)
-  claim result is not :deleted
-
-  state = storage.run_copy(snapshot.volume, snapshot.id) catch e {
-    if e.is_refusal {
-      Log.line("storage refused to copy {snapshot.volume}: {e.reason}")
-      return :copy_refused
-    }
-
-    Log.line("no news of the copy of {snapshot.volume}: {e.reason}")
-    return :nothing
-  }
-
-  match state {
-    :running => :running
-    :done => {
-      Log.line("copied {snapshot.volume}")
-      :copied
-    }
-    :failed => {
-      Log.line("the copy of {snapshot.volume} failed")
-      :copy_failed
-    }
-  }
-}
-
-fn delete(storage: Storage, snapshot: Snapshot) -> News {
-  claim result
-    == if Storage.delete(_, snapshot.volume, snapshot.id) returned _ { :deleted } else { :nothing }
-
-  storage.delete(snapshot.volume, snapshot.id) catch e {
-    Log.line("couldn't delete the snapshot of {snapshot.volume}: {e.reason}")
-    return :nothing
-  }
-
-  :deleted
 }
 
 fn apply(edit record: Record, news: [News]) {

@@ -19,7 +19,6 @@ pub shared port Ledger = Book {
   hand_over,
   skip,
   has_news,
-  has_copy_outside,
   are_all_back,
   collect,
   end_groups,
@@ -173,10 +172,6 @@ fn Book.begin_groups(edit self, count: Size) { @awaited = count }
 
 fn Book.has_news(self) -> Bool { @is_new }
 
-fn Book.has_copy_outside(self, hosts: Set<Text>) -> Bool {
-  @uncollected.any(snapshot => snapshot.stage is :waiting and not hosts.has(snapshot.host))
-}
-
 fn Book.are_all_back(self) -> Bool { @awaited == 0 }
 
 // Returns the snapshots that have been handed over since the last call.
@@ -200,15 +195,8 @@ fn Book.end_groups(edit self, take record: Record) {
   @stuck = []
 }
 
-// Returns true once there's something to collect, or one group fewer to wait for.
-pub fn wait_for_news(timeout: Duration) -> Bool {
-  changed.wait_until(timeout, () => Ledger.has_news())
-}
-
-// Returns true once there's a snapshot to collect whose copy could start.
-pub fn wait_for_copy(full_hosts: Set<Text>) -> Bool {
-  changed.wait_until(forever, () => Ledger.has_copy_outside(full_hosts))
-}
+// Waits until there's something to collect, or one group fewer to wait for.
+pub fn wait_for_news() { _ = changed.wait_until(forever, () => Ledger.has_news()) }
 
 pub fn wait_for_all_groups() {
   _ = tasks.uncanceled(forever, () => changed.wait_until(forever, () => Ledger.are_all_back()))

@@ -677,11 +677,14 @@ test "a service that won't resume doesn't hold up the copies" {
 
 test "if the disk fills up, the copies are stopped" {
   with_site(() => {
+    // The first save to fail is the one after archive's copy.
+    Peers.copy_times = Map.of_pairs([("tables", 1h), ("journal", 1h)])
     process = start_command(backup_command)
     wait(1s)
     set_disk_fault(:full)
     expect process.wait_for_exit(1m) == 3 and Peers.is_tidy()
-    expect process.stdout() == report_without(["uploads", "inboxes"])
+    expect Peers.names_in("stop").sorted() == ["journal", "tables"]
+    expect process.stdout() == report_without(["tables", "journal", "uploads", "inboxes"])
   })
 }
 

@@ -56,18 +56,3 @@ pub fn fill(edit snapshots: [Snapshot], limits: Map<Text, CopyLimit>) {
     }
   }
 }
-
-// The hosts that have no room for another copy.
-pub fn full_hosts(snapshots: [Snapshot], limits: Map<Text, CopyLimit>) -> Set<Text> {
-  var used = Map<Text, Int>()
-  for snapshot in snapshots {
-    if snapshot.stage.holds_slot { used.increment(snapshot.host) }
-  }
-
-  var full = Set<Text>()
-  for host, count in used {
-    if limits.get(host) is some(limit) and count >= limit { full.add(host) }
-  }
-
-  full
-}

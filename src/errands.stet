@@ -1,0 +1,171 @@
+// Asks storage about each snapshot in a task of its own, so that none waits for another's answers.
+// An errand lasts until its snapshot has moved on a stage, and is then reported to the record's
+// owner, who may send another.
+//
+// As with the ledger, a proof can't follow a value through the desk. So the claims here say what a
+// Tray keeps and what it's given, and those in copying.stet say what the owner sends.
+import backoff
+import tasks
+import ./record { Snapshot }
+import ./storage { Storage }
+import ./traffic { Purpose }
+
+// A call that fails is sent again after about a second, and then less often, up to this or --poll.
+const longest_retry_delay = 10s
+
+// What one call found out about a snapshot.
+pub table News | ends_errand: Bool {
+  nothing      | false
+  running      | false
+  copied       | true
+  copy_failed  | true
+  copy_refused | true
+  deleted      | true
+}
+
+// Whether storage really said this of the snapshot.
+pub spec fn is_true_of(news: News, snapshot: Snapshot) -> Bool {
+  match news {
+    :nothing | :running => true
+    :copied => snapshot.stage is :copying
+      and Storage.run_copy(_, snapshot.volume, snapshot.id) returned :done
+    :copy_failed => Storage.run_copy(_, snapshot.volume, snapshot.id) returned :failed
+    :copy_refused => snapshot.stage is :copying
+    :deleted => Storage.delete(_, snapshot.volume, snapshot.id) returned _
+  }
+}
+
+// ## The desk
+
+pub shared port Desk = Tray { add, next, report, has_free_slot, collect }
+
+pub type Tray {
+  open: Set<Snapshot> = Set(),  // those that were sent, until their reports are collected
+  unstarted: Deque<Snapshot> = Deque(),
+  reports: Map<Snapshot, News> = Map(),
+}
+
+pub fn Tray.new() -> Tray { Tray {} }
+
+const added = tasks.Notify.new()
+const reported = tasks.Notify.new()
+
+fn Tray.add(edit self, snapshot: Snapshot) {
+  if @open.has(snapshot) { return }
+  @open.add(snapshot)
+  @unstarted.push_back(snapshot)
+  added.wake_all()
+}
+
+fn Tray.next(edit self) -> Snapshot? { @unstarted.pop_front() }
+
+fn Tray.report(edit self, snapshot: Snapshot, news: News) {
+  @reports[snapshot] = news
+  reported.wake_all()
+}
+
+fn Tray.has_free_slot(self) -> Bool { @reports.any((snapshot, _) => snapshot.stage.holds_slot) }
+
+fn Tray.collect(edit self) -> Map<Snapshot, News> {
+  for snapshot, _ in @reports { @open.swap_remove(snapshot) }
+  replace(edit @reports, Map())
+}
+
+// ## The owner's side
+
+// Has the snapshot's copy seen through if it's `:copying`, and otherwise has it deleted. It does
+// nothing if that errand has been sent already.
+pub fn send(snapshot: Snapshot) { Desk.add(snapshot) }
+
+// Returns what has been reported since the last call.
+pub fn collect() -> Map<Snapshot, News> { Desk.collect() }
+
+// Waits for a report about a snapshot that holds a slot. The others can wait for the next save.
+pub fn wait_for_free_slot() { _ = reported.wait_until(forever, () => Desk.has_free_slot()) }
+
+// ## The errands
+
+// Runs the errands as they're sent, until it's canceled.
+pub fn run_all(storage: Storage, poll: Duration) {
+  tasks.workers(
+    max_tasks: tasks.unlimited,
+    () => added.wait_for_item(() => Desk.next()),
+    snapshot => run(storage, snapshot, poll),
+  )
+}
+
+fn run(storage: Storage, snapshot: Snapshot, poll: Duration) {
+  var purpose: Purpose = if snapshot.stage.holds_slot { :start } else { :deletion }
+  max_delay = min(poll, longest_retry_delay)
+  var retries = backoff.Backoff.new(first_delay: min(1s, max_delay), max_delay: max_delay)
+  while traffic.in_lane(purpose, snapshot.host, () => ask(storage, snapshot)) is some(news) {
+    if news.ends_errand { return Desk.report(snapshot, news) }
+
+    var delay = poll
+    if news is :running {
+      purpose = :poll
+      retries.reset()
+    } else {
+      if purpose is not :deletion { purpose = :retry }
+      delay = retries.next_delay()  // Its jitter keeps the same calls from losing each time.
+    }
+
+    if tasks.sleep(delay) is not :woke { return }
+  }
+}
+
+fn ask(storage: Storage, snapshot: Snapshot) -> News {
+  if snapshot.stage is :copying {
+    follow_copy(storage, snapshot)
+  } else {
+    delete(storage, snapshot)
+  }
+}
+
+fn follow_copy(storage: Storage, snapshot: Snapshot) -> News {
+  // Only storage's word makes a backup, or frees a slot.
+  claim (result is :copied) == (Storage.run_copy(_, snapshot.volume, snapshot.id) returned :done)
+  claim (result is :copy_failed)
+    == (Storage.run_copy(_, snapshot.volume, snapshot.id) returned :failed)
+  claim result is not :deleted
+
+  state = storage.run_copy(snapshot.volume, snapshot.id) catch e {
+    if e.is_refusal {
+      Log.line("storage refused to copy {snapshot.volume}: {e.reason}")
+      return :copy_refused
+    }
+
+    if not tasks.is_canceled() {
+      Log.line("no news of the copy of {snapshot.volume}: {e.reason}")
+    }
+
+    return :nothing
+  }
+
+  match state {
+    :running => :running
+    :done => {
+      Log.line("copied {snapshot.volume}")
+      :copied
+    }
+    :failed => {
+      Log.line("the copy of {snapshot.volume} failed")
+      :copy_failed
+    }
+  }
+}
+
+pub fn delete(storage: Storage, snapshot: Snapshot) -> News {
+  claim result
+    == if Storage.delete(_, snapshot.volume, snapshot.id) returned _ { :deleted } else { :nothing }
+
+  storage.delete(snapshot.volume, snapshot.id) catch e {
+    if not tasks.is_canceled() {
+      Log.line("couldn't delete the snapshot of {snapshot.volume}: {e.reason}")
+    }
+
+    return :nothing
+  }
+
+  :deleted
+}
