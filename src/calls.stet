@@ -17,6 +17,7 @@ pub data Failure {
   may_have_worked: Bool = true,
   is_refusal: Bool = false,  // Sending it again wouldn't help.
   was_answered: Bool = true,
+  is_rate_limited: Bool = false,
 }
 
 data Reply is Json { state: Text }
@@ -61,6 +62,7 @@ pub fn state(api: web.Client, method: Str, path: Url, body: web.Body = :empty) -
       // `shows_not_done` alone trusts a Retry-After, but it knows if the client sent this twice.
       may_have_worked: not (is_refusal and sent.shows_not_done()),
       is_refusal,
+      is_rate_limited: status == 429,
     }
   }
 

@@ -223,7 +223,8 @@ fn apply(edit record: Record, news: [News]) {
 
   // A copy keeps its slot until storage has said that it's over.
   claim every at, snapshot in old record.snapshots {
-    if snapshot.stage is :copying | :stopping and news[at] is :nothing | :running | :copy_refused {
+    if snapshot.stage is :copying | :stopping
+        and news[at] is not :copied | :copy_failed | :deleted {
       any now in record.snapshots {
         now.stage is :copying | :stopping and now == Snapshot { ..snapshot, stage: now.stage }
       }
@@ -254,7 +255,7 @@ fn apply(edit record: Record, news: [News]) {
   for at, snapshot in record.snapshots {
     if news[at] is :copied { record.backed_up.add(snapshot.volume) }
     stage = match news[at] {
-      :nothing | :running => snapshot.stage
+      :nothing | :rate_limited | :running => snapshot.stage
       :copied | :copy_failed => :unwanted
       :copy_refused => :stopping  // An earlier request may have started it.
       :deleted => continue

@@ -13,9 +13,14 @@ import ./traffic { Purpose }
 // A call that fails is sent again after about a second, and then less often, up to this or --poll.
 const longest_retry_delay = 10s
 
+// After a 429, calls for the same purpose wait until this long after it was sent. Starts don't, so
+// they get first claim on storage's rate.
+const rate_limit_pause = 1s
+
 // What one call found out about a snapshot.
 pub table News | ends_errand: Bool {
   nothing      | false
+  rate_limited | false
   running      | false
   copied       | true
   copy_failed  | true
@@ -26,7 +31,7 @@ pub table News | ends_errand: Bool {
 // Whether storage really said this of the snapshot.
 pub spec fn is_true_of(news: News, snapshot: Snapshot) -> Bool {
   match news {
-    :nothing | :running => true
+    :nothing | :rate_limited | :running => true
     :copied => snapshot.stage is :copying
       and Storage.run_copy(_, snapshot.volume, snapshot.id) returned :done
     :copy_failed => Storage.run_copy(_, snapshot.volume, snapshot.id) returned :failed
@@ -98,28 +103,36 @@ fn run(storage: Storage, snapshot: Snapshot, poll: Duration) {
   var purpose: Purpose = if snapshot.stage.holds_slot { :start } else { :deletion }
   max_delay = min(poll, longest_retry_delay)
   var retries = backoff.Backoff.new(first_delay: min(1s, max_delay), max_delay: max_delay)
-  while traffic.in_lane(purpose, snapshot.host, () => ask(storage, snapshot)) is some(news) {
+  while traffic.in_lane(purpose, snapshot.host, () => ask(storage, snapshot, purpose))
+      is some(news) {
     if news.ends_errand { return Desk.report(snapshot, news) }
 
-    var delay = poll
     if news is :running {
       purpose = :poll
       retries.reset()
-    } else {
-      if purpose is not :deletion { purpose = :retry }
-      delay = retries.next_delay()  // Its jitter keeps the same calls from losing each time.
+    } else if news is :nothing and purpose is not :deletion {
+      purpose = :retry
     }
 
+    // The retries have jitter, so the same calls don't lose to a rate limit each time.
+    delay = if news is :running { poll } else { retries.next_delay() }
     if tasks.sleep(delay) is not :woke { return }
   }
 }
 
-fn ask(storage: Storage, snapshot: Snapshot) -> News {
-  if snapshot.stage is :copying {
+fn ask(storage: Storage, snapshot: Snapshot, purpose: Purpose) -> News {
+  sent_at = Clock.monotonic()
+  news = if snapshot.stage is :copying {
     follow_copy(storage, snapshot)
   } else {
     delete(storage, snapshot)
   }
+
+  if news is :rate_limited and purpose is not :start {
+    traffic.hold_back(purpose, sent_at + rate_limit_pause - Clock.monotonic())
+  }
+
+  news
 }
 
 fn follow_copy(storage: Storage, snapshot: Snapshot) -> News {
@@ -139,7 +152,7 @@ fn follow_copy(storage: Storage, snapshot: Snapshot) -> News {
       Log.line("no news of the copy of {snapshot.volume}: {e.reason}")
     }
 
-    return :nothing
+    return if e.is_rate_limited { :rate_limited } else { :nothing }
   }
 
   match state {
@@ -156,15 +169,15 @@ fn follow_copy(storage: Storage, snapshot: Snapshot) -> News {
 }
 
 pub fn delete(storage: Storage, snapshot: Snapshot) -> News {
-  claim result
-    == if Storage.delete(_, snapshot.volume, snapshot.id) returned _ { :deleted } else { :nothing }
+  claim (result is :deleted) == (Storage.delete(_, snapshot.volume, snapshot.id) returned _)
+  claim result is :deleted | :nothing | :rate_limited
 
   storage.delete(snapshot.volume, snapshot.id) catch e {
     if not tasks.is_canceled() {
       Log.line("couldn't delete the snapshot of {snapshot.volume}: {e.reason}")
     }
 
-    return :nothing
+    return if e.is_rate_limited { :rate_limited } else { :nothing }
   }
 
   :deleted

@@ -16,11 +16,11 @@ pub table Purpose | lanes: Int {
 // A call's place in its line.
 pub data Ticket { purpose: Purpose, host: Text, number: Int }
 
-pub shared port Traffic = Lines { join, has_lane, leave }
+pub shared port Traffic = Lines { join, has_lane, leave, hold, release }
 
 pub type Lines { lines: Map<Purpose, Line> = Map(), issued: Int = 0 }
 
-type Line { hosts: Map<Text, Host> = Map(), holders: Set<Int> = Set() }
+type Line { hosts: Map<Text, Host> = Map(), holders: Set<Int> = Set(), holds: Int = 0 }
 type Host { waiting: Deque<Int> = Deque(), lanes: Int = 0 }
 
 pub fn Lines.new() -> Lines { Lines {} }
@@ -37,6 +37,13 @@ pub fn in_lane<R: Owned>(purpose: Purpose, host: Str, call: fn() -> R) -> R? {
   result = call()
   Traffic.leave(ticket)
   result
+}
+
+// Gives out none of the purpose's lanes for a while.
+pub fn hold_back(purpose: Purpose, time: Duration) {
+  Traffic.hold(purpose)
+  _ = tasks.sleep(time)
+  Traffic.release(purpose)
 }
 
 fn Lines.line(edit self, purpose: Purpose) -> edit Line { @lines.get_or_insert(purpose, Line {}) }
@@ -63,10 +70,18 @@ fn Lines.leave(edit self, ticket: Ticket) {
   line.fill(ticket.purpose.lanes)
 }
 
+fn Lines.hold(edit self, purpose: Purpose) { @line(purpose).holds += 1 }
+
+fn Lines.release(edit self, purpose: Purpose) {
+  edit line = @line(purpose)
+  line.holds -= 1
+  line.fill(purpose.lanes)
+}
+
 fn Line.host(edit self, name: Str) -> edit Host { @hosts.get_or_insert(name, Host {}) }
 
 fn Line.fill(edit self, lanes: Int) {
-  while @holders.size < lanes and @next_host() is some(name) {
+  while @holds == 0 and @holders.size < lanes and @next_host() is some(name) {
     is_crowded = @holders.size >= calls.max_at_once
     edit host = @host(name)
     if is_crowded and host.lanes > 0 { return }

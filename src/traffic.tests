@@ -32,6 +32,14 @@ test "a free lane goes to the host that holds the fewest" {
   expect seconds_begun(east + [(Purpose.deletion, Text("west"))]).last() == 10
 }
 
+test "holding back one purpose leaves the others alone" {
+  (begun, _) = tasks.all(
+    () => seconds_begun([(Purpose.poll, "east"), (Purpose.start, "east")]),
+    () => hold_back(:poll, 3s),
+  )
+  expect begun == [3, 0]
+}
+
 type HostNumber = Int where 0 <= it < 70
 
 test "every call gets a lane, and no more are used than there are" (
