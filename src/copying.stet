@@ -13,10 +13,11 @@ import ./traffic { Lines, Traffic }
 
 // The longest that a command spends on stopping copies and deleting snapshots before it ends.
 const cleanup_time = 5m
+const cleanup_attempts = 6
 
 // Copies the record's snapshots, and those that groups hand over meanwhile. Returns when all groups
-// are back and each copy has finished or failed, or when it's canceled. It fails if the record
-// can't be saved.
+// are back, each copy has finished or failed and the deletions have caught up or stalled, or when
+// it's canceled. It fails if the record can't be saved.
 pub fn copy_all(
   storage: Storage,
   store: Store,
@@ -109,13 +110,20 @@ fn send_errands(store: Store, limits: Map<Text, CopyLimit>, edit record: Record)
     slots.fill(edit record.snapshots, limits)
     store.save(record)
     has_copies = record.snapshots.any(snapshot => snapshot.stage is :waiting | :copying)
-    if are_all_back and not has_copies { return }
+    is_ending = are_all_back and not has_copies
+
+    // Under a rate limit, the cleanup may only delete one snapshot at each attempt.
+    if is_ending and record.snapshots.size <= cleanup_attempts { return }
 
     for snapshot in record.snapshots {
       if snapshot.stage is not :waiting { errands.send(snapshot) }
     }
 
-    tasks.cancel_when(() => errands.wait_for_free_slot(), () => ledger.wait_for_news())
+    if is_ending {
+      if not errands.wait_for_deletion() { return }
+    } else {
+      tasks.cancel_when(() => errands.wait_for_free_slot(), () => ledger.wait_for_news())
+    }
   }
 }
 
@@ -202,7 +210,7 @@ fn delete_all(storage: Storage, edit record: Record) {
   claim adds_only_copied(record.backed_up, old record.backed_up)
   claim if is_given_up(old record.snapshots) { is_given_up(record.snapshots) }
 
-  var retries = backoff.Backoff.new(max_attempts: 6, first_delay: 1s)
+  var retries = backoff.Backoff.new(max_attempts: cleanup_attempts, first_delay: 1s)
   loop {
     invariant keeps_slots(record.snapshots, old record.snapshots)
     invariant adds_only_copied(record.backed_up, old record.backed_up)

@@ -42,12 +42,22 @@ pub spec fn is_true_of(news: News, snapshot: Snapshot) -> Bool {
 
 // ## The desk
 
-pub shared port Desk = Tray { add, next, report, has_free_slot, collect }
+pub shared port Desk = Tray {
+  add,
+  next,
+  report,
+  note_failed_call,
+  has_reports,
+  has_free_slot,
+  has_failed_call,
+  collect,
+}
 
 pub type Tray {
   open: Set<Snapshot> = Set(),  // those that were sent, until their reports are collected
   unstarted: Deque<Snapshot> = Deque(),
   reports: Map<Snapshot, News> = Map(),
+  failed_call: Bool = false,  // since the reports were last collected
 }
 
 pub fn Tray.new() -> Tray { Tray {} }
@@ -69,10 +79,20 @@ fn Tray.report(edit self, snapshot: Snapshot, news: News) {
   reported.wake_all()
 }
 
+fn Tray.note_failed_call(edit self) {
+  @failed_call = true
+  reported.wake_all()
+}
+
+fn Tray.has_failed_call(self) -> Bool { @failed_call }
+
+fn Tray.has_reports(self) -> Bool { not @reports.is_empty() }
+
 fn Tray.has_free_slot(self) -> Bool { @reports.any((snapshot, _) => snapshot.stage.holds_slot) }
 
 fn Tray.collect(edit self) -> Map<Snapshot, News> {
   for snapshot, _ in @reports { @open.swap_remove(snapshot) }
+  @failed_call = false
   replace(edit @reports, Map())
 }
 
@@ -87,6 +107,14 @@ pub fn collect() -> Map<Snapshot, News> { Desk.collect() }
 
 // Waits for a report about a snapshot that holds a slot. The others can wait for the next save.
 pub fn wait_for_free_slot() { _ = reported.wait_until(forever, () => Desk.has_free_slot()) }
+
+// For when only deletions are left. Returns false if they've stalled, so that one has failed and
+// none is confirmed for as long as a retry may be put off.
+pub fn wait_for_deletion() -> Bool {
+  _ = reported.wait_until(longest_retry_delay, () => Desk.has_reports())
+  _ = reported.wait_until(forever, () => Desk.has_reports() or Desk.has_failed_call())
+  Desk.has_reports()
+}
 
 // ## The errands
 
@@ -107,15 +135,16 @@ fn run(storage: Storage, snapshot: Snapshot, poll: Duration) {
       is some(news) {
     if news.ends_errand { return Desk.report(snapshot, news) }
 
+    var delay = poll
     if news is :running {
       purpose = :poll
       retries.reset()
-    } else if news is :nothing and purpose is not :deletion {
-      purpose = :retry
+    } else {
+      Desk.note_failed_call()
+      if news is :nothing and purpose is not :deletion { purpose = :retry }
+      delay = retries.next_delay()  // Its jitter keeps the same calls from losing each time.
     }
 
-    // The retries have jitter, so the same calls don't lose to a rate limit each time.
-    delay = if news is :running { poll } else { retries.next_delay() }
     if tasks.sleep(delay) is not :woke { return }
   }
 }

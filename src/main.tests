@@ -729,6 +729,25 @@ test "slow deletions don't hold up the copies" {
   })
 }
 
+test "deletions that have fallen far behind are all made, unless they stop getting anywhere" {
+  set_time_limit(120s)
+  with_site(() => {
+    // They take seven minutes, which is more than the last cleanup has.
+    use_volumes(volumes_on("west", 400), copy_limits: [("west", 100)])
+    Peers.slow_calls = [("DELETE volumes", 30s)]
+    process = start_command("{backup_command} --timeout 31s")
+    wait(10s)
+    expect Peers.copied.size == 400
+
+    if each(false, true) {
+      expect process.wait_for_exit(7m) == 0 and Peers.is_tidy()
+    } else {
+      set_peer("storage", :down)
+      expect process.wait_for_exit(3m) == 3
+    }
+  })
+}
+
 test "a host that's slow to answer gets on while other groups come and go" {
   set_time_limit(120s)
   with_site(() => {
