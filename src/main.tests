@@ -761,6 +761,25 @@ test "a host that's slow to answer gets on while other groups come and go" {
   })
 }
 
+test "a healthy host isn't held up by more slow calls than there are lanes" {
+  set_time_limit(120s)
+  with_site(() => {
+    // Once a call has gone unanswered, it doesn't matter how many hosts hang.
+    (hosts, volumes_each, delay) = each((1, 100, 8s), (1, 100, 1h), (31, 4, 8s), (100, 2, 1h))
+    slow = List.filled_by(hosts, at => volumes_on("slow{at}", Size(volumes_each))).join([])
+    use_volumes(
+      slow + volumes_on("west", 20),
+      copy_limits: List.filled_by(hosts, at => ("slow{at}", volumes_each)),
+    )
+    Peers.copy_times = Map.of(slow, volume => (volume.name, 1h))
+    Peers.copy_time = 1s
+    Peers.slow_calls = [("PUT copies/slow", delay)]
+    _ = start_command("{backup_command} --poll 2s")
+    wait(if hosts < 64 { 42s } else { 72s })
+    expect Peers.copied.size == 20
+  })
+}
+
 type Seconds = Int where 0 <= it <= 9
 type Answers = take_seconds(Seconds) | never_come | are_errors | are_429s
 

@@ -6,6 +6,7 @@ import datetime
 import json
 import os
 import pty
+import resource
 import select
 import signal
 import socket
@@ -223,6 +224,21 @@ def test_host_that_hangs():
     wait_until(lambda: sum(site.volumes[name]["host"] == "h1" for name in site.copied.copy()) == 50)
     site.hung_hosts = set()
     finish(site, process, 0, backed_up=100)
+
+
+def test_1024_open_files_are_enough():
+    # The first groups leave some 800 copies whose calls hang, and 15 more each have 32 snapshots hanging.
+    site, command = prepare("files", hosts=500, services=30, volumes=2100, chained=False)
+    site.hung_hosts = set(site.limits)
+    site.unanswered = tuple(f"/volumes/v{i}/" for i in range(2100) if i % 30 >= 15)
+    limit = lambda: resource.setrlimit(resource.RLIMIT_NOFILE, (1024, 1024))
+    with open("files.log", "w") as log:
+        process = start([*command, "--at-once", "16", "--timeout", "3s"], stderr=log, preexec_fn=limit)
+    wait_until(lambda: sum(len(copies) for copies in list(site.copies.values())) >= 100)
+    site.hung_hosts, site.unanswered = set(), None
+    finish(site, process, 0, backed_up=2100)
+    with open("files.log") as log:
+        assert "open files" not in log.read()
 
 
 def test_large_plan():
