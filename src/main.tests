@@ -1305,6 +1305,41 @@ test "the largest pause and the latest window can be saved and read back" {
   })
 }
 
+// ## Resumes with a long timeout
+
+test "with a long timeout, an unanswered resume still only holds up its group for two minutes" {
+  with_site(() => {
+    Peers.stuck_resumes = ["db"]
+    Peers.slow_calls = [("DELETE services/db", 1h)]
+    process = start_command("{run_with_window(280s)} --timeout 5m")
+    wait(125s)
+    expect by_group("resume") == ["api", "web", "mail"] and Peers.copies_on("east") == 2
+
+    wait(155s)
+    Peers.stuck_resumes = []
+    Peers.slow_calls = []
+    expect process.wait_for_exit(6m) == 0 and process.stdout() == report_without([])
+    expect Peers.is_tidy()
+  })
+}
+
+test "a resume that takes over two minutes is passed over, and confirmed in the end" {
+  with_site(() => {
+    Peers.slow_calls = [("PUT volumes/tables", 1s)]
+    process = start_command("{run_with_window(10m)} --timeout 5m")
+    wait(500ms)
+    Peers.slow_calls = []
+    set_peer_behavior("control", Behavior { path: "/services/db", response: :slow(200s) })
+    wait(120s)
+    expect Peers.names_in("resume") == ["mail"] and Peers.copied.size == 2
+
+    wait(5s)
+    expect stack_events()[6..] == ["resume api", "resume web", "copy tables", "copy journal"]
+    expect process.wait_for_exit(5m) == 0 and process.stdout() == report_without([])
+    expect process.stderr().contains("resumed db") and Peers.is_tidy()
+  })
+}
+
 // ## Services that stay stuck
 
 fn break_calls_about(service: Str) {
