@@ -3,9 +3,9 @@ import tasks
 import time
 import unix
 import server/scenarios {
-  Behavior, CommandResult, FakeResponse, HostProcess, Peers, becomes_true, checkpoint, move_clock,
-  peer_address, power_loss, read_file, run_command, set_disk_fault, set_peer, set_peer_behavior,
-  start_command, wait, write_file,
+  Behavior, Checkpoint, CommandResult, FakeResponse, HostProcess, Peers, becomes_true, checkpoint,
+  move_clock, peer_address, power_loss, read_file, run_command, set_disk_fault, set_peer,
+  set_peer_behavior, start_command, wait, write_file,
 }
 import ./fakes { Pause, Site }
 
@@ -1337,6 +1337,67 @@ test "a resume that takes over two minutes is passed over, and confirmed in the 
     expect stack_events()[6..] == ["resume api", "resume web", "copy tables", "copy journal"]
     expect process.wait_for_exit(5m) == 0 and process.stdout() == report_without([])
     expect process.stderr().contains("resumed db") and Peers.is_tidy()
+  })
+}
+
+// How long after the checkpoint the first request to resume this service was sent.
+fn first_resume(since: Checkpoint, service: Str) -> Duration {
+  call = since.outgoing_calls("DELETE /services/{service}/").first()
+    else panic("no resume of {service} was sent")
+  Duration.from_ms(call.at - since.at)
+}
+
+type Owed = by_this_run | by_a_killed_run | as_stuck
+
+test "whatever the timeout, and whoever owes it, a stuck resume is passed over in time" {
+  set_time_limit(120s)
+  with_site(() => {
+    owed = each(Owed.all)
+    if owed is :by_a_killed_run { kill_run_while_pausing() }
+    if owed is :as_stuck { leave_stuck(["db", "api", "web"]) }
+
+    // Both answer that they're still resuming, after this long.
+    Peers.stuck_resumes = ["db", "api"]
+    delay = each(0s, 50s, 110s, 1h)
+    Peers.slow_calls = [("DELETE services/db", delay), ("DELETE services/api", delay)]
+    timeout = each(1s, 10s, 100s, 5m, 24h)
+    since = checkpoint()
+    process = start_command("{next_backup_command} --timeout {timeout}")
+    wait(251s)
+    expect 2m <= first_resume(since, "api") - first_resume(since, "db") <= 125s
+    expect 2m <= first_resume(since, "web") - first_resume(since, "api") <= 125s
+
+    // Neither is given up on, and an answer that comes within the timeout counts.
+    Peers.stuck_resumes = []
+    answer_time = min(timeout - 500ms, 200s)
+    Peers.slow_calls = [("DELETE services/db", answer_time), ("DELETE services/api", answer_time)]
+    expect process.wait_for_exit(2h) is 0 | 1 and Peers.is_tidy()
+    expect process.stderr().lines().filter(line => line.starts_with("passing over")).join(",")
+      == ["db", "api"].map(name => "passing over {name}, which has had two minutes").join(",")
+  })
+}
+
+test "with a long timeout, more stuck resumes than can go at once don't hold up the rest for long" {
+  set_time_limit(120s)
+  with_site(() => {
+    // They were all held up by the first, and the shop's come last.
+    leave_services_paused()
+    hung = List.filled_by(40, at => `{"id":"old","relies_on":[],"service":"hung-` + "{at}\"},")
+    write_file(
+      "state/record.json",
+      `{"stet_version":2,"stuck":[`
+        + hung.join("")
+        + `{"id":"old","service":"db","relies_on":[]},`
+        + `{"id":"old","service":"api","relies_on":["db"]},`
+        + `{"id":"old","service":"web","relies_on":["api"]}]}`,
+    )
+
+    // Db's own two minutes only begin when it's first tried.
+    Peers.resume_errors = ["db", "db", "db"]
+    Peers.slow_calls = [("DELETE services/hung", 1h)]
+    _ = start_command("{recover_command} --timeout 30m")
+    wait(260s)
+    expect Peers.events == ["resume db", "resume api", "resume web"]
   })
 }
 
