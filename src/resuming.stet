@@ -12,6 +12,9 @@ import ./storage { Storage }
 // How long one service's resume may hold up the others.
 const patience = 2m
 
+// As that runs out, it's sent afresh in case an outage has just ended, and has this much longer.
+const last_chance = 2s
+
 // This allows for storage's clock running a little slower than ours.
 const lease_margin = 1s
 
@@ -20,6 +23,12 @@ const lease_margin = 1s
 shared port Senders = semaphore.Semaphore
 
 fn new_senders() -> semaphore.Semaphore { semaphore.Semaphore.new(calls.max_at_once) }
+
+// Resumes that have been passed over may each hang for a whole timeout, so they need one of these
+// as well. That leaves some of the Senders to those that are yet to have their turns.
+shared port Stragglers = semaphore.Semaphore
+
+const max_stragglers = calls.max_at_once / 2
 
 // Resumes a group's services until one is stuck, and returns the resumes that are left.
 pub fn resume_group(control: Control, storage: Storage?, take pause: Pause) -> List<Resume> {
@@ -106,6 +115,7 @@ spec fn is_next_to_resume(pause: Pause, service: Str, id: Str) -> Bool {
   }
 }
 
+// Tries for two minutes, and cuts short any attempt that would outlast them.
 fn resume_patiently(control: Control, service: Name, id: Name) -> Bool {
   claim if result { Control.resume(_, service, id) returned _ }
   claim if not result {
@@ -114,14 +124,41 @@ fn resume_patiently(control: Control, service: Name, id: Name) -> Bool {
     }
   }
 
-  give_up_at = Clock.monotonic() + patience
-  var retries = backoff.Backoff.new(first_delay: 1s)
-  while not try_resume(control, service, id) {
-    if Clock.monotonic() >= give_up_at { return false }
-    _ = tasks.sleep(retries.next_delay())
+  // Its two minutes begin with its first attempt, which may have to wait for the group's others.
+  (began, was_prompt) = semaphore.with_permit(
+    Senders,
+    () => (Clock.monotonic(), tasks.limit_waits(patience, () => send(control, service, id))),
+  ) catch _ {
+    (Clock.monotonic(), false)
   }
 
-  true
+  is_resumed = was_prompt
+    or retry_until(control, service, id, began + patience)
+    or tasks.limit_waits(last_chance, () => try_resume(control, service, id))
+    or retry_until(control, service, id, began + patience + last_chance)
+  if not is_resumed {
+    Log.line("passing over {service}, which has had two minutes")
+  }
+
+  is_resumed
+}
+
+fn retry_until(control: Control, service: Name, id: Name, deadline: MonotonicTime) -> Bool {
+  claim if result { Control.resume(_, service, id) returned _ }
+  claim if not result {
+    any Clock.monotonic() returned now { now >= deadline }
+  }
+
+  var retries = backoff.Backoff.new(first_delay: 1s)
+  loop {
+    now = Clock.monotonic()
+    if now >= deadline { return false }
+    is_resumed = tasks.limit_waits(
+      deadline - now,
+      () => tasks.sleep(retries.next_delay()) is :woke and try_resume(control, service, id),
+    )
+    if is_resumed { return true }
+  }
 }
 
 // The resumes whose turn in this command is over, because they're confirmed or have had their two
@@ -214,7 +251,7 @@ pub fn resume_until_finished(control: Control, stuck: [Resume]) -> List<Resume> 
   claim every resume in result { Control.resume(_, resume.service, resume.id) returned _ }
   claim before Control.resume(_, service, id) { lists_resume(stuck, service, id) }
 
-  resumed = with Senders = new_senders() {
+  resumed = with Senders = new_senders(), Stragglers = semaphore.Semaphore.new(max_stragglers) {
     tasks.uncanceled(
       forever,
       () => tasks.cancel_when(
@@ -259,7 +296,14 @@ fn keep_trying(control: Control, resume: Resume) -> Bool {
 
   var retries = backoff.Backoff.new(first_delay: 1s)
   while tasks.sleep(retries.next_delay()) is :woke {
-    if try_resume(control, resume.service, resume.id) { return true }
+    is_resumed = semaphore.with_permit(
+      Stragglers,
+      () => try_resume(control, resume.service, resume.id),
+    ) catch _ {
+      false
+    }
+
+    if is_resumed { return true }
   }
 
   false
@@ -280,7 +324,7 @@ pub fn resume_all(control: Control, stuck: [Resume]) {
 fn resume_all_of_group(control: Control, stuck: [Resume]) {
   claim every resume in stuck { Control.resume(_, resume.service, resume.id) returned _ }
 
-  with Senders = new_senders() {
+  with Senders = new_senders(), Stragglers = new_senders() {
     _ = tasks.map(stuck, resume => {
       while not keep_trying(control, resume) {}
     })
@@ -290,11 +334,14 @@ fn resume_all_of_group(control: Control, stuck: [Resume]) {
 fn try_resume(control: Control, service: Name, id: Name) -> Bool {
   claim result == (Control.resume(_, service, id) returned _)
 
-  semaphore.with_permit(Senders, () => control.resume(service, id)) catch e {
-    if e is calls.Failure(failure) {
-      Log.line("still trying to resume {service}: {failure.reason}")
-    }
+  semaphore.with_permit(Senders, () => send(control, service, id)) catch _ { false }
+}
 
+fn send(control: Control, service: Name, id: Name) -> Bool {
+  claim result == (Control.resume(_, service, id) returned _)
+
+  control.resume(service, id) catch e {
+    Log.line("still trying to resume {service}: {e.reason}")
     return false
   }
 
