@@ -2090,6 +2090,28 @@ test "whatever is wrong with control's settings, a command says whether resumes 
   })
 }
 
+// ## Wrong command lines
+
+const nothing_resumed: Str =
+  "backup-window: nothing was resumed, so an earlier run's services may still be paused\n"
+
+test "a mistyped restart says that services may still be paused, and does nothing" {
+  with_site(() => {
+    kill_run_while_all_are_paused()
+    saved = read_file("state/record.json")
+    since = checkpoint()
+    (command, option) = each(
+      ("{backup_command} --keep-running", "--keep-running"),
+      ("{backup_command} --at-once 0", "--at-once"),
+      ("{recover_command} --timeout 0s", "--timeout"),
+      (Text("recover"), "--state"),
+    )
+    result = run_command(command)
+    expect is_refusal(result, option) and result.stderr.ends_with(nothing_resumed)
+    expect since.outgoing_calls("").is_empty() and read_file("state/record.json") == saved
+  })
+}
+
 // ## Other addresses
 
 // The setting that gives this web service the address of a peer such as "other-control".
