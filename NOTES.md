@@ -1,12 +1,7 @@
 # Notes
 
 ## Open questions
-- **Should a volume count as left out if a kept service only relies on one of its writers?** The ticket
-  for `--keep-running` leaves out the volumes that the service writes, and backs up the rest. But with web
-  kept running, db can't be paused (rule 3), so tables can't be snapshotted (rule 2). Those rules win, and
-  every volume that *needs* a kept service is left out. So `--keep-running web` exits with 0 without the
-  database's volumes, though the report and `groups` name them. They could instead be
-  `NOT backed up`, with exit code 1.
+None.
 
 ## Rules that must always hold
 1. Every service that may have been paused is resumed, whether the run fails, times out, is
@@ -32,6 +27,8 @@
 - A run forms its groups as its pauses begin, from the volumes still missing. It first leaves out those
   that need a service that's kept running, and skips those that need one whose earlier resume is still
   stuck. A volume that needs both is reported as left out.
+- A volume that needs a kept service is `left out`, and doesn't make the exit code 1, even if that service
+  doesn't write it.
 - `--keep-running` doesn't change what an earlier run is owed. A kept service that it left paused is
   resumed, and a snapshot that it took for this backup is still copied. If that copy fails, the volume
   is reported as left out.

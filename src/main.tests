@@ -147,6 +147,18 @@ test "groups also leaves out a volume whose writer a kept service relies on" {
   )
 }
 
+test "a volume that needs a kept service is left out, though that doesn't write it" {
+  plan = `{"hosts": [{"name": "h", "copy_limit": 1}], "services": [{"name": "ledger"},`
+    + `{"name": "billing", "relies_on": ["ledger"]}, {"name": "portal", "relies_on": ["billing"]},`
+    + `{"name": "wiki"}], "volumes": [{"name": "books", "host": "h", "writers": ["ledger"]},`
+    + `{"name": "pages", "host": "h", "writers": ["wiki"]}]}`
+  expect_groups(
+    plan,
+    "pages: wiki\n(left out): books\n(never paused): portal billing ledger\n",
+    kept: ["portal"],
+  )
+}
+
 test "groups refuses to keep running what isn't a service" {
   command = keeping("groups plan.json", ["mail", "inboxes"])
   expect_without_settings(example_plan, command, result => is_refusal(result, "inboxes"))
