@@ -2124,6 +2124,56 @@ test "a mistyped restart says that services may still be paused, and does nothin
   })
 }
 
+test "however a restart is mistyped, it resumes or says that it hasn't" {
+  set_time_limit(120s)
+  with_site(() => {
+    leave_services_paused()
+    saved = read_file("state/record.json")
+    var words = each(backup_command, recover_command).words().map(word => Text(word))
+    at = each(0..=words.size)
+    stray = each(none, "--state", "--moved", "--at-once=0", "--until=soon", "-x", "extra")
+    if stray is some(word) {
+      if at == 0 and word == "extra" { return }  // That's the name of another command.
+      words.insert(at, word)
+    } else if 0 < at < words.size {
+      _ = words.remove(at)
+    }
+
+    since = checkpoint()
+    result = run_command(words.join(" "))
+    expect result.stderr.ends_with(nothing_resumed) == not Peers.pauses.is_empty()
+    if not Peers.pauses.is_empty() {
+      expect result.exit_code == 2 and result.stdout.is_empty()
+      expect since.outgoing_calls("").is_empty() and read_file("state/record.json") == saved
+    }
+  })
+}
+
+test "a restart says that it has resumed nothing if its state folder can't be used" {
+  with_site(() => {
+    command = each(recover_command, backup_command).replace("--state state", "--state plan.json/x")
+    expect is_refusal(run_command(command), "services may still be paused")
+  })
+}
+
+test "help and the other commands don't speak of resumes" {
+  (command, exit_code) = each(
+    ("run --help", 0),
+    ("recover -h", 0),
+    ("help run", 0),
+    ("check", 2),
+    ("check plan.json run", 2),
+    ("groups plan.json --keep-running", 2),
+    ("-x groups run", 2),
+    ("chek run", 2),
+  )
+  expect_without_settings(
+    example_plan,
+    command,
+    result => result.exit_code == exit_code and not result.stderr.contains("resumed"),
+  )
+}
+
 // ## Other addresses
 
 // The setting that gives this web service the address of a peer such as "other-control".
