@@ -95,6 +95,10 @@ claim never uses Ledger.end_groups except [Runner.settle, Runner.back_up_groups]
 
 claim never uses files except [files.read, Store.create, Store.open, Store.sync_folder, Store.write]
 
+// For when a command stops before it can look at the record.
+const nothing_resumed: Str =
+  "nothing was resumed, and an earlier run's services may still be paused"
+
 const exit_incomplete: u8 = 1
 const exit_cannot_start: u8 = 2
 const exit_needs_recovery: u8 = 3
@@ -207,7 +211,7 @@ fn open_record(state: Path) -> (Store, Record) {
       fail CannotStart { message: "another run is using the state folder" }
     }
 
-    fail CannotStart { message: "can't open the state folder: {e}" }
+    fail CannotStart { message: "can't open the state folder, so {nothing_resumed}: {e}" }
   }
 
   record = store.load() catch e {
@@ -241,7 +245,7 @@ fn run(file: cli.File, options: RunOptions) -> Outcome {
   }
 
   Store.create(options.state.path()) catch e {
-    fail CannotStart { message: "can't make the state folder: {e}" }
+    fail CannotStart { message: "can't make the state folder, so {nothing_resumed}: {e}" }
   }
 
   (runner, storage, saved) = open(options.state.path(), options.timeout, options.moved)
@@ -345,8 +349,22 @@ fn carry_out(command: Command) -> Outcome {
   }
 }
 
+// Whether a command line that was refused was meant to be `run`'s or `recover`'s. The error doesn't
+// name the command if an option comes before it.
+fn would_have_resumed(error: cli.Error) -> Bool {
+  if error.reason is :help | :unknown_command { return false }
+  words = Env.args().map(word => "{word}")
+  words.first_where(word => word is "check" | "groups" | "run" | "recover")
+    is some("run" | "recover")
+}
+
 fn main() -> u8 {
-  options = cli.read<Options>("backup-window") catch e { return cli.report(e) }
+  options = cli.read<Options>("backup-window") catch e {
+    exit_code = cli.report(e)
+    if would_have_resumed(e) { complain(nothing_resumed) }
+    return exit_code
+  }
+
   outcome = with Log, Unwritten = LogQueue.new() {
     log_queue.write_during(() => carry_out(options.command))
   }

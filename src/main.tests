@@ -2104,8 +2104,8 @@ test "whatever is wrong with control's settings, a command says whether resumes 
 
 // ## Wrong command lines
 
-const nothing_resumed: Str =
-  "backup-window: nothing was resumed, so an earlier run's services may still be paused\n"
+const warning_line: Str =
+  "backup-window: nothing was resumed, and an earlier run's services may still be paused\n"
 
 test "a mistyped restart says that services may still be paused, and does nothing" {
   with_site(() => {
@@ -2119,7 +2119,7 @@ test "a mistyped restart says that services may still be paused, and does nothin
       (Text("recover"), "--state"),
     )
     result = run_command(command)
-    expect is_refusal(result, option) and result.stderr.ends_with(nothing_resumed)
+    expect is_refusal(result, option) and result.stderr.ends_with(warning_line)
     expect since.outgoing_calls("").is_empty() and read_file("state/record.json") == saved
   })
 }
@@ -2141,7 +2141,7 @@ test "however a restart is mistyped, it resumes or says that it hasn't" {
 
     since = checkpoint()
     result = run_command(words.join(" "))
-    expect result.stderr.ends_with(nothing_resumed) == not Peers.pauses.is_empty()
+    expect result.stderr.ends_with(warning_line) == not Peers.pauses.is_empty()
     if not Peers.pauses.is_empty() {
       expect result.exit_code == 2 and result.stdout.is_empty()
       expect since.outgoing_calls("").is_empty() and read_file("state/record.json") == saved
