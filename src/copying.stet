@@ -68,12 +68,7 @@ fn send_errands(store: Store, limits: Map<Text, CopyLimit>, edit record: Record)
   }
 
   // Only wanted snapshots are copied, and a volume is backed up only if storage says so.
-  claim before errands.send(snapshot) {
-    snapshot.stage is :stopping | :unwanted
-      or is_wanted(old record.snapshots, snapshot.volume, snapshot.id)
-      or was_collected(snapshot.volume, snapshot.id)
-  }
-
+  claim before errands.send(snapshot) { may_be_sent(snapshot, old record.snapshots) }
   claim adds_only_copied(record.backed_up, old record.backed_up)
 
   // Nor is any other saved for a restart to copy.
@@ -128,6 +123,12 @@ fn send_errands(store: Store, limits: Map<Text, CopyLimit>, edit record: Record)
 }
 
 fn apply_reports(edit record: Record) {
+  claim keeps_slots(record.snapshots, old record.snapshots)
+  claim adds_only_copied(record.backed_up, old record.backed_up)
+  claim every now in record.snapshots {
+    now.stage is :stopping | :unwanted or (old record.snapshots).has(now)
+  }
+
   reports = errands.collect()
   apply(edit record, record.snapshots.map(snapshot => reports.get(snapshot) else News.nothing))
 }
@@ -152,6 +153,13 @@ pub spec fn was_collected(volume: Str, id: Str) -> Bool {
   any Ledger.collect() returned snapshots { is_wanted(snapshots, volume, id) }
 }
 
+// Whether it's to be deleted, was wanted earlier, or has been handed over since.
+pub spec fn may_be_sent(snapshot: Snapshot, earlier: [Snapshot]) -> Bool {
+  snapshot.stage is not :copying
+    or is_wanted(earlier, snapshot.volume, snapshot.id)
+    or was_collected(snapshot.volume, snapshot.id)
+}
+
 pub spec fn is_wanted(snapshots: [Snapshot], volume: Str, id: Str) -> Bool {
   any snapshot in snapshots {
     snapshot.volume == volume and snapshot.id == id and snapshot.stage is :waiting | :copying
@@ -163,15 +171,20 @@ pub spec fn is_given_up(snapshots: [Snapshot]) -> Bool {
 }
 
 pub spec fn adds_only_copied(now: Set<Name>, earlier: Set<Name>) -> Bool {
-  every volume in now {
-    earlier.has(volume) or Storage.run_copy(_, volume) returned :done
+  every volume in now { earlier.has(volume) or was_copied(volume) }
+}
+
+// Whether an errand reported that storage said so.
+pub spec fn was_copied(volume: Str) -> Bool {
+  any errands.collect() returned reports {
+    any snapshot, news in reports { snapshot.volume == volume and news is :copied }
   }
 }
 
 // Whether each copy that `earlier` counts against its host is still counted, or is confirmed over.
 pub spec fn keeps_slots(now: [Snapshot], earlier: [Snapshot]) -> Bool {
   every was in earlier {
-    if was.stage is :copying | :stopping { is_counted(now, was) or is_over(was.volume, was.id) }
+    if was.stage is :copying | :stopping { is_counted(now, was) or is_over(was) }
   }
 }
 
@@ -184,10 +197,17 @@ spec fn is_counted(snapshots: [Snapshot], was: Snapshot) -> Bool {
   }
 }
 
-spec fn is_over(volume: Str, id: Str) -> Bool {
-  Storage.run_copy(_, volume, id) returned :done
-    or Storage.run_copy(_, volume, id) returned :failed
-    or Storage.delete(_, volume, id) returned _
+spec fn is_over(was: Snapshot) -> Bool {
+  (any delete_at_end(_, snapshot) returned :deleted {
+    snapshot.volume == was.volume and snapshot.id == was.id
+  })
+    or any errands.collect() returned reports {
+      any snapshot, news in reports {
+        snapshot.volume == was.volume
+          and snapshot.id == was.id
+          and news is :copied | :copy_failed | :deleted
+      }
+    }
 }
 
 // Stops every copy and deletes every snapshot. Those that storage doesn't confirm stay in the
@@ -218,12 +238,24 @@ fn delete_all(storage: Storage, edit record: Record) {
     news = tasks.map(
       record.snapshots,
       max_tasks: calls.max_at_once,
-      snapshot => errands.delete(storage, snapshot),
+      snapshot => delete_at_end(storage, snapshot),
     )
-    prove every at, snapshot in record.snapshots { errands.is_true_of(news[at], snapshot) }
+    prove every at, snapshot in record.snapshots {
+      news[at] is :nothing | :rate_limited
+        or (news[at] is :deleted and delete_at_end(_, snapshot) returned :deleted)
+    }
+
     apply(edit record, news)
     if record.snapshots.is_empty() or not retries.wait() { break }
   }
+}
+
+// The cleanup's deletions, which claims tell apart from those that errands make in other tasks.
+fn delete_at_end(storage: Storage, snapshot: Snapshot) -> News {
+  claim (result is :deleted) == (Storage.delete(_, snapshot.volume, snapshot.id) returned _)
+  claim result is :deleted | :nothing | :rate_limited
+
+  errands.delete(storage, snapshot)
 }
 
 fn apply(edit record: Record, news: [News]) {

@@ -59,22 +59,54 @@ pub type Tray {
   reports: Map<Snapshot, News> = Map(),
   failed_call: Bool = false,  // since the reports were last collected
 }
+  // Errands only come in by `add`, and reports by `report`.
+  claim every method except [add, next] { identical(@unstarted, old @unstarted) }
+  claim every method except [report, collect] { identical(@reports, old @reports) }
 
-pub fn Tray.new() -> Tray { Tray {} }
+  // An errand stays open until its report is collected, so it's never run twice at once.
+  claim every method {
+    every snapshot in old @open { @open.has(snapshot) or (old @reports).has(snapshot) }
+  }
+
+  claim every method except [add, collect] { identical(@open, old @open) }
+
+pub fn Tray.new() -> Tray {
+  claim result.unstarted.is_empty() and result.reports.is_empty()
+
+  Tray {}
+}
 
 const added = tasks.Notify.new()
 const reported = tasks.Notify.new()
 
 fn Tray.add(edit self, snapshot: Snapshot) {
+  claim every was in old @open { @open.has(was) }
+  claim @open.has(snapshot)
+  claim @unstarted.items()
+    == if (old @open).has(snapshot) {
+      (old @unstarted).items()
+    } else {
+      (old @unstarted).items() + [snapshot]
+    }
+
   if @open.has(snapshot) { return }
   @open.add(snapshot)
   @unstarted.push_back(snapshot)
   added.wake_all()
 }
 
-fn Tray.next(edit self) -> Snapshot? { @unstarted.pop_front() }
+fn Tray.next(edit self) -> Snapshot? {
+  claim (old @unstarted).items()
+    == if result is some(snapshot) { [snapshot] + @unstarted.items() } else { @unstarted.items() }
+
+  @unstarted.pop_front()
+}
 
 fn Tray.report(edit self, snapshot: Snapshot, news: News) {
+  claim every other: Snapshot {
+    @reports.get(other) == if other == snapshot { news } else { (old @reports).get(other) }
+  }
+
   @reports[snapshot] = news
   reported.wake_all()
 }
@@ -91,6 +123,8 @@ fn Tray.has_reports(self) -> Bool { not @reports.is_empty() }
 fn Tray.has_free_slot(self) -> Bool { @reports.any((snapshot, _) => snapshot.stage.holds_slot) }
 
 fn Tray.collect(edit self) -> Map<Snapshot, News> {
+  claim identical(result, old @reports) and @reports.is_empty()
+
   for snapshot, _ in @reports { @open.swap_remove(snapshot) }
   @failed_call = false
   replace(edit @reports, Map())
@@ -100,10 +134,24 @@ fn Tray.collect(edit self) -> Map<Snapshot, News> {
 
 // Has the snapshot's copy seen through if it's `:copying`, and otherwise has it deleted. It does
 // nothing if that errand has been sent already.
-pub fn send(snapshot: Snapshot) { Desk.add(snapshot) }
+pub fn send(snapshot: Snapshot) {
+  claim before Desk.add(given) { given == snapshot }
+
+  Desk.add(snapshot)
+}
 
 // Returns what has been reported since the last call.
-pub fn collect() -> Map<Snapshot, News> { Desk.collect() }
+pub fn collect() -> Map<Snapshot, News> {
+  claim last Desk.collect() returned reports and identical(reports, result)
+  claim every snapshot, news in result { snapshot.stage is :copying or news is :deleted }
+
+  reports = Desk.collect()
+  if reports.any((snapshot, news) => snapshot.stage is not :copying and news is not :deleted) {
+    panic("any other errand is a deletion")
+  }
+
+  reports
+}
 
 // Waits for a report about a snapshot that holds a slot. The others can wait for the next save.
 pub fn wait_for_free_slot() { _ = reported.wait_until(forever, () => Desk.has_free_slot()) }
@@ -128,6 +176,16 @@ pub fn run_all(storage: Storage, poll: Duration) {
 }
 
 fn run(storage: Storage, snapshot: Snapshot, poll: Duration) {
+  // It only asks for the copy that it was sent for, and not once it has reported.
+  claim before Storage.run_copy(_, volume, id) {
+    snapshot.stage is :copying
+      and volume == snapshot.volume
+      and id == snapshot.id
+      and Desk.report never called
+  }
+
+  claim before Desk.report(about, news) { about == snapshot and is_true_of(news, snapshot) }
+
   var purpose: Purpose = if snapshot.stage.holds_slot { :start } else { :deletion }
   max_delay = min(poll, longest_retry_delay)
   var retries = backoff.Backoff.new(first_delay: min(1s, max_delay), max_delay: max_delay)

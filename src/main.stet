@@ -11,6 +11,7 @@ import tasks
 import unix
 import ./control { Control }
 import ./copying
+import ./errands { Desk }
 import ./freezing
 import ./groups
 import ./ledger { Book, Ledger }
@@ -82,7 +83,13 @@ claim never uses Control.resume except [
 ]
 
 claim never uses Storage.snapshot except [freezing.freeze]
-claim never uses Storage.run_copy except [copying.copy_all]
+claim never uses Storage.run_copy except [errands.run]
+claim never uses Desk.report except [errands.run]
+claim never uses errands.run except [errands.run_all]
+claim never uses errands.run_all except [copying.copy_all]
+claim never uses Desk.add except [errands.send]
+claim never uses errands.send except [copying.send_errands]
+claim never uses Desk.collect except [copying.apply_reports]
 claim never uses freezing.freeze except [Runner.back_up]
 claim never uses Store.save except [Runner.back_up, Runner.recover]
 claim never uses Store.save_group except [freezing.freeze]

@@ -5,6 +5,7 @@ import system
 import tasks
 import ./control { Control }
 import ./copying
+import ./errands
 import ./freezing
 import ./groups { Group }
 import ./ledger { Entry, Ledger }
@@ -91,14 +92,14 @@ pub fn Runner.back_up(
   // already had it for this window and plan.
   spec is_continued = old record.backup == Backup { until_ms: until.ms(), plan_digest: plan.digest }
   claim every volume in record.backed_up {
-    Storage.run_copy(_, volume) returned :done
-      or (is_continued and (old record.backed_up).has(volume))
+    copying.was_copied(volume) or (is_continued and (old record.backed_up).has(volume))
   }
 
   // That copy is never of another backup's snapshot, or of one that no group has handed over.
-  claim before Storage.run_copy(_, volume, id) {
-    copying.was_collected(volume, id)
-      or (is_continued and copying.is_wanted(old record.snapshots, volume, id))
+  claim before errands.send(snapshot) {
+    snapshot.stage is not :copying
+      or copying.was_collected(snapshot.volume, snapshot.id)
+      or (is_continued and copying.is_wanted(old record.snapshots, snapshot.volume, snapshot.id))
   }
 
   // And no group hands one over to be copied unless storage has confirmed it.
@@ -221,9 +222,7 @@ fn Runner.back_up_groups(
   }
 
   claim copying.adds_only_copied(record.backed_up, old record.backed_up)
-  claim before Storage.run_copy(_, volume, id) {
-    copying.is_wanted(old record.snapshots, volume, id) or copying.was_collected(volume, id)
-  }
+  claim before errands.send(snapshot) { copying.may_be_sent(snapshot, old record.snapshots) }
 
   // A service whose earlier resume is stuck gets no pause, so those resumes never concern a
   // snapshot's writer.
@@ -384,9 +383,7 @@ fn Runner.resume_and_copy(self, storage: Storage, plan: Plan, poll: Duration, ed
 
   claim copying.adds_only_copied(record.backed_up, old record.backed_up)
   claim copying.is_given_up(record.snapshots)
-  claim before Storage.run_copy(_, volume, id) {
-    copying.is_wanted(old record.snapshots, volume, id) or copying.was_collected(volume, id)
-  }
+  claim before errands.send(snapshot) { copying.may_be_sent(snapshot, old record.snapshots) }
 
   @settle(storage, edit record, current => @copy_and_clean_up(storage, plan, poll, edit current))
 }
