@@ -103,7 +103,9 @@ fn send_errands(store: Store, limits: Map<Text, CopyLimit>, edit record: Record)
     collect(edit record)
     apply_reports(edit record)
     slots.fill(edit record.snapshots, limits)
+    began = Clock.monotonic()
     store.save(record)
+    save_time = Clock.monotonic() - began
     has_copies = record.snapshots.any(snapshot => snapshot.stage is :waiting | :copying)
     is_ending = are_all_back and not has_copies
 
@@ -119,6 +121,8 @@ fn send_errands(store: Store, limits: Map<Text, CopyLimit>, edit record: Record)
     } else {
       tasks.cancel_when(() => errands.wait_for_free_slot(), () => ledger.wait_for_news())
     }
+
+    errands.wait_for_lull(save_time)
   }
 }
 

@@ -17,6 +17,8 @@ const longest_retry_delay = 10s
 // they get first claim on storage's rate.
 const rate_limit_pause = 1s
 
+const longest_gathering = 250ms
+
 // What one call found out about a snapshot.
 pub table News | ends_errand: Bool {
   nothing      | false
@@ -162,6 +164,13 @@ pub fn wait_for_deletion() -> Bool {
   _ = reported.wait_until(longest_retry_delay, () => Desk.has_reports())
   _ = reported.wait_until(forever, () => Desk.has_reports() or Desk.has_failed_call())
   Desk.has_reports()
+}
+
+// Lets reports gather while they keep coming, since a large record is slow to save for each few.
+pub fn wait_for_lull(save_time: Duration) {
+  tasks.limit_waits(longest_gathering, () => {
+    while reported.wait(save_time / 10) is :woke {}
+  })
 }
 
 // ## The errands
