@@ -116,14 +116,20 @@ fn send_errands(store: Store, limits: Map<Text, CopyLimit>, edit record: Record)
       if snapshot.stage is not :waiting { errands.send(snapshot) }
     }
 
-    if is_ending {
-      if not errands.wait_for_deletion() { return }
-    } else {
-      tasks.cancel_when(() => errands.wait_for_free_slot(), () => ledger.wait_for_news())
-    }
-
-    errands.wait_for_lull(save_time)
+    if not wait_for_change(is_ending, save_time) { return }
   }
+}
+
+// Returns false if only deletions are left, and they've stalled.
+fn wait_for_change(is_ending: Bool, save_time: Duration) -> Bool {
+  if is_ending {
+    if not errands.wait_for_deletion() { return false }
+  } else {
+    tasks.cancel_when(() => errands.wait_for_free_slot(), () => ledger.wait_for_news())
+  }
+
+  errands.wait_for_lull(save_time)
+  true
 }
 
 fn apply_reports(edit record: Record) {

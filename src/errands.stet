@@ -17,6 +17,7 @@ const longest_retry_delay = 10s
 // they get first claim on storage's rate.
 const rate_limit_pause = 1s
 
+// How long a free slot may wait for more reports to share its save.
 const longest_gathering = 250ms
 
 // What one call found out about a snapshot.
@@ -31,7 +32,7 @@ pub table News | ends_errand: Bool {
 }
 
 // Whether storage really said this of the snapshot.
-pub spec fn is_true_of(news: News, snapshot: Snapshot) -> Bool {
+spec fn is_true_of(news: News, snapshot: Snapshot) -> Bool {
   match news {
     :nothing | :rate_limited | :running => true
     :copied => snapshot.stage is :copying
