@@ -1,7 +1,10 @@
 # Notes
 
 ## Open questions
-None.
+- **Should a command strike off a resume that's only confirmed after it has freed the state folder?** It
+  doesn't, since it never writes the record again. That matters if a service takes over two minutes to confirm
+  every resume, even a repeat. It's passed over each time, so unless a run's copies outlast the
+  confirmation, the record keeps listing it, and each later run skips the volumes that need it.
 
 ## Rules that must always hold
 1. Every service that may have been paused is resumed, whether the run fails, times out, is
@@ -22,6 +25,9 @@ None.
 11. A run never has more than `--at-once` groups down at once, apart from resumes that have had their
     two minutes.
 12. A run sends no pause to a service named by its `--keep-running`.
+13. A copy with a free slot is asked for promptly, and its end is noticed, whatever other copies, deletions
+    and groups are doing. README.md gives the limit for many slow calls at once.
+14. One stuck resume holds up other services for only two minutes, whatever `--timeout` is.
 
 ## Other rules
 - A run forms its groups as its pauses begin, from the volumes still missing. It first leaves out those
@@ -47,6 +53,9 @@ None.
   the group's copies begin. From then on up to 32 of its resumes go at once, and a service waits only for
   those in its group that it relies on, each of which gets two minutes of its own. So a longer outage of
   control can still wake a service before one that it relies on.
+- A resume's two minutes count from its first attempt. Any attempt that's under way at their end is dropped, and
+  it's tried for two seconds more. Then it's logged, passed over and sent again, with all of `--timeout`. While
+  other work goes on, those that were passed over go 16 at a time in each group.
 - No command gives up on a resume. It keeps trying and logging, past the window and through any signal
   that it can catch. Once only stuck resumes are left, and each has had its two minutes, it logs their
   names and frees the state folder. Its report and exit code still come at its end.
@@ -58,11 +67,10 @@ None.
 - A lease, a pause or a snapshot gets four attempts. Calls about a copy go on until the window closes.
 - Once a snapshot has used its four attempts, and its host has answered about none in this group, no
   more of the group's on that host are asked for or tried again, and that's logged. An error status is an answer.
-- During the copies, if storage answers about some snapshots and not others, those others are left alone
-  for four times as long as that round of calls took, up to five minutes, so that the rest can go on.
+- Each copy is asked about `--poll` after its own last answer. A call about a copy or a deletion that fails
+  is sent again within a second, and then less often, up to `--poll` or ten seconds, whichever is less.
+- After a 429, other calls of that kind wait out the second, except those that start or stop a copy.
 - A group that gets no lease is skipped, and later ones still try. None is paused until the record lists it.
-- If a round of calls about copies keeps a new group's copy from a free slot for a second, its unanswered
-  calls are dropped and sent again.
 - A copy that fails isn't tried again in that run. Running again takes new snapshots of just the
   missing volumes, so one backup's volumes may then come from different pauses.
 - A restart finishes the earlier run's copies, and its resumes unless they're stuck, before it pauses
@@ -79,6 +87,8 @@ None.
 - If storage's settings are missing or unusable, `run` and `recover` say so at once and make no call to
   it. They wait out any lease, resume everything, keep the snapshots in the record, and exit with 2.
 - Whenever a bad setting leaves resumes owed, the message says that services may still be paused.
+- If the command line of `run` or `recover` is refused, or its state folder can't be made or opened, it says
+  that nothing was resumed and that an earlier run's services may still be paused, whether or not any are.
 - The record has both URLs, which are compared as text, without a final slash. A URL's query could hold
   a token, so it's recorded and shown only as a digest, and a new one makes it another URL. Its path
   isn't secret, and is recorded and shown.
@@ -94,6 +104,8 @@ None.
 - Each snapshot is deleted once it's copied or abandoned. The last cleanup gets six attempts within
   five minutes, and leaves the rest in the record for the next command. If groups are still down when
   copies are abandoned, there's one such cleanup at once, and another after their resumes.
+- If the copies end with over six deletions left, those go on before that cleanup, until the window closes
+  or they stall: one has failed, and none has been confirmed for ten seconds.
 - A record that can't be read is never overwritten, and stops the command.
 - Copy limits only count the runs that share a state folder.
 - A log that isn't being read holds up no work. Its latest 20,000 lines are kept until it's read, and

@@ -39,7 +39,7 @@ carries on with the same backup. A URL has to be https, unless it's on this mach
 |-|-|
 | 0 | Every volume was backed up or `left out`, or `check`, `groups` or `recover` succeeded. |
 | 1 | Some volumes were `NOT backed up`. Nothing is left paused or copying. |
-| 2 | A setting, the plan, a name after `--keep-running` or the record is wrong, or another command has the state folder. If it's the plan, that name or one of storage's settings, an earlier run's services have been resumed. Otherwise they may still be paused. |
+| 2 | A setting, the plan, a name after `--keep-running` or the record is wrong, or another command has the state folder. If it's the plan, that name or one of storage's settings, an earlier run's services have been resumed. Otherwise they may still be paused, as the message for a refused command line says. |
 | 3 | Nothing is left paused, but a copy or a snapshot may remain, or the record couldn't be saved. Run `recover`. |
 
 ## The plan
@@ -94,8 +94,24 @@ its snapshots, or storage won't confirm the lease's end, that can grow to `max_p
 So with G such groups ahead of it, a group waits up to G / `--at-once` times that long, rounded up: for ten,
 with the defaults, about 2.5 minutes, and 15 at worst.
 
-Copies are asked about in rounds. Every 32 deletions that hang add a timeout to a round, and then sit the
-rounds out for a while. A new group's copies start within about a second if their host has room.
+## Slow answers about copies
+Each copy and each deletion is followed by itself, so a slow answer about one doesn't hold up another. A copy
+starts within about a second of having a slot, unless the record is slow to save. If storage limits its rate of calls,
+starting copies comes before asking about those that are running.
+
+**Many slow calls at once can still delay other copies,** since at most 224 of these calls are under way. That
+leaves room in 1,024 open files for the snapshots of 16 groups. There are four kinds, and none waits for another:
+
+| Calls | At once |
+|-|-|
+| To start or stop a copy | 64 |
+| To ask about one that's running | 64 |
+| To repeat either after an error, other than a 429, or no answer | 64 |
+| To delete a snapshot that has no copy running | 32 |
+
+A call only queues if 32 of its kind are under way. Beyond those, a host gets one call of that kind at a time, so its
+own slow calls can delay its other copies. **Other hosts only hold it up once all 64 are in use,** which takes slow
+calls on at least 33 hosts. Each 64 calls that are ahead of it can then cost it up to one `--timeout`.
 
 ## The recovery record
 record.json in the state folder has the two URLs. It lists each group's services that may be paused,
@@ -108,14 +124,14 @@ then remove record.json.
 ## What's proved, and what's only tested
 Each proof is about one command, from the plan and the record that it has read. The proofs rule out harm.
 **None says that a backup gets made, or how soon.** Whatever the table says about saving the record, or about
-which snapshots are copied, is proved in parts (see "Through the ledger"). The numbers are those of the rules in NOTES.md.
+which snapshots are copied and what storage said of them, is proved in parts (see "Through the ledger" and "Through the desk"). The numbers are those of the rules in NOTES.md.
 
 | Rule | Proved | Only tested |
 |-|-|-|
 | 1. Resumes | No service is asked to pause until a record that lists it has been saved, and no later save leaves it out before its resume is confirmed. Once a backup or a recovery has begun, it doesn't end until each pause that may have worked has a confirmed resume. An earlier run's pauses are kept and resumed in the same way. A service whose earlier resume is stuck gets no pause. | That a command gets that far, which it doesn't if its command line, control's settings or the record is wrong. That the resumes go ahead through signals, a full or failing disk, a plan that never arrives, unusable settings for storage or a log that isn't being read. That a later run keeps trying stuck ones, and backs up the rest. |
 | 2. Snapshots | A snapshot is only requested under a confirmed lease, after the volume's writers are confirmed paused, and before their resumes. The record notes the lease first, and any unconfirmed snapshot marks the lease to be closed. | That the resumes then wait until storage confirms the lease's end or the lease runs out, so that a late request can't take effect. What a hung host costs the others, and when it's given up on. |
 | 3. Order | No service is asked to pause until those that rely on it are confirmed paused. A group's resumes go in the reverse order, each waiting for the one before to be confirmed, until one has been tried for two minutes. | Finding which services rely on each one, the order that's saved for a restart, and the order once a resume is stuck, in that command or a later one. |
-| 4. Copy limits | No copy is requested until a record that counts it has been saved. It stays counted, even in another backup, until storage says that it's over. Giving out slots never takes a host's count over its limit, and leaves no slot free that a waiting snapshot could use. | That a copy with a slot is then started, and its end noticed (REVIEWS.md has two cases where that's late). That the limits and hosts are the plan's, that a host that hangs leaves the others time to copy, and that these steps together keep each limit across restarts. |
+| 4. Copy limits | No copy is requested until a record that counts it has been saved. It stays counted, even in another backup, until storage says that it's over. Giving out slots never takes a host's count over its limit, and leaves no slot free that a waiting snapshot could use. | That the limits and hosts are the plan's, and that these steps together keep each limit across restarts. |
 | 5. The window | The cleanup starts no copy. | The rest: the window, signals, timeouts and retries. |
 | 6. The report | A volume counts as backed up only if storage said that its copy was done, or the record already had it for this window and plan. A snapshot is only copied if storage confirmed it, or the record already had it to be copied for this backup. | Turning that into the report and the exit code. |
 | 7. Other sites | While the record lists a pause or a snapshot, a URL that differs from the recorded one is refused, unless `--moved` is given. | Turning a setting into the URL that's compared, that the calls go there, and that other URLs begin a new backup. |
@@ -124,6 +140,8 @@ which snapshots are copied, is proved in parts (see "Through the ledger"). The n
 | 10. Independence | Nothing. | All of it, with slow pauses, snapshots, leases, resumes and saves, and after a restart. |
 | 11. `--at-once` | Nothing. | All of it. |
 | 12. `--keep-running` | A run sends no pause to a service that the option names, and asks for no snapshot of a volume that one writes. Any of the plan's services is accepted as a name, and nothing else is. | Reading the command line, which other volumes are left out, that the rest are backed up, and what follows a wrong name. |
+| 13. Prompt copies | Only that no slot is left free (rule 4). | That a copy with a slot is then started, and its end noticed, beside slow, hung and failing calls and under rate limits. The limits on calls at once. |
+| 14. Two minutes | Only that a resume isn't passed over sooner (rule 3). | That it's passed over within five seconds more, and logged, with timeouts from a second to a day. |
 
 Also proved:
 - A call counts as confirmed only if it's answered with a 200 that has that call's own state. That it
@@ -133,7 +151,7 @@ Also proved:
 - Pauses, resumes, snapshots, copies and saves can't be made from anywhere but the functions that
   have these claims, and the report isn't printed until the work is over.
 - No index, sum or precondition in this program's own code can fail, apart from 64-bit counts of
-  dropped log lines, groups and requests for snapshots. It has six explicit panics, checked as it runs. One
+  dropped log lines, groups and calls to storage. It has six explicit panics, checked as it runs. One
   is for a record that was edited to name a host outside its plan, one for a plan with over 2^32 volumes,
   and the rest for slips in the code.
 - At most 32 of a group's snapshot requests are cleared to go at once. That each waits to be cleared is only tested.
@@ -159,11 +177,24 @@ That the links fit together is only tested: that there's one ledger, that no two
 and that saves take turns, so that none counts on a write that's still under way. src/record.tests compares
 each save with a plain model, and has groups save at once on a failing disk.
 
+### Through the desk
+The task that saves the record sends each copy to a task of its own, by way of a desk (src/errands.stet). So what rules 4
+and 6 say of storage's calls and answers is also proved link by link:
+- **What's sent.** A snapshot is only sent as the last save has it, and only a wanted one is sent to be copied.
+- **What the desk keeps.** It gives out just what was sent, once each until its report is collected, and the reports
+  that are collected are just those that were made.
+- **What's asked and reported.** A task only asks for its own snapshot's copy, and never after it has reported. It only
+  reports a copy as done or failed, or a snapshot as deleted, if storage said so.
+- **What's believed.** Only such a report, or a deletion that the cleanup has had confirmed, frees a slot. Only the
+  report of a finished copy adds a backup.
+
+It's only tested that there's one desk at a time, and that each task is started on what the desk gave out.
+
 ### The tests
 The tests run the whole program against fake services that check the rules at each call, with
 simulated kills, power cuts, disk faults, and lost or late calls. The fakes allow a resume out of order
 only once its pause, or that of the service that it passes, has lasted two minutes. test/run.py runs the built program, on up to 1,000 services
-and 5,000 volumes, in one group or 1,000, and is the only test of a stopped terminal, a full pipe, the rarer signals, or that the log
+and 5,000 volumes, in one group or 1,000, and is the only test of a stopped terminal, a full pipe, the rarer signals, the limit on open files, or that the log
 is written before the end. All of this relies on the
 services keeping to PROTOCOL.md.
 
