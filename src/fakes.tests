@@ -54,8 +54,8 @@ pub shared data Site {
   deleted: Set<Text> = Set(),                                 // the paths that have had a DELETE
   leases: Map<Text, MonotonicTime> = Map(),                   // when each one runs out
   snapshots: List<Snapshot> = [],
-  pause_ids: Map<Text, Text> = Map(),  // each service's latest
-  resumed_at: Map<Text, MonotonicTime> = Map(),
+  pause_ids: Map<Text, Text> = Map(),             // each service's latest
+  event_times: Map<Text, MonotonicTime> = Map(),  // for the latest resumes and snapshots
   copy_calls: List<CopyCall> = [],
   most_groups_down: Int = 0,
   longest_pause: Duration = 0s,
@@ -182,7 +182,7 @@ fn Site.resume(edit self, service: Str, id: Str) -> FakeResponse {
     ended = @pauses.remove(at)
     @longest_pause = max(@longest_pause, Clock.monotonic() - ended.began)
     @events.push("resume {service}")
-    @resumed_at[service] = Clock.monotonic()
+    @event_times["resume {service}"] = Clock.monotonic()
   }
 
   reporting("resumed")
@@ -214,6 +214,7 @@ fn Site.snapshot(edit self, name: Str, id: Str) -> FakeResponse {
     expect volume.writers.words().all(writer => @is_paused(writer))
     @snapshots.push(Snapshot { volume, id })
     @events.push("snapshot {name}")
+    @event_times["snapshot {name}"] = Clock.monotonic()
   }
 
   reporting("taken")

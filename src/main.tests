@@ -833,7 +833,13 @@ fn expect_no_idle_slot(now: MonotonicTime) {
     volume => not calls_about(volume.name).any(call => told_of_end(call) and end_of(call) <= now)
   )
   for volume in unasked {
-    if volume.writers.words().all(name => Peers.resumed_at.get(name) is some(at) and at <= now) {
+    last_step = if volume.writers == "" {
+      "snapshot {volume.name}"
+    } else {
+      "resume {volume.writers}"
+    }
+
+    if Peers.event_times.get(last_step) is some(at) and at <= now {
       expect in_use.count(other => other.host == volume.host) >= Peers.copy_limit(volume.host)
     }
   }
