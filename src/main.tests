@@ -1242,6 +1242,16 @@ test "a restart carries on with the running copies, and pauses nothing" {
   })
 }
 
+test "a restart starts afresh on what's missing, if the record names a host outside the plan" {
+  with_site(() => {
+    kill_run_after(1s)
+    saved = read_file("state/record.json") else panic("the run saved a record")
+    write_file("state/record.json", saved.replace(`"host":"west"`, `"host":"wets"`))
+    list_pause_of_web()
+    expect run_command(backup_command).stdout == report_without([]) and Peers.is_tidy()
+  })
+}
+
 test "running again does only what's missing, until the window or the plan changes" {
   with_site(() => {
     Peers.failing_copies = ["tables"]
