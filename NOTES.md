@@ -106,7 +106,8 @@
   copies are abandoned, there's one such cleanup at once, and another after their resumes.
 - If the copies end with over six deletions left, those go on before that cleanup, until the window closes
   or they stall: one has failed, and none has been confirmed for ten seconds.
-- A record that can't be read is never overwritten, and stops the command.
+- A record that can't be read is never overwritten, and stops the command. If one has a snapshot to copy
+  on a host that isn't in the plan, its snapshots are given up, and the missing volumes get new ones.
 - Copy limits only count the runs that share a state folder.
 - A log that isn't being read holds up no work. Its latest 20,000 lines are kept until it's read, and
   are lost if it's still unread five seconds after the work ends. If standard error can't be opened

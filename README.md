@@ -152,8 +152,7 @@ Also proved:
   have these claims, and the report isn't printed until the work is over.
 - No index, sum or precondition in this program's own code can fail, apart from 64-bit counts of
   dropped log lines, groups and calls to storage. It has six explicit panics, checked as it runs. One
-  is for a record that was edited to name a host outside its plan, one for a plan with over 2^32 volumes,
-  and the rest for slips in the code.
+  is for a plan with over 2^32 volumes, and the rest for slips in the code.
 - At most 32 of a group's snapshot requests are cleared to go at once. That each waits to be cleared is only tested.
 
 Reading the plan is only tested, and so are writing the record, its surviving a power cut, and reading

@@ -10,7 +10,7 @@ import ./freezing
 import ./groups { Group }
 import ./ledger { Entry, Ledger }
 import ./plan { Name, Plan, Volume }
-import ./record { Backup, Pause, Record, Resume, Store, lists_resume }
+import ./record { Backup, Pause, Record, Resume, Snapshot, Store, lists_resume }
 import ./resuming { Work, WorkState }
 import ./rota { AtOnce, Rota, Tally }
 import ./storage { Storage }
@@ -110,6 +110,11 @@ pub fn Runner.back_up(
   }
 
   record.begin(Backup { until_ms: until.ms(), plan_digest: plan.digest })
+  if record.snapshots.any(snapshot => is_stray(snapshot, plan)) {
+    Log.line("giving up the record's snapshots, since one's host isn't in the plan")
+    record.give_up_snapshots()
+  }
+
   var is_saved = true
   tasks.cancel_when(
     () => with Rota = Tally(at_once) {
@@ -125,6 +130,11 @@ pub fn Runner.back_up(
 
   @finish(record)
   is_saved and record.snapshots.is_empty()
+}
+
+// Whether it's to be copied, but has no limit to go by. Only a damaged record has one like that.
+fn is_stray(snapshot: Snapshot, plan: Plan) -> Bool {
+  snapshot.stage is :waiting | :copying and not plan.copy_limits.has(snapshot.host)
 }
 
 fn Runner.back_up_until_canceled(
