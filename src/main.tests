@@ -1,4 +1,5 @@
 // These tests run the real main on a simulated machine, against the services in fakes.tests.
+import json
 import tasks
 import time
 import unix
@@ -1426,6 +1427,69 @@ test "with a long timeout, more stuck resumes than can go at once don't hold up 
     _ = start_command("{recover_command} --timeout 30m")
     wait(260s)
     expect Peers.events == ["resume db", "resume api", "resume web"]
+  })
+}
+
+// ## Resumes that are slow to confirm
+
+// The services that the record says may be paused.
+fn recorded_resumes() -> List<Text> {
+  text = read_file("state/record.json") else panic("a command saved a record")
+  saved = json.decode_saved<Record>(text) catch e { panic("the record can't be read: {e}") }
+  (saved.pauses.flat_map(pause => pause.resumes()) + saved.stuck).map(
+    resume => Text(resume.service)
+  )
+}
+
+// Without control's token, a command takes the state folder, and then stops.
+fn is_folder_in_use() -> Bool {
+  run_command("CONTROL_TOKEN= {recover_command}").stderr.contains("another run is using")
+}
+
+fn expect_whole_backup(command: Str) {
+  Peers.copied = Set()
+  process = start_command(command)
+  expect process.wait_for_exit(10m) == 0 and process.stdout() == report_without([])
+  expect Peers.copied.size == 5 and Peers.is_tidy() and recorded_resumes().is_empty()
+}
+
+test "a service that takes 130 s to confirm each resume is backed up every night" {
+  with_site(() => {
+    Peers.slow_calls = [("DELETE services/db", 130s)]
+    expect_whole_backup("{backup_command} --timeout 5m")
+    expect_whole_backup("{next_backup_command} --timeout 5m")
+  })
+}
+
+test "after a kill, recover clears a resume that takes 130 s to confirm" {
+  with_site(() => {
+    Peers.slow_calls = [("DELETE services/db", 130s)]
+    kill_run_after(125s, "--timeout 5m")
+    expect recorded_resumes().has("db")
+    expect start_command("{recover_command} --timeout 5m").wait_for_exit(10m) == 0
+    expect recorded_resumes().is_empty()
+    expect_whole_backup("{next_backup_command} --timeout 5m")
+  })
+}
+
+test "a dead service keeps the folder in use for one timeout more, and holds up nothing else" {
+  with_site(() => {
+    Peers.copy_time = 0s
+    Peers.stuck_resumes = ["db"]
+    Peers.slow_calls = [("DELETE services/db", 1h)]
+    (timeout, in_use_at, free_at) = each((10s, 130s, 150s), (5m, 7m, 8m))
+    process = start_command("{backup_command} --timeout {timeout}")
+    wait(125s)
+    expect by_group("resume") == ["api", "web", "mail"] and Peers.copied.size == 5
+
+    wait(in_use_at - 125s)
+    expect is_folder_in_use()
+    wait(free_at - in_use_at)
+    expect not is_folder_in_use() and recorded_resumes() == ["db"]
+
+    since = checkpoint()
+    expect process.wait_for_exit(6m) is none
+    expect not since.outgoing_calls("DELETE /services/db").is_empty()
   })
 }
 
