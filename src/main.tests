@@ -1493,6 +1493,111 @@ test "a dead service keeps the folder in use for one timeout more, and holds up 
   })
 }
 
+type Ending = finishes | recovers | has_wrong_plan | gets_signal | runs_out_of_time
+
+// Starts a command that will come to its end in this way.
+fn start_command_that(ending: Ending, timeout: Duration) -> HostProcess {
+  command: Text = match ending {
+    :finishes | :gets_signal => next_backup_command
+    :recovers => recover_command
+    :has_wrong_plan => next_backup_command.replace("plan.json", "missing.json")
+    :runs_out_of_time => run_with_window(150s)
+  }
+
+  process = start_command("{command} --timeout {timeout}")
+  wait(1s)
+  if ending is :gets_signal { process.signal(:term) }
+  process
+}
+
+// The times are steps on a scale, which the test gives.
+data SlowNight { owed: Owed, ending: Ending, timeout: Seconds, copy_time: Seconds }
+
+test "however a command ends, the record lists no service that confirms within the timeout" (
+  night: SlowNight,
+  answer_times: [Seconds; 4],
+) {
+  set_time_limit(120s)
+  with_site(() => {
+    match night.owed {
+      :by_this_run => write_file("state/record.json", "\{}")
+      :by_a_killed_run => kill_run_while_pausing()
+      :as_stuck => leave_stuck(["db", "mail"])
+    }
+
+    timeout = 110s + 1m * night.timeout
+    Peers.stuck_resumes = []
+    Peers.copy_time = 20s * night.copy_time
+    for at, ninths in answer_times {
+      Peers.slow_calls.push(("DELETE services/{fakes.services[at]}/", (timeout - 1s) * ninths / 9))
+    }
+
+    expect start_command_that(night.ending, timeout).wait_for_exit(2h) is 0 | 1 | 2
+    expect Peers.is_tidy() and recorded_resumes().is_empty()
+  })
+}
+
+test "more slow resumes than can go at once all leave the record, though others are dead" {
+  set_time_limit(120s)
+  with_site(() => {
+    join_mail_to_stack(hung: 70)
+    kill_run_while_pausing()
+    Peers.stuck_resumes = ["hung-0", "hung-69"]
+    Peers.slow_calls = [("DELETE services/hung-0/", 1h), ("DELETE services/hung", 130s)]
+    expect start_command("{recover_command} --timeout 5m").wait_for_exit(30m) is none
+    expect not is_folder_in_use() and recorded_resumes().sorted() == ["hung-0", "hung-69"]
+  })
+}
+
+test "a resume that has been sent again, and answered or timed out, keeps the folder no longer" {
+  with_site(() => {
+    // Either way that's by 423 s, and the copies end at about 480 s.
+    Peers.stuck_resumes = ["mail"]
+    Peers.slow_calls = [("DELETE services/mail", each(200s, 1h))]
+    Peers.copy_times["tables"] = 8m
+    _ = start_command("{backup_command} --timeout 5m")
+    wait(490s)
+    expect not is_folder_in_use() and recorded_resumes() == ["mail"]
+  })
+}
+
+test "while the folder is kept for one resume, the backup is saved, and other resumes go on" {
+  with_site(() => {
+    Peers.copy_time = 0s
+    Peers.stuck_resumes = ["db", "mail"]
+    Peers.slow_calls = [("DELETE services/db", 1h)]
+    process = start_command("{backup_command} --timeout 5m")
+    wait(200s)
+    Peers.stuck_resumes = ["db"]
+    expect becomes_true(11s, () => Peers.events.has("resume mail")) and is_folder_in_use()
+
+    if each(false, true) {
+      kill_all([process])
+      Peers.stuck_resumes = []
+      Peers.slow_calls = []
+      Peers.events = []
+      expect run_command(backup_command).exit_code == 0 and Peers.events == ["resume db"]
+    } else {
+      process.signal(:term)
+      wait(200s)
+      expect is_folder_in_use()
+      wait(30s)
+      expect not is_folder_in_use() and recorded_resumes() == ["db"]
+    }
+  })
+}
+
+test "if a slow resume can't be struck off, the exit code says so" {
+  with_site(() => {
+    Peers.slow_calls = [("DELETE services/db", 130s)]
+    process = start_command("{backup_command} --timeout 5m")
+    wait(200s)
+    set_disk_fault(:full)
+    expect process.wait_for_exit(2m) == 3 and process.stdout() == report_without([])
+    expect Peers.is_tidy() and recorded_resumes() == ["db"]
+  })
+}
+
 // ## Services that stay stuck
 
 fn break_calls_about(service: Str) {
