@@ -1,10 +1,7 @@
 # Notes
 
 ## Open questions
-- **Should a command strike off a resume that's only confirmed after it has freed the state folder?** It
-  doesn't, since it never writes the record again. That matters if a service takes over two minutes to confirm
-  every resume, even a repeat. It's passed over each time, so unless a run's copies outlast the
-  confirmation, the record keeps listing it, and each later run skips the volumes that need it.
+None.
 
 ## Rules that must always hold
 1. Every service that may have been paused is resumed, whether the run fails, times out, is
@@ -28,6 +25,8 @@
 13. A copy with a free slot is asked for promptly, and its end is noticed, whatever other copies, deletions
     and groups are doing. README.md gives the limit for many slow calls at once.
 14. One stuck resume holds up other services for only two minutes, whatever `--timeout` is.
+15. Once a command has ended by itself, the record doesn't list a service that confirms every resume within
+    `--timeout`, unless it couldn't be saved.
 
 ## Other rules
 - A run forms its groups as its pauses begin, from the volumes still missing. It first leaves out those
@@ -57,13 +56,16 @@
   it's tried for two seconds more. Then it's logged, passed over and sent again, with all of `--timeout`. While
   other work goes on, those that were passed over go 16 at a time in each group.
 - No command gives up on a resume. It keeps trying and logging, past the window and through any signal
-  that it can catch. Once only stuck resumes are left, and each has had its two minutes, it logs their
-  names and frees the state folder. Its report and exit code still come at its end.
+  that it can catch. Its report and exit code come at its end.
+- It keeps the state folder until each resume that it passed over has been sent again, and has been answered or
+  had all of `--timeout`. A connection that fails counts as an answer. An attempt that's under way when the
+  other work ends is dropped and made afresh. Nothing else waits for this, and a signal doesn't cut it short.
+- Those that are confirmed by then leave the record. If any are left, it logs their names as it frees the folder.
 - It never writes the record after that, so the record lists those resumes until a later command has
   confirmed them too. It only ends once they're confirmed, so a service that stays dead leaves one more
   process running each night. All but one can be killed.
 - A later command keeps trying them, and gives each two minutes afresh. A run then goes on with its own
-  backup.
+  backup, without the volumes of any that's still unconfirmed, even if it's only slow.
 - A lease, a pause or a snapshot gets four attempts. Calls about a copy go on until the window closes.
 - Once a snapshot has used its four attempts, and its host has answered about none in this group, no
   more of the group's on that host are asked for or tried again, and that's logged. An error status is an answer.

@@ -31,6 +31,11 @@ stand-ins for the services:
 **If a service won't resume,** the command frees the state folder and keeps trying, so alert on one that
 outlasts its window. Later runs skip the volumes that need that service, until it's back.
 
+**A dead service keeps the folder in use for one `--timeout` more,** in case it's only slow. That counts from the
+end of its two minutes or of the command's other work, whichever is later. So if the copies are quick, the folder is
+freed about 135 s after its first resume, or a little over seven minutes with `--timeout 5m`. If a group has over 32
+dead services, it's one timeout for each 32. Until then, other commands exit with 2.
+
 **If a run is killed, services may stay paused until the next `run` or `recover`** with the same
 `--state` folder and URLs, so have a supervisor restart it. With the same `--until` and plan, a run
 carries on with the same backup. A URL has to be https, unless it's on this machine.
@@ -142,6 +147,7 @@ which snapshots are copied and what storage said of them, is proved in parts (se
 | 12. `--keep-running` | A run sends no pause to a service that the option names, and asks for no snapshot of a volume that one writes. Any of the plan's services is accepted as a name, and nothing else is. | Reading the command line, which other volumes are left out, that the rest are backed up, and what follows a wrong name. |
 | 13. Prompt copies | Only that no slot is left free (rule 4). | That a copy with a slot is then started, and its end noticed, beside slow, hung and failing calls and under rate limits. The limits on calls at once. |
 | 14. Two minutes | Only that a resume isn't passed over sooner (rule 3). | That it's passed over within five seconds more, and logged, with timeouts from a second to a day. |
+| 15. Slow resumes | Only that none leaves the record unconfirmed (rule 1). | That one that's confirmed within `--timeout` does leave it, however the command ends, and how long the folder is kept for that. |
 
 Also proved:
 - A call counts as confirmed only if it's answered with a 200 that has that call's own state. That it

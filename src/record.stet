@@ -90,6 +90,7 @@ pub fn Pause.resumes(self) -> List<Resume> {
 
 pub fn Record.strike_off(edit self, resumed: [Resume]) {
   claim every resume in old @stuck { @stuck.has(resume) or resumed.has(resume) }
+  claim every resume in @stuck { (old @stuck).has(resume) and not resumed.has(resume) }
   claim identical(self, Record { ..old self, stuck: @stuck })
 
   @stuck.retain(resume => not resumed.has(resume))

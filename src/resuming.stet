@@ -162,14 +162,15 @@ fn retry_until(control: Control, service: Name, id: Name, deadline: MonotonicTim
 }
 
 // The resumes whose turn in this command is over, because they're confirmed or have had their two
-// minutes.
-pub shared port Turns = EndedTurns { end, have_ended }
+// minutes. It also notes those that have since been sent again, and heard out.
+pub shared port Turns = EndedTurns { end, have_ended, note_repeat, were_repeated }
 
-pub type EndedTurns { resumes: Set<(Text, Text)> = Set() }
+pub type EndedTurns { resumes: Set<(Text, Text)> = Set(), repeated: Set<(Text, Text)> = Set() }
 
 pub fn EndedTurns.new() -> EndedTurns { EndedTurns {} }
 
 const turn_ended = tasks.Notify.new()
+const repeat_ended = tasks.Notify.new()
 
 fn EndedTurns.end(edit self, service: Name, id: Name) {
   @resumes.add((service, id))
@@ -178,6 +179,15 @@ fn EndedTurns.end(edit self, service: Name, id: Name) {
 
 fn EndedTurns.have_ended(self, resumes: [Resume]) -> Bool {
   resumes.all(resume => @resumes.has((resume.service, resume.id)))
+}
+
+fn EndedTurns.note_repeat(edit self, resume: Resume) {
+  @repeated.add((resume.service, resume.id))
+  repeat_ended.wake_all()
+}
+
+fn EndedTurns.were_repeated(self, resumes: [Resume]) -> Bool {
+  resumes.all(resume => @repeated.has((resume.service, resume.id)))
 }
 
 pub fn wait_for_turns(resumes: [Resume]) {
@@ -303,10 +313,42 @@ fn keep_trying(control: Control, resume: Resume) -> Bool {
       false
     }
 
+    if not tasks.is_canceled() { Turns.note_repeat(resume) }
     if is_resumed { return true }
   }
 
   false
+}
+
+// Tries resumes that have had their turns, until each has been sent again, and has been answered or
+// had the whole timeout. Returns those that were confirmed.
+pub fn resume_until_heard_out(control: Control, stuck: [Resume]) -> List<Resume> {
+  claim every resume in result { Control.resume(_, resume.service, resume.id) returned _ }
+  claim before Control.resume(_, service, id) { lists_resume(stuck, service, id) }
+
+  resumed = tasks.uncanceled(
+    forever,
+    () => tasks.cancel_when(
+      () => tasks.map(by_group(stuck), group => keep_trying_group(control, group)),
+      () => {
+        _ = repeat_ended.wait_until(forever, () => Turns.were_repeated(stuck))
+      },
+    ),
+  )
+
+  resumed.flat_map(group => group)
+}
+
+// Returns those that were confirmed before it was canceled.
+fn keep_trying_group(control: Control, stuck: [Resume]) -> List<Resume> {
+  claim every resume in result { Control.resume(_, resume.service, resume.id) returned _ }
+  claim before Control.resume(_, service, id) { lists_resume(stuck, service, id) }
+
+  resumed = with Senders = new_senders(), Stragglers = new_senders() {
+    tasks.map(stuck, resume => if keep_trying(control, resume) { copy resume } else { none })
+  }
+
+  resumed.filter_map(resume => resume)
 }
 
 // Tries resumes that have had their turns. It never gives up, so call it where it can't be

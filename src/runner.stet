@@ -75,6 +75,7 @@ pub fn Runner.back_up(
   // No save strikes a service off before its resume is confirmed, so a restart still owes it one.
   claim before Store.save(_, saved) { keeps_earlier_pauses(saved, old record) }
   claim before Ledger.end_groups(given) { keeps_earlier_pauses(given, old record) }
+  claim before Runner.finish(_, given) { keeps_new_pauses(given.stuck) }
 
   // Nor does one drop a copy that an earlier run left running, even for another backup.
   claim before Store.save(_, saved) { copying.keeps_slots(saved.snapshots, old record.snapshots) }
@@ -115,7 +116,27 @@ pub fn Runner.back_up(
     record.give_up_snapshots()
   }
 
-  var is_saved = true
+  is_saved = @back_up_in_window(storage, plan, kept, until, poll, at_once, edit record)
+  @finish(edit record) and is_saved
+}
+
+// Returns false if the record couldn't be saved.
+fn Runner.back_up_in_window(
+  self,
+  storage: Storage,
+  plan: Plan,
+  kept: Set<Name>,
+  until: Moment,
+  poll: Duration,
+  at_once: AtOnce,
+  edit record: Record,
+) -> Bool {
+  claim record.pauses.is_empty()
+  claim keeps_earlier_pauses(record, old record)
+  claim before Store.save(_, saved) { keeps_earlier_pauses(saved, old record) }
+  claim copying.keeps_slots(record.snapshots, old record.snapshots)
+  claim before Store.save(_, saved) { copying.keeps_slots(saved.snapshots, old record.snapshots) }
+
   tasks.cancel_when(
     () => with Rota = Tally(at_once) {
       @back_up_until_canceled(storage, plan, kept, poll, edit record)
@@ -125,11 +146,10 @@ pub fn Runner.back_up(
     },
   ) catch e {
     Log.line("can't save the record: {e}")
-    is_saved = false
+    return false
   }
 
-  @finish(record)
-  is_saved and record.snapshots.is_empty()
+  true
 }
 
 // Whether it's to be copied, but has no limit to go by. Only a damaged record has one like that.
@@ -149,7 +169,7 @@ fn Runner.back_up_until_canceled(
   claim keeps_earlier_pauses(record, old record)
   claim before Store.save(_, saved) { keeps_earlier_pauses(saved, old record) }
 
-  // This run's pauses are all made by `back_up_groups`, and only the last save comes after that.
+  // This run's pauses are all made by `back_up_groups`, and only one save here comes after that.
   claim never uses freezing.freeze except [Runner.back_up_groups]
   claim keeps_new_pauses(record.stuck)
   claim if succeeds {
@@ -423,15 +443,15 @@ pub fn Runner.recover(take self, storage: Storage?, edit record: Record) -> Bool
     is_saved = false
   }
 
-  @finish(record)
-  is_saved and record.snapshots.is_empty()
+  @finish(edit record) and is_saved
 }
 
 // Frees the state folder, and then tries the stuck resumes for as long as they take. The store is
-// gone by then, so the record can't be written again.
-fn Runner.finish(take self, record: Record) {
-  claim every resume in record.stuck { Control.resume(_, resume.service, resume.id) returned _ }
-  claim before Control.resume(_, service, id) { lists_resume(record.stuck, service, id) }
+// gone by then, so the record can't be written again. Returns false if snapshots are left, or its
+// own save fails.
+fn Runner.finish(take self, edit record: Record) -> Bool {
+  claim every resume in old record.stuck { Control.resume(_, resume.service, resume.id) returned _ }
+  claim before Control.resume(_, service, id) { lists_resume(old record.stuck, service, id) }
 
   for snapshot in record.snapshots {
     if snapshot.stage.holds_slot {
@@ -441,15 +461,41 @@ fn Runner.finish(take self, record: Record) {
     }
   }
 
+  var is_tidy = record.snapshots.is_empty()
+  @strike_off_slow_resumes(edit record) catch e {
+    Log.line("can't save the record: {e}")
+    is_tidy = false
+  }
+
   Runner { control, store } = take self
   _ = take store
-  if record.stuck.is_empty() { return }
+  if record.stuck.is_empty() { return is_tidy }
 
   names = record.stuck.map(resume => resume.service).join(", ")
   Log.line(
     "freed the state folder, since only stuck resumes are left: {system.unquoted_line(names)}"
   )
   tasks.uncanceled(forever, () => resuming.resume_all(control, record.stuck))
+  is_tidy
+}
+
+// A resume that was passed over may only be slow. This is the last chance to take it out of the
+// record, where it would have later runs skip its volumes.
+fn Runner.strike_off_slow_resumes(self, edit record: Record) {
+  claim identical(record, Record { ..old record, stuck: record.stuck })
+  claim every resume in record.stuck { (old record.stuck).has(resume) }
+  claim keeps_earlier_pauses(record, old record)
+
+  // What it saves has only lost resumes that are confirmed.
+  claim before Store.save(_, saved) {
+    identical(saved, Record { ..old record, stuck: saved.stuck })
+      and keeps_earlier_pauses(saved, old record)
+  }
+
+  resumed = resuming.resume_until_heard_out(@control, record.stuck)
+  if resumed.is_empty() { return }
+  record.strike_off(resumed)
+  @store.save(record)
 }
 
 // Resumes the record's groups side by side, while it runs `work`.
