@@ -55,7 +55,7 @@ pub shared data Site {
   leases: Map<Text, MonotonicTime> = Map(),                   // when each one runs out
   snapshots: List<Snapshot> = [],
   pause_ids: Map<Text, Text> = Map(),             // each service's latest
-  event_times: Map<Text, MonotonicTime> = Map(),  // for the latest resumes and snapshots
+  event_times: Map<Text, MonotonicTime> = Map(),  // for the latest resumes, snapshots and copies
   copy_calls: List<CopyCall> = [],
   most_groups_down: Int = 0,
   longest_pause: Duration = 0s,
@@ -65,6 +65,7 @@ pub shared data Site {
   // A call that begins with one of these texts is carried out, but gets that answer.
   wrong_answers: List<(Text, FakeResponse)> = [],
   rate_limit: RateLimit? = none,
+  turned_away: List<Text> = [],    // A call that begins with one of these just gets a 429.
   stuck_resumes: List<Text> = [],  // the services that stay paused, and report "resuming"
   resume_errors: List<Text> = [],  // Each of these makes one of that service's resumes fail.
   window_closes: Moment? = none,   // No PUT may arrive after this.
@@ -89,6 +90,8 @@ pub Site is Peers {
     copy_of = if request.route is ["PUT", _, volume, _, _, "copy"] { copy volume } else { none }
     var names: List<Text> = ["{request.route[0]} {request.route[1..].join("/")}"]
     if copy_of is some(volume) { names.push("PUT copies/{volume}/") }
+    if @turned_away.any(prefix => begins_any(prefix, names)) { return FakeResponse { status: 429 } }
+
     delay = @slow_calls.first_where(slow => begins_any(slow.0, names))?.1 else 0s
     var answer = FakeResponse { ..@carry_out(request), delay_ms: delay.ms() }
     if @wrong_answers.first_where(wrong => begins_any(wrong.0, names)) is some(wrong) {
@@ -229,6 +232,7 @@ fn Site.run_copy(edit self, name: Str, id: Str) -> FakeResponse {
     expect @copies_on(host) < @copy_limit(host)
     @snapshots[at].copy_ends = Clock.monotonic() + (@copy_times.get(name) else @copy_time)
     @events.push("copy {name}")
+    @event_times["copy {name}"] = Clock.monotonic()
   }
 
   if @snapshots[at].is_copying() { return reporting("running") }

@@ -932,6 +932,52 @@ test "whatever storage's rate, it's spent on starting copies, and on seeing them
   })
 }
 
+// ## Leases and snapshots under a rate limit
+
+// Service n writes the nth count of volumes, on a host of its own that can copy them all at once.
+fn use_services_with_room(counts: [Size]) {
+  volumes = List.filled_by(counts.size, n => {
+    volumes_on("h{n}", counts[n]).map(volume => fakes.Volume { ..volume, writers: "s{n}" })
+  })
+
+  use_volumes(volumes.join([]), copy_limits: List.filled_by(counts.size, n => ("h{n}", counts[n])))
+}
+
+test "every volume is backed up, though storage only takes 20 calls a second" {
+  set_time_limit(120s)
+  with_site(() => {
+    (services, volumes_each, pause_time, copy_time) =
+      each((1, 400, 2s, 10s), (10, 20, 2s, 120s), (100, 4, 500ms, 10s))
+    use_services_with_room(List.filled(Size(services), Size(volumes_each)))
+    Peers.slow_calls = [("PUT services", pause_time)]
+    Peers.copy_time = copy_time
+    Peers.rate_limit = fakes.RateLimit { per_second: 20 }
+    process = start_command(run_with_window(400s))
+    expect process.wait_for_exit(400s) == 0 and Peers.is_tidy() and Peers.longest_pause <= 1m
+    expect process.stdout().count(": backed up") == services * volumes_each
+
+    // Each copy started within a minute of its service's resume.
+    for volume in Peers.volumes {
+      expect time_of("copy {volume.name}") - time_of("resume {volume.writers}") <= 1m
+    }
+  })
+}
+
+fn time_of(event: Str) -> MonotonicTime {
+  Peers.event_times.get(event) else panic("there was no {event}")
+}
+
+test "a group whose snapshots get nothing but 429s is resumed after 30 s" {
+  with_site(() => {
+    Peers.turned_away = ["PUT volumes"]
+    process = start_command(backup_command)
+    wait(30s)
+    expect Peers.pauses.size == 4
+    expect process.wait_for_exit(2s) == 1 and Peers.is_tidy()
+    expect process.stdout() == report_without(all_volumes.map(name => name[..]))
+  })
+}
+
 // ## The window, and signals
 
 test "when the window closes, unfinished backups are abandoned" {
