@@ -65,6 +65,8 @@ pub shared data Site {
   // A call that begins with one of these texts is carried out, but gets that answer.
   wrong_answers: List<(Text, FakeResponse)> = [],
   rate_limit: RateLimit? = none,
+  // The next calls that begin with one of these texts just get these statuses, in order.
+  next_statuses: Map<Text, List<Int>> = Map(),
   turned_away: List<Text> = [],    // A call that begins with one of these just gets a 429.
   stuck_resumes: List<Text> = [],  // the services that stay paused, and report "resuming"
   resume_errors: List<Text> = [],  // Each of these makes one of that service's resumes fail.
@@ -91,6 +93,12 @@ pub Site is Peers {
     var names: List<Text> = ["{request.route[0]} {request.route[1..].join("/")}"]
     if copy_of is some(volume) { names.push("PUT copies/{volume}/") }
     if @turned_away.any(prefix => begins_any(prefix, names)) { return FakeResponse { status: 429 } }
+
+    if @next_statuses.keys().first_where(prefix => begins_any(prefix, names)) is some(prefix)
+        and edit @next_statuses.get(prefix) is some(statuses)
+        and not statuses.is_empty() {
+      return FakeResponse { status: statuses.remove(0) }
+    }
 
     delay = @slow_calls.first_where(slow => begins_any(slow.0, names))?.1 else 0s
     var answer = FakeResponse { ..@carry_out(request), delay_ms: delay.ms() }

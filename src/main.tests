@@ -919,7 +919,7 @@ test "whatever storage's rate, it's spent on starting copies, and on seeing them
     Peers.slow_calls = [("DELETE services", 2s)]
     process = start_command(backup_command)
 
-    // The limit begins after the snapshots, which only get four attempts.
+    // The limit begins after the snapshots, so that all the copies are due at once.
     wait(1s)
     Peers.rate_limit = fakes.RateLimit { per_second }
     one_call_each = 4s * hosts / per_second
@@ -975,6 +975,153 @@ test "a group whose snapshots get nothing but 429s is resumed after 30 s" {
     expect Peers.pauses.size == 4
     expect process.wait_for_exit(2s) == 1 and Peers.is_tidy()
     expect process.stdout() == report_without(all_volumes.map(name => name[..]))
+  })
+}
+
+type Rate = Int where 2 <= it <= 30
+type GroupSize = Int where 1 <= it <= 60
+type GroupSizes = List<GroupSize> where 1 <= it.size <= 8
+
+data LimitedNight { per_second: Rate, at_once: AtOnce, pause_time: Seconds, copy_time: Seconds }
+
+test "whatever storage's rate, a group that has the time gets its lease and every snapshot" (
+  night: LimitedNight,
+  sizes: GroupSizes,
+) {
+  set_time_limit(120s)
+  with_site(() => {
+    use_services_with_room(sizes.map(size => Size(size)))
+    Peers.slow_calls = [("PUT services", 500ms * night.pause_time)]
+    Peers.copy_time = 5s * night.copy_time
+    Peers.rate_limit = fakes.RateLimit { per_second: night.per_second }
+    process = start_command("{run_with_window(1h)} --at-once {night.at_once}")
+    expect process.wait_for_exit(1h) == 0 and Peers.is_tidy() and Peers.copied.size == sizes.sum()
+  })
+}
+
+test "the run's own calls don't shut a small group out" {
+  set_time_limit(120s)
+  with_site(() => {
+    // Either the first group's copies are starting, or 15 groups are taking snapshots.
+    (large, size, at_once) = each((1, 300, 1), (15, 40, 16))
+    use_services_with_room(List.filled(Size(large), Size(size)) + List.filled(12, Size(1)))
+    Peers.copy_time = 1h
+    Peers.slow_calls = [("PUT services", 2s)]
+    Peers.rate_limit = fakes.RateLimit { per_second: 3 }
+    _ = start_command("{backup_command} --at-once {at_once}")
+    wait(270s)
+    expect Peers.snapshots.size == Peers.volumes.size and Peers.pauses.is_empty()
+  })
+}
+
+test "copies still start while other groups' snapshots could use all of storage's rate" {
+  set_time_limit(120s)
+  with_site(() => {
+    use_services_with_room([20, 200, 200, 200])
+    Peers.copy_time = 1h
+    Peers.rate_limit = fakes.RateLimit { per_second: 5 }
+    _ = start_command(backup_command)
+    expect becomes_true(1m, () => Peers.events.has("resume s0"))
+    expect becomes_true(1m, () => Peers.copies_on("h0") == 20) and Peers.pauses.size == 3
+  })
+}
+
+test "a group's 429s hold up no other group's copies" {
+  with_site(() => {
+    Peers.turned_away = ["PUT volumes/inboxes"]
+    Peers.copy_time = 1s
+    _ = start_command("{backup_command} --poll 1s")
+    wait(3s)
+    expect Peers.copied.size == 4 and Peers.is_paused("mail")
+  })
+}
+
+test "429s don't use up a lease's or a snapshot's four attempts, though other errors do" {
+  with_site(() => {
+    call: Text = each("PUT leases", "PUT volumes")
+    errors = each(3, 4)
+    use_volumes(volumes_on("east", 1))
+    Peers.next_statuses[call] = List.filled(Size(errors), List.filled(9, 429) + [503]).join([])
+    expect run_command(backup_command).exit_code == if errors == 3 { 0 } else { 1 }
+    expect Peers.next_statuses.get(call)?.size == 0 and Peers.is_tidy()
+  })
+}
+
+test "a pause still only gets four attempts, even if they're answered with 429" {
+  with_site(() => {
+    Peers.turned_away = ["PUT services/mail"]
+    since = checkpoint()
+    expect run_command(backup_command).stdout == report_without(["inboxes"])
+    expect since.outgoing_calls("PUT /services/mail").size == 4
+  })
+}
+
+test "429s are waited out for 30 s, or until the group's time is over" {
+  with_site(() => {
+    (max_pause_seconds, limit) = each((300, 30s), (10, 10s))
+    use_volumes(volumes_on("east", each(1, 100)), max_pause_seconds)
+    Peers.turned_away = [each("PUT leases", "PUT volumes")]
+    since = checkpoint()
+    process = start_command(backup_command)
+    wait(limit - 1s)
+    expect since.outgoing_calls("PUT").size < 5 * limit.seconds() + 34
+
+    if each(false, true) {
+      Peers.turned_away = []
+      expect process.wait_for_exit(1m) == 0 and Peers.is_tidy()
+    } else {
+      expect process.wait_for_exit(3s) == 1 and Peers.is_tidy()
+    }
+  })
+}
+
+test "each snapshot that gets through gives its group another 30 s, within its time" {
+  with_site(() => {
+    use_volumes(volumes_on("east", 6), max_pause_seconds: 110)
+    Peers.turned_away = List.filled_by(6, at => "PUT volumes/east-{at}/")
+    process = start_command(backup_command)
+    for _ in 0..4 {
+      wait(25s)
+      _ = Peers.turned_away.pop()
+    }
+
+    wait(9s)
+    expect Peers.is_paused("db")
+    expect process.wait_for_exit(2s) == 1 and Peers.copied.size == 4 and Peers.is_tidy()
+  })
+}
+
+test "snapshots that only get 429s don't keep the lanes from the others" {
+  with_site(() => {
+    limited =
+      each(volumes_on("east", 40), List.filled_by(40, n => volumes_on("east{n}", 1)).join([]))
+    others = volumes_on("west", 10).map(volume => fakes.Volume { ..volume, host: limited[39].host })
+    use_volumes(limited + others)
+    Peers.turned_away = ["PUT volumes/east"]
+    expect run_command(backup_command).exit_code == 1 and Peers.copied.size == 10
+  })
+}
+
+test "a group that gives up for its 429s hears out the snapshots that are under way" {
+  with_site(() => {
+    Peers.turned_away = ["PUT volumes/tables"]
+    Peers.slow_calls = [("PUT volumes/journal", 45s)]
+    process = start_command("{backup_command} --timeout 1m")
+    wait(44s)
+    Peers.slow_calls = []
+    expect becomes_true(2s, () => Peers.pauses.is_empty())
+    expect process.wait_for_exit(1m) == 1 and process.stdout() == report_without(["tables"])
+  })
+}
+
+test "a signal or the window's end stops the wait for storage's rate" {
+  with_site(() => {
+    Peers.turned_away = [each("PUT leases", "PUT volumes")]
+    process = start_command(run_with_window(10s))
+    wait(9s)
+    is_interrupted = each(false, true)
+    if is_interrupted { process.signal(:term) } else { wait(1s) }
+    expect process.wait_for_exit(500ms) == 1 and Peers.is_tidy()
   })
 }
 
