@@ -1,7 +1,9 @@
 # Notes
 
 ## Open questions
-None.
+- **Does a 429 from storage mean that nothing was done?** PROTOCOL.md says that the call may have worked, so a
+  group that gives up its snapshots still has to end its lease before it resumes (rule 2). If storage answers
+  that with 429s too, the group stays down for all of `max_pause_seconds`, and not just 30 s.
 
 ## Rules that must always hold
 1. Every service that may have been paused is resumed, whether the run fails, times out, is
@@ -27,6 +29,7 @@ None.
 14. One stuck resume holds up other services for only two minutes, whatever `--timeout` is.
 15. Once a command has ended by itself, the record doesn't list a service that confirms every resume within
     `--timeout`, unless it couldn't be saved.
+16. Storage's rate limit costs a group no lease or snapshot, so long as it's getting some through and has time left.
 
 ## Other rules
 - A run forms its groups as its pauses begin, from the volumes still missing. It first leaves out those
@@ -66,12 +69,17 @@ None.
   process running each night. All but one can be killed.
 - A later command keeps trying them, and gives each two minutes afresh. A run then goes on with its own
   backup, without the volumes of any that's still unconfirmed, even if it's only slow.
-- A lease, a pause or a snapshot gets four attempts. Calls about a copy go on until the window closes.
+- A lease, a pause or a snapshot gets four attempts, but a 429 only uses up one of a pause's. Calls about a
+  copy go on until the window closes.
+- A group gives up its lease, or the snapshots that are left, when `max_pause_seconds` is over, or at a 429 that
+  comes 30 s after another with no other answer in between. A timeout isn't an answer. After those 30 s it
+  asks for no more, but still hears out the requests that are under way.
 - Once a snapshot has used its four attempts, and its host has answered about none in this group, no
   more of the group's on that host are asked for or tried again, and that's logged. An error status is an answer.
 - Each copy is asked about `--poll` after its own last answer. A call about a copy or a deletion that fails
   is sent again within a second, and then less often, up to `--poll` or ten seconds, whichever is less.
-- After a 429, other calls of that kind wait out the second, except those that start or stop a copy.
+- After a 429, other calls of that kind wait out the second, except those that start or stop a copy. Their
+  repeats do too while a group is starved: from when it has had only 429s for two seconds, until five after the last.
 - A group that gets no lease is skipped, and later ones still try. None is paused until the record lists it.
 - A copy that fails isn't tried again in that run. Running again takes new snapshots of just the
   missing volumes, so one backup's volumes may then come from different pauses.

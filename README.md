@@ -104,19 +104,29 @@ Each copy and each deletion is followed by itself, so a slow answer about one do
 starts within about a second of having a slot, unless the record is slow to save. If storage limits its rate of calls,
 starting copies comes before asking about those that are running.
 
-**Many slow calls at once can still delay other copies,** since at most 224 of these calls are under way. That
-leaves room in 1,024 open files for the snapshots of 16 groups. There are four kinds, and none waits for another:
+**Many slow calls at once can still delay other copies,** since at most 256 of these calls are under way. That
+leaves room in 1,024 open files for the snapshots of 16 groups. There are five kinds, and none waits for another:
 
 | Calls | At once |
 |-|-|
 | To start or stop a copy | 64 |
+| To repeat that after a 429, while a group is starved of calls | 32 |
 | To ask about one that's running | 64 |
-| To repeat either after an error, other than a 429, or no answer | 64 |
+| To repeat any of those after an error, other than a 429, or no answer | 64 |
 | To delete a snapshot that has no copy running | 32 |
 
 A call only queues if 32 of its kind are under way. Beyond those, a host gets one call of that kind at a time, so its
 own slow calls can delay its other copies. **Other hosts only hold it up once all 64 are in use,** which takes slow
 calls on at least 33 hosts. Each 64 calls that are ahead of it can then cost it up to one `--timeout`.
+
+## Storage's rate limit
+A 429 costs a lease or a snapshot no attempt, so a rate limit makes pauses longer, and doesn't lose volumes. At 20
+calls a second, a group with 400 volumes is down for about 20 s by itself, and for longer beside other groups and their
+copies. A group repeats such requests one at a time, a few times a second, and faster while they get through.
+
+Starting copies has first claim on the rate, but makes room for a group that has had nothing but 429s for two seconds.
+**A group still gives up what's left after 30 s of that,** or when `max_pause_seconds` is over. So allow time
+for `--at-once` groups' volumes at storage's rate, and as much again for the copies.
 
 ## The recovery record
 record.json in the state folder has the two URLs. It lists each group's services that may be paused,
@@ -148,6 +158,7 @@ which snapshots are copied and what storage said of them, is proved in parts (se
 | 13. Prompt copies | Only that no slot is left free (rule 4). | That a copy with a slot is then started, and its end noticed, beside slow, hung and failing calls and under rate limits. The limits on calls at once. |
 | 14. Two minutes | Only that a resume isn't passed over sooner (rule 3). | That it's passed over within five seconds more, and logged, with timeouts from a second to a day. |
 | 15. Slow resumes | Only that none leaves the record unconfirmed (rule 1). | That one that's confirmed within `--timeout` does leave it, however the command ends, and how long the folder is kept for that. |
+| 16. Rate limits | Nothing. | All of it, at 2 to 30 calls a second, beside other groups and floods of copies. The 30 s, and that copies still start. |
 
 Also proved:
 - A call counts as confirmed only if it's answered with a 200 that has that call's own state. That it

@@ -8,13 +8,15 @@ import backoff
 import tasks
 import ./record { Snapshot }
 import ./storage { Storage }
+import ./throttle
 import ./traffic { Purpose }
 
 // A call that fails is sent again after about a second, and then less often, up to this or --poll.
 const longest_retry_delay = 10s
 
 // After a 429, calls for the same purpose wait until this long after it was sent. Starts don't, so
-// they get first claim on storage's rate.
+// they get first claim on storage's rate. But a flood of them could shut out a group's lease or
+// snapshots, so while one is starved, their repeats count as late starts, which do.
 const rate_limit_pause = 1s
 
 // How long a free slot may wait for more reports to share its save.
@@ -210,6 +212,11 @@ fn run(storage: Storage, snapshot: Snapshot, poll: Duration) {
     } else {
       Desk.note_failed_call()
       if news is :nothing and purpose is not :deletion { purpose = :retry }
+      if news is :rate_limited and purpose is :start | :late_start {
+        purpose = if throttle.is_any_group_starved() { :late_start } else { :start }
+        if purpose is :late_start { retries.reset() }  // Its lanes set the pace.
+      }
+
       delay = retries.next_delay()  // Its jitter keeps the same calls from losing each time.
     }
 

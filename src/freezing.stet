@@ -9,6 +9,7 @@ import ./ledger { Entry }
 import ./plan { Name, Plan, Service, Volume }
 import ./record { Pause, Snapshot, Store }
 import ./storage { Storage }
+import ./throttle { Repeats, Replies, Streak, new_repeats }
 
 // Takes the snapshots that it can, and returns them with the pause that the caller has to resume.
 // If there's no lease, or the record can't be saved, both are empty.
@@ -66,7 +67,7 @@ pub fn freeze(control: Control, storage: Storage, store: Store, plan: Plan, grou
   began = Clock.monotonic()
 
   // The lease comes first, so that no service is paused while storage is down.
-  storage.open_lease(id, plan.max_pause_seconds) catch e {
+  tasks.limit_waits(lease, () => open_lease(storage, id, plan.max_pause_seconds)) catch e {
     Log.line("storage gave no lease, so nothing was paused: {e.reason}")
     return nothing
   }
@@ -99,6 +100,14 @@ pub fn freeze(control: Control, storage: Storage, store: Store, plan: Plan, grou
   }
 
   Entry { pause, snapshots }
+}
+
+fn open_lease(storage: Storage, id: Name, seconds: Int) {
+  claim if succeeds { Storage.open_lease(_, id, seconds) returned _ }
+
+  with Replies = Streak(), Repeats = new_repeats() {
+    throttle.with_retries(() => storage.open_lease(id, seconds))
+  }
 }
 
 fn time_left(allowed: Duration, since: MonotonicTime) -> Duration {
@@ -207,7 +216,7 @@ fn take_snapshots(storage: Storage, volumes: [Volume], id: Name) -> List<Snapsho
   }
 
   if tasks.is_canceled() { return [] }
-  snapshots = with Lanes = Line.new(volumes) {
+  snapshots = with Lanes = Line.new(volumes), Replies = Streak(), Repeats = new_repeats() {
     tasks.map_index(volumes.size, at => take_snapshot(storage, volumes[at], at, id))
   }
 
@@ -228,16 +237,18 @@ fn take_snapshot(storage: Storage, volume: Volume, at: Int, id: Name) -> Snapsho
   }
 
   ticket = Ticket { host: volume.host, at }
-  var attempts = 0
-  calls.with_retries(() => {
-    if attempts > 0 { Lanes.rejoin(ticket) }
+  var attempts = 0, was_rate_limited = false
+  throttle.with_retries(() => {
+    if attempts > 0 { Lanes.rejoin(ticket, was_rate_limited) }
     if not lanes.wait_for_lane(ticket) {
       reason: Text = if tasks.is_canceled() { "the pause is over" } else { "its host is silent" }
-      fail calls.Failure { reason, is_refusal: true }
+      fail calls.Failure { reason, is_refusal: true, was_answered: false }
     }
 
+    throttle.fail_if_shut_out()
     attempts += 1
     storage.snapshot(volume, id) catch e {
+      was_rate_limited = e.is_rate_limited
       Lanes.note_attempt(ticket, e.was_answered)
       fail e
     }

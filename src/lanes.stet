@@ -25,8 +25,9 @@ pub type Line { hosts: Map<Text, Host> = Map(), holders: Set<Int> = Set() }
 type Host {
   unasked: Deque<Int> = Deque(),
   retries: List<Int> = [],
-  asked: Int = 0,  // how many of its snapshots have had a lane
-  load: Int = 0,   // the lanes that it holds, plus its requests that were never answered
+  asked: Int = 0,         // how many of its snapshots have had a lane
+  load: Int = 0,          // the lanes that it holds, plus its requests that were never answered
+  rate_limited: Int = 0,  // how many of its requests got a 429
   has_answered: Bool = false,
   is_given_up: Bool = false,
 }
@@ -60,9 +61,17 @@ fn Line.note_attempt(edit self, ticket: Ticket, was_answered: Bool) {
   if was_answered { host.has_answered = true } else { host.load += 1 }
 }
 
-// Gives up the ticket's lane, and puts it in line for another attempt.
-fn Line.rejoin(edit self, ticket: Ticket) {
-  @host(ticket.host).retries.push(ticket.at)
+// Gives up the ticket's lane, and puts it in line for another attempt. After a 429 it goes to the
+// back, since there may be any number of those.
+fn Line.rejoin(edit self, ticket: Ticket, was_rate_limited: Bool) {
+  edit host = @host(ticket.host)
+  if was_rate_limited {
+    host.unasked.push_back(ticket.at)
+    host.rate_limited += 1
+  } else {
+    host.retries.push(ticket.at)
+  }
+
   @leave(ticket)
 }
 
@@ -91,13 +100,14 @@ fn Line.fill(edit self) {
   }
 }
 
-// Of the hosts that want a lane, the first with the least load.
+// Of the hosts that want a lane and have the least load, the first with the fewest 429s.
 fn Line.least_loaded(self) -> Text? {
-  var best: (Str, Int)? = none
+  var best: (Str, (Int, Int))? = none
   for name, host in @hosts {
     if host.is_given_up or (host.unasked.is_empty() and host.retries.is_empty()) { continue }
-    if best is some((_, least)) and least <= host.load { continue }
-    best = (name[..], host.load)
+    rank = (host.load, host.rate_limited)
+    if best is some((_, least)) and least <= rank { continue }
+    best = (name[..], rank)
   }
 
   best?.0

@@ -22,6 +22,7 @@ import ./resuming { EndedTurns, Turns }
 import ./rota { AtOnce }
 import ./runner { Runner }
 import ./storage { Storage }
+import ./throttle { LatestStarving, Relief }
 
 // Pauses services, snapshots their volumes, resumes them, and copies the snapshots.
 data Options { command: Command }
@@ -343,7 +344,8 @@ fn carry_out(command: Command) -> Outcome {
   with Http = client.new_pool(quiet: true),
       Ledger = Book(),
       Writer = new_writer(),
-      Turns = EndedTurns() {
+      Turns = EndedTurns(),
+      Relief = LatestStarving() {
     match command {
       :check(file) => check(file)
       :groups(file, options) => list_groups(file, options)

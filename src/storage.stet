@@ -1,5 +1,5 @@
 // The web service that takes and copies snapshots (PROTOCOL.md). Each call fails with a
-// calls.Failure unless it's confirmed. Those without retries are repeated by their callers' loops.
+// calls.Failure unless it's confirmed. It makes one attempt, and leaves any more to its caller.
 import json
 import web
 import ./calls
@@ -17,7 +17,7 @@ pub fn Storage.open_lease(self, id: Str, seconds: Int) {
   claim succeeds == (calls.state(_, "PUT") returned "open")
 
   body = json.object().put("seconds", seconds).finish()
-  calls.with_retries(() => calls.confirm(@api, "PUT", "/leases/{id}", "open", :json(body)))
+  calls.confirm(@api, "PUT", "/leases/{id}", "open", :json(body))
 }
 
 pub fn Storage.end_lease(self, id: Str) {

@@ -10,7 +10,7 @@ fn storage() -> Storage {
 fn tables() -> Volume { Volume { name: "tables", host: "east", writers: [] } }
 
 test "only a 200 that says open confirms a lease" with Http = web.FakeHttp {} {
-  Http.replies = List.filled(4, each(near_misses("open"))) + [reporting("open")]
+  Http.replies = [each(near_misses("open")), reporting("open")]
   expect storage().open_lease("1", 60) fails calls.Failure { .. }
   expect storage().open_lease("1", 60) succeeds
 }

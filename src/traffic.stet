@@ -8,8 +8,9 @@ import ./calls
 
 pub table Purpose | lanes: Int {
   start           | 64  // to start a copy, or to stop one
+  late_start      | 32  // the same after a 429, while a group is starved of calls
   poll            | 64  // to ask about one that's running
-  retry           | 64  // either of those, after an error or no answer
+  retry           | 64  // any of those, after an error or no answer
   deletion        | 32
 }
 

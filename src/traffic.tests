@@ -22,7 +22,8 @@ test "one host gets 32 lanes, and leaves room for another host or purpose" {
 }
 
 test "many hosts fill a purpose's lanes, and then take turns" {
-  (purpose, lanes) = each((Purpose.start, 64), (:poll, 64), (:retry, 64), (:deletion, 32))
+  (purpose, lanes) =
+    each((Purpose.start, 64), (:late_start, 32), (:poll, 64), (:retry, 64), (:deletion, 32))
   expect seconds_begun(List.filled_by(200, at => (purpose, "h{at}")))
     == List.filled_by(200, at => at / lanes * 10)
 }
