@@ -1138,6 +1138,27 @@ test "when the window closes, unfinished backups are abandoned" {
   })
 }
 
+test "a copy counts if storage said that it was done, though the window closes before that's saved" {
+  with_site(() => {
+    // Archive's end begins a save at about 5 s, and storage says that tables is done at about 6 s.
+    Peers.copy_time = 1h
+    Peers.copy_times = Map.of_pairs([("archive", 0s), ("tables", 0s)])
+    Peers.slow_calls = [("PUT copies/archive/", 5s), ("PUT copies/tables/", 6s)]
+    command = run_with_window(6500ms)
+    process = start_command(command)
+
+    // A `:slow` disk would block the whole simulated program, so this save hangs for 2 s instead.
+    wait(5s)
+    set_disk_fault(:stalled("state"))
+    wait(2s)
+    set_disk_fault(:ok)
+
+    report = report_without(["journal", "uploads", "inboxes"])
+    expect process.wait_for_exit(1m) == 1 and process.stdout() == report and Peers.is_tidy()
+    expect run_command(command).stdout == report
+  })
+}
+
 test "a window that has already closed starts nothing, and blames nothing else" {
   with_site(() => {
     move_clock(1h)
