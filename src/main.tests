@@ -2764,6 +2764,27 @@ test "with no settings at all, the record is left alone, and a plan can still be
   })
 }
 
+test "with no settings, a stuck resume is warned of and stays in the record" {
+  record = `{"stet_version":2,"stuck":[{"service":"db",`
+    + `"id":"0d16a73d-452f-45f5-800f-82c3ba8b16e8","relies_on":[]}]}`
+  files: [(Str, [u8])] = [("state/record.json", record), ("plan.json", example_plan)]
+  scenarios.run(main, autostart: false, files: files, () => {
+    (command, word) = each(
+      ("recover --state state --timeout 5m", "paused"),
+      ("run plan.json --state state --until 2099-01-01T05:00:00Z --timeout 5m", "paused"),
+      ("recover --state stale --timeout 5m", "resumed"),
+      ("run plan.json --state plan.json/state --until 2099-01-01T05:00:00Z", "resumed"),
+    )
+    expect is_refusal(run_command(command), word)
+    expect run_command("groups plan.json") == CommandResult {
+      stdout: "tables journal uploads: web api db\ninboxes: mail\narchive: (none)\n",
+    }
+
+    expect read_file("state/record.json") == record
+    expect scenarios.read_file_bytes("plan.json") == copy example_plan
+  })
+}
+
 // ## Whatever fails
 // The fakes check the snapshots, the order and the copy limits at each call.
 
