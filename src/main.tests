@@ -1014,6 +1014,18 @@ test "the run's own calls don't shut a small group out" {
   })
 }
 
+test "groups that share a low rate don't leave one of them with nothing for 30 s" {
+  set_time_limit(120s)
+  with_site(() => {
+    // On average, each gets a call through every eight seconds or so.
+    use_services_with_room(List.filled(16, Size(each(12..18))))
+    Peers.rate_limit = fakes.RateLimit { per_second: 2 }
+    _ = start_command("{backup_command} --at-once 16")
+    wait(290s)
+    expect Peers.names_in("snapshot").size == Peers.volumes.size
+  })
+}
+
 test "copies still start while other groups' snapshots could use all of storage's rate" {
   set_time_limit(120s)
   with_site(() => {
