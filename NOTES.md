@@ -80,6 +80,7 @@
   is sent again within a second, and then less often, up to `--poll` or ten seconds, whichever is less.
 - After a 429, other calls of that kind wait out the second, except those that start or stop a copy. Their
   repeats do too while a group is starved: from when it has had only 429s for two seconds, until five after the last.
+  Those waits, and other groups' repeats, grow by a fifth of the longest that a group has had only 429s.
 - A group that gets no lease is skipped, and later ones still try. None is paused until the record lists it.
 - A copy that fails isn't tried again in that run. Running again takes new snapshots of just the
   missing volumes, so one backup's volumes may then come from different pauses.

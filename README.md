@@ -158,7 +158,7 @@ which snapshots are copied and what storage said of them, is proved in parts (se
 | 13. Prompt copies | Only that no slot is left free (rule 4). | That a copy with a slot is then started, and its end noticed, beside slow, hung and failing calls and under rate limits. The limits on calls at once. |
 | 14. Two minutes | Only that a resume isn't passed over sooner (rule 3). | That it's passed over within five seconds more, and logged, with timeouts from a second to a day. |
 | 15. Slow resumes | Only that none leaves the record unconfirmed (rule 1). | That one that's confirmed within `--timeout` does leave it, however the command ends, and how long the folder is kept for that. |
-| 16. Rate limits | Nothing. | All of it, at 2 to 30 calls a second, beside other groups and floods of copies. The 30 s, and that copies still start. |
+| 16. Rate limits | Nothing. | All of it, at 1 to 30 calls a second, beside other groups and floods of copies. The 30 s, and that copies still start. |
 
 Also proved:
 - A call counts as confirmed only if it's answered with a 200 that has that call's own state. That it

@@ -233,7 +233,8 @@ fn ask(storage: Storage, snapshot: Snapshot, purpose: Purpose) -> News {
   }
 
   if news is :rate_limited and purpose is not :start {
-    traffic.hold_back(purpose, sent_at + rate_limit_pause - Clock.monotonic())
+    pause = rate_limit_pause + throttle.extra_wait()
+    traffic.hold_back(purpose, sent_at + pause - Clock.monotonic())
   }
 
   news

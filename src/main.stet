@@ -22,7 +22,7 @@ import ./resuming { EndedTurns, Turns }
 import ./rota { AtOnce }
 import ./runner { Runner }
 import ./storage { Storage }
-import ./throttle { LatestStarving, Relief }
+import ./throttle { LongestStreak, Worst }
 
 // Pauses services, snapshots their volumes, resumes them, and copies the snapshots.
 data Options { command: Command }
@@ -345,7 +345,7 @@ fn carry_out(command: Command) -> Outcome {
       Ledger = Book(),
       Writer = new_writer(),
       Turns = EndedTurns(),
-      Relief = LatestStarving() {
+      Worst = LongestStreak() {
     match command {
       :check(file) => check(file)
       :groups(file, options) => list_groups(file, options)

@@ -935,12 +935,16 @@ test "whatever storage's rate, it's spent on starting copies, and on seeing them
 // ## Leases and snapshots under a rate limit
 
 // Service n writes the nth count of volumes, on a host of its own that can copy them all at once.
-fn use_services_with_room(counts: [Size]) {
+fn use_services_with_room(counts: [Size], max_pause_seconds: Int = 300) {
   volumes = List.filled_by(counts.size, n => {
     volumes_on("h{n}", counts[n]).map(volume => fakes.Volume { ..volume, writers: "s{n}" })
   })
 
-  use_volumes(volumes.join([]), copy_limits: List.filled_by(counts.size, n => ("h{n}", counts[n])))
+  use_volumes(
+    volumes.join([]),
+    max_pause_seconds,
+    copy_limits: List.filled_by(counts.size, n => ("h{n}", counts[n])),
+  )
 }
 
 test "every volume is backed up, though storage only takes 20 calls a second" {
@@ -990,7 +994,7 @@ test "whatever storage's rate, a group that has the time gets its lease and ever
 ) {
   set_time_limit(120s)
   with_site(() => {
-    use_services_with_room(sizes.map(size => Size(size)))
+    use_services_with_room(sizes.map(size => Size(size)), max_pause_seconds: 1200)
     Peers.slow_calls = [("PUT services", 500ms * night.pause_time)]
     Peers.copy_time = 5s * night.copy_time
     Peers.rate_limit = fakes.RateLimit { per_second: night.per_second }
@@ -1023,6 +1027,17 @@ test "groups that share a low rate don't leave one of them with nothing for 30 s
     _ = start_command("{backup_command} --at-once 16")
     wait(290s)
     expect Peers.names_in("snapshot").size == Peers.volumes.size
+  })
+}
+
+test "at one call a second, the copies don't take each one just ahead of the groups" {
+  set_time_limit(120s)
+  with_site(() => {
+    use_services_with_room(List.filled(12, Size(10)))
+    Peers.copy_time = 20s
+    Peers.rate_limit = fakes.RateLimit { per_second: 1 }
+    _ = start_command(backup_command)
+    expect becomes_true(6m, () => Peers.names_in("snapshot").size == 120)
   })
 }
 

@@ -10,34 +10,43 @@ import ./calls
 // How long a group goes on while storage gives it nothing but 429s.
 const patience = 30s
 
-// The most that a group waits between two repeats. Jitter keeps the same one from losing each time.
-const longest_gap = 500ms
+// How long a group waits between two repeats, less some jitter.
+const usual_gap = 500ms
 
 // A group that has had nothing but 429s for this long is starved, and copies make room for it.
 const starving_time = 2s
 
-// They go on doing so for this long, since it probably needs more than one call.
+// The others go on making room for this long, since it probably needs more than one call.
 const relief_time = 5s
 
 // ## The whole run
 
-pub shared port Relief = LatestStarving { note, is_on }
+// The longest that any group has lately gone with nothing but 429s.
+pub shared port Worst = LongestStreak { note, length }
 
-pub type LatestStarving { at: MonotonicTime? = none }
+pub type LongestStreak { latest: (Duration, MonotonicTime)? = none }
 
-pub fn LatestStarving.new() -> LatestStarving { LatestStarving {} }
+pub fn LongestStreak.new() -> LongestStreak { LongestStreak {} }
 
-fn LatestStarving.note(edit self, now: MonotonicTime) { @at = now }
-
-fn LatestStarving.is_on(self, now: MonotonicTime) -> Bool {
-  @at is some(at) and now < at + relief_time
+fn LongestStreak.note(edit self, length: Duration, now: MonotonicTime) {
+  if length >= @length(now) { @latest = (length, now) }
 }
 
-pub fn is_any_group_starved() -> Bool { Relief.is_on(Clock.monotonic()) }
+fn LongestStreak.length(self, now: MonotonicTime) -> Duration {
+  if @latest is some((length, at)) and now < at + relief_time { length } else { 0s }
+}
+
+pub fn is_any_group_starved() -> Bool { Worst.length(Clock.monotonic()) >= starving_time }
+
+// How much longer to wait after a 429, for a caller whose own have gone on this long. Those who
+// have waited less ask less often, so that no group is left to lose for 30 s by chance.
+pub fn extra_wait(waited: Duration = 0s) -> Duration {
+  max(Worst.length(Clock.monotonic()) - waited, 0s) / 5
+}
 
 // ## One group
 
-pub shared port Replies = Streak { note_429, note_answer, answers, is_shut_out }
+pub shared port Replies = Streak { note_429, note_answer, length, answers, is_shut_out }
 
 pub type Streak {
   since: MonotonicTime? = none,  // the first 429 since storage last said anything else
@@ -49,12 +58,11 @@ pub fn Streak.new() -> Streak { Streak {} }
 
 const answered = tasks.Notify.new()
 
-// Returns how long the 429s have gone on.
-fn Streak.note_429(edit self, now: MonotonicTime) -> Duration {
-  since = @since else now
-  @since = since
-  if now >= since + patience { @is_over = true }
-  now - since
+fn Streak.length(self, now: MonotonicTime) -> Duration { now - (@since else now) }
+
+fn Streak.note_429(edit self, now: MonotonicTime) {
+  if @since is none { @since = now }
+  if @length(now) >= patience { @is_over = true }
 }
 
 fn Streak.note_answer(edit self) {
@@ -104,10 +112,12 @@ pub fn fail_if_shut_out() {
 // Returns false if it's canceled.
 fn wait_after_429() -> Bool {
   now = Clock.monotonic()
-  if Replies.note_429(now) >= starving_time { Relief.note(now) }
+  Replies.note_429(now)
+  Worst.note(Replies.length(now), now)
   semaphore.with_permit(Repeats, () => {
     seen = Replies.answers()
-    gap = backoff.with_jitter(longest_gap, Random.below(1_000_000))
+    extra = extra_wait(Replies.length(Clock.monotonic()))
+    gap = backoff.with_jitter(usual_gap + extra, Random.below(1_000_000))
     _ = answered.wait_until(gap, () => Replies.answers() > seen or Replies.is_shut_out())
     not tasks.is_canceled()
   }) catch _ {
