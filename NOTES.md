@@ -1,10 +1,5 @@
 # Notes
 
-## Open questions
-- **Does a 429 from storage mean that nothing was done?** PROTOCOL.md says that the call may have worked, so a
-  group that gives up its snapshots still has to end its lease before it resumes (rule 2). If storage answers
-  that with 429s too, the group stays down for all of `max_pause_seconds`, and not just 30 s.
-
 ## Rules that must always hold
 1. Every service that may have been paused is resumed, whether the run fails, times out, is
    interrupted, or is killed and restarted. An unanswered pause counts as a pause. The record lists

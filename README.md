@@ -128,6 +128,9 @@ Starting copies has first claim on the rate, but makes room for a group that has
 **A group still gives up what's left after 30 s of that,** or when `max_pause_seconds` is over. So allow time
 for `--at-once` groups' volumes at storage's rate, and as much again for the copies.
 
+If storage answers the lease's end with 429s too, a group stays down for all of `max_pause_seconds`. That's because
+a snapshot request that got a 429 may have worked.
+
 ## The recovery record
 record.json in the state folder has the two URLs. It lists each group's services that may be paused,
 by this run or an earlier one, and what they rely on, each snapshot and whether its copy may be running,
