@@ -45,12 +45,43 @@ test "check says what's wrong with a plan" {
   })
 }
 
-// Runs a command on this plan, with no settings.
+// Runs a command on this plan, with no settings. The plan has to be left as it was.
 fn expect_without_settings(plan: [u8], command: Str, is_right: fn(CommandResult) -> Bool) {
   files: [(Str, [u8])] = [("plan.json", plan)]
   scenarios.run(main, autostart: false, files: files, () => {
     expect is_right(run_command(command))
+    expect scenarios.read_file_bytes("plan.json") == copy plan
   })
+}
+
+test "check puts a service after all that rely on it, directly or through others" {
+  plan = `{"hosts": [{"name": "east", "copy_limit": 1}], "services": [{"name": "db"},`
+    + `{"name": "api", "relies_on": ["db"]}, {"name": "web", "relies_on": ["api", "db"]}],`
+    + `"volumes": [{"name": "tables", "host": "east", "writers": ["db"]}]}`
+  expected = CommandResult { stdout: "web\napi\ndb\n" }
+  expect_without_settings(plan, "check plan.json", result => result == expected)
+}
+
+test "a refusal names the part of the plan that's wrong" {
+  plan = `{"hosts": [{"name": "east", "copy_limit": 1}], "services": [{"name": "db"}],`
+    + `"volumes": [{"name": "tables", "host": "east", "writers": ["db"]}]}`
+  (command, right, wrong, named) = each(
+    (
+      "check",
+      `["db"]}`,
+      `["db"]}, {"name": "tables", "host": "east", "writers": ["db"]}`,
+      "tables",
+    ),
+    ("check", `["db"]`, `["db", "cron"]`, "cron"),
+    ("check", `"db"}`, `"db"}, {"name": "api", "depends_on": ["db"]}`, "services[1]"),
+    ("groups", `"copy_limit": 1`, `"copy_limit": 0`, "copy_limit"),
+    ("groups", `, "writers": ["db"]`, "", "writers"),
+  )
+  expect_without_settings(
+    plan.replace(right, wrong),
+    "{command} plan.json",
+    result => is_refusal(result, named),
+  )
 }
 
 fn keeping(command: Str, services: [Str]) -> Text {
@@ -94,6 +125,12 @@ test "groups follows chains of volumes, and lists the services that are never pa
 test "a plan with no volumes has no groups" {
   expect_groups(`{"hosts":[],"services":[{"name":"a"}],"volumes":[]}`, "(never paused): a\n")
   expect_groups(`{"hosts":[],"services":[],"volumes":[]}`, "")
+}
+
+test "groups lists the services that are never paused in check's order" {
+  plan = `{"hosts": [{"name": "east", "copy_limit": 1}], "services": [{"name": "db"},`
+    + `{"name": "api", "relies_on": ["db"]}], "volumes": []}`
+  expect_groups(plan, "(never paused): api db\n")
 }
 
 test "groups refuses a cycle, even among services that no volume needs" {
@@ -2809,6 +2846,15 @@ test "with no settings, a stuck resume is warned of and stays in the record" {
 
     expect read_file("state/record.json") == record
     expect scenarios.read_file_bytes("plan.json") == copy example_plan
+  })
+}
+
+test "with no settings, a record that's cut short is warned of and left as it is" {
+  record = `{"stet_version":2,"stuck":[{"service":"db"`
+  files: [(Str, [u8])] = [("state/record.json", record)]
+  scenarios.run(main, autostart: false, files: files, () => {
+    expect is_refusal(run_command(recover_command), "paused")
+    expect read_file("state/record.json") == record
   })
 }
 
