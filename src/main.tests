@@ -9,6 +9,14 @@ import server/scenarios {
   set_peer_behavior, start_command, wait, write_file,
 }
 import ./fakes { Pause, Site }
+import ./scenes/helpers/commands {
+  backup_command, is_refusal, keeping, kill_all, kill_run_after, kill_run_while_all_are_paused,
+  kill_run_while_pausing, leave_stuck, next_backup_command, recover_command, report_without,
+  run_with_window, url_setting,
+}
+import ./scenes/helpers/site {
+  all_volumes, answer_with, break_calls_about, by_group, resume_order, stack_events, with_needed,
+}
 
 with scenarios, Peers = Site {}
 
@@ -84,10 +92,6 @@ test "a refusal names the part of the plan that's wrong" {
   )
 }
 
-fn keeping(command: Str, services: [Str]) -> Text {
-  command + services.map(name => " --keep-running {name}").join("")
-}
-
 fn expect_groups(plan: [u8], stdout: Str, kept: [Str] = []) {
   command = keeping("groups plan.json", kept)
   expect_without_settings(plan, command, result => result == CommandResult { stdout })
@@ -138,10 +142,6 @@ test "groups refuses a cycle, even among services that no volume needs" {
     + `{"name": "a", "relies_on": ["b"]}, {"name": "b", "relies_on": ["a"]}],`
     + `"volumes": [{"name": "v", "host": "h", "writers": ["db"]}]}`
   expect_without_settings(plan, "groups plan.json", result => is_refusal(result, "cycle"))
-}
-
-fn is_refusal(result: CommandResult, words: Str) -> Bool {
-  result.exit_code == 2 and result.stdout.is_empty() and result.stderr.contains(words)
 }
 
 test "groups leaves out the volumes of services that are kept running" {
@@ -203,8 +203,6 @@ test "groups refuses to keep running what isn't a service" {
 }
 
 // ## Resuming
-
-const recover_command: Str = "recover --state state"
 
 // Leaves things as a run would that was killed while it paused db.
 fn leave_services_paused() {
@@ -336,22 +334,6 @@ test "recover doesn't take a mistyped folder for a clean one" {
 }
 
 // ## Pausing and snapshots
-
-// Each test begins at 09:00.
-const backup_command: Str = "run plan.json --state state --until 2027-03-01T09:20:00Z"
-
-const all_volumes: List<Text> = ["archive", "inboxes", "journal", "tables", "uploads"]
-
-// The names in the events of one kind. Groups go side by side, so mail's are moved to the end.
-fn by_group(kind: Str) -> List<Text> { Peers.names_in(kind).sorted_by(name => name == "mail") }
-
-// The events of the group that has web, api and db.
-fn stack_events() -> List<Text> {
-  others: [Str] = ["mail", "inboxes", "archive"]
-  Peers.events.filter(event => not others.any(name => event.ends_with(name)))
-}
-
-const resume_order: List<Text> = ["db", "api", "web", "mail"]
 
 test "a run pauses in order, takes every snapshot, and resumes in reverse" {
   with_site(() => {
@@ -596,8 +578,6 @@ test "a host is only given up on if it has answered about none of its snapshots"
   })
 }
 
-fn answer_with(status: Int) -> FakeResponse { FakeResponse { status, body: `{"state":"taken"}` } }
-
 test "a snapshot that stalls gets four attempts" {
   with_site(() => {
     Peers.slow_calls = [("PUT volumes/tables", 1m)]
@@ -636,17 +616,6 @@ test "a host isn't given up on for one volume, though many hosts share the lanes
 }
 
 // ## Copies
-
-// The report of a run that backed up all but these volumes.
-fn report_without(missing: [Str], left_out: [Str] = []) -> Text {
-  volumes: [Str] = ["tables", "journal", "uploads", "inboxes", "archive"]
-  volumes
-    .map(name => {
-      if left_out.has(name) { return "{name}: left out\n" }
-      if missing.has(name) { "{name}: NOT backed up\n" } else { "{name}: backed up\n" }
-    })
-    .join("")
-}
 
 test "copies start after the resumes, and fill each host's limit" {
   with_site(() => {
@@ -739,10 +708,6 @@ test "if the disk fills up, the copies are stopped" {
 }
 
 // ## Copies beside slow calls
-
-fn run_with_window(length: Duration) -> Text {
-  "run plan.json --state state --until {Moment.from_ms(checkpoint().at) + length}"
-}
 
 test "slow answers about one copy don't hold up another host's copies" {
   with_site(() => {
@@ -1314,22 +1279,6 @@ test "a signal stops the copies, or else the run says that it couldn't" {
 
 // ## Restarts
 
-const next_backup_command: Str = "run plan.json --state state --until 2027-03-01T09:40:00Z"
-
-fn kill_run_after(time: Duration, options: Str = "") {
-  process = start_command("{backup_command} {options}")
-  wait(time)
-  process.signal(:kill)
-  expect process.wait_for_exit(1s) is not none
-}
-
-fn kill_run_while_pausing() {
-  Peers.slow_calls = [("PUT services/db", 1m)]
-  kill_run_after(1s, "--at-once 1")
-  Peers.slow_calls = []
-  expect Peers.pauses.size == 3
-}
-
 test "after a kill or a power cut in a pause, a restart resumes and then backs up" {
   with_site(() => {
     kill_run_while_pausing()
@@ -1878,17 +1827,6 @@ test "if a slow resume can't be struck off, the exit code says so" {
 
 // ## Services that stay stuck
 
-fn break_calls_about(service: Str) {
-  set_peer_behavior("control", Behavior { path: "/services/{service}", response: :status(502) })
-}
-
-fn kill_all(processes: [HostProcess]) {
-  for process in processes {
-    process.signal(:kill)
-    expect process.wait_for_exit(1s) is not none
-  }
-}
-
 test "a service whose calls always fail doesn't stop the next backup" {
   with_site(() => {
     all_but_inboxes = all_volumes.filter(name => name != "inboxes")
@@ -1912,16 +1850,6 @@ test "a service whose calls always fail doesn't stop the next backup" {
     expect run_command(recover_command).exit_code == 0 and Peers.is_tidy()
     expect since_recovery.outgoing_calls("DELETE {first_pause}").size == 1
   })
-}
-
-// The service, and all that it relies on.
-fn with_needed(service: Str) -> List<Text> {
-  var names: List<Text> = [service]
-  for (user, needed) in fakes.reliances {
-    if names.has(user) { names.push(needed) }
-  }
-
-  names
 }
 
 test "whichever services get stuck, night after night, the rest are backed up" {
@@ -1981,14 +1909,6 @@ test "the folder is freed once each resume has had its two minutes, and is never
     expect read_file("state/record.json") == saved
     expect first.stdout().is_empty() == (command != backup_command)
   })
-}
-
-// Leaves things as a run would that was killed after it had freed the folder.
-fn leave_stuck(services: [Text]) {
-  Peers.stuck_resumes = services
-  kill_run_after(1m + 130s * services.size)
-  Peers.events = []
-  Peers.copied = Set()
 }
 
 test "a later run keeps trying a stuck resume, and pauses the service only if that came in time" {
@@ -2494,14 +2414,6 @@ test "a stuck service's volume only counts as left out if it needs a kept one" {
 
 // ## Wrong settings
 
-// Kills a run that has paused all four services and taken all five snapshots.
-fn kill_run_while_all_are_paused() {
-  Peers.slow_calls = [("PUT volumes", 1m)]
-  kill_run_after(1s)
-  Peers.slow_calls = []
-  expect Peers.pauses.size == 4 and Peers.snapshots.size == 5
-}
-
 test "without storage's token, recover waits out the lease, resumes, and keeps the snapshots" {
   with_site(() => {
     write_file("plan.json", example_plan.replace("120", "20"))
@@ -2639,11 +2551,6 @@ test "help and the other commands don't speak of resumes" {
 
 // ## Other addresses
 
-// The setting that gives this web service the address of a peer such as "other-control".
-fn url_setting(site: Str, service: Str) -> Text {
-  "{service.upper_ascii()}_URL={peer_address("{site}-{service}")}"
-}
-
 test "another site's control doesn't clear the record" {
   with_site(() => {
     kill_run_while_all_are_paused()
@@ -2754,8 +2661,7 @@ test "with --moved, a run carries on with its backup, and the record takes the n
     Peers.events = []
     process = start_command("{moved_settings()} {backup_command} --moved")
     wait(1s)
-    process.signal(:kill)
-    expect process.wait_for_exit(1s) is not none
+    kill_all([process])
 
     expect run_command(backup_command).exit_code == 2
     expect run_command("{moved_settings()} {backup_command}").exit_code == 0 and Peers.is_tidy()
@@ -2782,8 +2688,7 @@ test "a final slash is ignored, and a query counts but isn't recorded or shown" 
     query: Str = each("", "?key=hunter2")
     process = start_command("{setting}/{query} {backup_command}")
     wait(1s)
-    process.signal(:kill)
-    expect process.wait_for_exit(1s) is not none
+    kill_all([process])
     saved = read_file("state/record.json") else panic("the run saved a record")
     expect not saved.contains("hunter") and not saved.contains("-token")
 
@@ -2920,6 +2825,7 @@ test "two runs that start together make one backup" {
 }
 
 data Interruption { after_seconds: u8, is_kill: Bool, is_new_window: Bool }
+
 type Interruptions = List<Interruption> where it.size <= 4
 
 test "runs on flaky services may be stopped again and again" (interruptions: Interruptions) {
