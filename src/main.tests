@@ -14,13 +14,15 @@ import ./scenes/helpers/commands {
   kill_run_while_pausing, leave_stuck, next_backup_command, recover_command, report_without,
   run_with_window, url_setting,
 }
+import ./scenes/helpers/plans {
+  example_plan, join_mail_to_stack, set_max_pause, share_inboxes_with, use_stacks, use_volumes,
+  use_volumes_with_room, volumes_of_services, volumes_on, volumes_on_hosts,
+}
 import ./scenes/helpers/site {
   all_volumes, answer_with, break_calls_about, by_group, resume_order, stack_events, with_needed,
 }
 
 with scenarios, Peers = Site {}
-
-const example_plan: [u8] = embed "../example/plan.json"
 
 fn with_site(scene: fn()) {
   variables: [Str] = [
@@ -430,7 +432,7 @@ test "if storage stops answering, the services are resumed when the lease runs o
 test "with a snapshot in doubt, the pause lasts for all of storage's lease, and little more" {
   with_site(() => {
     seconds = each(5, 120)
-    write_file("plan.json", example_plan.replace("120", "{seconds}"))
+    set_max_pause(seconds)
     start_run_and_pause_all()
     set_peer("storage", each(:stall, :status(500)))
 
@@ -466,7 +468,7 @@ test "a late snapshot finds its writers paused, if the lease's end wasn't confir
 
 test "the pause is cut short at the plan's limit" {
   with_site(() => {
-    write_file("plan.json", example_plan.replace("120", "5"))
+    set_max_pause(5)
     Peers.slow_calls = [("PUT services", 2s)]
     _ = start_command(backup_command)
     wait(6s)
@@ -476,39 +478,6 @@ test "the pause is cut short at the plan's limit" {
 }
 
 // ## Hosts that hang
-
-// Volumes such as east-0, which db writes.
-fn volumes_on(host: Str, count: Size) -> List<fakes.Volume> {
-  List.filled_by(count, at => fakes.Volume { name: "{host}-{at}", host, writers: "db" })
-}
-
-// Makes the site one whose only services are these volumes' writers, one for each at most, and
-// whose copies take no time.
-fn use_volumes(
-  volumes: [fakes.Volume],
-  max_pause_seconds: Int = 300,
-  copy_limits: [(Text, Int)] = [],
-) {
-  Peers.copy_limits = Map.of_pairs(copy copy_limits)
-  Peers.services = Set.of(volumes.map(volume => volume.writers)).filter(name => name != "").keys()
-  Peers.volumes = volumes
-  Peers.reliances = []
-  Peers.copy_time = 0s
-
-  services = Peers.services.map(name => "\{\"name\":\"{name}\"}")
-  hosts = Set.of(volumes.map(volume => volume.host))
-    .map(host => "\{\"name\":\"{host}\",\"copy_limit\":{Peers.copy_limit(host)}}")
-  entries = volumes.map(volume => {
-    writers = volume.writers.words().map(name => "\"{name}\"").join(",")
-    "\{\"name\":\"{volume.name}\",\"host\":\"{volume.host}\",\"writers\":[{writers}]}"
-  })
-
-  write_file(
-    "plan.json",
-    "\{\"services\":[{services.join(",")}],\"hosts\":[{hosts.join(",")}],"
-      + "\"volumes\":[{entries.join(",")}],\"max_pause_seconds\":{max_pause_seconds}}",
-  )
-}
 
 test "a host that hangs doesn't cost the others their snapshots, or use up the pause" {
   set_time_limit(120s)
@@ -551,7 +520,7 @@ test "each of many hung hosts costs the others about one timeout" {
   set_time_limit(120s)
   with_site(() => {
     hung = each(3, 40)
-    east = List.filled_by(hung, at => volumes_on("east{at}", 40)).flat_map(volumes => volumes)
+    east = volumes_on_hosts("east", hung, 40)
     use_volumes(east + volumes_on("west", 64), max_pause_seconds: 600)
     Peers.slow_calls = [("PUT volumes/east", 1h), ("PUT volumes/west", 5s)]
     _ = start_command(backup_command)
@@ -596,7 +565,7 @@ test "snapshots are asked for 32 at a time, however many hosts there are" {
   set_time_limit(120s)
   with_site(() => {
     (hosts, volumes_each) = each((1, 80), (4, 20), (80, 1))
-    use_volumes(List.filled_by(hosts, at => volumes_on("h{at}", Size(volumes_each))).join([]))
+    use_volumes(volumes_on_hosts("h", hosts, Size(volumes_each)))
     Peers.slow_calls = [("PUT volumes", 5s)]
     _ = start_command(backup_command)
     for taken in [32, 64, 80] {
@@ -609,7 +578,7 @@ test "snapshots are asked for 32 at a time, however many hosts there are" {
 test "a host isn't given up on for one volume, though many hosts share the lanes" {
   set_time_limit(120s)
   with_site(() => {
-    use_volumes(List.filled_by(40, at => volumes_on("h{at}", 2)).join([]))
+    use_volumes(volumes_on_hosts("h", 40, 2))
     Peers.slow_calls = List.filled_by(40, at => ("PUT volumes/h{at}-0/", 1h))
     expect run_command(backup_command).exit_code == 1 and Peers.copied.size == 40
   })
@@ -781,7 +750,7 @@ test "a healthy host isn't held up by more slow calls than there are lanes" {
   with_site(() => {
     // Once a call has gone unanswered, it doesn't matter how many hosts hang.
     (hosts, volumes_each, delay) = each((1, 100, 8s), (1, 100, 1h), (31, 4, 8s), (100, 2, 1h))
-    slow = List.filled_by(hosts, at => volumes_on("slow{at}", Size(volumes_each))).join([])
+    slow = volumes_on_hosts("slow", hosts, Size(volumes_each))
     use_volumes(
       slow + volumes_on("west", 20),
       copy_limits: List.filled_by(hosts, at => ("slow{at}", volumes_each)),
@@ -891,18 +860,10 @@ test "whatever other copies, deletions and groups do, a copy is started and foll
 
 // ## Copies under a rate limit
 
-// Gives each of so many hosts four volumes, and room to copy them all at once.
-fn use_hosts_with_room(count: Size) {
-  use_volumes(
-    List.filled_by(count, at => volumes_on("h{at}", 4)).join([]),
-    copy_limits: List.filled_by(count, at => ("h{at}", 4)),
-  )
-}
-
 test "every copy starts, though storage only takes 20 calls a second" {
   set_time_limit(120s)
   with_site(() => {
-    use_hosts_with_room(25)
+    use_volumes_with_room(volumes_on_hosts("h", 25, 4))
     Peers.copy_time = 120s
     Peers.rate_limit = fakes.RateLimit { per_second: 20 }
     process = start_command(run_with_window(200s))
@@ -917,7 +878,7 @@ test "whatever storage's rate, it's spent on starting copies, and on seeing them
   set_time_limit(120s)
   with_site(() => {
     (hosts, per_second) = each((10, 2), (10, 20), (30, 5), (100, 20))
-    use_hosts_with_room(Size(hosts))
+    use_volumes_with_room(volumes_on_hosts("h", Size(hosts), 4))
     Peers.slow_calls = [("DELETE services", 2s)]
     process = start_command(backup_command)
 
@@ -936,25 +897,12 @@ test "whatever storage's rate, it's spent on starting copies, and on seeing them
 
 // ## Leases and snapshots under a rate limit
 
-// Service n writes the nth count of volumes, on a host of its own that can copy them all at once.
-fn use_services_with_room(counts: [Size], max_pause_seconds: Int = 300) {
-  volumes = List.filled_by(counts.size, n => {
-    volumes_on("h{n}", counts[n]).map(volume => fakes.Volume { ..volume, writers: "s{n}" })
-  })
-
-  use_volumes(
-    volumes.join([]),
-    max_pause_seconds,
-    copy_limits: List.filled_by(counts.size, n => ("h{n}", counts[n])),
-  )
-}
-
 test "every volume is backed up, though storage only takes 20 calls a second" {
   set_time_limit(120s)
   with_site(() => {
     (services, volumes_each, pause_time, copy_time) =
       each((1, 400, 2s, 10s), (10, 20, 2s, 120s), (100, 4, 500ms, 10s))
-    use_services_with_room(List.filled(Size(services), Size(volumes_each)))
+    use_volumes_with_room(volumes_of_services(List.filled(Size(services), Size(volumes_each))))
     Peers.slow_calls = [("PUT services", pause_time)]
     Peers.copy_time = copy_time
     Peers.rate_limit = fakes.RateLimit { per_second: 20 }
@@ -996,7 +944,10 @@ test "whatever storage's rate, a group that has the time gets its lease and ever
 ) {
   set_time_limit(120s)
   with_site(() => {
-    use_services_with_room(sizes.map(size => Size(size)), max_pause_seconds: 1200)
+    use_volumes_with_room(
+      volumes_of_services(sizes.map(size => Size(size))),
+      max_pause_seconds: 1200,
+    )
     Peers.slow_calls = [("PUT services", 500ms * night.pause_time)]
     Peers.copy_time = 5s * night.copy_time
     Peers.rate_limit = fakes.RateLimit { per_second: night.per_second }
@@ -1010,7 +961,9 @@ test "the run's own calls don't shut a small group out" {
   with_site(() => {
     // Either the first group's copies are starting, or 15 groups are taking snapshots.
     (large, size, at_once) = each((1, 300, 1), (15, 40, 16))
-    use_services_with_room(List.filled(Size(large), Size(size)) + List.filled(12, Size(1)))
+    use_volumes_with_room(
+      volumes_of_services(List.filled(Size(large), Size(size)) + List.filled(12, Size(1)))
+    )
     Peers.copy_time = 1h
     Peers.slow_calls = [("PUT services", 2s)]
     Peers.rate_limit = fakes.RateLimit { per_second: 3 }
@@ -1024,7 +977,7 @@ test "groups that share a low rate don't leave one of them with nothing for 30 s
   set_time_limit(120s)
   with_site(() => {
     // On average, each gets a call through every eight seconds or so.
-    use_services_with_room(List.filled(16, Size(each(12..18))))
+    use_volumes_with_room(volumes_of_services(List.filled(16, Size(each(12..18)))))
     Peers.rate_limit = fakes.RateLimit { per_second: 2 }
     _ = start_command("{backup_command} --at-once 16")
     wait(290s)
@@ -1035,7 +988,7 @@ test "groups that share a low rate don't leave one of them with nothing for 30 s
 test "at one call a second, the copies don't take each one just ahead of the groups" {
   set_time_limit(120s)
   with_site(() => {
-    use_services_with_room(List.filled(12, Size(10)))
+    use_volumes_with_room(volumes_of_services(List.filled(12, Size(10))))
     Peers.copy_time = 20s
     Peers.rate_limit = fakes.RateLimit { per_second: 1 }
     _ = start_command(backup_command)
@@ -1046,7 +999,7 @@ test "at one call a second, the copies don't take each one just ahead of the gro
 test "copies still start while other groups' snapshots could use all of storage's rate" {
   set_time_limit(120s)
   with_site(() => {
-    use_services_with_room([20, 200, 200, 200])
+    use_volumes_with_room(volumes_of_services([20, 200, 200, 200]))
     Peers.copy_time = 1h
     Peers.rate_limit = fakes.RateLimit { per_second: 5 }
     _ = start_command(backup_command)
@@ -1122,8 +1075,7 @@ test "each snapshot that gets through gives its group another 30 s, within its t
 
 test "snapshots that only get 429s don't keep the lanes from the others" {
   with_site(() => {
-    limited =
-      each(volumes_on("east", 40), List.filled_by(40, n => volumes_on("east{n}", 1)).join([]))
+    limited = each(volumes_on("east", 40), volumes_on_hosts("east", 40, 1))
     others = volumes_on("west", 10).map(volume => fakes.Volume { ..volume, host: limited[39].host })
     use_volumes(limited + others)
     Peers.turned_away = ["PUT volumes/east"]
@@ -1305,17 +1257,6 @@ test "a service whose resume is stuck is still owed one after a kill during the 
   })
 }
 
-// Makes one group of all the shop's services, and of some more that are named like hung-0.
-fn join_mail_to_stack(hung: Size = 0) {
-  names = List.filled_by(hung, at => "\"hung-{at}\"")
-  services = [`{"name": "mail"}`] + names.map(name => "\{\"name\": {name}}")
-  writers = [`"mail"`, `"web"`] + names
-  plan = example_plan
-    .replace(`{"name": "mail"}`, services.join(","))
-    .replace(`["mail"]`, "[{writers.join(",")}]")
-  write_file("plan.json", plan)
-}
-
 test "a service that won't resume doesn't upset the order of those that don't rely on it" {
   with_site(() => {
     join_mail_to_stack()
@@ -1494,7 +1435,7 @@ test "running again does only what's missing, until the window or the plan chang
     expect Peers.events.is_empty()
 
     is_new_window = each(false, true)
-    if not is_new_window { write_file("plan.json", example_plan.replace("120", "121")) }
+    if not is_new_window { set_max_pause(121) }
     Peers.failing_copies = ["journal"]
     result = run_command(if is_new_window { next_backup_command } else { backup_command })
     expect result.stdout == report_without(["journal"])
@@ -1553,7 +1494,7 @@ test "a second command is refused while one is running" {
 
 test "the largest pause and the latest window can be saved and read back" {
   with_site(() => {
-    write_file("plan.json", example_plan.replace("120", "{Int.max_value()}"))
+    set_max_pause(Int.max_value())
     kill_run_while_pausing()
     command = "run plan.json --state state --until 9999-12-31T23:59:59.999999Z"
     expect run_command(command).exit_code == 0 and Peers.is_tidy()
@@ -1972,33 +1913,6 @@ test "wherever a later run crashes, both its pauses and the stuck ones are resum
 
 // ## Groups
 
-// In stack 3, web3 relies on api3, api3 on db3 and db3 on dns, and db3 writes tables3 and journal3.
-fn use_stacks(count: Size, max_pause_seconds: Int = 120) {
-  Peers.services = ["dns"]
-  Peers.reliances = []
-  Peers.volumes = []
-  Peers.copy_time = 0s
-  for n in 0..count {
-    Peers.services.extend(["web{n}", "api{n}", "db{n}"])
-    Peers.reliances.extend([("web{n}", "api{n}"), ("api{n}", "db{n}"), ("db{n}", "dns")])
-    for name in ["tables{n}", "journal{n}"] {
-      Peers.volumes.push(fakes.Volume { name, host: "east", writers: "db{n}" })
-    }
-  }
-
-  services =
-    Peers.reliances.map(((user, needed)) => "\{\"name\":\"{user}\",\"relies_on\":[\"{needed}\"]}")
-  volumes = Peers.volumes.map(
-    volume => "\{\"name\":\"{volume.name}\",\"host\":\"east\",\"writers\":[\"{volume.writers}\"]}"
-  )
-  write_file(
-    "plan.json",
-    `{"hosts":[{"name":"east","copy_limit":2}],"services":[{"name":"dns"},`
-      + services.join(",")
-      + "],\"volumes\":[{volumes.join(",")}],\"max_pause_seconds\":{max_pause_seconds}}",
-  )
-}
-
 test "ten stacks go down four at a time, and a rerun pauses just one" {
   with_site(() => {
     use_stacks(10)
@@ -2058,7 +1972,7 @@ test "--at-once is a whole number from 1 to 16" {
 
 test "an unanswered pause holds up no other group, and a rerun forms its own groups" {
   with_site(() => {
-    write_file("plan.json", example_plan.replace("120", "30"))
+    set_max_pause(30)
     Peers.copy_time = 0s
     Peers.slow_calls = [("PUT services/mail", 1h)]
     Peers.failing_copies = ["uploads"]
@@ -2133,7 +2047,7 @@ test "after a kill, one group's copies don't wait for another's resumes, but new
 test "once a service won't pause, those that only skipped volumes need get no pause" {
   with_site(() => {
     // Inboxes now needs web, api, db and mail, while uploads still needs just the first two.
-    write_file("plan.json", example_plan.replace(`["mail"]`, `["mail", "db"]`))
+    share_inboxes_with(["db"])
     (service, asked, taken) = each(
       ("web", "web", "archive"),
       ("db", "web api db", "archive uploads"),
@@ -2159,7 +2073,7 @@ test "a group that gets no lease is skipped, and later groups still try" {
 
 test "a group's time starts as it asks for its lease" {
   with_site(() => {
-    write_file("plan.json", example_plan.replace("120", "5"))
+    set_max_pause(5)
     Peers.slow_calls = [("PUT leases", 6s)]
     expect run_command(backup_command).exit_code == 1 and Peers.events.is_empty()
   })
@@ -2216,20 +2130,13 @@ test "a group's copies begin without waiting for a poll, or for another group's 
 test "each group judges a hung host for itself, and delays the next by about five timeouts" {
   set_time_limit(120s)
   with_site(() => {
-    use_stacks(3)
-    var entries = ""
-    for at, volume in volumes_on("north", 80) {
-      writers = "db{at % 2}"
-      Peers.volumes.push(fakes.Volume { ..volume, writers })
-      entries.add("\{\"name\":\"{volume.name}\",\"host\":\"north\",\"writers\":[\"{writers}\"]},")
-    }
+    north = List.filled_by(80, at => fakes.Volume {
+      name: "north-{at}",
+      host: "north",
+      writers: "db{at % 2}",
+    })
 
-    plan = read_file("plan.json") else panic("use_stacks wrote a plan")
-    host = `{"name":"north","copy_limit":1},`
-    write_file(
-      "plan.json",
-      plan.replace(`"hosts":[`, `"hosts":[` + host).replace(`"volumes":[`, `"volumes":[` + entries),
-    )
+    use_stacks(3, other_volumes: north)
     Peers.slow_calls = [("PUT volumes/north", 1h), ("DELETE volumes/north", 1h)]
     _ = start_command("{backup_command} --at-once 1")
     expect becomes_true(100s, () => Peers.events.has("resume web2"))
@@ -2416,7 +2323,7 @@ test "a stuck service's volume only counts as left out if it needs a kept one" {
 
 test "without storage's token, recover waits out the lease, resumes, and keeps the snapshots" {
   with_site(() => {
-    write_file("plan.json", example_plan.replace("120", "20"))
+    set_max_pause(20)
     kill_run_while_all_are_paused()
     process = start_command("STORAGE_TOKEN= {recover_command}")
     wait(20s)
