@@ -1,5 +1,4 @@
 // These tests run the real main on a simulated machine, against the services in fakes.tests.
-import json
 import tasks
 import time
 import unix
@@ -8,15 +7,19 @@ import server/scenarios {
   move_clock, peer_address, power_loss, read_file, run_command, set_disk_fault, set_peer,
   set_peer_behavior, start_command, wait, write_file,
 }
-import ./fakes { Pause, Site }
+import ./fakes { Site }
 import ./scenes/helpers/commands {
   backup_command, is_refusal, keeping, kill_all, kill_run_after, kill_run_while_all_are_paused,
   kill_run_while_pausing, leave_stuck, next_backup_command, recover_command, report_without,
   run_with_window, url_setting,
 }
 import ./scenes/helpers/plans {
-  example_plan, join_mail_to_stack, set_max_pause, share_inboxes_with, use_stacks, use_volumes,
-  use_volumes_with_room, volumes_of_services, volumes_on, volumes_on_hosts,
+  example_plan, hung_services, join_mail_to_stack, set_max_pause, share_inboxes_with, use_stacks,
+  use_volumes, use_volumes_with_room, volumes_of_services, volumes_on, volumes_on_hosts,
+}
+import ./scenes/helpers/records {
+  PauseEntry, RecordFile, ResumeEntry, SnapshotEntry, edit_record, hung_resumes,
+  leave_services_paused, list_pause_of_web, record_text, recorded_resumes, write_record,
 }
 import ./scenes/helpers/site {
   all_volumes, answer_with, break_calls_about, by_group, resume_order, stack_events, with_needed,
@@ -206,13 +209,6 @@ test "groups refuses to keep running what isn't a service" {
 
 // ## Resuming
 
-// Leaves things as a run would that was killed while it paused db.
-fn leave_services_paused() {
-  write_file("state/record.json", `{"pause":{"id":"old","services":["web","api","db","mail"]}}`)
-  paused: List<Text> = ["web", "api", "db"]
-  Peers.pauses = paused.map(service => Pause { service, id: "old", began: Clock.monotonic() })
-}
-
 test "recover resumes what the record lists, in reverse order" {
   with_site(() => {
     leave_services_paused()
@@ -291,20 +287,15 @@ test "a recorded group waits for no other group's lease or resumes" {
   set_time_limit(120s)
   with_site(() => {
     leave_services_paused()
-    names = List.filled_by(100, at => "\"hung-{at}\"")
-    hung = names.map(name => `{"id":"other","relies_on":[],"service":` + name + "},").join("")
-    shop = `{"id":"old","services":["web","api","db"]}`
-    other = `{"id":"other","services":[` + names.join(",") + "]"
-    write_file(
-      "state/record.json",
-      `{"stet_version":2,` + each(
-        `"pauses":[` + other + `,"lease_left":60},` + shop + "]}",
-        `"pauses":[` + other + "}," + shop + "]}",
-        `"stuck":[`
-          + hung
-          + `{"id":"old","service":"db"},{"id":"old","service":"api"},`
-          + `{"id":"old","service":"web"}]}`,
-      ),
+    stack = PauseEntry { id: "old", services: ["web", "api", "db"] }
+    other = PauseEntry { id: "other", services: hung_services(100) }
+    stuck_stack = stack.services.reversed().map(service => ResumeEntry { id: "old", service })
+    write_record(
+      each(
+        RecordFile { pauses: [PauseEntry { ..other, lease_left: 60s }, stack] },
+        RecordFile { pauses: [other, stack] },
+        RecordFile { stuck: hung_resumes("other", 100) + stuck_stack },
+      )
     )
 
     Peers.slow_calls = [("DELETE services/hung", 1h), ("DELETE leases", 1h)]
@@ -1414,8 +1405,12 @@ test "a restart carries on with the running copies, and pauses nothing" {
 test "a restart starts afresh on what's missing, if the record names a host outside the plan" {
   with_site(() => {
     kill_run_after(1s)
-    saved = read_file("state/record.json") else panic("the run saved a record")
-    write_file("state/record.json", saved.replace(`"host":"west"`, `"host":"wets"`))
+    edit_record(record => {
+      for edit snapshot in record.snapshots {
+        if snapshot.host == "west" { snapshot.host = "wets" }
+      }
+    })
+
     list_pause_of_web()
     expect run_command(backup_command).stdout == report_without([]) and Peers.is_tidy()
   })
@@ -1467,9 +1462,8 @@ test "the cleanup stops running copies first, however many other snapshots there
   with_site(() => {
     Peers.copy_time = 30m
     kill_run_after(1s)
-    saved = read_file("state/record.json") else panic("the run saved a record")
-    idle = `{"volume":"idle","host":"east","id":"old","stage":"unwanted"},`.repeat(40)
-    write_file("state/record.json", saved.replace(`"snapshots":[`, `"snapshots":[` + idle))
+    idle = SnapshotEntry { volume: "idle", host: "east", id: "old", stage: "unwanted" }
+    edit_record(record => record.snapshots = List.filled(40, idle) + record.snapshots)
 
     Peers.slow_calls = [("DELETE volumes/idle", 1m)]
     _ = start_command(recover_command)
@@ -1577,17 +1571,14 @@ test "whatever the timeout, and whoever owes it, a stuck resume is passed over i
 test "with a long timeout, more stuck resumes than can go at once don't hold up the rest for long" {
   set_time_limit(120s)
   with_site(() => {
-    // They were all held up by the first, and the shop's come last.
+    // They were all held up by the first, and db, api and web come last.
     leave_services_paused()
-    hung = List.filled_by(40, at => `{"id":"old","relies_on":[],"service":"hung-` + "{at}\"},")
-    write_file(
-      "state/record.json",
-      `{"stet_version":2,"stuck":[`
-        + hung.join("")
-        + `{"id":"old","service":"db","relies_on":[]},`
-        + `{"id":"old","service":"api","relies_on":["db"]},`
-        + `{"id":"old","service":"web","relies_on":["api"]}]}`,
-    )
+    stack: List<ResumeEntry> = [
+      ResumeEntry { id: "old", service: "db", relies_on: [] },
+      ResumeEntry { id: "old", service: "api", relies_on: ["db"] },
+      ResumeEntry { id: "old", service: "web", relies_on: ["api"] },
+    ]
+    write_record(RecordFile { stuck: hung_resumes("old", 40) + stack })
 
     // Db's own two minutes only begin when it's first tried.
     Peers.resume_errors = ["db", "db", "db"]
@@ -1599,15 +1590,6 @@ test "with a long timeout, more stuck resumes than can go at once don't hold up 
 }
 
 // ## Resumes that are slow to confirm
-
-// The services that the record says may be paused.
-fn recorded_resumes() -> List<Text> {
-  text = read_file("state/record.json") else panic("a command saved a record")
-  saved = json.decode_saved<Record>(text) catch e { panic("the record can't be read: {e}") }
-  (saved.pauses.flat_map(pause => pause.resumes()) + saved.stuck).map(
-    resume => Text(resume.service)
-  )
-}
 
 // Without control's token, a command takes the state folder, and then stops.
 fn is_folder_in_use() -> Bool {
@@ -2514,14 +2496,6 @@ test "whatever the record lists, no command takes it to another site" {
   })
 }
 
-// Makes it as if the last command had left web paused.
-fn list_pause_of_web() {
-  saved = read_file("state/record.json") else panic("a command saved a record")
-  pauses = `"pauses":[{"id":"old","services":["web"]}]`
-  write_file("state/record.json", saved.replace(`"pauses":[]`, pauses))
-  Peers.pauses = [Pause { service: "web", id: "old", began: Clock.monotonic() }]
-}
-
 test "wherever a run crashes, another site's answers clear nothing" {
   set_time_limit(120s)
   with_site(() => {
@@ -2596,7 +2570,7 @@ test "a final slash is ignored, and a query counts but isn't recorded or shown" 
     process = start_command("{setting}/{query} {backup_command}")
     wait(1s)
     kill_all([process])
-    saved = read_file("state/record.json") else panic("the run saved a record")
+    saved = record_text()
     expect not saved.contains("hunter") and not saved.contains("-token")
 
     result = run_command("{setting}?key=hunter3 {recover_command}")
@@ -2608,9 +2582,17 @@ test "a final slash is ignored, and a query counts but isn't recorded or shown" 
 test "a record with no URLs accepts any, and its backup carries on" {
   with_site(() => {
     kill_run_after(1s)
-    saved = read_file("state/record.json") else panic("the run saved a record")
-    (_, some(rest)) = saved.cut_text(`"backup":`) else panic("the record has a backup")
-    write_file("state/record.json", `{"backup":` + rest.replace(`"pauses":[],`, ""))
+
+    // Such a record is from before there were groups, too.
+    edit_record(record => {
+      record = RecordFile {
+        ..record,
+        stet_version: none,
+        control_url: none,
+        storage_url: none,
+        pauses: none,
+      }
+    })
 
     Peers.events = []
     expect run_command("{moved_settings()} {backup_command}").exit_code == 0 and Peers.is_tidy()
