@@ -22,7 +22,8 @@ import ./scenes/helpers/records {
   leave_services_paused, list_pause_of_web, record_text, recorded_resumes, write_record,
 }
 import ./scenes/helpers/site {
-  all_volumes, answer_with, break_calls_about, by_group, resume_order, stack_events, with_needed,
+  Step, all_volumes, answer_with, break_calls_about, by_group, resume_order, stack_events,
+  with_needed,
 }
 
 with scenarios, Peers = Site {}
@@ -759,9 +760,9 @@ type Seconds = Int where 0 <= it <= 9
 type Answers = take_seconds(Seconds) | never_come | are_errors | are_429s
 
 data DrawnVolume {
-  host: Seconds,
-  group: Seconds,  // Its pause takes this long. Group 0 has no service.
-  copy_time: Seconds,
+  host: Step,
+  group: Step,  // Its pause takes a second for each step. Group 0 has no service.
+  copy_time: Step,
   about_copy: Answers,
   about_deletion: Answers,
 }
@@ -927,7 +928,7 @@ type Rate = Int where 2 <= it <= 30
 type GroupSize = Int where 1 <= it <= 60
 type GroupSizes = List<GroupSize> where 1 <= it.size <= 8
 
-data LimitedNight { per_second: Rate, at_once: AtOnce, pause_time: Seconds, copy_time: Seconds }
+data LimitedNight { per_second: Rate, at_once: AtOnce, pause_time: Step, copy_time: Step }
 
 test "whatever storage's rate, a group that has the time gets its lease and every snapshot" (
   night: LimitedNight,
@@ -1660,12 +1661,11 @@ fn start_command_that(ending: Ending, timeout: Duration) -> HostProcess {
   process
 }
 
-// The times are steps on a scale, which the test gives.
-data SlowNight { owed: Owed, ending: Ending, timeout: Seconds, copy_time: Seconds }
+data SlowNight { owed: Owed, ending: Ending, timeout: Step, copy_time: Step }
 
 test "however a command ends, the record lists no service that confirms within the timeout" (
   night: SlowNight,
-  answer_times: [Seconds; 4],
+  answer_times: [Step; 4],
 ) {
   set_time_limit(120s)
   with_site(() => {

@@ -41,3 +41,8 @@ pub fn stack_events() -> List<Text> {
   others: [Str] = ["mail", "inboxes", "archive"]
   Peers.events.filter(event => not others.any(name => event.ends_with(name)))
 }
+
+// ## Generated inputs
+
+// A step on a scale of ten. The test that draws one says what it stands for.
+pub type Step = Int where 0 <= it <= 9
