@@ -4,8 +4,8 @@ import time
 import unix
 import server/scenarios {
   Behavior, Checkpoint, CommandResult, FakeResponse, HostProcess, Peers, becomes_true, checkpoint,
-  move_clock, peer_address, power_loss, read_file, run_command, set_disk_fault, set_peer,
-  set_peer_behavior, start_command, wait, write_file,
+  move_clock, peer_address, power_loss, read_file, read_file_bytes, run_command, set_disk_fault,
+  set_peer, set_peer_behavior, start_command, wait, write_file,
 }
 import ./fakes { Site }
 import ./scenes/helpers/commands {
@@ -28,7 +28,8 @@ import ./scenes/helpers/site {
 
 with scenarios, Peers = Site {}
 
-fn with_site(scene: fn()) {
+// Plays a scene with the example plan, and with settings that lead to the fake web services.
+pub fn with_site(scene: fn()) {
   variables: [Str] = [
     "CONTROL_URL={peer_address("control")}",
     "CONTROL_TOKEN=control-token",
@@ -39,173 +40,17 @@ fn with_site(scene: fn()) {
   scenarios.run(main, autostart: false, settings: variables, files: files, scene)
 }
 
-// ## Plans
-
-test "check prints the order of the pauses" {
-  with_site(() => {
-    expect run_command("check plan.json") == CommandResult { stdout: "web\napi\ndb\nmail\n" }
-  })
+// Plays a scene with just these files, and no settings.
+pub fn without_settings(files: [(Str, [u8])], scene: fn()) {
+  scenarios.run(main, autostart: false, files: files, scene)
 }
 
-test "check says what's wrong with a plan" {
-  with_site(() => {
-    write_file("empty.json", "\{}")
-    expect run_command("check empty.json") == CommandResult {
-      exit_code: 2,
-      stderr: "backup-window: the plan is wrong: \"hosts\": is needed\n",
-    }
-
-    expect run_command("check missing.json").exit_code == 2
-  })
-}
-
-// Runs a command on this plan, with no settings. The plan has to be left as it was.
-fn expect_without_settings(plan: [u8], command: Str, is_right: fn(CommandResult) -> Bool) {
-  files: [(Str, [u8])] = [("plan.json", plan)]
-  scenarios.run(main, autostart: false, files: files, () => {
+// Runs one command on this plan, with no settings. The plan has to be left as it was.
+pub fn expect_without_settings(plan: [u8], command: Str, is_right: fn(CommandResult) -> Bool) {
+  without_settings([("plan.json", plan)], () => {
     expect is_right(run_command(command))
-    expect scenarios.read_file_bytes("plan.json") == copy plan
+    expect read_file_bytes("plan.json") == copy plan
   })
-}
-
-test "check puts a service after all that rely on it, directly or through others" {
-  plan = `{"hosts": [{"name": "east", "copy_limit": 1}], "services": [{"name": "db"},`
-    + `{"name": "api", "relies_on": ["db"]}, {"name": "web", "relies_on": ["api", "db"]}],`
-    + `"volumes": [{"name": "tables", "host": "east", "writers": ["db"]}]}`
-  expected = CommandResult { stdout: "web\napi\ndb\n" }
-  expect_without_settings(plan, "check plan.json", result => result == expected)
-}
-
-test "a refusal names the part of the plan that's wrong" {
-  plan = `{"hosts": [{"name": "east", "copy_limit": 1}], "services": [{"name": "db"}],`
-    + `"volumes": [{"name": "tables", "host": "east", "writers": ["db"]}]}`
-  (command, right, wrong, named) = each(
-    (
-      "check",
-      `["db"]}`,
-      `["db"]}, {"name": "tables", "host": "east", "writers": ["db"]}`,
-      "tables",
-    ),
-    ("check", `["db"]`, `["db", "cron"]`, "cron"),
-    ("check", `"db"}`, `"db"}, {"name": "api", "depends_on": ["db"]}`, "services[1]"),
-    ("groups", `"copy_limit": 1`, `"copy_limit": 0`, "copy_limit"),
-    ("groups", `, "writers": ["db"]`, "", "writers"),
-  )
-  expect_without_settings(
-    plan.replace(right, wrong),
-    "{command} plan.json",
-    result => is_refusal(result, named),
-  )
-}
-
-fn expect_groups(plan: [u8], stdout: Str, kept: [Str] = []) {
-  command = keeping("groups plan.json", kept)
-  expect_without_settings(plan, command, result => result == CommandResult { stdout })
-}
-
-test "groups prints what goes down together" {
-  expect_groups(
-    example_plan,
-    "tables journal uploads: web api db\ninboxes: mail\narchive: (none)\n",
-  )
-}
-
-test "groups follows chains of volumes, and lists the services that are never paused" {
-  plan = `{"hosts": [{"name": "h", "copy_limit": 1}], "services": [{"name": "dns"},`
-    + `{"name": "ledger", "relies_on": ["dns"]}, {"name": "wiki", "relies_on": ["dns"]},`
-    + `{"name": "billing", "relies_on": ["ledger"]},`
-    + `{"name": "portal", "relies_on": ["billing", "wiki"]},`
-    + `{"name": "mail", "relies_on": ["dns"]}, {"name": "scan"}, {"name": "index"},`
-    + `{"name": "monitor", "relies_on": ["dns"]}], "volumes": [`
-    + `{"name": "scans", "host": "h", "writers": ["scan"]},`
-    + `{"name": "old", "host": "h", "writers": []},`
-    + `{"name": "pages", "host": "h", "writers": ["wiki"]},`
-    + `{"name": "inboxes", "host": "h", "writers": ["mail"]},`
-    + `{"name": "terms", "host": "h", "writers": ["index"]},`
-    + `{"name": "books", "host": "h", "writers": ["ledger"]},`
-    + `{"name": "isos", "host": "h", "writers": []},`
-    + `{"name": "spool", "host": "h", "writers": ["scan", "index"]}]}`
-  expect_groups(
-    plan,
-    "scans terms spool: scan index\nold isos: (none)\npages books: portal billing ledger wiki\n"
-      + "inboxes: mail\n(never paused): monitor dns\n",
-  )
-}
-
-test "a plan with no volumes has no groups" {
-  expect_groups(`{"hosts":[],"services":[{"name":"a"}],"volumes":[]}`, "(never paused): a\n")
-  expect_groups(`{"hosts":[],"services":[],"volumes":[]}`, "")
-}
-
-test "groups lists the services that are never paused in check's order" {
-  plan = `{"hosts": [{"name": "east", "copy_limit": 1}], "services": [{"name": "db"},`
-    + `{"name": "api", "relies_on": ["db"]}], "volumes": []}`
-  expect_groups(plan, "(never paused): api db\n")
-}
-
-test "groups refuses a cycle, even among services that no volume needs" {
-  plan = `{"hosts": [{"name": "h", "copy_limit": 1}], "services": [{"name": "db"},`
-    + `{"name": "a", "relies_on": ["b"]}, {"name": "b", "relies_on": ["a"]}],`
-    + `"volumes": [{"name": "v", "host": "h", "writers": ["db"]}]}`
-  expect_without_settings(plan, "groups plan.json", result => is_refusal(result, "cycle"))
-}
-
-test "groups leaves out the volumes of services that are kept running" {
-  expect_groups(
-    example_plan,
-    "tables journal uploads: web api db\narchive: (none)\n(left out): inboxes\n"
-      + "(never paused): mail\n",
-    kept: ["mail"],
-  )
-}
-
-test "groups takes several services to keep running, and a repeat changes nothing" {
-  expect_groups(
-    example_plan,
-    "uploads: web api\narchive: (none)\n(left out): tables journal inboxes\n"
-      + "(never paused): db mail\n",
-    kept: ["mail", "db", "mail"],
-  )
-}
-
-test "a volume that's left out links no groups" {
-  plan = `{"hosts": [{"name": "h", "copy_limit": 1}], "services": [{"name": "scan"},`
-    + `{"name": "index"}, {"name": "sync"}, {"name": "viewer", "relies_on": ["sync"]},`
-    + `{"name": "monitor"}], "volumes": [`
-    + `{"name": "shared", "host": "h", "writers": ["scan", "sync", "index"]},`
-    + `{"name": "terms", "host": "h", "writers": ["index"]},`
-    + `{"name": "scans", "host": "h", "writers": ["scan"]}]}`
-  expect_groups(
-    plan,
-    "terms: index\nscans: scan\n(left out): shared\n(never paused): viewer sync monitor\n",
-    kept: ["monitor", "sync"],
-  )
-}
-
-test "groups also leaves out a volume whose writer a kept service relies on" {
-  expect_groups(
-    example_plan,
-    "inboxes: mail\narchive: (none)\n(left out): tables journal uploads\n"
-      + "(never paused): web api db\n",
-    kept: [each("web", "api")],
-  )
-}
-
-test "a volume that needs a kept service is left out, though that doesn't write it" {
-  plan = `{"hosts": [{"name": "h", "copy_limit": 1}], "services": [{"name": "ledger"},`
-    + `{"name": "billing", "relies_on": ["ledger"]}, {"name": "portal", "relies_on": ["billing"]},`
-    + `{"name": "wiki"}], "volumes": [{"name": "books", "host": "h", "writers": ["ledger"]},`
-    + `{"name": "pages", "host": "h", "writers": ["wiki"]}]}`
-  expect_groups(
-    plan,
-    "pages: wiki\n(left out): books\n(never paused): portal billing ledger\n",
-    kept: ["portal"],
-  )
-}
-
-test "groups refuses to keep running what isn't a service" {
-  command = keeping("groups plan.json", ["mail", "inboxes"])
-  expect_without_settings(example_plan, command, result => is_refusal(result, "inboxes"))
 }
 
 // ## Resuming
@@ -2606,8 +2451,7 @@ test "with no settings at all, the record is left alone, and a plan can still be
     + `"snapshots":[{"volume":"v","host":"h","id":"ce3c","stage":"unwanted"}]}`
   plan = `{"hosts": [{"name": "h", "copy_limit": 1}], "services": [{"name": "db"}],`
     + `"volumes": [{"name": "v", "host": "h", "writers": ["db"]}]}`
-  files: [(Str, [u8])] = [("state/record.json", record), ("plan.json", plan)]
-  scenarios.run(main, autostart: false, files: files, () => {
+  without_settings([("state/record.json", record), ("plan.json", plan)], () => {
     result = run_command(
       each(
         "recover --state state",
@@ -2625,8 +2469,7 @@ test "with no settings at all, the record is left alone, and a plan can still be
 test "with no settings, a stuck resume is warned of and stays in the record" {
   record = `{"stet_version":2,"stuck":[{"service":"db",`
     + `"id":"0d16a73d-452f-45f5-800f-82c3ba8b16e8","relies_on":[]}]}`
-  files: [(Str, [u8])] = [("state/record.json", record), ("plan.json", example_plan)]
-  scenarios.run(main, autostart: false, files: files, () => {
+  without_settings([("state/record.json", record), ("plan.json", example_plan)], () => {
     (command, word) = each(
       ("recover --state state --timeout 5m", "paused"),
       ("run plan.json --state state --until 2099-01-01T05:00:00Z --timeout 5m", "paused"),
@@ -2639,14 +2482,13 @@ test "with no settings, a stuck resume is warned of and stays in the record" {
     }
 
     expect read_file("state/record.json") == record
-    expect scenarios.read_file_bytes("plan.json") == copy example_plan
+    expect read_file_bytes("plan.json") == copy example_plan
   })
 }
 
 test "with no settings, a record that's cut short is warned of and left as it is" {
   record = `{"stet_version":2,"stuck":[{"service":"db"`
-  files: [(Str, [u8])] = [("state/record.json", record)]
-  scenarios.run(main, autostart: false, files: files, () => {
+  without_settings([("state/record.json", record)], () => {
     expect is_refusal(run_command(recover_command), "paused")
     expect read_file("state/record.json") == record
   })
