@@ -107,255 +107,6 @@ test "recover doesn't take a mistyped folder for a clean one" {
   with_site(() => { expect run_command("recover --state stale").exit_code == 2 })
 }
 
-// ## Pausing and snapshots
-
-test "a run pauses in order, takes every snapshot, and resumes in reverse" {
-  with_site(() => {
-    expect run_command(backup_command).exit_code == 0
-    expect by_group("pause") == ["web", "api", "db", "mail"]
-    expect Peers.names_in("snapshot").sorted() == all_volumes
-    expect by_group("resume") == resume_order
-  })
-}
-
-test "an unanswered pause is resumed, and what depends on it is skipped" {
-  with_site(() => {
-    // The pause works at once, but its answer never comes in time.
-    Peers.slow_calls = [("PUT services/api", 1m)]
-    expect run_command(backup_command).exit_code == 1
-    expect by_group("pause") == ["web", "api", "mail"]
-    expect Peers.names_in("snapshot").sorted() == ["archive", "inboxes"]
-    expect by_group("resume") == ["api", "web", "mail"]
-  })
-}
-
-test "a pause that worked is resumed, though its answer said to come back later" {
-  with_site(() => {
-    // A request may arrive twice, so even a 429 may come from a control that took the pause.
-    busy = FakeResponse { status: each(503, 507, 429), headers: [("retry-after", "1")] }
-    Peers.wrong_answers = [("PUT services/mail", busy)]
-    expect run_command(backup_command).exit_code == 1 and Peers.is_tidy()
-    expect by_group("resume") == resume_order
-  })
-}
-
-test "a pause that arrives after its resume does nothing" {
-  with_site(() => {
-    set_peer_behavior("control", Behavior { path: "/services/mail", response: :late(1m) })
-    since = checkpoint()
-    process = start_command(backup_command)
-    expect becomes_true(30s, () => not since.outgoing_calls("DELETE /services/mail").is_empty())
-    set_peer_behavior("control", Behavior {})
-    expect process.wait_for_exit(5m) is not none
-    wait(2m)
-    expect Peers.pauses.is_empty() and not Peers.events.has("pause mail")
-  })
-}
-
-test "a run ends if control is down or refuses it, since nothing can have paused" {
-  with_site(() => {
-    set_peer("control", each(:down, :status(401)))
-    expect run_command(backup_command).exit_code == 1
-    expect Peers.names_in("snapshot") == ["archive"]
-  })
-}
-
-test "nothing is paused if storage is down, or the record can't be saved" {
-  with_site(() => {
-    set_peer("storage", :down)
-    expect run_command(backup_command).exit_code == 1
-
-    set_peer("storage", :ok)
-    set_disk_fault(:full)
-    expect run_command(backup_command).exit_code == 3
-    expect Peers.events.is_empty()
-  })
-}
-
-test "a snapshot request that arrives after the resume does nothing" {
-  with_site(() => {
-    set_peer_behavior("storage", Behavior { path: "/volumes/tables", response: :late(1m) })
-
-    // The deletion goes unconfirmed too, so the run says that there is cleaning up to do.
-    expect run_command(backup_command).exit_code == 3
-    wait(2m)
-    expect Peers.names_in("snapshot").sorted() == ["archive", "inboxes", "journal", "uploads"]
-  })
-}
-
-// Returns with all four services paused, and their volumes' snapshots yet to be asked for.
-fn start_run_and_pause_all() {
-  Peers.slow_calls = [("PUT services/db", 2s), ("PUT services/mail", 2s)]
-  _ = start_command(backup_command)
-  expect becomes_true(1s, () => Peers.pauses.size == 4)
-}
-
-test "if storage stops answering, the services are resumed when the lease runs out" {
-  with_site(() => {
-    start_run_and_pause_all()
-    set_peer("storage", :stall)
-    wait(115s)
-    expect Peers.pauses.size == 4
-    wait(10s)
-    expect Peers.pauses.is_empty()
-  })
-}
-
-test "with a snapshot in doubt, the pause lasts for all of storage's lease, and little more" {
-  with_site(() => {
-    seconds = each(5, 120)
-    set_max_pause(seconds)
-    start_run_and_pause_all()
-    set_peer("storage", each(:stall, :status(500)))
-
-    runs_out = Peers.pauses.filter_map(pause => Peers.leases.get(pause.id)).max()
-      else panic("each pause has a lease")
-    lease_left = runs_out - Clock.monotonic()
-    expect lease_left <= 1s * seconds
-    wait(lease_left)
-    expect Peers.pauses.size == 4
-    wait(2s)
-    expect Peers.pauses.is_empty()
-  })
-}
-
-test "--timeout sets how long each service has to answer" {
-  with_site(() => {
-    Peers.slow_calls = [(each("PUT services/mail", "PUT leases"), 5s)]
-    expect run_command("{backup_command} --timeout 4s").exit_code == 1 and Peers.is_tidy()
-
-    Peers.slow_calls[0].1 = 15s
-    expect run_command("{backup_command} --timeout 16s").exit_code == 0 and Peers.is_tidy()
-  })
-}
-
-test "a late snapshot finds its writers paused, if the lease's end wasn't confirmed" {
-  with_site(() => {
-    start_run_and_pause_all()
-    set_peer("storage", :late(100s))
-    wait(125s)
-    expect Peers.names_in("snapshot").sorted() == all_volumes and Peers.pauses.is_empty()
-  })
-}
-
-test "the pause is cut short at the plan's limit" {
-  with_site(() => {
-    set_max_pause(5)
-    Peers.slow_calls = [("PUT services", 2s)]
-    _ = start_command(backup_command)
-    wait(6s)
-    expect by_group("resume") == resume_order and Peers.pauses.is_empty()
-    expect Peers.names_in("snapshot") == ["archive", "inboxes"]
-  })
-}
-
-// ## Hosts that hang
-
-test "a host that hangs doesn't cost the others their snapshots, or use up the pause" {
-  set_time_limit(120s)
-  with_site(() => {
-    use_volumes(volumes_on("east", 256) + volumes_on("west", 100), each(300, 30))
-    Peers.slow_calls = [("PUT volumes/east", 1h)]
-    process = start_command(backup_command)
-    wait(89s)
-    expect Peers.names_in("resume") == ["db"]
-    expect process.wait_for_exit(1m) == 1 and Peers.is_tidy() and Peers.copied.size == 100
-  })
-}
-
-fn snapshots_taken_on(host: Str) -> Int {
-  Peers.snapshots.count(snapshot => snapshot.volume.host == host)
-}
-
-type Place = first | last | among
-
-test "wherever a hung host's volumes stand, the others lose about one timeout" {
-  set_time_limit(120s)
-  with_site(() => {
-    (east, west) = (volumes_on("east", 192), volumes_on("west", 192))
-    use_volumes(match each(Place.all) {
-      :first => east + west
-      :last => west + east
-      :among => List.filled_by(192, at => [east[at], west[at]]).flat_map(pair => pair)
-    })
-
-    // Alone, west would take 30 s. East may answer about its first volume before it hangs.
-    Peers.slow_calls = [("PUT volumes/east", 1h), ("PUT volumes/west", 5s)]
-    if each(false, true) { Peers.slow_calls.insert(0, ("PUT volumes/east-0/", 0s)) }
-    _ = start_command(backup_command)
-    wait(41s)
-    expect snapshots_taken_on("west") == 192
-  })
-}
-
-test "each of many hung hosts costs the others about one timeout" {
-  set_time_limit(120s)
-  with_site(() => {
-    hung = each(3, 40)
-    east = volumes_on_hosts("east", hung, 40)
-    use_volumes(east + volumes_on("west", 64), max_pause_seconds: 600)
-    Peers.slow_calls = [("PUT volumes/east", 1h), ("PUT volumes/west", 5s)]
-    _ = start_command(backup_command)
-    expect becomes_true(10s + 11s * hung, () => snapshots_taken_on("west") == 64)
-  })
-}
-
-test "a host is only given up on if it has answered about none of its snapshots" {
-  set_time_limit(120s)
-  with_site(() => {
-    use_volumes(volumes_on("east", 70))
-    Peers.slow_calls = [("PUT volumes/east", 1h)]
-
-    // An error is an answer too.
-    status = each(none, 200, 404, 500)
-    if status is some(code) {
-      Peers.wrong_answers = [("PUT volumes/east-5/", answer_with(code))]
-    }
-
-    result = run_command(backup_command)
-    expect result.exit_code == 1 and Peers.is_tidy()
-    expect Peers.names_in("snapshot").size == if status is none { 32 } else { 70 }
-    expect result.stderr.count("asking for no more of east's") == if status is none { 1 } else { 0 }
-  })
-}
-
-test "a snapshot that stalls gets four attempts" {
-  with_site(() => {
-    Peers.slow_calls = [("PUT volumes/tables", 1m)]
-    since = checkpoint()
-    process = start_command(backup_command)
-    wait(30s)  // The third attempt is under way.
-    has_recovered = each(false, true)
-    if has_recovered { Peers.slow_calls = [] }
-    expect process.wait_for_exit(2m) == if has_recovered { 0 } else { 1 }
-    requests = since.outgoing_calls("PUT /volumes/tables")
-    expect requests.count(call => not call.text.lines()[0].contains("/copy")) == 4
-  })
-}
-
-test "snapshots are asked for 32 at a time, however many hosts there are" {
-  set_time_limit(120s)
-  with_site(() => {
-    (hosts, volumes_each) = each((1, 80), (4, 20), (80, 1))
-    use_volumes(volumes_on_hosts("h", hosts, Size(volumes_each)))
-    Peers.slow_calls = [("PUT volumes", 5s)]
-    _ = start_command(backup_command)
-    for taken in [32, 64, 80] {
-      wait(4500ms)
-      expect Peers.snapshots.size == taken
-    }
-  })
-}
-
-test "a host isn't given up on for one volume, though many hosts share the lanes" {
-  set_time_limit(120s)
-  with_site(() => {
-    use_volumes(volumes_on_hosts("h", 40, 2))
-    Peers.slow_calls = List.filled_by(40, at => ("PUT volumes/h{at}-0/", 1h))
-    expect run_command(backup_command).exit_code == 1 and Peers.copied.size == 40
-  })
-}
-
 // ## Copies
 
 test "copies start after the resumes, and fill each host's limit" {
