@@ -8,7 +8,7 @@ import subprocess
 TITLE = "whatever fails, a restart leaves nothing paused and finishes the backup"
 
 run = subprocess.run(
-    ["stet", "test", "src/main.tests", "--only", TITLE, "--for", "3m", "--json"],
+    ["stet", "test", "src/scenes/faults.tests", "--only", TITLE, "--for", "3m", "--json"],
     cwd=pathlib.Path(__file__).resolve().parent.parent,
     stdout=subprocess.PIPE,
     text=True,
