@@ -17,8 +17,8 @@ import ./groups
 import ./ledger { Book, Ledger }
 import ./log_queue { LogQueue, Unwritten }
 import ./plan { Name, Plan }
+import ./progress { Milestones, Progress }
 import ./record { Record, Store, Writer, new_writer }
-import ./resuming { EndedTurns, Turns }
 import ./rota { AtOnce }
 import ./runner { Runner }
 import ./storage { Storage }
@@ -344,7 +344,7 @@ fn carry_out(command: Command) -> Outcome {
   with Http = client.new_pool(quiet: true),
       Ledger = Book(),
       Writer = new_writer(),
-      Turns = EndedTurns(),
+      Progress = Milestones(),
       Worst = LongestStreak() {
     match command {
       :check(file) => check(file)

@@ -6,6 +6,7 @@ import tasks
 import ./calls
 import ./control { Control }
 import ./plan { Name }
+import ./progress { Progress }
 import ./record { Pause, Record, Resume, lists_resume }
 import ./storage { Storage }
 
@@ -101,7 +102,10 @@ fn resume_in_order(control: Control, edit pause: Pause) {
       Control.resume(_, (old pause.services)[later], pause.id) returned _
     }
 
-    if not resume_patiently(control, service, pause.id) { return Turns.end(service, pause.id) }
+    if not resume_patiently(control, service, pause.id) {
+      return Progress.note(:had_its_time, service, pause.id)
+    }
+
     _ = pause.services.pop()
   }
 }
@@ -159,42 +163,6 @@ fn retry_until(control: Control, service: Name, id: Name, deadline: MonotonicTim
     )
     if is_resumed { return true }
   }
-}
-
-// The resumes whose turn in this command is over, because they're confirmed or have had their two
-// minutes. It also notes those that have since been sent again, and heard out.
-pub shared port Turns = EndedTurns { end, have_ended, note_repeat, were_repeated }
-
-pub type EndedTurns { resumes: Set<(Text, Text)> = Set(), repeated: Set<(Text, Text)> = Set() }
-
-pub fn EndedTurns.new() -> EndedTurns { EndedTurns {} }
-
-const turn_ended = tasks.Notify.new()
-const repeat_ended = tasks.Notify.new()
-
-fn EndedTurns.end(edit self, service: Name, id: Name) {
-  @resumes.add((service, id))
-  turn_ended.wake_all()
-}
-
-fn EndedTurns.have_ended(self, resumes: [Resume]) -> Bool {
-  resumes.all(resume => @resumes.has((resume.service, resume.id)))
-}
-
-fn EndedTurns.note_repeat(edit self, resume: Resume) {
-  @repeated.add((resume.service, resume.id))
-  repeat_ended.wake_all()
-}
-
-fn EndedTurns.were_repeated(self, resumes: [Resume]) -> Bool {
-  resumes.all(resume => @repeated.has((resume.service, resume.id)))
-}
-
-pub fn wait_for_turns(resumes: [Resume]) {
-  _ = tasks.uncanceled(
-    forever,
-    () => turn_ended.wait_until(forever, () => Turns.have_ended(resumes)),
-  )
 }
 
 // Whether the work that some resumes are being tried beside has ended.
@@ -271,7 +239,7 @@ pub fn resume_until_finished(control: Control, stuck: [Resume]) -> List<Resume> 
         }),
         () => {
           _ = work_finished.wait_until(forever, () => Work.is_finished())
-          _ = turn_ended.wait_until(forever, () => Turns.have_ended(stuck))
+          progress.wait_for(:had_its_time, stuck)
         },
       ),
     )
@@ -284,11 +252,10 @@ pub fn resume_until_finished(control: Control, stuck: [Resume]) -> List<Resume> 
 fn take_turn(control: Control, resume: Resume, stuck: [Resume]) -> Bool {
   claim if result { Control.resume(_, resume.service, resume.id) returned _ }
 
-  if Turns.have_ended([resume]) { return false }
-  needed = goes_before(resume, stuck)
-  _ = turn_ended.wait_until(forever, () => Turns.have_ended(needed))
+  if Progress.have_reached(:had_its_time, [resume]) { return false }
+  progress.wait_for(:had_its_time, goes_before(resume, stuck))
   is_resumed = resume_patiently(control, resume.service, resume.id)
-  Turns.end(resume.service, resume.id)
+  Progress.note(:had_its_time, resume.service, resume.id)
   is_resumed
 }
 
@@ -313,7 +280,7 @@ fn keep_trying(control: Control, resume: Resume) -> Bool {
       false
     }
 
-    if not tasks.is_canceled() { Turns.note_repeat(resume) }
+    if not tasks.is_canceled() { Progress.note(:heard_out, resume.service, resume.id) }
     if is_resumed { return true }
   }
 
@@ -330,9 +297,7 @@ pub fn resume_until_heard_out(control: Control, stuck: [Resume]) -> List<Resume>
     forever,
     () => tasks.cancel_when(
       () => tasks.map(by_group(stuck), group => keep_trying_group(control, group)),
-      () => {
-        _ = repeat_ended.wait_until(forever, () => Turns.were_repeated(stuck))
-      },
+      () => progress.wait_for(:heard_out, stuck),
     ),
   )
 

@@ -10,6 +10,7 @@ import ./freezing
 import ./groups { Group }
 import ./ledger { Entry, Ledger }
 import ./plan { Name, Plan, Volume }
+import ./progress
 import ./record { Backup, Pause, Record, Resume, Snapshot, Store, lists_resume }
 import ./resuming { Work, WorkState }
 import ./rota { AtOnce, Rota, Tally }
@@ -357,7 +358,7 @@ fn Runner.freeze_and_resume(
   (stuck, _) = tasks.all(
     () => @retry_until_finished(left),
     () => {
-      resuming.wait_for_turns(left)
+      tasks.uncanceled(forever, () => progress.wait_for(:had_its_time, left))
       Rota.end_turn()
     },
   )
