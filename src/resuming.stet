@@ -1,13 +1,13 @@
 // Resumes services, whatever has been canceled. No group waits for another.
 import backoff
-import io
 import semaphore
 import tasks
+import ./beside
 import ./calls
 import ./control { Control }
 import ./plan { Name }
 import ./progress { Progress }
-import ./record { Pause, Record, Resume, lists_resume }
+import ./record { Pause, Resume, lists_resume }
 import ./storage { Storage }
 
 // How long one service's resume may hold up the others.
@@ -165,42 +165,7 @@ fn retry_until(control: Control, service: Name, id: Name, deadline: MonotonicTim
   }
 }
 
-// Whether the work that some resumes are being tried beside has ended.
-pub shared port Work = WorkState { finish, is_finished }
-
-pub type WorkState { is_over: Bool = false }
-
-pub fn WorkState.new() -> WorkState { WorkState {} }
-
-const work_finished = tasks.Notify.new()
-
-fn WorkState.finish(edit self) {
-  @is_over = true
-  work_finished.wake_all()
-}
-
-fn WorkState.is_finished(self) -> Bool { @is_over }
-
-// Keeps trying the record's stuck resumes, until `work` has ended and all have had their turns.
-// Those that are confirmed are struck off, even if it fails.
-pub fn resume_during(control: Control, edit record: Record, work: fn(edit Record) fails io.Error) {
-  stuck = copy record.stuck
-  var failure: io.Error? = none
-  (_, resumed) = with Work = WorkState {} {
-    tasks.all(
-      () => {
-        work(edit record) catch e { failure = e }
-        Work.finish()
-      },
-      () => resume_groups_until_finished(control, stuck),
-    )
-  }
-
-  record.strike_off(resumed)
-  if failure is some(e) { fail e }
-}
-
-fn resume_groups_until_finished(control: Control, stuck: [Resume]) -> List<Resume> {
+pub fn resume_groups_until_finished(control: Control, stuck: [Resume]) -> List<Resume> {
   claim every resume in result { Control.resume(_, resume.service, resume.id) returned _ }
   claim before Control.resume(_, service, id) { lists_resume(stuck, service, id) }
 
@@ -238,7 +203,7 @@ pub fn resume_until_finished(control: Control, stuck: [Resume]) -> List<Resume> 
           if is_resumed { copy resume } else { none }
         }),
         () => {
-          _ = work_finished.wait_until(forever, () => Work.is_finished())
+          beside.wait_for_work()
           progress.wait_for(:had_its_time, stuck)
         },
       ),

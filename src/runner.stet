@@ -3,6 +3,7 @@ import clock
 import io
 import system
 import tasks
+import ./beside { Work, WorkState }
 import ./control { Control }
 import ./copying
 import ./errands
@@ -12,7 +13,7 @@ import ./ledger { Entry, Ledger }
 import ./plan { Name, Plan, Volume }
 import ./progress
 import ./record { Backup, Pause, Record, Resume, Snapshot, Store, lists_resume }
-import ./resuming { Work, WorkState }
+import ./resuming
 import ./rota { AtOnce, Rota, Tally }
 import ./storage { Storage }
 
@@ -220,9 +221,19 @@ fn Runner.carry_on(self, storage: Storage, plan: Plan, poll: Duration, edit reco
   @retry_stuck_during(edit record, current => @resume_and_copy(storage, plan, poll, edit current))
 }
 
-// Runs `work` while it tries the resumes that were already stuck, and then saves the record.
+// Runs `work` while it tries the resumes that were already stuck, and then saves the record. Those
+// that are confirmed are struck off, even if the work fails.
 fn Runner.retry_stuck_during(self, edit record: Record, work: fn(edit Record) fails io.Error) {
-  resuming.resume_during(@control, edit record, work)
+  stuck = copy record.stuck
+  with Work = WorkState() {
+    beside.run(
+      edit record,
+      work,
+      resumes: () => resuming.resume_groups_until_finished(@control, stuck),
+      afterward: (current, resumed) => current.strike_off(resumed),
+    )
+  }
+
   @store.save(record)
 }
 
@@ -270,22 +281,19 @@ fn Runner.back_up_groups(
 
   formed = form_groups(plan, kept, missing, record.stuck)
   Ledger.begin_groups(formed.size)
-  var failure: io.Error? = none
-  (_, stuck) = with Work = WorkState() {
+  with Work = WorkState() {
     tasks.cancel_when(
-      () => tasks.all(
-        () => {
-          failure = @copy_and_clean_up(storage, plan, poll, edit record)
-          Work.finish()
-        },
-        () => @freeze_all(storage, plan, formed),
+      () => beside.run(
+        edit record,
+        work: current => @copy_and_clean_up(storage, plan, poll, edit current),
+        resumes: () => @freeze_all(storage, plan, formed),
+        afterward: end_groups,
       ),
       () => ledger.wait_for_failure(),
     )
   }
 
-  end_groups(edit record, stuck)
-  if (failure else Ledger.failure()) is some(e) { fail e }
+  if Ledger.failure() is some(e) { fail e }
 }
 
 // Leaves out the volumes that need a service that's kept running or stuck.
@@ -424,10 +432,7 @@ fn Runner.resume_and_clean_up(self, storage: Storage?, edit record: Record) {
   claim keeps_earlier_pauses(record, old record)
   claim copying.keeps_slots(record.snapshots, old record.snapshots)
 
-  @settle(storage, edit record, current => {
-    clean_up(storage, edit current)
-    none
-  })
+  @settle(storage, edit record, current => clean_up(storage, edit current))
 }
 
 // Undoes whatever the record lists. Without storage, it only resumes, and keeps the snapshots.
@@ -501,22 +506,22 @@ fn Runner.strike_off_slow_resumes(self, edit record: Record) {
 
 // Resumes the record's groups side by side, while it runs `work`.
 // The resumes wait for no save, so a failing disk can't hold them up. The caller saves afterward.
-fn Runner.settle(self, storage: Storage?, edit record: Record, work: fn(edit Record) -> io.Error?) {
+fn Runner.settle(
+  self,
+  storage: Storage?,
+  edit record: Record,
+  work: fn(edit Record) fails io.Error,
+) {
   pauses = copy record.pauses
   Ledger.begin_groups(pauses.size)
-  var failure: io.Error? = none
-  (_, stuck) = with Work = WorkState() {
-    tasks.all(
-      () => {
-        failure = work(edit record)
-        Work.finish()
-      },
-      () => @bring_all_back(storage, pauses),
+  with Work = WorkState() {
+    beside.run(
+      edit record,
+      work,
+      resumes: () => @bring_all_back(storage, pauses),
+      afterward: end_groups,
     )
   }
-
-  end_groups(edit record, stuck)
-  if failure is some(e) { fail e }
 }
 
 // Returns the resumes that are still stuck when the work ends.
@@ -530,15 +535,15 @@ fn Runner.bring_all_back(self, storage: Storage?, pauses: [Pause]) -> List<Resum
     .flat_map(stuck => stuck)
 }
 
-// The work that goes on beside the groups' tasks. It returns its failure, so that they can finish.
+// The work that goes on beside the groups' tasks. It cleans up even if a save fails.
 fn Runner.copy_and_clean_up(
   self,
   storage: Storage,
   plan: Plan,
   poll: Duration,
   edit record: Record,
-) -> io.Error? {
-  claim if result is none { Store.save never failed }
+) {
+  claim if succeeds { Store.save never failed }
   claim copying.is_given_up(record.snapshots)
   claim copying.keeps_slots(record.snapshots, old record.snapshots)
   claim copying.adds_only_copied(record.backed_up, old record.backed_up)
@@ -552,7 +557,7 @@ fn Runner.copy_and_clean_up(
   var failure: io.Error? = none
   copying.copy_all(storage, @store, plan.copy_limits, poll, edit record) catch e { failure = e }
   clean_up(storage, edit record)
-  failure
+  if failure is some(e) { fail e }
 }
 
 // Returns once every group is back, and storage has been asked to delete what's left.
