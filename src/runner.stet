@@ -229,7 +229,7 @@ fn Runner.retry_stuck_during(self, edit record: Record, work: fn(edit Record) fa
     beside.run(
       edit record,
       work,
-      resumes: () => resuming.resume_groups_until_finished(@control, stuck),
+      resumes: () => resuming.beside_work(@control, stuck),
       afterward: (current, resumed) => current.strike_off(resumed),
     )
   }
@@ -388,7 +388,7 @@ fn Runner.bring_back(self, storage: Storage?, entry: Entry) -> List<Resume> {
       and every service in entry.pause.services { is_stuck_or_resumed(stuck, service, id) }
   }
 
-  left = resuming.resume_group(@control, storage, entry.pause)
+  left = resuming.in_order(@control, storage, entry.pause)
   Ledger.hand_over(entry.pause.id, left, entry.snapshots)
   left
 }
@@ -397,7 +397,7 @@ fn Runner.bring_back(self, storage: Storage?, entry: Entry) -> List<Resume> {
 fn Runner.retry_until_finished(self, stuck: [Resume]) -> List<Resume> {
   claim every resume in stuck { is_stuck_or_resumed(result, resume.service, resume.id) }
 
-  resumed = resuming.resume_until_finished(@control, stuck)
+  resumed = resuming.beside_work(@control, stuck)
   stuck.filter(resume => not resumed.has(resume))
 }
 
@@ -481,7 +481,7 @@ fn Runner.finish(take self, edit record: Record) -> Bool {
   Log.line(
     "freed the state folder, since only stuck resumes are left: {system.unquoted_line(names)}"
   )
-  tasks.uncanceled(forever, () => resuming.resume_all(control, record.stuck))
+  resuming.until_confirmed(control, record.stuck)
   is_tidy
 }
 
@@ -498,7 +498,7 @@ fn Runner.strike_off_slow_resumes(self, edit record: Record) {
       and keeps_earlier_pauses(saved, old record)
   }
 
-  resumed = resuming.resume_until_heard_out(@control, record.stuck)
+  resumed = resuming.hear_out(@control, record.stuck)
   if resumed.is_empty() { return }
   record.strike_off(resumed)
   @store.save(record)
