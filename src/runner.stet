@@ -118,12 +118,13 @@ pub fn Runner.back_up(
     record.give_up_snapshots()
   }
 
-  is_saved = @back_up_in_window(storage, plan, kept, until, poll, at_once, edit record)
+  is_saved = @keep_to_window(storage, plan, kept, until, poll, at_once, edit record)
   @finish(edit record) and is_saved
 }
 
-// Returns false if the record couldn't be saved.
-fn Runner.back_up_in_window(
+// Works on the backup, and cancels that when the window closes. Returns false if the record
+// couldn't be saved.
+fn Runner.keep_to_window(
   self,
   storage: Storage,
   plan: Plan,
@@ -139,14 +140,20 @@ fn Runner.back_up_in_window(
   claim copying.keeps_slots(record.snapshots, old record.snapshots)
   claim before Store.save(_, saved) { copying.keeps_slots(saved.snapshots, old record.snapshots) }
 
-  tasks.cancel_when(
-    () => with Rota = Tally(at_once) {
-      @back_up_until_canceled(storage, plan, kept, poll, edit record)
-    },
-    () => {
-      if clock.sleep_until(until, check_every: 10s) is :woke { Log.line("the window has closed") }
-    },
-  ) catch e {
+  saves_succeed(
+    () => tasks.cancel_when(
+      () => with Rota = Tally(at_once) { @complete_backup(storage, plan, kept, poll, edit record) },
+      () => {
+        if clock.sleep_until(until, check_every: 10s) is :woke { Log.line("the window has closed") }
+      },
+    )
+  )
+}
+
+// Runs `work`, which stops at a save that fails. Such a failure is logged, and the command goes on
+// to its end, since resumes may still be owed.
+fn saves_succeed(work: fn() fails io.Error) -> Bool {
+  work() catch e {
     Log.line("can't save the record: {e}")
     return false
   }
@@ -159,7 +166,9 @@ fn is_stray(snapshot: Snapshot, plan: Plan) -> Bool {
   snapshot.stage is :waiting | :copying and not plan.copy_limits.has(snapshot.host)
 }
 
-fn Runner.back_up_until_canceled(
+// First sees through what an earlier run began, and then backs up the volumes that are still
+// missing.
+fn Runner.complete_backup(
   self,
   storage: Storage,
   plan: Plan,
@@ -443,46 +452,34 @@ pub fn Runner.recover(take self, storage: Storage?, edit record: Record) -> Bool
   claim before Ledger.end_groups(given) { keeps_earlier_pauses(given, old record) }
   claim before Store.save(_, saved) { copying.keeps_slots(saved.snapshots, old record.snapshots) }
 
-  var is_saved = true
-  @retry_stuck_during(edit record, current => @resume_and_clean_up(storage, edit current)) catch e {
-    Log.line("can't save the record: {e}")
-    is_saved = false
-  }
-
+  is_saved = saves_succeed(
+    () => @retry_stuck_during(edit record, current => @resume_and_clean_up(storage, edit current))
+  )
   @finish(edit record) and is_saved
 }
 
-// Frees the state folder, and then tries the stuck resumes for as long as they take. The store is
-// gone by then, so the record can't be written again. Returns false if snapshots are left, or its
-// own save fails.
+// Ends a command. It says what's left at storage, and keeps the state folder while it waits to hear
+// whether the stuck resumes are only slow. Then it frees the folder, and repeats the rest for as
+// long as they take. Returns false if snapshots are left, or its own save fails.
 fn Runner.finish(take self, edit record: Record) -> Bool {
   claim every resume in old record.stuck { Control.resume(_, resume.service, resume.id) returned _ }
   claim before Control.resume(_, service, id) { lists_resume(old record.stuck, service, id) }
 
-  for snapshot in record.snapshots {
+  log_leftovers(record.snapshots)
+  is_saved = saves_succeed(() => @strike_off_slow_resumes(edit record))
+  control = @free_folder(record.stuck)
+  resuming.until_confirmed(control, record.stuck)
+  is_saved and record.snapshots.is_empty()
+}
+
+fn log_leftovers(snapshots: [Snapshot]) {
+  for snapshot in snapshots {
     if snapshot.stage.holds_slot {
       Log.line("a copy of {snapshot.volume} may still be running")
     } else {
       Log.line("a snapshot of {snapshot.volume} may still exist")
     }
   }
-
-  var is_tidy = record.snapshots.is_empty()
-  @strike_off_slow_resumes(edit record) catch e {
-    Log.line("can't save the record: {e}")
-    is_tidy = false
-  }
-
-  Runner { control, store } = take self
-  _ = take store
-  if record.stuck.is_empty() { return is_tidy }
-
-  names = record.stuck.map(resume => resume.service).join(", ")
-  Log.line(
-    "freed the state folder, since only stuck resumes are left: {system.unquoted_line(names)}"
-  )
-  resuming.until_confirmed(control, record.stuck)
-  is_tidy
 }
 
 // A resume that was passed over may only be slow. This is the last chance to take it out of the
@@ -502,6 +499,20 @@ fn Runner.strike_off_slow_resumes(self, edit record: Record) {
   if resumed.is_empty() { return }
   record.strike_off(resumed)
   @store.save(record)
+}
+
+// Gives up the store, so the record can't be written again. Only control is left, for the resumes.
+fn Runner.free_folder(take self, stuck: [Resume]) -> Control {
+  Runner { control, store } = take self
+  _ = take store
+  if not stuck.is_empty() {
+    names = stuck.map(resume => resume.service).join(", ")
+    Log.line(
+      "freed the state folder, since only stuck resumes are left: {system.unquoted_line(names)}"
+    )
+  }
+
+  control
 }
 
 // Resumes the record's groups side by side, while it runs `work`.
