@@ -99,7 +99,7 @@ claim never uses Ledger.enter except [Store.save_group]
 claim never uses Ledger.take_unsaved except [Store.write]
 claim never uses Ledger.hand_over except [Runner.bring_back]
 claim never uses Ledger.collect except [copying.collect]
-claim never uses Ledger.end_groups except [Runner.settle, Runner.back_up_groups]
+claim never uses Ledger.end_groups except [Runner.take_over, Runner.back_up_groups]
 
 claim never uses files except [files.read, Store.create, Store.open, Store.sync_folder, Store.write]
 

@@ -201,7 +201,7 @@ fn Runner.complete_backup(
     every name in kept { name != service }
   }
 
-  @carry_on(storage, plan, poll, edit record)
+  @continue_earlier_run(storage, plan, poll, edit record)
   missing = plan.volumes.filter(volume => not record.backed_up.has(volume.name))
   if missing.is_empty() or tasks.is_canceled() { return }
 
@@ -212,8 +212,14 @@ fn Runner.complete_backup(
   )
 }
 
-// Sees through what an earlier run left.
-fn Runner.carry_on(self, storage: Storage, plan: Plan, poll: Duration, edit record: Record) {
+// Resumes what an earlier run left paused, and copies the snapshots that it took for this backup.
+fn Runner.continue_earlier_run(
+  self,
+  storage: Storage,
+  plan: Plan,
+  poll: Duration,
+  edit record: Record,
+) {
   claim record.pauses.is_empty()
   claim keeps_earlier_pauses(record, old record)
   claim before Store.save(_, saved) { keeps_earlier_pauses(saved, old record) }
@@ -222,12 +228,24 @@ fn Runner.carry_on(self, storage: Storage, plan: Plan, poll: Duration, edit reco
     last Store.save(_, saved) returned _ and identical(saved, record)
   }
 
+  // The cleanup doesn't drop a copy that may still be running.
   claim copying.keeps_slots(record.snapshots, old record.snapshots)
   claim before Store.save(_, saved) { copying.keeps_slots(saved.snapshots, old record.snapshots) }
+  claim not any Store.save(_, earlier) returned _ {
+    not copying.keeps_slots(record.snapshots, earlier.snapshots)
+  }
+
+  claim before Store.save(_, saved) {
+    every Store.save(_, earlier) returned _ {
+      copying.keeps_slots(saved.snapshots, earlier.snapshots)
+    }
+  }
+
   claim copying.adds_only_copied(record.backed_up, old record.backed_up)
   claim copying.is_given_up(record.snapshots)
+  claim before errands.send(snapshot) { copying.may_be_sent(snapshot, old record.snapshots) }
 
-  @retry_stuck_during(edit record, current => @resume_and_copy(storage, plan, poll, edit current))
+  @take_over(storage, edit record, current => @copy_and_clean_up(storage, plan, poll, edit current))
 }
 
 // Runs `work` while it tries the resumes that were already stuck, and then saves the record. Those
@@ -410,38 +428,13 @@ fn Runner.retry_until_finished(self, stuck: [Resume]) -> List<Resume> {
   stuck.filter(resume => not resumed.has(resume))
 }
 
-fn Runner.resume_and_copy(self, storage: Storage, plan: Plan, poll: Duration, edit record: Record) {
-  claim record.pauses.is_empty()
-  claim keeps_earlier_pauses(record, old record)
-  claim before Store.save(_, saved) { keeps_earlier_pauses(saved, old record) }
-  claim if succeeds { Store.save never failed }
-
-  // The cleanup doesn't drop a copy that may still be running.
-  claim copying.keeps_slots(record.snapshots, old record.snapshots)
-  claim before Store.save(_, saved) { copying.keeps_slots(saved.snapshots, old record.snapshots) }
-  claim not any Store.save(_, earlier) returned _ {
-    not copying.keeps_slots(record.snapshots, earlier.snapshots)
-  }
-
-  claim before Store.save(_, saved) {
-    every Store.save(_, earlier) returned _ {
-      copying.keeps_slots(saved.snapshots, earlier.snapshots)
-    }
-  }
-
-  claim copying.adds_only_copied(record.backed_up, old record.backed_up)
-  claim copying.is_given_up(record.snapshots)
-  claim before errands.send(snapshot) { copying.may_be_sent(snapshot, old record.snapshots) }
-
-  @settle(storage, edit record, current => @copy_and_clean_up(storage, plan, poll, edit current))
-}
-
-fn Runner.resume_and_clean_up(self, storage: Storage?, edit record: Record) {
+// Resumes what an earlier run left paused, and deletes its snapshots.
+fn Runner.undo_earlier_run(self, storage: Storage?, edit record: Record) {
   claim record.pauses.is_empty()
   claim keeps_earlier_pauses(record, old record)
   claim copying.keeps_slots(record.snapshots, old record.snapshots)
 
-  @settle(storage, edit record, current => clean_up(storage, edit current))
+  @take_over(storage, edit record, current => clean_up(storage, edit current))
 }
 
 // Undoes whatever the record lists. Without storage, it only resumes, and keeps the snapshots.
@@ -452,9 +445,7 @@ pub fn Runner.recover(take self, storage: Storage?, edit record: Record) -> Bool
   claim before Ledger.end_groups(given) { keeps_earlier_pauses(given, old record) }
   claim before Store.save(_, saved) { copying.keeps_slots(saved.snapshots, old record.snapshots) }
 
-  is_saved = saves_succeed(
-    () => @retry_stuck_during(edit record, current => @resume_and_clean_up(storage, edit current))
-  )
+  is_saved = saves_succeed(() => @undo_earlier_run(storage, edit record))
   @finish(edit record) and is_saved
 }
 
@@ -515,24 +506,26 @@ fn Runner.free_folder(take self, stuck: [Resume]) -> Control {
   control
 }
 
-// Resumes the record's groups side by side, while it runs `work`.
-// The resumes wait for no save, so a failing disk can't hold them up. The caller saves afterward.
-fn Runner.settle(
+// Runs `work` on the record's snapshots, while it makes every resume that the record is owed, and
+// then saves the record. The resumes wait for no save, so a failing disk can't hold them up.
+fn Runner.take_over(
   self,
   storage: Storage?,
   edit record: Record,
   work: fn(edit Record) fails io.Error,
 ) {
-  pauses = copy record.pauses
-  Ledger.begin_groups(pauses.size)
-  with Work = WorkState() {
-    beside.run(
-      edit record,
-      work,
-      resumes: () => @bring_all_back(storage, pauses),
-      afterward: end_groups,
-    )
-  }
+  @retry_stuck_during(edit record, current => {
+    pauses = copy current.pauses
+    Ledger.begin_groups(pauses.size)
+    with Work = WorkState() {
+      beside.run(
+        edit current,
+        work,
+        resumes: () => @bring_all_back(storage, pauses),
+        afterward: end_groups,
+      )
+    }
+  })
 }
 
 // Returns the resumes that are still stuck when the work ends.
@@ -593,6 +586,7 @@ fn abandon_all(storage: Storage?, edit record: Record) {
 
 // Once the groups' tasks have ended, their stuck resumes are all that's left of their pauses.
 fn end_groups(edit record: Record, stuck: [Resume]) {
+  claim record.pauses.is_empty()
   claim every resume in stuck { record.stuck.has(resume) }
   claim every resume in old record.stuck { record.stuck.has(resume) }
 
