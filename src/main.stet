@@ -77,8 +77,8 @@ data Outcome { exit_code: u8, report: List<Text> = [] }
 claim never uses Control.pause except [freezing.freeze]
 
 claim never uses Control.resume except [
-  Runner.bring_back,
-  Runner.retry_until_finished,
+  Runner.resume_and_hand_over,
+  Runner.retry_beside_work,
   Runner.retry_stuck_during,
   Runner.finish,
 ]
@@ -97,7 +97,7 @@ claim never uses Store.save_group except [freezing.freeze]
 claim never uses Ledger.set_record except [Store.save]
 claim never uses Ledger.enter except [Store.save_group]
 claim never uses Ledger.take_unsaved except [Store.write]
-claim never uses Ledger.hand_over except [Runner.bring_back]
+claim never uses Ledger.hand_over except [Runner.resume_and_hand_over]
 claim never uses Ledger.collect except [copying.collect]
 claim never uses Ledger.end_groups except [Runner.take_over, Runner.back_up_groups]
 

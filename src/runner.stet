@@ -1,4 +1,12 @@
-// Puts the steps of a backup in order, and keeps the record in step with them.
+// Puts the steps of a night in order, and keeps the record in step with them.
+// 1. `continue_earlier_run` resumes whatever the record lists, and copies the snapshots that it
+//    has.
+// 2. `back_up_groups` gives each group of missing volumes a turn to be paused, snapshotted and
+//    resumed. A group's snapshots are copied while later groups take their turns.
+// 3. `finish` waits for resumes that may only be slow, and frees the state folder.
+//
+// The window's end or a signal cancels steps 1 and 2, apart from their resumes and cleanups. In
+// `recover`, `undo_earlier_run` takes the place of both.
 import clock
 import io
 import system
@@ -21,37 +29,10 @@ import ./storage { Storage }
 // later command to clean up. The others fail only if the record can't be saved.
 pub data Runner { control: Control, store: Store }
 
-spec fn is_stuck_or_resumed(stuck: [Resume], service: Str, id: Str) -> Bool {
-  lists_resume(stuck, service, id) or Control.resume(_, service, id) returned _
-}
+// ## The commands
 
-spec fn keeps_earlier_pauses(saved: Record, earlier: Record) -> Bool {
-  (every pause in earlier.pauses {
-    every service in pause.services {
-      identical(saved.pauses, earlier.pauses) or is_stuck_or_resumed(saved.stuck, service, pause.id)
-    }
-  })
-    and every resume in earlier.stuck {
-      is_stuck_or_resumed(saved.stuck, resume.service, resume.id)
-    }
-}
-
-// Whether each pause that may have worked is listed as stuck, or resumed.
-spec fn keeps_new_pauses(stuck: [Resume]) -> Bool {
-  not (any Control.pause(_, service, id) returned _ { not is_stuck_or_resumed(stuck, service, id) })
-    and not any Control.pause(_, service, id) failed e {
-      e.may_have_worked and not is_stuck_or_resumed(stuck, service, id)
-    }
-}
-
-spec fn are_all_resumed(earlier: Record) -> Bool {
-  (every pause in earlier.pauses {
-    every service in pause.services { Control.resume(_, service, pause.id) returned _ }
-  }) and every resume in earlier.stuck { Control.resume(_, resume.service, resume.id) returned _ }
-}
-
-// When the window closes, the work is canceled, and only resumes and cleanups go on. The `kept`
-// services stay running, so no snapshot is taken of a volume that needs one.
+// Goes through all three steps. The `kept` services stay running, so no snapshot is taken of a
+// volume that needs one.
 pub fn Runner.back_up(
   take self,
   storage: Storage,
@@ -122,7 +103,12 @@ pub fn Runner.back_up(
   @finish(edit record) and is_saved
 }
 
-// Works on the backup, and cancels that when the window closes. Returns false if the record
+// Whether it's to be copied, but has no limit to go by. Only a damaged record has one like that.
+fn is_stray(snapshot: Snapshot, plan: Plan) -> Bool {
+  snapshot.stage is :waiting | :copying and not plan.copy_limits.has(snapshot.host)
+}
+
+// Runs steps 1 and 2, and cancels them when the window closes. Returns false if the record
 // couldn't be saved.
 fn Runner.keep_to_window(
   self,
@@ -148,22 +134,6 @@ fn Runner.keep_to_window(
       },
     )
   )
-}
-
-// Runs `work`, which stops at a save that fails. Such a failure is logged, and the command goes on
-// to its end, since resumes may still be owed.
-fn saves_succeed(work: fn() fails io.Error) -> Bool {
-  work() catch e {
-    Log.line("can't save the record: {e}")
-    return false
-  }
-
-  true
-}
-
-// Whether it's to be copied, but has no limit to go by. Only a damaged record has one like that.
-fn is_stray(snapshot: Snapshot, plan: Plan) -> Bool {
-  snapshot.stage is :waiting | :copying and not plan.copy_limits.has(snapshot.host)
 }
 
 // First sees through what an earlier run began, and then backs up the volumes that are still
@@ -212,6 +182,31 @@ fn Runner.complete_backup(
   )
 }
 
+// Undoes whatever the record lists. Without storage, it only resumes, and keeps the snapshots.
+pub fn Runner.recover(take self, storage: Storage?, edit record: Record) -> Bool {
+  claim are_all_resumed(old record)
+
+  claim before Store.save(_, saved) { keeps_earlier_pauses(saved, old record) }
+  claim before Ledger.end_groups(given) { keeps_earlier_pauses(given, old record) }
+  claim before Store.save(_, saved) { copying.keeps_slots(saved.snapshots, old record.snapshots) }
+
+  is_saved = saves_succeed(() => @undo_earlier_run(storage, edit record))
+  @finish(edit record) and is_saved
+}
+
+// Runs `work`, which stops at a save that fails. Such a failure is logged, and the command goes on
+// to its end, since resumes may still be owed.
+fn saves_succeed(work: fn() fails io.Error) -> Bool {
+  work() catch e {
+    Log.line("can't save the record: {e}")
+    return false
+  }
+
+  true
+}
+
+// ## 1. What an earlier run left
+
 // Resumes what an earlier run left paused, and copies the snapshots that it took for this backup.
 fn Runner.continue_earlier_run(
   self,
@@ -248,23 +243,52 @@ fn Runner.continue_earlier_run(
   @take_over(storage, edit record, current => @copy_and_clean_up(storage, plan, poll, edit current))
 }
 
-// Runs `work` while it tries the resumes that were already stuck, and then saves the record. Those
-// that are confirmed are struck off, even if the work fails.
-fn Runner.retry_stuck_during(self, edit record: Record, work: fn(edit Record) fails io.Error) {
-  stuck = copy record.stuck
-  with Work = WorkState() {
-    beside.run(
-      edit record,
-      work,
-      resumes: () => resuming.beside_work(@control, stuck),
-      afterward: (current, resumed) => current.strike_off(resumed),
-    )
-  }
+// Resumes what an earlier run left paused, and deletes its snapshots.
+fn Runner.undo_earlier_run(self, storage: Storage?, edit record: Record) {
+  claim record.pauses.is_empty()
+  claim keeps_earlier_pauses(record, old record)
+  claim copying.keeps_slots(record.snapshots, old record.snapshots)
 
-  @store.save(record)
+  @take_over(storage, edit record, current => clean_up(storage, edit current))
 }
 
-// Each group has a task, while this one makes the copies.
+// Runs `work` on the record's snapshots, while it makes every resume that the record is owed, and
+// then saves the record. The resumes wait for no save, so a failing disk can't hold them up.
+fn Runner.take_over(
+  self,
+  storage: Storage?,
+  edit record: Record,
+  work: fn(edit Record) fails io.Error,
+) {
+  @retry_stuck_during(edit record, current => {
+    pauses = copy current.pauses
+    Ledger.begin_groups(pauses.size)
+    with Work = WorkState() {
+      beside.run(
+        edit current,
+        work,
+        resumes: () => @resume_earlier_groups(storage, pauses),
+        afterward: end_groups,
+      )
+    }
+  })
+}
+
+// Resumes the groups side by side, and returns the resumes that are still stuck when the work ends.
+fn Runner.resume_earlier_groups(self, storage: Storage?, pauses: [Pause]) -> List<Resume> {
+  claim every pause in pauses {
+    every service in pause.services { is_stuck_or_resumed(result, service, pause.id) }
+  }
+
+  tasks
+    .map(pauses, pause => @retry_beside_work(@resume_and_hand_over(storage, Entry { pause })))
+    .flat_map(stuck => stuck)
+}
+
+// ## 2. This run's groups
+
+// Each group has a task, while this one makes the copies. A save that fails in any of them cancels
+// them all.
 fn Runner.back_up_groups(
   self,
   storage: Storage,
@@ -306,6 +330,11 @@ fn Runner.back_up_groups(
 
   claim before Control.pause(_, service, _) { freezing.was_found_needed(service, missing) }
 
+  // Nothing that a kept service writes is snapshotted.
+  claim before Storage.snapshot(_, volume, _) {
+    every writer in volume.writers { not kept.has(writer) }
+  }
+
   formed = form_groups(plan, kept, missing, record.stuck)
   Ledger.begin_groups(formed.size)
   with Work = WorkState() {
@@ -313,7 +342,7 @@ fn Runner.back_up_groups(
       () => beside.run(
         edit record,
         work: current => @copy_and_clean_up(storage, plan, poll, edit current),
-        resumes: () => @freeze_all(storage, plan, formed),
+        resumes: () => @run_groups(storage, plan, formed),
         afterward: end_groups,
       ),
       () => ledger.wait_for_failure(),
@@ -342,37 +371,34 @@ fn form_groups(plan: Plan, kept: Set<Name>, volumes: [Volume], stuck: [Resume]) 
   groups.form(possible.services, possible.volumes)
 }
 
-// Returns the resumes that are still stuck when the work ends.
-fn Runner.freeze_all(self, storage: Storage, plan: Plan, formed: [Group]) -> List<Resume> {
+// Gives each group a task, and returns the resumes that are still stuck when the work ends.
+fn Runner.run_groups(self, storage: Storage, plan: Plan, formed: [Group]) -> List<Resume> {
   claim keeps_new_pauses(result)
 
   tasks
-    .map_index(formed.size, at => @freeze_and_resume(storage, plan, formed[at], at))
+    .map_index(formed.size, at => @take_turn(storage, plan, formed[at], at))
     .flat_map(stuck => stuck)
 }
 
-fn Runner.freeze_and_resume(
-  self,
-  storage: Storage,
-  plan: Plan,
-  group: Group,
-  at: Int,
-) -> List<Resume> {
+// Waits for the group's turn, and then pauses, snapshots and resumes it. The turn ends once each
+// resume is confirmed or has had its two minutes. Returns those that are still stuck when the work
+// ends.
+fn Runner.take_turn(self, storage: Storage, plan: Plan, group: Group, at: Int) -> List<Resume> {
   claim keeps_new_pauses(result)
 
   // No pause follows a resume, so each resume that's counted here came after its pause.
-  claim before Control.pause(_, _, _) { Runner.bring_back never called }
+  claim before Control.pause(_, _, _) { Runner.resume_and_hand_over never called }
 
   // What takes the saved entry's place lists each pause that may have worked, and only has a
   // snapshot copied if storage has confirmed it.
-  claim before Runner.bring_back(_, _, given) {
+  claim before Runner.resume_and_hand_over(_, _, given) {
     every Control.pause(_, service, id) returned _ { given.pause.lists(service, id) }
       and every Control.pause(_, service, id) failed e {
         if e.may_have_worked { given.pause.lists(service, id) }
       }
   }
 
-  claim before Runner.bring_back(_, _, given) {
+  claim before Runner.resume_and_hand_over(_, _, given) {
     every snapshot in given.snapshots {
       snapshot.stage is :unwanted or freezing.was_taken(snapshot.volume, snapshot.id)
     }
@@ -389,9 +415,9 @@ fn Runner.freeze_and_resume(
   }
 
   Log.line("starting the group {system.unquoted_line(group.describe())}")
-  left = @bring_back(storage, freezing.freeze(@control, storage, @store, plan, group))
+  left = @resume_and_hand_over(storage, freezing.freeze(@control, storage, @store, plan, group))
   (stuck, _) = tasks.all(
-    () => @retry_until_finished(left),
+    () => @retry_beside_work(left),
     () => {
       tasks.uncanceled(forever, () => progress.wait_for(:had_its_time, left))
       Rota.end_turn()
@@ -401,9 +427,11 @@ fn Runner.freeze_and_resume(
   stuck
 }
 
+// ## The resumes in steps 1 and 2
+
 // Resumes a group, and hands it over to be copied. Returns the resumes that are left, since a
 // service that won't resume doesn't hold up the copies.
-fn Runner.bring_back(self, storage: Storage?, entry: Entry) -> List<Resume> {
+fn Runner.resume_and_hand_over(self, storage: Storage?, entry: Entry) -> List<Resume> {
   claim every service in entry.pause.services {
     is_stuck_or_resumed(result, service, entry.pause.id)
   }
@@ -420,34 +448,89 @@ fn Runner.bring_back(self, storage: Storage?, entry: Entry) -> List<Resume> {
   left
 }
 
-// Returns those that are still stuck when the work ends.
-fn Runner.retry_until_finished(self, stuck: [Resume]) -> List<Resume> {
+// Keeps at one group's stuck resumes, and returns those that are left when the work ends.
+fn Runner.retry_beside_work(self, stuck: [Resume]) -> List<Resume> {
   claim every resume in stuck { is_stuck_or_resumed(result, resume.service, resume.id) }
 
   resumed = resuming.beside_work(@control, stuck)
   stuck.filter(resume => not resumed.has(resume))
 }
 
-// Resumes what an earlier run left paused, and deletes its snapshots.
-fn Runner.undo_earlier_run(self, storage: Storage?, edit record: Record) {
+// Once the groups' tasks have ended, their stuck resumes are all that's left of their pauses.
+fn end_groups(edit record: Record, stuck: [Resume]) {
   claim record.pauses.is_empty()
-  claim keeps_earlier_pauses(record, old record)
+  claim every resume in stuck { record.stuck.has(resume) }
+  claim every resume in old record.stuck { record.stuck.has(resume) }
+
+  record.pauses = []
+  record.stuck.extend(stuck)
+  Ledger.end_groups(record)
+}
+
+// Runs `work` while it tries the resumes that were already stuck, and then saves the record. Those
+// that are confirmed are struck off, even if the work fails.
+fn Runner.retry_stuck_during(self, edit record: Record, work: fn(edit Record) fails io.Error) {
+  stuck = copy record.stuck
+  with Work = WorkState() {
+    beside.run(
+      edit record,
+      work,
+      resumes: () => resuming.beside_work(@control, stuck),
+      afterward: (current, resumed) => current.strike_off(resumed),
+    )
+  }
+
+  @store.save(record)
+}
+
+// ## The copies in steps 1 and 2
+
+// The work that goes on beside the groups' tasks. It cleans up even if a save fails.
+fn Runner.copy_and_clean_up(
+  self,
+  storage: Storage,
+  plan: Plan,
+  poll: Duration,
+  edit record: Record,
+) {
+  claim if succeeds { Store.save never failed }
+  claim copying.is_given_up(record.snapshots)
   claim copying.keeps_slots(record.snapshots, old record.snapshots)
+  claim copying.adds_only_copied(record.backed_up, old record.backed_up)
+  claim identical(record.pauses, old record.pauses) and identical(record.stuck, old record.stuck)
 
-  @take_over(storage, edit record, current => clean_up(storage, edit current))
+  // The cleanup doesn't drop a copy that may still be running.
+  claim not any Store.save(_, earlier) returned _ {
+    not copying.keeps_slots(record.snapshots, earlier.snapshots)
+  }
+
+  var failure: io.Error? = none
+  copying.copy_all(storage, @store, plan.copy_limits, poll, edit record) catch e { failure = e }
+  clean_up(storage, edit record)
+  if failure is some(e) { fail e }
 }
 
-// Undoes whatever the record lists. Without storage, it only resumes, and keeps the snapshots.
-pub fn Runner.recover(take self, storage: Storage?, edit record: Record) -> Bool {
-  claim are_all_resumed(old record)
+// Returns once every group is back, and storage has been asked to delete what's left.
+fn clean_up(storage: Storage?, edit record: Record) {
+  claim if storage is not none { copying.is_given_up(record.snapshots) }
+  claim copying.keeps_slots(record.snapshots, old record.snapshots)
+  claim copying.adds_only_copied(record.backed_up, old record.backed_up)
+  claim identical(record.pauses, old record.pauses) and identical(record.stuck, old record.stuck)
 
-  claim before Store.save(_, saved) { keeps_earlier_pauses(saved, old record) }
-  claim before Ledger.end_groups(given) { keeps_earlier_pauses(given, old record) }
-  claim before Store.save(_, saved) { copying.keeps_slots(saved.snapshots, old record.snapshots) }
+  // Copies that are given up mustn't run on while some group is slow to resume.
+  has_copies = record.snapshots.any(snapshot => snapshot.stage.holds_slot)
+  if has_copies and not Ledger.are_all_back() { abandon_all(storage, edit record) }
 
-  is_saved = saves_succeed(() => @undo_earlier_run(storage, edit record))
-  @finish(edit record) and is_saved
+  ledger.wait_for_all_groups()
+  copying.collect(edit record)
+  abandon_all(storage, edit record)
 }
+
+fn abandon_all(storage: Storage?, edit record: Record) {
+  if storage is some(usable) { copying.abandon_all(usable, edit record) }
+}
+
+// ## 3. The end
 
 // Ends a command. It says what's left at storage, and keeps the state folder while it waits to hear
 // whether the stuck resumes are only slow. Then it frees the folder, and repeats the rest for as
@@ -506,91 +589,33 @@ fn Runner.free_folder(take self, stuck: [Resume]) -> Control {
   control
 }
 
-// Runs `work` on the record's snapshots, while it makes every resume that the record is owed, and
-// then saves the record. The resumes wait for no save, so a failing disk can't hold them up.
-fn Runner.take_over(
-  self,
-  storage: Storage?,
-  edit record: Record,
-  work: fn(edit Record) fails io.Error,
-) {
-  @retry_stuck_during(edit record, current => {
-    pauses = copy current.pauses
-    Ledger.begin_groups(pauses.size)
-    with Work = WorkState() {
-      beside.run(
-        edit current,
-        work,
-        resumes: () => @bring_all_back(storage, pauses),
-        afterward: end_groups,
-      )
+// ## Terms for the claims
+
+spec fn is_stuck_or_resumed(stuck: [Resume], service: Str, id: Str) -> Bool {
+  lists_resume(stuck, service, id) or Control.resume(_, service, id) returned _
+}
+
+spec fn keeps_earlier_pauses(saved: Record, earlier: Record) -> Bool {
+  (every pause in earlier.pauses {
+    every service in pause.services {
+      identical(saved.pauses, earlier.pauses) or is_stuck_or_resumed(saved.stuck, service, pause.id)
     }
   })
+    and every resume in earlier.stuck {
+      is_stuck_or_resumed(saved.stuck, resume.service, resume.id)
+    }
 }
 
-// Returns the resumes that are still stuck when the work ends.
-fn Runner.bring_all_back(self, storage: Storage?, pauses: [Pause]) -> List<Resume> {
-  claim every pause in pauses {
-    every service in pause.services { is_stuck_or_resumed(result, service, pause.id) }
-  }
-
-  tasks
-    .map(pauses, pause => @retry_until_finished(@bring_back(storage, Entry { pause })))
-    .flat_map(stuck => stuck)
+// Whether each pause that may have worked is listed as stuck, or resumed.
+spec fn keeps_new_pauses(stuck: [Resume]) -> Bool {
+  not (any Control.pause(_, service, id) returned _ { not is_stuck_or_resumed(stuck, service, id) })
+    and not any Control.pause(_, service, id) failed e {
+      e.may_have_worked and not is_stuck_or_resumed(stuck, service, id)
+    }
 }
 
-// The work that goes on beside the groups' tasks. It cleans up even if a save fails.
-fn Runner.copy_and_clean_up(
-  self,
-  storage: Storage,
-  plan: Plan,
-  poll: Duration,
-  edit record: Record,
-) {
-  claim if succeeds { Store.save never failed }
-  claim copying.is_given_up(record.snapshots)
-  claim copying.keeps_slots(record.snapshots, old record.snapshots)
-  claim copying.adds_only_copied(record.backed_up, old record.backed_up)
-  claim identical(record.pauses, old record.pauses) and identical(record.stuck, old record.stuck)
-
-  // The cleanup doesn't drop a copy that may still be running.
-  claim not any Store.save(_, earlier) returned _ {
-    not copying.keeps_slots(record.snapshots, earlier.snapshots)
-  }
-
-  var failure: io.Error? = none
-  copying.copy_all(storage, @store, plan.copy_limits, poll, edit record) catch e { failure = e }
-  clean_up(storage, edit record)
-  if failure is some(e) { fail e }
-}
-
-// Returns once every group is back, and storage has been asked to delete what's left.
-fn clean_up(storage: Storage?, edit record: Record) {
-  claim if storage is not none { copying.is_given_up(record.snapshots) }
-  claim copying.keeps_slots(record.snapshots, old record.snapshots)
-  claim copying.adds_only_copied(record.backed_up, old record.backed_up)
-  claim identical(record.pauses, old record.pauses) and identical(record.stuck, old record.stuck)
-
-  // Copies that are given up mustn't run on while some group is slow to resume.
-  has_copies = record.snapshots.any(snapshot => snapshot.stage.holds_slot)
-  if has_copies and not Ledger.are_all_back() { abandon_all(storage, edit record) }
-
-  ledger.wait_for_all_groups()
-  copying.collect(edit record)
-  abandon_all(storage, edit record)
-}
-
-fn abandon_all(storage: Storage?, edit record: Record) {
-  if storage is some(usable) { copying.abandon_all(usable, edit record) }
-}
-
-// Once the groups' tasks have ended, their stuck resumes are all that's left of their pauses.
-fn end_groups(edit record: Record, stuck: [Resume]) {
-  claim record.pauses.is_empty()
-  claim every resume in stuck { record.stuck.has(resume) }
-  claim every resume in old record.stuck { record.stuck.has(resume) }
-
-  record.pauses = []
-  record.stuck.extend(stuck)
-  Ledger.end_groups(record)
+spec fn are_all_resumed(earlier: Record) -> Bool {
+  (every pause in earlier.pauses {
+    every service in pause.services { Control.resume(_, service, pause.id) returned _ }
+  }) and every resume in earlier.stuck { Control.resume(_, resume.service, resume.id) returned _ }
 }
