@@ -4,20 +4,11 @@
 //
 // As with the ledger, a proof can't follow a value through the desk. So the claims here say what a
 // Tray keeps and what it's given, and those in copying.stet say what the owner sends.
-import backoff
 import tasks
+import ./pacing { Pace }
 import ./record { Snapshot }
 import ./storage { Storage }
-import ./throttle
 import ./traffic { Purpose }
-
-// A call that fails is sent again after about a second, and then less often, up to this or --poll.
-const longest_retry_delay = 10s
-
-// After a 429, calls for the same purpose wait until this long after it was sent. Starts don't, so
-// they get first claim on storage's rate. But a flood of them could shut out a group's lease or
-// snapshots, so while one is starved, their repeats count as late starts, which do.
-const rate_limit_pause = 1s
 
 // How long a free slot may wait for more reports to share its save.
 const longest_gathering = 250ms
@@ -164,7 +155,7 @@ pub fn wait_for_free_slot() { _ = reported.wait_until(forever, () => Desk.has_fr
 // For when only deletions are left. Returns false if they've stalled, so that one has failed and
 // none is confirmed for as long as a retry may be put off.
 pub fn wait_for_deletion() -> Bool {
-  _ = reported.wait_until(longest_retry_delay, () => Desk.has_reports())
+  _ = reported.wait_until(pacing.longest_retry_delay, () => Desk.has_reports())
   _ = reported.wait_until(forever, () => Desk.has_reports() or Desk.has_failed_call())
   Desk.has_reports()
 }
@@ -198,29 +189,13 @@ fn run(storage: Storage, snapshot: Snapshot, poll: Duration) {
 
   claim before Desk.report(about, news) { about == snapshot and is_true_of(news, snapshot) }
 
-  var purpose: Purpose = if snapshot.stage.holds_slot { :start } else { :deletion }
-  max_delay = min(poll, longest_retry_delay)
-  var retries = backoff.Backoff.new(first_delay: min(1s, max_delay), max_delay: max_delay)
-  while traffic.in_lane(purpose, snapshot.host, () => ask(storage, snapshot, purpose))
-      is some(news) {
+  var pace = Pace(if snapshot.stage.holds_slot { :start } else { :deletion }, poll)
+  loop {
+    news = traffic.in_lane(pace.purpose, snapshot.host, () => ask(storage, snapshot, pace.purpose))
+      else return
     if news.ends_errand { return Desk.report(snapshot, news) }
-
-    var delay = poll
-    if news is :running {
-      purpose = :poll
-      retries.reset()
-    } else {
-      Desk.note_failed_call()
-      if news is :nothing and purpose is not :deletion { purpose = :retry }
-      if news is :rate_limited and purpose is :start | :late_start {
-        purpose = if throttle.is_any_group_starved() { :late_start } else { :start }
-        if purpose is :late_start { retries.reset() }  // Its lanes set the pace.
-      }
-
-      delay = retries.next_delay()  // Its jitter keeps the same calls from losing each time.
-    }
-
-    if tasks.sleep(delay) is not :woke { return }
+    if news is not :running { Desk.note_failed_call() }
+    if tasks.sleep(pace.follow(news)) is not :woke { return }
   }
 }
 
@@ -232,11 +207,7 @@ fn ask(storage: Storage, snapshot: Snapshot, purpose: Purpose) -> News {
     delete(storage, snapshot)
   }
 
-  if news is :rate_limited and purpose is not :start {
-    pause = rate_limit_pause + throttle.extra_wait()
-    traffic.hold_back(purpose, sent_at + pause - Clock.monotonic())
-  }
-
+  if news is :rate_limited { pacing.wait_out_429(purpose, sent_at) }
   news
 }
 

@@ -6,12 +6,15 @@
 import tasks
 import ./calls
 
-pub table Purpose | lanes: Int {
-  start           | 64  // to start a copy, or to stop one
-  late_start      | 32  // the same after a 429, while a group is starved of calls
-  poll            | 64  // to ask about one that's running
-  retry           | 64  // any of those, after an error or no answer
-  deletion        | 32
+// If it waits after a 429, its lanes are all held back for a while. If it backs off, a call that
+// keeps failing is repeated less and less often. A late start doesn't, since those waits set its
+// pace.
+pub table Purpose | lanes: Int | waits_after_429: Bool | backs_off: Bool {
+  start           | 64         | false                 | true  // to start a copy, or to stop one
+  late_start      | 32         | true                  | false  // the same, while a group is starved
+  poll            | 64         | true                  | true  // to ask about one that's running
+  retry           | 64         | true                  | true  // any of those, after an error or no answer
+  deletion        | 32         | true                  | true
 }
 
 // A call's place in its line.
