@@ -237,18 +237,19 @@ fn take_snapshot(storage: Storage, volume: Volume, at: Int, id: Name) -> Snapsho
   }
 
   ticket = Ticket { host: volume.host, at }
-  var attempts = 0, was_rate_limited = false
+  var last_failure: calls.Failure? = none
+  var unanswered = 0
   throttle.with_retries(() => {
-    if attempts > 0 { Lanes.rejoin(ticket, was_rate_limited) }
+    if last_failure is some(failure) { Lanes.rejoin(ticket, failure.is_rate_limited) }
     if not lanes.wait_for_lane(ticket) {
       reason: Text = if tasks.is_canceled() { "the pause is over" } else { "its host is silent" }
       fail calls.Failure { reason, is_refusal: true, was_answered: false }
     }
 
     throttle.fail_if_shut_out()
-    attempts += 1
     storage.snapshot(volume, id) catch e {
-      was_rate_limited = e.is_rate_limited
+      last_failure = e
+      if not e.was_answered { unanswered += 1 }
       Lanes.note_attempt(ticket, e.was_answered)
       fail e
     }
@@ -256,12 +257,12 @@ fn take_snapshot(storage: Storage, volume: Volume, at: Int, id: Name) -> Snapsho
     Lanes.note_attempt(ticket, true)
   }) catch e {
     Log.line("couldn't snapshot {volume.name}: {e.reason}")
-    if attempts == calls.max_attempts and Lanes.give_up_if_silent(volume.host) {
+    if unanswered == calls.max_attempts and Lanes.give_up_if_silent(volume.host) {
       Log.line("asking for no more of {volume.host}'s snapshots, since it has answered about none")
     }
 
     Lanes.leave(ticket)
-    return if attempts > 0 { Snapshot.of(volume, id, :unwanted) } else { none }
+    return if last_failure is none { none } else { Snapshot.of(volume, id, :unwanted) }
   }
 
   Lanes.leave(ticket)

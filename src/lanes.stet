@@ -23,10 +23,10 @@ pub type Line { hosts: Map<Text, Host> = Map(), holders: Set<Int> = Set() }
   claim @holders.size <= calls.max_at_once
 
 type Host {
-  unasked: Deque<Int> = Deque(),
-  retries: List<Int> = [],
-  asked: Int = 0,         // how many of its snapshots have had a lane
-  load: Int = 0,          // the lanes that it holds, plus its requests that were never answered
+  queue: Deque<Int> = Deque(),  // the snapshots yet to be asked for, and then any that got a 429
+  retries: List<Int> = [],  // those that got any other error, or no answer
+  dequeued: Int = 0,  // how many lanes have gone to the queue
+  load: Int = 0,  // the lanes that it holds, plus its requests that were never answered
   rate_limited: Int = 0,  // how many of its requests got a 429
   has_answered: Bool = false,
   is_given_up: Bool = false,
@@ -38,7 +38,7 @@ const called = tasks.Notify.new()
 // Every volume starts out in the line, so coming first in the plan wins a host nothing.
 pub fn Line.new(volumes: [Volume]) -> Line {
   var line = Line {}
-  for at, volume in volumes { line.host(volume.host).unasked.push_back(at) }
+  for at, volume in volumes { line.host(volume.host).queue.push_back(at) }
   line.fill()
   line
 }
@@ -66,7 +66,7 @@ fn Line.note_attempt(edit self, ticket: Ticket, was_answered: Bool) {
 fn Line.rejoin(edit self, ticket: Ticket, was_rate_limited: Bool) {
   edit host = @host(ticket.host)
   if was_rate_limited {
-    host.unasked.push_back(ticket.at)
+    host.queue.push_back(ticket.at)
     host.rate_limited += 1
   } else {
     host.retries.push(ticket.at)
@@ -104,7 +104,7 @@ fn Line.fill(edit self) {
 fn Line.least_loaded(self) -> Text? {
   var best: (Str, (Int, Int))? = none
   for name, host in @hosts {
-    if host.is_given_up or (host.unasked.is_empty() and host.retries.is_empty()) { continue }
+    if host.is_given_up or (host.queue.is_empty() and host.retries.is_empty()) { continue }
     rank = (host.load, host.rate_limited)
     if best is some((_, least)) and least <= rank { continue }
     best = (name[..], rank)
@@ -116,11 +116,11 @@ fn Line.least_loaded(self) -> Text? {
 // Retries go first, earliest first, so that a silent host is soon given up on. But they wait until
 // it has been asked about as many volumes as it would be alone, so that one can't condemn the rest.
 fn Host.take_next(edit self) -> Int? {
-  if @asked >= calls.max_at_once or @unasked.is_empty() {
+  if @dequeued >= calls.max_at_once or @queue.is_empty() {
     if @retries.find_min_by(at => at) is some(index) { return @retries.swap_remove(index) }
   }
 
-  at = try @unasked.pop_front()
-  @asked += 1
+  at = try @queue.pop_front()
+  @dequeued += 1
   at
 }
