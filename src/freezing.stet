@@ -9,7 +9,7 @@ import ./ledger { Entry }
 import ./plan { Name, Plan, Service, Volume }
 import ./record { Pause, Snapshot, Store }
 import ./storage { Storage }
-import ./throttle { Repeats, Replies, Streak, new_repeats }
+import ./throttle { RepeatPermit, GroupStreak, Streak, new_repeat_permit }
 
 // Takes the snapshots that it can, and returns them with the pause that the caller has to resume.
 // If there's no lease, or the record can't be saved, both are empty.
@@ -105,8 +105,8 @@ pub fn freeze(control: Control, storage: Storage, store: Store, plan: Plan, grou
 fn open_lease(storage: Storage, id: Name, seconds: Int) {
   claim if succeeds { Storage.open_lease(_, id, seconds) returned _ }
 
-  with Replies = Streak(), Repeats = new_repeats() {
-    throttle.with_retries(() => storage.open_lease(id, seconds))
+  with GroupStreak = Streak(), RepeatPermit = new_repeat_permit() {
+    throttle.ride_out_429s(() => storage.open_lease(id, seconds))
   }
 }
 
@@ -216,7 +216,9 @@ fn take_snapshots(storage: Storage, volumes: [Volume], id: Name) -> List<Snapsho
   }
 
   if tasks.is_canceled() { return [] }
-  snapshots = with Lanes = Line.new(volumes), Replies = Streak(), Repeats = new_repeats() {
+  snapshots = with Lanes = Line.new(volumes),
+      GroupStreak = Streak(),
+      RepeatPermit = new_repeat_permit() {
     tasks.map_index(volumes.size, at => take_snapshot(storage, volumes[at], at, id))
   }
 
@@ -239,7 +241,7 @@ fn take_snapshot(storage: Storage, volume: Volume, at: Int, id: Name) -> Snapsho
   ticket = Ticket { host: volume.host, at }
   var last_failure: calls.Failure? = none
   var unanswered = 0
-  throttle.with_retries(() => {
+  throttle.ride_out_429s(() => {
     if last_failure is some(failure) { Lanes.rejoin(ticket, failure.is_rate_limited) }
     if not lanes.wait_for_lane(ticket) {
       reason: Text = if tasks.is_canceled() { "the pause is over" } else { "its host is silent" }

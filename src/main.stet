@@ -22,7 +22,7 @@ import ./record { Record, Store, Writer, new_writer }
 import ./rota { AtOnce }
 import ./runner { Runner }
 import ./storage { Storage }
-import ./throttle { LongestStreak, Worst }
+import ./throttle { DatedStreak, LongestStreak }
 
 // Pauses services, snapshots their volumes, resumes them, and copies the snapshots.
 data Options { command: Command }
@@ -345,7 +345,7 @@ fn carry_out(command: Command) -> Outcome {
       Ledger = Book(),
       Writer = new_writer(),
       Progress = Milestones(),
-      Worst = LongestStreak() {
+      LongestStreak = DatedStreak() {
     match command {
       :check(file) => check(file)
       :groups(file, options) => list_groups(file, options)

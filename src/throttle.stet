@@ -2,51 +2,59 @@
 //
 // A group's requests that got a 429 are sent again one at a time, and each answer lets another go.
 // So a group uses whatever rate there is, and a large one asks no more often than a small one.
+//
+// A group's *streak* is how long storage has given it nothing but 429s.
 import backoff
 import semaphore
 import tasks
 import ./calls
 
-// How long a group goes on while storage gives it nothing but 429s.
-const patience = 30s
+// A group whose streak reaches this is shut out, and asks for no more.
+const shut_out_time = 30s
 
 // How long a group waits between two repeats, less some jitter.
 const usual_gap = 500ms
 
-// A group that has had nothing but 429s for this long is starved, and copies make room for it.
+// A group whose streak reaches this is starved, and copies make room for it.
 const starving_time = 2s
 
 // The others go on making room for this long, since it probably needs more than one call.
 const relief_time = 5s
 
+// After a 429, a caller waits longer by a fifth of the longest streak. That's a tuned share. With
+// the whole streak, the waits grow so long that a busy run falls behind. With a twentieth, a
+// group can still lose by chance until it's shut out. scenes/rate_limits.tests has a case of each.
+const yield_divisor = 5
+
 // ## The whole run
 
-// The longest that any group has lately gone with nothing but 429s.
-pub shared port Worst = LongestStreak { note, length }
+// The longest streak that any group has had lately.
+pub shared port LongestStreak = DatedStreak { note, length }
 
-pub type LongestStreak { latest: (Duration, MonotonicTime)? = none }
+// A streak's length, and when that was seen.
+pub type DatedStreak { latest: (Duration, MonotonicTime)? = none }
 
-pub fn LongestStreak.new() -> LongestStreak { LongestStreak {} }
+pub fn DatedStreak.new() -> DatedStreak { DatedStreak {} }
 
-fn LongestStreak.note(edit self, length: Duration, now: MonotonicTime) {
+fn DatedStreak.note(edit self, length: Duration, now: MonotonicTime) {
   if length >= @length(now) { @latest = (length, now) }
 }
 
-fn LongestStreak.length(self, now: MonotonicTime) -> Duration {
+fn DatedStreak.length(self, now: MonotonicTime) -> Duration {
   if @latest is some((length, at)) and now < at + relief_time { length } else { 0s }
 }
 
-pub fn is_any_group_starved() -> Bool { Worst.length(Clock.monotonic()) >= starving_time }
+pub fn is_any_group_starved() -> Bool { LongestStreak.length(Clock.monotonic()) >= starving_time }
 
-// How much longer to wait after a 429, for a caller whose own have gone on this long. Those who
+// How much longer to wait after a 429, for a caller whose own streak is this long. Those who
 // have waited less ask less often, so that no group is left to lose for 30 s by chance.
 pub fn extra_wait(waited: Duration = 0s) -> Duration {
-  max(Worst.length(Clock.monotonic()) - waited, 0s) / 5
+  max(LongestStreak.length(Clock.monotonic()) - waited, 0s) / yield_divisor
 }
 
 // ## One group
 
-pub shared port Replies = Streak { note_429, note_answer, length, answers, is_shut_out }
+pub shared port GroupStreak = Streak { note_429, note_answer, length, answers, is_shut_out }
 
 pub type Streak {
   since: MonotonicTime? = none,  // the first 429 since storage last said anything else
@@ -62,7 +70,7 @@ fn Streak.length(self, now: MonotonicTime) -> Duration { now - (@since else now)
 
 fn Streak.note_429(edit self, now: MonotonicTime) {
   if @since is none { @since = now }
-  if @length(now) >= patience { @is_over = true }
+  if @length(now) >= shut_out_time { @is_over = true }
 }
 
 fn Streak.note_answer(edit self) {
@@ -75,13 +83,14 @@ fn Streak.answers(self) -> Int { @answers }
 
 fn Streak.is_shut_out(self) -> Bool { @is_over }
 
-// The requests that got a 429 queue for this.
-pub shared port Repeats = semaphore.Semaphore
+// The requests that got a 429 queue for this, so that they're repeated one at a time.
+pub shared port RepeatPermit = semaphore.Semaphore
 
-pub fn new_repeats() -> semaphore.Semaphore { semaphore.Semaphore.new(1) }
+pub fn new_repeat_permit() -> semaphore.Semaphore { semaphore.Semaphore.new(1) }
 
-// Like `calls.with_retries`, but a 429 uses up no attempt.
-pub fn with_retries(attempt: fn() fails calls.Failure) {
+// Makes up to four attempts, where a 429 doesn't count as one. It gives up if the group is shut
+// out.
+pub fn ride_out_429s(attempt: fn() fails calls.Failure) {
   calls.with_retries(() => repeat_after_429s(attempt))
 }
 
@@ -90,7 +99,7 @@ fn repeat_after_429s(attempt: fn() fails calls.Failure) {
     fail_if_shut_out()
     attempt() catch e {
       if not e.is_rate_limited {
-        if e.was_answered { Replies.note_answer() }
+        if e.was_answered { GroupStreak.note_answer() }
         fail e
       }
 
@@ -98,13 +107,13 @@ fn repeat_after_429s(attempt: fn() fails calls.Failure) {
       fail calls.Failure { ..e, is_refusal: true }
     }
 
-    return Replies.note_answer()
+    return GroupStreak.note_answer()
   }
 }
 
 pub fn fail_if_shut_out() {
-  if Replies.is_shut_out() {
-    reason = "there was nothing but status 429 for {patience}"
+  if GroupStreak.is_shut_out() {
+    reason = "there was nothing but status 429 for {shut_out_time}"
     fail calls.Failure { reason, is_refusal: true, was_answered: false }
   }
 }
@@ -112,13 +121,13 @@ pub fn fail_if_shut_out() {
 // Returns false if it's canceled.
 fn wait_after_429() -> Bool {
   now = Clock.monotonic()
-  Replies.note_429(now)
-  Worst.note(Replies.length(now), now)
-  semaphore.with_permit(Repeats, () => {
-    seen = Replies.answers()
-    extra = extra_wait(Replies.length(Clock.monotonic()))
+  GroupStreak.note_429(now)
+  LongestStreak.note(GroupStreak.length(now), now)
+  semaphore.with_permit(RepeatPermit, () => {
+    seen = GroupStreak.answers()
+    extra = extra_wait(GroupStreak.length(Clock.monotonic()))
     gap = backoff.with_jitter(usual_gap + extra, Random.below(1_000_000))
-    _ = answered.wait_until(gap, () => Replies.answers() > seen or Replies.is_shut_out())
+    _ = answered.wait_until(gap, () => GroupStreak.answers() > seen or GroupStreak.is_shut_out())
     not tasks.is_canceled()
   }) catch _ {
     false
