@@ -9,7 +9,7 @@ import ./plan { CopyLimit, Name }
 import ./record { Record, Snapshot, Store }
 import ./slots
 import ./storage { Storage }
-import ./traffic { Lines, Traffic }
+import ./copy_lanes { CallLines, CopyLanes }
 
 // The longest that a command spends on stopping copies and deleting snapshots before it ends.
 const cleanup_time = 5m
@@ -25,7 +25,7 @@ pub fn copy_all(
   poll: Duration,
   edit record: Record,
 ) {
-  with Desk = Tray(), Traffic = Lines() {
+  with Desk = Tray(), CopyLanes = CallLines() {
     var failure: io.Error? = none
     tasks.cancel_when(
       () => send_errands(store, limits, edit record) catch e { failure = e },

@@ -8,7 +8,7 @@ import tasks
 import ./pacing { Pace }
 import ./record { Snapshot }
 import ./storage { Storage }
-import ./traffic { Purpose }
+import ./copy_lanes { Purpose }
 
 // How long a free slot may wait for more reports to share its save.
 const longest_gathering = 250ms
@@ -191,8 +191,11 @@ fn run(storage: Storage, snapshot: Snapshot, poll: Duration) {
 
   var pace = Pace(if snapshot.stage.holds_slot { :start } else { :deletion }, poll)
   loop {
-    news = traffic.in_lane(pace.purpose, snapshot.host, () => ask(storage, snapshot, pace.purpose))
-      else return
+    news = copy_lanes.in_lane(
+      pace.purpose,
+      snapshot.host,
+      () => ask(storage, snapshot, pace.purpose),
+    ) else return
     if news.ends_errand { return Desk.report(snapshot, news) }
     if news is not :running { Desk.note_failed_call() }
     if tasks.sleep(pace.follow(news)) is not :woke { return }

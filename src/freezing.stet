@@ -4,7 +4,7 @@ import uuid
 import ./calls
 import ./control { Control }
 import ./groups { Group }
-import ./lanes { Lanes, Line, Ticket }
+import ./snapshot_lanes { SnapshotLanes, SnapshotLine, SnapshotTicket }
 import ./ledger { Entry }
 import ./plan { Name, Plan, Service, Volume }
 import ./record { Pause, Snapshot, Store }
@@ -216,7 +216,7 @@ fn take_snapshots(storage: Storage, volumes: [Volume], id: Name) -> List<Snapsho
   }
 
   if tasks.is_canceled() { return [] }
-  snapshots = with Lanes = Line.new(volumes),
+  snapshots = with SnapshotLanes = SnapshotLine.new(volumes),
       GroupStreak = Streak(),
       RepeatPermit = new_repeat_permit() {
     tasks.map_index(volumes.size, at => take_snapshot(storage, volumes[at], at, id))
@@ -238,12 +238,12 @@ fn take_snapshot(storage: Storage, volume: Volume, at: Int, id: Name) -> Snapsho
       and (snapshot.stage is :unwanted or was_taken(volume.name, id))
   }
 
-  ticket = Ticket { host: volume.host, at }
+  ticket = SnapshotTicket { host: volume.host, at }
   var last_failure: calls.Failure? = none
   var unanswered = 0
   throttle.ride_out_429s(() => {
-    if last_failure is some(failure) { Lanes.rejoin(ticket, failure.is_rate_limited) }
-    if not lanes.wait_for_lane(ticket) {
+    if last_failure is some(failure) { SnapshotLanes.rejoin(ticket, failure.is_rate_limited) }
+    if not snapshot_lanes.wait_for_lane(ticket) {
       reason: Text = if tasks.is_canceled() { "the pause is over" } else { "its host is silent" }
       fail calls.Failure { reason, is_refusal: true, was_answered: false }
     }
@@ -252,22 +252,22 @@ fn take_snapshot(storage: Storage, volume: Volume, at: Int, id: Name) -> Snapsho
     storage.snapshot(volume, id) catch e {
       last_failure = e
       if not e.was_answered { unanswered += 1 }
-      Lanes.note_attempt(ticket, e.was_answered)
+      SnapshotLanes.note_attempt(ticket, e.was_answered)
       fail e
     }
 
-    Lanes.note_attempt(ticket, true)
+    SnapshotLanes.note_attempt(ticket, true)
   }) catch e {
     Log.line("couldn't snapshot {volume.name}: {e.reason}")
-    if unanswered == calls.max_attempts and Lanes.give_up_if_silent(volume.host) {
+    if unanswered == calls.max_attempts and SnapshotLanes.give_up_if_silent(volume.host) {
       Log.line("asking for no more of {volume.host}'s snapshots, since it has answered about none")
     }
 
-    Lanes.leave(ticket)
+    SnapshotLanes.leave(ticket)
     return if last_failure is none { none } else { Snapshot.of(volume, id, :unwanted) }
   }
 
-  Lanes.leave(ticket)
+  SnapshotLanes.leave(ticket)
   Log.line("snapshotted {volume.name}")
   Snapshot.of(volume, id, :waiting)
 }

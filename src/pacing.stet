@@ -6,7 +6,7 @@
 import backoff
 import ./errands { News }
 import ./throttle
-import ./traffic { Purpose }
+import ./copy_lanes { Purpose }
 
 // A call that fails is sent again after about a second, and then less often, up to this or --poll.
 pub const longest_retry_delay = 10s
@@ -50,5 +50,5 @@ table next_purpose(last: Purpose, news: News, is_a_group_starved: Bool) -> Purpo
 pub fn wait_out_429(purpose: Purpose, sent_at: MonotonicTime) {
   if not purpose.waits_after_429 { return }
   pause = rate_limit_pause + throttle.extra_wait()
-  traffic.hold_back(purpose, sent_at + pause - Clock.monotonic())
+  copy_lanes.hold_back(purpose, sent_at + pause - Clock.monotonic())
 }

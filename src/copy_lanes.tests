@@ -1,6 +1,6 @@
 import sim
 
-with Traffic = Lines()
+with CopyLanes = CallLines()
 
 // Makes calls that take 10 s, all at once, and returns the second in which each one began.
 fn seconds_begun(wanted: [(Purpose, Text)]) -> List<Int> {
