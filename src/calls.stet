@@ -6,9 +6,6 @@ import settings
 import sha256
 import web
 
-// This keeps a large plan from using up the process's sockets.
-pub const max_at_once = 32
-
 pub const max_attempts = 4
 
 // A call that wasn't confirmed.

@@ -5,11 +5,15 @@
 // All the groups share these lanes, which only go by the calls that are under way, and never give
 // up on a host. A group's snapshots can't wait like that, and have snapshot_lanes.stet.
 //
-// Each purpose has lanes of its own, and a free one goes to the host that holds the fewest. Any
-// beyond the first 32 are kept for hosts that hold none, so a few slow hosts can't fill them.
+// Each purpose has lanes of its own, and a free one goes to the host that holds the fewest.
 import tasks
-import ./calls
 
+// How many of a purpose's lanes any host may fill. The rest are kept for hosts that hold none, so
+// that a few slow hosts can't fill them all.
+const open_lanes = 32
+
+// The lanes add up to 256, which leaves room in 1,024 open files for 16 groups' snapshots.
+//
 // If it waits after a 429, its lanes are all held back for a while. If it backs off, a call that
 // keeps failing is repeated less and less often. A late start doesn't, since those waits set its
 // pace.
@@ -99,7 +103,7 @@ fn PurposeLine.host(edit self, name: Str) -> edit HostCalls {
 
 fn PurposeLine.fill(edit self, lanes: Int) {
   while @holds == 0 and @holders.size < lanes and @next_host() is some(name) {
-    is_crowded = @holders.size >= calls.max_at_once
+    is_crowded = @holders.size >= open_lanes
     edit host = @host(name)
     if is_crowded and host.lanes > 0 { return }
     number = host.waiting.pop_front() else return

@@ -2,7 +2,6 @@
 import backoff
 import io
 import tasks
-import ./calls
 import ./errands { Desk, News, Tray }
 import ./ledger { Ledger }
 import ./plan { CopyLimit, Name }
@@ -14,6 +13,10 @@ import ./copy_lanes { CallLines, CopyLanes }
 // The longest that a command spends on stopping copies and deleting snapshots before it ends.
 const cleanup_time = 5m
 const cleanup_attempts = 6
+
+// How many deletions the cleanup has under way. The errands have ended by then, so these take the
+// place of their calls.
+const cleanup_at_once = 32
 
 // Copies the record's snapshots, and those that groups hand over meanwhile. Returns when all groups
 // are back, each copy has finished or failed and the deletions have caught up or stalled, or when
@@ -247,7 +250,7 @@ fn delete_all(storage: Storage, edit record: Record) {
 
     news = tasks.map(
       record.snapshots,
-      max_tasks: calls.max_at_once,
+      max_tasks: cleanup_at_once,
       snapshot => delete_at_end(storage, snapshot),
     )
     prove every at, snapshot in record.snapshots {

@@ -9,8 +9,11 @@
 // So once a host has lost as many requests as there are lanes, which takes all of them for one
 // timeout, it only gets lanes that no healthy host wants.
 import tasks
-import ./calls
 import ./plan { Volume }
+
+// How many of a group's snapshots may be asked for at once. With 16 groups down, these and the 256
+// lanes for copies have to fit in 1,024 open files, which test/run.py tries.
+const lane_count = 32
 
 // A snapshot's place in the line. `at` is its volume's position in the list.
 pub data SnapshotTicket { host: Text, at: Int }
@@ -25,7 +28,7 @@ pub shared port SnapshotLanes = SnapshotLine {
 }
 
 pub type SnapshotLine { hosts: Map<Text, SnapshotHost> = Map(), holders: Set<Int> = Set() }
-  claim @holders.size <= calls.max_at_once
+  claim @holders.size <= lane_count
 
 type SnapshotHost {
   queue: Deque<Int> = Deque(),  // the snapshots yet to be asked for, and then any that got a 429
@@ -100,7 +103,7 @@ fn SnapshotLine.give_up_if_silent(edit self, name: Str) -> Bool {
 }
 
 fn SnapshotLine.fill(edit self) {
-  while @holders.size < calls.max_at_once and @least_loaded() is some(name) {
+  while @holders.size < lane_count and @least_loaded() is some(name) {
     edit host = @host(name)
     at = host.take_next() else return
     host.load += 1
@@ -125,7 +128,7 @@ fn SnapshotLine.least_loaded(self) -> Text? {
 // Retries go first, earliest first, so that a silent host is soon given up on. But they wait until
 // it has been asked about as many volumes as it would be alone, so that one can't condemn the rest.
 fn SnapshotHost.take_next(edit self) -> Int? {
-  if @dequeued >= calls.max_at_once or @queue.is_empty() {
+  if @dequeued >= lane_count or @queue.is_empty() {
     if @retries.find_min_by(at => at) is some(index) { return @retries.swap_remove(index) }
   }
 
