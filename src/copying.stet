@@ -2,7 +2,7 @@
 import backoff
 import io
 import tasks
-import ./errands { Desk, News, Tray }
+import ./errands { Desk, News, DeskState }
 import ./ledger { Ledger }
 import ./plan { CopyLimit, Name }
 import ./record { Record, Snapshot, Store }
@@ -28,7 +28,7 @@ pub fn copy_all(
   poll: Duration,
   edit record: Record,
 ) {
-  with Desk = Tray(), CopyLanes = CallLines() {
+  with Desk = DeskState(), CopyLanes = CallLines() {
     var failure: io.Error? = none
     tasks.cancel_when(
       () => send_errands(store, limits, edit record) catch e { failure = e },

@@ -1,9 +1,17 @@
 // Asks storage about each snapshot in a task of its own, so that none waits for another's answers.
-// An errand lasts until its snapshot has moved on a stage, and is then reported to the record's
-// owner, who may send another.
 //
-// As with the ledger, a proof can't follow a value through the desk. So the claims here say what a
-// Tray keeps and what it's given, and those in copying.stet say what the owner sends.
+// An *errand* is such a task's job, which is to see one snapshot's copy through, or to delete it.
+// Only the *copy loop* (`copying.send_errands`) changes and saves the snapshots in the record. The
+// two sides never call each other, and only meet at a shared *desk*:
+// 1. The copy loop saves the record, and then leaves each snapshot that has work due at the desk.
+// 2. `run_all` takes it from there, and starts its errand.
+// 3. The errand calls storage until the snapshot has moved on a stage, and leaves a report at the
+//    desk.
+// 4. The copy loop collects the reports, and goes back to step 1. So a snapshot that has been
+//    copied is then sent on a second errand, to be deleted.
+//
+// As with the ledger, a proof can't follow a value through the desk. So the claims here say what
+// the desk keeps and what it's given, and those in copying.stet say what the copy loop sends.
 import tasks
 import ./pacing { Pace }
 import ./record { Snapshot }
@@ -38,7 +46,7 @@ spec fn is_true_of(news: News, snapshot: Snapshot) -> Bool {
 
 // ## The desk
 
-pub shared port Desk = Tray {
+pub shared port Desk = DeskState {
   add,
   next,
   report,
@@ -49,7 +57,7 @@ pub shared port Desk = Tray {
   collect,
 }
 
-pub type Tray {
+pub type DeskState {
   open: Set<Snapshot> = Set(),  // those that were sent, until their reports are collected
   unstarted: Deque<Snapshot> = Deque(),
   reports: Map<Snapshot, News> = Map(),
@@ -66,16 +74,16 @@ pub type Tray {
 
   claim every method except [add, collect] { identical(@open, old @open) }
 
-pub fn Tray.new() -> Tray {
+pub fn DeskState.new() -> DeskState {
   claim result.unstarted.is_empty() and result.reports.is_empty()
 
-  Tray {}
+  DeskState {}
 }
 
 const added = tasks.Notify.new()
 const reported = tasks.Notify.new()
 
-fn Tray.add(edit self, snapshot: Snapshot) {
+fn DeskState.add(edit self, snapshot: Snapshot) {
   claim every was in old @open { @open.has(was) }
   claim @open.has(snapshot)
   claim @unstarted.items()
@@ -91,14 +99,14 @@ fn Tray.add(edit self, snapshot: Snapshot) {
   added.wake_all()
 }
 
-fn Tray.next(edit self) -> Snapshot? {
+fn DeskState.next(edit self) -> Snapshot? {
   claim (old @unstarted).items()
     == if result is some(snapshot) { [snapshot] + @unstarted.items() } else { @unstarted.items() }
 
   @unstarted.pop_front()
 }
 
-fn Tray.report(edit self, snapshot: Snapshot, news: News) {
+fn DeskState.report(edit self, snapshot: Snapshot, news: News) {
   claim every other: Snapshot {
     @reports.get(other) == if other == snapshot { news } else { (old @reports).get(other) }
   }
@@ -107,18 +115,20 @@ fn Tray.report(edit self, snapshot: Snapshot, news: News) {
   reported.wake_all()
 }
 
-fn Tray.note_failed_call(edit self) {
+fn DeskState.note_failed_call(edit self) {
   @failed_call = true
   reported.wake_all()
 }
 
-fn Tray.has_failed_call(self) -> Bool { @failed_call }
+fn DeskState.has_failed_call(self) -> Bool { @failed_call }
 
-fn Tray.has_reports(self) -> Bool { not @reports.is_empty() }
+fn DeskState.has_reports(self) -> Bool { not @reports.is_empty() }
 
-fn Tray.has_free_slot(self) -> Bool { @reports.any((snapshot, _) => snapshot.stage.holds_slot) }
+fn DeskState.has_free_slot(self) -> Bool {
+  @reports.any((snapshot, _) => snapshot.stage.holds_slot)
+}
 
-fn Tray.collect(edit self) -> Map<Snapshot, News> {
+fn DeskState.collect(edit self) -> Map<Snapshot, News> {
   claim identical(result, old @reports) and @reports.is_empty()
 
   for snapshot, _ in @reports { @open.swap_remove(snapshot) }
@@ -126,7 +136,7 @@ fn Tray.collect(edit self) -> Map<Snapshot, News> {
   replace(edit @reports, Map())
 }
 
-// ## The owner's side
+// ## The copy loop's side
 
 // Has the snapshot's copy seen through if it's `:copying`, and otherwise has it deleted. It does
 // nothing if that errand has been sent already.
@@ -162,12 +172,15 @@ pub fn wait_for_deletion() -> Bool {
 
 // Lets reports gather while they keep coming, since a large record is slow to save for each few.
 pub fn wait_for_lull(save_time: Duration) {
+  // The last wait is always for nothing, so it's kept to a tenth of the save that it might have
+  // spared. A small record is quick to save, and hardly waits at all.
+  lull = save_time / 10
   tasks.limit_waits(longest_gathering, () => {
-    while reported.wait(save_time / 10) is :woke {}
+    while reported.wait(lull) is :woke {}
   })
 }
 
-// ## The errands
+// ## The errands' side
 
 // Runs the errands as they're sent, until it's canceled.
 pub fn run_all(storage: Storage, poll: Duration) {
