@@ -18,6 +18,8 @@ const cleanup_attempts = 6
 // place of their calls.
 const cleanup_at_once = 32
 
+// ## The copy loop
+
 // Copies the record's snapshots, and those that groups hand over meanwhile. Returns when all groups
 // are back, each copy has finished or failed and the deletions have caught up or stalled, or when
 // it's canceled. It fails if the record can't be saved.
@@ -162,6 +164,110 @@ pub fn collect(edit record: Record) {
   record.snapshots.append(arrived)
 }
 
+// ## The cleanup
+
+// Stops every copy and deletes every snapshot. Those that storage doesn't confirm stay in the
+// record.
+pub fn abandon_all(storage: Storage, edit record: Record) {
+  claim Storage.run_copy never called
+  claim keeps_slots(record.snapshots, old record.snapshots)
+  claim adds_only_copied(record.backed_up, old record.backed_up)
+  claim is_given_up(record.snapshots)
+
+  record.give_up_snapshots()
+
+  // Running copies go first, in case there isn't time for everything.
+  record.snapshots.sort_by(snapshot => not snapshot.stage.holds_slot)
+  tasks.uncanceled(cleanup_time, () => delete_all(storage, edit record))
+}
+
+fn delete_all(storage: Storage, edit record: Record) {
+  claim keeps_slots(record.snapshots, old record.snapshots)
+  claim adds_only_copied(record.backed_up, old record.backed_up)
+  claim if is_given_up(old record.snapshots) { is_given_up(record.snapshots) }
+
+  var retries = backoff.Backoff.new(max_attempts: cleanup_attempts, first_delay: 1s)
+  loop {
+    invariant keeps_slots(record.snapshots, old record.snapshots)
+    invariant adds_only_copied(record.backed_up, old record.backed_up)
+
+    news = tasks.map(
+      record.snapshots,
+      max_tasks: cleanup_at_once,
+      snapshot => delete_at_end(storage, snapshot),
+    )
+    prove every at, snapshot in record.snapshots {
+      news[at] is :nothing | :rate_limited
+        or (news[at] is :deleted and delete_at_end(_, snapshot) returned :deleted)
+    }
+
+    apply(edit record, news)
+    if record.snapshots.is_empty() or not retries.wait() { break }
+  }
+}
+
+// The cleanup's deletions, which claims tell apart from those that errands make in other tasks.
+fn delete_at_end(storage: Storage, snapshot: Snapshot) -> News {
+  claim (result is :deleted) == (Storage.delete(_, snapshot.volume, snapshot.id) returned _)
+  claim result is :deleted | :nothing | :rate_limited
+
+  errands.delete(storage, snapshot)
+}
+
+// ## What both do with storage's answers
+
+// Moves each snapshot on by the news at its position.
+fn apply(edit record: Record, news: [News]) {
+  require news.size == record.snapshots.size
+
+  // A copy keeps its slot until storage has said that it's over.
+  claim every at, snapshot in old record.snapshots {
+    if snapshot.stage is :copying | :stopping
+        and news[at] is not :copied | :copy_failed | :deleted {
+      any now in record.snapshots {
+        now.stage is :copying | :stopping and now == Snapshot { ..snapshot, stage: now.stage }
+      }
+    }
+  }
+
+  // No slot is taken here.
+  claim if every at, snapshot in old record.snapshots {
+    news[at] is not :copy_refused or snapshot.stage is :copying
+  } {
+    every host: Text {
+      slots.in_use(record.snapshots, host) <= slots.in_use(old record.snapshots, host)
+    }
+  }
+
+  // Only the news of a finished copy adds a backup, and no snapshot becomes wanted again.
+  claim every volume in record.backed_up {
+    (old record.backed_up).has(volume) or any at, snapshot in old record.snapshots {
+      snapshot.volume == volume and news[at] is :copied
+    }
+  }
+
+  claim every now in record.snapshots {
+    now.stage is :stopping | :unwanted or (old record.snapshots).has(now)
+  }
+
+  var kept = List<Snapshot>()
+  for at, snapshot in record.snapshots {
+    if news[at] is :copied { record.backed_up.add(snapshot.volume) }
+    stage = match news[at] {
+      :nothing | :rate_limited | :running => snapshot.stage
+      :copied | :copy_failed => :unwanted
+      :copy_refused => :stopping  // An earlier request may have started it.
+      :deleted => continue
+    }
+
+    kept.push(Snapshot { ..snapshot, stage })
+  }
+
+  record.snapshots = kept
+}
+
+// ## Terms for the claims, here and in runner.stet
+
 pub spec fn was_collected(volume: Str, id: Str) -> Bool {
   any Ledger.collect() returned snapshots { is_wanted(snapshots, volume, id) }
 }
@@ -221,101 +327,4 @@ spec fn is_over(was: Snapshot) -> Bool {
           and news is :copied | :copy_failed | :deleted
       }
     }
-}
-
-// Stops every copy and deletes every snapshot. Those that storage doesn't confirm stay in the
-// record.
-pub fn abandon_all(storage: Storage, edit record: Record) {
-  claim Storage.run_copy never called
-  claim keeps_slots(record.snapshots, old record.snapshots)
-  claim adds_only_copied(record.backed_up, old record.backed_up)
-  claim is_given_up(record.snapshots)
-
-  record.give_up_snapshots()
-
-  // Running copies go first, in case there isn't time for everything.
-  record.snapshots.sort_by(snapshot => not snapshot.stage.holds_slot)
-  tasks.uncanceled(cleanup_time, () => delete_all(storage, edit record))
-}
-
-fn delete_all(storage: Storage, edit record: Record) {
-  claim keeps_slots(record.snapshots, old record.snapshots)
-  claim adds_only_copied(record.backed_up, old record.backed_up)
-  claim if is_given_up(old record.snapshots) { is_given_up(record.snapshots) }
-
-  var retries = backoff.Backoff.new(max_attempts: cleanup_attempts, first_delay: 1s)
-  loop {
-    invariant keeps_slots(record.snapshots, old record.snapshots)
-    invariant adds_only_copied(record.backed_up, old record.backed_up)
-
-    news = tasks.map(
-      record.snapshots,
-      max_tasks: cleanup_at_once,
-      snapshot => delete_at_end(storage, snapshot),
-    )
-    prove every at, snapshot in record.snapshots {
-      news[at] is :nothing | :rate_limited
-        or (news[at] is :deleted and delete_at_end(_, snapshot) returned :deleted)
-    }
-
-    apply(edit record, news)
-    if record.snapshots.is_empty() or not retries.wait() { break }
-  }
-}
-
-// The cleanup's deletions, which claims tell apart from those that errands make in other tasks.
-fn delete_at_end(storage: Storage, snapshot: Snapshot) -> News {
-  claim (result is :deleted) == (Storage.delete(_, snapshot.volume, snapshot.id) returned _)
-  claim result is :deleted | :nothing | :rate_limited
-
-  errands.delete(storage, snapshot)
-}
-
-fn apply(edit record: Record, news: [News]) {
-  require news.size == record.snapshots.size
-
-  // A copy keeps its slot until storage has said that it's over.
-  claim every at, snapshot in old record.snapshots {
-    if snapshot.stage is :copying | :stopping
-        and news[at] is not :copied | :copy_failed | :deleted {
-      any now in record.snapshots {
-        now.stage is :copying | :stopping and now == Snapshot { ..snapshot, stage: now.stage }
-      }
-    }
-  }
-
-  // No slot is taken here.
-  claim if every at, snapshot in old record.snapshots {
-    news[at] is not :copy_refused or snapshot.stage is :copying
-  } {
-    every host: Text {
-      slots.in_use(record.snapshots, host) <= slots.in_use(old record.snapshots, host)
-    }
-  }
-
-  // Only the news of a finished copy adds a backup, and no snapshot becomes wanted again.
-  claim every volume in record.backed_up {
-    (old record.backed_up).has(volume) or any at, snapshot in old record.snapshots {
-      snapshot.volume == volume and news[at] is :copied
-    }
-  }
-
-  claim every now in record.snapshots {
-    now.stage is :stopping | :unwanted or (old record.snapshots).has(now)
-  }
-
-  var kept = List<Snapshot>()
-  for at, snapshot in record.snapshots {
-    if news[at] is :copied { record.backed_up.add(snapshot.volume) }
-    stage = match news[at] {
-      :nothing | :rate_limited | :running => snapshot.stage
-      :copied | :copy_failed => :unwanted
-      :copy_refused => :stopping  // An earlier request may have started it.
-      :deleted => continue
-    }
-
-    kept.push(Snapshot { ..snapshot, stage })
-  }
-
-  record.snapshots = kept
 }
