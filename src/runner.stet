@@ -180,6 +180,10 @@ fn Runner.complete_backup(
     edit record,
     current => @back_up_groups(storage, plan, kept, missing, poll, edit current),
   )
+
+  // Each step keeps the slots that it was given, so together they keep the earlier run's.
+  prove copying.keeps_slots(record.snapshots, old record.snapshots)
+  @store.save(record)
 }
 
 // Undoes whatever the record lists. Without storage, it only resumes, and keeps the snapshots.
@@ -223,19 +227,8 @@ fn Runner.continue_earlier_run(
     last Store.save(_, saved) returned _ and identical(saved, record)
   }
 
-  // The cleanup doesn't drop a copy that may still be running.
   claim copying.keeps_slots(record.snapshots, old record.snapshots)
   claim before Store.save(_, saved) { copying.keeps_slots(saved.snapshots, old record.snapshots) }
-  claim not any Store.save(_, earlier) returned _ {
-    not copying.keeps_slots(record.snapshots, earlier.snapshots)
-  }
-
-  claim before Store.save(_, saved) {
-    every Store.save(_, earlier) returned _ {
-      copying.keeps_slots(saved.snapshots, earlier.snapshots)
-    }
-  }
-
   claim copying.adds_only_copied(record.backed_up, old record.backed_up)
   claim copying.is_given_up(record.snapshots)
   claim before errands.send(snapshot) { copying.may_be_sent(snapshot, old record.snapshots) }
@@ -272,6 +265,8 @@ fn Runner.take_over(
       )
     }
   })
+
+  @store.save(record)
 }
 
 // Resumes the groups side by side, and returns the resumes that are still stuck when the work ends.
@@ -467,8 +462,8 @@ fn end_groups(edit record: Record, stuck: [Resume]) {
   Ledger.end_groups(record)
 }
 
-// Runs `work` while it tries the resumes that were already stuck, and then saves the record. Those
-// that are confirmed are struck off, even if the work fails.
+// Runs `work` while it tries the resumes that were already stuck. Those that are confirmed are
+// struck off, even if the work fails.
 fn Runner.retry_stuck_during(self, edit record: Record, work: fn(edit Record) fails io.Error) {
   stuck = copy record.stuck
   with Work = WorkState() {
@@ -479,8 +474,6 @@ fn Runner.retry_stuck_during(self, edit record: Record, work: fn(edit Record) fa
       afterward: (current, resumed) => current.strike_off(resumed),
     )
   }
-
-  @store.save(record)
 }
 
 // ## The copies in steps 1 and 2
@@ -502,6 +495,13 @@ fn Runner.copy_and_clean_up(
   // The cleanup doesn't drop a copy that may still be running.
   claim not any Store.save(_, earlier) returned _ {
     not copying.keeps_slots(record.snapshots, earlier.snapshots)
+  }
+
+  // Nor does any save drop one that an earlier save counted.
+  claim before Store.save(_, saved) {
+    every Store.save(_, earlier) returned _ {
+      copying.keeps_slots(saved.snapshots, earlier.snapshots)
+    }
   }
 
   var failure: io.Error? = none
