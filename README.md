@@ -1,83 +1,89 @@
 # Backup Window Runner
-An overnight backup command. In independent groups, it pauses services in dependency order, snapshots their
-volumes, resumes them in reverse order, and copies the snapshots within each host's limit. It resumes
-everything that it paused, even after its own crash. PROTOCOL.md describes the two web services that
-it calls, and NOTES.md has its finer rules.
+This command makes an overnight backup of the volumes that your services write to. It pauses the services in
+dependency order, takes a snapshot of each volume, and resumes the services in reverse order. It then copies the
+snapshots to backup storage, several at once within each host's limit. It resumes everything that it paused, even
+after its own crash.
 
-## Running it
-`stet build` makes tmp/main, and `stet release -o out/backup-window` makes a release. To try it against
-stand-ins for the services:
+It does this by calling two web services, which PROTOCOL.md describes. *Control* pauses and resumes services, and
+*storage* takes and copies snapshots. NOTES.md has the program's finer rules.
 
+## Making a backup
+This example backs up the five volumes in example/plan.json, with a stand-in for both web services. Run it from
+this folder. It takes about ten seconds once the program is built.
+
+    stet build
     python3 test/services.py example/plan.json 8750 &
     export CONTROL_URL=http://127.0.0.1:8750 CONTROL_TOKEN=any
     export STORAGE_URL=http://127.0.0.1:8750 STORAGE_TOKEN=any
-    tmp/main check example/plan.json
-    tmp/main groups example/plan.json
-    tmp/main run example/plan.json --state tmp/state --until "$(date -u -d '+1 hour' +%FT%TZ)"
-    tmp/main recover --state tmp/state
+    tmp/main run example/plan.json --state tmp/state --until 2099-01-01T05:00:00Z 2>tmp/backup.log
     kill $!
 
-- `check` checks a plan, and prints the order of its pauses.
-- `groups` prints what will go down together in a fresh backup, and which services never will.
-- `run` makes a backup in the window that closes at `--until`, and prints whether each volume was
-  backed up. Its log goes to standard error, and the work goes on even if nobody reads that.
-  `--timeout` limits each call (10s), and `--poll` is how often it asks about copies (5s).
-  `--at-once` is how many groups may be down at once, from 1 to 16 (4).
-- `--keep-running NAME` tells `run` or `groups` that a service can't go down tonight (see below).
-- `recover` resumes and cleans up whatever a run left behind, and starts nothing.
-- `--moved` tells `run` or `recover` that the same web services have new addresses. Without it, they won't take an
-  earlier run's pauses or snapshots to other URLs.
+The run logs each pause, snapshot, resume and copy to standard error. At its end, it prints this report:
 
-**If a service won't resume,** the command frees the state folder and keeps trying, so alert on one that
-outlasts its window. Later runs skip the volumes that need that service, until it's back.
+    tables: backed up
+    journal: backed up
+    uploads: backed up
+    inboxes: backed up
+    archive: backed up
 
-**A dead service keeps the folder in use for one `--timeout` more,** in case it's only slow. That counts from the
-end of its two minutes or of the command's other work, whichever is later. So if the copies are quick, the folder is
-freed about 135 s after its first resume, or a little over seven minutes with `--timeout 5m`. If a group has over 32
-dead services, it's one timeout for each 32. Until then, other commands exit with 2.
+For a real backup, build the program with `stet release -o out/backup-window`, and set the four variables for
+your own web services. A URL has to be https, unless it's on the same machine.
 
-**If a run is killed, services may stay paused until the next `run` or `recover`** with the same
-`--state` folder and URLs, so have a supervisor restart it. With the same `--until` and plan, a run
-carries on with the same backup. A URL has to be https, unless it's on this machine.
+- `--until` is when tonight's window closes. Any backups that are unfinished by then are abandoned. Running again
+  with the same time and plan carries on with the same backup, and only does what's missing. Another time or plan
+  begins a new backup.
+- `--state` is the folder where the program records what it would have to undo after a crash. Use the same one
+  every night. Only one command can use it at a time.
 
 | Exit code | Meaning |
 |-|-|
-| 0 | Every volume was backed up or `left out`, or `check`, `groups` or `recover` succeeded. |
+| 0 | Every volume was backed up or `left out`, or another command succeeded. |
 | 1 | Some volumes were `NOT backed up`. Nothing is left paused or copying. |
-| 2 | A setting, the plan, a name after `--keep-running` or the record is wrong, or another command has the state folder. If it's the plan, that name or one of storage's settings, an earlier run's services have been resumed. Otherwise they may still be paused, as the message for a refused command line says. |
+| 2 | A setting, the command line, the plan or the record is wrong, or another command has the state folder. If an earlier run left services paused, they may still be. |
 | 3 | Nothing is left paused, but a copy or a snapshot may remain, or the record couldn't be saved. Run `recover`. |
+| 101 | The report couldn't be written, though the backup may be complete. |
+| 141 | The report's reader had gone, though the backup may be complete. |
 
-## The plan
-A plan is JSON, as in example/plan.json. Unknown fields, unknown names, names defined twice, and cycles are refused.
+## Writing a plan
+A plan is a JSON file like example/plan.json.
 
-| Field | Holds |
+| Field | What it holds |
 |-|-|
-| `hosts` | Each one's `name`, and its `copy_limit`, which is how many copies it may run at once. |
-| `services` | Each one's `name`, and optionally the services that it `relies_on`. |
-| `volumes` | Each one's `name`, its `host`, and its `writers`, which are all the services that write to it. |
-| `max_pause_seconds` | The time allowed for each group's pauses and snapshots together, from the start of its turn. It's 300 by default. |
+| `hosts` | Each host has a `name` and a `copy_limit`, which is how many copies it may run at once. |
+| `services` | Each service has a `name`, and may list the services that it `relies_on`. |
+| `volumes` | Each volume has a `name`, a `host` and `writers`, which are all the services that write to it. |
+| `max_pause_seconds` | This is the time that each group has for its pauses and snapshots together. It's 300 by default. |
 
-A name has 1 to 255 letters, digits or any of `-_.@`, and doesn't begin with a dot.
+A name has 1 to 255 letters, digits or any of `-_.@`, and doesn't begin with a dot. A plan is refused if it has an
+unknown field, an unknown name, a name that's defined twice, or services that rely on each other in a cycle.
+`tmp/main check example/plan.json` checks a plan, and prints the order of its pauses.
 
-## Groups
-A volume *needs* its writers, and every service that relies on one of them, directly or through others.
-Volumes that need a service in common are in one group, and so are those linked by a chain of such
-volumes. Those with no writers form one group. A run groups just the volumes that are still missing, and
-pauses only what they need.
+### What goes down together
+A volume *needs* its writers, and every service that relies on one of them, directly or through others. Volumes
+that need a service in common are in one *group*, and so are those linked by a chain of such volumes. Those with no
+writers form one group. Each group is paused, snapshotted, resumed and copied by itself, and a service that no
+volume needs is never paused. The `groups` command prints each group's volumes and services:
 
-Each group has its own ID, lease, time limit and resumes. Groups take their turns in the order of their
-first volumes in the plan. A turn lasts from asking for the lease until each of the group's resumes is
-confirmed or has had two minutes. Its copies follow its own resumes and hold no turn, and each host's
-limit counts all groups together.
+    $ tmp/main groups example/plan.json
+    tables journal uploads: web api db
+    inboxes: mail
+    archive: (none)
 
-## Keeping a service running
-`run` takes `--keep-running NAME` any number of times. It logs each such service, sends it no pause, and
-leaves out the volumes that need it. Those are reported as `left out`, unless this backup already has
-them, and don't make the exit code 1. The option lasts for one command and doesn't begin a new backup, so a
-later run with the same `--until` backs up just what's missing.
+A run starts the groups in that order, which is the order of their first volumes in the plan.
 
-**That can be more than the service writes,** since nothing that it relies on can be paused either. In the
-example, keeping web running leaves out db's volumes too. `groups` takes the option, and shows this beforehand:
+## Options
+| Option | Commands | What it does |
+|-|-|-|
+| `--at-once N` | `run` | It lets N groups be down at once, from 1 to 16. The default is 4. |
+| `--timeout TIME` | `run`, `recover` | It sets how long to wait for each call. The default is 10s. |
+| `--poll TIME` | `run` | It sets how often to ask about a running copy. The default is 5s. |
+| `--keep-running NAME` | `run`, `groups` | It says that a service can't go down tonight. You can repeat it. |
+| `--moved` | `run`, `recover` | It says that the same web services have new URLs. Without it, an earlier run's pauses and snapshots aren't taken to other URLs. |
+
+A run logs each service that it keeps running, and reports the volumes that need one as `left out`, unless the
+backup already has them. Those don't make the exit code 1, and a later run without the option backs them up.
+**They can be more than the service writes,** so an alert that only reads the exit code won't notice that keeping
+web running also leaves out db's volumes. `groups` shows this beforehand:
 
     $ tmp/main groups example/plan.json --keep-running web
     inboxes: mail
@@ -85,138 +91,113 @@ example, keeping web running leaves out db's volumes too. `groups` takes the opt
     (left out): tables journal uploads
     (never paused): web api db
 
-## Hosts that hang
-A group's snapshots are asked for 32 at a time, and each turn goes to the host with the fewest unanswered requests.
-So a hung host costs the others about one `--timeout` at most, wherever its volumes stand. It's given up
-on within about five timeouts of the others finishing. **Each further hung host can cost one timeout more,**
-so with the default settings some 25 of them can use up `max_pause_seconds`, and then healthy hosts lose
-snapshots too. A host that has answered about any snapshot isn't given up on, so its other volumes can
-keep the pause going until that limit.
+## When something goes wrong
+**If a run is interrupted** by a signal such as Ctrl-C, it resumes the services and abandons the unfinished backups.
 
-**A hung host delays the waiting groups,** since each group with a volume on it finds that out afresh. Such
-a group keeps its turn about five timeouts longer (47 s by default). If the host has answered about some of
-its snapshots, or storage won't confirm the lease's end, that can grow to `max_pause_seconds` and a second.
-So with G such groups ahead of it, a group waits up to G / `--at-once` times that long, rounded up: for ten,
-with the defaults, about 2.5 minutes, and 15 at worst.
+**If a run is killed, services may stay paused** until the next command with the same state folder and URLs, so have
+a supervisor restart it. To resume them and delete the run's snapshots without starting a backup, use `recover`:
 
-## Slow answers about copies
-Each copy and each deletion is followed by itself, so a slow answer about one doesn't hold up another. A copy
-starts within about a second of having a slot, unless the record is slow to save. If storage limits its rate of calls,
-starting copies comes before asking about those that are running.
+    tmp/main recover --state tmp/state
 
-**Many slow calls at once can still delay other copies,** since at most 256 of these calls are under way. That
-leaves room in 1,024 open files for the snapshots of 16 groups. There are five kinds, and none waits for another:
+**If a service won't resume,** it's passed over after two minutes, and the backup goes on. The command never gives
+up on it, and only prints its report and exits once the resume is confirmed, so alert on a run that outlasts its
+window. It frees the state folder meanwhile, and later runs skip the volumes that need that service until it's back.
 
-| Calls | At once |
-|-|-|
-| To start or stop a copy | 64 |
-| To repeat that after a 429, while a group is starved of calls | 32 |
-| To ask about one that's running | 64 |
-| To repeat any of those after an error, other than a 429, or no answer | 64 |
-| To delete a snapshot that has no copy running | 32 |
+## Limits
+### The machine
+- A limit of 256 open files can be too few, and cost a healthy host its backups. The tests get by with 1,024.
+- The program's own time grows quickly with one host's volumes. Copied two at a time, 5,000 take it about 15 s, and
+  20,000 over two minutes.
+- Copy limits only count the runs that share a state folder.
+- A service that stays dead leaves one more process running each night. You can kill all but one of them.
+- A dead service keeps the state folder in use for its two minutes or the rest of the work, whichever is longer, and
+  then for one `--timeout` for each 32 such services in a group. With quick copies that's about 135 s, or a little
+  over seven minutes with `--timeout 5m`.
 
-A call only queues if 32 of its kind are under way. Beyond those, a host gets one call of that kind at a time, so its
-own slow calls can delay its other copies. **Other hosts only hold it up once all 64 are in use,** which takes slow
-calls on at least 33 hosts. Each 64 calls that are ahead of it can then cost it up to one `--timeout`.
+### Restarts
+- A restart finishes the earlier run's copies before it pauses anything, so one slow or hung copy can cost the rest
+  of the night.
+- A restart with a wrong plan, or a wrong name after `--keep-running`, does what `recover` does. That throws away the
+  killed run's snapshots, so the services have to go down again. A command line that's refused resumes nothing.
+- Nothing is asked about a copy once the window has closed. So a copy is reported as `NOT backed up` if it finished
+  unseen just before that, or if its run was killed and only restarted afterward.
 
-## Storage's rate limit
-A 429 costs a lease or a snapshot no attempt, so a rate limit makes pauses longer, and doesn't lose volumes. At 20
-calls a second, a group with 400 volumes is down for about 20 s by itself, and for longer beside other groups and their
-copies. A group repeats such requests one at a time, a few times a second, and faster while they get through.
+### Storage that fails
+- An outage of a minute can cost the whole night, since a group that gets no lease is skipped, and the next one then
+  tries. A copy that fails, or gets one refusal such as a 403, isn't tried again either. Run again to get the rest.
+- A host that hangs costs the group's other hosts about one `--timeout`, and so does each further one. With the
+  defaults, some 25 of them can use up `max_pause_seconds`, and then healthy hosts lose snapshots too.
+- Each group with a volume on a hung host stays down about five timeouts longer, which is 47 s by default. That can
+  grow to `max_pause_seconds` and a second if the host answers about any snapshot, even with a gateway's 504, or if
+  storage won't confirm the lease's end. A waiting group loses that much for each `--at-once` such groups ahead of it.
+  Behind ten, that's about 2.5 minutes with the defaults, and 15 at worst.
+- Many slow calls about copies can delay their own host's other copies. They only delay another host's if at least
+  33 hosts are slow, and each 64 calls that are ahead of it can then cost it one `--timeout`.
 
-Starting copies has first claim on the rate, but makes room for a group that has had nothing but 429s for two seconds.
-**A group still gives up what's left after 30 s of that,** or when `max_pause_seconds` is over. So allow time
-for `--at-once` groups' volumes at storage's rate, and as much again for the copies.
-
-If storage answers the lease's end with 429s too, a group stays down for all of `max_pause_seconds`. That's because
-a snapshot request that got a 429 may have worked.
-
-## The recovery record
-record.json in the state folder has the two URLs. It lists each group's services that may be paused,
-by this run or an earlier one, and what they rely on, each snapshot and whether its copy may be running,
-and the volumes that are done. It's saved before the
-calls that it covers (src/record.stet). A record from before groups is read, with its pause as one group.
-A build from before groups refuses a new record, so to go back, run `recover` until it exits with 0, and
-then remove record.json.
+### Storage that limits its rate
+- A rate limit makes pauses longer. At 20 calls a second, a group with 400 volumes is down for about 20 s by itself,
+  and for longer beside others. Allow time for `--at-once` groups' volumes at storage's rate, and as much again for the
+  copies. A group gives up its remaining snapshots after 30 s of nothing but 429s.
+- A rate limit that only allows small bursts is much slower. At 20 calls a second in bursts of two, one service with
+  400 volumes was down for 75 s. In a 400 s window, 393 were backed up, and the run exited with 3.
+- If storage answers the lease's end with 429s too, a group stays down for all of `max_pause_seconds`. That's because
+  a snapshot request that got a 429 may have worked.
 
 ## What's proved, and what's only tested
-Each proof is about one command, from the plan and the record that it has read. The proofs rule out harm.
-**None says that a backup gets made, or how soon.** Whatever the table says about saving the record, or about
-which snapshots are copied and what storage said of them, is proved in parts (see "Through the ledger" and "Through the desk"). The numbers are those of the rules in NOTES.md.
+The proofs rule out harm. **None says that a backup gets made, or how soon.** Each is about one command, from the
+plan and the record that it has read. Everything relies on the web services keeping to PROTOCOL.md.
 
-| Rule | Proved | Only tested |
-|-|-|-|
-| 1. Resumes | No service is asked to pause until a record that lists it has been saved, and no later save leaves it out before its resume is confirmed. Once a backup or a recovery has begun, it doesn't end until each pause that may have worked has a confirmed resume. An earlier run's pauses are kept and resumed in the same way. A service whose earlier resume is stuck gets no pause. | That a command gets that far, which it doesn't if its command line, control's settings or the record is wrong. That the resumes go ahead through signals, a full or failing disk, a plan that never arrives, unusable settings for storage or a log that isn't being read. That a later run keeps trying stuck ones, and backs up the rest. |
-| 2. Snapshots | A snapshot is only requested under a confirmed lease, after the volume's writers are confirmed paused, and before their resumes. The record notes the lease first, and any unconfirmed snapshot marks the lease to be closed. | That the resumes then wait until storage confirms the lease's end or the lease runs out, so that a late request can't take effect. What a hung host costs the others, and when it's given up on. |
-| 3. Order | No service is asked to pause until those that rely on it are confirmed paused. A group's resumes go in the reverse order, each waiting for the one before to be confirmed, until one has been tried for two minutes. | Finding which services rely on each one, the order that's saved for a restart, and the order once a resume is stuck, in that command or a later one. |
-| 4. Copy limits | No copy is requested until a record that counts it has been saved. It stays counted, even in another backup, until storage says that it's over. Giving out slots never takes a host's count over its limit, and leaves no slot free that a waiting snapshot could use. | That the limits and hosts are the plan's, and that these steps together keep each limit across restarts. |
-| 5. The window | The cleanup starts no copy. | The rest: the window, signals, timeouts and retries. |
-| 6. The report | A volume counts as backed up only if storage said that its copy was done, or the record already had it for this window and plan. A snapshot is only copied if storage confirmed it, or the record already had it to be copied for this backup. | Turning that into the report and the exit code. |
-| 7. Other sites | While the record lists a pause or a snapshot, a URL that differs from the recorded one is refused, unless `--moved` is given. | Turning a setting into the URL that's compared, that the calls go there, and that other URLs begin a new backup. |
-| 8. One command | Nothing. | The lock, when it's freed, and that only resumes follow. |
-| 9. Only what's needed | A service is only asked to pause if it writes a volume on the run's list of missing ones, or relies on another service that those volumes need. | Making that list, finding which services rely on each one, and refusing cycles. That the groups are the right ones, and leave nothing out, which is compared with a slow model. |
-| 10. Independence | Nothing. | All of it, with slow pauses, snapshots, leases, resumes and saves, and after a restart. |
-| 11. `--at-once` | Nothing. | All of it. |
-| 12. `--keep-running` | A run sends no pause to a service that the option names, and asks for no snapshot of a volume that one writes. Any of the plan's services is accepted as a name, and nothing else is. | Reading the command line, which other volumes are left out, that the rest are backed up, and what follows a wrong name. |
-| 13. Prompt copies | Only that no slot is left free (rule 4). | That a copy with a slot is then started, and its end noticed, beside slow, hung and failing calls and under rate limits. The limits on calls at once. |
-| 14. Two minutes | Only that a resume isn't passed over sooner (rule 3). | That it's passed over within five seconds more, and logged, with timeouts from a second to a day. |
-| 15. Slow resumes | Only that none leaves the record unconfirmed (rule 1). | That one that's confirmed within `--timeout` does leave it, however the command ends, and how long the folder is kept for that. |
-| 16. Rate limits | Nothing. | All of it, at 1 to 30 calls a second, beside other groups and floods of copies. The 30 s, and that copies still start. |
+These rules are proved, apart from the parts that are named as only tested.
 
-Also proved:
-- A call counts as confirmed only if it's answered with a 200 that has that call's own state. That it
-  goes to the right service and path is only tested.
-- A failed pause goes without a resume only if each attempt was never sent, or was refused with a 4xx
-  other than 408 or 429.
-- Pauses, resumes, snapshots, copies and saves can't be made from anywhere but the functions that
-  have these claims, and the report isn't printed until the work is over.
-- No index, sum or precondition in this program's own code can fail, apart from 64-bit counts of
-  dropped log lines, groups and calls to storage. It has six explicit panics, checked as it runs. One
-  is for a plan with over 2^32 volumes, and the rest for slips in the code.
-- At most 32 of a group's snapshot requests are cleared to go at once. That each waits to be cleared is only tested.
+- **Every paused service is resumed.** No service is asked to pause until a saved record lists it, and no later save
+  drops it before its resume is confirmed. Once a backup or a recovery has begun, it doesn't end until every pause
+  that may have worked has a confirmed resume, including an earlier run's. It's only tested that a command gets that
+  far, and that the resumes go ahead through signals, a failing disk, a missing plan, wrong settings for storage or
+  an unread log.
+- **A volume is only snapshotted while its writers are paused.** The request is only sent under a confirmed lease,
+  after the writers' confirmed pauses and before their resumes. It's only tested that the resumes wait for the
+  lease's end when a request might still arrive.
+- **The order is kept.** No service is asked to pause until those that rely on it are confirmed paused. A group's
+  resumes go in reverse order, until one has been tried for two minutes. Finding which services rely on each one is
+  only tested, and so is the order after a restart or a stuck resume.
+- **Only what's needed is paused.** A service is only asked to pause if a volume on the run's list of missing ones
+  needs it. One that's kept running, or whose earlier resume is stuck, gets no pause, and nothing that a kept one
+  writes is snapshotted. Making that list, refusing cycles, forming the groups and finding what else to leave out
+  are only tested.
+- **No host exceeds its copy limit.** No copy is requested until a saved record counts it, and it stays counted until
+  storage says that it's over. Giving out a host's slots never takes it over its limit, and leaves none free that a
+  snapshot could use. It's only tested that the limits are the plan's, and that they hold across restarts.
+- **A volume only counts as backed up if storage said that its copy was done,** or if the record already had it for
+  this backup. A snapshot is only copied if storage confirmed it, or the record already had it to be copied. Turning
+  that into the report and the exit code is only tested.
+- **Another site's answers clear nothing.** While the record lists a pause or a snapshot, a URL that differs from the
+  recorded one is refused without `--moved`. It's only tested that the calls go to the URL that was compared.
+- **Only a 200 with the call's own state counts as a confirmation.** A failed pause only goes without a resume if
+  each attempt was never sent, or was refused with a 4xx other than 408 or 429. It's only tested that each call goes
+  to the right path.
+- **No index, sum or precondition in the program's own code can fail,** apart from some 64-bit counts. Six
+  assumptions are checked as it runs, and would stop it with a panic. One is that a plan has fewer than 2^32 volumes,
+  and the rest would be slips in the code.
 
-Reading the plan is only tested, and so are writing the record, its surviving a power cut, and reading
-it back. So whatever spans a restart rests on tests as well as on the proofs. It's also only tested that each step
-is handed the right plan and record, and that the resumes are handed their group's order and lease unchanged.
+Several tasks share the record and the copies, and a proof can't follow a value from one task to another. So what
+this list says about saves and copies is proved in parts, which src/ledger.stet and src/errands.stet describe. It's
+only tested that those parts fit together, and that each step is handed the right plan, record, order and lease.
 
-### Through the ledger
-The groups' tasks and the copies share the record through a ledger (src/ledger.stet). No one claim can follow
-a value through shared state, so what rules 1, 2, 4 and 6 need of it is proved link by link:
-- **What it's given.** A group takes only its own pause out, and leaves each resume that isn't confirmed. When
-  the groups end, the record that replaces their parts has all of those. Only confirmed snapshots are handed
-  over to be copied.
-- **What it keeps,** in any order of the calls. Nothing else removes a group's pause. What's collected for
-  copying is exactly what was handed over, and it stays in the ledger's record until the copies' next save.
-- **What's written.** A save writes all the ledger's pauses, stuck resumes, finished volumes and snapshots,
-  including other groups' that are waiting for a slot, and adds no snapshot. It only skips the write if another
-  save has already picked up its change. After a write fails, the next save writes again. That a save keeps the
-  URLs, and which backup the record is for, is only tested.
+These things are only tested:
+- The plan and the command line are read correctly, and the record survives a power cut and is read back. So
+  whatever spans a restart rests on tests as well as on proofs.
+- The window, signals, timeouts, retries and the lock on the state folder work as described.
+- Groups don't hold each other up, and no more than `--at-once` are down.
+- A stuck resume is passed over in time, and one that's only slow leaves the record.
+- Copies start promptly and are followed, and hung hosts and rate limits cost no more than the limits above say.
 
-That the links fit together is only tested: that there's one ledger, that no two groups have the same ID,
-and that saves take turns, so that none counts on a write that's still under way. src/record.tests compares
-each save with a plain model, and has groups save at once on a failing disk.
+No test makes a real https connection.
 
-### Through the desk
-The task that saves the record sends each copy to a task of its own, by way of a desk (src/errands.stet). So what rules 4
-and 6 say of storage's calls and answers is also proved link by link:
-- **What's sent.** A snapshot is only sent as the last save has it, and only a wanted one is sent to be copied.
-- **What the desk keeps.** It gives out just what was sent, once each until its report is collected, and the reports
-  that are collected are just those that were made.
-- **What's asked and reported.** A task only asks for its own snapshot's copy, and never after it has reported. It only
-  reports a copy as done or failed, or a snapshot as deleted, if storage said so.
-- **What's believed.** Only such a report, or a deletion that the cleanup has had confirmed, frees a slot. Only the
-  report of a finished copy adds a backup.
+## Running the checks
+`stet prove --thorough` checks the proofs, and `stet test --thorough --scripts` runs the tests.
 
-It's only tested that there's one desk at a time, and that each task is started on what the desk gave out.
-
-### The tests
-The tests run the whole program against fake services that check the rules at each call, with
-simulated kills, power cuts, disk faults, and lost or late calls. The fakes allow a resume out of order
-only once its pause, or that of the service that it passes, has lasted two minutes. test/run.py runs the built program, on up to 1,000 services
-and 5,000 volumes, in one group or 1,000, and is the only test of a stopped terminal, a full pipe, the rarer signals, the limit on open files, or that the log
-is written before the end. All of this relies on the
-services keeping to PROTOCOL.md.
-
-`stet test --thorough` tries about seven in ten of the widest simulation's single faults. slow/faults.py gives
-it three minutes, which has been enough for all of them, and fails below nine in ten. CI doesn't run that,
-so run it after changing what a run does.
+- The tests in src/scenes run the whole program against fake web services, which check the rules at each call. They
+  simulate kills, power cuts, disk faults, and lost or late calls.
+- test/run.py runs the built program with real signals, pipes and sockets, on up to 1,000 services and 5,000 volumes.
+- slow/faults.py gives the widest simulation three minutes to try its single faults, of which the command above tries
+  about seven in ten. CI doesn't run it, so run it after you change what a run does.
