@@ -200,4 +200,4 @@ No test makes a real https connection.
   simulate kills, power cuts, disk faults, and lost or late calls.
 - test/run.py runs the built program with real signals, pipes and sockets, on up to 1,000 services and 5,000 volumes.
 - slow/faults.py gives the widest simulation three minutes to try its single faults, of which the command above tries
-  about seven in ten. CI doesn't run it, so run it after you change what a run does.
+  about three in four. CI doesn't run it, so run it after you change what a run does.
