@@ -2,13 +2,13 @@
 import backoff
 import io
 import tasks
+import ./copy_lanes { CallLines, CopyLanes }
 import ./errands { Desk, News, DeskState }
 import ./ledger { Ledger }
 import ./plan { CopyLimit, Name }
 import ./record { Record, Snapshot, Store }
 import ./slots
 import ./storage { Storage }
-import ./copy_lanes { CallLines, CopyLanes }
 
 // The longest that a command spends on stopping copies and deleting snapshots before it ends.
 const cleanup_time = 5m

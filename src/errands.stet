@@ -1,8 +1,8 @@
 // Asks storage about each snapshot in a task of its own, so that none waits for another's answers.
 //
 // An *errand* is such a task's job, which is to see one snapshot's copy through, or to delete it.
-// Only the *copy loop* (`copying.send_errands`) changes and saves the snapshots in the record. The
-// two sides never call each other, and only meet at a shared *desk*:
+// The *copy loop* (`copying.send_errands`) decides what's due, and keeps the record up to date. The
+// two sides only meet at a shared *desk*:
 // 1. The copy loop saves the record, and then leaves each snapshot that has work due at the desk.
 // 2. `run_all` takes it from there, and starts its errand.
 // 3. The errand calls storage until the snapshot has moved on a stage, and leaves a report at the
@@ -13,10 +13,10 @@
 // As with the ledger, a proof can't follow a value through the desk. So the claims here say what
 // the desk keeps and what it's given, and those in copying.stet say what the copy loop sends.
 import tasks
+import ./copy_lanes { Purpose }
 import ./pacing { Pace }
 import ./record { Snapshot }
 import ./storage { Storage }
-import ./copy_lanes { Purpose }
 
 // How long a free slot may wait for more reports to share its save.
 const longest_gathering = 250ms
@@ -172,7 +172,7 @@ pub fn wait_for_deletion() -> Bool {
 
 // Lets reports gather while they keep coming, since a large record is slow to save for each few.
 pub fn wait_for_lull(save_time: Duration) {
-  // The last wait is always for nothing, so it's kept to a tenth of the save that it might have
+  // A wait that brings no report is wasted, so it's kept to a tenth of the save that it might have
   // spared. A small record is quick to save, and hardly waits at all.
   lull = save_time / 10
   tasks.limit_waits(longest_gathering, () => {

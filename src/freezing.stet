@@ -4,10 +4,10 @@ import uuid
 import ./calls
 import ./control { Control }
 import ./groups { Group }
-import ./snapshot_lanes { SnapshotLanes, SnapshotLine, SnapshotTicket }
 import ./ledger { Entry }
 import ./plan { Name, Plan, Service, Volume }
 import ./record { Pause, Snapshot, Store }
+import ./snapshot_lanes { SnapshotLanes, SnapshotLine, SnapshotTicket }
 import ./storage { Storage }
 import ./throttle { RepeatPermit, GroupStreak, Streak, new_repeat_permit }
 

@@ -4,9 +4,9 @@
 // after a 429. But a flood of starts could shut out a group's lease or snapshots. So while a group
 // is starved, a start that got a 429 is repeated as a late start, which waits like the rest.
 import backoff
+import ./copy_lanes { Purpose }
 import ./errands { News }
 import ./throttle
-import ./copy_lanes { Purpose }
 
 // A call that fails is sent again after about a second, and then less often, up to this or --poll.
 pub const longest_retry_delay = 10s
